@@ -1,0 +1,98 @@
+// The stored form of a decimal, and the builder that puts every result into that form.
+//
+// A value is the sum of its blocks, and a block is worth `digits * base^position`. Digits are
+// signed and at most half the base, so a subtraction never borrows across a gap: 1e1000000000 - 1
+// is two blocks, and not a billion nines.
+import ./refusal { Refusal }
+
+pub const digits_per_block = 18
+pub const base = 1_000_000_000_000_000_000
+pub const half = base / 2
+
+// This leaves room in an Int for the distance between any two digits of a value.
+pub const max_position = 100_000_000_000_000_000
+
+pub type Position = Int where -max_position <= it <= max_position
+pub type Digits = Int where -half <= it <= half
+
+// What an operation has at one position before carrying, such as the sum of two blocks' digits.
+pub type Column = Int where -base <= it <= base
+
+pub data Block { position: Position, digits: Digits }
+
+// Each value has just one list of blocks in this form, so equal values have equal lists.
+pub spec fn is_canonical(blocks: [Block]) -> Bool {
+  (every block in blocks { block.digits != 0 })
+    and every i in 1..blocks.size { may_follow(blocks[i - 1], blocks[i]) }
+}
+
+// Half the base could be written as +half, or as -half with one more in the position above. The
+// form that leaves that position even is the one that's used. This rule is the same for both signs,
+// so negating a value just negates its blocks.
+pub spec fn may_follow(lower: Block, upper: Block) -> Bool {
+  lower.position < upper.position
+    and if upper.position == lower.position + 1 and lower.digits.abs() == half {
+      upper.digits % 2 == 0
+    }
+}
+
+// Takes columns from the lowest position up, and makes canonical blocks of them. It never takes a
+// block back, so it can refuse at the first one that's over the budget.
+pub type Builder {
+  pub readonly blocks: List<Block> = [],
+  pub readonly budget: Size,
+  // The lowest position that can still take a column. The carry belongs there.
+  pub readonly next: Int = Int.min_value(),
+  carry: Carry = 0,
+}
+
+type Carry = Int where -1 <= it <= 1
+
+// Reserves room for `expected` blocks, as far as the budget allows.
+pub fn Builder.new(budget: Size, expected: Int) -> Builder {
+  var builder = Builder { budget }
+  builder.blocks.reserve_exact(min(expected, budget))
+  builder
+}
+
+pub fn Builder.push(edit self, position: Int, column: Column) {
+  require @next <= position < Int.max_value()
+
+  if @carry != 0 and @next < position { @settle(@next, 0) }
+  @settle(position, column)
+}
+
+pub fn Builder.finish(take self) -> List<Block> {
+  if @carry != 0 { @settle(@next, 0) }
+  @blocks
+}
+
+// Adds the carry to a column, stores what belongs at this position, and carries the rest.
+fn Builder.settle(edit self, position: Int, column: Column) {
+  var total = column + @carry
+  if edit @blocks.last() is some(below)
+      and below.digits.abs() == half
+      and below.position + 1 == position
+      and total % 2 != 0 {
+    total += below.digits.sign()
+    below.digits = -below.digits
+  }
+
+  @carry = Int(total > half) - Int(total < -half)
+  @next = position + 1
+  digits = total - @carry * base
+  if digits == 0 { return }
+
+  if @blocks.size >= @budget { fail Refusal.over_budget(@budget) }
+  @blocks.push(Block { position: Position.of(position) else fail Refusal.out_of_range, digits })
+}
+
+// The highest block outweighs all the others together.
+pub fn sign_of(blocks: [Block]) -> Int {
+  top = blocks.last() else return 0
+  top.digits.sign()
+}
+
+pub fn negation(blocks: [Block]) -> List<Block> {
+  blocks.map(block => Block { ..block, digits: -block.digits })
+}

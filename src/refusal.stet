@@ -1,0 +1,16 @@
+// Why an operation was refused.
+
+pub type Refusal =
+  // The result needs more blocks than this budget.
+  | over_budget(Size)
+  // The result has a digit whose exponent is too far from 0 to store.
+  | out_of_range
+
+pub Refusal is Shown {
+  fn text(self) -> Text {
+    match self {
+      :over_budget(budget) => "the number needs more than its budget of {budget.with_noun("block")}"
+      :out_of_range => "the number needs an exponent outside -1.8e18 to 1.8e18"
+    }
+  }
+}
