@@ -7,6 +7,7 @@
 pub module
 
 import ./src/blocks { Block, Builder, base, negation, sign_of }
+import ./src/parsing
 import ./src/refusal
 
 pub type Refusal = refusal.Refusal
@@ -23,6 +24,11 @@ pub fn SparseDecimal.from_int(number: Int, budget: Size) -> SparseDecimal fails 
   builder.push(0, number % base)
   builder.push(1, number / base)
   SparseDecimal { blocks: builder.finish() }
+}
+
+// Reads a numeral such as 12, -0.5, .5, 5. or +1.25E-1000000000, with no spaces around it.
+pub fn SparseDecimal.parse(text: Str, budget: Size) -> SparseDecimal fails Refusal {
+  SparseDecimal { blocks: parsing.parse(text, budget) }
 }
 
 // The smallest budget that this value fits in. Each block takes 16 bytes.

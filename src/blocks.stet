@@ -8,6 +8,7 @@ import ./refusal { Refusal }
 pub const digits_per_block = 18
 pub const base = 1_000_000_000_000_000_000
 pub const half = base / 2
+pub const powers_of_ten = List.filled_by(digits_per_block + 1, exponent => Int(10).pow(exponent))
 
 // This leaves room in an Int for the distance between any two digits of a value.
 pub const max_position = 100_000_000_000_000_000

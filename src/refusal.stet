@@ -5,12 +5,15 @@ pub type Refusal =
   | over_budget(Size)
   // The result has a digit whose exponent is too far from 0 to store.
   | out_of_range
+  // The text stops being a number at this byte offset.
+  | malformed(Size)
 
 pub Refusal is Shown {
   fn text(self) -> Text {
     match self {
       :over_budget(budget) => "the number needs more than its budget of {budget.with_noun("block")}"
       :out_of_range => "the number needs an exponent outside -1.8e18 to 1.8e18"
+      :malformed(offset) => "the text stops being a number at byte {offset}"
     }
   }
 }

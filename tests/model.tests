@@ -29,6 +29,8 @@ const awkward_columns = [
   2 * half,
 ]
 
+pub fn number(text: Str) -> SparseDecimal { SparseDecimal.parse(text, ample) }
+
 pub fn ten_to(exponent: Int) -> Integer { Integer.from_int(10).pow(exponent) }
 
 pub fn units(digits: Int, position: Int) -> Integer {

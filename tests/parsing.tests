@@ -1,0 +1,69 @@
+import random
+import ../sparsedecimal { Refusal, SparseDecimal }
+import ./model { expanded, expect_exact_budget, number, random_value, scale }
+
+test "a value reads the same wherever its point is, and however it's padded" (seed: u64) {
+  var rng = random.new(seed)
+  for _ in 0..10 {
+    value = random_value(edit rng)
+    padding = rng.below(40)
+    digits = "0".repeat(rng.below(40)) + expanded(value).abs().decimal() + "0".repeat(padding)
+    point = rng.below(digits.size + 1)
+    sign = if value.sign() < 0 { "-" } else { "" }
+    text = "{sign}{digits[..point]}.{digits[point..]}e{digits.size - point - padding - scale}"
+    expect number(text) == value
+    expect_exact_budget(budget => SparseDecimal.parse(text, budget))
+  }
+}
+
+test "each spelling of a number is the same value" {
+  text = each("1500", "+1500.", "001500.000", "1.5e3", ".15E+4", "15000e-0000000000000000000000001")
+  expect number(text) == SparseDecimal.from_int(1500, 1)
+}
+
+test "zero needs no blocks, whatever its sign and exponent" {
+  text = each("0", "-0", "0.000", "0e1000000000", "-0.0e-99999999999999999999999")
+  expect SparseDecimal.parse(text, 0) == SparseDecimal.zero()
+}
+
+test "gaps of zeros or nines need no blocks" {
+  expect number("1e1000000000").block_count() == 1
+  expect SparseDecimal.parse("1{"0".repeat(5000)}1", 2).block_count() == 2
+  expect SparseDecimal.parse("9".repeat(5000), 2).block_count() == 2
+}
+
+test "text that isn't a numeral is refused at its first bad byte" {
+  (text, offset) = each(
+    ("", 0),
+    ("-", 1),
+    (".", 1),
+    ("e5", 0),
+    ("1e", 2),
+    ("1e+", 3),
+    ("1.2.3", 3),
+    (" 1", 0),
+    ("1 ", 1),
+    ("--1", 1),
+    ("1e1.5", 3),
+    ("1_000", 1),
+    ("NaN", 0),
+    ("1é", 1),
+    ("1 + 2", 1),
+  )
+
+  expect number(text) fails Refusal.malformed(offset)
+}
+
+test "exponents are accepted to the ends of the range, and refused past them" {
+  expect number("5e1800000000000000017").block_count() == 1
+  expect number("1000e-1800000000000000003") == number("1e-1800000000000000000")
+  text = each(
+    "6e1800000000000000017",
+    "1e-1800000000000000001",
+    "1e9223372036854775807",
+    "1e-9223372036854775808",
+    "0.1e99999999999999999999999",
+  )
+
+  expect number(text) fails :out_of_range
+}
