@@ -7,6 +7,7 @@
 pub module
 
 import ./src/blocks { Block, Builder, base, negation, sign_of }
+import ./src/order
 import ./src/parsing
 import ./src/refusal
 
@@ -41,3 +42,8 @@ pub fn SparseDecimal.sign(self) -> Int { sign_of(@blocks) }
 
 // The result has as many blocks as this value does, so it needs no budget.
 pub fn SparseDecimal.negated(self) -> SparseDecimal { SparseDecimal { blocks: negation(@blocks) } }
+
+// Returns -1, 0 or 1 as this value is less than, equal to or greater than the other.
+pub fn SparseDecimal.compare(self, other: SparseDecimal) -> Int {
+  order.compare(@blocks, other.blocks)
+}
