@@ -10,6 +10,7 @@ import ./src/blocks { Block, Builder, base, negation, sign_of }
 import ./src/order
 import ./src/parsing
 import ./src/refusal
+import ./src/sums
 
 pub type Refusal = refusal.Refusal
 
@@ -46,4 +47,13 @@ pub fn SparseDecimal.negated(self) -> SparseDecimal { SparseDecimal { blocks: ne
 // Returns -1, 0 or 1 as this value is less than, equal to or greater than the other.
 pub fn SparseDecimal.compare(self, other: SparseDecimal) -> Int {
   order.compare(@blocks, other.blocks)
+}
+
+pub fn SparseDecimal.plus(self, other: SparseDecimal, budget: Size) -> SparseDecimal fails Refusal {
+  SparseDecimal { blocks: sums.sum(@blocks, other.blocks, 1, budget) }
+}
+
+pub fn SparseDecimal.minus(self, other: SparseDecimal, budget: Size) -> SparseDecimal
+    fails Refusal {
+  SparseDecimal { blocks: sums.sum(@blocks, other.blocks, -1, budget) }
 }
