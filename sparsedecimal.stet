@@ -57,3 +57,8 @@ pub fn SparseDecimal.minus(self, other: SparseDecimal, budget: Size) -> SparseDe
     fails Refusal {
   SparseDecimal { blocks: sums.sum(@blocks, other.blocks, -1, budget) }
 }
+
+// Like `plus`, but changes this value. It's quicker for a running total that has many blocks.
+pub fn SparseDecimal.add(edit self, other: SparseDecimal, budget: Size) fails Refusal {
+  sums.add_to(edit @blocks, other.blocks, budget)
+}

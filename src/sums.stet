@@ -1,5 +1,6 @@
 // Adds and subtracts by merging lists of blocks.
 import ./blocks { Block, Builder }
+import ./refusal { Refusal }
 
 pub type Sign = Int where it == -1 or it == 1
 
@@ -21,4 +22,30 @@ pub fn sum(left: [Block], right: [Block], sign: Sign, budget: Size) -> List<Bloc
   }
 
   builder.finish()
+}
+
+// Adds to a total in place, and works out only the blocks that the addend can affect.
+pub fn add_to(edit total: List<Block>, addend: [Block], budget: Size) {
+  (start, end) = affected_range(total, addend)
+  untouched = total.size - (end - start)
+  room = Size.of(budget - untouched) else fail Refusal.over_budget(budget)
+  replacement = sum(total[start..end], addend, 1, room) catch :over_budget(_) {
+    fail Refusal.over_budget(budget)
+  }
+
+  total.replace_range(start, end, replacement)
+}
+
+// The range starts one position below the addend, where a block of half the base may change sign.
+// It ends at the first gap above the addend, which stops any carry.
+fn affected_range(total: [Block], addend: [Block]) -> (Size, Size) {
+  if addend.is_empty() { return (0, 0) }
+  start = total.partition_point(block => block.position < addend[0].position - 1)
+  var end = start, top = addend[addend.size - 1].position
+  while end < total.size and total[end].position <= top + 1 {
+    top = max(top, total[end].position)
+    end += 1
+  }
+
+  (start, end)
 }

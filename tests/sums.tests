@@ -1,4 +1,5 @@
 import random
+import ../sparsedecimal { Refusal }
 import ./model { ample, expanded, expect_exact_budget, number, random_value }
 
 test "sums and differences agree with the model" (seed: u64) {
@@ -28,4 +29,28 @@ test "a subtraction doesn't borrow across a gap" {
 test "a sum that outgrows the range is refused" {
   largest = number("5e1800000000000000017")
   expect largest.plus(largest, ample) fails :out_of_range
+}
+
+test "a running total takes each sum that fits, and is unchanged by the rest" (seed: u64) {
+  var rng = random.new(seed), total = random_value(edit rng)
+  for _ in 0..100 {
+    if rng.below(3) == 0 { total = random_value(edit rng) }
+    (addend, budget) = (random_value(edit rng, 3), rng.below(9))
+    before = copy total
+    wanted = total.plus(addend, ample)
+    if wanted.block_count() <= budget {
+      total.add(addend, budget)
+      expect total == wanted
+    } else {
+      expect total.add(addend, budget) fails Refusal.over_budget(budget)
+      expect total == before
+    }
+  }
+}
+
+test "a total can be added to itself, until it outgrows the range" {
+  var total = number("2e1800000000000000017")
+  total.add(total, 1)
+  expect total.add(total, ample) fails :out_of_range
+  expect total == number("4e1800000000000000017")
 }
