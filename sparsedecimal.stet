@@ -9,6 +9,7 @@ pub module
 import ./src/blocks { Block, Builder, base, negation, sign_of }
 import ./src/order
 import ./src/parsing
+import ./src/products
 import ./src/refusal
 import ./src/sums
 
@@ -61,4 +62,10 @@ pub fn SparseDecimal.minus(self, other: SparseDecimal, budget: Size) -> SparseDe
 // Like `plus`, but changes this value. It's quicker for a running total that has many blocks.
 pub fn SparseDecimal.add(edit self, other: SparseDecimal, budget: Size) fails Refusal {
   sums.add_to(edit @blocks, other.blocks, budget)
+}
+
+// Takes time in proportion to the two block counts multiplied together, at worst.
+pub fn SparseDecimal.times(self, other: SparseDecimal, budget: Size) -> SparseDecimal
+    fails Refusal {
+  SparseDecimal { blocks: products.product(@blocks, other.blocks, budget) }
 }
