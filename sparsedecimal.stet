@@ -9,6 +9,7 @@ pub module
 import ./src/blocks { Block, Builder, base, negation, sign_of }
 import ./src/order
 import ./src/parsing
+import ./src/printing
 import ./src/products
 import ./src/refusal
 import ./src/sums
@@ -32,6 +33,12 @@ pub fn SparseDecimal.from_int(number: Int, budget: Size) -> SparseDecimal fails 
 // Reads a numeral such as 12, -0.5, .5, 5. or +1.25E-1000000000, with no spaces around it.
 pub fn SparseDecimal.parse(text: Str, budget: Size) -> SparseDecimal fails Refusal {
   SparseDecimal { blocks: parsing.parse(text, budget) }
+}
+
+// Reads numerals that are joined by " + " or " - ", which is how a value prints. The budget only
+// applies to their total.
+pub fn SparseDecimal.parse_sum(text: Str, budget: Size) -> SparseDecimal fails Refusal {
+  SparseDecimal { blocks: parsing.parse_sum(text, budget) }
 }
 
 // The smallest budget that this value fits in. Each block takes 16 bytes.
@@ -68,4 +75,9 @@ pub fn SparseDecimal.add(edit self, other: SparseDecimal, budget: Size) fails Re
 pub fn SparseDecimal.times(self, other: SparseDecimal, budget: Size) -> SparseDecimal
     fails Refusal {
   SparseDecimal { blocks: products.product(@blocks, other.blocks, budget) }
+}
+
+// A value prints exactly, and as a sum if it has gaps, such as "1e1000000000 - 0.25".
+pub SparseDecimal is Shown {
+  fn text(self) -> Text { printing.exact_text(@blocks) }
 }

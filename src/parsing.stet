@@ -1,6 +1,7 @@
 // Reads numerals, such as -12.5e1000000000, straight into blocks.
 import ./blocks { Block, Builder, Column, digits_per_block, max_position, powers_of_ten }
 import ./refusal { Refusal }
+import ./wide { WideBuilder }
 
 const decimal_digits = ascii_set("0123456789")
 
@@ -22,6 +23,31 @@ pub fn parse(text: Str, budget: Size) -> List<Block> {
   var builder = Builder.new(budget, high - low + 1)
   for position in low..=high { builder.push(position, numeral.column(position)) }
   builder.finish()
+}
+
+// The terms may overlap and come in any order, so their columns are sorted before any is carried.
+pub fn parse_sum(text: Str, budget: Size) -> List<Block> {
+  var scanner = Scanner { bytes: text.bytes }, columns = List<(Int, Int)>(), sign = 1
+  loop {
+    numeral = scanner.numeral()
+    (low, high) = numeral.positions()
+    for position in low..=high { columns.push((position, sign * numeral.column(position))) }
+    if scanner.is_done() { break }
+    sign = scanner.operator()
+  }
+
+  columns.sort_by_int(((position, _)) => position)
+  var builder = WideBuilder.new(budget, columns.size)
+  for (position, column) in columns { builder.add(position, column) }
+  builder.finish()
+}
+
+// Reads the + or - between two terms, with any spaces around it, and returns it as a sign.
+fn Scanner.operator(edit self) -> Int {
+  @at = @bytes.skip(@at, " ")
+  sign = if @accept('+') { 1 } else if @accept('-') { -1 } else { fail Refusal.malformed(@at) }
+  @at = @bytes.skip(@at, " ")
+  sign
 }
 
 fn Scanner.numeral(edit self) -> Numeral {
