@@ -6,15 +6,18 @@
 
 pub module
 
-import ./src/blocks { Block, Builder, base, negation, sign_of }
+import ./src/blocks { Block, Builder, base, digits_per_block, negation, sign_of }
+import ./src/exponents { digit_count }
 import ./src/order
 import ./src/parsing
 import ./src/printing
 import ./src/products
 import ./src/refusal
+import ./src/rounding { round_to_digits }
 import ./src/sums
 
 pub type Refusal = refusal.Refusal
+pub type DigitCount = Int where it >= 1
 
 // `==` compares values, however they were written, and a SparseDecimal can be the key of a Map.
 pub type SparseDecimal { internal blocks: List<Block> }
@@ -75,6 +78,19 @@ pub fn SparseDecimal.add(edit self, other: SparseDecimal, budget: Size) fails Re
 pub fn SparseDecimal.times(self, other: SparseDecimal, budget: Size) -> SparseDecimal
     fails Refusal {
   SparseDecimal { blocks: products.product(@blocks, other.blocks, budget) }
+}
+
+// Rounds to at most `digits` significant digits, and writes one numeral with no trailing zeros.
+// Each 18 significant digits of that text count as a block, so even a huge `digits` is safe.
+pub fn SparseDecimal.rounded_text(
+  self,
+  digits: DigitCount,
+  budget: Size,
+  rounding: Round = :half_even,
+) -> Text fails Refusal {
+  rounded = round_to_digits(@blocks, digits, rounding)
+  if digit_count(rounded) > budget * digits_per_block { fail :over_budget(budget) }
+  printing.numeral(rounded)
 }
 
 // A value prints exactly, and as a sum if it has gaps, such as "1e1000000000 - 0.25".
