@@ -8,6 +8,7 @@ pub module
 
 import ./src/blocks { Block, Builder, base, digits_per_block, negation, sign_of }
 import ./src/exponents { digit_count }
+import ./src/multiples
 import ./src/order
 import ./src/parsing
 import ./src/printing
@@ -78,6 +79,15 @@ pub fn SparseDecimal.add(edit self, other: SparseDecimal, budget: Size) fails Re
 pub fn SparseDecimal.times(self, other: SparseDecimal, budget: Size) -> SparseDecimal
     fails Refusal {
   SparseDecimal { blocks: products.product(@blocks, other.blocks, budget) }
+}
+
+// Whether this value is a whole number times the divisor. Only zero is a multiple of zero.
+//
+// The divisor may have any exponent, but its own digits are written out. So it's refused if it has
+// more than `max_digits` significant digits, counting those in its gaps.
+pub fn SparseDecimal.is_multiple_of(self, divisor: SparseDecimal, max_digits: Size = 100) -> Bool
+    fails Refusal {
+  multiples.is_multiple(@blocks, divisor.blocks, max_digits)
 }
 
 // Rounds to at most `digits` significant digits, and writes one numeral with no trailing zeros.

@@ -7,6 +7,8 @@ pub type Refusal =
   | out_of_range
   // The text stops being a number at this byte offset.
   | malformed(Size)
+  // The divisor has more significant digits than this `max_digits`.
+  | long_divisor(Size)
 
 pub Refusal is Shown {
   fn text(self) -> Text {
@@ -14,6 +16,7 @@ pub Refusal is Shown {
       :over_budget(budget) => "the number needs more than its budget of {budget.with_noun("block")}"
       :out_of_range => "the number needs an exponent outside -1.8e18 to 1.8e18"
       :malformed(offset) => "the text stops being a number at byte {offset}"
+      :long_divisor(limit) => "the divisor has more digits than max_digits, which is {limit}"
     }
   }
 }
