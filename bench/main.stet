@@ -1,0 +1,51 @@
+// Times each operation on everyday prices, on values that are mostly gaps, and on dense ones.
+import random
+import sparsedecimal { SparseDecimal }
+import extra/timing
+
+const budget = 1_000_000
+const samples = 16
+
+fn price(edit rng: random.Rng) -> Text { "{rng.below(10_000)}.{rng.below(100).zero_pad(2)}" }
+
+fn sparse(edit rng: random.Rng) -> Text {
+  List.filled_by(100, _ => "{rng.below(4) + 1}e{rng.below(2_000_000_000_000)}").join(" - ")
+}
+
+fn dense(edit rng: random.Rng) -> Text { List.filled_by(1800, _ => "{rng.below(10)}").join("") }
+
+fn time_operations(edit bench: timing.Bench, shape: Str, texts: [Text]) {
+  values = texts.map(text => SparseDecimal.parse_sum(text, budget))
+  singles = timing.inputs(values)
+  pairs = timing.inputs(List.filled_by(values.size - 1, i => (values[i], values[i + 1])))
+  step = SparseDecimal.parse("0.07", budget)
+
+  bench.time("{shape}: parse", timing.inputs(texts), text => {
+    if text.has(' ') {
+      SparseDecimal.parse_sum(text, budget)
+    } else {
+      SparseDecimal.parse(text, budget)
+    }
+  })
+
+  bench.time("{shape}: plus", pairs, pair => pair.0.plus(pair.1, budget))
+  bench.time("{shape}: times", pairs, pair => pair.0.times(pair.1, budget))
+  bench.time("{shape}: compare", pairs, pair => pair.0.compare(pair.1))
+  bench.time("{shape}: is_multiple_of", singles, value => value.is_multiple_of(step))
+  bench.time("{shape}: rounded_text", singles, value => value.rounded_text(5, budget))
+}
+
+fn main() {
+  var rng = random.new(1)
+  shapes = [
+    ("price", List.filled_by(samples, _ => price(edit rng))),
+    ("100 sparse blocks", List.filled_by(samples, _ => sparse(edit rng))),
+    ("100 dense blocks", List.filled_by(samples, _ => dense(edit rng))),
+  ]
+
+  report = timing.run((edit bench) => {
+    for (shape, texts) in shapes { time_operations(edit bench, shape, texts) }
+  })
+
+  Console.print(report.text())
+}
