@@ -1,0 +1,59 @@
+// Runs each operation on large values, checks the answers, and prints how long they took.
+import sparsedecimal { SparseDecimal }
+
+const budget = 2_000_000
+
+fn check(title: Str, holds: fn() -> Bool fails sparsedecimal.Refusal) {
+  start = Clock.monotonic()
+  if not holds() { panic("wrong answer: {title}") }
+  Console.print("{title}: {Clock.monotonic() - start}")
+}
+
+// Returns 1 + x + … + x^(count - 1), where x is 10^gap.
+fn series(count: Int, gap: Int) -> SparseDecimal {
+  var total = SparseDecimal.zero()
+  for i in 0..count { total.add(SparseDecimal.parse("1e{i * gap}", 1), budget) }
+  total
+}
+
+fn check_sparse_values() {
+  value = series(1_000_000, 1_000_000_000_000)
+  check("print and parse a million sparse blocks", () => {
+    SparseDecimal.parse_sum("{value}", budget) == value
+  })
+
+  check("add, subtract and compare them", () => {
+    value.plus(value, budget).minus(value, budget).compare(value) == 0
+  })
+
+  check("round them", () => value.rounded_text(3, 1, :up) == "1.01e999999000000000000")
+
+  // Each of the million terms leaves a remainder of 1.
+  check("test them for a multiple of 99", () => {
+    value.minus(SparseDecimal.from_int(1, 1), budget).is_multiple_of(SparseDecimal.from_int(99, 1))
+  })
+
+  check("make them as a product of 1,000 blocks by 1,000", () => {
+    series(1000, 1_000_000_000_000).times(series(1000, 1_000_000_000_000_000), budget) == value
+  })
+
+  check("refuse their square", () => {
+    _ = value.times(value, 1000) catch :over_budget(_) { return true }
+    false
+  })
+}
+
+fn check_dense_values() {
+  long = "1.{"8573910246".repeat(1_000_000)}"
+  check("parse and print ten million digits", () => "{SparseDecimal.parse(long, budget)}" == long)
+  check("square 100,000 digits", () => {
+    threes = SparseDecimal.parse("3".repeat(100_000), budget)
+    square = SparseDecimal.parse("{"1".repeat(99_999)}0{"8".repeat(99_999)}9", budget)
+    threes.times(threes, budget) == square
+  })
+}
+
+fn main() {
+  check_sparse_values()
+  check_dense_values()
+}
