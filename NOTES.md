@@ -12,3 +12,11 @@
 4. A short input can't stall my service or exhaust its memory, however wide its gaps are.
 5. I'm told that a value is a multiple of another exactly when it is.
 6. Rounded text is what I'd get by writing out every digit and rounding once, even if a digit a billion places away decides it.
+
+## Other rules
+- A value keeps no scale and zero has no sign, so 1.50 prints as 1.5, and -0 as 0. Rounded text has no trailing zeros after its point either.
+- A numeral prints with an exponent only if it's below 1e-6 or at least 1e21 in size.
+- `parse` takes no spaces, digit separators, NaN or infinities.
+- Zero may be written with any exponent. Any other numeral whose exponent is beyond ±3.6e18 is out of range, even in a sum where it would cancel.
+- Zero is a multiple of everything, and is the only multiple of zero. A divisor that's too long is refused whatever the value is.
+- Only a result counts against the budget, so an operand may be larger than it.
