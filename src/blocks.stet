@@ -21,6 +21,27 @@ pub type Column = Int where -base <= it <= base
 
 pub data Block { position: Position, digits: Digits }
 
+// What a 1 is worth at a position. Claims have no fractions, so they count in units of the lowest
+// position that an Int could name.
+pub spec fn weight(position: Int) -> Int {
+  opaque
+
+  decreases position - Int.min_value()
+  claim result >= 1
+
+  if position <= Int.min_value() { 1 } else { base * weight(position - 1) }
+}
+
+pub spec fn value_of(blocks: [Block]) -> Int {
+  top = blocks.last() else return 0
+  value_of(blocks[..blocks.size - 1]) + top.digits * weight(top.position)
+}
+
+pub proof fn next_weight(position: Int) {
+  require position >= Int.min_value()
+  claim weight(position + 1) == base * weight(position)
+}
+
 // Each value has just one list of blocks in this form, so equal values have equal lists.
 pub spec fn is_canonical(blocks: [Block]) -> Bool {
   (every block in blocks { block.digits != 0 })
@@ -46,11 +67,18 @@ pub type Builder {
   pub readonly next: Int = Int.min_value(),
   carry: Carry = 0,
 }
+  claim is_canonical(@blocks) and @blocks.size <= @budget
+  claim if @blocks.last() is some(top) { top.position < @next }
+
+// The total of the columns so far.
+pub spec fn Builder.value(self) -> Int { value_of(@blocks) + @carry * weight(@next) }
 
 type Carry = Int where -1 <= it <= 1
 
 // Reserves room for `expected` blocks, as far as the budget allows.
 pub fn Builder.new(budget: Size, expected: Int) -> Builder {
+  claim result.value() == 0 and result.budget == budget and result.next == Int.min_value()
+
   var builder = Builder { budget }
   builder.blocks.reserve_exact(min(expected, budget))
   builder
@@ -59,26 +87,48 @@ pub fn Builder.new(budget: Size, expected: Int) -> Builder {
 pub fn Builder.push(edit self, position: Int, column: Column) {
   require @next <= position < Int.max_value()
 
+  claim if succeeds { @value() == (old self).value() + column * weight(position) }
+  claim if succeeds { @next == position + 1 }
+  claim @budget == old @budget
+
   if @carry != 0 and @next < position { @settle(@next, 0) }
   @settle(position, column)
 }
 
 pub fn Builder.finish(take self) -> List<Block> {
+  claim if succeeds { is_canonical(result) and result.size <= old @budget }
+  claim if succeeds { value_of(result) == (old self).value() }
+
   if @carry != 0 { @settle(@next, 0) }
   @blocks
 }
 
 // Adds the carry to a column, stores what belongs at this position, and carries the rest.
 fn Builder.settle(edit self, position: Int, column: Column) {
+  proved require position == @next or (position > @next and @carry == 0)
+
+  claim if succeeds { @value() == (old self).value() + column * weight(position) }
+  claim @next == position + 1 and @budget == old @budget
+  claim if column == 0 { @carry == 0 }
+
+  proof next_weight(position)
   var total = column + @carry
   if edit @blocks.last() is some(below)
       and below.digits.abs() == half
       and below.position + 1 == position
       and total % 2 != 0 {
+    proof next_weight(below.position)
     total += below.digits.sign()
     below.digits = -below.digits
   }
 
+  prove if @blocks.size > 0 {
+    @blocks[..@blocks.size - 1] == (old @blocks)[..@blocks.size - 1]
+  }
+
+  prove value_of(@blocks) + total * weight(position)
+    == (old self).value() + column * weight(position)
+  prove is_canonical(@blocks)
   @carry = Int(total > half) - Int(total < -half)
   @next = position + 1
   digits = total - @carry * base

@@ -1,13 +1,19 @@
 // Adds and subtracts by merging lists of blocks.
-import ./blocks { Block, Builder }
+import ./blocks { Block, Builder, is_canonical, value_of }
 import ./refusal { Refusal }
 
 pub type Sign = Int where it == -1 or it == 1
 
 // Returns `left + sign * right`.
 pub fn sum(left: [Block], right: [Block], sign: Sign, budget: Size) -> List<Block> {
+  claim if succeeds { is_canonical(result) and result.size <= budget }
+  claim if succeeds { value_of(result) == value_of(left) + sign * value_of(right) }
+
   var builder = Builder.new(budget, left.size + right.size), i = 0, j = 0
   while i < left.size or j < right.size {
+    invariant builder.budget == budget
+    invariant builder.value() == value_of(left[..i]) + sign * value_of(right[..j])
+
     if j == right.size or (i < left.size and left[i].position < right[j].position) {
       builder.push(left[i].position, left[i].digits)
       i += 1
