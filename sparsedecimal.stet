@@ -6,7 +6,9 @@
 
 pub module
 
-import ./src/blocks { Block, Builder, base, digits_per_block, negation, sign_of }
+import ./src/blocks {
+  Block, Builder, base, digits_per_block, is_canonical, negation, sign_of, value_of,
+}
 import ./src/exponents { digit_count }
 import ./src/multiples
 import ./src/order
@@ -21,27 +23,41 @@ pub type Refusal = refusal.Refusal
 pub type DigitCount = Int where it >= 1
 
 // `==` compares values, however they were written, and a SparseDecimal can be the key of a Map.
-pub type SparseDecimal { internal blocks: List<Block> }
+pub type SparseDecimal { internal readonly blocks: List<Block> }
+  claim is_canonical(@blocks)
 
 SparseDecimal is Equal
+
+// The number itself, for claims, as a count of units that are smaller than any digit.
+pub spec fn SparseDecimal.value(self) -> Int { value_of(@blocks) }
 
 pub fn SparseDecimal.zero() -> SparseDecimal { SparseDecimal { blocks: [] } }
 
 pub fn SparseDecimal.from_int(number: Int, budget: Size) -> SparseDecimal fails Refusal {
+  claim if succeeds { result.block_count() <= budget }
+
   var builder = Builder.new(budget, 2)
   builder.push(0, number % base)
   builder.push(1, number / base)
+  SparseDecimal.from_builder(builder)
+}
+
+internal fn SparseDecimal.from_builder(take builder: Builder) -> SparseDecimal {
   SparseDecimal { blocks: builder.finish() }
 }
 
 // Reads a numeral such as 12, -0.5, .5, 5. or +1.25E-1000000000, with no spaces around it.
 pub fn SparseDecimal.parse(text: Str, budget: Size) -> SparseDecimal fails Refusal {
+  claim if succeeds { result.block_count() <= budget }
+
   SparseDecimal { blocks: parsing.parse(text, budget) }
 }
 
 // Reads numerals that are joined by " + " or " - ", which is how a value prints. The budget only
 // applies to their total.
 pub fn SparseDecimal.parse_sum(text: Str, budget: Size) -> SparseDecimal fails Refusal {
+  claim if succeeds { result.block_count() <= budget }
+
   SparseDecimal { blocks: parsing.parse_sum(text, budget) }
 }
 
@@ -54,7 +70,11 @@ pub fn SparseDecimal.is_zero(self) -> Bool { @blocks.is_empty() }
 pub fn SparseDecimal.sign(self) -> Int { sign_of(@blocks) }
 
 // The result has as many blocks as this value does, so it needs no budget.
-pub fn SparseDecimal.negated(self) -> SparseDecimal { SparseDecimal { blocks: negation(@blocks) } }
+pub fn SparseDecimal.negated(self) -> SparseDecimal {
+  claim result.value() == -@value() and result.block_count() == @block_count()
+
+  SparseDecimal { blocks: negation(@blocks) }
+}
 
 // Returns -1, 0 or 1 as this value is less than, equal to or greater than the other.
 pub fn SparseDecimal.compare(self, other: SparseDecimal) -> Int {
@@ -62,22 +82,33 @@ pub fn SparseDecimal.compare(self, other: SparseDecimal) -> Int {
 }
 
 pub fn SparseDecimal.plus(self, other: SparseDecimal, budget: Size) -> SparseDecimal fails Refusal {
+  claim if succeeds { result.value() == @value() + other.value() }
+  claim if succeeds { result.block_count() <= budget }
+
   SparseDecimal { blocks: sums.sum(@blocks, other.blocks, 1, budget) }
 }
 
 pub fn SparseDecimal.minus(self, other: SparseDecimal, budget: Size) -> SparseDecimal
     fails Refusal {
+  claim if succeeds { result.value() == @value() - other.value() }
+  claim if succeeds { result.block_count() <= budget }
+
   SparseDecimal { blocks: sums.sum(@blocks, other.blocks, -1, budget) }
 }
 
 // Like `plus`, but changes this value. It's quicker for a running total that has many blocks.
 pub fn SparseDecimal.add(edit self, other: SparseDecimal, budget: Size) fails Refusal {
+  claim if succeeds { @value() == (old self).value() + other.value() }
+  claim if succeeds { @block_count() <= budget } else { self == old self }
+
   sums.add_to(edit @blocks, other.blocks, budget)
 }
 
 // Takes time in proportion to the two block counts multiplied together, at worst.
 pub fn SparseDecimal.times(self, other: SparseDecimal, budget: Size) -> SparseDecimal
     fails Refusal {
+  claim if succeeds { result.block_count() <= budget }
+
   SparseDecimal { blocks: products.product(@blocks, other.blocks, budget) }
 }
 

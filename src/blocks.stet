@@ -52,10 +52,12 @@ pub spec fn is_canonical(blocks: [Block]) -> Bool {
 // form that leaves that position even is the one that's used. This rule is the same for both signs,
 // so negating a value just negates its blocks.
 pub spec fn may_follow(lower: Block, upper: Block) -> Bool {
-  lower.position < upper.position
-    and if upper.position == lower.position + 1 and lower.digits.abs() == half {
-      upper.digits % 2 == 0
-    }
+  fits_above(lower, upper.position, upper.digits)
+}
+
+pub spec fn fits_above(lower: Block, position: Int, digits: Int) -> Bool {
+  lower.position < position
+    and if position == lower.position + 1 and lower.digits.abs() == half { digits % 2 == 0 }
 }
 
 // Takes columns from the lowest position up, and makes canonical blocks of them. It never takes a
@@ -75,9 +77,16 @@ pub spec fn Builder.value(self) -> Int { value_of(@blocks) + @carry * weight(@ne
 
 type Carry = Int where -1 <= it <= 1
 
+// Whether the result so far could be joined on above `lower`.
+pub spec fn Builder.follows(self, lower: Block) -> Bool {
+  (@blocks.is_empty() or may_follow(lower, @blocks[0]))
+    and (@carry == 0 or @next > lower.position + 1)
+}
+
 // Reserves room for `expected` blocks, as far as the budget allows.
 pub fn Builder.new(budget: Size, expected: Int) -> Builder {
   claim result.value() == 0 and result.budget == budget and result.next == Int.min_value()
+  claim every lower: Block { result.follows(lower) }
 
   var builder = Builder { budget }
   builder.blocks.reserve_exact(min(expected, budget))
@@ -90,6 +99,11 @@ pub fn Builder.push(edit self, position: Int, column: Column) {
   claim if succeeds { @value() == (old self).value() + column * weight(position) }
   claim if succeeds { @next == position + 1 }
   claim @budget == old @budget
+  claim every lower: Block {
+    if succeeds and (old self).follows(lower) and fits_above(lower, position, column) {
+      @follows(lower)
+    }
+  }
 
   if @carry != 0 and @next < position { @settle(@next, 0) }
   @settle(position, column)
@@ -98,6 +112,17 @@ pub fn Builder.push(edit self, position: Int, column: Column) {
 pub fn Builder.finish(take self) -> List<Block> {
   claim if succeeds { is_canonical(result) and result.size <= old @budget }
   claim if succeeds { value_of(result) == (old self).value() }
+  claim if succeeds and result.first() is some(bottom) {
+    every lower: Block {
+      if (old self).follows(lower) { may_follow(lower, bottom) }
+    }
+  }
+
+  claim if succeeds and result.last() is some(top) {
+    every upper: Block {
+      if old @next < upper.position { may_follow(top, upper) }
+    }
+  }
 
   if @carry != 0 { @settle(@next, 0) }
   @blocks
@@ -110,6 +135,15 @@ fn Builder.settle(edit self, position: Int, column: Column) {
   claim if succeeds { @value() == (old self).value() + column * weight(position) }
   claim @next == position + 1 and @budget == old @budget
   claim if column == 0 { @carry == 0 }
+  claim if column == 0 and @blocks.last() is some(top) {
+    top.position < position or top.digits.abs() < half
+  }
+
+  claim every lower: Block {
+    if succeeds and (old self).follows(lower) and fits_above(lower, position, column) {
+      @follows(lower)
+    }
+  }
 
   proof next_weight(position)
   var total = column + @carry
@@ -145,5 +179,8 @@ pub fn sign_of(blocks: [Block]) -> Int {
 }
 
 pub fn negation(blocks: [Block]) -> List<Block> {
+  claim value_of(result) == -value_of(blocks) and result.size == blocks.size
+  claim if is_canonical(blocks) { is_canonical(result) }
+
   blocks.map(block => Block { ..block, digits: -block.digits })
 }

@@ -1,5 +1,7 @@
 // Reads numerals, such as -12.5e1000000000, straight into blocks.
-import ./blocks { Block, Builder, Column, digits_per_block, max_position, powers_of_ten }
+import ./blocks {
+  Block, Builder, Column, digits_per_block, is_canonical, max_position, powers_of_ten,
+}
 import ./refusal { Refusal }
 import ./wide { WideBuilder }
 
@@ -15,6 +17,8 @@ type Numeral { sign: Int, whole: [u8], fraction: [u8], exponent: WrittenExponent
 type Scanner { bytes: [u8], at: Size = 0 } where at <= bytes.size
 
 pub fn parse(text: Str, budget: Size) -> List<Block> {
+  claim if succeeds { is_canonical(result) and result.size <= budget }
+
   var scanner = Scanner { bytes: text.bytes }
   numeral = scanner.numeral()
   if not scanner.is_done() { fail Refusal.malformed(scanner.at) }
@@ -27,6 +31,8 @@ pub fn parse(text: Str, budget: Size) -> List<Block> {
 
 // The terms may overlap and come in any order, so their columns are sorted before any is carried.
 pub fn parse_sum(text: Str, budget: Size) -> List<Block> {
+  claim if succeeds { is_canonical(result) and result.size <= budget }
+
   var scanner = Scanner { bytes: text.bytes }, columns = List<(Int, Int)>(), sign = 1
   loop {
     numeral = scanner.numeral()

@@ -4,7 +4,7 @@
 // are added up one window of positions at a time, and a heap finds the rows that reach the next
 // window. So a gap is skipped in one step, dense factors pay for the heap once per row and window,
 // and no partial product is ever stored.
-import ./blocks { Block }
+import ./blocks { Block, is_canonical }
 import ./wide { WideBuilder, split }
 
 // One more column holds the window's carry, and each column has a bit in a u64.
@@ -25,6 +25,8 @@ type Window {
 }
 
 pub fn product(left: [Block], right: [Block], budget: Size) -> List<Block> {
+  claim if succeeds { is_canonical(result) and result.size <= budget }
+
   (shorter, longer) = if left.size <= right.size { (left, right) } else { (right, left) }
   first_rows = List.filled_by(shorter.size, i => row_at(shorter, longer, i, 0))
   var rows = Heap.of(first_rows, is_lower), window = Window {}

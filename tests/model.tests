@@ -75,7 +75,7 @@ pub fn random_columns(edit rng: random.Rng, most: Int = 6) -> List<(Int, Int)> {
 pub fn from_columns(columns: [(Int, Int)], budget: Size = ample) -> SparseDecimal {
   var builder = Builder.new(budget, 0)
   for (position, column) in columns { builder.push(position, column) }
-  SparseDecimal { blocks: builder.finish() }
+  SparseDecimal.from_builder(builder)
 }
 
 pub fn random_value(edit rng: random.Rng, most: Int = 6) -> SparseDecimal {
