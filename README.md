@@ -67,4 +67,12 @@ These times are from bench/main.stet, on one x86-64 core.
 | `rounded_text` to 5 digits | 270 ns | 320 ns | 320 ns |
 
 ## What's proved and what's tested
-Nothing is proved yet. Each operation is tested against a plain version that writes out every digit.
+Proved, for every call that returns:
+- `plus`, `minus`, `add` and `negated` are exact. Adding one value to another and subtracting it again gives back the first, if neither step is refused.
+- Two values are `==` exactly when they're the same number, and `compare` and `sign` are right.
+- No call gives a value with more blocks than its budget, and an `add` that's refused leaves the total as it was.
+
+Only tested, against a plain version that writes out every digit, and on cases with huge exponents:
+- That `parse`, `parse_sum`, `from_int`, `times`, `is_multiple_of` and both kinds of text give the right answer.
+- That a call is refused only when it has to be, and that `rounded_text` keeps to its budget.
+- That calls finish, in little time and memory, and without a panic. Overflow and indexes that aren't proved safe are checked at run time. test/large.stet runs the calls on a million blocks.

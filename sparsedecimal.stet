@@ -10,6 +10,7 @@ import ./src/blocks {
   Block, Builder, base, digits_per_block, is_canonical, negation, sign_of, value_of,
 }
 import ./src/exponents { digit_count }
+import ./src/lemmas
 import ./src/multiples
 import ./src/order
 import ./src/parsing
@@ -67,7 +68,13 @@ pub fn SparseDecimal.block_count(self) -> Size { @blocks.size }
 pub fn SparseDecimal.is_zero(self) -> Bool { @blocks.is_empty() }
 
 // Returns -1, 0 or 1.
-pub fn SparseDecimal.sign(self) -> Int { sign_of(@blocks) }
+pub fn SparseDecimal.sign(self) -> Int {
+  claim result == @value().sign()
+
+  proof lemmas.top_decides(@blocks, [])
+
+  sign_of(@blocks)
+}
 
 // The result has as many blocks as this value does, so it needs no budget.
 pub fn SparseDecimal.negated(self) -> SparseDecimal {
@@ -78,6 +85,10 @@ pub fn SparseDecimal.negated(self) -> SparseDecimal {
 
 // Returns -1, 0 or 1 as this value is less than, equal to or greater than the other.
 pub fn SparseDecimal.compare(self, other: SparseDecimal) -> Int {
+  claim result == (@value() - other.value()).sign()
+  claim (result == 0) == (self == other)
+  claim never panics
+
   order.compare(@blocks, other.blocks)
 }
 

@@ -1,5 +1,7 @@
 // Facts about lists of blocks that the proofs use. None of this is compiled.
-import ./blocks { Block, is_canonical, may_follow, value_of }
+import ./blocks {
+  Block, base, half, is_canonical, may_follow, fits_above, next_weight, value_of, weight,
+}
 
 pub proof fn each_follows_all_below(blocks: [Block]) {
   require is_canonical(blocks)
@@ -41,4 +43,86 @@ pub proof fn splice(blocks: [Block], start: Int, end: Int, middle: [Block]) {
   value_of_join(blocks[..end], blocks[end..])
   prove blocks[..start] + blocks[start..end] == blocks[..end]
   prove blocks[..end] + blocks[end..] == blocks
+}
+
+proof fn weights_grow(low: Int, high: Int) {
+  require low <= high
+  claim weight(low) <= weight(high)
+}
+
+pub spec fn fits_on(blocks: [Block], position: Int, digits: Int) -> Bool {
+  is_canonical(blocks) and if blocks.last() is some(top) { fits_above(top, position, digits) }
+}
+
+// The blocks under an even digit are worth less than `half / (base - 1)` at its position, and those
+// under an odd digit less than `(half - 1) / (base - 1)`. The two bounds add up to exactly 1.
+proof fn lower_blocks_are_small(blocks: [Block], position: Int, digits: Int) {
+  require fits_on(blocks, position, digits)
+  decreases blocks.size
+  claim (base - 1) * value_of(blocks).abs() < half * weight(position)
+  claim if digits % 2 != 0 {
+    (base - 1) * value_of(blocks).abs() < (half - 1) * weight(position)
+  }
+
+  if blocks.last() is some(top) {
+    lower_blocks_are_small(blocks[..blocks.size - 1], top.position, top.digits)
+    next_weight(top.position)
+    next_weight(top.position + 1)
+    if position > top.position + 1 { weights_grow(top.position + 2, position) }
+    unit = weight(top.position)
+    prove (top.digits * unit).abs() <= half * unit
+    prove if top.digits.abs() < half { (top.digits * unit).abs() <= (half - 1) * unit }
+    prove if top.digits.abs() < half - 1 { (top.digits * unit).abs() <= (half - 2) * unit }
+  }
+}
+
+// A larger digit at one position outweighs whatever is below it.
+proof fn larger_digit_wins(
+  left: [Block],
+  larger: Int,
+  right: [Block],
+  smaller: Int,
+  position: Int,
+) {
+  require fits_on(left, position, larger), fits_on(right, position, smaller), larger > smaller
+  claim value_of(left) + larger * weight(position) > value_of(right) + smaller * weight(position)
+
+  lower_blocks_are_small(left, position, larger)
+  lower_blocks_are_small(right, position, smaller)
+  prove if larger == smaller + 1 {
+    larger * weight(position) == smaller * weight(position) + weight(position)
+  }
+
+  prove if larger > smaller + 1 {
+    larger * weight(position) >= smaller * weight(position) + 2 * weight(position)
+  }
+}
+
+// If `left` reaches at least as high as `right`, their digits at its top position give their order.
+pub proof fn top_decides(left: [Block], right: [Block]) {
+  require is_canonical(left), is_canonical(right)
+  claim if left.last() is some(top)
+      and (right.size == 0 or right[right.size - 1].position < top.position) {
+    (value_of(left) - value_of(right)).sign() == top.digits.sign()
+  }
+
+  claim if left.last() is some(ours)
+      and right.last() is some(theirs)
+      and ours.position == theirs.position
+      and ours.digits > theirs.digits {
+    value_of(left) > value_of(right)
+  }
+
+  if left.last() is some(top) {
+    rest = left[..left.size - 1]
+    if right.last() is some(other) and other.position >= top.position {
+      if other.position == top.position and top.digits > other.digits {
+        larger_digit_wins(rest, top.digits, right[..right.size - 1], other.digits, top.position)
+      }
+    } else if top.digits > 0 {
+      larger_digit_wins(rest, top.digits, right, 0, top.position)
+    } else {
+      larger_digit_wins(right, 0, rest, top.digits, top.position)
+    }
+  }
 }
