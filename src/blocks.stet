@@ -151,18 +151,14 @@ fn Builder.settle(edit self, position: Int, column: Column) {
       and below.digits.abs() == half
       and below.position + 1 == position
       and total % 2 != 0 {
-    proof next_weight(below.position)
     total += below.digits.sign()
     below.digits = -below.digits
   }
 
-  prove if @blocks.size > 0 {
-    @blocks[..@blocks.size - 1] == (old @blocks)[..@blocks.size - 1]
-  }
-
+  // Changing the sign of half the base only moved value between two positions.
   prove value_of(@blocks) + total * weight(position)
     == (old self).value() + column * weight(position)
-  prove is_canonical(@blocks)
+
   @carry = Int(total > half) - Int(total < -half)
   @next = position + 1
   digits = total - @carry * base

@@ -18,12 +18,6 @@ pub proof fn value_of_join(lower: [Block], upper: [Block]) {
   claim value_of(lower + upper) == value_of(lower) + value_of(upper)
 }
 
-pub proof fn canonical_join(lower: [Block], upper: [Block]) {
-  require is_canonical(lower), is_canonical(upper)
-  require lower.size == 0 or upper.size == 0 or may_follow(lower[lower.size - 1], upper[0])
-  claim is_canonical(lower + upper)
-}
-
 // Replacing a range keeps a list canonical if the new blocks fit at both of its ends.
 pub proof fn splice(blocks: [Block], start: Int, end: Int, middle: [Block]) {
   require 0 <= start <= end <= blocks.size, is_canonical(blocks), is_canonical(middle)
@@ -35,14 +29,9 @@ pub proof fn splice(blocks: [Block], start: Int, end: Int, middle: [Block]) {
     == value_of(blocks) - value_of(blocks[start..end]) + value_of(middle)
 
   each_follows_all_below(blocks)
-  canonical_join(blocks[..start], middle)
-  canonical_join(blocks[..start] + middle, blocks[end..])
   value_of_join(blocks[..start], middle)
-  value_of_join(blocks[..start] + middle, blocks[end..])
   value_of_join(blocks[..start], blocks[start..end])
   value_of_join(blocks[..end], blocks[end..])
-  prove blocks[..start] + blocks[start..end] == blocks[..end]
-  prove blocks[..end] + blocks[end..] == blocks
 }
 
 proof fn weights_grow(low: Int, high: Int) {
@@ -50,7 +39,8 @@ proof fn weights_grow(low: Int, high: Int) {
   claim weight(low) <= weight(high)
 }
 
-pub spec fn fits_on(blocks: [Block], position: Int, digits: Int) -> Bool {
+// Whether canonical blocks could have these digits above them.
+spec fn fits_on(blocks: [Block], position: Int, digits: Int) -> Bool {
   is_canonical(blocks) and if blocks.last() is some(top) { fits_above(top, position, digits) }
 }
 
@@ -67,11 +57,8 @@ proof fn lower_blocks_are_small(blocks: [Block], position: Int, digits: Int) {
   if blocks.last() is some(top) {
     lower_blocks_are_small(blocks[..blocks.size - 1], top.position, top.digits)
     next_weight(top.position)
-    next_weight(top.position + 1)
     if position > top.position + 1 { weights_grow(top.position + 2, position) }
     unit = weight(top.position)
-    prove (top.digits * unit).abs() <= half * unit
-    prove if top.digits.abs() < half { (top.digits * unit).abs() <= (half - 1) * unit }
     prove if top.digits.abs() < half - 1 { (top.digits * unit).abs() <= (half - 2) * unit }
   }
 }
@@ -89,13 +76,6 @@ proof fn larger_digit_wins(
 
   lower_blocks_are_small(left, position, larger)
   lower_blocks_are_small(right, position, smaller)
-  prove if larger == smaller + 1 {
-    larger * weight(position) == smaller * weight(position) + weight(position)
-  }
-
-  prove if larger > smaller + 1 {
-    larger * weight(position) >= smaller * weight(position) + 2 * weight(position)
-  }
 }
 
 // If `left` reaches at least as high as `right`, their digits at its top position give their order.

@@ -23,7 +23,6 @@ pub fn sum(left: [Block], right: [Block], sign: Sign, budget: Size) -> List<Bloc
 
   var builder = Builder.new(budget, left.size + right.size), i = 0, j = 0
   while i < left.size or j < right.size {
-    invariant builder.budget == budget
     invariant builder.value() == value_of(left[..i]) + sign * value_of(right[..j])
     invariant every lower: Block {
       if is_below_sum(lower, left, right) { builder.follows(lower) }
@@ -84,7 +83,6 @@ fn affected_range(total: [Block], addend: [Block]) -> (Size, Size) {
   var end = start, top = addend[addend.size - 1].position
   while end < total.size and total[end].position <= top + 1 {
     invariant start <= end <= total.size and top >= addend[addend.size - 1].position
-    invariant every i in start..end { total[i].position <= top }
 
     top = max(top, total[end].position)
     end += 1
