@@ -51,7 +51,7 @@ A call that's refused changes nothing, and fails with a `Refusal`.
 | `:long_divisor(max_digits)` | The divisor has more significant digits, counting those in its gaps. |
 
 ## Choosing a budget
-A block takes 16 bytes, and holds 18 digits, a sign and a position. Blocks are lined up on the decimal point, so `19.99` takes two. A run of zeros or nines takes none. A number with n significant digits needs at most n / 18 + 3, wherever its point is.
+A block takes 16 bytes, and holds 18 digits, a sign and a position. Blocks are lined up on the decimal point, so `19.99` takes two. A run of zeros or nines costs at most one more, however long it is. A number with n significant digits needs at most n / 18 + 3, wherever its point is.
 
 No call's memory depends on how wide a gap is, and only `is_multiple_of` takes longer for a wider one, by its logarithm. The slowest call is `times`, which may multiply every pair of blocks. So the budget bounds time too: with 1,000 blocks, a product takes under 0.1 s.
 
@@ -68,7 +68,7 @@ These times are from bench/main.stet, on one x86-64 core.
 
 ## What's proved and what's tested
 Proved, for every call that returns:
-- `plus`, `minus`, `add` and `negated` are exact. Adding one value to another and subtracting it again gives back the first, if neither step is refused.
+- `plus`, `minus`, `add` and `negated` are exact. Adding a tiny value to a huge one and subtracting the huge one gives back the tiny one, if neither step is refused.
 - Two values are `==` exactly when they're the same number, and `compare` and `sign` are right.
 - No call gives a value with more blocks than its budget, and an `add` that's refused leaves the total as it was.
 
