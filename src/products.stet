@@ -25,6 +25,8 @@ type Window {
 }
 
 pub fn product(left: [Block], right: [Block], budget: Size) -> List<Block> {
+  proved require is_canonical(left) and is_canonical(right)
+
   claim if succeeds { is_canonical(result) and result.size <= budget }
 
   (shorter, longer) = if left.size <= right.size { (left, right) } else { (right, left) }
