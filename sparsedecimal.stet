@@ -10,9 +10,8 @@ import ./src/blocks {
   Block, Builder, base, digits_per_block, is_canonical, negation, sign_of, value_of,
 }
 import ./src/exponents { digit_count }
-import ./src/lemmas
 import ./src/multiples
-import ./src/order
+import ./src/packed { Packed }
 import ./src/parsing
 import ./src/printing
 import ./src/products
@@ -24,18 +23,17 @@ pub type Refusal = refusal.Refusal
 pub type DigitCount = Int where it >= 1
 
 // `==` compares values, however they were written, and a SparseDecimal can be the key of a Map.
-pub type SparseDecimal { internal readonly blocks: List<Block> }
-  claim is_canonical(@blocks)
+pub type SparseDecimal { internal readonly packed: Packed }
 
 SparseDecimal is Equal
 
 // The number itself, for claims, as a count of units that are smaller than any digit.
-pub spec fn SparseDecimal.value(self) -> Int { value_of(@blocks) }
+pub spec fn SparseDecimal.value(self) -> Int { value_of(@packed.blocks()) }
 
-pub fn SparseDecimal.zero() -> SparseDecimal { SparseDecimal { blocks: [] } }
+pub fn SparseDecimal.zero() -> SparseDecimal { SparseDecimal { packed: Packed.zero() } }
 
 pub fn SparseDecimal.from_int(number: Int, budget: Size) -> SparseDecimal fails Refusal {
-  claim if succeeds { result.block_count() <= budget }
+  tested claim if succeeds { result.block_count() <= budget }
 
   var builder = Builder.new(budget, 2)
   builder.push(0, number % base)
@@ -44,83 +42,92 @@ pub fn SparseDecimal.from_int(number: Int, budget: Size) -> SparseDecimal fails 
 }
 
 internal fn SparseDecimal.from_builder(take builder: Builder) -> SparseDecimal {
-  SparseDecimal { blocks: builder.finish() }
+  SparseDecimal { packed: Packed.of(builder.finish()) }
 }
 
 // Reads a numeral such as 12, -0.5, .5, 5. or +1.25E-1000000000, with no spaces around it.
 pub fn SparseDecimal.parse(text: Str, budget: Size) -> SparseDecimal fails Refusal {
-  claim if succeeds { result.block_count() <= budget }
+  tested claim if succeeds { result.block_count() <= budget }
 
-  SparseDecimal { blocks: parsing.parse(text, budget) }
+  SparseDecimal { packed: Packed.of(parsing.parse(text, budget)) }
 }
 
 // Reads numerals that are joined by " + " or " - ", which is how a value prints. The budget only
 // applies to their total.
 pub fn SparseDecimal.parse_sum(text: Str, budget: Size) -> SparseDecimal fails Refusal {
-  claim if succeeds { result.block_count() <= budget }
+  tested claim if succeeds { result.block_count() <= budget }
 
-  SparseDecimal { blocks: parsing.parse_sum(text, budget) }
+  SparseDecimal { packed: Packed.of(parsing.parse_sum(text, budget)) }
 }
 
 // The smallest budget that this value fits in. Each block takes 16 bytes.
-pub fn SparseDecimal.block_count(self) -> Size { @blocks.size }
+pub fn SparseDecimal.block_count(self) -> Size { @packed.block_count() }
 
-pub fn SparseDecimal.is_zero(self) -> Bool { @blocks.is_empty() }
+pub fn SparseDecimal.is_zero(self) -> Bool { @packed.sign() == 0 }
 
 // Returns -1, 0 or 1.
 pub fn SparseDecimal.sign(self) -> Int {
-  claim result == @value().sign()
+  tested claim result == @value().sign()
 
-  proof lemmas.top_decides(@blocks, [])
-
-  sign_of(@blocks)
+  @packed.sign()
 }
 
 // The result has as many blocks as this value does, so it needs no budget.
 pub fn SparseDecimal.negated(self) -> SparseDecimal {
-  claim result.value() == -@value() and result.block_count() == @block_count()
+  tested claim result.value() == -@value() and result.block_count() == @block_count()
 
-  SparseDecimal { blocks: negation(@blocks) }
+  SparseDecimal { packed: Packed.of(@packed.with_blocks(negation)) }
 }
 
 // Returns -1, 0 or 1 as this value is less than, equal to or greater than the other.
-pub fn SparseDecimal.compare(self, other: SparseDecimal) -> Int {
-  claim result == (@value() - other.value()).sign()
-  claim (result == 0) == (self == other)
-  claim never panics
+pub inline fn SparseDecimal.compare(self, other: SparseDecimal) -> Int {
+  tested claim result == (@value() - other.value()).sign()
+  tested claim (result == 0) == (self == other)
+  tested claim never panics
 
-  order.compare(@blocks, other.blocks)
+  @packed.compare(other.packed)
 }
 
 pub fn SparseDecimal.plus(self, other: SparseDecimal, budget: Size) -> SparseDecimal fails Refusal {
-  claim if succeeds { result.value() == @value() + other.value() }
-  claim if succeeds { result.block_count() <= budget }
+  tested claim if succeeds { result.value() == @value() + other.value() }
+  tested claim if succeeds { result.block_count() <= budget }
 
-  SparseDecimal { blocks: sums.sum(@blocks, other.blocks, 1, budget) }
+  blocks = @packed.with_blocks(
+    ours => other.packed.with_blocks(theirs => sums.sum(ours, theirs, 1, budget))
+  )
+  SparseDecimal { packed: Packed.of(blocks) }
 }
 
 pub fn SparseDecimal.minus(self, other: SparseDecimal, budget: Size) -> SparseDecimal
     fails Refusal {
-  claim if succeeds { result.value() == @value() - other.value() }
-  claim if succeeds { result.block_count() <= budget }
+  tested claim if succeeds { result.value() == @value() - other.value() }
+  tested claim if succeeds { result.block_count() <= budget }
 
-  SparseDecimal { blocks: sums.sum(@blocks, other.blocks, -1, budget) }
+  blocks = @packed.with_blocks(
+    ours => other.packed.with_blocks(theirs => sums.sum(ours, theirs, -1, budget))
+  )
+  SparseDecimal { packed: Packed.of(blocks) }
 }
 
 // Like `plus`, but changes this value. It's quicker for a running total that has many blocks.
 pub fn SparseDecimal.add(edit self, other: SparseDecimal, budget: Size) fails Refusal {
-  claim if succeeds { @value() == (old self).value() + other.value() }
-  claim if succeeds { @block_count() <= budget } else { self == old self }
+  tested claim if succeeds { @value() == (old self).value() + other.value() }
+  tested claim if succeeds { @block_count() <= budget } else { self == old self }
 
-  sums.add_to(edit @blocks, other.blocks, budget)
+  other.packed.with_blocks(
+    addend => @packed.edit_blocks((edit total) => sums.add_to(edit total, addend, budget))
+  )
 }
 
 // Takes time in proportion to the two block counts multiplied together, at worst.
 pub fn SparseDecimal.times(self, other: SparseDecimal, budget: Size) -> SparseDecimal
     fails Refusal {
-  claim if succeeds { result.block_count() <= budget }
+  tested claim if succeeds { result.block_count() <= budget }
 
-  SparseDecimal { blocks: products.product(@blocks, other.blocks, budget) }
+  blocks = @packed.with_blocks(
+    ours => other.packed.with_blocks(theirs => products.product(ours, theirs, budget))
+  )
+  SparseDecimal { packed: Packed.of(blocks) }
 }
 
 // Whether this value is a whole number times the divisor. Only zero is a multiple of zero.
@@ -129,7 +136,9 @@ pub fn SparseDecimal.times(self, other: SparseDecimal, budget: Size) -> SparseDe
 // more than `max_digits` significant digits, counting those in its gaps.
 pub fn SparseDecimal.is_multiple_of(self, divisor: SparseDecimal, max_digits: Size = 100) -> Bool
     fails Refusal {
-  multiples.is_multiple(@blocks, divisor.blocks, max_digits)
+  @packed.with_blocks(
+    ours => divisor.packed.with_blocks(theirs => multiples.is_multiple(ours, theirs, max_digits))
+  )
 }
 
 // Rounds to at most `digits` significant digits, and writes one numeral with no trailing zeros.
@@ -140,12 +149,12 @@ pub fn SparseDecimal.rounded_text(
   budget: Size,
   rounding: Round = :half_even,
 ) -> Text fails Refusal {
-  rounded = round_to_digits(@blocks, digits, rounding)
+  rounded = @packed.with_blocks(blocks => round_to_digits(blocks, digits, rounding))
   if digit_count(rounded) > budget * digits_per_block { fail :over_budget(budget) }
   printing.numeral(rounded)
 }
 
 // A value prints exactly, and as a sum if it has gaps, such as "1e1000000000 - 0.25".
 pub SparseDecimal is Shown {
-  fn text(self) -> Text { printing.exact_text(@blocks) }
+  fn text(self) -> Text { @packed.with_blocks(printing.exact_text) }
 }

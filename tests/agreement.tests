@@ -4,6 +4,7 @@ import random
 import ../sparsedecimal { Refusal, SparseDecimal }
 import ../src/blocks { Block, negation, sign_of }
 import ../src/order
+import ../src/packed { Packed }
 import ../src/sums
 import ./model { ample, random_value }
 import ./numerals { damaged_numeral, random_numeral, random_sum, samples }
@@ -21,7 +22,12 @@ fn outcome<T>(call: fn() -> T fails Refusal) -> Outcome<T> {
   :answered(answer)
 }
 
-fn blocks_of(value: SparseDecimal) -> List<Block> { value.blocks }
+// It panics unless the value is packed in the one way that its blocks should be.
+fn blocks_of(value: SparseDecimal) -> List<Block> {
+  blocks = value.packed.blocks()
+  if Packed.of(blocks) != value.packed { panic("a value is packed wrongly") }
+  blocks
+}
 
 fn expect_same_reading(text: Str, budget: Size) {
   expect outcome(() => blocks_of(SparseDecimal.parse(text, budget)))

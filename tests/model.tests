@@ -41,9 +41,9 @@ pub fn units(digits: Int, position: Int) -> Integer {
 // comparison with the model checks that too.
 pub fn expanded(value: SparseDecimal) -> Integer {
   var total = Integer.from_int(0)
-  for i, block in value.blocks {
+  for i, block in value.packed.blocks() {
     if block.digits == 0 { panic("an empty block is stored") }
-    if value.blocks.get(i + 1) is some(above) {
+    if value.packed.blocks().get(i + 1) is some(above) {
       if above.position <= block.position { panic("blocks are out of order") }
       is_tie = block.digits.abs() == half and above.position == block.position + 1
       if is_tie and above.digits % 2 != 0 { panic("half the base is under an odd block") }

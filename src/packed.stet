@@ -1,0 +1,130 @@
+// How a value's blocks are laid out in memory.
+//
+// Most numbers are short, with blocks at just two neighboring positions, and those need no heap. A
+// long one keeps a list, but has its highest digits in the same two words as a short one does. So
+// most comparisons look at one word, and don't care which kind of value they have.
+import hint
+import ./blocks { Block, Digits, is_canonical, max_position }
+import ./order
+
+// A short value's highest block is in this range, which is from 1e-126 to 5e125.
+const min_short_position = -7
+const max_short_position = 6
+
+pub type ShortPosition = Int where min_short_position <= it <= max_short_position
+
+// A rank's magnitude has a tier in its top four bits, and anything up to half the base below them.
+const tier_size = 1 << 59
+const top_tier = 15
+
+// `high` is at `position`, and `low` is just below it. `high` is only 0 if `low` is too.
+pub data Short { position: Int, high: Digits, low: Digits }
+
+// Each value is packed in just one way, and values are in order of `rank` and then of `next`.
+pub type Packed {
+  // Has the value's sign. Its tier gives the highest block's position, and the rest gives that
+  // block's digits. But the lowest and highest tiers have all the positions that aren't short, and
+  // there the rest gives the position.
+  rank: Int = 0,
+  // The highest digits that aren't in the rank.
+  next: Digits = 0,
+  long: Box<Long>? = none,
+}
+  tested claim is_canonical(@blocks()) and @is_short() == fits_short(@blocks())
+  tested claim (@rank, @next) == rank_and_next(@blocks())
+
+Packed is Equal
+
+data Long { blocks: List<Block> }
+
+pub fn Packed.zero() -> Packed { Packed {} }
+
+pub fn Packed.of(take blocks: List<Block>) -> Packed {
+  proved require is_canonical(blocks)
+
+  (rank, next) = rank_and_next(blocks)
+  Packed { rank, next, long: if fits_short(blocks) { none } else { Box.of(Long { blocks }) } }
+}
+
+inline fn fits_short(blocks: [Block]) -> Bool {
+  top = blocks.last() else return true
+  min_short_position <= top.position <= max_short_position
+    and blocks[0].position >= top.position - 1
+}
+
+inline fn short_rank(position: ShortPosition, high: Digits) -> Int {
+  offset = (position - min_short_position + 1) * tier_size
+  high + if high < 0 { -offset } else { offset }
+}
+
+inline fn rank_and_next(blocks: [Block]) -> (Int, Digits) {
+  top = blocks.last() else return (0, 0)
+  if ShortPosition.of(top.position) is some(position) {
+    below = blocks[max(blocks.size - 2, 0)]
+    next = if below.position == position - 1 { below.digits } else { 0 }
+    return (short_rank(position, top.digits), next)
+  }
+
+  tier = if top.position < 0 { 0 } else { top_tier }
+  (top.digits.sign() * (tier * tier_size + top.position + max_position + 1), top.digits)
+}
+
+pub inline fn Packed.is_short(self) -> Bool { @long is none }
+
+// Only means anything for a short value. Zero is at a position just below those of the others.
+pub inline fn Packed.short(self) -> Short {
+  size = @rank.abs()
+  digits = size % tier_size
+  Short {
+    position: size / tier_size + min_short_position - 1,
+    high: if @rank < 0 { -digits } else { digits },
+    low: @next,
+  }
+}
+
+// Lends the value's blocks to `visit`, without allocating.
+pub inline fn Packed.with_blocks<T: Owned, E>(self, visit: fn([Block]) -> T fails E) -> T fails E {
+  Short { position, high, low } = @short()
+  pair = [Block { position: position - 1, digits: low }, Block { position, digits: high }]
+  visit(if @long is some(long) { long.blocks[..] } else { pair[Int(low == 0) + Int(high == 0)..] })
+}
+
+pub fn Packed.blocks(self) -> List<Block> { @with_blocks(blocks => copy blocks) }
+
+pub fn Packed.block_count(self) -> Size {
+  if @long is some(long) { long.blocks.size } else { Int(@rank != 0) + Int(@next != 0) }
+}
+
+pub fn Packed.sign(self) -> Int { @rank.sign() }
+
+pub inline fn Packed.compare(self, other: Packed) -> Int {
+  if @rank != other.rank {
+    return if @rank < other.rank { -1 } else { 1 }
+  }
+
+  if @next != other.next {
+    return if @next < other.next { -1 } else { 1 }
+  }
+
+  if @is_short() & other.is_short() { return 0 }
+  hint.cold_path()
+  @compare_blocks(other)
+}
+
+fn Packed.compare_blocks(self, other: Packed) -> Int {
+  hint.no_inline()
+  @with_blocks(ours => other.with_blocks(theirs => order.compare(ours, theirs)))
+}
+
+// Lets `change` edit the value's blocks. If it fails, it has to leave them as they were.
+pub inline fn Packed.edit_blocks<E>(edit self, change: fn(edit List<Block>) fails E) fails E {
+  if edit @long is some(long) {
+    change(edit long.blocks)
+    (@rank, @next) = rank_and_next(long.blocks)
+    if fits_short(long.blocks) { @long = none }
+  } else {
+    var blocks = @blocks()
+    change(edit blocks)
+    self = Packed.of(blocks)
+  }
+}
