@@ -49,7 +49,7 @@ internal fn SparseDecimal.from_builder(take builder: Builder) -> SparseDecimal {
 pub fn SparseDecimal.parse(text: Str, budget: Size) -> SparseDecimal fails Refusal {
   tested claim if succeeds { result.block_count() <= budget }
 
-  SparseDecimal { packed: Packed.of(parsing.parse(text, budget)) }
+  SparseDecimal { packed: parsing.parse(text, budget) }
 }
 
 // Reads numerals that are joined by " + " or " - ", which is how a value prints. The budget only

@@ -16,6 +16,9 @@ pub const max_position = 100_000_000_000_000_000
 pub type Position = Int where -max_position <= it <= max_position
 pub type Digits = Int where -half <= it <= half
 
+// The 18 digits that would be at one position if a value were written out.
+pub type Unsigned = Int where 0 <= it < base
+
 // What an operation has at one position before carrying, such as the sum of two blocks' digits.
 pub type Column = Int where -base <= it <= base
 

@@ -4,8 +4,9 @@
 // long one keeps a list, but has its highest digits in the same two words as a short one does. So
 // most comparisons look at one word, and don't care which kind of value they have.
 import hint
-import ./blocks { Block, Digits, is_canonical, max_position }
+import ./blocks { Block, Digits, Unsigned, base, half, is_canonical, max_position }
 import ./order
+import ./refusal { Refusal }
 
 // A short value's highest block is in this range, which is from 1e-126 to 5e125.
 const min_short_position = -7
@@ -44,6 +45,33 @@ pub fn Packed.of(take blocks: List<Block>) -> Packed {
 
   (rank, next) = rank_and_next(blocks)
   Packed { rank, next, long: if fits_short(blocks) { none } else { Box.of(Long { blocks }) } }
+}
+
+// Packs `high` at a position and `low` just below it, which are ordinary digits with no sign.
+// Returns none if the highest block would be at another position than those two, or isn't short.
+pub inline fn Packed.of_magnitude(
+  is_negative: Bool,
+  position: Int,
+  high: Unsigned,
+  low: Unsigned,
+) -> Packed? {
+  carry = Int(low + high % 2 > half)
+  (upper, lower) = (high + carry, low - carry * base)
+  (top, next) = if upper == 0 { (lower, 0) } else { (upper, lower) }
+  if top > half { return none }
+  if top == 0 { return Packed {} }
+
+  rank = short_rank(try ShortPosition.of(position - Int(upper == 0)), top)
+  Packed {
+    rank: if is_negative { -rank } else { rank },
+    next: if is_negative { -next } else { next },
+  }
+}
+
+// Refuses a value that's over its budget.
+pub inline fn Packed.within(take self, budget: Size) -> Packed {
+  if @block_count() > budget { fail Refusal.over_budget(budget) }
+  self
 }
 
 inline fn fits_short(blocks: [Block]) -> Bool {

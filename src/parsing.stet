@@ -1,9 +1,12 @@
 // Reads numerals, such as -12.5e1000000000, straight into blocks.
+import hint
 import ./blocks {
-  Block, Builder, Column, digits_per_block, is_canonical, max_position, powers_of_ten,
+  Block, Builder, Column, Unsigned, digits_per_block, is_canonical, max_position, powers_of_ten,
 }
+import ./packed { Packed }
 import ./refusal { Refusal }
 import ./wide { WideBuilder }
+import ./words { last_words, non_digits, word_base, word_value }
 
 const decimal_digits = ascii_set("0123456789")
 
@@ -16,9 +19,47 @@ type Numeral { sign: Int, whole: [u8], fraction: [u8], exponent: WrittenExponent
 
 type Scanner { bytes: [u8], at: Size = 0 } where at <= bytes.size
 
-pub fn parse(text: Str, budget: Size) -> List<Block> {
+pub inline fn parse(text: Str, budget: Size) -> Packed {
+  if parse_everyday(text.bytes) is some(value) { return value.within(budget) }
+  Packed.of(parse_any(text, budget))
+}
+
+// Reads a numeral with no exponent and up to 18 significant digits, with no loop over its bytes.
+// Returns none for anything else, and for a few of those.
+inline fn parse_everyday(bytes: [u8]) -> Packed? {
+  is_negative = bytes.first() == '-'
+  text = bytes[Int(is_negative)..]
+  if not (1 <= text.size <= 24) { return none }
+
+  // One byte may be a point. Its mark's byte says where it is in its word, and its bit which word.
+  (first, second, third) = last_words(text)
+  marks = (non_digits(first), non_digits(second), non_digits(third))
+  mark = (marks.0 >> 2) | (marks.1 >> 1) | marks.2
+  bit = mark.trailing_zeros()
+  has_point = mark != 0
+  places = if has_point { 63 - 8 * (bit % 8) - bit / 8 } else { 0 }
+  if mark & (mark -% 1) != 0 or places > digits_per_block or text.size == Int(has_point) {
+    return none
+  }
+
+  if has_point & (text[text.size - 1 - places] != '.') { return none }
+
+  // The point is read as a 0, which the division then drops.
+  top = word_value(without(first, marks.0))
+  if top >= 1000 { return none }
+  number = (top * word_base + word_value(without(second, marks.1))) * word_base
+    + word_value(without(third, marks.2))
+  unit = u64(powers_of_ten[places]) * if has_point { 10 } else { 1 }
+  fraction = Int(number % unit) * powers_of_ten[digits_per_block - places]
+  Packed.of_magnitude(is_negative, 0, try Unsigned.of(try Int.of(number / unit)), fraction)
+}
+
+inline fn without(word: u64, marks: u64) -> u64 { word & ~(marks -% (marks >> 7)) }
+
+fn parse_any(text: Str, budget: Size) -> List<Block> {
   claim if succeeds { is_canonical(result) and result.size <= budget }
 
+  hint.no_inline()
   var scanner = Scanner { bytes: text.bytes }
   numeral = scanner.numeral()
   if not scanner.is_done() { fail Refusal.malformed(scanner.at) }

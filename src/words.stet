@@ -1,0 +1,45 @@
+// Converts between numbers and their digits, eight at a time. A word has a digit's value in each
+// byte, with the first digit in the lowest byte, as it would be in memory.
+
+pub const word_base = 100_000_000
+
+const each_byte: u64 = 0x0101_0101_0101_0101
+
+// An exclusive or with this turns a word of digits into text, or back.
+pub const ascii_zeros = each_byte * '0'
+
+// Has the top bit set in each byte that's over 9. It may be set in later bytes too.
+pub inline fn non_digits(word: u64) -> u64 {
+  ((word +% each_byte * 0x76) | word) & (each_byte << 7)
+}
+
+// Joins neighbors into 2 digits, then 4, then 8. Each product is meant to lose its highest bits.
+pub inline fn word_value(word: u64) -> u64 {
+  pairs = ((word *% (10 * 0x100 + 1)) >> 8) & 0x00ff_00ff_00ff_00ff
+  fours = ((pairs *% (100 * 0x1_0000 + 1)) >> 16) & 0x0000_ffff_0000_ffff
+  (fours *% (10_000 * 0x1_0000_0000 + 1)) >> 32
+}
+
+// Returns the 8 bytes before `end` as a word, with zeros for any that would be before the start.
+pub inline fn word_before(text: [u8], end: Int) -> u64 {
+  require text.size >= 8, end <= text.size
+
+  word = text.load_le64(max(end - 8, 0)) ^ ascii_zeros
+  missing = (8 - end).clamp(0, 8)
+  (word <<% (4 * missing)) <<% (4 * missing)
+}
+
+// Returns the last 24 bytes as three words, with zeros for any that would be before the start.
+pub inline fn last_words(text: [u8]) -> (u64, u64, u64) {
+  require not text.is_empty()
+
+  if text.size < 8 {
+    return (0, 0, (text.load_le64_padded() ^ ascii_zeros) <<% (64 - 8 * text.size))
+  }
+
+  (
+    word_before(text, text.size - 16),
+    word_before(text, text.size - 8),
+    word_before(text, text.size),
+  )
+}
