@@ -63,7 +63,7 @@ pub fn SparseDecimal.parse_sum(text: Str, budget: Size) -> SparseDecimal fails R
 // The smallest budget that this value fits in. Each block takes 16 bytes.
 pub fn SparseDecimal.block_count(self) -> Size { @packed.block_count() }
 
-pub fn SparseDecimal.is_zero(self) -> Bool { @packed.sign() == 0 }
+pub fn SparseDecimal.is_zero(self) -> Bool { @packed.is_zero() }
 
 // Returns -1, 0 or 1.
 pub fn SparseDecimal.sign(self) -> Int {
@@ -156,5 +156,5 @@ pub fn SparseDecimal.rounded_text(
 
 // A value prints exactly, and as a sum if it has gaps, such as "1e1000000000 - 0.25".
 pub SparseDecimal is Shown {
-  fn text(self) -> Text { @packed.with_blocks(printing.exact_text) }
+  fn text(self) -> Text { printing.exact_text(@packed) }
 }

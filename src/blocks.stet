@@ -8,13 +8,13 @@ import ./refusal { Refusal }
 pub const digits_per_block = 18
 pub const base = 1_000_000_000_000_000_000
 pub const half = base / 2
-pub const powers_of_ten = List.filled_by(digits_per_block + 1, exponent => Int(10).pow(exponent))
 
 // This leaves room in an Int for the distance between any two digits of a value.
 pub const max_position = 100_000_000_000_000_000
 
 pub type Position = Int where -max_position <= it <= max_position
 pub type Digits = Int where -half <= it <= half
+pub type Sign = Int where it == -1 or it == 1
 
 // The 18 digits that would be at one position if a value were written out.
 pub type Unsigned = Int where 0 <= it < base
@@ -170,6 +170,9 @@ fn Builder.settle(edit self, position: Int, column: Column) {
   if @blocks.size >= @budget { fail Refusal.over_budget(@budget) }
   @blocks.push(Block { position: Position.of(position) else fail Refusal.out_of_range, digits })
 }
+
+// Like `sign`, but 1 for 0. It never becomes a branch.
+pub inline fn sign_bit(number: Int) -> Sign { 1 + 2 * (number >> 63) }
 
 // The highest block outweighs all the others together.
 pub fn sign_of(blocks: [Block]) -> Int {

@@ -3,7 +3,8 @@
 // A value that isn't zero is `coefficient * 10^lowest_exponent`, where the coefficient is a whole
 // number that doesn't end in 0.
 import big { Integer, Nat }
-import ./blocks { Block, digits_per_block, powers_of_ten }
+import ./blocks { Block, digits_per_block }
+import ./powers { powers_of_ten }
 import ./exponents { digit_count, lowest_exponent }
 import ./refusal { Refusal }
 

@@ -4,7 +4,7 @@
 // long one keeps a list, but has its highest digits in the same two words as a short one does. So
 // most comparisons look at one word, and don't care which kind of value they have.
 import hint
-import ./blocks { Block, Digits, Unsigned, base, half, is_canonical, max_position }
+import ./blocks { Block, Digits, Sign, Unsigned, base, half, is_canonical, max_position, sign_bit }
 import ./order
 import ./refusal { Refusal }
 
@@ -18,15 +18,21 @@ pub type ShortPosition = Int where min_short_position <= it <= max_short_positio
 const tier_size = 1 << 59
 const top_tier = 15
 
-// `high` is at `position`, and `low` is just below it. `high` is only 0 if `low` is too.
-pub data Short { position: Int, high: Digits, low: Digits }
+// The blocks of a short value's magnitude. `high` is at `position`, and `low` is just below it.
+// `high` is only 0 if `low` is too.
+pub data Short {
+  sign: Sign,
+  position: Int where -8 <= it <= 7,
+  high: Int where 0 <= it < tier_size,
+  low: Digits,
+}
 
 // Each value is packed in just one way, and values are in order of `rank` and then of `next`.
 pub type Packed {
   // Has the value's sign. Its tier gives the highest block's position, and the rest gives that
   // block's digits. But the lowest and highest tiers have all the positions that aren't short, and
   // there the rest gives the position.
-  rank: Int = 0,
+  rank: Int where it > Int.min_value() = 0,
   // The highest digits that aren't in the rank.
   next: Digits = 0,
   long: Box<Long>? = none,
@@ -101,19 +107,23 @@ pub inline fn Packed.is_short(self) -> Bool { @long is none }
 
 // Only means anything for a short value. Zero is at a position just below those of the others.
 pub inline fn Packed.short(self) -> Short {
-  size = @rank.abs()
-  digits = size % tier_size
+  sign = sign_bit(@rank)
+  size = sign * @rank
   Short {
+    sign,
     position: size / tier_size + min_short_position - 1,
-    high: if @rank < 0 { -digits } else { digits },
-    low: @next,
+    high: size % tier_size,
+    low: sign * @next,
   }
 }
 
 // Lends the value's blocks to `visit`, without allocating.
 pub inline fn Packed.with_blocks<T: Owned, E>(self, visit: fn([Block]) -> T fails E) -> T fails E {
-  Short { position, high, low } = @short()
-  pair = [Block { position: position - 1, digits: low }, Block { position, digits: high }]
+  Short { sign, position, high, low } = @short()
+  pair = [
+    Block { position: position - 1, digits: @next },
+    Block { position, digits: if @is_short() { sign * high } else { 0 } },
+  ]
   visit(if @long is some(long) { long.blocks[..] } else { pair[Int(low == 0) + Int(high == 0)..] })
 }
 
@@ -122,6 +132,8 @@ pub fn Packed.blocks(self) -> List<Block> { @with_blocks(blocks => copy blocks) 
 pub fn Packed.block_count(self) -> Size {
   if @long is some(long) { long.blocks.size } else { Int(@rank != 0) + Int(@next != 0) }
 }
+
+pub fn Packed.is_zero(self) -> Bool { @rank == 0 }
 
 pub fn Packed.sign(self) -> Int { @rank.sign() }
 

@@ -1,9 +1,8 @@
 // Reads numerals, such as -12.5e1000000000, straight into blocks.
 import hint
-import ./blocks {
-  Block, Builder, Column, Unsigned, digits_per_block, is_canonical, max_position, powers_of_ten,
-}
+import ./blocks { Block, Builder, Column, Unsigned, digits_per_block, is_canonical, max_position }
 import ./packed { Packed }
+import ./powers { divide, powers_of_ten }
 import ./refusal { Refusal }
 import ./wide { WideBuilder }
 import ./words { last_words, non_digits, word_base, word_value }
@@ -50,8 +49,9 @@ inline fn parse_everyday(bytes: [u8]) -> Packed? {
   number = (top * word_base + word_value(without(second, marks.1))) * word_base
     + word_value(without(third, marks.2))
   unit = u64(powers_of_ten[places]) * if has_point { 10 } else { 1 }
-  fraction = Int(number % unit) * powers_of_ten[digits_per_block - places]
-  Packed.of_magnitude(is_negative, 0, try Unsigned.of(try Int.of(number / unit)), fraction)
+  (whole, rest) = divide(number, unit)
+  fraction = Int(rest) * powers_of_ten[digits_per_block - places]
+  Packed.of_magnitude(is_negative, 0, try Unsigned.of(try Int.of(whole)), fraction)
 }
 
 inline fn without(word: u64, marks: u64) -> u64 { word & ~(marks -% (marks >> 7)) }

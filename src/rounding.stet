@@ -1,6 +1,7 @@
 // Rounds a value to significant digits, in time that depends only on how many blocks it has.
 import big
-import ./blocks { Block, Builder, base, digits_per_block, powers_of_ten, sign_of }
+import ./blocks { Block, Builder, base, digits_per_block, sign_of }
+import ./powers { powers_of_ten }
 import ./exponents { digit_count, highest_exponent }
 
 pub fn round_to_digits(blocks: [Block], digits: Int, rounding: Round) -> List<Block> {

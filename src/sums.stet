@@ -1,9 +1,7 @@
 // Adds and subtracts by merging lists of blocks.
-import ./blocks { Block, Builder, is_canonical, may_follow, value_of }
+import ./blocks { Block, Builder, Sign, is_canonical, may_follow, value_of }
 import ./lemmas
 import ./refusal { Refusal }
-
-pub type Sign = Int where it == -1 or it == 1
 
 // Returns `left + sign * right`.
 pub fn sum(left: [Block], right: [Block], sign: Sign, budget: Size) -> List<Block> {

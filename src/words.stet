@@ -1,5 +1,6 @@
 // Converts between numbers and their digits, eight at a time. A word has a digit's value in each
 // byte, with the first digit in the lowest byte, as it would be in memory.
+import ./blocks { Unsigned }
 
 pub const word_base = 100_000_000
 
@@ -42,4 +43,40 @@ pub inline fn last_words(text: [u8]) -> (u64, u64, u64) {
     word_before(text, text.size - 8),
     word_before(text, text.size),
   )
+}
+
+// Splits a number below `word_base` into halves, then quarters, then digits. Each multiplication
+// and shift divides all the parts at once, by 100 and then by 10.
+inline fn word_of(number: u64) -> u64 {
+  require number < word_base
+
+  fours = (number / 10_000) | ((number % 10_000) << 32)
+  hundreds = ((fours * 10_486) >> 20) & 0x0000_007f_0000_007f
+  pairs = (fours <<% 16) -% hundreds *% (100 * 0x1_0000 - 1)
+  tens = ((pairs *% 103) >> 10) & 0x000f_000f_000f_000f
+  (pairs <<% 8) -% tens *% (10 * 0x100 - 1)
+}
+
+// Writes a number as 18 digits, and returns how many there are up to the last that isn't 0.
+pub inline fn store_digits(edit out: [u8], at: Int, number: Unsigned) -> Int {
+  require 0 <= at <= out.size - 18
+
+  (upper, lower) = (u64(number) / word_base, u64(number) % word_base)
+  top = upper / word_base
+  tens = (top * 103) >> 10
+  (first, second, third) =
+    (tens | ((top - 10 * tens) << 8), word_of(upper % word_base), word_of(lower))
+  out.store_le16(at, u16.wrap(first | ascii_zeros))
+  out.store_le64(at + 2, second | ascii_zeros)
+  out.store_le64(at + 10, third | ascii_zeros)
+
+  (last, end) = if third != 0 {
+    (third, 18)
+  } else if second != 0 {
+    (second, 10)
+  } else {
+    (first, 8)
+  }
+
+  end - last.leading_zeros() / 8
 }

@@ -3,7 +3,7 @@
 // A value that isn't zero is `coefficient * 10^lowest_exponent`, where the coefficient is a whole
 // number that doesn't end in 0.
 import big { Integer, Nat }
-import /src/blocks { Block, digits_per_block, powers_of_ten }
+import /src/blocks { Block, digits_per_block }
 import ./exponents { digit_count, lowest_exponent }
 import /src/refusal { Refusal }
 
@@ -35,15 +35,13 @@ fn walk_coefficient(blocks: [Block], zeros: Int, step: fn(Int, Int)) {
     step(blocks[i].digits, blocks[i].position * digits_per_block - below)
   }
 
-  step(blocks[0].digits / powers_of_ten[lowest.floor_mod(digits_per_block)], zeros)
+  step(blocks[0].digits / Int(10).pow(lowest.floor_mod(digits_per_block)), zeros)
 }
 
 // The magnitude of a coefficient of at most 18 digits.
 fn word_coefficient(blocks: [Block]) -> Int {
   var total = 0
-  walk_coefficient(blocks, 0, (digits, shift) => {
-    total = (total + digits) * powers_of_ten[shift]
-  })
+  walk_coefficient(blocks, 0, (digits, shift) => { total = (total + digits) * Int(10).pow(shift) })
 
   total.abs()
 }
@@ -62,9 +60,7 @@ fn word_divides(modulus: Int, value: [Block], zeros: Int) -> Bool {
 fn word_shifted(remainder: Int, shift: Int, modulus: Int) -> Int {
   require 0 <= remainder < modulus, shift >= 0
 
-  if shift <= digits_per_block {
-    return multiply_mod(remainder, powers_of_ten[shift], modulus)
-  }
+  if shift <= digits_per_block { return multiply_mod(remainder, Int(10).pow(shift), modulus) }
 
   var product = remainder, square = 10 % modulus, bits = shift
   while bits > 0 {

@@ -1,7 +1,5 @@
 // Reads numerals, such as -12.5e1000000000, straight into blocks.
-import /src/blocks {
-  Block, Builder, Column, digits_per_block, is_canonical, max_position, powers_of_ten,
-}
+import /src/blocks { Block, Builder, Column, digits_per_block, is_canonical, max_position }
 import /src/refusal { Refusal }
 import ./wide { WideBuilder }
 
@@ -114,5 +112,5 @@ fn units_block(digits: [u8], shift: Int) -> Int {
   end = min(point, digits.size)
   if start >= end { return 0 }
   number = digits[start..end].parse_digits(10) else panic("18 digits fit in an Int")
-  number * powers_of_ten[point - end]
+  number * Int(10).pow(point - end)
 }

@@ -1,6 +1,6 @@
 // Rounds a value to significant digits, in time that depends only on how many blocks it has.
 import big
-import /src/blocks { Block, Builder, base, digits_per_block, powers_of_ten, sign_of }
+import /src/blocks { Block, Builder, base, digits_per_block, sign_of }
 import ./exponents { digit_count, highest_exponent }
 
 pub fn round_to_digits(blocks: [Block], digits: Int, rounding: Round) -> List<Block> {
@@ -20,7 +20,7 @@ fn round_off(blocks: [Block], exponent: Int, rounding: Round) -> List<Block> {
   // position, so all that matters is whether they add to it or take from it.
   sign = sign_of(blocks)
   column = sign * digits_at(blocks, position) - Int(sign_of(below) == -sign)
-  unit = powers_of_ten[exponent.floor_mod(digits_per_block) + 1]
+  unit = Int(10).pow(exponent.floor_mod(digits_per_block) + 1)
   dropped = column.floor_mod(unit)
   kept = column - dropped
 
