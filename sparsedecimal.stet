@@ -9,14 +9,13 @@ pub module
 import ./src/blocks {
   Block, Builder, base, digits_per_block, is_canonical, negation, sign_of, value_of,
 }
-import ./src/exponents { digit_count }
 import ./src/multiples
 import ./src/packed { Packed }
 import ./src/parsing
 import ./src/printing
 import ./src/products
 import ./src/refusal
-import ./src/rounding { round_to_digits }
+import ./src/rounding { rounded_text }
 import ./src/sums
 
 pub type Refusal = refusal.Refusal
@@ -149,9 +148,7 @@ pub fn SparseDecimal.rounded_text(
   budget: Size,
   rounding: Round = :half_even,
 ) -> Text fails Refusal {
-  rounded = @packed.with_blocks(blocks => round_to_digits(blocks, digits, rounding))
-  if digit_count(rounded) > budget * digits_per_block { fail :over_budget(budget) }
-  printing.numeral(rounded)
+  rounded_text(@packed, digits, budget, rounding)
 }
 
 // A value prints exactly, and as a sum if it has gaps, such as "1e1000000000 - 0.25".

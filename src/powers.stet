@@ -20,3 +20,13 @@ pub inline fn divide(number: u64, divisor: u64) -> (u64, u64) {
 
   u64(0).div_wide(number, divisor)
 }
+
+// How many decimal zeros a number ends in. It has no more of them than binary ones, and usually
+// just as many or one fewer.
+pub fn trailing_zeros(number: Unsigned) -> Int {
+  require number > 0
+
+  var zeros = min(number.trailing_zeros(), digits_per_block)
+  while divide(u64(number), u64(powers_of_ten[zeros])).1 != 0 { zeros -= 1 }
+  zeros
+}

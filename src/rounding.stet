@@ -1,10 +1,74 @@
 // Rounds a value to significant digits, in time that depends only on how many blocks it has.
 import big
-import ./blocks { Block, Builder, base, digits_per_block, sign_of }
-import ./powers { powers_of_ten }
+import hint
+import ./blocks { Block, Builder, base, digits_per_block, max_position, sign_of }
 import ./exponents { digit_count, highest_exponent }
+import ./leading { Leading }
+import ./packed { Packed }
+import ./powers { divide, powers_of_ten }
+import ./printing
+import ./refusal { Refusal }
 
-pub fn round_to_digits(blocks: [Block], digits: Int, rounding: Round) -> List<Block> {
+pub fn rounded_text(value: Packed, digits: Int, budget: Size, rounding: Round) -> Text {
+  require digits >= 1
+
+  if value.is_zero() { return "0" }
+
+  // Up to 18 digits fit in any budget but 0, and can only be out of range at the last position.
+  leading = if value.is_short() {
+    Leading.of_short(value.short())
+  } else {
+    value.with_blocks(Leading.of_blocks)
+  }
+
+  is_enough = digits < digits_per_block or leading.is_exact
+  if is_enough and budget > 0 and leading.exponent < max_position * digits_per_block - 1 {
+    return printing.short_numeral(round_leading(leading, min(digits, digits_per_block), rounding))
+  }
+
+  value.with_blocks(blocks => text_of_any_length(blocks, digits, budget, rounding))
+}
+
+// It can only keep all 18 digits if they're exact.
+inline fn round_leading(leading: Leading, digits: Int, rounding: Round) -> Leading {
+  require 1 <= digits <= digits_per_block
+
+  unit = powers_of_ten[digits_per_block - digits]
+  (kept, dropped) = divide(u64(leading.digits), u64(unit))
+
+  // Twice what's dropped, with a 1 to stand for any later digits, passes the unit at a half.
+  excess = 2 * Int(dropped) + Int(not leading.is_exact)
+  is_raised = excess > most_dropped(rounding, leading.is_negative, Int(kept % 2), unit)
+  rounded = (Int(kept) + Int(is_raised)) * unit
+  Leading {
+    is_negative: leading.is_negative,
+    digits: if rounded == base { base / 10 } else { rounded },
+    exponent: leading.exponent + Int(rounded == base),
+    is_exact: true,
+  }
+}
+
+// The largest excess that's rounded toward 0, where `halfway` is the excess of a tie.
+inline fn most_dropped(rounding: Round, is_negative: Bool, parity: Int, halfway: Int) -> Int {
+  match rounding {
+    :up => 0
+    :down => 2 * halfway
+    :ceiling => 2 * halfway * Int(is_negative)
+    :floor => 2 * halfway * Int(not is_negative)
+    :half_up => halfway - 1
+    :half_down => halfway
+    :half_even => halfway - parity
+  }
+}
+
+fn text_of_any_length(blocks: [Block], digits: Int, budget: Size, rounding: Round) -> Text {
+  hint.no_inline()
+  rounded = round_to_digits(blocks, digits, rounding)
+  if digit_count(rounded) > budget * digits_per_block { fail Refusal.over_budget(budget) }
+  printing.numeral(rounded)
+}
+
+fn round_to_digits(blocks: [Block], digits: Int, rounding: Round) -> List<Block> {
   require digits >= 1
 
   if digit_count(blocks) <= digits { return blocks }
