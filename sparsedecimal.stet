@@ -135,9 +135,7 @@ pub fn SparseDecimal.times(self, other: SparseDecimal, budget: Size) -> SparseDe
 // more than `max_digits` significant digits, counting those in its gaps.
 pub fn SparseDecimal.is_multiple_of(self, divisor: SparseDecimal, max_digits: Size = 100) -> Bool
     fails Refusal {
-  @packed.with_blocks(
-    ours => divisor.packed.with_blocks(theirs => multiples.is_multiple(ours, theirs, max_digits))
-  )
+  multiples.is_multiple(@packed, divisor.packed, max_digits)
 }
 
 // Rounds to at most `digits` significant digits, and writes one numeral with no trailing zeros.

@@ -4,6 +4,7 @@ import random
 // Everyday numerals, and some at each edge of the short form.
 pub const samples = [
   "0", "1", "-1", "19.99", "-0.75", "0.01", "0.25", "7e-30", "1.0825", "0.5", "-1.5", "2.5", "1200",
+  "8.499999999999999999", "9.4", "12.5",
   "6.02214076e23", "0.0000015", "0.00000015", "999999999999999999", "500000000000000000.5",
   "499999999999999999.5", "0.999999999999999999", "123456789012345678.123456789012345678",
   "1234567890123456789012345678901234567891e-30", "5e125", "6e125", "1e-126", "-9e-127",
