@@ -123,10 +123,7 @@ pub fn SparseDecimal.times(self, other: SparseDecimal, budget: Size) -> SparseDe
     fails Refusal {
   tested claim if succeeds { result.block_count() <= budget }
 
-  blocks = @packed.with_blocks(
-    ours => other.packed.with_blocks(theirs => products.product(ours, theirs, budget))
-  )
-  SparseDecimal { packed: Packed.of(blocks) }
+  SparseDecimal { packed: products.product(@packed, other.packed, budget) }
 }
 
 // Whether this value is a whole number times the divisor. Only zero is a multiple of zero.

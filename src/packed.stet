@@ -4,7 +4,9 @@
 // long one keeps a list, but has its highest digits in the same two words as a short one does. So
 // most comparisons look at one word, and don't care which kind of value they have.
 import hint
-import ./blocks { Block, Digits, Sign, Unsigned, base, half, is_canonical, max_position, sign_bit }
+import ./blocks {
+  Block, Digits, Position, Sign, Unsigned, base, half, is_canonical, max_position, sign_bit,
+}
 import ./order
 import ./refusal { Refusal }
 
@@ -67,11 +69,39 @@ pub inline fn Packed.of_magnitude(
   if top > half { return none }
   if top == 0 { return Packed {} }
 
-  rank = short_rank(try ShortPosition.of(position - Int(upper == 0)), top)
+  rank = tier_of(try ShortPosition.of(position - Int(upper == 0))) + top
   Packed {
     rank: if is_negative { -rank } else { rank },
     next: if is_negative { -next } else { next },
   }
+}
+
+// Packs the digits at four positions, from `position` up. Any of them may be 0.
+pub inline fn Packed.of_four(position: Position, digits: [Digits; 4]) -> Packed {
+  require position <= max_position - 3
+  proved require every i in 0..3 { digits[i].abs() < half or digits[i + 1] % 2 == 0 }
+
+  [first, second, third, fourth] = digits
+  (top, high, low, rest) = if fourth != 0 {
+    (3, fourth, third, second | first)
+  } else if third != 0 {
+    (2, third, second, first)
+  } else {
+    (1, second, first, 0)
+  }
+
+  if rest == 0 and high != 0 and ShortPosition.of(position + top) is some(highest) {
+    return Packed { rank: short_rank(highest, high), next: low }
+  }
+
+  var blocks = List<Block>()
+  for i in 0..4 {
+    if digits[i] != 0 {
+      blocks.push(Block { position: position + i, digits: digits[i] })
+    }
+  }
+
+  Packed.of(blocks)
 }
 
 // Refuses a value that's over its budget.
@@ -86,9 +116,12 @@ inline fn fits_short(blocks: [Block]) -> Bool {
     and blocks[0].position >= top.position - 1
 }
 
+inline fn tier_of(position: ShortPosition) -> Int {
+  (position - min_short_position + 1) * tier_size
+}
+
 inline fn short_rank(position: ShortPosition, high: Digits) -> Int {
-  offset = (position - min_short_position + 1) * tier_size
-  high + if high < 0 { -offset } else { offset }
+  sign_bit(high) * tier_of(position) + high
 }
 
 inline fn rank_and_next(blocks: [Block]) -> (Int, Digits) {

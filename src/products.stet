@@ -4,8 +4,10 @@
 // are added up one window of positions at a time, and a heap finds the rows that reach the next
 // window. So a gap is skipped in one step, dense factors pay for the heap once per row and window,
 // and no partial product is ever stored.
+import hint
 import ./blocks { Block, is_canonical }
-import ./wide { WideBuilder, split }
+import ./packed { Packed, Short }
+import ./wide { WideBuilder, split, split_under }
 
 // One more column holds the window's carry, and each column has a bit in a u64.
 const window_width = 63
@@ -24,15 +26,60 @@ type Window {
   uncarried_rows: Int = 0,
 }
 
-pub fn product(left: [Block], right: [Block], budget: Size) -> List<Block> {
+pub fn product(left: Packed, right: Packed, budget: Size) -> Packed {
+  tested claim if succeeds { result.block_count() <= budget }
+
+  if left.is_short() and right.is_short() {
+    return short_product(left.short(), right.short()).within(budget)
+  }
+
+  left.with_blocks(ours => right.with_blocks(theirs => long_product(ours, theirs, budget)))
+}
+
+inline fn short_product(left: Short, right: Short) -> Packed {
+  sign = left.sign * right.sign
+  (high, low) = (sign * right.high, sign * right.low)
+  middle = i128(left.high) * low + i128(left.low) * high
+  upper = i128(left.high) * high
+  (first_carry, first) = split_under(i128(left.low) * low, middle)
+  (second_carry, second) = split_under(middle + first_carry, upper)
+  (fourth, third) = split_under(upper + second_carry, 0)
+  Packed.of_four(left.position + right.position - 2, [first, second, third, fourth])
+}
+
+fn long_product(left: [Block], right: [Block], budget: Size) -> Packed {
   proved require is_canonical(left) and is_canonical(right)
 
+  hint.no_inline()
+  (shorter, longer) = if left.size <= right.size { (left, right) } else { (right, left) }
+  Packed.of(match shorter {
+    [] => []
+    [factor] => one_pass_product(0, factor, longer, budget)
+    [low, high] if low.position + 1 == high.position =>
+      one_pass_product(low.digits, high, longer, budget)
+    else => windowed_product(shorter, longer, budget)
+  })
+}
+
+// With a factor at two neighboring positions, the partial products already come in order.
+inline fn one_pass_product(low: Int, high: Block, blocks: [Block], budget: Size) -> List<Block> {
+  var builder = WideBuilder.new(budget, blocks.size + 2)
+  for block in blocks {
+    position = block.position + high.position
+    if low != 0 { builder.add(position - 1, i128(low) * block.digits) }
+    builder.add(position, i128(high.digits) * block.digits)
+  }
+
+  builder.finish()
+}
+
+fn windowed_product(shorter: [Block], longer: [Block], budget: Size) -> List<Block> {
   claim if succeeds { is_canonical(result) and result.size <= budget }
 
-  (shorter, longer) = if left.size <= right.size { (left, right) } else { (right, left) }
+  hint.no_inline()
   first_rows = List.filled_by(shorter.size, i => row_at(shorter, longer, i, 0))
   var rows = Heap.of(first_rows, is_lower), window = Window {}
-  var builder = WideBuilder.new(budget, left.size + right.size)
+  var builder = WideBuilder.new(budget, shorter.size + longer.size)
   while rows.peek()?.position is some(start) {
     window.start = start
     while rows.peek() is some(row) and row.position < start + window_width {
