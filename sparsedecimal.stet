@@ -16,7 +16,7 @@ import ./src/printing
 import ./src/products
 import ./src/refusal
 import ./src/rounding { rounded_text }
-import ./src/sums
+import ./src/totals
 
 pub type Refusal = refusal.Refusal
 pub type DigitCount = Int where it >= 1
@@ -91,10 +91,7 @@ pub fn SparseDecimal.plus(self, other: SparseDecimal, budget: Size) -> SparseDec
   tested claim if succeeds { result.value() == @value() + other.value() }
   tested claim if succeeds { result.block_count() <= budget }
 
-  blocks = @packed.with_blocks(
-    ours => other.packed.with_blocks(theirs => sums.sum(ours, theirs, 1, budget))
-  )
-  SparseDecimal { packed: Packed.of(blocks) }
+  SparseDecimal { packed: totals.sum(@packed, other.packed, 1, budget) }
 }
 
 pub fn SparseDecimal.minus(self, other: SparseDecimal, budget: Size) -> SparseDecimal
@@ -102,10 +99,7 @@ pub fn SparseDecimal.minus(self, other: SparseDecimal, budget: Size) -> SparseDe
   tested claim if succeeds { result.value() == @value() - other.value() }
   tested claim if succeeds { result.block_count() <= budget }
 
-  blocks = @packed.with_blocks(
-    ours => other.packed.with_blocks(theirs => sums.sum(ours, theirs, -1, budget))
-  )
-  SparseDecimal { packed: Packed.of(blocks) }
+  SparseDecimal { packed: totals.sum(@packed, other.packed, -1, budget) }
 }
 
 // Like `plus`, but changes this value. It's quicker for a running total that has many blocks.
@@ -113,9 +107,7 @@ pub fn SparseDecimal.add(edit self, other: SparseDecimal, budget: Size) fails Re
   tested claim if succeeds { @value() == (old self).value() + other.value() }
   tested claim if succeeds { @block_count() <= budget } else { self == old self }
 
-  other.packed.with_blocks(
-    addend => @packed.edit_blocks((edit total) => sums.add_to(edit total, addend, budget))
-  )
+  totals.add_to(edit @packed, other.packed, budget)
 }
 
 // Takes time in proportion to the two block counts multiplied together, at worst.

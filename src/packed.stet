@@ -41,10 +41,22 @@ pub type Packed {
 }
   tested claim is_canonical(@blocks()) and @is_short() == fits_short(@blocks())
   tested claim (@rank, @next) == rank_and_next(@blocks())
+  tested claim if @long is some(long) { long.origin == origin_of(long.blocks) }
 
 Packed is Equal
 
-data Long { blocks: List<Block> }
+// In the run of neighboring blocks that's around the point, or else next to it, a block's index is
+// `origin` plus its position. So a running total needn't search for where an everyday value goes.
+data Long { blocks: List<Block>, origin: Int }
+
+fn origin_of(blocks: [Block]) -> Int {
+  require not blocks.is_empty()
+
+  last = blocks.size - 1
+  is_one_run = blocks[last].position - blocks[0].position == last
+  at = if is_one_run { 0 } else { blocks[..last].partition_point(block => block.position < 0) }
+  at - blocks[at].position
+}
 
 pub fn Packed.zero() -> Packed { Packed {} }
 
@@ -52,7 +64,8 @@ pub fn Packed.of(take blocks: List<Block>) -> Packed {
   proved require is_canonical(blocks)
 
   (rank, next) = rank_and_next(blocks)
-  Packed { rank, next, long: if fits_short(blocks) { none } else { Box.of(Long { blocks }) } }
+  if fits_short(blocks) { return Packed { rank, next } }
+  Packed { rank, next, long: Box.of(Long { origin: origin_of(blocks), blocks }) }
 }
 
 // Packs `high` at a position and `low` just below it, which are ordinary digits with no sign.
@@ -194,10 +207,37 @@ pub inline fn Packed.edit_blocks<E>(edit self, change: fn(edit List<Block>) fail
   if edit @long is some(long) {
     change(edit long.blocks)
     (@rank, @next) = rank_and_next(long.blocks)
-    if fits_short(long.blocks) { @long = none }
+    if fits_short(long.blocks) { @long = none } else { long.origin = origin_of(long.blocks) }
   } else {
     var blocks = @blocks()
     change(edit blocks)
     self = Packed.of(blocks)
   }
+}
+
+// Lets `change` edit the digits at `count` positions from `position` up, and returns its answer. It
+// mustn't make any of them 0 or half the base. Returns false, and doesn't call it, unless the value
+// is long and has those blocks where `origin` says, with no half of the base under them.
+pub inline fn Packed.edit_run(
+  edit self,
+  position: Position,
+  count: Size,
+  change: fn(edit [Block]) -> Bool,
+) -> Bool {
+  require count > 0
+
+  edit long = @long else return false
+  start = long.origin + position
+  if start < 0 or start > long.blocks.size - count { return false }
+  end = start + count
+  if long.blocks[start].position != position
+      or long.blocks[end - 1].position != position + count - 1 {
+    return false
+  }
+
+  if start > 0 and long.blocks[start - 1].digits.abs() == half { return false }
+  if not change(edit long.blocks[start..end]) { return false }
+
+  if end >= long.blocks.size - 1 { (@rank, @next) = rank_and_next(long.blocks) }
+  true
 }

@@ -6,7 +6,7 @@ import ../src/blocks { Block, negation, sign_of }
 import ../src/order
 import ../src/packed { Packed }
 import ../src/sums
-import ./model { ample, random_value }
+import ./model { ample, from_columns, random_column, random_value }
 import ./numerals { damaged_numeral, random_numeral, random_sum, samples }
 import ./plain/exponents
 import ./plain/multiples
@@ -141,6 +141,22 @@ test "a running total goes as in the plain version" (seed: u64) {
     }
 
     (addend, budget) = (random_operand(edit rng), random_budget(edit rng))
+    expect outcome(() => total.add(addend, budget))
+      == outcome(() => sums.add_to(edit plain, blocks_of(addend), budget))
+    expect blocks_of(total) == plain
+  }
+}
+
+test "a total with no gaps at its point goes as in the plain version" (seed: u64) {
+  var rng = random.new(seed), total = SparseDecimal.zero(), plain = List<Block>()
+  for _ in 0..60 {
+    if rng.below(10) == 0 {
+      total = from_columns(List.filled_by(8, i => (i - 4, random_column(edit rng))))
+      plain = blocks_of(total)
+    }
+
+    addend = random_value(edit rng, 3)
+    budget = if rng.below(8) == 0 { max(plain.size - rng.below(2), 0) } else { ample }
     expect outcome(() => total.add(addend, budget))
       == outcome(() => sums.add_to(edit plain, blocks_of(addend), budget))
     expect blocks_of(total) == plain

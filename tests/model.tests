@@ -55,17 +55,21 @@ pub fn expanded(value: SparseDecimal) -> Integer {
   total
 }
 
+pub fn random_column(edit rng: random.Rng) -> Int {
+  size = if rng.below(3) == 0 {
+    rng.below(2 * half)
+  } else {
+    awkward_columns[rng.below(awkward_columns.size)]
+  }
+
+  if rng.below(2) == 0 { size } else { -size }
+}
+
 // Returns up to `most` pairs of a position and a column, close enough for two values to overlap.
 pub fn random_columns(edit rng: random.Rng, most: Int = 6) -> List<(Int, Int)> {
   var columns = List<(Int, Int)>(), position = rng.below(3) - 3
   for _ in 0..rng.below(most + 1) {
-    size = if rng.below(3) == 0 {
-      rng.below(2 * half)
-    } else {
-      awkward_columns[rng.below(awkward_columns.size)]
-    }
-
-    columns.push((position, if rng.below(2) == 0 { size } else { -size }))
+    columns.push((position, random_column(edit rng)))
     position += if rng.below(4) == 0 { 2 + rng.below(2) } else { 1 }
   }
 

@@ -1,0 +1,103 @@
+// Adds and subtracts packed values. Everyday sums take a shortcut, and the rest merge their lists.
+import hint
+import ./blocks { Block, Digits, Sign, base, half }
+import ./packed { Packed, Short }
+import ./sums
+
+// Returns `left + sign * right`.
+pub fn sum(left: Packed, right: Packed, sign: Sign, budget: Size) -> Packed {
+  if left.is_short() and right.is_short() {
+    (ours, theirs) = (left.short(), right.short())
+    if (ours.position - theirs.position).abs() <= 1 {
+      return short_sum(ours, theirs, sign).within(budget)
+    }
+  }
+
+  Packed.of(
+    left.with_blocks(ours => right.with_blocks(theirs => sums.sum(ours, theirs, sign, budget)))
+  )
+}
+
+inline fn short_sum(left: Short, right: Short, sign: Sign) -> Packed {
+  top = max(left.position, right.position)
+  (ours, theirs) = (digits_up_to(top, left, 1), digits_up_to(top, right, sign))
+  (middle, upper) = (ours[1] + theirs[1], ours[2] + theirs[2])
+  (first_carry, first) = carry_under(ours[0] + theirs[0], middle)
+  (second_carry, second) = carry_under(middle + first_carry, upper)
+  (fourth, third) = carry_under(upper + second_carry, 0)
+  Packed.of_four(top - 2, [first, second, third, fourth])
+}
+
+// The digits of `sign * value` at three positions. Its own highest is `top` or the one below.
+inline fn digits_up_to(top: Int, value: Short, sign: Sign) -> [Int; 3] {
+  (high, low) = (sign * value.sign * value.high, sign * value.sign * value.low)
+  if value.position == top { [0, low, high] } else { [low, high, 0] }
+}
+
+// Returns a column's carry and its digits. Half the base is carried if that makes `above` even.
+inline fn carry_under(column: Int, above: Int) -> (Int, Digits) {
+  limit = half - above.floor_mod(2)
+  carry = Int(column > limit) - Int(column < -limit)
+  (carry, column - carry * base)
+}
+
+pub inline fn add_to(edit total: Packed, addend: Packed, budget: Size) {
+  if addend.is_short() and total.block_count() <= budget {
+    Short { sign, position, high, low } = addend.short()
+    if total.edit_run(position - 1, 2, (edit run) => add_pair(edit run, sign * low, sign * high)) {
+      return
+    }
+  }
+
+  add_any(edit total, addend, budget)
+}
+
+fn add_any(edit total: Packed, addend: Packed, budget: Size) {
+  hint.no_inline()
+  if total.is_short() {
+    total = sum(total, addend, 1, budget)
+    return
+  }
+
+  addend.with_blocks(blocks => {
+    if blocks.first() is some(bottom)
+        and total.block_count() <= budget
+        and total.edit_run(bottom.position, blocks.size, (edit run) => add_run(edit run, blocks)) {
+      return
+    }
+
+    total.edit_blocks((edit list) => sums.add_to(edit list, blocks, budget))
+  })
+}
+
+// Whether digits are a block's, and are canonical whatever is above them.
+inline fn is_ordinary(digits: Int) -> Bool { digits != 0 and -half < digits < half }
+
+// Adds to two neighboring blocks. Returns false, and leaves them, unless only their digits change.
+inline fn add_pair(edit run: [Block], low: Int, high: Int) -> Bool {
+  require run.size == 2
+
+  (carry, lower) = carry_under(run[0].digits + low, 0)
+  upper = run[1].digits + high + carry
+  if not (is_ordinary(lower) and is_ordinary(upper)) { return false }
+  (run[0].digits, run[1].digits) = (lower, upper)
+  true
+}
+
+// Like `add_pair`, for any number of blocks. The first pass only checks, and the second writes.
+fn add_run(edit run: [Block], addend: [Block]) -> Bool {
+  require run.size == addend.size
+
+  var carry = 0, digits = 0
+  for i, block in addend {
+    (carry, digits) = carry_under(run[i].digits + block.digits + carry, 0)
+    if block.position != run[i].position or not is_ordinary(digits) { return false }
+  }
+
+  if carry != 0 { return false }
+  for i, block in addend {
+    (carry, run[i].digits) = carry_under(run[i].digits + block.digits + carry, 0)
+  }
+
+  true
+}
