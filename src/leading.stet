@@ -1,7 +1,7 @@
 // Finds the first 18 digits of a value, which are all that most text needs.
 import ./blocks { Block, Unsigned, base, digits_per_block, sign_of }
 import ./packed { Short }
-import ./powers { digit_count, divide, powers_of_ten }
+import ./powers { digit_count, powers_of_ten, split_digits }
 
 pub data Leading {
   is_negative: Bool,
@@ -35,10 +35,10 @@ pub fn Leading.of_blocks(blocks: [Block]) -> Leading {
 inline fn Leading.of_pair(is_negative: Bool, position: Int, high: Int, low: Int) -> Leading {
   (first, second) = if high == 0 { (low, 0) } else { (high, low) }
   count = digit_count(first)
-  (following, rest) = divide(u64(second), u64(powers_of_ten[count]))
+  (following, rest) = split_digits(second, count)
   Leading {
     is_negative,
-    digits: first * powers_of_ten[digits_per_block - count] + Int(following),
+    digits: first * powers_of_ten[digits_per_block - count] + following,
     exponent: (position - Int(high == 0)) * digits_per_block + count - 1,
     is_exact: rest == 0,
   }

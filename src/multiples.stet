@@ -41,7 +41,8 @@ inline fn divides_short(modulus: Int, position: Int, value: Short) -> Bool {
   has_no_fraction = (value.high == 0) | (above > 0) | ((above == 0) & (value.low == 0))
   (high, low) = if above > 0 { (value.high, value.low) } else { (0, value.high) }
   units = i128(high) * base + low
-  (_, upper) = divide(u64(units >> 64), u64(modulus))
+  var upper = u64(units >> 64)
+  if upper >= modulus { upper %= u64(modulus) }
   (_, remainder) = upper.div_wide(u64.wrap(units), u64(modulus))
   if above <= 1 { return has_no_fraction & (remainder == 0) }
   word_shifted(Int(remainder), (above - 1) * digits_per_block, modulus) == 0

@@ -17,7 +17,8 @@ const max_short_position = 6
 pub type ShortPosition = Int where min_short_position <= it <= max_short_position
 
 // A rank's magnitude has a tier in its top four bits, and anything up to half the base below them.
-const tier_size = 1 << 59
+const tier_bits = 59
+const tier_size = 1 << tier_bits
 const top_tier = 15
 
 // The blocks of a short value's magnitude. `high` is at `position`, and `low` is just below it.
@@ -71,7 +72,7 @@ pub fn Packed.of(take blocks: List<Block>) -> Packed {
 // Packs `high` at a position and `low` just below it, which are ordinary digits with no sign.
 // Returns none if the highest block would be at another position than those two, or isn't short.
 pub inline fn Packed.of_magnitude(
-  is_negative: Bool,
+  sign: Sign,
   position: Int,
   high: Unsigned,
   low: Unsigned,
@@ -83,10 +84,7 @@ pub inline fn Packed.of_magnitude(
   if top == 0 { return Packed {} }
 
   rank = tier_of(try ShortPosition.of(position - Int(upper == 0))) + top
-  Packed {
-    rank: if is_negative { -rank } else { rank },
-    next: if is_negative { -next } else { next },
-  }
+  Packed { rank: sign * rank, next: sign * next }
 }
 
 // Packs the digits at four positions, from `position` up. Any of them may be 0.
@@ -94,16 +92,11 @@ pub inline fn Packed.of_four(position: Position, digits: [Digits; 4]) -> Packed 
   require position <= max_position - 3
   proved require every i in 0..3 { digits[i].abs() < half or digits[i + 1] % 2 == 0 }
 
-  [first, second, third, fourth] = digits
-  (top, high, low, rest) = if fourth != 0 {
-    (3, fourth, third, second | first)
-  } else if third != 0 {
-    (2, third, second, first)
-  } else {
-    (1, second, first, 0)
-  }
-
-  if rest == 0 and high != 0 and ShortPosition.of(position + top) is some(highest) {
+  // Which digits are the highest is hard to predict, so this takes no branch on it.
+  top = 1 + Int(digits[3] != 0) + Int((digits[3] != 0) | (digits[2] != 0))
+  (high, low) = (digits[top], digits[top - 1])
+  has_more = ((top > 1) & (digits[0] != 0)) | ((top > 2) & (digits[1] != 0))
+  if not has_more and high != 0 and ShortPosition.of(position + top) is some(highest) {
     return Packed { rank: short_rank(highest, high), next: low }
   }
 
@@ -117,9 +110,11 @@ pub inline fn Packed.of_four(position: Position, digits: [Digits; 4]) -> Packed 
   Packed.of(blocks)
 }
 
-// Refuses a value that's over its budget.
+// Refuses a value of up to four blocks if it's over its budget.
 pub inline fn Packed.within(take self, budget: Size) -> Packed {
-  if @block_count() > budget { fail Refusal.over_budget(budget) }
+  proved require @block_count() <= 4
+
+  if budget < 4 and @block_count() > budget { fail Refusal.over_budget(budget) }
   self
 }
 
@@ -154,11 +149,11 @@ pub inline fn Packed.is_short(self) -> Bool { @long is none }
 // Only means anything for a short value. Zero is at a position just below those of the others.
 pub inline fn Packed.short(self) -> Short {
   sign = sign_bit(@rank)
-  size = sign * @rank
+  size = @rank.abs()
   Short {
     sign,
-    position: size / tier_size + min_short_position - 1,
-    high: size % tier_size,
+    position: (size >> tier_bits) + min_short_position - 1,
+    high: size & (tier_size - 1),
     low: sign * @next,
   }
 }

@@ -51,7 +51,7 @@ inline fn parse_everyday(bytes: [u8]) -> Packed? {
   unit = u64(powers_of_ten[places]) * if has_point { 10 } else { 1 }
   (whole, rest) = divide(number, unit)
   fraction = Int(rest) * powers_of_ten[digits_per_block - places]
-  Packed.of_magnitude(is_negative, 0, try Unsigned.of(try Int.of(whole)), fraction)
+  Packed.of_magnitude(1 - 2 * Int(is_negative), 0, try Unsigned.of(try Int.of(whole)), fraction)
 }
 
 inline fn without(word: u64, marks: u64) -> u64 { word & ~(marks -% (marks >> 7)) }

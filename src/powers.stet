@@ -13,8 +13,25 @@ pub inline fn digit_count(number: Unsigned) -> Int {
   fewest + Int(number >= powers_of_ten[fewest])
 }
 
-// Returns the quotient and the remainder. `/` and `%` would divide twice, and each would first
-// branch on whether the numbers are small.
+// Multiplying by `factor`, and dropping 63 + `shift` bits, divides by a power of ten. That's exact
+// for any number below 2^62, since the factor is too high by less than one part in 2^62.
+type Reciprocal { factor: u64, shift: Int where 0 <= it < 60 }
+
+const reciprocals = arrays.map(powers_of_ten, power => {
+  shift = power.bit_width() - 1
+  Reciprocal { factor: u64((i128(1) << (63 + shift)) / power + 1), shift }
+})
+
+// Returns the quotient and the remainder of a division by 10^count.
+pub inline fn split_digits(number: Unsigned, count: Int) -> (Int, Int) {
+  require 0 <= count <= digits_per_block
+
+  Reciprocal { factor, shift } = reciprocals[count]
+  quotient = Int(u64(2 * number).mul_high(factor) >> shift)
+  (quotient, number - quotient * powers_of_ten[count])
+}
+
+// Returns the quotient and the remainder, with one division where `/` and `%` would make two.
 pub inline fn divide(number: u64, divisor: u64) -> (u64, u64) {
   require divisor > 0
 
@@ -27,6 +44,6 @@ pub fn trailing_zeros(number: Unsigned) -> Int {
   require number > 0
 
   var zeros = min(number.trailing_zeros(), digits_per_block)
-  while divide(u64(number), u64(powers_of_ten[zeros])).1 != 0 { zeros -= 1 }
+  while split_digits(number, zeros).1 != 0 { zeros -= 1 }
   zeros
 }

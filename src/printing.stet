@@ -31,14 +31,20 @@ pub inline fn short_numeral(leading: Leading) -> Text {
   first = start + max(-shown, 0)
   point = start + max(shown, 0) + 1
 
-  var buffer = [u8('0'); 56]
-  buffer[0] = if leading.is_negative { '-' } else { '0' }
-  end = first + store_digits(edit buffer, first, leading.digits)
-  buffer.copy32(point, point + 1)
-  buffer[point] = '.'
+  // The buffer has a spare byte at its start, so that what's after the point can be read one
+  // behind.
+  var buffer = [u8('0'); 33]
+  buffer[1] = if leading.is_negative { '-' } else { '0' }
+  end = first + store_digits(edit buffer, first + 1, leading.digits)
 
   // The mask changes no byte. It shows that they're ASCII, and is much quicker than a test.
-  var bytes = List<Ascii>.filled_by(32, i => Ascii(buffer[i] & 0x7f))
+  place = u8(point)
+  var bytes = List<Ascii>.filled_by(32, i => {
+    (here, behind) = (buffer[i + 1], buffer[i])
+    later = if u8(i) == place { '.' } else { behind }
+    Ascii((if u8(i) < place { here } else { later }) & 0x7f)
+  })
+
   bytes.truncate(if end > point { end + 1 } else { point })
   var text = Text.of(bytes)
   if not is_plain {

@@ -5,7 +5,7 @@ import ./blocks { Block, Builder, base, digits_per_block, max_position, sign_of 
 import ./exponents { digit_count, highest_exponent }
 import ./leading { Leading }
 import ./packed { Packed }
-import ./powers { divide, powers_of_ten }
+import ./powers { powers_of_ten, split_digits }
 import ./printing
 import ./refusal { Refusal }
 
@@ -34,12 +34,12 @@ inline fn round_leading(leading: Leading, digits: Int, rounding: Round) -> Leadi
   require 1 <= digits <= digits_per_block
 
   unit = powers_of_ten[digits_per_block - digits]
-  (kept, dropped) = divide(u64(leading.digits), u64(unit))
+  (kept, dropped) = split_digits(leading.digits, digits_per_block - digits)
 
   // Twice what's dropped, with a 1 to stand for any later digits, passes the unit at a half.
-  excess = 2 * Int(dropped) + Int(not leading.is_exact)
-  is_raised = excess > most_dropped(rounding, leading.is_negative, Int(kept % 2), unit)
-  rounded = (Int(kept) + Int(is_raised)) * unit
+  excess = 2 * dropped + Int(not leading.is_exact)
+  is_raised = excess > most_dropped(rounding, leading.is_negative, kept & 1, unit)
+  rounded = (kept + Int(is_raised)) * unit
   Leading {
     is_negative: leading.is_negative,
     digits: if rounded == base { base / 10 } else { rounded },

@@ -33,30 +33,31 @@ inline fn WideBuilder.pass_on(edit self) {
   @pending = carry
 }
 
-// An amount whose carry fits in an Int, as that of a dozen partial products does.
-const narrow_limit = i128(base) << 62
+// A few partial products add up to no more than this many bases.
+const max_narrow_carry = 1 << 60
+const narrow_limit = i128(base) * max_narrow_carry
+
+const base_reciprocal = u64((i128(1) << 123) / base)
 
 // Returns the nearest whole number of bases, and the digits that are left. So a negative carry dies
 // out as soon as a positive one does.
 pub inline fn split(amount: i128) -> (i128, Digits) {
-  if -narrow_limit <= amount <= narrow_limit { return split_narrow(amount) }
+  if -narrow_limit <= amount <= narrow_limit { return split_under(amount, 0) }
   hint.cold_path()
-  (carry, digits) = split_narrow(amount % base)
+  (carry, digits) = split_under(amount % base, 0)
   (amount / base + carry, digits)
-}
-
-// The bias makes the amount positive, so that it takes just one unsigned division.
-inline fn split_narrow(amount: i128) -> (Int, Digits) {
-  require -narrow_limit <= amount <= narrow_limit
-
-  biased = amount + (narrow_limit + half)
-  (quotient, remainder) = u64(biased >> 64).div_wide(u64.wrap(biased), base)
-  (Int(i128(quotient) - (1 << 62)), Int(remainder) - half)
 }
 
 // Like `split`, but gives half the base the sign that makes the carry and `above` add up to an even
 // number. So the digits are canonical if `above` is the amount at the next position.
 pub inline fn split_under(amount: i128, above: i128) -> (Int, Digits) {
-  (carry, digits) = split_narrow(amount)
-  if digits == -half and (above + carry) % 2 != 0 { (carry - 1, half) } else { (carry, digits) }
+  require -narrow_limit <= amount <= narrow_limit
+
+  // Multiplying is quicker than dividing. The estimate is the nearest number of bases or the one
+  // below it, so the high words of the subtraction cancel and aren't worked out.
+  positive = amount + narrow_limit
+  estimate = u64(positive >> 57).mul_high(base_reciprocal) >> 2
+  rest = u64.wrap(positive) -% estimate *% base
+  is_low = Int(rest > half - ((estimate ^ u64(above & 1)) & 1))
+  (Int(estimate) - max_narrow_carry + is_low, Int(rest) - is_low * base)
 }
