@@ -6,9 +6,7 @@
 
 pub module
 
-import ./src/blocks {
-  Block, Builder, base, digits_per_block, is_canonical, negation, sign_of, value_of,
-}
+import ./src/blocks { Builder, base, value_of }
 import ./src/multiples
 import ./src/packed { Packed }
 import ./src/parsing
@@ -75,7 +73,7 @@ pub fn SparseDecimal.sign(self) -> Int {
 pub fn SparseDecimal.negated(self) -> SparseDecimal {
   tested claim result.value() == -@value() and result.block_count() == @block_count()
 
-  SparseDecimal { packed: Packed.of(@packed.with_blocks(negation)) }
+  SparseDecimal { packed: @packed.negated() }
 }
 
 // Returns -1, 0 or 1 as this value is less than, equal to or greater than the other.

@@ -14,7 +14,7 @@ pub const max_position = 100_000_000_000_000_000
 
 pub type Position = Int where -max_position <= it <= max_position
 pub type Digits = Int where -half <= it <= half
-pub type Sign = Int where it == -1 or it == 1
+pub type Sign = Int where -1 <= it <= 1 and it != 0
 
 // The 18 digits that would be at one position if a value were written out.
 pub type Unsigned = Int where 0 <= it < base

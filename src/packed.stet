@@ -5,7 +5,8 @@
 // most comparisons look at one word, and don't care which kind of value they have.
 import hint
 import ./blocks {
-  Block, Digits, Position, Sign, Unsigned, base, half, is_canonical, max_position, sign_bit,
+  Block, Digits, Position, Sign, Unsigned, base, half, is_canonical, max_position, negation,
+  sign_bit,
 }
 import ./order
 import ./refusal { Refusal }
@@ -160,12 +161,16 @@ pub inline fn Packed.short(self) -> Short {
 
 // Lends the value's blocks to `visit`, without allocating.
 pub inline fn Packed.with_blocks<T: Owned, E>(self, visit: fn([Block]) -> T fails E) -> T fails E {
-  Short { sign, position, high, low } = @short()
-  pair = [
-    Block { position: position - 1, digits: @next },
-    Block { position, digits: if @is_short() { sign * high } else { 0 } },
-  ]
-  visit(if @long is some(long) { long.blocks[..] } else { pair[Int(low == 0) + Int(high == 0)..] })
+  var pair = [Block { position: 0, digits: 0 }; 2]
+  if @is_short() {
+    Short { sign, position, high, .. } = @short()
+    pair = [
+      Block { position: position - 1, digits: @next },
+      Block { position, digits: sign * high },
+    ]
+  }
+
+  visit(if @long is some(long) { long.blocks[..] } else { pair[2 - @block_count()..] })
 }
 
 pub fn Packed.blocks(self) -> List<Block> { @with_blocks(blocks => copy blocks) }
@@ -177,6 +182,14 @@ pub fn Packed.block_count(self) -> Size {
 pub fn Packed.is_zero(self) -> Bool { @rank == 0 }
 
 pub fn Packed.sign(self) -> Int { @rank.sign() }
+
+pub fn Packed.negated(self) -> Packed {
+  Packed {
+    rank: -@rank,
+    next: -@next,
+    long: @long.map(long => Box.of(Long { blocks: negation(long.blocks), origin: long.origin })),
+  }
+}
 
 pub inline fn Packed.compare(self, other: Packed) -> Int {
   if @rank != other.rank {

@@ -1,26 +1,27 @@
 // Reads numerals, such as -12.5e1000000000, straight into blocks.
 import hint
-import ./blocks { Block, Builder, Column, Unsigned, digits_per_block, is_canonical, max_position }
+import ./blocks { Block, Builder, Sign, Unsigned, digits_per_block, is_canonical, max_position }
 import ./packed { Packed }
 import ./powers { divide, powers_of_ten }
 import ./refusal { Refusal }
 import ./wide { WideBuilder }
-import ./words { last_words, non_digits, word_base, word_value }
+import ./words { end_of_digits, last_words, non_digits, words_value }
 
-const decimal_digits = ascii_set("0123456789")
+// Of 24 digits, these have to be 0 for the rest to fit in a u64.
+const first_five_digits = 0xff_ffff_ffff
 
 // No text is long enough for its digits to bring a larger exponent back into range.
 const max_written_exponent = 2 * max_position * digits_per_block
 
 type WrittenExponent = Int where -max_written_exponent <= it <= max_written_exponent
 
-type Numeral { sign: Int, whole: [u8], fraction: [u8], exponent: WrittenExponent }
+type Numeral { sign: Sign, whole: [u8], fraction: [u8], exponent: WrittenExponent }
 
 type Scanner { bytes: [u8], at: Size = 0 } where at <= bytes.size
 
 pub inline fn parse(text: Str, budget: Size) -> Packed {
   if parse_everyday(text.bytes) is some(value) { return value.within(budget) }
-  Packed.of(parse_any(text, budget))
+  parse_any(text, budget)
 }
 
 // Reads a numeral with no exponent and up to 18 significant digits, with no loop over its bytes.
@@ -44,10 +45,9 @@ inline fn parse_everyday(bytes: [u8]) -> Packed? {
   if has_point & (text[text.size - 1 - places] != '.') { return none }
 
   // The point is read as a 0, which the division then drops.
-  top = word_value(without(first, marks.0))
-  if top >= 1000 { return none }
-  number = (top * word_base + word_value(without(second, marks.1))) * word_base
-    + word_value(without(third, marks.2))
+  digits = (without(first, marks.0), without(second, marks.1), without(third, marks.2))
+  if digits.0 & first_five_digits != 0 { return none }
+  number = words_value(digits)
   unit = u64(powers_of_ten[places]) * if has_point { 10 } else { 1 }
   (whole, rest) = divide(number, unit)
   fraction = Int(rest) * powers_of_ten[digits_per_block - places]
@@ -56,18 +56,26 @@ inline fn parse_everyday(bytes: [u8]) -> Packed? {
 
 inline fn without(word: u64, marks: u64) -> u64 { word & ~(marks -% (marks >> 7)) }
 
-fn parse_any(text: Str, budget: Size) -> List<Block> {
-  claim if succeeds { is_canonical(result) and result.size <= budget }
-
+fn parse_any(text: Str, budget: Size) -> Packed {
   hint.no_inline()
   var scanner = Scanner { bytes: text.bytes }
   numeral = scanner.numeral()
   if not scanner.is_done() { fail Refusal.malformed(scanner.at) }
 
   (low, high) = numeral.positions()
+  if high - low <= 1 {
+    (upper, lower) = (numeral.digits_at(high), numeral.digits_at(high - 1))
+    if Packed.of_magnitude(numeral.sign, high, upper, lower) is some(value) {
+      return value.within(budget)
+    }
+  }
+
   var builder = Builder.new(budget, high - low + 1)
-  for position in low..=high { builder.push(position, numeral.column(position)) }
-  builder.finish()
+  for position in low..=high {
+    builder.push(position, numeral.sign * numeral.digits_at(position))
+  }
+
+  Packed.of(builder.finish())
 }
 
 // The terms may overlap and come in any order, so their columns are sorted before any is carried.
@@ -78,7 +86,10 @@ pub fn parse_sum(text: Str, budget: Size) -> List<Block> {
   loop {
     numeral = scanner.numeral()
     (low, high) = numeral.positions()
-    for position in low..=high { columns.push((position, sign * numeral.column(position))) }
+    for position in low..=high {
+      columns.push((position, sign * numeral.sign * numeral.digits_at(position)))
+    }
+
     if scanner.is_done() { break }
     sign = scanner.operator()
   }
@@ -97,7 +108,7 @@ fn Scanner.operator(edit self) -> Int {
   sign
 }
 
-fn Scanner.numeral(edit self) -> Numeral {
+inline fn Scanner.numeral(edit self) -> Numeral {
   sign = @sign()
   whole = @digits()
   fraction = if @accept('.') { @digits() } else { [] }
@@ -113,26 +124,27 @@ fn Scanner.numeral(edit self) -> Numeral {
 }
 
 // Returns none for an exponent that's well formed, but too large.
-fn Scanner.exponent(edit self) -> WrittenExponent? {
+inline fn Scanner.exponent(edit self) -> WrittenExponent? {
   sign = @sign()
   digits = @digits()
   if digits.is_empty() { fail Refusal.malformed(@at) }
+  if digits.size <= digits_per_block { return sign * Int(words_value(last_words(digits))) }
   WrittenExponent.of(sign * try digits.parse_digits(10))
 }
 
-fn Scanner.sign(edit self) -> Int {
+inline fn Scanner.sign(edit self) -> Sign {
   if @accept('-') { return -1 }
   _ = @accept('+')
   1
 }
 
-fn Scanner.digits(edit self) -> [u8] {
+inline fn Scanner.digits(edit self) -> [u8] {
   start = @at
-  @at = @bytes.skip(start, decimal_digits)
+  @at = end_of_digits(@bytes, start)
   @bytes[start..@at]
 }
 
-fn Scanner.accept(edit self, byte: u8) -> Bool {
+inline fn Scanner.accept(edit self, byte: u8) -> Bool {
   if @bytes.get(@at) != byte { return false }
   @at += 1
   true
@@ -147,17 +159,16 @@ fn Numeral.positions(self) -> (Int, Int) {
   (lowest.floor_div(digits_per_block), highest.floor_div(digits_per_block))
 }
 
-fn Numeral.column(self, position: Int) -> Column {
+inline fn Numeral.digits_at(self, position: Int) -> Unsigned {
   shift = @exponent - position * digits_per_block
-  @sign * (units_block(@whole, shift) + units_block(@fraction, shift - @fraction.size))
+  units_block(@whole, shift) + units_block(@fraction, shift - @fraction.size)
 }
 
 // Returns the 18 digits that are just before the point in `digits * 10^shift`.
-fn units_block(digits: [u8], shift: Int) -> Int {
+inline fn units_block(digits: [u8], shift: Int) -> Int {
   point = digits.size + shift
   start = max(point - digits_per_block, 0)
   end = min(point, digits.size)
   if start >= end { return 0 }
-  number = digits[start..end].parse_digits(10) else panic("18 digits fit in an Int")
-  number * powers_of_ten[point - end]
+  Int(words_value(last_words(digits[start..end]))) * powers_of_ten[point - end]
 }

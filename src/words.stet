@@ -2,27 +2,49 @@
 // byte, with the first digit in the lowest byte, as it would be in memory.
 import ./blocks { Unsigned }
 
-pub const word_base = 100_000_000
+const word_base = 100_000_000
 
 const each_byte: u64 = 0x0101_0101_0101_0101
 
 // An exclusive or with this turns a word of digits into text, or back.
-pub const ascii_zeros = each_byte * '0'
+const ascii_zeros = each_byte * '0'
 
 // Has the top bit set in each byte that's over 9. It may be set in later bytes too.
 pub inline fn non_digits(word: u64) -> u64 {
   ((word +% each_byte * 0x76) | word) & (each_byte << 7)
 }
 
+// Returns where the digits that begin at `start` end.
+pub inline fn end_of_digits(text: [u8], start: Size) -> Size {
+  require start <= text.size
+
+  var at = start
+  while at + 8 <= text.size {
+    marks = non_digits(text.load_le64(at) ^ ascii_zeros)
+    if marks != 0 { return at + marks.trailing_zeros() / 8 }
+    at += 8
+  }
+
+  // The padding isn't digits, so it ends them.
+  at + non_digits(text[at..].load_le64_padded() ^ ascii_zeros).trailing_zeros() / 8
+}
+
 // Joins neighbors into 2 digits, then 4, then 8. Each product is meant to lose its highest bits.
-pub inline fn word_value(word: u64) -> u64 {
+inline fn word_value(word: u64) -> u64 {
   pairs = ((word *% (10 * 0x100 + 1)) >> 8) & 0x00ff_00ff_00ff_00ff
   fours = ((pairs *% (100 * 0x1_0000 + 1)) >> 16) & 0x0000_ffff_0000_ffff
   (fours *% (10_000 * 0x1_0000_0000 + 1)) >> 32
 }
 
+// The number that three words spell, which has to fit in a u64.
+pub inline fn words_value(words: (u64, u64, u64)) -> u64 {
+  word_value(words.0) * (word_base * word_base)
+    + word_value(words.1) * word_base
+    + word_value(words.2)
+}
+
 // Returns the 8 bytes before `end` as a word, with zeros for any that would be before the start.
-pub inline fn word_before(text: [u8], end: Int) -> u64 {
+inline fn word_before(text: [u8], end: Int) -> u64 {
   require text.size >= 8, end <= text.size
 
   word = text.load_le64(max(end - 8, 0)) ^ ascii_zeros
