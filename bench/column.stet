@@ -1,7 +1,8 @@
 // Times a database service's numeric column: a million numerals from clients, each of which is
 // checked, scaled, totalled and written, and then a sort and a report on the totals.
 //
-// Its argument is the number of rounds. It prints a tally of the answers, and logs the times.
+// Its arguments are the number of rounds, and perhaps `compare`, which sorts with `sort_with` in
+// place of the package's own sort. It prints a tally of the answers, and logs the times.
 import random
 import sparsedecimal { Refusal, SparseDecimal }
 
@@ -82,7 +83,7 @@ fn report(total: SparseDecimal, next: SparseDecimal, rules: Rules, edit tally: T
   tally.blocks += next.times(total, total_budget).block_count()
 }
 
-fn run_round(numerals: [Text], rules: Rules, edit tally: Tally) {
+fn run_round(numerals: [Text], rules: Rules, sorts_by_compare: Bool, edit tally: Tally) {
   start = Clock.monotonic()
   var column = List<SparseDecimal>(), totals = List.filled(total_count, SparseDecimal.zero())
   column.reserve_exact(numerals.size)
@@ -96,7 +97,12 @@ fn run_round(numerals: [Text], rules: Rules, edit tally: Tally) {
   }
 
   inserted = Clock.monotonic()
-  column.sort_with((a, b) => a.compare(b) < 0)
+  if sorts_by_compare {
+    column.sort_with((a, b) => a.compare(b) < 0)
+  } else {
+    SparseDecimal.sort(edit column)
+  }
+
   for row in 0..column.size by 1000 { tally.text_bytes += "{column[row]}".size }
 
   sorted = Clock.monotonic()
@@ -109,7 +115,9 @@ fn run_round(numerals: [Text], rules: Rules, edit tally: Tally) {
 }
 
 fn main() {
-  rounds = Env.args().first()?.to_int() else 10
+  arguments = Env.args()
+  rounds = arguments.first()?.to_int() else 20
+  sorts_by_compare = arguments.any(argument => argument == "compare")
   rules = Rules {
     lowest: number("-1000000"),
     highest: number("999999999999.99"),
@@ -120,6 +128,6 @@ fn main() {
 
   var rng = random.new(1), tally = Tally {}
   numerals = List.filled_by(row_count, _ => random_numeral(edit rng))
-  for _ in 0..rounds { run_round(numerals, rules, edit tally) }
+  for _ in 0..rounds { run_round(numerals, rules, sorts_by_compare, edit tally) }
   Console.print("{tally}")
 }

@@ -205,6 +205,16 @@ pub inline fn Packed.compare(self, other: Packed) -> Int {
   @compare_blocks(other)
 }
 
+// A larger value never has a smaller key. The ranks of 1.2 and 1.3 are the same, so like a float,
+// the key drops the rank's leading zeros to make room for some of the next digits.
+pub inline fn Packed.sort_key(self) -> Int {
+  Short { sign, position, high, low } = @short()
+  width = high.bit_width()
+  bits = (high << (tier_bits - width)) + (((low + half) / 2) >> width)
+  sign
+    * ((position - min_short_position + 1) * tier_size + (width << (tier_bits - 6)) + (bits >> 6))
+}
+
 fn Packed.compare_blocks(self, other: Packed) -> Int {
   hint.no_inline()
   @with_blocks(ours => other.with_blocks(theirs => order.compare(ours, theirs)))

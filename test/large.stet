@@ -53,7 +53,17 @@ fn check_dense_values() {
   })
 }
 
+fn check_column() {
+  // These are a million different numbers, as 7919 has no factor in common with a million.
+  var column = List.filled_by(1_000_000, i => SparseDecimal.parse("{i * 7919 % 1_000_000}e-3", 2))
+  check("sort a million prices", () => {
+    SparseDecimal.sort(edit column)
+    column.size.all_below(i => column[i] == SparseDecimal.parse("{i}e-3", 2))
+  })
+}
+
 fn main() {
   check_sparse_values()
   check_dense_values()
+  check_column()
 }

@@ -162,3 +162,17 @@ test "a total with no gaps at its point goes as in the plain version" (seed: u64
     expect blocks_of(total) == plain
   }
 }
+
+test "sorting gives the plain comparison's order" (seed: u64) {
+  var rng = random.new(seed), values = samples.map(text => SparseDecimal.parse(text, ample))
+  for _ in 0..rng.below(60) {
+    // A sum often differs from its larger term only in digits that the sort's key leaves out.
+    other = if rng.below(2) == 0 { SparseDecimal.zero() } else { values[rng.below(values.size)] }
+    values.push(random_operand(edit rng).plus(other, ample) catch :out_of_range { other })
+  }
+
+  var plain = values.map(blocks_of)
+  plain.sort_with((a, b) => order.compare(a, b) < 0)
+  SparseDecimal.sort(edit values)
+  expect values.map(blocks_of) == plain
+}

@@ -41,3 +41,11 @@ test "equal values are one key" {
   spellings = ["1e1000000000", "10e999999999", "0.000000000000000000001000e1000000021"]
   expect Set.of(spellings.map(text => number(text))).size == 1
 }
+
+test "sorting takes a list that's empty, or whose values differ only far down" {
+  count = each(0, 1, 2, 300)
+  rising = List.filled_by(count, i => number("-2.5e1000000000").plus(number("{i / 2}e-9"), 4))
+  var values = rising.reversed()
+  SparseDecimal.sort(edit values)
+  expect values == rising
+}
