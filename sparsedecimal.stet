@@ -6,7 +6,7 @@
 
 pub module
 
-import ./src/blocks { Builder, base, value_of }
+import ./src/blocks { Builder, base }
 import ./src/multiples
 import ./src/packed { Packed }
 import ./src/parsing
@@ -25,12 +25,12 @@ pub type SparseDecimal { internal readonly packed: Packed }
 SparseDecimal is Equal
 
 // The number itself, for claims, as a count of units that are smaller than any digit.
-pub spec fn SparseDecimal.value(self) -> Int { value_of(@packed.blocks()) }
+pub spec fn SparseDecimal.value(self) -> Int { @packed.value() }
 
 pub fn SparseDecimal.zero() -> SparseDecimal { SparseDecimal { packed: Packed.zero() } }
 
 pub fn SparseDecimal.from_int(number: Int, budget: Size) -> SparseDecimal fails Refusal {
-  tested claim if succeeds { result.block_count() <= budget }
+  claim if succeeds { result.block_count() <= budget }
 
   var builder = Builder.new(budget, 2)
   builder.push(0, number % base)
@@ -44,7 +44,7 @@ internal fn SparseDecimal.from_builder(take builder: Builder) -> SparseDecimal {
 
 // Reads a numeral such as 12, -0.5, .5, 5. or +1.25E-1000000000, with no spaces around it.
 pub fn SparseDecimal.parse(text: Str, budget: Size) -> SparseDecimal fails Refusal {
-  tested claim if succeeds { result.block_count() <= budget }
+  claim if succeeds { result.block_count() <= budget }
 
   SparseDecimal { packed: parsing.parse(text, budget) }
 }
@@ -52,7 +52,7 @@ pub fn SparseDecimal.parse(text: Str, budget: Size) -> SparseDecimal fails Refus
 // Reads numerals that are joined by " + " or " - ", which is how a value prints. The budget only
 // applies to their total.
 pub fn SparseDecimal.parse_sum(text: Str, budget: Size) -> SparseDecimal fails Refusal {
-  tested claim if succeeds { result.block_count() <= budget }
+  claim if succeeds { result.block_count() <= budget }
 
   SparseDecimal { packed: Packed.of(parsing.parse_sum(text, budget)) }
 }
@@ -64,23 +64,23 @@ pub fn SparseDecimal.is_zero(self) -> Bool { @packed.is_zero() }
 
 // Returns -1, 0 or 1.
 pub fn SparseDecimal.sign(self) -> Int {
-  tested claim result == @value().sign()
+  claim result == @value().sign()
 
   @packed.sign()
 }
 
 // The result has as many blocks as this value does, so it needs no budget.
 pub fn SparseDecimal.negated(self) -> SparseDecimal {
-  tested claim result.value() == -@value() and result.block_count() == @block_count()
+  claim result.value() == -@value() and result.block_count() == @block_count()
 
   SparseDecimal { packed: @packed.negated() }
 }
 
 // Returns -1, 0 or 1 as this value is less than, equal to or greater than the other.
 pub inline fn SparseDecimal.compare(self, other: SparseDecimal) -> Int {
-  tested claim result == (@value() - other.value()).sign()
-  tested claim (result == 0) == (self == other)
-  tested claim never panics
+  claim result == (@value() - other.value()).sign()
+  claim (result == 0) == (self == other)
+  claim never panics
 
   @packed.compare(other.packed)
 }
@@ -101,24 +101,24 @@ pub fn SparseDecimal.sort(edit values: [SparseDecimal]) {
 }
 
 pub fn SparseDecimal.plus(self, other: SparseDecimal, budget: Size) -> SparseDecimal fails Refusal {
-  tested claim if succeeds { result.value() == @value() + other.value() }
-  tested claim if succeeds { result.block_count() <= budget }
+  claim if succeeds { result.value() == @value() + other.value() }
+  claim if succeeds { result.block_count() <= budget }
 
   SparseDecimal { packed: totals.sum(@packed, other.packed, 1, budget) }
 }
 
 pub fn SparseDecimal.minus(self, other: SparseDecimal, budget: Size) -> SparseDecimal
     fails Refusal {
-  tested claim if succeeds { result.value() == @value() - other.value() }
-  tested claim if succeeds { result.block_count() <= budget }
+  claim if succeeds { result.value() == @value() - other.value() }
+  claim if succeeds { result.block_count() <= budget }
 
   SparseDecimal { packed: totals.sum(@packed, other.packed, -1, budget) }
 }
 
 // Like `plus`, but changes this value. It's quicker for a running total that has many blocks.
 pub fn SparseDecimal.add(edit self, other: SparseDecimal, budget: Size) fails Refusal {
-  tested claim if succeeds { @value() == (old self).value() + other.value() }
-  tested claim if succeeds { @block_count() <= budget } else { self == old self }
+  claim if succeeds { @value() == (old self).value() + other.value() }
+  claim if succeeds { @block_count() <= budget } else { self == old self }
 
   totals.add_to(edit @packed, other.packed, budget)
 }
@@ -126,7 +126,7 @@ pub fn SparseDecimal.add(edit self, other: SparseDecimal, budget: Size) fails Re
 // Takes time in proportion to the two block counts multiplied together, at worst.
 pub fn SparseDecimal.times(self, other: SparseDecimal, budget: Size) -> SparseDecimal
     fails Refusal {
-  tested claim if succeeds { result.block_count() <= budget }
+  claim if succeeds { result.block_count() <= budget }
 
   SparseDecimal { packed: products.product(@packed, other.packed, budget) }
 }

@@ -183,6 +183,9 @@ pub fn sign_of(blocks: [Block]) -> Int {
 pub fn negation(blocks: [Block]) -> List<Block> {
   claim value_of(result) == -value_of(blocks) and result.size == blocks.size
   claim if is_canonical(blocks) { is_canonical(result) }
+  claim every i in 0..blocks.size {
+    result[i] == Block { ..blocks[i], digits: -blocks[i].digits }
+  }
 
   blocks.map(block => Block { ..block, digits: -block.digits })
 }

@@ -106,3 +106,38 @@ pub proof fn top_decides(left: [Block], right: [Block]) {
     }
   }
 }
+
+// Whether this is the first block that isn't below the point, or else the last block.
+pub spec fn is_at_point(blocks: [Block], i: Int) -> Bool {
+  0 <= i < blocks.size
+    and (i == 0 or blocks[i - 1].position < 0)
+    and (i == blocks.size - 1 or blocks[i].position >= 0)
+}
+
+pub proof fn has_point(blocks: [Block]) {
+  require blocks.size > 0
+  decreases blocks.size
+  claim any i in 0..blocks.size { is_at_point(blocks, i) }
+
+  if not is_at_point(blocks, blocks.size - 1) { has_point(blocks[..blocks.size - 1]) }
+}
+
+// Changing the digits in a range keeps a list canonical, if there's no half the base in it or under
+// it.
+pub proof fn new_digits(before: [Block], after: [Block], start: Int, end: Int) {
+  require is_canonical(before), 0 <= start < end <= before.size, after.size == before.size
+  require before[..start] == after[..start], before[end..] == after[end..]
+  require every i in start..end {
+    after[i].position == before[i].position and 0 < after[i].digits.abs() < half
+  }
+
+  require start == 0 or before[start - 1].digits.abs() < half
+
+  claim is_canonical(after)
+  claim every i in 0..after.size { after[i].position == before[i].position }
+  claim value_of(after)
+    == value_of(before) - value_of(before[start..end]) + value_of(after[start..end])
+
+  splice(before, start, end, after[start..end])
+  prove after == before[..start] + after[start..end] + before[end..]
+}

@@ -6,8 +6,9 @@
 import hint
 import ./blocks {
   Block, Digits, Position, Sign, Unsigned, base, half, is_canonical, max_position, negation,
-  sign_bit,
+  sign_bit, value_of, weight,
 }
+import ./lemmas
 import ./order
 import ./refusal { Refusal }
 
@@ -41,19 +42,53 @@ pub type Packed {
   next: Digits = 0,
   long: Box<Long>? = none,
 }
-  tested claim is_canonical(@blocks()) and @is_short() == fits_short(@blocks())
-  tested claim (@rank, @next) == rank_and_next(@blocks())
-  tested claim if @long is some(long) { long.origin == origin_of(long.blocks) }
+  claim if @long is none { is_short_form(@rank, @next) }
+  claim if @long is some(long) { is_canonical(long.blocks) and not fits_short(long.blocks) }
+  claim if @long is some(long) { (@rank, @next) == rank_and_next(long.blocks) }
+  claim if @long is some(long) { is_origin(long.blocks, long.origin) }
 
 Packed is Equal
+
+// The value's blocks, for claims.
+pub spec fn Packed.listed(self) -> [Block] {
+  if @long is some(long) { long.blocks } else { short_blocks(@rank, @next) }
+}
+
+pub spec fn Packed.value(self) -> Int { value_of(@listed()) }
+
+spec fn is_short_form(rank: Int, next: Int) -> Bool {
+  high = rank.abs() % tier_size
+  if rank == 0 { return next == 0 }
+  0 < rank.abs() / tier_size < top_tier
+    and 0 < high <= half
+    and (next.abs() < half or (next.abs() == half and high % 2 == 0))
+}
+
+spec fn short_blocks(rank: Int, next: Int) -> [Block] {
+  if rank == 0 or not is_short_form(rank, next) { return [] }
+  position = rank.abs() / tier_size + min_short_position - 1
+  high = rank.abs() % tier_size
+  top = Block { position, digits: if rank < 0 { -high } else { high } }
+  if next == 0 { [top] } else { [Block { position: position - 1, digits: next }, top] }
+}
 
 // In the run of neighboring blocks that's around the point, or else next to it, a block's index is
 // `origin` plus its position. So a running total needn't search for where an everyday value goes.
 data Long { blocks: List<Block>, origin: Int }
 
+spec fn is_origin(blocks: [Block], origin: Int) -> Bool {
+  every i in 0..blocks.size {
+    if lemmas.is_at_point(blocks, i) { origin == i - blocks[i].position }
+  }
+}
+
 fn origin_of(blocks: [Block]) -> Int {
   require not blocks.is_empty()
+  proved require is_canonical(blocks)
 
+  claim is_origin(blocks, result)
+
+  proof lemmas.each_follows_all_below(blocks)
   last = blocks.size - 1
   is_one_run = blocks[last].position - blocks[0].position == last
   at = if is_one_run { 0 } else { blocks[..last].partition_point(block => block.position < 0) }
@@ -64,6 +99,8 @@ pub fn Packed.zero() -> Packed { Packed {} }
 
 pub fn Packed.of(take blocks: List<Block>) -> Packed {
   proved require is_canonical(blocks)
+
+  claim result.listed() == old blocks and result.block_count() == (old blocks).size
 
   (rank, next) = rank_and_next(blocks)
   if fits_short(blocks) { return Packed { rank, next } }
@@ -78,6 +115,8 @@ pub inline fn Packed.of_magnitude(
   high: Unsigned,
   low: Unsigned,
 ) -> Packed? {
+  claim if result is some(value) { value.is_short() }
+
   carry = Int(low + high % 2 > half)
   (upper, lower) = (high + carry, low - carry * base)
   (top, next) = if upper == 0 { (lower, 0) } else { (upper, lower) }
@@ -93,6 +132,13 @@ pub inline fn Packed.of_four(position: Position, digits: [Digits; 4]) -> Packed 
   require position <= max_position - 3
   proved require every i in 0..3 { digits[i].abs() < half or digits[i + 1] % 2 == 0 }
 
+  claim result.block_count() <= 4
+  claim result.value()
+    == digits[0] * weight(position)
+      + digits[1] * weight(position + 1)
+      + digits[2] * weight(position + 2)
+      + digits[3] * weight(position + 3)
+
   // Which digits are the highest is hard to predict, so this takes no branch on it.
   top = 1 + Int(digits[3] != 0) + Int((digits[3] != 0) | (digits[2] != 0))
   (high, low) = (digits[top], digits[top - 1])
@@ -103,6 +149,18 @@ pub inline fn Packed.of_four(position: Position, digits: [Digits; 4]) -> Packed 
 
   var blocks = List<Block>()
   for i in 0..4 {
+    invariant blocks.size <= i and is_canonical(blocks)
+    invariant if blocks.last() is some(below) {
+      position <= below.position < position + i
+        and below.digits == digits[below.position - position]
+    }
+
+    invariant value_of(blocks)
+      == (if i > 0 { digits[0] * weight(position) } else { 0 })
+        + (if i > 1 { digits[1] * weight(position + 1) } else { 0 })
+        + (if i > 2 { digits[2] * weight(position + 2) } else { 0 })
+        + (if i > 3 { digits[3] * weight(position + 3) } else { 0 })
+
     if digits[i] != 0 {
       blocks.push(Block { position: position + i, digits: digits[i] })
     }
@@ -181,17 +239,31 @@ pub fn Packed.block_count(self) -> Size {
 
 pub fn Packed.is_zero(self) -> Bool { @rank == 0 }
 
-pub fn Packed.sign(self) -> Int { @rank.sign() }
+pub fn Packed.sign(self) -> Int {
+  claim result == @value().sign()
+
+  proof is_well_listed(self)
+  proof lemmas.top_decides(@listed(), [])
+  @rank.sign()
+}
 
 pub fn Packed.negated(self) -> Packed {
+  claim result.value() == -@value() and result.block_count() == @block_count()
+
+  long = @long else return Packed { rank: -@rank, next: -@next }
   Packed {
     rank: -@rank,
     next: -@next,
-    long: @long.map(long => Box.of(Long { blocks: negation(long.blocks), origin: long.origin })),
+    long: Box.of(Long { blocks: negation(long.blocks), origin: long.origin }),
   }
 }
 
 pub inline fn Packed.compare(self, other: Packed) -> Int {
+  claim result == (@value() - other.value()).sign()
+  claim (result == 0) == (self == other)
+
+  proof words_decide(self, other)
+  proof words_decide(other, self)
   if @rank != other.rank {
     return if @rank < other.rank { -1 } else { 1 }
   }
@@ -202,6 +274,7 @@ pub inline fn Packed.compare(self, other: Packed) -> Int {
 
   if @is_short() & other.is_short() { return 0 }
   hint.cold_path()
+  proof has_one_packing(self, other)
   @compare_blocks(other)
 }
 
@@ -216,6 +289,9 @@ pub inline fn Packed.sort_key(self) -> Int {
 }
 
 fn Packed.compare_blocks(self, other: Packed) -> Int {
+  claim result == (@value() - other.value()).sign()
+  claim (result == 0) == (@listed() == other.listed())
+
   hint.no_inline()
   @with_blocks(ours => other.with_blocks(theirs => order.compare(ours, theirs)))
 }
@@ -254,8 +330,49 @@ pub inline fn Packed.edit_run(
   }
 
   if start > 0 and long.blocks[start - 1].digits.abs() == half { return false }
+  proof lemmas.each_follows_all_below(long.blocks)
+  spec before = long.blocks
   if not change(edit long.blocks[start..end]) { return false }
 
+  proof lemmas.new_digits(before, long.blocks, start, end)
   if end >= long.blocks.size - 1 { (@rank, @next) = rank_and_next(long.blocks) }
   true
+}
+
+pub proof fn is_well_listed(value: Packed) {
+  claim is_canonical(value.listed()) and value.block_count() == value.listed().size
+  claim value.is_short() == fits_short(value.listed())
+  claim (value.rank, value.next) == rank_and_next(value.listed())
+}
+
+pub proof fn short_value(value: Packed) {
+  require value.is_short()
+  claim value.value() == value.short().value()
+}
+
+pub spec fn Short.value(self) -> Int {
+  @sign * (@high * weight(@position) + @low * weight(@position - 1))
+}
+
+// The rank, and then the next digits, put two values in order unless both are the same.
+proof fn words_decide(left: Packed, right: Packed) {
+  claim if (left.rank, left.next) > (right.rank, right.next) { left.value() > right.value() }
+
+  is_well_listed(left)
+  is_well_listed(right)
+  (ours, theirs) = (left.listed(), right.listed())
+  lemmas.top_decides(ours, theirs)
+  lemmas.top_decides(theirs, ours)
+  if ours.size > 0 and theirs.size > 0 {
+    lemmas.top_decides(ours[..ours.size - 1], theirs[..theirs.size - 1])
+    lemmas.top_decides(theirs[..theirs.size - 1], ours[..ours.size - 1])
+  }
+}
+
+proof fn has_one_packing(left: Packed, right: Packed) {
+  claim (left.listed() == right.listed()) == (left == right)
+
+  is_well_listed(left)
+  is_well_listed(right)
+  if left.long is some(long) { lemmas.has_point(long.blocks) }
 }

@@ -20,6 +20,8 @@ type Numeral { sign: Sign, whole: [u8], fraction: [u8], exponent: WrittenExponen
 type Scanner { bytes: [u8], at: Size = 0 } where at <= bytes.size
 
 pub inline fn parse(text: Str, budget: Size) -> Packed {
+  claim if succeeds { result.block_count() <= budget }
+
   if parse_everyday(text.bytes) is some(value) { return value.within(budget) }
   parse_any(text, budget)
 }
@@ -27,6 +29,8 @@ pub inline fn parse(text: Str, budget: Size) -> Packed {
 // Reads a numeral with no exponent and up to 18 significant digits, with no loop over its bytes.
 // Returns none for anything else, and for a few of those.
 inline fn parse_everyday(bytes: [u8]) -> Packed? {
+  claim if result is some(value) { value.is_short() }
+
   is_negative = bytes.first() == '-'
   text = bytes[Int(is_negative)..]
   if not (1 <= text.size <= 24) { return none }
@@ -57,6 +61,8 @@ inline fn parse_everyday(bytes: [u8]) -> Packed? {
 inline fn without(word: u64, marks: u64) -> u64 { word & ~(marks -% (marks >> 7)) }
 
 fn parse_any(text: Str, budget: Size) -> Packed {
+  claim if succeeds { result.block_count() <= budget }
+
   hint.no_inline()
   var scanner = Scanner { bytes: text.bytes }
   numeral = scanner.numeral()

@@ -27,7 +27,7 @@ type Window {
 }
 
 pub fn product(left: Packed, right: Packed, budget: Size) -> Packed {
-  tested claim if succeeds { result.block_count() <= budget }
+  claim if succeeds { result.block_count() <= budget }
 
   if left.is_short() and right.is_short() {
     return short_product(left.short(), right.short()).within(budget)
@@ -37,6 +37,8 @@ pub fn product(left: Packed, right: Packed, budget: Size) -> Packed {
 }
 
 inline fn short_product(left: Short, right: Short) -> Packed {
+  claim result.block_count() <= 4
+
   sign = left.sign * right.sign
   (high, low) = (sign * right.high, sign * right.low)
   middle = i128(left.high) * low + i128(left.low) * high
@@ -49,6 +51,8 @@ inline fn short_product(left: Short, right: Short) -> Packed {
 
 fn long_product(left: [Block], right: [Block], budget: Size) -> Packed {
   proved require is_canonical(left) and is_canonical(right)
+
+  claim if succeeds { result.block_count() <= budget }
 
   hint.no_inline()
   (shorter, longer) = if left.size <= right.size { (left, right) } else { (right, left) }
@@ -63,6 +67,8 @@ fn long_product(left: [Block], right: [Block], budget: Size) -> Packed {
 
 // With a factor at two neighboring positions, the partial products already come in order.
 inline fn one_pass_product(low: Int, high: Block, blocks: [Block], budget: Size) -> List<Block> {
+  claim if succeeds { is_canonical(result) and result.size <= budget }
+
   var builder = WideBuilder.new(budget, blocks.size + 2)
   for block in blocks {
     position = block.position + high.position

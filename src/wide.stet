@@ -53,6 +53,9 @@ pub inline fn split(amount: i128) -> (i128, Digits) {
 pub inline fn split_under(amount: i128, above: i128) -> (Int, Digits) {
   require -narrow_limit <= amount <= narrow_limit
 
+  claim result.0 * base + result.1 == amount
+  claim result.1.abs() < half or (above + result.0) % 2 == 0
+
   // Multiplying is quicker than dividing. The estimate is the nearest number of bases or the one
   // below it, so the high words of the subtraction cancel and aren't worked out.
   positive = amount + narrow_limit
