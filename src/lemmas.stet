@@ -30,7 +30,6 @@ pub proof fn splice(blocks: [Block], start: Int, end: Int, middle: [Block]) {
 
   each_follows_all_below(blocks)
   value_of_join(blocks[..start], middle)
-  value_of_join(blocks[..start], blocks[start..end])
   value_of_join(blocks[..end], blocks[end..])
 }
 
@@ -139,5 +138,4 @@ pub proof fn new_digits(before: [Block], after: [Block], start: Int, end: Int) {
     == value_of(before) - value_of(before[start..end]) + value_of(after[start..end])
 
   splice(before, start, end, after[start..end])
-  prove after == before[..start] + after[start..end] + before[end..]
 }

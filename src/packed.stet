@@ -242,7 +242,6 @@ pub fn Packed.is_zero(self) -> Bool { @rank == 0 }
 pub fn Packed.sign(self) -> Int {
   claim result == @value().sign()
 
-  proof is_well_listed(self)
   proof lemmas.top_decides(@listed(), [])
   @rank.sign()
 }
@@ -372,6 +371,7 @@ proof fn words_decide(left: Packed, right: Packed) {
 proof fn has_one_packing(left: Packed, right: Packed) {
   claim (left.listed() == right.listed()) == (left == right)
 
+  // The blocks decide the two words, and whether there's a list. They decide its origin too.
   is_well_listed(left)
   is_well_listed(right)
   if left.long is some(long) { lemmas.has_point(long.blocks) }

@@ -140,11 +140,12 @@ fn add_run(edit run: [Block], addend: [Block]) -> Bool {
   if carry != 0 { return false }
   for i, block in addend {
     invariant carry == carry_into(old run, addend, i) and run[i..] == (old run)[i..]
+
+    // What's been written is ordinary, and with the carry it's the sum so far.
     invariant has_new_digits((old run)[..i], run[..i])
     invariant value_of(run[..i]) + carry * weight((old run)[0].position + i)
       == value_of((old run)[..i]) + value_of(addend[..i])
 
-    proof next_weight(block.position)
     (carry, run[i].digits) = carry_under(run[i].digits + block.digits + carry, 0)
   }
 
