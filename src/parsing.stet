@@ -58,7 +58,7 @@ inline fn parse_everyday(bytes: [u8]) -> Packed? {
   Packed.of_magnitude(1 - 2 * Int(is_negative), 0, try Unsigned.of(try Int.of(whole)), fraction)
 }
 
-inline fn without(word: u64, marks: u64) -> u64 { word & ~(marks -% (marks >> 7)) }
+inline fn without(word: u64, marks: u64) -> u64 { word & ~(marks - (marks >> 7)) }
 
 fn parse_any(text: Str, budget: Size) -> Packed {
   claim if succeeds { result.block_count() <= budget }

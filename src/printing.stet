@@ -37,12 +37,11 @@ pub inline fn short_numeral(leading: Leading) -> Text {
   buffer[1] = if leading.is_negative { '-' } else { '0' }
   end = first + store_digits(edit buffer, first + 1, leading.digits)
 
-  // The mask changes no byte. It shows that they're ASCII, and is much quicker than a test.
   place = u8(point)
   var bytes = List<Ascii>.filled_by(32, i => {
     (here, behind) = (buffer[i + 1], buffer[i])
     later = if u8(i) == place { '.' } else { behind }
-    Ascii((if u8(i) < place { here } else { later }) & 0x7f)
+    Ascii((if u8(i) < place { here } else { later }))
   })
 
   bytes.truncate(if end > point { end + 1 } else { point })

@@ -74,9 +74,9 @@ inline fn word_of(number: u64) -> u64 {
 
   fours = (number / 10_000) | ((number % 10_000) << 32)
   hundreds = ((fours * 10_486) >> 20) & 0x0000_007f_0000_007f
-  pairs = (fours <<% 16) -% hundreds *% (100 * 0x1_0000 - 1)
-  tens = ((pairs *% 103) >> 10) & 0x000f_000f_000f_000f
-  (pairs <<% 8) -% tens *% (10 * 0x100 - 1)
+  pairs = (fours << 16) - hundreds * (100 * 0x1_0000 - 1)
+  tens = ((pairs * 103) >> 10) & 0x000f_000f_000f_000f
+  (pairs << 8) - tens * (10 * 0x100 - 1)
 }
 
 // Writes a number as 18 digits, and returns how many there are up to the last that isn't 0.
