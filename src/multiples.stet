@@ -3,7 +3,6 @@
 // A divisor is taken as `modulus * 10^exponent`. The value is a multiple if it's a whole number of
 // units of 10^exponent, and the modulus divides that number.
 import big { Integer, Nat }
-import hint
 import ./blocks { Block, base, digits_per_block, half }
 import ./exponents { digit_count, lowest_exponent }
 import ./packed { Packed, Short }
@@ -49,7 +48,6 @@ inline fn divides_short(modulus: Int, position: Int, value: Short) -> Bool {
 }
 
 fn divides_any(divisor: [Block], value: [Block], max_digits: Size) -> Bool {
-  hint.no_inline()
   divisor_digits = digit_count(divisor)
   if divisor_digits > max_digits { fail Refusal.long_divisor(max_digits) }
   if value.is_empty() { return true }
@@ -100,7 +98,6 @@ fn word_coefficient(blocks: [Block], exponent: Int) -> Int {
 
 // Whether `modulus * 10^exponent` divides a value that isn't 0.
 fn word_divides(modulus: Int, exponent: Int, value: [Block]) -> Bool {
-  hint.no_inline()
   if not is_whole(value, exponent) { return false }
 
   // A multiple of the modulus that's at least half the base keeps each total from being negative.

@@ -3,7 +3,6 @@
 // Most numbers are short, with blocks at just two neighboring positions, and those need no heap. A
 // long one keeps a list, but has its highest digits in the same two words as a short one does. So
 // most comparisons look at one word, and don't care which kind of value they have.
-import hint
 import ./blocks {
   Block, Digits, Position, Sign, Unsigned, base, half, is_canonical, max_position, negation,
   sign_bit, value_of, weight,
@@ -272,7 +271,6 @@ pub inline fn Packed.compare(self, other: Packed) -> Int {
   }
 
   if @is_short() & other.is_short() { return 0 }
-  hint.cold_path()
   proof has_one_packing(self, other)
   @compare_blocks(other)
 }
@@ -291,7 +289,6 @@ fn Packed.compare_blocks(self, other: Packed) -> Int {
   claim result == (@value() - other.value()).sign()
   claim (result == 0) == (@listed() == other.listed())
 
-  hint.no_inline()
   @with_blocks(ours => other.with_blocks(theirs => order.compare(ours, theirs)))
 }
 

@@ -1,5 +1,4 @@
 // Reads numerals, such as -12.5e1000000000, straight into blocks.
-import hint
 import ./blocks { Block, Builder, Sign, Unsigned, digits_per_block, is_canonical, max_position }
 import ./packed { Packed }
 import ./powers { divide, powers_of_ten }
@@ -63,7 +62,6 @@ inline fn without(word: u64, marks: u64) -> u64 { word & ~(marks - (marks >> 7))
 fn parse_any(text: Str, budget: Size) -> Packed {
   claim if succeeds { result.block_count() <= budget }
 
-  hint.no_inline()
   var scanner = Scanner { bytes: text.bytes }
   numeral = scanner.numeral()
   if not scanner.is_done() { fail Refusal.malformed(scanner.at) }

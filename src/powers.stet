@@ -1,11 +1,16 @@
 // Powers of ten that fit in a word, and counting and dividing by them.
-import arrays
 import ./blocks { Unsigned, base, digits_per_block }
 
 type Power = Int where 1 <= it <= base
 
-pub const powers_of_ten: [Power; digits_per_block + 1] =
-  arrays.filled_by(exponent => Int(10).pow(exponent))
+pub const powers_of_ten = power_table()
+
+// These tables are arrays, since an item of a List takes one more load to reach.
+fn power_table() -> [Power; digits_per_block + 1] {
+  var powers = [Power(1); digits_per_block + 1]
+  for exponent, edit power in powers { power = Int(10).pow(exponent) }
+  powers
+}
 
 // 1233 / 4096 is just below log10(2).
 pub inline fn digit_count(number: Unsigned) -> Int {
@@ -17,10 +22,17 @@ pub inline fn digit_count(number: Unsigned) -> Int {
 // for any number below 2^62, since the factor is too high by less than one part in 2^62.
 type Reciprocal { factor: u64, shift: Int where 0 <= it < 60 }
 
-const reciprocals = arrays.map(powers_of_ten, power => {
-  shift = power.bit_width() - 1
-  Reciprocal { factor: u64((i128(1) << (63 + shift)) / power + 1), shift }
-})
+const reciprocals = reciprocal_table()
+
+fn reciprocal_table() -> [Reciprocal; digits_per_block + 1] {
+  var entries = [Reciprocal { factor: 0, shift: 0 }; digits_per_block + 1]
+  for exponent, power in powers_of_ten {
+    shift = power.bit_width() - 1
+    entries[exponent] = Reciprocal { factor: u64((i128(1) << (63 + shift)) / power + 1), shift }
+  }
+
+  entries
+}
 
 // Returns the quotient and the remainder of a division by 10^count.
 pub inline fn split_digits(number: Unsigned, count: Int) -> (Int, Int) {

@@ -1,5 +1,4 @@
 // Writes blocks as text.
-import hint
 import ./blocks { Block, digits_per_block, sign_of }
 import ./leading { Leading, Reader }
 import ./packed { Packed }
@@ -56,7 +55,6 @@ pub inline fn short_numeral(leading: Leading) -> Text {
 
 // Writes a numeral for each run of adjacent blocks, with " + " or " - " in place of each gap.
 fn runs_text(blocks: [Block]) -> Text {
-  hint.no_inline()
   if blocks.is_empty() { return "0" }
 
   var out = List<u8>(), end = blocks.size

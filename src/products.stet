@@ -4,7 +4,6 @@
 // are added up one window of positions at a time, and a heap finds the rows that reach the next
 // window. So a gap is skipped in one step, dense factors pay for the heap once per row and window,
 // and no partial product is ever stored.
-import hint
 import ./blocks { Block, is_canonical }
 import ./packed { Packed, Short }
 import ./wide { WideBuilder, split, split_under }
@@ -54,7 +53,6 @@ fn long_product(left: [Block], right: [Block], budget: Size) -> Packed {
 
   claim if succeeds { result.block_count() <= budget }
 
-  hint.no_inline()
   (shorter, longer) = if left.size <= right.size { (left, right) } else { (right, left) }
   Packed.of(match shorter {
     [] => []
@@ -82,7 +80,6 @@ inline fn one_pass_product(low: Int, high: Block, blocks: [Block], budget: Size)
 fn windowed_product(shorter: [Block], longer: [Block], budget: Size) -> List<Block> {
   claim if succeeds { is_canonical(result) and result.size <= budget }
 
-  hint.no_inline()
   first_rows = List.filled_by(shorter.size, i => row_at(shorter, longer, i, 0))
   var rows = Heap.of(first_rows, is_lower), window = Window {}
   var builder = WideBuilder.new(budget, shorter.size + longer.size)

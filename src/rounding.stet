@@ -1,6 +1,5 @@
 // Rounds a value to significant digits, in time that depends only on how many blocks it has.
 import big
-import hint
 import ./blocks { Block, Builder, base, digits_per_block, max_position, sign_of }
 import ./exponents { digit_count, highest_exponent }
 import ./leading { Leading }
@@ -62,7 +61,6 @@ inline fn most_dropped(rounding: Round, is_negative: Bool, parity: Int, halfway:
 }
 
 fn text_of_any_length(blocks: [Block], digits: Int, budget: Size, rounding: Round) -> Text {
-  hint.no_inline()
   rounded = round_to_digits(blocks, digits, rounding)
   if digit_count(rounded) > budget * digits_per_block { fail Refusal.over_budget(budget) }
   printing.numeral(rounded)

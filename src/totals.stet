@@ -1,5 +1,4 @@
 // Adds and subtracts packed values. Everyday sums take a shortcut, and the rest merge their lists.
-import hint
 import ./blocks { Block, Digits, Sign, base, half, next_weight, value_of, weight }
 import ./packed { Packed, Short, short_value }
 import ./sums
@@ -73,7 +72,6 @@ fn add_any(edit total: Packed, addend: Packed, budget: Size) {
   claim if succeeds { total.value() == (old total).value() + addend.value() }
   claim if succeeds { total.block_count() <= budget } else { total == old total }
 
-  hint.no_inline()
   if total.is_short() {
     total = sum(total, addend, 1, budget)
     return

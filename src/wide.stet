@@ -1,5 +1,4 @@
 // A builder for amounts that are wider than a column, or that share a position.
-import hint
 import ./blocks { Block, Builder, Digits, base, half }
 
 pub type WideBuilder {
@@ -43,7 +42,6 @@ const base_reciprocal = u64((i128(1) << 123) / base)
 // out as soon as a positive one does.
 pub inline fn split(amount: i128) -> (i128, Digits) {
   if -narrow_limit <= amount <= narrow_limit { return split_under(amount, 0) }
-  hint.cold_path()
   (carry, digits) = split_under(amount % base, 0)
   (amount / base + carry, digits)
 }
