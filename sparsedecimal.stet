@@ -14,6 +14,7 @@ import ./src/printing
 import ./src/products
 import ./src/refusal
 import ./src/rounding { rounded_text }
+import ./src/sorting
 import ./src/totals
 
 pub type Refusal = refusal.Refusal
@@ -87,17 +88,7 @@ pub inline fn SparseDecimal.compare(self, other: SparseDecimal) -> Int {
 
 // Puts values in rising order. On a long list it's about three times as quick as `sort_with`.
 pub fn SparseDecimal.sort(edit values: [SparseDecimal]) {
-  values.sort_by_int(value => value.packed.sort_key())
-
-  // Only values with the same key can still be out of order.
-  var start = 0
-  while start < values.size {
-    key = values[start].packed.sort_key()
-    var end = start + 1
-    while end < values.size and values[end].packed.sort_key() == key { end += 1 }
-    if end - start > 1 { values[start..end].sort_with((a, b) => a.compare(b) < 0) }
-    start = end
-  }
+  sorting.sort(edit values, value => value.packed.sort_key(), (a, b) => a.compare(b) < 0)
 }
 
 pub fn SparseDecimal.plus(self, other: SparseDecimal, budget: Size) -> SparseDecimal fails Refusal {

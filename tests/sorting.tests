@@ -1,0 +1,11 @@
+import random
+import ../src/sorting
+
+test "items are sorted whether their keys tell them all apart, or few, or none" (seed: u64) {
+  var rng = random.new(seed)
+  count = rng.below(200)
+  var items = List.filled_by(count, _ => (rng.below(2001) - 1000) * Int(10).pow(rng.below(16)))
+  (wanted, dropped_bits) = (items.sorted(), rng.below(64))
+  sorting.sort(edit items, item => item >> dropped_bits, (a, b) => a < b)
+  expect items == wanted
+}
