@@ -36,6 +36,7 @@ demo/main.stet totals amounts from untrusted clients. Build it with `stet build 
 | `a.plus(b, budget)`, `a.minus(b, budget)`, `a.times(b, budget)`, `a.negated()` | Return the exact result. |
 | `total.add(b, budget)` | Adds in place, which is quicker for a running total with many blocks. |
 | `a == b`, `a.compare(b)`, `a.sign()`, `a.is_zero()` | Compare values. `compare` and `sign` return -1, 0 or 1. A value can be a Map's key. |
+| `SparseDecimal.sort(edit values)` | Puts a list in rising order. On a long one it's about three times as quick as `sort_with` and `compare`. |
 | `a.is_multiple_of(divisor, max_digits = 100)` | Says whether `a` is a whole number times the divisor, which may have any exponent. |
 | `a.rounded_text(digits, budget, rounding = :half_even)` | Writes one numeral of at most that many significant digits, in any of `Round`'s seven modes. |
 | `"{a}"` | Writes the exact value, with `+` or `-` in place of each gap. |
@@ -51,7 +52,9 @@ A call that's refused changes nothing, and fails with a `Refusal`.
 | `:long_divisor(max_digits)` | The divisor has more significant digits, counting those in its gaps. |
 
 ## Choosing a budget
-A block takes 16 bytes, and holds 18 digits, a sign and a position. Blocks are lined up on the decimal point, so `19.99` takes two. A run of zeros or nines costs at most one more, however long it is. A number with n significant digits needs at most n / 18 + 3, wherever its point is.
+A block holds 18 digits, a sign and a position. Blocks are lined up on the decimal point, so `19.99` takes two. A run of zeros or nines costs at most one more, however long it is. A number with n significant digits needs at most n / 18 + 3, wherever its point is.
+
+A value takes 24 bytes. That's all, if it's between 1e-126 and 5e125 in size and its blocks are at two neighboring positions, as a price's are. Any other value also has 32 bytes on the heap, and 16 for each block. While `sort` runs, it needs about 16 bytes more for each value.
 
 No call's memory depends on how wide a gap is, and only `is_multiple_of` takes longer for a wider one, by its logarithm. The slowest call is `times`, which may multiply every pair of blocks. So the budget bounds time too: with 1,000 blocks, a product takes under 0.1 s.
 
@@ -59,12 +62,14 @@ These times are from bench/main.stet, on one x86-64 core.
 
 | | A price | 100 sparse blocks | 1,800 digits |
 |-|-:|-:|-:|
-| `parse` or `parse_sum` | 80 ns | 7 µs | 3 µs |
-| `plus` | 30 ns | 2 µs | 0.9 µs |
-| `times` | 120 ns | 600 µs | 36 µs |
-| `compare` | 4 ns | 4 ns | 4 ns |
-| `is_multiple_of` 0.07 | 90 ns | 32 µs | 1.5 µs |
-| `rounded_text` to 5 digits | 270 ns | 320 ns | 320 ns |
+| `parse` or `parse_sum` | 17 ns | 4.3 µs | 1.5 µs |
+| `plus` | 13 ns | 0.8 µs | 0.6 µs |
+| `times` | 23 ns | 390 µs | 17 µs |
+| `compare` | 1 ns | 1 ns | 2 ns |
+| `is_multiple_of` 0.07 | 5 ns | 21 µs | 1.2 µs |
+| `rounded_text` to 5 digits | 31 ns | 44 ns | 38 ns |
+
+bench/column.stet works a database's column of a million numerals. On the same core, it takes 160 ms to parse, check, multiply, total and write them, 30 ms to sort them, and 12 ms to report on their 1,000 totals.
 
 ## What's proved and what's tested
 Proved, for every call that returns:
@@ -72,7 +77,7 @@ Proved, for every call that returns:
 - Two values are `==` exactly when they're the same number, and `compare` and `sign` are right.
 - No call gives a value with more blocks than its budget, and an `add` that's refused leaves the total as it was.
 
-Only tested, against a plain version that writes out every digit, and on cases with huge exponents:
-- That `parse`, `parse_sum`, `from_int`, `times`, `is_multiple_of` and both kinds of text give the right answer.
+Only tested, against a model that writes out every digit, against the version in tests/plain/ that has no shortcuts, and on cases with huge exponents:
+- That `parse`, `parse_sum`, `from_int`, `times`, `is_multiple_of`, `sort` and both kinds of text give the right answer.
 - That a call is refused only when it has to be, and that `rounded_text` keeps to its budget.
-- That calls finish, in little time and memory, and without a panic. Overflow and indexes that aren't proved safe are checked at run time. test/large.stet runs the calls on a million blocks.
+- That calls finish, in little time and memory, and without a panic. Overflow and indexes that aren't proved safe are checked at run time. test/large.stet runs the calls on a million blocks, and sorts a million values.

@@ -58,7 +58,7 @@ pub fn SparseDecimal.parse_sum(text: Str, budget: Size) -> SparseDecimal fails R
   SparseDecimal { packed: Packed.of(parsing.parse_sum(text, budget)) }
 }
 
-// The smallest budget that this value fits in. Each block takes 16 bytes.
+// The smallest budget that this value fits in.
 pub fn SparseDecimal.block_count(self) -> Size { @packed.block_count() }
 
 pub fn SparseDecimal.is_zero(self) -> Bool { @packed.is_zero() }

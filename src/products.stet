@@ -1,9 +1,9 @@
 // Multiplies from the lowest position up, so that a product is refused as soon as it's over budget.
 //
-// Each block of the shorter factor makes a row of partial products, as in long multiplication. They
-// are added up one window of positions at a time, and a heap finds the rows that reach the next
-// window. So a gap is skipped in one step, dense factors pay for the heap once per row and window,
-// and no partial product is ever stored.
+// A short factor takes one pass over the other. Otherwise each block of the shorter factor makes a
+// row of partial products, as in long multiplication. They are added up one window of positions at
+// a time, and a heap finds the rows that reach the next window. So a gap is skipped in one step,
+// dense factors pay for the heap once per row and window, and no partial product is ever stored.
 import ./blocks { Block, is_canonical }
 import ./packed { Packed, Short }
 import ./wide { WideBuilder, split, split_under }
