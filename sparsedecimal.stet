@@ -6,7 +6,7 @@
 
 pub module
 
-import ./src/blocks { Builder, base }
+import ./src/blocks { Builder, base, next_weight, weight }
 import ./src/multiples
 import ./src/packed { Packed }
 import ./src/parsing
@@ -28,11 +28,20 @@ SparseDecimal is Equal
 // The number itself, for claims, as a count of units that are smaller than any digit.
 pub spec fn SparseDecimal.value(self) -> Int { @packed.value() }
 
-pub fn SparseDecimal.zero() -> SparseDecimal { SparseDecimal { packed: Packed.zero() } }
+// What the number 1 is, in those units.
+pub spec fn one() -> Int { weight(0) }
+
+pub fn SparseDecimal.zero() -> SparseDecimal {
+  claim result.value() == 0 and result.block_count() == 0
+
+  SparseDecimal { packed: Packed.zero() }
+}
 
 pub fn SparseDecimal.from_int(number: Int, budget: Size) -> SparseDecimal fails Refusal {
+  claim if succeeds { result.value() == number * one() }
   claim if succeeds { result.block_count() <= budget }
 
+  proof next_weight(0)
   var builder = Builder.new(budget, 2)
   builder.push(0, number % base)
   builder.push(1, number / base)
@@ -61,7 +70,11 @@ pub fn SparseDecimal.parse_sum(text: Str, budget: Size) -> SparseDecimal fails R
 // The smallest budget that this value fits in.
 pub fn SparseDecimal.block_count(self) -> Size { @packed.block_count() }
 
-pub fn SparseDecimal.is_zero(self) -> Bool { @packed.is_zero() }
+pub fn SparseDecimal.is_zero(self) -> Bool {
+  claim result == (@value() == 0)
+
+  @packed.is_zero()
+}
 
 // Returns -1, 0 or 1.
 pub fn SparseDecimal.sign(self) -> Int {

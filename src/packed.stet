@@ -236,7 +236,12 @@ pub fn Packed.block_count(self) -> Size {
   if @long is some(long) { long.blocks.size } else { Int(@rank != 0) + Int(@next != 0) }
 }
 
-pub fn Packed.is_zero(self) -> Bool { @rank == 0 }
+pub fn Packed.is_zero(self) -> Bool {
+  claim result == (@value() == 0)
+
+  proof lemmas.top_decides(@listed(), [])
+  @rank == 0
+}
 
 pub fn Packed.sign(self) -> Int {
   claim result == @value().sign()
