@@ -1,5 +1,7 @@
 // Laws about several calls. This file is only here for its proofs, and users can't import it.
-import ./sparsedecimal { SparseDecimal }
+import ./sparsedecimal { Refusal, SparseDecimal }
+import ./src/needs { is_due }
+import ./src/packed
 
 // Each number has just one form, so `==` holds exactly for equal values.
 pub fn are_equal(left: SparseDecimal, right: SparseDecimal) -> Bool {
@@ -13,4 +15,14 @@ pub fn tiny_value_survives(huge: SparseDecimal, tiny: SparseDecimal, budget: Siz
   claim if succeeds { result }
 
   are_equal(huge.plus(tiny, budget).minus(huge, budget), tiny)
+}
+
+// Each call claims that it's only refused if that's due. This shows that it never is for a number
+// that some value holds within the budget.
+pub proof fn what_fits_is_not_refused(fit: SparseDecimal, budget: Size, refusal: Refusal) {
+  require fit.block_count() <= budget
+  claim not is_due(refusal, fit.value(), budget)
+
+  packed.is_well_listed(fit.packed)
+  needs.due_if_over(fit.packed.listed(), budget)
 }

@@ -6,8 +6,10 @@
 
 pub module
 
-import ./src/blocks { Builder, base, next_weight, weight }
+import ./src/blocks { Amount, Builder, base, next_weight, weight }
+import ./src/divisibility
 import ./src/multiples
+import ./src/needs { is_due }
 import ./src/packed { Packed }
 import ./src/parsing
 import ./src/printing
@@ -40,9 +42,11 @@ pub fn SparseDecimal.zero() -> SparseDecimal {
 pub fn SparseDecimal.from_int(number: Int, budget: Size) -> SparseDecimal fails Refusal {
   claim if succeeds { result.value() == number * one() }
   claim if succeeds { result.block_count() <= budget }
+  claim if fails refusal { is_due(refusal, number * one(), budget) }
 
   proof next_weight(0)
-  var builder = Builder.new(budget, 2)
+  proof divisibility.digits_are_whole(number / base, 1, 1)
+  var builder = Builder.new(budget, 2, proof_only(Amount { value: number * one() }))
   builder.push(0, number % base)
   builder.push(1, number / base)
   SparseDecimal.from_builder(builder)

@@ -3,6 +3,8 @@
 // A value is the sum of its blocks, and a block is worth `digits * base^position`. Digits are
 // signed and at most half the base, so a subtraction never borrows across a gap: 1e1000000000 - 1
 // is two blocks, and not a billion nines.
+import ./divisibility { is_whole_at }
+import ./needs { is_due }
 import ./refusal { Refusal }
 
 pub const digits_per_block = 18
@@ -71,12 +73,23 @@ pub type Builder {
   // The lowest position that can still take a column. The carry belongs there.
   pub readonly next: Int = Int.min_value(),
   carry: Carry = 0,
+  // What all the columns will add up to. It's only there so that claims can justify a refusal.
+  pub readonly goal: ProofOnly<Amount>,
 }
   claim is_canonical(@blocks) and @blocks.size <= @budget
   claim if @blocks.last() is some(top) { top.position < @next }
 
 // The total of the columns so far.
 pub spec fn Builder.value(self) -> Int { value_of(@blocks) + @carry * weight(@next) }
+
+// The total of the columns that are still to come.
+pub spec fn Builder.rest(self) -> Int { @goal.value - @value() }
+
+// A value of any size.
+pub spec data Amount { value: Int }
+
+// A builder works the same with the wrong goal, but nothing is then proved about its refusals.
+pub fn no_goal() -> ProofOnly<Amount> { proof_only(Amount { value: 0 }) }
 
 type Carry = Int where -1 <= it <= 1
 
@@ -87,11 +100,12 @@ pub spec fn Builder.follows(self, lower: Block) -> Bool {
 }
 
 // Reserves room for `expected` blocks, as far as the budget allows.
-pub fn Builder.new(budget: Size, expected: Int) -> Builder {
+pub fn Builder.new(budget: Size, expected: Int, goal: ProofOnly<Amount> = no_goal()) -> Builder {
   claim result.value() == 0 and result.budget == budget and result.next == Int.min_value()
+  claim result.goal == goal
   claim every lower: Block { result.follows(lower) }
 
-  var builder = Builder { budget }
+  var builder = Builder { budget, goal }
   builder.blocks.reserve_exact(min(expected, budget))
   builder
 }
@@ -101,11 +115,23 @@ pub fn Builder.push(edit self, position: Int, column: Column) {
 
   claim if succeeds { @value() == (old self).value() + column * weight(position) }
   claim if succeeds { @next == position + 1 }
-  claim @budget == old @budget
+  claim @budget == old @budget and @goal == old @goal
+  claim if fails refusal
+      and is_whole_at((old self).rest() - column * weight(position), position + 1) {
+    is_due(refusal, @goal.value, @budget)
+  }
+
   claim every lower: Block {
     if succeeds and (old self).follows(lower) and fits_above(lower, position, column) {
       @follows(lower)
     }
+  }
+
+  spec later = @rest() - column * weight(position)
+  proof if @next < position and is_whole_at(later, position + 1) {
+    divisibility.is_whole_lower(later, position + 1, @next + 1)
+    divisibility.digits_are_whole(column, position, @next + 1)
+    divisibility.divides_sum(weight(@next + 1), later, column * weight(position))
   }
 
   if @carry != 0 and @next < position { @settle(@next, 0) }
@@ -115,6 +141,10 @@ pub fn Builder.push(edit self, position: Int, column: Column) {
 pub fn Builder.finish(take self) -> List<Block> {
   claim if succeeds { is_canonical(result) and result.size <= old @budget }
   claim if succeeds { value_of(result) == (old self).value() }
+  claim if fails refusal and (old self).rest() == 0 {
+    is_due(refusal, (old self).value(), old @budget)
+  }
+
   claim if succeeds and result.first() is some(bottom) {
     every lower: Block {
       if (old self).follows(lower) { may_follow(lower, bottom) }
@@ -136,7 +166,12 @@ fn Builder.settle(edit self, position: Int, column: Column) {
   proved require position == @next or (position > @next and @carry == 0)
 
   claim if succeeds { @value() == (old self).value() + column * weight(position) }
-  claim @next == position + 1 and @budget == old @budget
+  claim @next == position + 1 and @budget == old @budget and @goal == old @goal
+  claim if fails refusal
+      and is_whole_at((old self).rest() - column * weight(position), position + 1) {
+    is_due(refusal, @goal.value, @budget)
+  }
+
   claim if column == 0 { @carry == 0 }
   claim if column == 0 and @blocks.last() is some(top) {
     top.position < position or top.digits.abs() < half
@@ -161,6 +196,11 @@ fn Builder.settle(edit self, position: Int, column: Column) {
   // Changing the sign of half the base only moved value between two positions.
   prove value_of(@blocks) + total * weight(position)
     == (old self).value() + column * weight(position)
+
+  proof if total % base != 0
+      and is_whole_at((old self).rest() - column * weight(position), position + 1) {
+    needs.needs_next_block(@blocks, total, position, @goal.value, @budget)
+  }
 
   @carry = Int(total > half) - Int(total < -half)
   @next = position + 1

@@ -39,7 +39,7 @@ proof fn weights_grow(low: Int, high: Int) {
 }
 
 // Whether canonical blocks could have these digits above them.
-spec fn fits_on(blocks: [Block], position: Int, digits: Int) -> Bool {
+pub spec fn fits_on(blocks: [Block], position: Int, digits: Int) -> Bool {
   is_canonical(blocks) and if blocks.last() is some(top) { fits_above(top, position, digits) }
 }
 

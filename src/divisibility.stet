@@ -1,0 +1,84 @@
+// What it means for one number to divide another, and facts about that. None of this is compiled.
+import ./blocks { Block, base, next_weight, value_of, weight }
+
+// Whether the number is a whole number times the divisor.
+pub spec fn divides(divisor: Int, number: Int) -> Bool {
+  opaque
+
+  if divisor == 0 { number == 0 } else { number % divisor == 0 }
+}
+
+// Whether a value has no digits below a position.
+pub spec fn is_whole_at(value: Int, position: Int) -> Bool { divides(weight(position), value) }
+
+pub proof fn divides_product(divisor: Int, factor: Int) { claim divides(divisor, factor * divisor) }
+
+pub proof fn divides_zero(divisor: Int) {
+  about divides
+  claim divides(divisor, 0)
+}
+
+pub spec fn quotient(number: Int, divisor: Int) -> Int {
+  opaque
+
+  claim divides(divisor, number) == (result * divisor == number)
+
+  if divisor == 0 { 0 } else { number / divisor }
+}
+
+pub proof fn divides_sum(divisor: Int, first: Int, second: Int) {
+  require divides(divisor, first), divides(divisor, second)
+  claim divides(divisor, first + second) and divides(divisor, first - second)
+
+  divides_product(divisor, quotient(first, divisor) + quotient(second, divisor))
+  divides_product(divisor, quotient(first, divisor) - quotient(second, divisor))
+}
+
+pub proof fn divides_multiple(divisor: Int, number: Int, factor: Int) {
+  require divides(divisor, number)
+  claim divides(divisor, factor * number)
+
+  divides_product(divisor, factor * quotient(number, divisor))
+}
+
+pub proof fn weights_apart(low: Int, high: Int) {
+  require Int.min_value() <= low <= high
+  decreases high - low
+  claim weight(high) == base.power(high - low) * weight(low)
+
+  if low < high {
+    weights_apart(low, high - 1)
+    next_weight(high - 1)
+  }
+}
+
+pub proof fn digits_are_whole(digits: Int, position: Int, lower: Int) {
+  require Int.min_value() <= lower <= position
+  claim is_whole_at(digits * weight(position), lower)
+
+  weights_apart(lower, position)
+  divides_product(weight(lower), digits * base.power(position - lower))
+}
+
+pub proof fn is_whole_lower(value: Int, position: Int, lower: Int) {
+  require is_whole_at(value, position), Int.min_value() <= lower <= position
+  claim is_whole_at(value, lower)
+
+  digits_are_whole(quotient(value, weight(position)), position, lower)
+}
+
+pub proof fn blocks_are_whole(blocks: [Block], position: Int) {
+  require position >= Int.min_value(), every block in blocks { block.position >= position }
+  decreases blocks.size
+  claim is_whole_at(value_of(blocks), position)
+
+  if blocks.last() is some(top) {
+    blocks_are_whole(blocks[..blocks.size - 1], position)
+    digits_are_whole(top.digits, top.position, position)
+    divides_sum(
+      weight(position),
+      value_of(blocks[..blocks.size - 1]),
+      top.digits * weight(top.position),
+    )
+  }
+}

@@ -1,0 +1,105 @@
+// Which blocks a number needs, and so when it has to be refused. This is worked out from the number
+// alone, with no limit on its size. None of it is compiled.
+import ./blocks { Block, base, half, is_canonical, max_position, next_weight, value_of, weight }
+import ./divisibility { is_whole_at, quotient }
+import ./lemmas { fits_on }
+import ./refusal { Refusal }
+
+// Whether a refusal tells the truth about the value that a call would have given.
+pub spec fn is_due(refusal: Refusal, value: Int, budget: Int) -> Bool {
+  opaque
+
+  match refusal {
+    :over_budget(named) => named == budget and positions_of(value).size > budget
+    :out_of_range => any position in positions_of(value) { position.abs() > max_position }
+    :malformed(_) | :long_divisor(_) => false
+  }
+}
+
+// The positions where a value needs a block.
+pub spec fn positions_of(value: Int) -> [Int] { positions_from(value, Int.min_value()) }
+
+// The same for `amount * weight(position)`.
+spec fn positions_from(amount: Int, position: Int) -> [Int] {
+  opaque
+
+  decreases amount.abs()
+
+  if amount == 0 { return [] }
+  higher = positions_from(nearest_bases(amount), position + 1)
+  if amount % base == 0 { higher } else { [position] + higher }
+}
+
+// Divides by the base, and rounds half to even.
+spec fn nearest_bases(amount: Int) -> Int {
+  nearest = (amount + half).floor_div(base)
+  if amount + half == nearest * base and nearest % 2 != 0 { nearest - 1 } else { nearest }
+}
+
+spec fn positions_in(blocks: [Block]) -> [Int] { blocks.map(block => Int(block.position)) }
+
+// Canonical blocks are just the ones that their value needs, whatever is above them.
+proof fn lower_positions(blocks: [Block], amount: Int, position: Int) {
+  require fits_on(blocks, position, amount), position >= Int.min_value()
+  decreases position - Int.min_value()
+  claim positions_of(value_of(blocks) + amount * weight(position))
+    == positions_in(blocks) + positions_from(amount, position)
+
+  if position == Int.min_value() {
+    unfold weight(position)
+    return
+  }
+
+  next_weight(position - 1)
+  if blocks.last() is some(top) and top.position == position - 1 {
+    column = amount * base + top.digits
+    lower_positions(blocks[..blocks.size - 1], column, position - 1)
+    prove nearest_bases(column) == amount
+    unfold positions_from(column, position - 1)
+  } else {
+    lower_positions(blocks, amount * base, position - 1)
+    unfold positions_from(amount * base, position - 1)
+    unfold positions_from(0, position)
+  }
+}
+
+pub proof fn needs_its_blocks(blocks: [Block]) {
+  require is_canonical(blocks)
+  claim positions_of(value_of(blocks)) == positions_in(blocks)
+
+  lower_positions(blocks, 0, max_position + 2)
+  unfold positions_from(0, max_position + 2)
+}
+
+// A refusal is due if a value that's been worked out is over its budget, and at no other time.
+pub proof fn due_if_over(blocks: [Block], budget: Int) {
+  require is_canonical(blocks)
+  claim every refusal: Refusal {
+    is_due(refusal, value_of(blocks), budget)
+      == (refusal is :over_budget(named) and named == budget and blocks.size > budget)
+  }
+
+  needs_its_blocks(blocks)
+}
+
+// If a column leaves digits at its position, nothing that's added higher up can take them away.
+pub proof fn needs_next_block(
+  blocks: [Block],
+  column: Int,
+  position: Int,
+  value: Int,
+  budget: Size,
+) {
+  require fits_on(blocks, position, column), position >= Int.min_value(), column % base != 0
+  require is_whole_at(value - value_of(blocks) - column * weight(position), position + 1)
+  claim if blocks.size >= budget { is_due(:over_budget(budget), value, budget) }
+  claim if position.abs() > max_position { is_due(:out_of_range, value, budget) }
+
+  higher = quotient(value - value_of(blocks) - column * weight(position), weight(position + 1))
+  amount = column + higher * base
+  next_weight(position)
+  lower_positions(blocks, amount, position)
+  prove value == value_of(blocks) + amount * weight(position)
+  unfold positions_from(amount, position)
+  prove positions_of(value).size > blocks.size and positions_of(value)[blocks.size] == position
+}
