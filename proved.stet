@@ -10,18 +10,22 @@ pub fn are_equal(left: SparseDecimal, right: SparseDecimal) -> Bool {
   left.compare(right) == 0
 }
 
-// This holds for any two values, whatever their sizes.
+// This holds for any two values, whatever their sizes. Only the sum can be refused, if the tiny
+// value fits in the budget.
 pub fn tiny_value_survives(huge: SparseDecimal, tiny: SparseDecimal, budget: Size) -> Bool {
-  claim if succeeds { result }
+  claim if succeeds { result } else { tiny.block_count() > budget }
 
-  are_equal(huge.plus(tiny, budget).minus(huge, budget), tiny)
+  sum = huge.plus(tiny, budget) catch _ { return true }
+  proof what_fits_is_not_refused(tiny, budget)
+  are_equal(sum.minus(huge, budget), tiny)
 }
 
 // Each call claims that it's only refused if that's due. This shows that it never is for a number
 // that some value holds within the budget.
-pub proof fn what_fits_is_not_refused(fit: SparseDecimal, budget: Size, refusal: Refusal) {
-  require fit.block_count() <= budget
-  claim not is_due(refusal, fit.value(), budget)
+pub proof fn what_fits_is_not_refused(fit: SparseDecimal, budget: Size) {
+  claim if fit.block_count() <= budget {
+    every refusal: Refusal { not is_due(refusal, fit.value(), budget) }
+  }
 
   packed.is_well_listed(fit.packed)
   needs.due_if_over(fit.packed.listed(), budget)

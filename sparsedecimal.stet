@@ -111,6 +111,7 @@ pub fn SparseDecimal.sort(edit values: [SparseDecimal]) {
 pub fn SparseDecimal.plus(self, other: SparseDecimal, budget: Size) -> SparseDecimal fails Refusal {
   claim if succeeds { result.value() == @value() + other.value() }
   claim if succeeds { result.block_count() <= budget }
+  claim if fails refusal { is_due(refusal, @value() + other.value(), budget) }
 
   SparseDecimal { packed: totals.sum(@packed, other.packed, 1, budget) }
 }
@@ -119,6 +120,7 @@ pub fn SparseDecimal.minus(self, other: SparseDecimal, budget: Size) -> SparseDe
     fails Refusal {
   claim if succeeds { result.value() == @value() - other.value() }
   claim if succeeds { result.block_count() <= budget }
+  claim if fails refusal { is_due(refusal, @value() - other.value(), budget) }
 
   SparseDecimal { packed: totals.sum(@packed, other.packed, -1, budget) }
 }
@@ -127,6 +129,7 @@ pub fn SparseDecimal.minus(self, other: SparseDecimal, budget: Size) -> SparseDe
 pub fn SparseDecimal.add(edit self, other: SparseDecimal, budget: Size) fails Refusal {
   claim if succeeds { @value() == (old self).value() + other.value() }
   claim if succeeds { @block_count() <= budget } else { self == old self }
+  claim if fails refusal { is_due(refusal, (old self).value() + other.value(), budget) }
 
   totals.add_to(edit @packed, other.packed, budget)
 }

@@ -1,5 +1,6 @@
 // What it means for one number to divide another, and facts about that. None of this is compiled.
-import ./blocks { Block, base, next_weight, value_of, weight }
+import ./blocks { Block, base, is_canonical, next_weight, value_of, weight }
+import ./lemmas
 
 // Whether the number is a whole number times the divisor.
 pub spec fn divides(divisor: Int, number: Int) -> Bool {
@@ -81,4 +82,15 @@ pub proof fn blocks_are_whole(blocks: [Block], position: Int) {
       top.digits * weight(top.position),
     )
   }
+}
+
+pub proof fn upper_blocks_are_whole(blocks: [Block], start: Int, position: Int) {
+  require is_canonical(blocks), 0 <= start <= blocks.size, position >= Int.min_value()
+  require start == blocks.size or blocks[start].position >= position
+  claim value_of(blocks) == value_of(blocks[..start]) + value_of(blocks[start..])
+  claim is_whole_at(value_of(blocks[start..]), position)
+
+  lemmas.each_follows_all_below(blocks)
+  lemmas.value_of_join(blocks[..start], blocks[start..])
+  blocks_are_whole(blocks[start..], position)
 }

@@ -45,7 +45,7 @@ pub spec fn fits_on(blocks: [Block], position: Int, digits: Int) -> Bool {
 
 // The blocks under an even digit are worth less than `half / (base - 1)` at its position, and those
 // under an odd digit less than `(half - 1) / (base - 1)`. The two bounds add up to exactly 1.
-proof fn lower_blocks_are_small(blocks: [Block], position: Int, digits: Int) {
+pub proof fn lower_blocks_are_small(blocks: [Block], position: Int, digits: Int) {
   require fits_on(blocks, position, digits)
   decreases blocks.size
   claim (base - 1) * value_of(blocks).abs() < half * weight(position)

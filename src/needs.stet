@@ -1,7 +1,9 @@
 // Which blocks a number needs, and so when it has to be refused. This is worked out from the number
 // alone, with no limit on its size. None of it is compiled.
-import ./blocks { Block, base, half, is_canonical, max_position, next_weight, value_of, weight }
-import ./divisibility { is_whole_at, quotient }
+import ./blocks {
+  Block, base, half, is_canonical, max_position, may_follow, next_weight, value_of, weight,
+}
+import ./divisibility { divides, is_whole_at, quotient }
 import ./lemmas { fits_on }
 import ./refusal { Refusal }
 
@@ -36,7 +38,7 @@ spec fn nearest_bases(amount: Int) -> Int {
   if amount + half == nearest * base and nearest % 2 != 0 { nearest - 1 } else { nearest }
 }
 
-spec fn positions_in(blocks: [Block]) -> [Int] { blocks.map(block => Int(block.position)) }
+pub spec fn positions_in(blocks: [Block]) -> [Int] { blocks.map(block => Int(block.position)) }
 
 // Canonical blocks are just the ones that their value needs, whatever is above them.
 proof fn lower_positions(blocks: [Block], amount: Int, position: Int) {
@@ -102,4 +104,76 @@ pub proof fn needs_next_block(
   prove value == value_of(blocks) + amount * weight(position)
   unfold positions_from(amount, position)
   prove positions_of(value).size > blocks.size and positions_of(value)[blocks.size] == position
+}
+
+// What's above a block has to be a multiple of this, or else the block would change.
+pub spec fn step_above(block: Block) -> Int {
+  weight(block.position + 1) * if block.digits.abs() == half { 2 } else { 1 }
+}
+
+pub proof fn sits_on_blocks(lower: Block, blocks: [Block]) {
+  require every block in blocks { may_follow(lower, block) }
+  decreases blocks.size
+  claim divides(step_above(lower), value_of(blocks))
+
+  if blocks.last() is some(top) {
+    rest = blocks[..blocks.size - 1]
+    sits_on_blocks(lower, rest)
+    divisibility.weights_apart(lower.position + 1, top.position)
+    count = top.digits * base.power(top.position - lower.position - 1)
+    if lower.digits.abs() == half {
+      prove count % 2 == 0 by { unfold base.power(top.position - lower.position - 1) }
+      divisibility.divides_product(step_above(lower), count / 2)
+    } else {
+      divisibility.divides_product(step_above(lower), count)
+    }
+
+    divisibility.divides_sum(step_above(lower), value_of(rest), top.digits * weight(top.position))
+  }
+}
+
+pub proof fn needs_lower_blocks(blocks: [Block], above: Int) {
+  require is_canonical(blocks), blocks.size > 0, divides(step_above(blocks[blocks.size - 1]), above)
+  claim positions_of(value_of(blocks) + above) == positions_in(blocks) + positions_of(above)
+
+  top = blocks[blocks.size - 1]
+  amount = quotient(above, step_above(top)) * if top.digits.abs() == half { 2 } else { 1 }
+  prove above == amount * weight(top.position + 1)
+  lower_positions(blocks, amount, top.position + 1)
+  lower_positions([], amount, top.position + 1)
+}
+
+// A value that ends more than a position below some blocks carries nothing into them.
+pub proof fn needs_upper_blocks(below: Int, blocks: [Block]) {
+  require is_canonical(blocks), blocks.size > 0, below.abs() <= 2 * weight(blocks[0].position - 1)
+  claim positions_of(below + value_of(blocks)) == positions_of(below) + positions_in(blocks)
+
+  start = blocks[0].position
+  divisibility.upper_blocks_are_whole(blocks, 0, start)
+  amount = quotient(value_of(blocks), weight(start))
+  unfold weight(Int.min_value())
+  divisibility.weights_apart(Int.min_value(), start - 1)
+  divisibility.weights_apart(Int.min_value(), start)
+  positions_apart(below, Int.min_value(), amount, start)
+  lower_positions([], amount, start)
+  needs_its_blocks(blocks)
+}
+
+proof fn positions_apart(lower: Int, low: Int, upper: Int, high: Int) {
+  require low < high, lower.abs() <= 2 * base.power(high - 1 - low)
+  decreases high - low
+  claim positions_from(lower + upper * base.power(high - low), low)
+    == positions_from(lower, low) + positions_from(upper, high)
+
+  carried = upper * base.power(high - low - 1)
+  prove upper * base.power(high - low) == carried * base
+  if low + 1 < high {
+    prove carried == base * (upper * base.power(high - low - 2))
+    positions_apart(nearest_bases(lower), low + 1, upper, high)
+  }
+
+  prove nearest_bases(lower + carried * base) == nearest_bases(lower) + carried
+  unfold positions_from(lower + carried * base, low)
+  unfold positions_from(lower, low)
+  unfold positions_from(0, low + 1)
 }

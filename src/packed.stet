@@ -8,6 +8,7 @@ import ./blocks {
   sign_bit, value_of, weight,
 }
 import ./lemmas
+import ./needs { is_due }
 import ./order
 import ./refusal { Refusal }
 
@@ -172,6 +173,11 @@ pub inline fn Packed.of_four(position: Position, digits: [Digits; 4]) -> Packed 
 pub inline fn Packed.within(take self, budget: Size) -> Packed {
   proved require @block_count() <= 4
 
+  claim if succeeds { result == old self and result.block_count() <= budget }
+  claim if fails refusal { is_due(refusal, (old self).value(), budget) }
+
+  proof is_well_listed(self)
+  proof needs.due_if_over(@listed(), budget)
   if budget < 4 and @block_count() > budget { fail Refusal.over_budget(budget) }
   self
 }

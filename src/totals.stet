@@ -1,5 +1,6 @@
 // Adds and subtracts packed values. Everyday sums take a shortcut, and the rest merge their lists.
 import ./blocks { Block, Digits, Sign, base, half, next_weight, value_of, weight }
+import ./needs { is_due }
 import ./packed { Packed, Short, short_value }
 import ./sums
 
@@ -7,6 +8,7 @@ import ./sums
 pub fn sum(left: Packed, right: Packed, sign: Sign, budget: Size) -> Packed {
   claim if succeeds { result.value() == left.value() + sign * right.value() }
   claim if succeeds { result.block_count() <= budget }
+  claim if fails refusal { is_due(refusal, left.value() + sign * right.value(), budget) }
 
   if left.is_short() and right.is_short() {
     (ours, theirs) = (left.short(), right.short())
@@ -56,6 +58,9 @@ inline fn carry_under(column: Int, above: Int) -> (Int, Digits) {
 pub inline fn add_to(edit total: Packed, addend: Packed, budget: Size) {
   claim if succeeds { total.value() == (old total).value() + addend.value() }
   claim if succeeds { total.block_count() <= budget } else { total == old total }
+  claim if fails refusal {
+    is_due(refusal, (old total).value() + addend.value(), budget)
+  }
 
   if addend.is_short() and total.block_count() <= budget {
     Short { sign, position, high, low } = addend.short()
@@ -71,6 +76,9 @@ pub inline fn add_to(edit total: Packed, addend: Packed, budget: Size) {
 fn add_any(edit total: Packed, addend: Packed, budget: Size) {
   claim if succeeds { total.value() == (old total).value() + addend.value() }
   claim if succeeds { total.block_count() <= budget } else { total == old total }
+  claim if fails refusal {
+    is_due(refusal, (old total).value() + addend.value(), budget)
+  }
 
   if total.is_short() {
     total = sum(total, addend, 1, budget)
