@@ -114,7 +114,7 @@ pub fn Builder.push(edit self, position: Int, column: Column) {
   require @next <= position < Int.max_value()
 
   claim if succeeds { @value() == (old self).value() + column * weight(position) }
-  claim if succeeds { @next == position + 1 }
+  claim if succeeds { @next == position + 1 } else { @next <= position + 1 }
   claim @budget == old @budget and @goal == old @goal
   claim if fails refusal
       and is_whole_at((old self).rest() - column * weight(position), position + 1) {

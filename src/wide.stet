@@ -1,35 +1,103 @@
 // A builder for amounts that are wider than a column, or that share a position.
-import ./blocks { Block, Builder, Digits, base, half }
+import ./blocks {
+  Amount, Block, Builder, Digits, base, half, is_canonical, next_weight, value_of, weight,
+}
+import ./divisibility { is_whole_at }
+import ./needs { is_due }
 
 pub type WideBuilder {
-  builder: Builder,
+  pub readonly builder: Builder,
   // `pending` is what has been added at `position`, or carried there, and not passed on yet.
-  position: Int = Int.min_value(),
-  pending: i128 = 0,
+  pub readonly position: Int = Int.min_value(),
+  pub readonly pending: i128 = 0,
+}
+  claim @builder.next <= @position
+
+// The total of the amounts that are still to come.
+pub spec fn WideBuilder.rest(self) -> Int { @builder.rest() - @pending * weight(@position) }
+
+// Whether it's building this value within this budget.
+pub spec fn WideBuilder.is_for(self, goal: Int, budget: Int) -> Bool {
+  @builder.goal.value == goal and @builder.budget == budget
 }
 
-pub fn WideBuilder.new(budget: Size, expected: Int) -> WideBuilder {
-  WideBuilder { builder: Builder.new(budget, expected) }
+spec fn WideBuilder.has_task_of(self, other: WideBuilder) -> Bool {
+  @is_for(other.builder.goal.value, other.builder.budget)
+}
+
+pub fn WideBuilder.new(
+  budget: Size,
+  expected: Int,
+  goal: ProofOnly<Amount> = blocks.no_goal(),
+) -> WideBuilder {
+  claim result.is_for(goal.value, budget) and result.rest() == goal.value
+  claim result.position == Int.min_value() and result.pending == 0
+
+  WideBuilder { builder: Builder.new(budget, expected, goal) }
 }
 
 pub inline fn WideBuilder.add(edit self, position: Int, amount: i128) {
   require position >= @position
 
-  while @pending != 0 and @position < position { @pass_on() }
+  claim @has_task_of(old self)
+  claim if succeeds { @rest() == (old self).rest() - amount * weight(position) }
+  claim if succeeds { @position == position }
+  claim if fails refusal and is_whole_at((old self).rest(), position) {
+    is_due(refusal, @builder.goal.value, @builder.budget)
+  }
+
+  while @pending != 0 and @position < position {
+    invariant @rest() == (old self).rest() and @has_task_of(old self) and @position <= position
+
+    proof if is_whole_at(@rest(), position) {
+      divisibility.is_whole_lower(@rest(), position, @position + 1)
+    }
+
+    @pass_on()
+  }
+
   @position = position
   @pending += amount
 }
 
 pub fn WideBuilder.finish(take self) -> List<Block> {
-  while @pending != 0 { @pass_on() }
+  spec goal = old @builder.goal.value
+
+  claim if succeeds { is_canonical(result) and result.size <= old @builder.budget }
+  claim if succeeds { value_of(result) == goal - (old self).rest() }
+  claim if fails refusal and (old self).rest() == 0 { is_due(refusal, goal, old @builder.budget) }
+
+  while @pending != 0 {
+    invariant @rest() == (old self).rest() and @has_task_of(old self)
+
+    @pass_on()
+  }
+
   @builder.finish()
 }
 
 inline fn WideBuilder.pass_on(edit self) {
+  claim @has_task_of(old self)
+  claim if succeeds {
+    @rest() == (old self).rest() and @position == old @position + 1
+  }
+
+  claim if fails refusal and is_whole_at((old self).rest(), old @position + 1) {
+    is_due(refusal, @builder.goal.value, @builder.budget)
+  }
+
   (carry, column) = split(@pending)
-  @builder.push(@position, column)
+  proof {
+    next_weight(@position)
+    divisibility.digits_are_whole(carry, @position + 1, @position + 1)
+    if is_whole_at(@rest(), @position + 1) {
+      divisibility.divides_sum(weight(@position + 1), @rest(), carry * weight(@position + 1))
+    }
+  }
+
   @position += 1
   @pending = carry
+  @builder.push(@position - 1, column)
 }
 
 // A few partial products add up to no more than this many bases.
@@ -41,6 +109,8 @@ const base_reciprocal = u64((i128(1) << 123) / base)
 // Returns the nearest whole number of bases, and the digits that are left. So a negative carry dies
 // out as soon as a positive one does.
 pub inline fn split(amount: i128) -> (i128, Digits) {
+  claim result.0 * base + result.1 == amount
+
   if -narrow_limit <= amount <= narrow_limit { return split_under(amount, 0) }
   (carry, digits) = split_under(amount % base, 0)
   (amount / base + carry, digits)
