@@ -1,5 +1,5 @@
 // Laws about several calls. This file is only here for its proofs, and users can't import it.
-import ./sparsedecimal { Refusal, SparseDecimal }
+import ./sparsedecimal { Refusal, SparseDecimal, one }
 import ./src/needs { is_due }
 import ./src/packed
 
@@ -29,4 +29,16 @@ pub proof fn what_fits_is_not_refused(fit: SparseDecimal, budget: Size) {
 
   packed.is_well_listed(fit.packed)
   needs.due_if_over(fit.packed.listed(), budget)
+}
+
+// The same for a product, without the words that the claims of `times` use.
+pub fn product_that_fits_is_given(
+  left: SparseDecimal,
+  right: SparseDecimal,
+  fit: SparseDecimal,
+) -> Bool {
+  claim if fit.value() * one() == left.value() * right.value() { succeeds and result }
+
+  proof what_fits_is_not_refused(fit, fit.block_count())
+  are_equal(left.times(right, fit.block_count()), fit)
 }

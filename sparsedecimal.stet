@@ -13,7 +13,7 @@ import ./src/needs { is_due }
 import ./src/packed { Packed }
 import ./src/parsing
 import ./src/printing
-import ./src/products
+import ./src/products { product_of }
 import ./src/refusal
 import ./src/rounding { rounded_text }
 import ./src/sorting
@@ -137,7 +137,9 @@ pub fn SparseDecimal.add(edit self, other: SparseDecimal, budget: Size) fails Re
 // Takes time in proportion to the two block counts multiplied together, at worst.
 pub fn SparseDecimal.times(self, other: SparseDecimal, budget: Size) -> SparseDecimal
     fails Refusal {
+  claim if succeeds { result.value() * one() == @value() * other.value() }
   claim if succeeds { result.block_count() <= budget }
+  claim if fails refusal { is_due(refusal, product_of(@value(), other.value()), budget) }
 
   SparseDecimal { packed: products.product(@packed, other.packed, budget) }
 }

@@ -4,9 +4,15 @@
 // row of partial products, as in long multiplication. They are added up one window of positions at
 // a time, and a heap finds the rows that reach the next window. So a gap is skipped in one step,
 // dense factors pay for the heap once per row and window, and no partial product is ever stored.
-import ./blocks { Block, is_canonical }
+import ./blocks {
+  Amount, Block, Digits, base, half, is_canonical, max_position, next_weight, value_of, weight,
+}
+import ./divisibility { is_whole_at }
+import ./needs { is_due }
 import ./packed { Packed, Short }
 import ./wide { WideBuilder, split, split_under }
+
+part proofs/products
 
 // One more column holds the window's carry, and each column has a bit in a u64.
 const window_width = 63
@@ -24,11 +30,29 @@ type Window {
   used: u64 = 0,
   uncarried_rows: Int = 0,
 }
+  claim @marks_its_columns()
+
+spec fn Window.marks_its_columns(self) -> Bool {
+  every at in 0..64 { @columns[at] == 0 or (@used >> at) & 1 == 1 }
+}
+
+// A value counts units, so the product of two counts has one unit too many.
+pub spec fn product_of(left: Int, right: Int) -> Int {
+  opaque
+
+  left * right / weight(0)
+}
 
 pub fn product(left: Packed, right: Packed, budget: Size) -> Packed {
+  claim if succeeds { result.value() * weight(0) == left.value() * right.value() }
   claim if succeeds { result.block_count() <= budget }
+  claim if fails refusal {
+    is_due(refusal, product_of(left.value(), right.value()), budget)
+  }
 
   if left.is_short() and right.is_short() {
+    proof packed.short_value(left)
+    proof packed.short_value(right)
     return short_product(left.short(), right.short()).within(budget)
   }
 
@@ -36,6 +60,10 @@ pub fn product(left: Packed, right: Packed, budget: Size) -> Packed {
 }
 
 inline fn short_product(left: Short, right: Short) -> Packed {
+  proved require left.high <= half and right.high <= half
+
+  claim result.value() * weight(0) == left.value() * right.value()
+  claim result.value() == product_of(left.value(), right.value())
   claim result.block_count() <= 4
 
   sign = left.sign * right.sign
@@ -45,15 +73,47 @@ inline fn short_product(left: Short, right: Short) -> Packed {
   (first_carry, first) = split_under(i128(left.low) * low, middle)
   (second_carry, second) = split_under(middle + first_carry, upper)
   (fourth, third) = split_under(upper + second_carry, 0)
-  Packed.of_four(left.position + right.position - 2, [first, second, third, fourth])
+  position = left.position + right.position - 2
+  proof {
+    next_weight(left.position - 1)
+    next_weight(right.position - 1)
+    next_weight(position)
+    next_weight(position + 1)
+    next_weight(position + 2)
+    weights_multiply(left.position - 1, right.position - 1)
+    ours = left.sign * (left.high * base + left.low)
+    theirs = right.sign * (right.high * base + right.low)
+    prove left.value() == ours * weight(left.position - 1)
+    prove right.value() == theirs * weight(right.position - 1)
+    prove ours * theirs == first + base * (second + base * (third + base * fourth))
+    is_the_product(ours * theirs * weight(position), left.value(), right.value())
+  }
+
+  Packed.of_four(position, [first, second, third, fourth])
 }
 
 fn long_product(left: [Block], right: [Block], budget: Size) -> Packed {
   proved require is_canonical(left) and is_canonical(right)
 
+  claim if succeeds {
+    result.value() * weight(0) == value_of(left) * value_of(right)
+  }
+
   claim if succeeds { result.block_count() <= budget }
+  claim if fails refusal {
+    is_due(refusal, product_of(value_of(left), value_of(right)), budget)
+  }
 
   (shorter, longer) = if left.size <= right.size { (left, right) } else { (right, left) }
+  prove product_of(value_of(shorter), value_of(longer))
+    == product_of(value_of(left), value_of(right))
+  prove value_of(shorter) * value_of(longer) == value_of(left) * value_of(right)
+  prove if shorter is [only] { value_of(shorter) == only.digits * weight(only.position) }
+  prove if shorter is [lower, upper] {
+    value_of(shorter)
+      == lower.digits * weight(lower.position) + upper.digits * weight(upper.position)
+  }
+
   Packed.of(match shorter {
     [] => []
     [factor] => one_pass_product(0, factor, longer, budget)
@@ -64,12 +124,35 @@ fn long_product(left: [Block], right: [Block], budget: Size) -> Packed {
 }
 
 // With a factor at two neighboring positions, the partial products already come in order.
-inline fn one_pass_product(low: Int, high: Block, blocks: [Block], budget: Size) -> List<Block> {
-  claim if succeeds { is_canonical(result) and result.size <= budget }
+inline fn one_pass_product(low: Digits, high: Block, blocks: [Block], budget: Size) -> List<Block> {
+  proved require is_canonical(blocks)
+  spec factor = low * weight(high.position - 1) + high.digits * weight(high.position)
 
-  var builder = WideBuilder.new(budget, blocks.size + 2)
-  for block in blocks {
+  claim if succeeds { is_canonical(result) and result.size <= budget }
+  claim if succeeds { value_of(result) * weight(0) == factor * value_of(blocks) }
+  claim if fails refusal {
+    is_due(refusal, product_of(factor, value_of(blocks)), budget)
+  }
+
+  spec exact = pair_rest(low, high, blocks, 0, 0)
+  proof {
+    partial_products_add_up(low, high.position - 1, blocks, 0)
+    partial_products_add_up(high.digits, high.position, blocks, 0)
+    is_the_product(exact, factor, value_of(blocks))
+  }
+
+  var builder = WideBuilder.new(budget, blocks.size + 2, proof_only(Amount { value: exact }))
+  for i, block in blocks {
+    invariant builder.is_for(exact, budget) and builder.rest() == pair_rest(low, high, blocks, i, i)
+
     position = block.position + high.position
+    proof {
+      pair_rest_is_whole(low, high, blocks, i, i, position - 1)
+      pair_rest_is_whole(low, high, blocks, i + 1, i, position)
+      unfold partial_products(low, high.position - 1, blocks, i)
+      unfold partial_products(high.digits, high.position, blocks, i)
+    }
+
     if low != 0 { builder.add(position - 1, i128(low) * block.digits) }
     builder.add(position, i128(high.digits) * block.digits)
   }
@@ -78,26 +161,48 @@ inline fn one_pass_product(low: Int, high: Block, blocks: [Block], budget: Size)
 }
 
 fn windowed_product(shorter: [Block], longer: [Block], budget: Size) -> List<Block> {
+  proved require is_canonical(longer) and longer.size > 0
+
   claim if succeeds { is_canonical(result) and result.size <= budget }
+  claim if succeeds {
+    value_of(result) * weight(0) == value_of(shorter) * value_of(longer)
+  }
+
+  claim if fails refusal {
+    is_due(refusal, product_of(value_of(shorter), value_of(longer)), budget)
+  }
 
   first_rows = List.filled_by(shorter.size, i => row_at(shorter, longer, i, 0))
+  spec exact = rows_rest(first_rows, shorter, longer)
+  proof rows_add_up(first_rows, shorter, longer)
+  proof is_the_product(exact, value_of(shorter), value_of(longer))
+
   var rows = Heap.of(first_rows, is_lower), window = Window {}
-  var builder = WideBuilder.new(budget, shorter.size + longer.size)
+  var builder =
+    WideBuilder.new(budget, shorter.size + longer.size, proof_only(Amount { value: exact }))
   while rows.peek()?.position is some(start) {
+    invariant builder.is_for(exact, budget)
+      and builder.rest() == rows_rest(rows.items(), shorter, longer)
+    invariant window.is_empty() and are_rows(rows.items(), shorter, longer, builder.position)
+
     window.start = start
-    while rows.peek() is some(row) and row.position < start + window_width {
-      next = row.right + window.add_row(shorter[row.left], longer[row.right..])
-      if next < longer.size {
-        rows.replace_first(row_at(shorter, longer, row.left, next), is_lower)
-      } else {
-        rows.pop(is_lower)
-      }
+    proof empty_columns(window.columns, start)
+    prove every i in 0..rows.size { start <= rows.items()[i].position } by {
+      first_row_is_lowest(rows.items(), i)
     }
 
+    window.fill(edit rows, shorter, longer)
+    proof rows_are_whole(rows.items(), shorter, longer, start + window_width)
     window.empty_into(edit builder)
   }
 
   builder.finish()
+}
+
+// Whether these are a heap of rows that have no partial product left below `lowest`.
+spec fn are_rows(rows: [Row], shorter: [Block], longer: [Block], lowest: Int) -> Bool {
+  is_heap(rows, is_lower)
+    and every row in rows { is_row(row, shorter, longer) and row.position >= lowest }
 }
 
 fn row_at(shorter: [Block], longer: [Block], left: Size, right: Size) -> Row {
@@ -106,16 +211,66 @@ fn row_at(shorter: [Block], longer: [Block], left: Size, right: Size) -> Row {
 
 fn is_lower(a: Row, b: Row) -> Bool { a.position < b.position }
 
-// Adds `factor` times each block until a product is past the window, and returns how many it added.
-fn Window.add_row(edit self, factor: Block, blocks: [Block]) -> Size {
+spec fn Window.value(self) -> Int { columns_value(@columns, @start) }
+
+spec fn Window.is_empty(self) -> Bool {
+  every column in @columns { column == 0 }
+}
+
+// Adds all the partial products that are in the window, and moves their rows past it.
+inline fn Window.fill(edit self, edit rows: Heap<Row>, shorter: [Block], longer: [Block]) {
+  proved require is_canonical(longer) and are_rows(rows.items(), shorter, longer, @start)
+  proved require @start.abs() <= 2 * max_position
+
+  claim @start == old @start and are_rows(rows.items(), shorter, longer, @start + window_width)
+  claim @value() + rows_rest(rows.items(), shorter, longer)
+    == (old self).value() + rows_rest((old rows).items(), shorter, longer)
+
+  while rows.peek() is some(row) and row.position < @start + window_width {
+    invariant @start == old @start and are_rows(rows.items(), shorter, longer, @start)
+    invariant @value() + rows_rest(rows.items(), shorter, longer)
+      == (old self).value() + rows_rest((old rows).items(), shorter, longer)
+
+    next = @add_row(shorter[row.left], longer, row.right)
+    if next < longer.size {
+      rows.replace_first(row_at(shorter, longer, row.left, next), is_lower)
+    } else {
+      rows.pop(is_lower)
+    }
+  }
+
+  prove every i in 0..rows.size { @start + window_width <= rows.items()[i].position } by {
+    first_row_is_lowest(rows.items(), i)
+  }
+}
+
+// Adds `factor` times each block from `first` on, and returns the index of the first one whose
+// product is past the window.
+fn Window.add_row(edit self, factor: Block, blocks: [Block], first: Size) -> Size {
+  require first < blocks.size
+  proved require is_canonical(blocks) and factor.position + blocks[first].position >= @start
+  proved require @start.abs() <= 2 * max_position
+
+  claim first <= result <= blocks.size and @start == old @start
+  claim result == blocks.size or factor.position + blocks[result].position >= @start + window_width
+  claim @value() + partial_products(factor.digits, factor.position, blocks, result)
+    == (old self).value() + partial_products(factor.digits, factor.position, blocks, first)
+
   if @uncarried_rows == rows_between_carries { @carry() }
   @uncarried_rows += 1
 
   shift = factor.position - @start
-  for count, block in blocks {
-    at = block.position + shift
-    if at >= window_width { return count }
-    @columns[at] += i128(factor.digits) * block.digits
+  for i in first..blocks.size {
+    invariant @start == old @start and @marks_its_columns()
+    invariant @value() + partial_products(factor.digits, factor.position, blocks, i)
+      == (old self).value() + partial_products(factor.digits, factor.position, blocks, first)
+
+    at = blocks[i].position + shift
+    if at >= window_width { return i }
+    column = @columns[at] + i128(factor.digits) * blocks[i].digits
+    proof column_changes(@columns, @start, at, column)
+    proof unfold partial_products(factor.digits, factor.position, blocks, i)
+    @columns[at] = column
     @used |= u64(1) << at
   }
 
@@ -124,10 +279,20 @@ fn Window.add_row(edit self, factor: Block, blocks: [Block]) -> Size {
 
 // Makes room for more rows, by moving most of each column into the one above it.
 fn Window.carry(edit self) {
+  proved require @start.abs() <= 2 * max_position
+
+  claim @value() == (old self).value() and @start == old @start
+
   for at in 0..window_width {
+    invariant columns_value(@columns, @start) == (old self).value()
+
     (carry, column) = split(@columns[at])
+    proof next_weight(@start + at)
+    proof column_changes(@columns, @start, at, column)
     @columns[at] = column
-    @columns[at + 1] += carry
+    above = @columns[at + 1] + carry
+    proof column_changes(@columns, @start, at + 1, above)
+    @columns[at + 1] = above
   }
 
   @used = u64.max_value()
@@ -135,11 +300,40 @@ fn Window.carry(edit self) {
 }
 
 fn Window.empty_into(edit self, edit builder: WideBuilder) {
-  while @used != 0 {
-    at = @used.trailing_zeros()
-    builder.add(@start + at, replace(edit @columns[at], 0))
-    @used &= @used - 1
+  proved require builder.position <= @start and @start.abs() <= 2 * max_position
+  proved require is_whole_at(builder.rest() - @value(), @start + window_width)
+  spec goal = old builder.builder.goal.value
+  spec budget = old builder.builder.budget
+
+  claim if succeeds {
+    builder.rest() == (old builder).rest() - (old self).value() and @is_empty()
   }
 
+  claim if succeeds {
+    builder.is_for(goal, budget) and builder.position <= old @start + window_width
+  }
+
+  claim if fails refusal { is_due(refusal, goal, budget) }
+
+  spec later = builder.rest() - @value()
+  while @used != 0 {
+    invariant builder.is_for(goal, budget) and builder.rest() == later + @value()
+    invariant @start == old @start and @marks_its_columns()
+    invariant builder.position <= @start + min(@used.trailing_zeros(), window_width)
+
+    at = @used.trailing_zeros()
+    proof {
+      columns_are_whole(@columns, @start, @start + at)
+      divisibility.is_whole_lower(later, @start + window_width, @start + at)
+      divisibility.divides_sum(weight(@start + at), later, @value())
+      column_changes(@columns, @start, at, 0)
+    }
+
+    column = replace(edit @columns[at], 0)
+    @used &= @used - 1
+    builder.add(@start + at, column)
+  }
+
+  proof empty_columns(@columns, @start)
   @uncarried_rows = 0
 }
