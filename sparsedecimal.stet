@@ -99,12 +99,24 @@ pub inline fn SparseDecimal.compare(self, other: SparseDecimal) -> Int {
   claim result == (@value() - other.value()).sign()
   claim (result == 0) == (self == other)
   claim never panics
+  claim terminates
 
   @packed.compare(other.packed)
 }
 
 // Puts values in rising order. On a long list it's about three times as quick as `sort_with`.
 pub fn SparseDecimal.sort(edit values: [SparseDecimal]) {
+  claim is_permutation(values, old values)
+  claim every i in 1..values.size { values[i - 1].value() <= values[i].value() }
+
+  prove every a in values {
+    every b in values {
+      if a.value() <= b.value() { a.packed.sort_key() <= b.packed.sort_key() }
+    }
+  } by {
+    packed.keys_are_in_order(a.packed, b.packed)
+  }
+
   sorting.sort(edit values, value => value.packed.sort_key(), (a, b) => a.compare(b) < 0)
 }
 

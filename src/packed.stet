@@ -23,14 +23,11 @@ const tier_bits = 59
 const tier_size = 1 << tier_bits
 const top_tier = 15
 
+type InTier = Int where 0 <= it < tier_size
+
 // The blocks of a short value's magnitude. `high` is at `position`, and `low` is just below it.
 // `high` is only 0 if `low` is too.
-pub data Short {
-  sign: Sign,
-  position: Int where -8 <= it <= 7,
-  high: Int where 0 <= it < tier_size,
-  low: Digits,
-}
+pub data Short { sign: Sign, position: Int where -8 <= it <= 7, high: InTier, low: Digits }
 
 // Each value is packed in just one way, and values are in order of `rank` and then of `next`.
 pub type Packed {
@@ -286,14 +283,28 @@ pub inline fn Packed.compare(self, other: Packed) -> Int {
   @compare_blocks(other)
 }
 
-// A larger value never has a smaller key. The ranks of 1.2 and 1.3 are the same, so like a float,
-// the key drops the rank's leading zeros to make room for some of the next digits.
+// A larger value never has a smaller key, as `keys_are_in_order` shows. The ranks of 1.2 and 1.3
+// are the same, so like a float, the key drops the rank's leading zeros to make room for some of
+// the next digits.
 pub inline fn Packed.sort_key(self) -> Int {
   Short { sign, position, high, low } = @short()
+  sign * ((position - min_short_position + 1) * tier_size + key_in_tier(high, low))
+}
+
+inline fn key_in_tier(high: InTier, low: Digits) -> Int {
+  claim 0 <= result < tier_size
+
   width = high.bit_width()
-  bits = (high << (tier_bits - width)) + (((low + half) / 2) >> width)
-  sign
-    * ((position - min_short_position + 1) * tier_size + (width << (tier_bits - 6)) + (bits >> 6))
+  (width << (tier_bits - 6)) + (leading_bits(high, low, width) >> 6)
+}
+
+inline fn leading_bits(high: InTier, low: Digits, width: Int) -> Int {
+  require 0 <= width <= tier_bits
+  proved require high >> width == 0
+
+  claim 0 <= result < tier_size
+
+  (high << (tier_bits - width)) + (((low + half) / 2) >> width)
 }
 
 fn Packed.compare_blocks(self, other: Packed) -> Int {
@@ -383,4 +394,31 @@ proof fn has_one_packing(left: Packed, right: Packed) {
   is_well_listed(left)
   is_well_listed(right)
   if left.long is some(long) { lemmas.has_point(long.blocks) }
+}
+
+pub proof fn keys_are_in_order(left: Packed, right: Packed) {
+  claim if left.value() <= right.value() { left.sort_key() <= right.sort_key() }
+
+  words_decide(left, right)
+  (ours, theirs) = (left.short(), right.short())
+  keys_in_tier_are_in_order(ours.high, ours.low, theirs.high, theirs.low)
+  keys_in_tier_are_in_order(theirs.high, theirs.low, ours.high, ours.low)
+}
+
+proof fn keys_in_tier_are_in_order(
+  high: InTier,
+  low: Digits,
+  other_high: InTier,
+  other_low: Digits,
+) {
+  claim if (high, low) <= (other_high, other_low) {
+    key_in_tier(high, low) <= key_in_tier(other_high, other_low)
+  }
+
+  width = high.bit_width()
+  if (high, low) <= (other_high, other_low) and width == other_high.bit_width() {
+    prove leading_bits(high, low, width) <= leading_bits(other_high, other_low, width) by {
+      cases width
+    }
+  }
 }
