@@ -1,6 +1,9 @@
 // Converts between numbers and their digits, eight at a time. A word has a digit's value in each
 // byte, with the first digit in the lowest byte, as it would be in memory.
 import ./blocks { Unsigned }
+import ./tens { are_digits, spelled }
+
+part proofs/words
 
 const word_base = 100_000_000
 
@@ -11,6 +14,17 @@ const ascii_zeros = each_byte * '0'
 
 // Has the top bit set in each byte that's over 9. It may be set in later bytes too.
 pub inline fn non_digits(word: u64) -> u64 {
+  claim result & ~(each_byte << 7) == 0
+  claim (result == 0) == has_digits(word)
+  claim every k in 0..8 {
+    if byte_of(word, k) > 9 { byte_of(result, k) == 0x80 }
+  }
+
+  claim if result != 0 { byte_of(word, result.trailing_zeros() / 8) > 9 }
+  claim every k in 0..8 {
+    if k < result.trailing_zeros() / 8 { byte_of(word, k) <= 9 }
+  }
+
   ((word +% each_byte * 0x76) | word) & (each_byte << 7)
 }
 
@@ -18,26 +32,53 @@ pub inline fn non_digits(word: u64) -> u64 {
 pub inline fn end_of_digits(text: [u8], start: Size) -> Size {
   require start <= text.size
 
+  claim start <= result <= text.size and are_digits(text[start..result])
+  claim result == text.size or text[result] is not '0'..='9'
+
   var at = start
   while at + 8 <= text.size {
+    invariant start <= at <= text.size and are_digits(text[start..at])
+
+    proof loaded_bytes(text, at, text.load_le64(at))
     marks = non_digits(text.load_le64(at) ^ ascii_zeros)
     if marks != 0 { return at + marks.trailing_zeros() / 8 }
     at += 8
   }
 
   // The padding isn't digits, so it ends them.
+  proof loaded_bytes(text, at, text[at..].load_le64_padded())
   at + non_digits(text[at..].load_le64_padded() ^ ascii_zeros).trailing_zeros() / 8
 }
 
 // Joins neighbors into 2 digits, then 4, then 8. Each product is meant to lose its highest bits.
 inline fn word_value(word: u64) -> u64 {
+  claim if has_digits(word) { result == eight_digits(word) }
+
   pairs = ((word *% (10 * 0x100 + 1)) >> 8) & 0x00ff_00ff_00ff_00ff
   fours = ((pairs *% (100 * 0x1_0000 + 1)) >> 16) & 0x0000_ffff_0000_ffff
+  prove if has_digits(word) {
+    every k in 0..4 {
+      (pairs >> (16 * k)) & 0xffff == 10 * byte_of(word, 2 * k) + byte_of(word, 2 * k + 1)
+    }
+  }
+
+  prove if has_digits(word) {
+    every k in 0..2 {
+      (fours >> (32 * k)) & 0xffff_ffff
+        == 100 * ((pairs >> (32 * k)) & 0xffff) + ((pairs >> (32 * k + 16)) & 0xffff)
+    }
+  }
+
   (fours *% (10_000 * 0x1_0000_0000 + 1)) >> 32
 }
 
 // The number that three words spell, which has to fit in a u64.
 pub inline fn words_value(words: (u64, u64, u64)) -> u64 {
+  claim if has_digits(words.0) and has_digits(words.1) and has_digits(words.2) {
+    result == first_digits(words, 24)
+  }
+
+  proof words_spell(words)
   word_value(words.0) * (word_base * word_base)
     + word_value(words.1) * word_base
     + word_value(words.2)
@@ -47,8 +88,12 @@ pub inline fn words_value(words: (u64, u64, u64)) -> u64 {
 inline fn word_before(text: [u8], end: Int) -> u64 {
   require text.size >= 8, end <= text.size
 
+  claim every k in 0..8 { byte_of(result, k) == digit_or_zero(text, end - 8 + k) }
+
+  proof loaded_bytes(text, max(end - 8, 0), text.load_le64(max(end - 8, 0)))
   word = text.load_le64(max(end - 8, 0)) ^ ascii_zeros
   missing = (8 - end).clamp(0, 8)
+  proof shifted_bytes(word, missing)
   (word <<% (4 * missing)) <<% (4 * missing)
 }
 
@@ -56,7 +101,13 @@ inline fn word_before(text: [u8], end: Int) -> u64 {
 pub inline fn last_words(text: [u8]) -> (u64, u64, u64) {
   require not text.is_empty()
 
+  claim every i in 0..24 {
+    byte_in(result, i) == digit_or_zero(text, text.size - 24 + i)
+  }
+
   if text.size < 8 {
+    proof loaded_bytes(text, 0, text.load_le64_padded())
+    proof shifted_bytes(text.load_le64_padded() ^ ascii_zeros, 8 - text.size)
     return (0, 0, (text.load_le64_padded() ^ ascii_zeros) <<% (64 - 8 * text.size))
   }
 

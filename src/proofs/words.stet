@@ -1,0 +1,123 @@
+// The bytes of a word, for the proofs in words.stet. None of this is compiled.
+part of words
+
+pub spec fn byte_of(word: u64, k: Int) -> Int {
+  if 0 <= k < 8 { (word >> (8 * k)) & 0xff } else { 0 }
+}
+
+pub spec fn byte_in(words: (u64, u64, u64), i: Int) -> Int {
+  if i < 8 {
+    byte_of(words.0, i)
+  } else if i < 16 {
+    byte_of(words.1, i - 8)
+  } else {
+    byte_of(words.2, i - 16)
+  }
+}
+
+pub spec fn has_digits(word: u64) -> Bool {
+  every k in 0..8 { byte_of(word, k) <= 9 }
+}
+
+// A digit's value, or more than 9 for any other byte. It's 0 before the text starts.
+pub spec fn digit_or_zero(text: [u8], at: Int) -> Int {
+  if at < 0 { 0 } else { (text.get(at) else 0) ^ '0' }
+}
+
+spec fn eight_digits(word: u64) -> Int {
+  10_000_000 * byte_of(word, 0)
+    + 1_000_000 * byte_of(word, 1)
+    + 100_000 * byte_of(word, 2)
+    + 10_000 * byte_of(word, 3)
+    + 1000 * byte_of(word, 4)
+    + 100 * byte_of(word, 5)
+    + 10 * byte_of(word, 6)
+    + byte_of(word, 7)
+}
+
+// The number that the first `count` bytes of three words spell.
+pub spec fn first_digits(words: (u64, u64, u64), count: Int) -> Int {
+  opaque
+
+  decreases count
+
+  if count <= 0 {
+    0
+  } else {
+    10 * first_digits(words, count - 1) + byte_in(words, count - 1)
+  }
+}
+
+proof fn words_spell(words: (u64, u64, u64)) {
+  claim first_digits(words, 24)
+    == (eight_digits(words.0) * word_base + eight_digits(words.1)) * word_base
+      + eight_digits(words.2)
+
+  prove first_digits(words, 8) == eight_digits(words.0) by { unfold first_digits(words, 8) 9 }
+  prove first_digits(words, 16) == first_digits(words, 8) * word_base + eight_digits(words.1) by {
+    unfold first_digits(words, 16) 8
+  }
+
+  prove first_digits(words, 24) == first_digits(words, 16) * word_base + eight_digits(words.2) by {
+    unfold first_digits(words, 24) 8
+  }
+}
+
+pub proof fn digit_bytes(byte: u8) {
+  claim ((byte ^ '0') <= 9) == (byte is '0'..='9')
+  claim if byte is '0'..='9' { byte ^ '0' == byte - '0' }
+}
+
+proof fn loaded_bytes(text: [u8], at: Size, word: u64) {
+  require at <= text.size, every k in 0..8 { u8.wrap(word >> (8 * k)) == (text.get(at + k) else 0) }
+  claim every k in 0..8 {
+    byte_of(word ^ ascii_zeros, k) == digit_or_zero(text, at + k)
+  }
+
+  claim every i in at..at + 8 {
+    (byte_of(word ^ ascii_zeros, i - at) <= 9) == (i < text.size and text[i] is '0'..='9')
+  }
+
+  prove every k in 0..8 {
+    byte_of(word ^ ascii_zeros, k) == u8.wrap(word >> (8 * k)) ^ '0'
+  }
+
+  prove every byte: u8 { ((byte ^ '0') <= 9) == (byte is '0'..='9') }
+}
+
+proof fn shifted_bytes(word: u64, count: Int) {
+  require 0 <= count <= 8
+  claim every k in 0..8 {
+    byte_of((word <<% (4 * count)) <<% (4 * count), k) == byte_of(word, k - count)
+  } by {
+    cases count
+  }
+
+  claim if count < 8 {
+    word <<% (8 * count) == (word <<% (4 * count)) <<% (4 * count)
+  } by {
+    cases count
+  }
+}
+
+pub proof fn words_hold_digits(words: (u64, u64, u64), digits: [u8]) {
+  require digits.size <= 24, are_digits(digits)
+  require every i in 0..24 {
+    byte_in(words, i) == digit_or_zero(digits, digits.size - 24 + i)
+  }
+
+  claim has_digits(words.0) and has_digits(words.1) and has_digits(words.2)
+  claim first_digits(words, 24) == spelled(digits)
+
+  prove every byte in digits { byte ^ '0' == byte - '0' } by { digit_bytes(byte) }
+  prove every i in 0..24 { byte_in(words, i) <= 9 }
+  prove every k in 0..8 {
+    byte_in(words, k) <= 9 and byte_in(words, k + 8) <= 9 and byte_in(words, k + 16) <= 9
+  }
+
+  prove every count in 0..25 {
+    first_digits(words, count) == spelled(digits[..max(digits.size - 24 + count, 0)])
+  } by {
+    unfold first_digits(words, count)
+  }
+}
