@@ -8,6 +8,7 @@ pub module
 
 import ./src/blocks { Amount, Builder, base, next_weight, weight }
 import ./src/divisibility
+import ./src/grammar { read_numeral, read_sum }
 import ./src/multiples
 import ./src/needs { is_due }
 import ./src/packed { Packed }
@@ -58,7 +59,9 @@ internal fn SparseDecimal.from_builder(take builder: Builder) -> SparseDecimal {
 
 // Reads a numeral such as 12, -0.5, .5, 5. or +1.25E-1000000000, with no spaces around it.
 pub fn SparseDecimal.parse(text: Str, budget: Size) -> SparseDecimal fails Refusal {
+  claim if succeeds { read_numeral(text.bytes) == :number(result.value()) }
   claim if succeeds { result.block_count() <= budget }
+  claim if fails refusal { read_numeral(text.bytes).calls_for(refusal, budget) }
 
   SparseDecimal { packed: parsing.parse(text, budget) }
 }
@@ -66,7 +69,9 @@ pub fn SparseDecimal.parse(text: Str, budget: Size) -> SparseDecimal fails Refus
 // Reads numerals that are joined by " + " or " - ", which is how a value prints. The budget only
 // applies to their total.
 pub fn SparseDecimal.parse_sum(text: Str, budget: Size) -> SparseDecimal fails Refusal {
+  claim if succeeds { read_sum(text.bytes) == :number(result.value()) }
   claim if succeeds { result.block_count() <= budget }
+  claim if fails refusal { read_sum(text.bytes).calls_for(refusal, budget) }
 
   SparseDecimal { packed: Packed.of(parsing.parse_sum(text, budget)) }
 }

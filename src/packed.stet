@@ -5,7 +5,7 @@
 // most comparisons look at one word, and don't care which kind of value they have.
 import ./blocks {
   Block, Digits, Position, Sign, Unsigned, base, half, is_canonical, max_position, negation,
-  sign_bit, value_of, weight,
+  next_weight, sign_bit, value_of, weight,
 }
 import ./lemmas
 import ./needs { is_due }
@@ -113,7 +113,11 @@ pub inline fn Packed.of_magnitude(
   low: Unsigned,
 ) -> Packed? {
   claim if result is some(value) { value.is_short() }
+  claim if result is some(value) {
+    value.value() == sign * (high * weight(position) + low * weight(position - 1))
+  }
 
+  proof if position > Int.min_value() { next_weight(position - 1) }
   carry = Int(low + high % 2 > half)
   (upper, lower) = (high + carry, low - carry * base)
   (top, next) = if upper == 0 { (lower, 0) } else { (upper, lower) }

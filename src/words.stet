@@ -118,6 +118,20 @@ pub inline fn last_words(text: [u8]) -> (u64, u64, u64) {
   )
 }
 
+// The number that up to 18 digits spell.
+pub inline fn digits_value(digits: [u8]) -> Unsigned {
+  require 1 <= digits.size <= 18
+  proved require are_digits(digits)
+
+  claim result == spelled(digits)
+
+  words = last_words(digits)
+  proof words_hold_digits(words, digits)
+  proof tens.spelled_is_small(digits)
+  proof pow10_grows(digits.size, 18)
+  Int(words_value(words))
+}
+
 // Splits a number below `word_base` into halves, then quarters, then digits. Each multiplication
 // and shift divides all the parts at once, by 100 and then by 10.
 inline fn word_of(number: u64) -> u64 {
