@@ -94,3 +94,35 @@ pub proof fn upper_blocks_are_whole(blocks: [Block], start: Int, position: Int) 
   lemmas.value_of_join(blocks[..start], blocks[start..])
   blocks_are_whole(blocks[start..], position)
 }
+
+pub proof fn divides_scaled(divisor: Int, number: Int, scale: Int) {
+  require scale != 0
+  claim divides(divisor * scale, number * scale) == divides(divisor, number)
+
+  divides_product(divisor * scale, quotient(number, divisor))
+  divides_product(divisor, quotient(number * scale, divisor * scale))
+}
+
+pub proof fn divides_chain(first: Int, second: Int, third: Int) {
+  claim if divides(first, second) and divides(second, third) { divides(first, third) }
+
+  divides_product(first, quotient(third, second) * quotient(second, first))
+}
+
+pub proof fn signs_dont_matter(divisor: Int, number: Int) {
+  claim divides(-divisor, number) == divides(divisor, number)
+  claim divides(divisor, -number) == divides(divisor, number)
+
+  divides_product(-divisor, -quotient(number, divisor))
+  divides_product(divisor, -quotient(number, -divisor))
+  divides_product(divisor, -quotient(number, divisor))
+  divides_product(divisor, -quotient(-number, divisor))
+}
+
+pub proof fn divides_nothing_smaller(divisor: Int, number: Int) {
+  claim if number.abs() < divisor.abs() or divisor == 0 {
+    divides(divisor, number) == (number == 0)
+  }
+
+  unfold divides(divisor, number)
+}

@@ -3,7 +3,7 @@
 // A divisor is taken as `modulus * 10^exponent`. The value is a multiple if it's a whole number of
 // units of 10^exponent, and the modulus divides that number.
 import big { Integer, Nat }
-import ./blocks { Block, base, digits_per_block, half }
+import ./blocks { Block, base, digits_per_block, half, is_canonical }
 import ./exponents { digit_count, lowest_exponent }
 import ./packed { Packed, Short }
 import ./powers { divide, powers_of_ten }
@@ -48,6 +48,8 @@ inline fn divides_short(modulus: Int, position: Int, value: Short) -> Bool {
 }
 
 fn divides_any(divisor: [Block], value: [Block], max_digits: Size) -> Bool {
+  proved require is_canonical(divisor) and is_canonical(value)
+
   divisor_digits = digit_count(divisor)
   if divisor_digits > max_digits { fail Refusal.long_divisor(max_digits) }
   if value.is_empty() { return true }

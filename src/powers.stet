@@ -77,7 +77,16 @@ pub inline fn divide(number: u64, divisor: u64) -> (u64, u64) {
 pub fn trailing_zeros(number: Unsigned) -> Int {
   require number > 0
 
+  claim 0 <= result < digits_per_block
+  claim number % pow10(result) == 0 and number % pow10(result + 1) != 0
+
   var zeros = min(number.trailing_zeros(), digits_per_block)
-  while split_digits(number, zeros).1 != 0 { zeros -= 1 }
+  prove number % pow10(zeros + 1) != 0 by { cases zeros }
+  while split_digits(number, zeros).1 != 0 {
+    invariant 0 <= zeros <= digits_per_block and number % pow10(zeros + 1) != 0
+
+    zeros -= 1
+  }
+
   zeros
 }

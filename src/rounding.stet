@@ -1,6 +1,6 @@
 // Rounds a value to significant digits, in time that depends only on how many blocks it has.
 import big
-import ./blocks { Block, Builder, base, digits_per_block, max_position, sign_of }
+import ./blocks { Block, Builder, base, digits_per_block, is_canonical, max_position, sign_of }
 import ./exponents { digit_count, highest_exponent }
 import ./leading { Leading }
 import ./packed { Packed }
@@ -61,6 +61,8 @@ inline fn most_dropped(rounding: Round, is_negative: Bool, parity: Int, halfway:
 }
 
 fn text_of_any_length(blocks: [Block], digits: Int, budget: Size, rounding: Round) -> Text {
+  proved require is_canonical(blocks)
+
   rounded = round_to_digits(blocks, digits, rounding)
   if digit_count(rounded) > budget * digits_per_block { fail Refusal.over_budget(budget) }
   printing.numeral(rounded)
@@ -68,6 +70,9 @@ fn text_of_any_length(blocks: [Block], digits: Int, budget: Size, rounding: Roun
 
 fn round_to_digits(blocks: [Block], digits: Int, rounding: Round) -> List<Block> {
   require digits >= 1
+  proved require is_canonical(blocks)
+
+  claim if succeeds { is_canonical(result) }
 
   if digit_count(blocks) <= digits { return blocks }
   round_off(blocks, highest_exponent(blocks) - digits, rounding)
@@ -75,6 +80,8 @@ fn round_to_digits(blocks: [Block], digits: Int, rounding: Round) -> List<Block>
 
 // Rounds off the digit for 10^exponent and all those below it. They mustn't all be 0.
 fn round_off(blocks: [Block], exponent: Int, rounding: Round) -> List<Block> {
+  claim if succeeds { is_canonical(result) }
+
   position = exponent.floor_div(digits_per_block)
   below = blocks[..blocks.partition_point(block => block.position < position)]
   above = blocks[blocks.partition_point(block => block.position <= position)..]

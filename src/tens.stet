@@ -64,3 +64,85 @@ pub proof fn spelled_join(first: [u8], second: [u8]) {
 
   if second.size > 0 { spelled_join(first, second[..second.size - 1]) }
 }
+
+// The power of ten of a value's first digit that isn't 0.
+pub spec fn first_exponent(value: Int) -> Int {
+  opaque
+
+  decreases value.abs()
+  claim result >= unit_exponent()
+
+  if value.abs() < 10 { unit_exponent() } else { first_exponent(value / 10) + 1 }
+}
+
+// The power of ten of a value's last digit that isn't 0.
+pub spec fn last_exponent(value: Int) -> Int {
+  opaque
+
+  decreases value.abs()
+  claim result >= unit_exponent()
+
+  if value == 0 or value % 10 != 0 { unit_exponent() } else { last_exponent(value / 10) + 1 }
+}
+
+// How many digits there are from the first that isn't 0 to the last.
+pub spec fn significant_digits(value: Int) -> Int {
+  if value == 0 { 0 } else { first_exponent(value) - last_exponent(value) + 1 }
+}
+
+// The first digit is at or above an exponent just if the value is at least that power of ten.
+pub proof fn first_exponent_reaches(value: Int, exponent: Int) {
+  require value != 0, exponent >= unit_exponent()
+  decreases value.abs()
+  claim (first_exponent(value) >= exponent) == (value.abs() >= ten_to(exponent))
+
+  unfold first_exponent(value)
+  unfold ten_to(exponent)
+  if value.abs() >= 10 and exponent > unit_exponent() {
+    first_exponent_reaches(value / 10, exponent - 1)
+  }
+}
+
+// The last digit is at or above an exponent just if the value is a multiple of that power of ten.
+pub proof fn last_exponent_reaches(value: Int, exponent: Int) {
+  require value != 0, exponent >= unit_exponent()
+  decreases value.abs()
+  claim (last_exponent(value) >= exponent) == divides(ten_to(exponent), value)
+
+  unfold last_exponent(value)
+  unfold ten_to(exponent)
+  if exponent == unit_exponent() {
+    divisibility.divides_product(1, value)
+  } else if value % 10 == 0 {
+    last_exponent_reaches(value / 10, exponent - 1)
+    divisibility.divides_scaled(ten_to(exponent - 1), value / 10, 10)
+  } else {
+    prove value != 10 * (divisibility.quotient(value, ten_to(exponent)) * ten_to(exponent - 1))
+  }
+}
+
+pub proof fn has_few_digits(coefficient: Int, exponent: Int, count: Int) {
+  require exponent >= unit_exponent(), count >= 1, coefficient.abs() <= pow10(count)
+  claim significant_digits(coefficient * ten_to(exponent)) <= count
+
+  value = coefficient * ten_to(exponent)
+  if coefficient != 0 {
+    tens_apart(exponent, exponent + count)
+    tens_apart(exponent + count, exponent + count + 1)
+    first_exponent_reaches(value, exponent + count)
+    first_exponent_reaches(value, exponent + count + 1)
+    divisibility.divides_product(ten_to(exponent), coefficient)
+    divisibility.divides_product(ten_to(exponent + count), coefficient.sign())
+    last_exponent_reaches(value, exponent)
+    last_exponent_reaches(value, exponent + count)
+  }
+}
+
+pub proof fn last_is_not_above_first(value: Int) {
+  require value != 0
+  claim last_exponent(value) <= first_exponent(value)
+
+  last_exponent_reaches(value, last_exponent(value))
+  first_exponent_reaches(value, last_exponent(value))
+  divisibility.divides_nothing_smaller(ten_to(last_exponent(value)), value)
+}
