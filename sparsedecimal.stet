@@ -7,7 +7,7 @@
 pub module
 
 import ./src/blocks { Amount, Builder, base, next_weight, weight }
-import ./src/divisibility
+import ./src/divisibility { divides }
 import ./src/grammar { read_numeral, read_sum }
 import ./src/multiples
 import ./src/needs { is_due }
@@ -18,6 +18,7 @@ import ./src/products { product_of }
 import ./src/refusal
 import ./src/rounding { rounded_text }
 import ./src/sorting
+import ./src/tens { significant_digits }
 import ./src/totals
 
 pub type Refusal = refusal.Refusal
@@ -167,6 +168,10 @@ pub fn SparseDecimal.times(self, other: SparseDecimal, budget: Size) -> SparseDe
 // more than `max_digits` significant digits, counting those in its gaps.
 pub fn SparseDecimal.is_multiple_of(self, divisor: SparseDecimal, max_digits: Size = 100) -> Bool
     fails Refusal {
+  claim if succeeds { result == divides(divisor.value(), @value()) }
+  claim fails == (significant_digits(divisor.value()) > max_digits)
+  claim if fails refusal { refusal == :long_divisor(max_digits) }
+
   multiples.is_multiple(@packed, divisor.packed, max_digits)
 }
 

@@ -370,6 +370,7 @@ pub proof fn is_well_listed(value: Packed) {
 pub proof fn short_value(value: Packed) {
   require value.is_short()
   claim value.value() == value.short().value()
+  claim value.short().high <= half and (value.short().high > 0 or value.short().low == 0)
 }
 
 pub spec fn Short.value(self) -> Int {
