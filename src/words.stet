@@ -137,9 +137,33 @@ pub inline fn digits_value(digits: [u8]) -> Unsigned {
 inline fn word_of(number: u64) -> u64 {
   require number < word_base
 
+  claim has_digits(result) and eight_digits(result) == number
+
   fours = (number / 10_000) | ((number % 10_000) << 32)
+  prove lane(fours, 32, 0) == number / 10_000 and lane(fours, 32, 1) == number % 10_000
+  digits_of_pairs(pairs_of_fours(fours))
+}
+
+inline fn pairs_of_fours(fours: u64) -> u64 {
+  proved require every k in 0..2 { lane(fours, 32, k) < 10_000 }
+
+  claim every k in 0..4 { lane(result, 16, k) < 100 }
+  claim every k in 0..2 {
+    100 * lane(result, 16, 2 * k) + lane(result, 16, 2 * k + 1) == lane(fours, 32, k)
+  }
+
   hundreds = ((fours * 10_486) >> 20) & 0x0000_007f_0000_007f
-  pairs = (fours << 16) - hundreds * (100 * 0x1_0000 - 1)
+  (fours << 16) - hundreds * (100 * 0x1_0000 - 1)
+}
+
+inline fn digits_of_pairs(pairs: u64) -> u64 {
+  proved require every k in 0..4 { lane(pairs, 16, k) < 100 }
+
+  claim has_digits(result)
+  claim every k in 0..4 {
+    10 * byte_of(result, 2 * k) + byte_of(result, 2 * k + 1) == lane(pairs, 16, k)
+  }
+
   tens = ((pairs * 103) >> 10) & 0x000f_000f_000f_000f
   (pairs << 8) - tens * (10 * 0x100 - 1)
 }
@@ -148,14 +172,64 @@ inline fn word_of(number: u64) -> u64 {
 pub inline fn store_digits(edit out: [u8], at: Int, number: Unsigned) -> Int {
   require 0 <= at <= out.size - 18
 
+  claim every i in 0..out.size { at <= i < at + 18 or out[i] == (old out)[i] }
+  claim are_digits(out[at..at + 18]) and spelled(out[at..at + 18]) == number
+  claim 0 <= result <= 18 and every i in at + result..at + 18 { out[i] == '0' }
+  claim if number > 0 { result > 0 and out[at + result - 1] != '0' }
+
+  (first, second, third) = words_of(number)
+  store_words(edit out, at, first, second, third)
+  proof stored_digits(out[at..at + 18], first, second, third)
+  used_digits(first, second, third)
+}
+
+// The first word has only two digits.
+inline fn words_of(number: Unsigned) -> (u64, u64, u64) {
+  claim result.0 < 0x1_0000
+    and has_digits(result.0)
+    and has_digits(result.1)
+    and has_digits(result.2)
+  claim number == eighteen_digits(result.0, result.1, result.2)
+
   (upper, lower) = (u64(number) / word_base, u64(number) % word_base)
   top = upper / word_base
-  tens = (top * 103) >> 10
-  (first, second, third) =
-    (tens | ((top - 10 * tens) << 8), word_of(upper % word_base), word_of(lower))
+  top_tens = (top * 103) >> 10
+  first = top_tens | ((top - 10 * top_tens) << 8)
+  prove first < 0x1_0000
+      and has_digits(first)
+      and 10 * byte_of(first, 0) + byte_of(first, 1) == top by {
+    cases top
+  }
+
+  (first, word_of(upper % word_base), word_of(lower))
+}
+
+inline fn store_words(edit out: [u8], at: Int, first: u64, second: u64, third: u64) {
+  require 0 <= at <= out.size - 18
+  proved require has_digits(first) and has_digits(second) and has_digits(third)
+
+  claim every i in 0..out.size {
+    out[i]
+      == if at <= i < at + 18 { '0' + digit_in(first, second, third, i - at) } else { (old out)[i] }
+  }
+
+  proof text_bytes(first)
+  proof text_bytes(second)
+  proof text_bytes(third)
   out.store_le16(at, u16.wrap(first | ascii_zeros))
   out.store_le64(at + 2, second | ascii_zeros)
   out.store_le64(at + 10, third | ascii_zeros)
+}
+
+inline fn used_digits(first: u64, second: u64, third: u64) -> Int {
+  proved require first < 0x1_0000
+
+  claim 0 <= result <= 18 and every i in result..18 { digit_in(first, second, third, i) == 0 }
+  claim if result > 0 {
+    digit_in(first, second, third, result - 1) != 0
+  } else {
+    first | second | third == 0
+  }
 
   (last, end) = if third != 0 {
     (third, 18)
@@ -165,5 +239,6 @@ pub inline fn store_digits(edit out: [u8], at: Int, number: Unsigned) -> Int {
     (first, 8)
   }
 
+  proof last_byte(last)
   end - last.leading_zeros() / 8
 }

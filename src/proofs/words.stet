@@ -121,3 +121,64 @@ pub proof fn words_hold_digits(words: (u64, u64, u64), digits: [u8]) {
     unfold first_digits(words, count)
   }
 }
+
+spec fn lane(word: u64, width: Int, k: Int) -> Int {
+  require 0 < width <= 32, 0 <= k < 4
+
+  (word >> (width * k)) & ((1 << width) - 1)
+}
+
+// One of the 18 digits that `words_of` gives.
+spec fn digit_in(first: u64, second: u64, third: u64, i: Int) -> Int {
+  if i < 2 {
+    byte_of(first, i)
+  } else if i < 10 {
+    byte_of(second, i - 2)
+  } else {
+    byte_of(third, i - 10)
+  }
+}
+
+spec fn eighteen_digits(first: u64, second: u64, third: u64) -> Int {
+  ((10 * byte_of(first, 0) + byte_of(first, 1)) * word_base + eight_digits(second)) * word_base
+    + eight_digits(third)
+}
+
+proof fn text_bytes(word: u64) {
+  require has_digits(word)
+  claim every k in 0..8 { byte_of(word | ascii_zeros, k) == '0' + byte_of(word, k) }
+}
+
+proof fn last_byte(word: u64) {
+  spec used = 8 - word.leading_zeros() / 8
+  claim 0 <= used <= 8 and every k in 0..8 { k < used or byte_of(word, k) == 0 }
+  claim if used > 0 { byte_of(word, used - 1) != 0 } else { word == 0 }
+}
+
+proof fn stored_digits(text: [u8], first: u64, second: u64, third: u64) {
+  require has_digits(first), has_digits(second), has_digits(third), text.size == 18
+  require every i in 0..18 { text[i] == '0' + digit_in(first, second, third, i) }
+  claim are_digits(text) and spelled(text) == eighteen_digits(first, second, third)
+
+  prove are_digits(text)
+  prove spelled(text[..2]) == 10 * byte_of(first, 0) + byte_of(first, 1) by {
+    unfold value_of_digits(text[..2], 10) 3
+  }
+
+  stored_word(text[2..10], second)
+  stored_word(text[10..], third)
+  tens.spelled_join(text[..2], text[2..10])
+  tens.spelled_join(text[..10], text[10..])
+  prove pow10(8) == word_base
+}
+
+proof fn stored_word(text: [u8], word: u64) {
+  require has_digits(word), text.size == 8, every k in 0..8 { text[k] == '0' + byte_of(word, k) }
+  claim spelled(text) == eight_digits(word)
+
+  prove every count in 0..9 { spelled(text[..count]) == first_digits((word, 0, 0), count) } by {
+    unfold first_digits((word, 0, 0), count)
+  }
+
+  unfold first_digits((word, 0, 0), 8) 9
+}
