@@ -1,6 +1,7 @@
 // Laws about several calls. This file is only here for its proofs, and users can't import it.
 import ./sparsedecimal { Refusal, SparseDecimal, one }
 import ./src/needs { is_due }
+import ./src/notation
 import ./src/packed
 
 // Each number has just one form, so `==` holds exactly for equal values.

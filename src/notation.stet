@@ -1,0 +1,269 @@
+// How a value should be written, for claims, and why that reads back as the same value. It shares
+// no code with printing.stet. None of this is compiled.
+import ./blocks { digits_per_block, max_position }
+import ./divisibility { quotient }
+import ./grammar { digits_end_at, exponent_at, numeral_at, read_numeral }
+import ./tens {
+  are_digits, first_exponent, last_exponent, significant_digits, spelled, ten_to, unit_exponent,
+}
+
+// A value as one numeral.
+pub spec fn numeral_of(value: Int) -> [u8] {
+  opaque
+
+  if value == 0 { return "0" }
+  (if value < 0 { ['-'] } else { [] })
+    + with_point(digits_of(value.abs()), first_exponent(value.abs()))
+}
+
+// A value's digits, from the first that isn't 0 to the last.
+pub spec fn digits_of(magnitude: Int) -> [u8] {
+  opaque
+
+  decimal(magnitude / ten_to(last_exponent(magnitude)))
+}
+
+// Writes digits whose first stands for 10^exponent.
+pub spec fn with_point(digits: [u8], exponent: Int) -> [u8] {
+  opaque
+
+  if -6 <= exponent <= 20 { return plainly(digits, exponent) }
+  plainly(digits, 0) + ['e'] + signed_decimal(exponent)
+}
+
+// The same with no `e`, however many zeros that takes.
+pub spec fn plainly(digits: [u8], exponent: Int) -> [u8] {
+  point = max(exponent, 0) + 1
+  padded = zeros(-exponent) + digits + zeros(point - digits.size)
+  if padded.size > point { padded[..point] + ['.'] + padded[point..] } else { padded }
+}
+
+pub spec fn zeros(count: Int) -> [u8] {
+  claim result.size == max(count, 0) and every byte in result { byte == '0' }
+
+  repeated_byte('0', max(count, 0))
+}
+
+pub proof fn digits_are_right(magnitude: Int) {
+  require magnitude > 0
+
+  spec digits = digits_of(magnitude)
+  claim are_digits(digits) and digits.size == significant_digits(magnitude) and digits.size > 0
+  claim spelled(digits) * ten_to(last_exponent(magnitude)) == magnitude
+
+  last = last_exponent(magnitude)
+  tens.last_exponent_reaches(magnitude, last)
+  coefficient = quotient(magnitude, ten_to(last))
+  prove coefficient > 0 and coefficient == magnitude / ten_to(last)
+  unfold digits_of(magnitude)
+  decimal_back(coefficient)
+  prove are_digits(digits) and digits.size > 0 and digits[0] != '0'
+  starts_at_first_digit(digits, last)
+}
+
+// Digits have no leading zero just if the first of them is their value's first.
+proof fn starts_at_first_digit(digits: [u8], exponent: Int) {
+  require are_digits(digits), digits.size > 0, exponent >= unit_exponent(), spelled(digits) > 0
+  claim (digits[0] != '0')
+    == (first_exponent(spelled(digits) * ten_to(exponent)) == exponent + digits.size - 1)
+
+  (value, first) = (spelled(digits) * ten_to(exponent), exponent + digits.size - 1)
+  tens.spelled_is_small(digits)
+  tens.spelled_is_small(digits[1..])
+  tens.spelled_join(digits[..1], digits[1..])
+  prove spelled(digits[..1]) == digits[0] - '0'
+  prove (digits[0] != '0') == (spelled(digits) >= pow10(digits.size - 1))
+  tens.tens_apart(exponent, first)
+  tens.tens_apart(exponent, first + 1)
+  tens.first_exponent_reaches(value, first)
+  tens.first_exponent_reaches(value, first + 1)
+}
+
+// Any digits that spell a value from its first digit on are `digits_of` it, and then zeros.
+pub proof fn trimmed_digits(digits: [u8], count: Int, magnitude: Int) {
+  spec exponent = first_exponent(magnitude) - digits.size + 1
+
+  require are_digits(digits),
+    exponent >= unit_exponent(),
+    spelled(digits) * ten_to(exponent) == magnitude
+  require 0 < count <= digits.size,
+    digits[count - 1] != '0',
+    every i in count..digits.size { digits[i] == '0' }
+
+  claim digits[..count] == digits_of(magnitude)
+
+  (kept, last) = (digits[..count], exponent + digits.size - count)
+  tens.spelled_join(kept, digits[count..])
+  tens.spelled_is_small(digits[count..])
+  tens.tens_apart(exponent, last)
+  prove spelled(kept) * ten_to(last) == magnitude and spelled(kept) % 10 != 0
+  starts_at_first_digit(kept, last)
+  one_decimal(kept)
+
+  tens.tens_apart(last, last + 1)
+  tens.last_exponent_reaches(magnitude, last)
+  tens.last_exponent_reaches(magnitude, last + 1)
+  divisibility.divides_product(ten_to(last), spelled(kept))
+  divisibility.divides_scaled(10, spelled(kept), ten_to(last))
+  unfold divisibility.divides(10, spelled(kept))
+  prove last_exponent(magnitude) == last and magnitude / ten_to(last) == spelled(kept)
+  unfold digits_of(magnitude)
+}
+
+pub proof fn sign_leaves_digits(value: Int) {
+  decreases value.abs()
+  claim first_exponent(-value) == first_exponent(value)
+    and last_exponent(-value) == last_exponent(value)
+
+  unfold first_exponent(value)
+  unfold first_exponent(-value)
+  unfold last_exponent(value)
+  unfold last_exponent(-value)
+  if value != 0 { sign_leaves_digits(value / 10) }
+}
+
+// Whether a value's numeral has an exponent that can be read.
+pub spec fn is_writable(value: Int) -> Bool {
+  value == 0 or first_exponent(value).abs() <= 2 * max_position * digits_per_block
+}
+
+pub proof fn numeral_is_right(value: Int) {
+  require is_writable(value)
+  claim read_numeral(numeral_of(value)) == :number(value)
+  claim numeral_of(value).size <= significant_digits(value) + 23
+
+  reads_back(numeral_of(value), 0, value)
+  if value != 0 {
+    sign_leaves_digits(value)
+    digits_are_right(value.abs())
+    unfold with_point(digits_of(value.abs()), first_exponent(value))
+  }
+
+  unfold numeral_of(value)
+}
+
+// A numeral reads back in a longer text too, if a space follows it.
+pub proof fn reads_back(text: [u8], start: Int, value: Int) {
+  spec end = start + numeral_of(value).size
+
+  require is_writable(value), 0 <= start, end <= text.size, text[start..end] == numeral_of(value)
+  require end == text.size or text[end] == ' '
+
+  claim numeral_at(text, start).0 == :number(value) and numeral_at(text, start).1 == end
+
+  unfold numeral_of(value)
+  if value == 0 {
+    prove text[start] == '0'
+    reads_parts(text, start, start, start + 1, start + 1, 0, end)
+    prove spelled(text[start..end] + text[end..end]) == 0
+    return
+  }
+
+  sign_leaves_digits(value)
+  digits_are_right(value.abs())
+  (digits, exponent) = (digits_of(value.abs()), first_exponent(value))
+  unfold with_point(digits, exponent)
+  shown = if -6 <= exponent <= 20 { exponent } else { 0 }
+  whole_start = start + Int(value < 0)
+  digits_end = whole_start + plainly(digits, shown).size
+  prove text[whole_start..end] == with_point(digits, exponent) and (value > 0 or text[start] == '-')
+  prove text[whole_start..digits_end] == plainly(digits, shown)
+  if shown != exponent {
+    prove text[digits_end..end] == ['e'] + signed_decimal(exponent)
+    reads_exponent(text, digits_end, end, exponent)
+  }
+
+  prove exponent_at(text, digits_end) == (some(exponent - shown), end)
+  reads_plainly(text, start, whole_start, digits, shown, exponent - shown, end)
+}
+
+proof fn reads_exponent(text: [u8], start: Int, end: Int, exponent: Int) {
+  require 0 <= start <= end <= text.size, text[start..end] == ['e'] + signed_decimal(exponent)
+  require end == text.size or text[end] == ' '
+  claim text[start] == 'e' and exponent_at(text, start) == (some(exponent), end)
+
+  (first, digits) = (start + 1 + Int(exponent < 0), decimal(exponent.abs()))
+  decimal_back(exponent.abs())
+  prove are_digits(digits) and digits.size > 0
+  prove text[first..end] == digits and text[start] == 'e'
+  prove text[start + 1] == if exponent < 0 { '-' } else { digits[0] }
+  digits_end_at(text, first, end)
+}
+
+proof fn reads_plainly(
+  text: [u8],
+  start: Int,
+  whole_start: Int,
+  digits: [u8],
+  shown: Int,
+  exponent: Int,
+  end: Int,
+) {
+  spec after = whole_start + plainly(digits, shown).size
+  spec last = exponent + shown - digits.size + 1
+
+  require 0 <= start,
+    after <= text.size,
+    are_digits(digits),
+    digits.size > 0,
+    last >= unit_exponent()
+  require whole_start == start or (whole_start == start + 1 and text.get(start) == '-')
+  require text[whole_start..after] == plainly(digits, shown)
+  require after == text.size or text[after] is ' ' | 'e'
+  require exponent_at(text, after) == (some(exponent), end),
+    exponent.abs() <= 2 * max_position * digits_per_block
+
+  claim numeral_at(text, start).0
+    == :number((if whole_start > start { -1 } else { 1 }) * spelled(digits) * ten_to(last))
+  claim numeral_at(text, start).1 == end
+
+  point = max(shown, 0) + 1
+  (before, behind) = (zeros(-shown), zeros(point - digits.size))
+  padded = before + digits + behind
+  prove are_digits(padded)
+  fraction_start = whole_start + point + Int(padded.size > point)
+  prove text[whole_start..whole_start + point] == padded[..point]
+  prove text[fraction_start..after] == padded[point..]
+  prove if padded.size > point { text[whole_start + point] == '.' }
+  reads_parts(text, start, whole_start, whole_start + point, after, exponent, end)
+  prove padded[..point] + padded[point..] == padded
+  tens.spelled_is_small(before)
+  tens.spelled_is_small(behind)
+  tens.spelled_join(before, digits)
+  tens.spelled_join(before + digits, behind)
+  prove spelled(padded) == spelled(digits) * pow10(behind.size)
+  tens.tens_apart(exponent - (padded.size - point), last)
+}
+
+// What `numeral_at` gives, once it's known where a numeral's parts are.
+proof fn reads_parts(
+  text: [u8],
+  start: Int,
+  whole_start: Int,
+  whole_end: Int,
+  after: Int,
+  exponent: Int,
+  end: Int,
+) {
+  spec fraction_start = whole_end + Int(after > whole_end)
+
+  require 0 <= start <= whole_start < whole_end <= after <= text.size
+  require whole_start == start or (whole_start == start + 1 and text[start] == '-')
+  require are_digits(text[whole_start..whole_end]), are_digits(text[fraction_start..after])
+  require after == whole_end or text[whole_end] == '.',
+    after == text.size or text[after] is ' ' | 'e'
+  require exponent_at(text, after) == (some(exponent), end),
+    exponent.abs() <= 2 * max_position * digits_per_block
+
+  spec coefficient = spelled(text[whole_start..whole_end] + text[fraction_start..after])
+  claim numeral_at(text, start).0 == :number(
+    (if whole_start > start { -1 } else { 1 }) * coefficient
+      * ten_to(exponent - (after - fraction_start))
+  )
+  claim numeral_at(text, start).1 == end
+
+  digits_end_at(text, whole_start, whole_end)
+  digits_end_at(text, fraction_start, after)
+  prove text[whole_start] == text[whole_start..whole_end][0]
+  unfold numeral_at(text, start)
+}
