@@ -1,9 +1,18 @@
 // Writes blocks as text.
-import ./blocks { Block, digits_per_block, sign_of }
-import ./leading { Leading, Reader }
+import ./blocks {
+  Block, Unsigned, base, digits_per_block, is_canonical, max_position, next_weight, sign_of,
+  value_of, weight,
+}
+import ./exponents
+import ./leading { Leading, Reader, has_first_exponent }
+import ./lemmas
+import ./notation { digits_of, numeral_of, plainly, with_point }
 import ./packed { Packed }
 import ./powers { digit_count, powers_of_ten }
+import ./tens { are_digits, first_exponent, spelled, ten_to }
 import ./words { store_digits }
+
+part proofs/printing
 
 // A numeral whose first digit is between these powers of ten has no exponent, as in JavaScript.
 const min_plain_exponent = -6
@@ -14,6 +23,7 @@ const max_run_overhead = 3 + 1 + 21
 
 pub fn exact_text(value: Packed) -> Text {
   if value.is_short() and not value.is_zero() {
+    proof packed.short_value(value)
     leading = Leading.of_short(value.short())
     if leading.is_exact { return short_numeral(leading) }
   }
@@ -24,6 +34,10 @@ pub fn exact_text(value: Packed) -> Text {
 // Writes the leading digits as a numeral. It takes no branch on how many there are, or on where
 // their point goes, since a processor couldn't predict one.
 pub inline fn short_numeral(leading: Leading) -> Text {
+  proved require leading.describes(leading.value())
+
+  claim result.bytes == numeral_of(leading.value())
+
   is_plain = min_plain_exponent <= leading.exponent <= max_plain_exponent
   shown = if is_plain { leading.exponent } else { 0 }
   start = Int(leading.is_negative)
@@ -35,6 +49,10 @@ pub inline fn short_numeral(leading: Leading) -> Text {
   var buffer = [u8('0'); 33]
   buffer[1] = if leading.is_negative { '-' } else { '0' }
   end = first + store_digits(edit buffer, first + 1, leading.digits)
+  spec magnitude = leading.value().abs()
+  proof has_first_exponent(leading, leading.value())
+  proof notation.trimmed_digits(buffer[first + 1..first + 19], end - first, magnitude)
+  prove buffer[first + 1..end + 1] == digits_of(magnitude)
 
   place = u8(point)
   var bytes = List<Ascii>.filled_by(32, i => {
@@ -45,16 +63,23 @@ pub inline fn short_numeral(leading: Leading) -> Text {
 
   bytes.truncate(if end > point { end + 1 } else { point })
   var text = Text.of(bytes)
+  proof point_is_placed(buffer[start + 1..], text.bytes[start..], digits_of(magnitude), shown)
+  prove text.bytes
+    == (if leading.is_negative { ['-'] } else { [] }) + plainly(digits_of(magnitude), shown)
   if not is_plain {
     text.push('e')
     text.add_int(leading.exponent)
   }
 
+  proof unfold numeral_of(leading.value())
+  proof unfold with_point(digits_of(magnitude), leading.exponent)
   text
 }
 
 // Writes a numeral for each run of adjacent blocks, with " + " or " - " in place of each gap.
 fn runs_text(blocks: [Block]) -> Text {
+  proved require is_canonical(blocks)
+
   if blocks.is_empty() { return "0" }
 
   var out = List<u8>(), end = blocks.size
@@ -77,27 +102,33 @@ fn runs_text(blocks: [Block]) -> Text {
 
 // Writes a value as one numeral. That fills in its gaps, so the caller has to limit their width.
 pub fn numeral(blocks: [Block]) -> Text {
+  proved require is_canonical(blocks)
+
+  claim result.bytes == numeral_of(value_of(blocks))
+
+  proof unfold numeral_of(value_of(blocks))
+  proof lemmas.top_decides(blocks, [])
   if blocks.is_empty() { return "0" }
 
   var out = List<u8>()
   if sign_of(blocks) < 0 { out.push('-') }
   write_magnitude(edit out, blocks)
+  proof unfold numeral_of(value_of(blocks).abs())
   out.into_text() else panic("a numeral is ASCII")
 }
 
 fn write_magnitude(edit out: List<u8>, blocks: [Block]) {
   require not blocks.is_empty()
+  proved require is_canonical(blocks)
+  spec magnitude = value_of(blocks).abs()
 
-  var reader = Reader {
-    rest: blocks,
-    position: blocks[blocks.size - 1].position,
-    sign: sign_of(blocks),
-  }
+  claim out == old out + numeral_of(magnitude)
 
-  var top = reader.read()
-  if top == 0 { top = reader.read() }
+  var reader = Reader.new(blocks)
+  top = reader.read_first()
   count = digit_count(top)
   exponent = (reader.position + 1) * digits_per_block + count - 1
+  proof exponents.starts_with(magnitude, top, reader.position + 1, count)
   is_plain = min_plain_exponent <= exponent <= max_plain_exponent
   shown = if is_plain { exponent } else { 0 }
 
@@ -105,19 +136,71 @@ fn write_magnitude(edit out: List<u8>, blocks: [Block]) {
   start = out.size
   point = start + max(shown, 0) + 1
   first = start + 1 + max(-shown, 0)
+  proof lemmas.each_follows_all_below(blocks)
   out.grow_by((reader.position + 2 - blocks[0].position) * digits_per_block + 8, '0')
-  var end = first + store_digits(edit out, first, top * powers_of_ten[digits_per_block - count])
-  var at = first + count
-  while not reader.rest.is_empty() {
-    end = at + store_digits(edit out, at, reader.read())
-    at += digits_per_block
-  }
+  end = write_digits(edit out, first, top, count, reader)
+  spec late = out[start + 1..]
 
   out.copy_items(start + 1, start, point - start)
   out[point] = '.'
   out.truncate(if end > point + 1 { end } else { point })
+  proof point_is_placed(late, out[start..], digits_of(magnitude), shown)
+  prove out == old out + plainly(digits_of(magnitude), shown)
   if not is_plain {
     out.push('e')
     out.extend_number(exponent, 10)
   }
+
+  proof unfold numeral_of(magnitude)
+  proof unfold with_point(digits_of(magnitude), exponent)
+}
+
+// Writes the `count` digits of `top` over some zeros, and then the rest of the reader's. Returns
+// where the last that isn't 0 ends.
+inline fn write_digits(
+  edit out: [u8],
+  first: Size,
+  top: Unsigned,
+  count: Int,
+  take reader: Reader,
+) -> Int {
+  require 1 <= count <= digits_per_block
+  spec magnitude = top * weight(old reader.position + 1) + (old reader).unread()
+  proved require reader.is_sound()
+    and 0 < top < pow10(count)
+    and reader.position >= -max_position - 2
+  proved require first_exponent(top * weight(reader.position + 1) + reader.unread())
+    == (reader.position + 1) * digits_per_block + count - 1
+  proved require every i in first..out.size { out[i] == '0' }
+
+  claim first < result <= out.size and out[first..result] == digits_of(magnitude)
+  claim every i in 0..out.size { first <= i < result or out[i] == (old out)[i] }
+
+  proof powers.table_is_right(digits_per_block - count)
+  var end = first + store_digits(edit out, first, top * powers_of_ten[digits_per_block - count])
+  var at = first + count
+  proof spelled_start(out[first..first + digits_per_block], count, top)
+  while not reader.rest.is_empty() {
+    invariant first < end <= at <= out.size
+      and reader.is_sound()
+      and reader.position >= -max_position - 2
+    invariant at - first == count + (old reader.position - reader.position) * digits_per_block
+    invariant are_digits(out[first..at])
+    invariant magnitude == spelled(out[first..at]) * weight(reader.position + 1) + reader.unread()
+    invariant every i in 0..out.size { first <= i < end or out[i] == (old out)[i] }
+    invariant if reader.rest.is_empty() { out[end - 1] != '0' }
+    decreases reader.position + max_position + 2
+
+    spec done = out[first..at]
+    proof next_weight(reader.position)
+    end = at + store_digits(edit out, at, reader.read())
+    prove out[first..at + digits_per_block] == done + out[at..at + digits_per_block]
+    proof tens.spelled_join(done, out[at..at + digits_per_block])
+    prove pow10(digits_per_block) == base
+    at += digits_per_block
+  }
+
+  proof tens.weight_is_ten_to(reader.position + 1)
+  proof notation.trimmed_digits(out[first..at], end - first, magnitude)
+  end
 }

@@ -14,7 +14,9 @@ pub fn rounded_text(value: Packed, digits: Int, budget: Size, rounding: Round) -
   if value.is_zero() { return "0" }
 
   // Up to 18 digits fit in any budget but 0, and can only be out of range at the last position.
+  proof packed.is_well_listed(value)
   leading = if value.is_short() {
+    proof packed.short_value(value)
     Leading.of_short(value.short())
   } else {
     value.with_blocks(Leading.of_blocks)
