@@ -11,12 +11,13 @@ import ./src/divisibility { divides }
 import ./src/grammar { read_numeral, read_sum }
 import ./src/multiples
 import ./src/needs { is_due }
+import ./src/notation { numeral_of }
 import ./src/packed { Packed }
 import ./src/parsing
 import ./src/printing
 import ./src/products { product_of }
 import ./src/refusal
-import ./src/rounding { rounded_text }
+import ./src/rounding { is_due_for_text, rounded, rounded_text }
 import ./src/sorting
 import ./src/tens { significant_digits }
 import ./src/totals
@@ -183,6 +184,19 @@ pub fn SparseDecimal.rounded_text(
   budget: Size,
   rounding: Round = :half_even,
 ) -> Text fails Refusal {
+  spec wanted = rounded(@value(), digits, rounding)
+
+  claim if succeeds {
+    read_numeral(result.bytes) == :number(wanted) and result.bytes == numeral_of(wanted)
+  }
+
+  claim if succeeds {
+    significant_digits(wanted) <= 18 * budget and result.size <= 18 * budget + 23
+  }
+
+  claim if fails refusal { is_due_for_text(refusal, wanted, budget) }
+
+  proof if notation.is_writable(wanted) { notation.numeral_is_right(wanted) }
   rounded_text(@packed, digits, budget, rounding)
 }
 

@@ -85,6 +85,11 @@ pub spec fn Builder.value(self) -> Int { value_of(@blocks) + @carry * weight(@ne
 // The total of the columns that are still to come.
 pub spec fn Builder.rest(self) -> Int { @goal.value - @value() }
 
+// A budget that's larger than any list can't run out.
+pub spec fn Builder.can_refuse(self, refusal: Refusal) -> Bool {
+  refusal is :out_of_range or @budget <= Size.max_items()
+}
+
 // A value of any size.
 pub spec data Amount { value: Int }
 
@@ -116,6 +121,7 @@ pub fn Builder.push(edit self, position: Int, column: Column) {
   claim if succeeds { @value() == (old self).value() + column * weight(position) }
   claim if succeeds { @next == position + 1 } else { @next <= position + 1 }
   claim @budget == old @budget and @goal == old @goal
+  claim if fails refusal { @can_refuse(refusal) }
   claim if fails refusal
       and is_whole_at((old self).rest() - column * weight(position), position + 1) {
     is_due(refusal, @goal.value, @budget)
@@ -141,6 +147,7 @@ pub fn Builder.push(edit self, position: Int, column: Column) {
 pub fn Builder.finish(take self) -> List<Block> {
   claim if succeeds { is_canonical(result) and result.size <= old @budget }
   claim if succeeds { value_of(result) == (old self).value() }
+  claim if fails refusal { (old self).can_refuse(refusal) }
   claim if fails refusal and (old self).rest() == 0 {
     is_due(refusal, (old self).value(), old @budget)
   }
@@ -167,6 +174,7 @@ fn Builder.settle(edit self, position: Int, column: Column) {
 
   claim if succeeds { @value() == (old self).value() + column * weight(position) }
   claim @next == position + 1 and @budget == old @budget and @goal == old @goal
+  claim if fails refusal { @can_refuse(refusal) }
   claim if fails refusal
       and is_whole_at((old self).rest() - column * weight(position), position + 1) {
     is_due(refusal, @goal.value, @budget)

@@ -1,8 +1,11 @@
 // How a value should be written, for claims, and why that reads back as the same value. It shares
 // no code with printing.stet. None of this is compiled.
-import ./blocks { digits_per_block, max_position }
+import ./blocks {
+  Block, digits_per_block, is_canonical, max_position, next_weight, value_of, weight,
+}
 import ./divisibility { quotient }
 import ./grammar { digits_end_at, exponent_at, numeral_at, read_numeral }
+import ./lemmas
 import ./tens {
   are_digits, first_exponent, last_exponent, significant_digits, spelled, ten_to, unit_exponent,
 }
@@ -125,6 +128,22 @@ pub proof fn sign_leaves_digits(value: Int) {
 // Whether a value's numeral has an exponent that can be read.
 pub spec fn is_writable(value: Int) -> Bool {
   value == 0 or first_exponent(value).abs() <= 2 * max_position * digits_per_block
+}
+
+pub proof fn blocks_are_writable(blocks: [Block]) {
+  require is_canonical(blocks)
+  claim is_writable(value_of(blocks))
+
+  if blocks.last() is some(top) {
+    lemmas.lower_blocks_are_small(blocks[..blocks.size - 1], top.position, top.digits)
+    next_weight(top.position - 1)
+    next_weight(top.position)
+    tens.weight_is_ten_to(top.position - 1)
+    tens.weight_is_ten_to(top.position + 1)
+    prove weight(top.position - 1) <= value_of(blocks).abs() < weight(top.position + 1)
+    tens.first_exponent_reaches(value_of(blocks), (top.position - 1) * digits_per_block)
+    tens.first_exponent_reaches(value_of(blocks), (top.position + 1) * digits_per_block)
+  }
 }
 
 pub proof fn numeral_is_right(value: Int) {
