@@ -43,3 +43,11 @@ pub fn product_that_fits_is_given(
   proof what_fits_is_not_refused(fit, fit.block_count())
   are_equal(left.times(right, fit.block_count()), fit)
 }
+
+// What a value prints reads back as that value, within the budget that the value fits in.
+pub fn text_reads_back(value: SparseDecimal) -> Bool {
+  claim succeeds and result
+
+  proof what_fits_is_not_refused(value, value.block_count())
+  are_equal(SparseDecimal.parse_sum(value.text(), value.block_count()), value)
+}

@@ -202,5 +202,12 @@ pub fn SparseDecimal.rounded_text(
 
 // A value prints exactly, and as a sum if it has gaps, such as "1e1000000000 - 0.25".
 pub SparseDecimal is Shown {
-  fn text(self) -> Text { printing.exact_text(@packed) }
+  fn text(self) -> Text {
+    claim read_sum(result.bytes) == :number(@value())
+    claim result.size <= 44 * max(@block_count(), 1)
+
+    proof packed.is_well_listed(@packed)
+    proof notation.sum_is_right(@packed.listed())
+    printing.exact_text(@packed)
+  }
 }

@@ -4,7 +4,10 @@ import ./blocks {
   Block, digits_per_block, is_canonical, max_position, next_weight, value_of, weight,
 }
 import ./divisibility { quotient }
-import ./grammar { digits_end_at, exponent_at, numeral_at, read_numeral }
+import ./exponents
+import ./grammar {
+  digits_end_at, exponent_at, numeral_at, read_numeral, read_sum, spaces_end, sum_from,
+}
 import ./lemmas
 import ./tens {
   are_digits, first_exponent, last_exponent, significant_digits, spelled, ten_to, unit_exponent,
@@ -133,6 +136,9 @@ pub spec fn is_writable(value: Int) -> Bool {
 pub proof fn blocks_are_writable(blocks: [Block]) {
   require is_canonical(blocks)
   claim is_writable(value_of(blocks))
+  claim if blocks.last() is some(top) {
+    first_exponent(value_of(blocks)) < (top.position + 1) * digits_per_block
+  }
 
   if blocks.last() is some(top) {
     lemmas.lower_blocks_are_small(blocks[..blocks.size - 1], top.position, top.digits)
@@ -285,4 +291,110 @@ proof fn reads_parts(
   digits_end_at(text, fraction_start, after)
   prove text[whole_start] == text[whole_start..whole_end][0]
   unfold numeral_at(text, start)
+}
+
+// A numeral for each run of neighboring blocks, with " + " or " - " in place of each gap.
+pub spec fn sum_of(blocks: [Block]) -> [u8] {
+  start = run_start(blocks, blocks.size - 1)
+  numeral_of(value_of(blocks[start..])) + later_terms(blocks[..start])
+}
+
+pub spec fn later_terms(blocks: [Block]) -> [u8] {
+  opaque
+
+  decreases blocks.size
+
+  if blocks.size == 0 { return [] }
+  start = run_start(blocks, blocks.size - 1)
+  term = value_of(blocks[start..])
+  [' ', if term < 0 { '-' } else { '+' }, ' ']
+    + numeral_of(term.abs())
+    + later_terms(blocks[..start])
+}
+
+// Where the run that has this index starts.
+pub spec fn run_start(blocks: [Block], i: Int) -> Int {
+  require i < blocks.size
+  decreases i
+  claim 0 <= result <= max(i, 0)
+  claim i < 0 or blocks[i].position - blocks[result].position == i - result
+
+  if i <= 0 { return 0 }
+  if blocks[i - 1].position + 1 == blocks[i].position { run_start(blocks, i - 1) } else { i }
+}
+
+// A block's 18 digits, and the most that a run adds to them.
+pub const max_bytes_per_block = digits_per_block + 3 + 23
+
+pub proof fn sum_is_right(blocks: [Block]) {
+  require is_canonical(blocks)
+  claim read_sum(sum_of(blocks)) == :number(value_of(blocks))
+  claim sum_of(blocks).size <= max(blocks.size, 1) * max_bytes_per_block
+
+  start = run_start(blocks, blocks.size - 1)
+  top_run(blocks)
+  terms_read_back(sum_of(blocks), 0, 1, 0, value_of(blocks[start..]), blocks[..start])
+}
+
+proof fn top_run(blocks: [Block]) {
+  require is_canonical(blocks)
+
+  spec start = run_start(blocks, blocks.size - 1)
+  spec term = value_of(blocks[start..])
+  claim is_canonical(blocks[..start]) and value_of(blocks) == value_of(blocks[..start]) + term
+  claim is_writable(term) and is_writable(term.abs())
+  claim max(numeral_of(term).size, numeral_of(term.abs()).size) + 3
+    <= max(blocks.size - start, 1) * max_bytes_per_block
+
+  lemmas.value_of_join(blocks[..start], blocks[start..])
+  blocks_are_writable(blocks[start..])
+  sign_leaves_digits(term)
+  numeral_is_right(term)
+  numeral_is_right(term.abs())
+  if blocks.size > 0 { exponents.ends_with(blocks[start..], 0) }
+}
+
+proof fn terms_read_back(text: [u8], at: Int, sign: Int, total: Int, term: Int, blocks: [Block]) {
+  require is_canonical(blocks), is_writable(term), 0 <= at <= text.size
+  require text[at..] == numeral_of(term) + later_terms(blocks)
+  decreases blocks.size
+  claim sum_from(text, at, sign, total) == :number(total + sign * term + value_of(blocks))
+  claim later_terms(blocks).size <= blocks.size * max_bytes_per_block
+
+  end = at + numeral_of(term).size
+  unfold later_terms(blocks)
+  unfold sum_from(text, at, sign, total)
+  prove text[at..end] == numeral_of(term) and text[end..] == later_terms(blocks)
+  if blocks.size > 0 {
+    start = run_start(blocks, blocks.size - 1)
+    next = value_of(blocks[start..])
+    top_run(blocks)
+    prove text[end + 3..] == numeral_of(next.abs()) + later_terms(blocks[..start])
+    prove text[end] == ' '
+      and text[end + 2] == ' '
+      and text[end + 1] == if next < 0 { '-' } else { '+' }
+    numeral_has_no_space(next.abs())
+    prove text[end + 3] == numeral_of(next.abs())[0]
+    prove spaces_end(text, end) == end + 1 and spaces_end(text, end + 2) == end + 3
+    terms_read_back(
+      text,
+      end + 3,
+      if next < 0 { -1 } else { 1 },
+      total + sign * term,
+      next.abs(),
+      blocks[..start],
+    )
+  }
+
+  reads_back(text, at, term)
+}
+
+pub proof fn numeral_has_no_space(value: Int) {
+  claim numeral_of(value).size > 0 and every byte in numeral_of(value) { ' ' < byte < 0x80 }
+
+  unfold numeral_of(value)
+  if value != 0 {
+    digits_are_right(value.abs())
+    unfold with_point(digits_of(value.abs()), first_exponent(value.abs()))
+  }
 }

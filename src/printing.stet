@@ -6,7 +6,7 @@ import ./blocks {
 import ./exponents
 import ./leading { Leading, Reader, has_first_exponent }
 import ./lemmas
-import ./notation { digits_of, numeral_of, plainly, with_point }
+import ./notation { digits_of, later_terms, numeral_of, plainly, run_start, sum_of, with_point }
 import ./packed { Packed }
 import ./powers { digit_count, powers_of_ten }
 import ./tens { are_digits, first_exponent, spelled, ten_to }
@@ -22,9 +22,13 @@ const max_plain_exponent = 20
 const max_run_overhead = 3 + 1 + 21
 
 pub fn exact_text(value: Packed) -> Text {
+  claim result.bytes == sum_of(value.listed())
+
+  proof packed.is_well_listed(value)
   if value.is_short() and not value.is_zero() {
     proof packed.short_value(value)
     leading = Leading.of_short(value.short())
+    prove sum_of(value.listed()) == numeral_of(value.value()) by { unfold later_terms([]) }
     if leading.is_exact { return short_numeral(leading) }
   }
 
@@ -80,13 +84,36 @@ pub inline fn short_numeral(leading: Leading) -> Text {
 fn runs_text(blocks: [Block]) -> Text {
   proved require is_canonical(blocks)
 
+  claim result.bytes == sum_of(blocks)
+
+  proof unfold later_terms([])
+  proof unfold numeral_of(0)
   if blocks.is_empty() { return "0" }
 
   var out = List<u8>(), end = blocks.size
   out.reserve(blocks.size * digits_per_block + 2 * max_run_overhead)
   for start in reverse 0..blocks.size {
+    invariant start <= end <= blocks.size and every byte in out { byte < 0x80 }
+    invariant start == end
+      or (start > 0 and run_start(blocks, start - 1) == run_start(blocks, end - 1))
+    invariant if end == blocks.size {
+      out.is_empty()
+    } else {
+      out + later_terms(blocks[..end]) == sum_of(blocks)
+    }
+
     if start > 0 and blocks[start - 1].position + 1 == blocks[start].position { continue }
     run = blocks[start..end]
+    proof {
+      same_run_start(blocks, end, end - 1)
+      lemmas.top_decides(run, [])
+      notation.numeral_has_no_space(value_of(run).abs())
+      prove run_start(blocks[..end], end - 1) == start
+      unfold later_terms(blocks[..end])
+      unfold numeral_of(value_of(run))
+      unfold numeral_of(value_of(run).abs())
+    }
+
     if end < blocks.size {
       out.extend(if sign_of(run) < 0 { " - " } else { " + " })
     } else if sign_of(run) < 0 {

@@ -31,3 +31,11 @@ proof fn spelled_start(digits: [u8], count: Int, number: Int) {
   prove spelled(digits[count..]) == (number - spelled(digits[..count])) * pow10(digits.size - count)
   prove spelled(digits[count..]) == 0
 }
+
+proof fn same_run_start(blocks: [Block], end: Int, i: Int) {
+  require 0 <= i < end <= blocks.size
+  decreases i
+  claim run_start(blocks[..end], i) == run_start(blocks, i)
+
+  if i > 0 { same_run_start(blocks, end, i - 1) }
+}
