@@ -38,6 +38,8 @@ pub spec fn one() -> Int { weight(0) }
 
 pub fn SparseDecimal.zero() -> SparseDecimal {
   claim result.value() == 0 and result.block_count() == 0
+  claim never panics
+  claim terminates
 
   SparseDecimal { packed: Packed.zero() }
 }
@@ -46,6 +48,8 @@ pub fn SparseDecimal.from_int(number: Int, budget: Size) -> SparseDecimal fails 
   claim if succeeds { result.value() == number * one() }
   claim if succeeds { result.block_count() <= budget }
   claim if fails refusal { is_due(refusal, number * one(), budget) }
+  claim never panics
+  claim terminates
 
   proof next_weight(0)
   proof divisibility.digits_are_whole(number / base, 1, 1)
@@ -64,6 +68,8 @@ pub fn SparseDecimal.parse(text: Str, budget: Size) -> SparseDecimal fails Refus
   claim if succeeds { read_numeral(text.bytes) == :number(result.value()) }
   claim if succeeds { result.block_count() <= budget }
   claim if fails refusal { read_numeral(text.bytes).calls_for(refusal, budget) }
+  claim never panics
+  claim terminates
 
   SparseDecimal { packed: parsing.parse(text, budget) }
 }
@@ -74,15 +80,27 @@ pub fn SparseDecimal.parse_sum(text: Str, budget: Size) -> SparseDecimal fails R
   claim if succeeds { read_sum(text.bytes) == :number(result.value()) }
   claim if succeeds { result.block_count() <= budget }
   claim if fails refusal { read_sum(text.bytes).calls_for(refusal, budget) }
+  claim never panics
+  claim terminates
 
   SparseDecimal { packed: Packed.of(parsing.parse_sum(text, budget)) }
 }
 
 // The smallest budget that this value fits in.
-pub fn SparseDecimal.block_count(self) -> Size { @packed.block_count() }
+pub fn SparseDecimal.block_count(self) -> Size {
+  claim result == needs.positions_of(@value()).size
+  claim never panics
+  claim terminates
+
+  proof packed.is_well_listed(@packed)
+  proof needs.needs_its_blocks(@packed.listed())
+  @packed.block_count()
+}
 
 pub fn SparseDecimal.is_zero(self) -> Bool {
   claim result == (@value() == 0)
+  claim never panics
+  claim terminates
 
   @packed.is_zero()
 }
@@ -90,6 +108,8 @@ pub fn SparseDecimal.is_zero(self) -> Bool {
 // Returns -1, 0 or 1.
 pub fn SparseDecimal.sign(self) -> Int {
   claim result == @value().sign()
+  claim never panics
+  claim terminates
 
   @packed.sign()
 }
@@ -97,6 +117,8 @@ pub fn SparseDecimal.sign(self) -> Int {
 // The result has as many blocks as this value does, so it needs no budget.
 pub fn SparseDecimal.negated(self) -> SparseDecimal {
   claim result.value() == -@value() and result.block_count() == @block_count()
+  claim never panics
+  claim terminates
 
   SparseDecimal { packed: @packed.negated() }
 }
@@ -115,6 +137,8 @@ pub inline fn SparseDecimal.compare(self, other: SparseDecimal) -> Int {
 pub fn SparseDecimal.sort(edit values: [SparseDecimal]) {
   claim is_permutation(values, old values)
   claim every i in 1..values.size { values[i - 1].value() <= values[i].value() }
+  claim never panics
+  claim terminates
 
   prove every a in values {
     every b in values {
@@ -131,6 +155,8 @@ pub fn SparseDecimal.plus(self, other: SparseDecimal, budget: Size) -> SparseDec
   claim if succeeds { result.value() == @value() + other.value() }
   claim if succeeds { result.block_count() <= budget }
   claim if fails refusal { is_due(refusal, @value() + other.value(), budget) }
+  claim never panics
+  claim terminates
 
   SparseDecimal { packed: totals.sum(@packed, other.packed, 1, budget) }
 }
@@ -140,6 +166,8 @@ pub fn SparseDecimal.minus(self, other: SparseDecimal, budget: Size) -> SparseDe
   claim if succeeds { result.value() == @value() - other.value() }
   claim if succeeds { result.block_count() <= budget }
   claim if fails refusal { is_due(refusal, @value() - other.value(), budget) }
+  claim never panics
+  claim terminates
 
   SparseDecimal { packed: totals.sum(@packed, other.packed, -1, budget) }
 }
@@ -149,6 +177,8 @@ pub fn SparseDecimal.add(edit self, other: SparseDecimal, budget: Size) fails Re
   claim if succeeds { @value() == (old self).value() + other.value() }
   claim if succeeds { @block_count() <= budget } else { self == old self }
   claim if fails refusal { is_due(refusal, (old self).value() + other.value(), budget) }
+  claim never panics
+  claim terminates
 
   totals.add_to(edit @packed, other.packed, budget)
 }
@@ -159,6 +189,8 @@ pub fn SparseDecimal.times(self, other: SparseDecimal, budget: Size) -> SparseDe
   claim if succeeds { result.value() * one() == @value() * other.value() }
   claim if succeeds { result.block_count() <= budget }
   claim if fails refusal { is_due(refusal, product_of(@value(), other.value()), budget) }
+  claim never panics
+  claim terminates
 
   SparseDecimal { packed: products.product(@packed, other.packed, budget) }
 }
@@ -172,6 +204,8 @@ pub fn SparseDecimal.is_multiple_of(self, divisor: SparseDecimal, max_digits: Si
   claim if succeeds { result == divides(divisor.value(), @value()) }
   claim fails == (significant_digits(divisor.value()) > max_digits)
   claim if fails refusal { refusal == :long_divisor(max_digits) }
+  claim never panics except [multiples.divisor_is_terabytes_long, "deep recursion"]
+  claim terminates
 
   multiples.is_multiple(@packed, divisor.packed, max_digits)
 }
@@ -195,6 +229,8 @@ pub fn SparseDecimal.rounded_text(
   }
 
   claim if fails refusal { is_due_for_text(refusal, wanted, budget) }
+  claim never panics
+  claim terminates
 
   proof if notation.is_writable(wanted) { notation.numeral_is_right(wanted) }
   rounded_text(@packed, digits, budget, rounding)
@@ -205,6 +241,8 @@ pub SparseDecimal is Shown {
   fn text(self) -> Text {
     claim read_sum(result.bytes) == :number(@value())
     claim result.size <= 44 * max(@block_count(), 1)
+    claim never panics
+    claim terminates
 
     proof packed.is_well_listed(@packed)
     proof notation.sum_is_right(@packed.listed())

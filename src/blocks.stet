@@ -78,6 +78,7 @@ pub type Builder {
 }
   claim is_canonical(@blocks) and @blocks.size <= @budget
   claim if @blocks.last() is some(top) { top.position < @next }
+  claim @carry == 0 or @next < Int.max_value()
 
 // The total of the columns so far.
 pub spec fn Builder.value(self) -> Int { value_of(@blocks) + @carry * weight(@next) }
@@ -116,7 +117,7 @@ pub fn Builder.new(budget: Size, expected: Int, goal: ProofOnly<Amount> = no_goa
 }
 
 pub fn Builder.push(edit self, position: Int, column: Column) {
-  require @next <= position < Int.max_value()
+  require @next <= position < Int.max_value() - 1
 
   claim if succeeds { @value() == (old self).value() + column * weight(position) }
   claim if succeeds { @next == position + 1 } else { @next <= position + 1 }
@@ -171,6 +172,7 @@ pub fn Builder.finish(take self) -> List<Block> {
 // Adds the carry to a column, stores what belongs at this position, and carries the rest.
 fn Builder.settle(edit self, position: Int, column: Column) {
   proved require position == @next or (position > @next and @carry == 0)
+  proved require position < Int.max_value() - Int(column != 0)
 
   claim if succeeds { @value() == (old self).value() + column * weight(position) }
   claim @next == position + 1 and @budget == old @budget and @goal == old @goal

@@ -48,7 +48,8 @@ pub fn digit_count(blocks: [Block]) -> Int {
 
   claim result == significant_digits(value_of(blocks))
   claim blocks.is_empty()
-    or (blocks[blocks.size - 1].position - blocks[0].position - 1) * digits_per_block < result
+    or blocks[blocks.size - 1].position * digits_per_block - last_exponent(value_of(blocks))
+      <= result
 
   proof lemmas.top_decides(blocks, [])
   if blocks.is_empty() { 0 } else { highest_exponent(blocks) - lowest_exponent(blocks) + 1 }

@@ -148,8 +148,12 @@ pub inline fn Reader.read_first(edit self) -> Unsigned {
   claim result > 0 and old @position - 2 <= @position < old @position and @sign == old @sign
   claim (old self).unread() == result * weight(@position + 1) + @unread()
   claim @is_sound() and @rest.is_prefix_of(old @rest)
+  claim old @rest.size > 0 and (old @rest)[0].position <= @position + 1
 
+  proof lemmas.each_follows_all_below(@rest)
+  proof unfold @unread()
   first = @read()
+  proof lemmas.each_follows_all_below(@rest)
   if first == 0 { @read() } else { first }
 }
 

@@ -123,6 +123,7 @@ fn divides_any(divisor: [Block], value: [Block], max_digits: Size) -> Bool {
   proof is_whole_number_of_units(divisor, exponent)
   proof divisibility.signs_dont_matter(value_of(divisor), value_of(value))
   if divisor_digits <= digits_per_block {
+    proof coefficient_is_small(value_of(divisor), units_from(divisor, exponent, 0))
     word_divides(word_coefficient(divisor, exponent), exponent, value)
   } else {
     proof divides_in_units(units_from(divisor, exponent, 0).abs(), exponent, value)
@@ -166,15 +167,19 @@ inline fn units_step(blocks: [Block], exponent: Exponent, i: Int) -> (Digits, In
 // The magnitude of a value in units of 10^exponent, which has to have at most 18 digits.
 fn word_coefficient(blocks: [Block], exponent: Exponent) -> Int {
   proved require blocks.size > 0 and is_canonical(blocks) and has_whole_units(blocks, exponent)
+  proved require blocks[blocks.size - 1].position * digits_per_block - exponent <= digits_per_block
+  proved require exponent < (blocks[0].position + 1) * digits_per_block
+  proved require units_from(blocks, exponent, 0).abs() < base
 
   claim result == units_from(blocks, exponent, 0).abs()
 
+  proof has_small_totals(blocks, exponent)
   var total = 0
   for i in reverse 0..blocks.size {
     invariant total == units_from(blocks, exponent, i)
 
     (digits, shift) = units_step(blocks, exponent, i)
-    proof if shift <= digits_per_block { powers.table_is_right(shift) }
+    proof powers.table_is_right(shift)
     total = (total + digits) * powers_of_ten[shift]
   }
 
@@ -184,7 +189,7 @@ fn word_coefficient(blocks: [Block], exponent: Exponent) -> Int {
 // Whether `modulus * 10^exponent` divides a value that isn't 0.
 fn word_divides(modulus: Int, exponent: Exponent, value: [Block]) -> Bool {
   require modulus > 0, not value.is_empty()
-  proved require is_canonical(value)
+  proved require is_canonical(value) and modulus <= max_word_high * base + half
 
   claim result == divides(modulus * ten_to(exponent), value_of(value))
 
@@ -272,9 +277,12 @@ inline fn multiply_mod(remainder: Int, factor: Int, modulus: Int) -> Int {
 
 fn big_coefficient(blocks: [Block], exponent: Exponent) -> Integer {
   proved require is_canonical(blocks) and has_whole_units(blocks, exponent)
+  proved require blocks.size > 0
+    and blocks[blocks.size - 1].position * digits_per_block - exponent <= 1 << 56
 
   claim result.value() == units_from(blocks, exponent, 0).abs()
 
+  proof lemmas.each_follows_all_below(blocks)
   var total = Integer.from_int(0)
   for i in reverse 0..blocks.size {
     invariant total.value() == units_from(blocks, exponent, i)
@@ -320,7 +328,7 @@ fn big_shifted(number: Integer, shift: Int, modulus: Integer) -> Integer {
     number.mul_int(powers_of_ten[shift])
   } else {
     power = big.pow_mod(Nat.from_u64(10), Nat.from_u64(u64(shift)), modulus.magnitude)
-      else panic("a coefficient isn't 0")
+      else divisor_is_terabytes_long()
     proof {
       big_power_is_pow10(shift)
       divisibility.divides_product(modulus.value(), pow10(shift) / modulus.value())
@@ -330,7 +338,7 @@ fn big_shifted(number: Integer, shift: Int, modulus: Integer) -> Integer {
     number.mul(power.to_integer())
   }
 
-  division = product.div_rem_floor(modulus) else panic("a coefficient isn't 0")
+  division = product.div_rem_floor(modulus) else never
   proof {
     divisibility.divides_product(modulus.value(), division.quotient.value())
     same_remainder(modulus.value(), number.value() * pow10(shift), product.value(), 1)
@@ -338,3 +346,6 @@ fn big_shifted(number: Integer, shift: Int, modulus: Integer) -> Integer {
 
   division.remainder
 }
+
+// Only a `max_digits` of over 2e13 lets such a divisor in, and it would first take 8 TB of memory.
+pub fn divisor_is_terabytes_long() -> never { panic("a divisor has more than 2^46 bits") }

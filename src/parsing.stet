@@ -12,7 +12,7 @@ import ./packed { Packed }
 import ./powers { divide, powers_of_ten }
 import ./refusal { Refusal }
 import ./tens { are_digits, spelled, ten_to }
-import ./wide { WideBuilder }
+import ./wide { WideBuilder, magnitude, max_carry }
 import ./words {
   byte_in, byte_of, digit_or_zero, digits_value, end_of_digits, last_words, non_digits, words_value,
 }
@@ -77,6 +77,7 @@ inline fn parse_everyday(bytes: [u8]) -> Packed? {
   digits = (without(first, marks.0), without(second, marks.1), without(third, marks.2))
   if digits.0 & first_five_digits != 0 { return none }
   proof everyday_digits(text, (first, second, third), digits, point)
+  proof words.nineteen_digits_fit(digits)
   number = words_value(digits)
   unit = u64(powers_of_ten[places]) * if has_point { 10 } else { 1 }
   (whole, rest) = divide(number, unit)
@@ -166,6 +167,8 @@ pub fn parse_sum(text: Str, budget: Size) -> List<Block> {
   var builder = WideBuilder.new(budget, columns.size, proof_only(Amount { value: exact }))
   for i, (position, column) in columns {
     invariant builder.is_for(exact, budget) and builder.rest() == total_of(columns[i..])
+    invariant builder.position <= if i < columns.size { columns[i].0 } else { max_column_position }
+    invariant magnitude(builder.pending) <= max_carry + i * base
 
     proof columns_are_whole(columns[i..], position)
     builder.add(position, column)
@@ -288,14 +291,16 @@ inline fn Numeral.digits_at(self, position: ColumnPosition) -> Unsigned {
     unfold @value_from(position + 1)
     one_more_block(@whole, @exponent, position)
     one_more_block(@fraction, @exponent - @fraction.size, position)
+    block_is_small(@whole, @whole.size + shift)
+    block_is_small(@fraction, shift)
   }
 
   units_block(@whole, shift) + units_block(@fraction, shift - @fraction.size)
 }
 
 // Returns the 18 digits that are just before the point in `digits * 10^shift`.
-inline fn units_block(digits: [u8], shift: Int) -> Int {
-  proved require are_digits(digits)
+inline fn units_block(digits: [u8], shift: Int) -> Unsigned {
+  proved require are_digits(digits) and shift.abs() <= 8 * base
 
   claim result == block_before(digits, digits.size + shift)
 
@@ -304,5 +309,6 @@ inline fn units_block(digits: [u8], shift: Int) -> Int {
   end = min(point, digits.size)
   if start >= end { return 0 }
   proof powers.table_is_right(point - end)
+  proof block_is_small(digits, point)
   digits_value(digits[start..end]) * powers_of_ten[point - end]
 }

@@ -165,6 +165,7 @@ fn write_magnitude(edit out: List<u8>, blocks: [Block]) {
   first = start + 1 + max(-shown, 0)
   proof lemmas.each_follows_all_below(blocks)
   out.grow_by((reader.position + 2 - blocks[0].position) * digits_per_block + 8, '0')
+  proof lemmas.each_follows_all_below(reader.rest)
   end = write_digits(edit out, first, top, count, reader)
   spec late = out[start + 1..]
 
@@ -199,6 +200,7 @@ inline fn write_digits(
   proved require first_exponent(top * weight(reader.position + 1) + reader.unread())
     == (reader.position + 1) * digits_per_block + count - 1
   proved require every i in first..out.size { out[i] == '0' }
+  proved require first + (1 + positions_left(reader)) * digits_per_block <= out.size
 
   claim first < result <= out.size and out[first..result] == digits_of(magnitude)
   claim every i in 0..out.size { first <= i < result or out[i] == (old out)[i] }
@@ -216,8 +218,10 @@ inline fn write_digits(
     invariant magnitude == spelled(out[first..at]) * weight(reader.position + 1) + reader.unread()
     invariant every i in 0..out.size { first <= i < end or out[i] == (old out)[i] }
     invariant if reader.rest.is_empty() { out[end - 1] != '0' }
-    decreases reader.position + max_position + 2
+    invariant at + positions_left(reader) * digits_per_block <= out.size
+    decreases positions_left(reader)
 
+    proof lemmas.each_follows_all_below(reader.rest)
     spec done = out[first..at]
     proof next_weight(reader.position)
     end = at + store_digits(edit out, at, reader.read())

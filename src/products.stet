@@ -10,7 +10,7 @@ import ./blocks {
 import ./divisibility { is_whole_at }
 import ./needs { is_due }
 import ./packed { Packed, Short }
-import ./wide { WideBuilder, split, split_under }
+import ./wide { WideBuilder, magnitude, max_carry, split, split_under }
 
 part proofs/products
 
@@ -19,6 +19,9 @@ const window_width = 63
 
 // A partial product is at most 2.5e35, and an i128 holds 680 of those.
 const rows_between_carries = 512
+
+// Each row is added to a window once, and may cause one carry into the last column.
+const max_last_column = max_carry * Size.max_items()
 
 // The next partial product of a row is `shorter[left] * longer[right]`, at `position`.
 type Row { position: Int, left: Size, right: Size }
@@ -30,7 +33,13 @@ type Window {
   used: u64 = 0,
   uncarried_rows: Int = 0,
 }
-  claim @marks_its_columns()
+  claim @marks_its_columns() and 0 <= @uncarried_rows <= rows_between_carries
+  claim every at in 0..window_width { magnitude(@columns[at]) <= most_after(@uncarried_rows) }
+
+// The most that a column can hold, this many rows after it was carried.
+spec fn most_after(rows: Int) -> Int { half + rows * half * half }
+
+spec fn Window.last_column(self) -> Int { magnitude(@columns[window_width]) }
 
 spec fn Window.marks_its_columns(self) -> Bool {
   every at in 0..64 { @columns[at] == 0 or (@used >> at) & 1 == 1 }
@@ -144,6 +153,9 @@ inline fn one_pass_product(low: Digits, high: Block, blocks: [Block], budget: Si
   var builder = WideBuilder.new(budget, blocks.size + 2, proof_only(Amount { value: exact }))
   for i, block in blocks {
     invariant builder.is_for(exact, budget) and builder.rest() == pair_rest(low, high, blocks, i, i)
+    invariant builder.position
+      <= if i == 0 { Int.min_value() } else { blocks[i - 1].position + high.position }
+    invariant magnitude(builder.pending) <= max_carry + half * half
 
     position = block.position + high.position
     proof {
@@ -172,6 +184,9 @@ fn windowed_product(shorter: [Block], longer: [Block], budget: Size) -> List<Blo
     is_due(refusal, product_of(value_of(shorter), value_of(longer)), budget)
   }
 
+  claim never panics
+  claim terminates
+
   first_rows = List.filled_by(shorter.size, i => row_at(shorter, longer, i, 0))
   spec exact = rows_rest(first_rows, shorter, longer)
   proof rows_add_up(first_rows, shorter, longer)
@@ -180,10 +195,13 @@ fn windowed_product(shorter: [Block], longer: [Block], budget: Size) -> List<Blo
   var rows = Heap.of(first_rows, is_lower), window = Window {}
   var builder =
     WideBuilder.new(budget, shorter.size + longer.size, proof_only(Amount { value: exact }))
+  spec var lowest = -2 * max_position
   while rows.peek()?.position is some(start) {
     invariant builder.is_for(exact, budget)
       and builder.rest() == rows_rest(rows.items(), shorter, longer)
-    invariant window.is_empty() and are_rows(rows.items(), shorter, longer, builder.position)
+    invariant window.is_empty() and are_rows(rows.items(), shorter, longer, lowest)
+    invariant is_ready_for(builder, lowest) and lowest <= 2 * max_position + window_width
+    decreases 2 * max_position + window_width - lowest
 
     window.start = start
     proof empty_columns(window.columns, start)
@@ -194,6 +212,7 @@ fn windowed_product(shorter: [Block], longer: [Block], budget: Size) -> List<Blo
     window.fill(edit rows, shorter, longer)
     proof rows_are_whole(rows.items(), shorter, longer, start + window_width)
     window.empty_into(edit builder)
+    spec lowest = start + window_width
   }
 
   builder.finish()
@@ -205,7 +224,14 @@ spec fn are_rows(rows: [Row], shorter: [Block], longer: [Block], lowest: Int) ->
     and every row in rows { is_row(row, shorter, longer) and row.position >= lowest }
 }
 
-fn row_at(shorter: [Block], longer: [Block], left: Size, right: Size) -> Row {
+// Whether the builder has room for a column at this position.
+spec fn is_ready_for(builder: WideBuilder, position: Int) -> Bool {
+  builder.position <= position and builder.most_pending_at(position) <= max_last_column + max_carry
+}
+
+inline fn row_at(shorter: [Block], longer: [Block], left: Size, right: Size) -> Row {
+  require left < shorter.size, right < longer.size
+
   Row { position: shorter[left].position + longer[right].position, left, right }
 }
 
@@ -217,19 +243,27 @@ spec fn Window.is_empty(self) -> Bool {
   every column in @columns { column == 0 }
 }
 
+spec fn rows_below(rows: [Row], position: Int) -> Int { rows.count(row => row.position < position) }
+
 // Adds all the partial products that are in the window, and moves their rows past it.
 inline fn Window.fill(edit self, edit rows: Heap<Row>, shorter: [Block], longer: [Block]) {
   proved require is_canonical(longer) and are_rows(rows.items(), shorter, longer, @start)
-  proved require @start.abs() <= 2 * max_position
+  proved require @start.abs() <= 2 * max_position and @last_column() == 0
 
   claim @start == old @start and are_rows(rows.items(), shorter, longer, @start + window_width)
+  claim @last_column() <= max_last_column
   claim @value() + rows_rest(rows.items(), shorter, longer)
     == (old self).value() + rows_rest((old rows).items(), shorter, longer)
+  claim never panics
+  claim terminates
 
   while rows.peek() is some(row) and row.position < @start + window_width {
     invariant @start == old @start and are_rows(rows.items(), shorter, longer, @start)
     invariant @value() + rows_rest(rows.items(), shorter, longer)
       == (old self).value() + rows_rest((old rows).items(), shorter, longer)
+    invariant @last_column() + max_carry * rows_below(rows.items(), @start + window_width)
+      <= max_last_column
+    decreases rows_below(rows.items(), @start + window_width)
 
     next = @add_row(shorter[row.left], longer, row.right)
     if next < longer.size {
@@ -249,12 +283,15 @@ inline fn Window.fill(edit self, edit rows: Heap<Row>, shorter: [Block], longer:
 fn Window.add_row(edit self, factor: Block, blocks: [Block], first: Size) -> Size {
   require first < blocks.size
   proved require is_canonical(blocks) and factor.position + blocks[first].position >= @start
-  proved require @start.abs() <= 2 * max_position
+  proved require @start.abs() <= 2 * max_position and @last_column() <= max_last_column
 
   claim first <= result <= blocks.size and @start == old @start
+  claim @last_column() <= (old self).last_column() + max_carry
   claim result == blocks.size or factor.position + blocks[result].position >= @start + window_width
   claim @value() + partial_products(factor.digits, factor.position, blocks, result)
     == (old self).value() + partial_products(factor.digits, factor.position, blocks, first)
+  claim never panics
+  claim terminates
 
   if @uncarried_rows == rows_between_carries { @carry() }
   @uncarried_rows += 1
@@ -264,6 +301,12 @@ fn Window.add_row(edit self, factor: Block, blocks: [Block], first: Size) -> Siz
     invariant @start == old @start and @marks_its_columns()
     invariant @value() + partial_products(factor.digits, factor.position, blocks, i)
       == (old self).value() + partial_products(factor.digits, factor.position, blocks, first)
+    invariant @last_column() <= (old self).last_column() + max_carry
+    invariant i == blocks.size or blocks[i].position + shift >= 0
+    invariant every at in 0..window_width {
+      magnitude(@columns[at])
+        <= most_after(@uncarried_rows - Int(i < blocks.size and at >= blocks[i].position + shift))
+    }
 
     at = blocks[i].position + shift
     if at >= window_width { return i }
@@ -279,17 +322,25 @@ fn Window.add_row(edit self, factor: Block, blocks: [Block], first: Size) -> Siz
 
 // Makes room for more rows, by moving most of each column into the one above it.
 fn Window.carry(edit self) {
-  proved require @start.abs() <= 2 * max_position
+  proved require @start.abs() <= 2 * max_position and @last_column() <= max_last_column
 
-  claim @value() == (old self).value() and @start == old @start
+  claim @value() == (old self).value() and @start == old @start and @uncarried_rows == 0
+  claim @last_column() <= (old self).last_column() + max_carry
+  claim never panics
+  claim terminates
 
   for at in 0..window_width {
     invariant columns_value(@columns, @start) == (old self).value()
+    invariant every i in 0..at { magnitude(@columns[i]) <= half }
+    invariant every i in at + 1..window_width + 1 { @columns[i] == (old @columns)[i] }
+    invariant magnitude(@columns[at]) <= magnitude((old @columns)[at]) + max_carry
 
     (carry, column) = split(@columns[at])
     proof next_weight(@start + at)
     proof column_changes(@columns, @start, at, column)
     @columns[at] = column
+    prove magnitude(carry) <= max_carry
+      and magnitude(@columns[at + 1]) <= most_after(rows_between_carries)
     above = @columns[at + 1] + carry
     proof column_changes(@columns, @start, at + 1, above)
     @columns[at + 1] = above
@@ -300,7 +351,8 @@ fn Window.carry(edit self) {
 }
 
 fn Window.empty_into(edit self, edit builder: WideBuilder) {
-  proved require builder.position <= @start and @start.abs() <= 2 * max_position
+  proved require is_ready_for(builder, @start) and @start.abs() <= 2 * max_position
+  proved require @last_column() <= max_last_column
   proved require is_whole_at(builder.rest() - @value(), @start + window_width)
   spec goal = old builder.builder.goal.value
   spec budget = old builder.builder.budget
@@ -310,16 +362,24 @@ fn Window.empty_into(edit self, edit builder: WideBuilder) {
   }
 
   claim if succeeds {
-    builder.is_for(goal, budget) and builder.position <= old @start + window_width
+    builder.is_for(goal, budget) and is_ready_for(builder, old @start + window_width)
   }
 
   claim if fails refusal { is_due(refusal, goal, budget) }
+  claim never panics
+  claim terminates
 
   spec later = builder.rest() - @value()
   while @used != 0 {
     invariant builder.is_for(goal, budget) and builder.rest() == later + @value()
     invariant @start == old @start and @marks_its_columns()
-    invariant builder.position <= @start + min(@used.trailing_zeros(), window_width)
+    invariant every i in 0..window_width + 1 {
+      @columns[i] == 0 or @columns[i] == (old @columns)[i]
+    }
+
+    invariant is_ready_for(builder, @start + window_width)
+    invariant builder.position < @start + @used.trailing_zeros() or is_ready_for(builder, @start)
+    decreases @used
 
     at = @used.trailing_zeros()
     proof {
@@ -329,6 +389,7 @@ fn Window.empty_into(edit self, edit builder: WideBuilder) {
       column_changes(@columns, @start, at, 0)
     }
 
+    prove builder.position <= @start + at
     column = replace(edit @columns[at], 0)
     @used &= @used - 1
     builder.add(@start + at, column)

@@ -207,9 +207,9 @@ fn round_off(blocks: [Block], digits: Int, rounding: Round) -> List<Block> {
   }
 
   // This is the first digit that's dropped.
+  proof exponents.ends_with(blocks, 0)
   exponent = highest_exponent(blocks) - digits
   position = exponent.floor_div(digits_per_block)
-  proof exponents.ends_with(blocks, 0)
   proof lemmas.each_follows_all_below(blocks)
   below = blocks[..blocks.partition_point(block => block.position < position)]
   here = digits_at(blocks[below.size..], position)

@@ -120,7 +120,13 @@ inline fn sort_run<T>(edit run: [Int], mask: Int, items: [T], before: fn(T, T) -
   claim is_permutation(run, old run)
   claim every i in 1..run.size { not before(items[run[i] & mask], items[run[i - 1] & mask]) }
 
-  run.sort_with((a, b) => before(items[a & mask], items[b & mask]))
+  // Both items are always there. Indexing them would make the proof that this can't panic read all
+  // of `sort_with`, which takes minutes.
+  run.sort_with((a, b) => {
+    items.get(a & mask) is some(first)
+      and items.get(b & mask) is some(second)
+      and before(first, second)
+  })
 }
 
 // Moves each item to where the word with its index is.

@@ -72,11 +72,12 @@ inline fn word_value(word: u64) -> u64 {
   (fours *% (10_000 * 0x1_0000_0000 + 1)) >> 32
 }
 
-// The number that three words spell, which has to fit in a u64.
+// The number that three words spell.
 pub inline fn words_value(words: (u64, u64, u64)) -> u64 {
-  claim if has_digits(words.0) and has_digits(words.1) and has_digits(words.2) {
-    result == first_digits(words, 24)
-  }
+  proved require has_digits(words.0) and has_digits(words.1) and has_digits(words.2)
+  proved require first_digits(words, 24) <= u64.max_value()
+
+  claim result == first_digits(words, 24)
 
   proof words_spell(words)
   word_value(words.0) * (word_base * word_base)
@@ -129,6 +130,7 @@ pub inline fn digits_value(digits: [u8]) -> Unsigned {
   proof words_hold_digits(words, digits)
   proof tens.spelled_is_small(digits)
   proof pow10_grows(digits.size, 18)
+  prove pow10(18) == 1_000_000_000_000_000_000
   Int(words_value(words))
 }
 

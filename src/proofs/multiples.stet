@@ -182,3 +182,28 @@ proof fn divides_in_units(modulus: Int, exponent: Exponent, blocks: [Block]) {
     divisibility.divides_chain(ten_to(exponent), modulus * ten_to(exponent), value_of(blocks))
   }
 }
+
+proof fn coefficient_is_small(value: Int, coefficient: Int) {
+  require value != 0, significant_digits(value) <= digits_per_block
+  require coefficient.abs() * ten_to(last_exponent(value)) == value.abs()
+  claim coefficient.abs() < base
+
+  last = last_exponent(value)
+  tens.first_exponent_reaches(value, last + digits_per_block)
+  tens.tens_apart(last, last + digits_per_block)
+  prove pow10(digits_per_block) == base
+}
+
+// A value of up to 18 digits has at most two blocks, and the lower one changes its total by little.
+proof fn has_small_totals(blocks: [Block], exponent: Exponent) {
+  require blocks.size > 0, is_canonical(blocks), units_from(blocks, exponent, 0).abs() < base
+  require blocks[blocks.size - 1].position * digits_per_block - exponent <= digits_per_block
+  require exponent < (blocks[0].position + 1) * digits_per_block
+  claim blocks.size <= 2 and units_from(blocks, exponent, 1).abs() < 2 * base
+  claim every block in blocks {
+    block.position * digits_per_block - exponent <= digits_per_block
+  }
+
+  lemmas.each_follows_all_below(blocks)
+  unfold units_from(blocks, exponent, 0)
+}

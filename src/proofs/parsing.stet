@@ -27,6 +27,26 @@ spec fn block_before(digits: [u8], point: Int) -> Int {
   if start >= end { 0 } else { spelled(digits[start..end]) * pow10(point - end) }
 }
 
+// A block's digits leave room for those that follow the text, and it's short if the text starts
+// late.
+proof fn block_is_small(digits: [u8], point: Int) {
+  require are_digits(digits)
+
+  spec block = block_before(digits, point)
+  claim 0 <= block < base and block < pow10(point)
+  claim block == 0 or block + pow10(point - digits.size) <= base
+
+  (start, end) = (max(point - digits_per_block, 0), min(point, digits.size))
+  if start < end {
+    tens.spelled_is_small(digits[start..end])
+    pow10_of_sum(end - start, point - end)
+    pow10_grows(point - start, digits_per_block)
+    pow10_grows(point - start, point)
+    prove pow10(digits_per_block) == base
+    prove block + pow10(point - end) <= pow10(point - start)
+  }
+}
+
 proof fn one_more_block(digits: [u8], exponent: Int, position: Int) {
   require exponent >= tens.unit_exponent(), position >= Int.min_value()
 

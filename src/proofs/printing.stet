@@ -39,3 +39,9 @@ proof fn same_run_start(blocks: [Block], end: Int, i: Int) {
 
   if i > 0 { same_run_start(blocks, end, i - 1) }
 }
+
+// How many more reads it takes to get to the lowest block.
+spec fn positions_left(reader: Reader) -> Int {
+  bottom = reader.rest.first() else return 0
+  max(reader.position + 1 - bottom.position, 0)
+}

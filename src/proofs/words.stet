@@ -48,6 +48,18 @@ pub spec fn first_digits(words: (u64, u64, u64), count: Int) -> Int {
   }
 }
 
+// With five zeros first, three words of digits fit in a u64.
+pub proof fn nineteen_digits_fit(words: (u64, u64, u64)) {
+  require has_digits(words.0),
+    has_digits(words.1),
+    has_digits(words.2),
+    words.0 & 0xff_ffff_ffff == 0
+  claim first_digits(words, 24) <= u64.max_value()
+
+  words_spell(words)
+  prove every k in 0..5 { byte_of(words.0, k) == 0 }
+}
+
 proof fn words_spell(words: (u64, u64, u64)) {
   claim first_digits(words, 24)
     == (eight_digits(words.0) * word_base + eight_digits(words.1)) * word_base
