@@ -6,6 +6,7 @@
 
 pub module
 
+import cost
 import ./src/blocks { Amount, Builder, base, next_weight, weight }
 import ./src/divisibility { divides }
 import ./src/grammar { read_numeral, read_sum }
@@ -49,7 +50,7 @@ pub fn SparseDecimal.from_int(number: Int, budget: Size) -> SparseDecimal fails 
   claim if succeeds { result.block_count() <= budget }
   claim if fails refusal { is_due(refusal, number * one(), budget) }
   claim never panics
-  claim terminates
+  claim cost.steps() <= 20
 
   proof next_weight(0)
   proof divisibility.digits_are_whole(number / base, 1, 1)
@@ -69,7 +70,7 @@ pub fn SparseDecimal.parse(text: Str, budget: Size) -> SparseDecimal fails Refus
   claim if succeeds { result.block_count() <= budget }
   claim if fails refusal { read_numeral(text.bytes).calls_for(refusal, budget) }
   claim never panics
-  claim terminates
+  claim cost.steps() <= 10 * text.size + 100
 
   SparseDecimal { packed: parsing.parse(text, budget) }
 }
@@ -118,7 +119,7 @@ pub fn SparseDecimal.sign(self) -> Int {
 pub fn SparseDecimal.negated(self) -> SparseDecimal {
   claim result.value() == -@value() and result.block_count() == @block_count()
   claim never panics
-  claim terminates
+  claim cost.steps() <= 10 * @block_count() + 100
 
   SparseDecimal { packed: @packed.negated() }
 }
@@ -128,7 +129,7 @@ pub inline fn SparseDecimal.compare(self, other: SparseDecimal) -> Int {
   claim result == (@value() - other.value()).sign()
   claim (result == 0) == (self == other)
   claim never panics
-  claim terminates
+  claim cost.steps() <= @block_count() + 10
 
   @packed.compare(other.packed)
 }
@@ -156,7 +157,7 @@ pub fn SparseDecimal.plus(self, other: SparseDecimal, budget: Size) -> SparseDec
   claim if succeeds { result.block_count() <= budget }
   claim if fails refusal { is_due(refusal, @value() + other.value(), budget) }
   claim never panics
-  claim terminates
+  claim cost.steps() <= @block_count() + other.block_count() + 100
 
   SparseDecimal { packed: totals.sum(@packed, other.packed, 1, budget) }
 }
@@ -167,7 +168,7 @@ pub fn SparseDecimal.minus(self, other: SparseDecimal, budget: Size) -> SparseDe
   claim if succeeds { result.block_count() <= budget }
   claim if fails refusal { is_due(refusal, @value() - other.value(), budget) }
   claim never panics
-  claim terminates
+  claim cost.steps() <= @block_count() + other.block_count() + 100
 
   SparseDecimal { packed: totals.sum(@packed, other.packed, -1, budget) }
 }
@@ -178,7 +179,7 @@ pub fn SparseDecimal.add(edit self, other: SparseDecimal, budget: Size) fails Re
   claim if succeeds { @block_count() <= budget } else { self == old self }
   claim if fails refusal { is_due(refusal, (old self).value() + other.value(), budget) }
   claim never panics
-  claim terminates
+  claim cost.steps() <= 25 * ((old self).block_count() + other.block_count()) + 500
 
   totals.add_to(edit @packed, other.packed, budget)
 }
@@ -190,7 +191,7 @@ pub fn SparseDecimal.times(self, other: SparseDecimal, budget: Size) -> SparseDe
   claim if succeeds { result.block_count() <= budget }
   claim if fails refusal { is_due(refusal, product_of(@value(), other.value()), budget) }
   claim never panics
-  claim terminates
+  claim cost.steps() <= products.most_steps(@block_count(), other.block_count()) + 100
 
   SparseDecimal { packed: products.product(@packed, other.packed, budget) }
 }
@@ -205,6 +206,10 @@ pub fn SparseDecimal.is_multiple_of(self, divisor: SparseDecimal, max_digits: Si
   claim fails == (significant_digits(divisor.value()) > max_digits)
   claim if fails refusal { refusal == :long_divisor(max_digits) }
   claim never panics except [multiples.divisor_is_terabytes_long, "deep recursion"]
+  claim if succeeds and significant_digits(divisor.value()) <= 18 {
+    cost.steps() <= 65 * @block_count() + 100
+  }
+
   claim terminates
 
   multiples.is_multiple(@packed, divisor.packed, max_digits)
@@ -230,7 +235,7 @@ pub fn SparseDecimal.rounded_text(
 
   claim if fails refusal { is_due_for_text(refusal, wanted, budget) }
   claim never panics
-  claim terminates
+  claim cost.steps() <= 10 * @block_count() + 60 * budget + 600
 
   proof if notation.is_writable(wanted) { notation.numeral_is_right(wanted) }
   rounded_text(@packed, digits, budget, rounding)
@@ -242,7 +247,7 @@ pub SparseDecimal is Shown {
     claim read_sum(result.bytes) == :number(@value())
     claim result.size <= 44 * max(@block_count(), 1)
     claim never panics
-    claim terminates
+    claim cost.steps() <= 260 * @block_count() + 100
 
     proof packed.is_well_listed(@packed)
     proof notation.sum_is_right(@packed.listed())

@@ -3,6 +3,7 @@
 // A divisor is taken as `modulus * 10^exponent`. The value is a multiple if it's a whole number of
 // units of 10^exponent, and the modulus divides that number.
 import big { Integer, Nat }
+import cost
 import ./blocks {
   Block, Digits, base, digits_per_block, half, is_canonical, max_position, next_weight, value_of,
   weight,
@@ -192,6 +193,7 @@ fn word_divides(modulus: Int, exponent: Exponent, value: [Block]) -> Bool {
   proved require is_canonical(value) and modulus <= max_word_high * base + half
 
   claim result == divides(modulus * ten_to(exponent), value_of(value))
+  claim cost.steps() <= 65 * value.size
 
   proof divides_in_units(modulus, exponent, value)
   if not is_whole(value, exponent) { return false }
@@ -221,6 +223,7 @@ inline fn word_shifted(remainder: Int, shift: Int, modulus: Int) -> Int {
   require 0 <= remainder < modulus, shift >= 0
 
   claim is_remainder(result, remainder * pow10(shift), modulus)
+  claim cost.steps() <= 64
 
   if shift <= digits_per_block {
     proof powers.table_is_right(shift)
@@ -239,6 +242,7 @@ inline fn word_shifted(remainder: Int, shift: Int, modulus: Int) -> Int {
     invariant done >= 0 and step >= 0 and bits >= 0 and done + step * bits == shift
     invariant is_remainder(product, remainder * pow10(done), modulus)
     invariant is_remainder(square, pow10(step), modulus)
+    invariant cost.steps() + bits.bit_width() <= 64
 
     proof {
       pow10_of_sum(done, step)
