@@ -1,8 +1,11 @@
 // Laws about several calls. This file is only here for its proofs, and users can't import it.
-import ./sparsedecimal { Refusal, SparseDecimal, one }
+import ./sparsedecimal { DigitCount, Refusal, SparseDecimal, one }
+import ./src/divisibility
 import ./src/needs { is_due }
 import ./src/notation
 import ./src/packed
+import ./src/rounding { rounded }
+import ./src/tens { first_exponent, significant_digits, ten_to, unit_exponent }
 
 // Each number has just one form, so `==` holds exactly for equal values.
 pub fn are_equal(left: SparseDecimal, right: SparseDecimal) -> Bool {
@@ -50,4 +53,64 @@ pub fn text_reads_back(value: SparseDecimal) -> Bool {
 
   proof what_fits_is_not_refused(value, value.block_count())
   are_equal(SparseDecimal.parse_sum(value.text(), value.block_count()), value)
+}
+
+// `parse` and `from_int` are proved against different descriptions, and this ties them together.
+pub fn whole_numbers_read_back(number: Int) -> Bool {
+  claim if succeeds { result }
+
+  text = "{number}"
+  proof notation.reads_whole_number(text.bytes, number)
+  proof tens.weight_is_ten_to(0)
+  are_equal(SparseDecimal.parse(text, 2), SparseDecimal.from_int(number, 2))
+}
+
+pub fn whole_multiples_are_found(step: SparseDecimal, count: Int, budget: Size) -> Bool {
+  claim if succeeds { result }
+
+  total = step.times(SparseDecimal.from_int(count, 2), budget)
+  prove total.value() == count * step.value()
+  proof divisibility.divides_product(step.value(), count)
+  total.is_multiple_of(step)
+}
+
+// What would hurt someone who relies on rounded text, whatever the rule for ties is.
+pub proof fn rounding_does_no_harm(value: Int, digits: DigitCount, mode: Round) {
+  spec shown = rounded(value, digits, mode)
+  spec error = (shown - value).abs()
+
+  claim shown.sign() == value.sign() and significant_digits(shown) <= digits
+  claim error * pow10(digits - 1) <= value.abs()
+  claim if mode is :half_up | :half_down | :half_even {
+    2 * error * pow10(digits - 1) <= value.abs()
+  }
+
+  claim if mode is :floor { shown <= value } else if mode is :ceiling { shown >= value }
+  claim if mode is :down {
+    shown.abs() <= value.abs()
+  } else if mode is :up {
+    shown.abs() >= value.abs()
+  }
+
+  unfold rounded(value, digits, mode)
+  if value == 0 { return }
+
+  (first, last) = (first_exponent(value), first_exponent(value) - digits + 1)
+  if last < unit_exponent() {
+    unfold ten_to(last)
+    prove shown == value
+    return
+  }
+
+  tens.first_exponent_reaches(value, first)
+  tens.first_exponent_reaches(value, first + 1)
+  tens.tens_apart(last, first)
+  tens.tens_apart(last, first + 1)
+  (kept, dropped) = (value.abs() / ten_to(last), value.abs() % ten_to(last))
+  prove 1 <= kept < pow10(digits)
+  count = kept + Int(rounding.goes_up(mode, value < 0, kept, dropped, ten_to(last)))
+  prove shown == value.sign() * count * ten_to(last)
+  prove error <= ten_to(last)
+  prove if mode is :half_up | :half_down | :half_even { 2 * error <= ten_to(last) }
+  tens.has_few_digits(value.sign() * count, last, digits)
 }

@@ -213,6 +213,17 @@ pub proof fn reads_back(text: [u8], start: Int, value: Int) {
   reads_plainly(text, start, whole_start, digits, shown, exponent - shown, end)
 }
 
+pub proof fn reads_whole_number(text: [u8], number: Int) {
+  require text == signed_decimal(number)
+  claim read_numeral(text) == :number(number * ten_to(0))
+
+  (start, digits) = (Int(number < 0), decimal(number.abs()))
+  decimal_back(number.abs())
+  prove are_digits(digits) and digits.size > 0 and text[start..] == digits
+  reads_parts(text, 0, start, text.size, text.size, 0, text.size)
+  prove text[start..text.size] + text[text.size..text.size] == digits
+}
+
 proof fn reads_exponent(text: [u8], start: Int, end: Int, exponent: Int) {
   require 0 <= start <= end <= text.size, text[start..end] == ['e'] + signed_decimal(exponent)
   require end == text.size or text[end] == ' '
