@@ -1,6 +1,5 @@
 // Laws about several calls. This file is only here for its proofs, and users can't import it.
 import ./sparsedecimal { DigitCount, Refusal, SparseDecimal, one }
-import ./src/divisibility
 import ./src/needs { is_due }
 import ./src/notation
 import ./src/packed
@@ -31,7 +30,6 @@ pub proof fn what_fits_is_not_refused(fit: SparseDecimal, budget: Size) {
     every refusal: Refusal { not is_due(refusal, fit.value(), budget) }
   }
 
-  packed.is_well_listed(fit.packed)
   needs.due_if_over(fit.packed.listed(), budget)
 }
 
@@ -70,7 +68,6 @@ pub fn whole_multiples_are_found(step: SparseDecimal, count: Int, budget: Size) 
 
   total = step.times(SparseDecimal.from_int(count, 2), budget)
   prove total.value() == count * step.value()
-  proof divisibility.divides_product(step.value(), count)
   total.is_multiple_of(step)
 }
 
@@ -92,25 +89,16 @@ pub proof fn rounding_does_no_harm(value: Int, digits: DigitCount, mode: Round) 
     shown.abs() >= value.abs()
   }
 
-  unfold rounded(value, digits, mode)
   if value == 0 { return }
 
   (first, last) = (first_exponent(value), first_exponent(value) - digits + 1)
-  if last < unit_exponent() {
-    unfold ten_to(last)
-    prove shown == value
-    return
-  }
+  if last < unit_exponent() { return }
 
   tens.first_exponent_reaches(value, first)
   tens.first_exponent_reaches(value, first + 1)
   tens.tens_apart(last, first)
-  tens.tens_apart(last, first + 1)
   (kept, dropped) = (value.abs() / ten_to(last), value.abs() % ten_to(last))
-  prove 1 <= kept < pow10(digits)
   count = kept + Int(rounding.goes_up(mode, value < 0, kept, dropped, ten_to(last)))
-  prove shown == value.sign() * count * ten_to(last)
-  prove error <= ten_to(last)
   prove if mode is :half_up | :half_down | :half_even { 2 * error <= ten_to(last) }
   tens.has_few_digits(value.sign() * count, last, digits)
 }

@@ -53,7 +53,6 @@ pub fn SparseDecimal.from_int(number: Int, budget: Size) -> SparseDecimal fails 
   claim cost.steps() <= 20
 
   proof next_weight(0)
-  proof divisibility.digits_are_whole(number / base, 1, 1)
   var builder = Builder.new(budget, 2, proof_only(Amount { value: number * one() }))
   builder.push(0, number % base)
   builder.push(1, number / base)
@@ -93,7 +92,6 @@ pub fn SparseDecimal.block_count(self) -> Size {
   claim never panics
   claim terminates
 
-  proof packed.is_well_listed(@packed)
   proof needs.needs_its_blocks(@packed.listed())
   @packed.block_count()
 }

@@ -195,7 +195,6 @@ fn Builder.settle(edit self, position: Int, column: Column) {
     }
   }
 
-  proof next_weight(position)
   var total = column + @carry
   if edit @blocks.last() is some(below)
       and below.digits.abs() == half

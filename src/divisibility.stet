@@ -1,6 +1,5 @@
 // What it means for one number to divide another, and facts about that. None of this is compiled.
-import ./blocks { Block, base, is_canonical, next_weight, value_of, weight }
-import ./lemmas
+import ./blocks { Block, base, is_canonical, value_of, weight }
 
 // Whether the number is a whole number times the divisor.
 pub spec fn divides(divisor: Int, number: Int) -> Bool {
@@ -30,16 +29,11 @@ pub spec fn quotient(number: Int, divisor: Int) -> Int {
 pub proof fn divides_sum(divisor: Int, first: Int, second: Int) {
   require divides(divisor, first), divides(divisor, second)
   claim divides(divisor, first + second) and divides(divisor, first - second)
-
-  divides_product(divisor, quotient(first, divisor) + quotient(second, divisor))
-  divides_product(divisor, quotient(first, divisor) - quotient(second, divisor))
 }
 
 pub proof fn divides_multiple(divisor: Int, number: Int, factor: Int) {
   require divides(divisor, number)
   claim divides(divisor, factor * number)
-
-  divides_product(divisor, factor * quotient(number, divisor))
 }
 
 pub proof fn weights_apart(low: Int, high: Int) {
@@ -47,18 +41,12 @@ pub proof fn weights_apart(low: Int, high: Int) {
   decreases high - low
   claim weight(high) == base.power(high - low) * weight(low)
 
-  if low < high {
-    weights_apart(low, high - 1)
-    next_weight(high - 1)
-  }
+  if low < high { weights_apart(low, high - 1) }
 }
 
 pub proof fn digits_are_whole(digits: Int, position: Int, lower: Int) {
   require Int.min_value() <= lower <= position
   claim is_whole_at(digits * weight(position), lower)
-
-  weights_apart(lower, position)
-  divides_product(weight(lower), digits * base.power(position - lower))
 }
 
 pub proof fn is_whole_lower(value: Int, position: Int, lower: Int) {
@@ -76,11 +64,6 @@ pub proof fn blocks_are_whole(blocks: [Block], position: Int) {
   if blocks.last() is some(top) {
     blocks_are_whole(blocks[..blocks.size - 1], position)
     digits_are_whole(top.digits, top.position, position)
-    divides_sum(
-      weight(position),
-      value_of(blocks[..blocks.size - 1]),
-      top.digits * weight(top.position),
-    )
   }
 }
 
@@ -90,39 +73,25 @@ pub proof fn upper_blocks_are_whole(blocks: [Block], start: Int, position: Int) 
   claim value_of(blocks) == value_of(blocks[..start]) + value_of(blocks[start..])
   claim is_whole_at(value_of(blocks[start..]), position)
 
-  lemmas.each_follows_all_below(blocks)
-  lemmas.value_of_join(blocks[..start], blocks[start..])
   blocks_are_whole(blocks[start..], position)
 }
 
 pub proof fn divides_scaled(divisor: Int, number: Int, scale: Int) {
   require scale != 0
   claim divides(divisor * scale, number * scale) == divides(divisor, number)
-
-  divides_product(divisor * scale, quotient(number, divisor))
-  divides_product(divisor, quotient(number * scale, divisor * scale))
 }
 
 pub proof fn divides_chain(first: Int, second: Int, third: Int) {
   claim if divides(first, second) and divides(second, third) { divides(first, third) }
-
-  divides_product(first, quotient(third, second) * quotient(second, first))
 }
 
 pub proof fn signs_dont_matter(divisor: Int, number: Int) {
   claim divides(-divisor, number) == divides(divisor, number)
   claim divides(divisor, -number) == divides(divisor, number)
-
-  divides_product(-divisor, -quotient(number, divisor))
-  divides_product(divisor, -quotient(number, -divisor))
-  divides_product(divisor, -quotient(number, divisor))
-  divides_product(divisor, -quotient(-number, divisor))
 }
 
 pub proof fn divides_nothing_smaller(divisor: Int, number: Int) {
   claim if number.abs() < divisor.abs() or divisor == 0 {
     divides(divisor, number) == (number == 0)
   }
-
-  unfold divides(divisor, number)
 }

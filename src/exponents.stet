@@ -1,11 +1,9 @@
 // Finds where a value's digits would start and end if it were written out.
-import ./blocks {
-  Block, base, digits_per_block, is_canonical, next_weight, sign_of, value_of, weight,
-}
-import ./divisibility { divides, quotient }
+import ./blocks { Block, base, digits_per_block, is_canonical, sign_of, value_of, weight }
+import ./divisibility { quotient }
 import ./lemmas
 import ./powers { trailing_zeros }
-import ./tens { first_exponent, last_exponent, significant_digits, ten_to }
+import ./tens { first_exponent, last_exponent, significant_digits }
 
 // The power of ten of the first digit that isn't 0.
 pub fn highest_exponent(blocks: [Block]) -> Int {
@@ -51,7 +49,6 @@ pub fn digit_count(blocks: [Block]) -> Int {
     or blocks[blocks.size - 1].position * digits_per_block - last_exponent(value_of(blocks))
       <= result
 
-  proof lemmas.top_decides(blocks, [])
   if blocks.is_empty() { 0 } else { highest_exponent(blocks) - lowest_exponent(blocks) + 1 }
 }
 
@@ -65,7 +62,6 @@ pub proof fn starts_with(value: Int, leading: Int, position: Int, count: Int) {
   start = position * digits_per_block
   tens.weight_is_ten_to(position)
   tens.tens_apart(start, start + count)
-  tens.tens_apart(start + count - 1, start + count)
   tens.first_exponent_reaches(value, start + count - 1)
   tens.first_exponent_reaches(value, start + count)
 }
@@ -82,13 +78,9 @@ pub proof fn ends_with(blocks: [Block], zeros: Int) {
   lemmas.top_decides(blocks, [])
   divisibility.upper_blocks_are_whole(blocks, 1, position + 1)
   column = digits + base * quotient(value_of(blocks[1..]), weight(position + 1))
-  next_weight(position)
-  prove value_of(blocks[..1]) == digits * weight(position)
-  prove value_of(blocks) == column * weight(position)
   tens.weight_is_ten_to(position)
   tens.tens_apart(position * digits_per_block, exponent)
   tens.last_exponent_reaches(value_of(blocks), exponent)
   divisibility.divides_scaled(pow10(zeros), column, weight(position))
   prove (column % pow10(zeros) == 0) == (digits % pow10(zeros) == 0) by { cases zeros }
-  unfold divides(pow10(zeros), column)
 }

@@ -54,11 +54,8 @@ pub inline fn Leading.of_short(value: Short) -> Leading {
 
   claim result.describes(value.value())
 
-  proof next_weight(value.position - 1)
   borrow = Int(value.low < 0)
   (high, low) = (value.high - borrow, value.low + borrow * base)
-  prove value.value()
-    == value.sign * (high * weight(value.position) + low * weight(value.position - 1))
   Leading.of_pair(value.sign < 0, value.position, high, low)
 }
 
@@ -99,9 +96,8 @@ inline fn Leading.of_pair(
   digits = first * powers_of_ten[digits_per_block - count] + following
   proof {
     powers.table_is_right(digits_per_block - count)
-    pow10_of_sum(count, digits_per_block - count)
     prove pow10(digits_per_block) == base
-    prove base / 10 <= digits < base by { cases count }
+    prove base / 10 <= digits < base
     next_weight(top - 1)
     tens.weight_is_ten_to(top - 1)
     tens.tens_apart((top - 1) * digits_per_block, (top - 1) * digits_per_block + count)
@@ -134,9 +130,7 @@ pub inline fn Reader.new(blocks: [Block]) -> Reader {
   claim result.unread() >= weight(result.position - 1)
 
   top = blocks[blocks.size - 1]
-  proof lemmas.top_decides(blocks, [])
   proof lemmas.lower_blocks_are_small(blocks[..blocks.size - 1], top.position, top.digits)
-  proof next_weight(top.position - 1)
   Reader { rest: blocks, position: top.position, sign: sign_bit(top.digits) }
 }
 
@@ -150,10 +144,7 @@ pub inline fn Reader.read_first(edit self) -> Unsigned {
   claim @is_sound() and @rest.is_prefix_of(old @rest)
   claim old @rest.size > 0 and (old @rest)[0].position <= @position + 1
 
-  proof lemmas.each_follows_all_below(@rest)
-  proof unfold @unread()
   first = @read()
-  proof lemmas.each_follows_all_below(@rest)
   if first == 0 { @read() } else { first }
 }
 
@@ -168,7 +159,6 @@ pub inline fn Reader.read(edit self) -> Unsigned {
   claim (old self).unread() == result * weight(old @position) + @unread()
   claim @is_sound() and @rest.is_prefix_of(old @rest)
 
-  proof unfold @unread()
   var digits = 0
   if @rest.last() is some(top) and top.position == @position {
     digits = @sign * top.digits
@@ -178,13 +168,11 @@ pub inline fn Reader.read(edit self) -> Unsigned {
   proof {
     lemmas.lower_blocks_are_small(@rest, @position, digits)
     lemmas.top_decides(@rest, [])
-    next_weight(@position)
     prove @sign * value_of(old @rest) == digits * weight(@position) + @sign * value_of(@rest)
   }
 
   // If what's below has the other sign, it borrows from here, and turns a gap into nines.
   if @rest.last() is some(below) { digits -= Int(@sign * below.digits < 0) }
   @position -= 1
-  proof unfold @unread()
   digits + if digits < 0 { base } else { 0 }
 }

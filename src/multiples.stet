@@ -139,7 +139,6 @@ inline fn is_whole(blocks: [Block], exponent: Exponent) -> Bool {
   claim result == has_whole_units(blocks, exponent)
 
   cut = exponent - blocks[0].position * digits_per_block
-  proof if 0 < cut < digits_per_block { powers.table_is_right(cut) }
   cut <= 0 or (cut < digits_per_block and blocks[0].digits % powers_of_ten[cut] == 0)
 }
 
@@ -153,8 +152,6 @@ inline fn units_step(blocks: [Block], exponent: Exponent, i: Int) -> (Digits, In
   claim units_from(blocks, exponent, i)
     == (units_from(blocks, exponent, i + 1) + result.0) * pow10(result.1)
 
-  proof unfold units_from(blocks, exponent, i)
-  proof lemmas.each_follows_all_below(blocks)
   start = blocks[i].position * digits_per_block
   if i > 0 {
     return (blocks[i].digits, start - max(blocks[i - 1].position * digits_per_block, exponent))
@@ -205,14 +202,8 @@ fn word_divides(modulus: Int, exponent: Exponent, value: [Block]) -> Bool {
     invariant is_remainder(remainder, units_from(value, exponent, i), modulus)
 
     (digits, shift) = units_step(value, exponent, i)
-    (_times, total) = divide(u64(remainder) + u64(offset + digits), u64(modulus))
-    spec above = units_from(value, exponent, i + 1)
-    proof {
-      divisibility.divides_product(modulus, _times - (half / modulus + 1))
-      divisibility.divides_sum(modulus, above - remainder, remainder + digits - total)
-      same_remainder(modulus, above + digits, total, pow10(shift))
-    }
-
+    (_, total) = divide(u64(remainder) + u64(offset + digits), u64(modulus))
+    proof same_remainder(modulus, units_from(value, exponent, i + 1) + digits, total, pow10(shift))
     remainder = word_shifted(Int(total), shift, modulus)
   }
 
@@ -226,30 +217,27 @@ inline fn word_shifted(remainder: Int, shift: Int, modulus: Int) -> Int {
   claim cost.steps() <= 64
 
   if shift <= digits_per_block {
-    proof powers.table_is_right(shift)
     return multiply_mod(remainder, powers_of_ten[shift], modulus)
   }
 
   // The low four bits of the shift are done at once. A product that's 0 stays 0.
   proof powers.table_is_right(shift % 16)
-  proof powers.table_is_right(16)
   var product = multiply_mod(remainder, powers_of_ten[shift % 16], modulus)
   var square = powers_of_ten[16] % modulus, bits = shift / 16
   spec var done = shift % 16
   spec var step = 16
-  proof divisibility.divides_product(modulus, pow10(16) / modulus)
   while bits > 0 and product != 0 {
     invariant done >= 0 and step >= 0 and bits >= 0 and done + step * bits == shift
     invariant is_remainder(product, remainder * pow10(done), modulus)
+
+    // Each bit that's left stands for this power of ten.
     invariant is_remainder(square, pow10(step), modulus)
-    invariant cost.steps() + bits.bit_width() <= 64
 
     proof {
       pow10_of_sum(done, step)
       pow10_of_sum(step, step)
       remainders_multiply(modulus, remainder * pow10(done), product, pow10(step), square)
       remainders_multiply(modulus, pow10(step), square, pow10(step), square)
-      same_remainder(modulus, remainder * pow10(done), product, 1)
     }
 
     product = multiply_mod(product, if bits % 2 == 1 { square } else { 1 }, modulus)
@@ -260,11 +248,6 @@ inline fn word_shifted(remainder: Int, shift: Int, modulus: Int) -> Int {
   }
 
   proof pow10_of_sum(done, step * bits)
-  proof divisibility.divides_multiple(
-    modulus,
-    remainder * pow10(done) - product,
-    pow10(step * bits),
-  )
   product
 }
 
@@ -274,9 +257,7 @@ inline fn multiply_mod(remainder: Int, factor: Int, modulus: Int) -> Int {
   claim is_remainder(result, remainder * factor, modulus)
 
   (a, b) = (u64(remainder), u64(factor))
-  (_times, rest) = a.mul_high(b).div_wide(a *% b, u64(modulus))
-  proof divisibility.divides_product(modulus, _times)
-  Int(rest)
+  Int(a.mul_high(b).div_wide(a *% b, u64(modulus)).1)
 }
 
 fn big_coefficient(blocks: [Block], exponent: Exponent) -> Integer {

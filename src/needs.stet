@@ -1,8 +1,6 @@
 // Which blocks a number needs, and so when it has to be refused. This is worked out from the number
 // alone, with no limit on its size. None of it is compiled.
-import ./blocks {
-  Block, base, half, is_canonical, max_position, may_follow, next_weight, value_of, weight,
-}
+import ./blocks { Block, base, half, is_canonical, max_position, may_follow, value_of, weight }
 import ./divisibility { divides, is_whole_at, quotient }
 import ./lemmas { fits_on }
 import ./refusal { Refusal }
@@ -47,21 +45,15 @@ proof fn lower_positions(blocks: [Block], amount: Int, position: Int) {
   claim positions_of(value_of(blocks) + amount * weight(position))
     == positions_in(blocks) + positions_from(amount, position)
 
-  if position == Int.min_value() {
-    unfold weight(position)
-    return
-  }
+  if position == Int.min_value() { return }
 
-  next_weight(position - 1)
   if blocks.last() is some(top) and top.position == position - 1 {
     column = amount * base + top.digits
     lower_positions(blocks[..blocks.size - 1], column, position - 1)
     prove nearest_bases(column) == amount
-    unfold positions_from(column, position - 1)
   } else {
     lower_positions(blocks, amount * base, position - 1)
     unfold positions_from(amount * base, position - 1)
-    unfold positions_from(0, position)
   }
 }
 
@@ -70,7 +62,6 @@ pub proof fn needs_its_blocks(blocks: [Block]) {
   claim positions_of(value_of(blocks)) == positions_in(blocks)
 
   lower_positions(blocks, 0, max_position + 2)
-  unfold positions_from(0, max_position + 2)
 }
 
 // A refusal is due if a value that's been worked out is over its budget, and at no other time.
@@ -99,11 +90,7 @@ pub proof fn needs_next_block(
 
   higher = quotient(value - value_of(blocks) - column * weight(position), weight(position + 1))
   amount = column + higher * base
-  next_weight(position)
   lower_positions(blocks, amount, position)
-  prove value == value_of(blocks) + amount * weight(position)
-  unfold positions_from(amount, position)
-  prove positions_of(value).size > blocks.size and positions_of(value)[blocks.size] == position
 }
 
 // What's above a block has to be a multiple of this, or else the block would change.
@@ -121,12 +108,7 @@ pub proof fn sits_on_blocks(lower: Block, blocks: [Block]) {
     sits_on_blocks(lower, rest)
     divisibility.weights_apart(lower.position + 1, top.position)
     count = top.digits * base.power(top.position - lower.position - 1)
-    if lower.digits.abs() == half {
-      prove count % 2 == 0 by { unfold base.power(top.position - lower.position - 1) }
-      divisibility.divides_product(step_above(lower), count / 2)
-    } else {
-      divisibility.divides_product(step_above(lower), count)
-    }
+    if lower.digits.abs() == half { prove count % 2 == 0 }
 
     divisibility.divides_sum(step_above(lower), value_of(rest), top.digits * weight(top.position))
   }
@@ -138,7 +120,6 @@ pub proof fn needs_lower_blocks(blocks: [Block], above: Int) {
 
   top = blocks[blocks.size - 1]
   amount = quotient(above, step_above(top)) * if top.digits.abs() == half { 2 } else { 1 }
-  prove above == amount * weight(top.position + 1)
   lower_positions(blocks, amount, top.position + 1)
   lower_positions([], amount, top.position + 1)
 }
@@ -151,9 +132,7 @@ pub proof fn needs_upper_blocks(below: Int, blocks: [Block]) {
   start = blocks[0].position
   divisibility.upper_blocks_are_whole(blocks, 0, start)
   amount = quotient(value_of(blocks), weight(start))
-  unfold weight(Int.min_value())
   divisibility.weights_apart(Int.min_value(), start - 1)
-  divisibility.weights_apart(Int.min_value(), start)
   positions_apart(below, Int.min_value(), amount, start)
   lower_positions([], amount, start)
   needs_its_blocks(blocks)

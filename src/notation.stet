@@ -1,13 +1,9 @@
 // How a value should be written, for claims, and why that reads back as the same value. It shares
 // no code with printing.stet. None of this is compiled.
-import ./blocks {
-  Block, digits_per_block, is_canonical, max_position, next_weight, value_of, weight,
-}
-import ./divisibility { quotient }
+import ./blocks { Block, digits_per_block, is_canonical, max_position, next_weight, value_of }
+import ./divisibility
 import ./exponents
-import ./grammar {
-  digits_end_at, exponent_at, numeral_at, read_numeral, read_sum, spaces_end, sum_from,
-}
+import ./grammar { exponent_at, numeral_at, read_numeral, read_sum, sum_from }
 import ./lemmas
 import ./tens {
   are_digits, first_exponent, last_exponent, significant_digits, spelled, ten_to, unit_exponent,
@@ -59,11 +55,6 @@ pub proof fn digits_are_right(magnitude: Int) {
 
   last = last_exponent(magnitude)
   tens.last_exponent_reaches(magnitude, last)
-  coefficient = quotient(magnitude, ten_to(last))
-  prove coefficient > 0 and coefficient == magnitude / ten_to(last)
-  unfold digits_of(magnitude)
-  decimal_back(coefficient)
-  prove are_digits(digits) and digits.size > 0 and digits[0] != '0'
   starts_at_first_digit(digits, last)
 }
 
@@ -74,13 +65,9 @@ proof fn starts_at_first_digit(digits: [u8], exponent: Int) {
     == (first_exponent(spelled(digits) * ten_to(exponent)) == exponent + digits.size - 1)
 
   (value, first) = (spelled(digits) * ten_to(exponent), exponent + digits.size - 1)
-  tens.spelled_is_small(digits)
   tens.spelled_is_small(digits[1..])
   tens.spelled_join(digits[..1], digits[1..])
-  prove spelled(digits[..1]) == digits[0] - '0'
-  prove (digits[0] != '0') == (spelled(digits) >= pow10(digits.size - 1))
   tens.tens_apart(exponent, first)
-  tens.tens_apart(exponent, first + 1)
   tens.first_exponent_reaches(value, first)
   tens.first_exponent_reaches(value, first + 1)
 }
@@ -106,14 +93,10 @@ pub proof fn trimmed_digits(digits: [u8], count: Int, magnitude: Int) {
   starts_at_first_digit(kept, last)
   one_decimal(kept)
 
-  tens.tens_apart(last, last + 1)
   tens.last_exponent_reaches(magnitude, last)
   tens.last_exponent_reaches(magnitude, last + 1)
-  divisibility.divides_product(ten_to(last), spelled(kept))
   divisibility.divides_scaled(10, spelled(kept), ten_to(last))
-  unfold divisibility.divides(10, spelled(kept))
   prove last_exponent(magnitude) == last and magnitude / ten_to(last) == spelled(kept)
-  unfold digits_of(magnitude)
 }
 
 pub proof fn sign_leaves_digits(value: Int) {
@@ -121,10 +104,6 @@ pub proof fn sign_leaves_digits(value: Int) {
   claim first_exponent(-value) == first_exponent(value)
     and last_exponent(-value) == last_exponent(value)
 
-  unfold first_exponent(value)
-  unfold first_exponent(-value)
-  unfold last_exponent(value)
-  unfold last_exponent(-value)
   if value != 0 { sign_leaves_digits(value / 10) }
 }
 
@@ -146,7 +125,6 @@ pub proof fn blocks_are_writable(blocks: [Block]) {
     next_weight(top.position)
     tens.weight_is_ten_to(top.position - 1)
     tens.weight_is_ten_to(top.position + 1)
-    prove weight(top.position - 1) <= value_of(blocks).abs() < weight(top.position + 1)
     tens.first_exponent_reaches(value_of(blocks), (top.position - 1) * digits_per_block)
     tens.first_exponent_reaches(value_of(blocks), (top.position + 1) * digits_per_block)
   }
@@ -172,10 +150,7 @@ pub proof fn numeral_is_right(value: Int) {
   if value != 0 {
     sign_leaves_digits(value)
     digits_are_right(value.abs())
-    unfold with_point(digits_of(value.abs()), first_exponent(value))
   }
-
-  unfold numeral_of(value)
 }
 
 // A numeral reads back in a longer text too, if a space follows it.
@@ -187,10 +162,7 @@ pub proof fn reads_back(text: [u8], start: Int, value: Int) {
 
   claim numeral_at(text, start).0 == :number(value) and numeral_at(text, start).1 == end
 
-  unfold numeral_of(value)
   if value == 0 {
-    prove text[start] == '0'
-    reads_parts(text, start, start, start + 1, start + 1, 0, end)
     prove spelled(text[start..end] + text[end..end]) == 0
     return
   }
@@ -198,18 +170,12 @@ pub proof fn reads_back(text: [u8], start: Int, value: Int) {
   sign_leaves_digits(value)
   digits_are_right(value.abs())
   (digits, exponent) = (digits_of(value.abs()), first_exponent(value))
-  unfold with_point(digits, exponent)
   shown = if -6 <= exponent <= 20 { exponent } else { 0 }
   whole_start = start + Int(value < 0)
   digits_end = whole_start + plainly(digits, shown).size
   prove text[whole_start..end] == with_point(digits, exponent) and (value > 0 or text[start] == '-')
-  prove text[whole_start..digits_end] == plainly(digits, shown)
-  if shown != exponent {
-    prove text[digits_end..end] == ['e'] + signed_decimal(exponent)
-    reads_exponent(text, digits_end, end, exponent)
-  }
+  if shown != exponent { reads_exponent(text, digits_end, end, exponent) }
 
-  prove exponent_at(text, digits_end) == (some(exponent - shown), end)
   reads_plainly(text, start, whole_start, digits, shown, exponent - shown, end)
 }
 
@@ -219,9 +185,7 @@ pub proof fn reads_whole_number(text: [u8], number: Int) {
 
   (start, digits) = (Int(number < 0), decimal(number.abs()))
   decimal_back(number.abs())
-  prove are_digits(digits) and digits.size > 0 and text[start..] == digits
   reads_parts(text, 0, start, text.size, text.size, 0, text.size)
-  prove text[start..text.size] + text[text.size..text.size] == digits
 }
 
 proof fn reads_exponent(text: [u8], start: Int, end: Int, exponent: Int) {
@@ -229,12 +193,7 @@ proof fn reads_exponent(text: [u8], start: Int, end: Int, exponent: Int) {
   require end == text.size or text[end] == ' '
   claim text[start] == 'e' and exponent_at(text, start) == (some(exponent), end)
 
-  (first, digits) = (start + 1 + Int(exponent < 0), decimal(exponent.abs()))
   decimal_back(exponent.abs())
-  prove are_digits(digits) and digits.size > 0
-  prove text[first..end] == digits and text[start] == 'e'
-  prove text[start + 1] == if exponent < 0 { '-' } else { digits[0] }
-  digits_end_at(text, first, end)
 }
 
 proof fn reads_plainly(
@@ -267,18 +226,12 @@ proof fn reads_plainly(
   point = max(shown, 0) + 1
   (before, behind) = (zeros(-shown), zeros(point - digits.size))
   padded = before + digits + behind
-  prove are_digits(padded)
-  fraction_start = whole_start + point + Int(padded.size > point)
   prove text[whole_start..whole_start + point] == padded[..point]
-  prove text[fraction_start..after] == padded[point..]
-  prove if padded.size > point { text[whole_start + point] == '.' }
   reads_parts(text, start, whole_start, whole_start + point, after, exponent, end)
-  prove padded[..point] + padded[point..] == padded
   tens.spelled_is_small(before)
   tens.spelled_is_small(behind)
   tens.spelled_join(before, digits)
   tens.spelled_join(before + digits, behind)
-  prove spelled(padded) == spelled(digits) * pow10(behind.size)
   tens.tens_apart(exponent - (padded.size - point), last)
 }
 
@@ -308,11 +261,6 @@ proof fn reads_parts(
       * ten_to(exponent - (after - fraction_start))
   )
   claim numeral_at(text, start).1 == end
-
-  digits_end_at(text, whole_start, whole_end)
-  digits_end_at(text, fraction_start, after)
-  prove text[whole_start] == text[whole_start..whole_end][0]
-  unfold numeral_at(text, start)
 }
 
 // A numeral for each run of neighboring blocks, with " + " or " - " in place of each gap.
@@ -368,11 +316,9 @@ pub proof fn top_run(blocks: [Block]) {
   claim max(numeral_of(term).size, numeral_of(term.abs()).size) + 3
     <= max(blocks.size - start, 1) * max_bytes_per_block
 
-  lemmas.value_of_join(blocks[..start], blocks[start..])
   blocks_are_writable(blocks[start..])
   sign_leaves_digits(term)
   numeral_is_right(term)
-  numeral_is_right(term.abs())
   if blocks.size > 0 { exponents.ends_with(blocks[start..], 0) }
 }
 
@@ -384,20 +330,13 @@ proof fn terms_read_back(text: [u8], at: Int, sign: Int, total: Int, term: Int, 
   claim later_terms(blocks).size <= blocks.size * max_bytes_per_block
 
   end = at + numeral_of(term).size
-  unfold later_terms(blocks)
-  unfold sum_from(text, at, sign, total)
   prove text[at..end] == numeral_of(term) and text[end..] == later_terms(blocks)
   if blocks.size > 0 {
     start = run_start(blocks, blocks.size - 1)
     next = value_of(blocks[start..])
     top_run(blocks)
-    prove text[end + 3..] == numeral_of(next.abs()) + later_terms(blocks[..start])
-    prove text[end] == ' '
-      and text[end + 2] == ' '
-      and text[end + 1] == if next < 0 { '-' } else { '+' }
     numeral_has_no_space(next.abs())
     prove text[end + 3] == numeral_of(next.abs())[0]
-    prove spaces_end(text, end) == end + 1 and spaces_end(text, end + 2) == end + 3
     terms_read_back(
       text,
       end + 3,
@@ -413,10 +352,4 @@ proof fn terms_read_back(text: [u8], at: Int, sign: Int, total: Int, term: Int, 
 
 pub proof fn numeral_has_no_space(value: Int) {
   claim numeral_of(value).size > 0 and every byte in numeral_of(value) { ' ' < byte < 0x80 }
-
-  unfold numeral_of(value)
-  if value != 0 {
-    digits_are_right(value.abs())
-    unfold with_point(digits_of(value.abs()), first_exponent(value.abs()))
-  }
 }

@@ -177,7 +177,6 @@ pub inline fn Packed.within(take self, budget: Size) -> Packed {
   claim if succeeds { result == old self and result.block_count() <= budget }
   claim if fails refusal { is_due(refusal, (old self).value(), budget) }
 
-  proof is_well_listed(self)
   proof needs.due_if_over(@listed(), budget)
   if budget < 4 and @block_count() > budget { fail Refusal.over_budget(budget) }
   self
@@ -422,8 +421,6 @@ proof fn keys_in_tier_are_in_order(
 
   width = high.bit_width()
   if (high, low) <= (other_high, other_low) and width == other_high.bit_width() {
-    prove leading_bits(high, low, width) <= leading_bits(other_high, other_low, width) by {
-      cases width
-    }
+    prove leading_bits(high, low, width) <= leading_bits(other_high, other_low, width)
   }
 }

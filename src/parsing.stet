@@ -1,12 +1,11 @@
 // Reads numerals, such as -12.5e1000000000, straight into blocks.
 import ./blocks {
   Amount, Block, Builder, Column, Sign, Unsigned, base, digits_per_block, is_canonical,
-  max_position, next_weight, value_of, weight,
+  max_position, value_of, weight,
 }
 import ./divisibility { is_whole_at }
 import ./grammar {
-  Reading, digits_end, exponent_at, has_sign, numeral_at, read_numeral, read_sum, sign_at,
-  spaces_end, sum_from,
+  digits_end, has_sign, numeral_at, read_numeral, read_sum, sign_at, spaces_end, sum_from,
 }
 import ./packed { Packed }
 import ./powers { divide, powers_of_ten }
@@ -123,7 +122,6 @@ fn parse_any(text: Str, budget: Size) -> Packed {
 
   var builder = Builder.new(budget, high - low + 1, proof_only(Amount { value: numeral.value() }))
   for position in low..high + 1 {
-    invariant builder.goal.value == numeral.value() and builder.budget == budget
     invariant builder.rest() == numeral.value_from(position) and builder.next <= position
 
     proof rest_is_whole(numeral, position + 1)
@@ -204,7 +202,6 @@ inline fn Scanner.numeral(edit self) -> Numeral {
 
   claim if fails refusal { reading is not :number(_) and reading.calls_for(refusal, 0) }
 
-  proof unfold numeral_at(@bytes, @at)
   sign = @sign()
   whole = @digits()
   fraction = if @accept('.') { @digits() } else { [] }
@@ -277,7 +274,6 @@ fn Numeral.positions(self) -> (ColumnPosition, ColumnPosition) {
   lowest = @exponent - @fraction.size
   highest = @exponent + @whole.size - 1
   proof has_all_or_none(self, lowest.floor_div(digits_per_block) - 1)
-  proof has_all_or_none(self, lowest.floor_div(digits_per_block))
   proof has_all_or_none(self, highest.floor_div(digits_per_block) + 1)
   (lowest.floor_div(digits_per_block), highest.floor_div(digits_per_block))
 }
@@ -288,9 +284,7 @@ inline fn Numeral.digits_at(self, position: ColumnPosition) -> Unsigned {
   shift = @exponent - position * digits_per_block
   proof {
     unfold @value_from(position)
-    unfold @value_from(position + 1)
     one_more_block(@whole, @exponent, position)
-    one_more_block(@fraction, @exponent - @fraction.size, position)
     block_is_small(@whole, @whole.size + shift)
     block_is_small(@fraction, shift)
   }

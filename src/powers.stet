@@ -15,22 +15,13 @@ fn power_table() -> [Power; digits_per_block + 1] {
 
 pub proof fn table_is_right(exponent: Int) {
   require 0 <= exponent <= digits_per_block
-  claim powers_of_ten[exponent] == pow10(exponent) by { cases exponent }
+  claim powers_of_ten[exponent] == pow10(exponent)
 }
 
 // 1233 / 4096 is just below log10(2).
 pub inline fn digit_count(number: Unsigned) -> Int {
   claim 0 <= result <= digits_per_block and number < pow10(result)
   claim if number > 0 { result > 0 and pow10(result - 1) <= number } else { result == 0 }
-
-  spec width = number.bit_width()
-  proof {
-    prove width <= 60
-    table_is_right((width * 1233) >> 12)
-    prove number < 1 << width and (number == 0 or 1 << (width - 1) <= number)
-    prove 1 << width <= pow10(((width * 1233) >> 12) + 1) by { cases width }
-    prove width == 0 or pow10(((width * 1233) >> 12) - 1) <= 1 << (width - 1) by { cases width }
-  }
 
   fewest = (number.bit_width() * 1233) >> 12
   fewest + Int(number >= powers_of_ten[fewest])
@@ -62,7 +53,7 @@ pub inline fn split_digits(number: Unsigned, count: Int) -> (Int, Int) {
   proof table_is_right(count)
   Reciprocal { factor, shift } = reciprocals[count]
   quotient = Int(u64(2 * number).mul_high(factor) >> shift)
-  prove 0 <= number - quotient * powers_of_ten[count] < powers_of_ten[count] by { cases count }
+  prove 0 <= number - quotient * powers_of_ten[count] < powers_of_ten[count]
   (quotient, number - quotient * powers_of_ten[count])
 }
 

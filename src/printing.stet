@@ -10,7 +10,7 @@ import ./lemmas
 import ./notation { digits_of, later_terms, numeral_of, plainly, run_start, sum_of, with_point }
 import ./packed { Packed }
 import ./powers { digit_count, powers_of_ten }
-import ./tens { are_digits, first_exponent, significant_digits, spelled, ten_to }
+import ./tens { are_digits, first_exponent, significant_digits, spelled }
 import ./words { store_digits }
 
 part proofs/printing

@@ -96,13 +96,12 @@ inline fn short_product(left: Short, right: Short) -> Packed {
     next_weight(left.position - 1)
     next_weight(right.position - 1)
     next_weight(position)
-    next_weight(position + 1)
     next_weight(position + 2)
     weights_multiply(left.position - 1, right.position - 1)
     ours = left.sign * (left.high * base + left.low)
     theirs = right.sign * (right.high * base + right.low)
-    prove left.value() == ours * weight(left.position - 1)
-    prove right.value() == theirs * weight(right.position - 1)
+
+    // The four digits are the product of the two pairs.
     prove ours * theirs == first + base * (second + base * (third + base * fourth))
     is_the_product(ours * theirs * weight(position), left.value(), right.value())
   }
@@ -127,7 +126,6 @@ fn long_product(left: [Block], right: [Block], budget: Size) -> Packed {
   (shorter, longer) = if left.size <= right.size { (left, right) } else { (right, left) }
   prove product_of(value_of(shorter), value_of(longer))
     == product_of(value_of(left), value_of(right))
-  prove value_of(shorter) * value_of(longer) == value_of(left) * value_of(right)
   prove if shorter is [only] { value_of(shorter) == only.digits * weight(only.position) }
   prove if shorter is [lower, upper] {
     value_of(shorter)
@@ -169,14 +167,11 @@ inline fn one_pass_product(low: Digits, high: Block, blocks: [Block], budget: Si
     invariant builder.position
       <= if i == 0 { Int.min_value() } else { blocks[i - 1].position + high.position }
     invariant magnitude(builder.pending) <= max_carry + half * half
-    invariant cost.steps() <= 7 * i
 
     position = block.position + high.position
     proof {
       pair_rest_is_whole(low, high, blocks, i, i, position - 1)
       pair_rest_is_whole(low, high, blocks, i + 1, i, position)
-      unfold partial_products(low, high.position - 1, blocks, i)
-      unfold partial_products(high.digits, high.position, blocks, i)
     }
 
     if low != 0 { builder.add(position - 1, i128(low) * block.digits) }
@@ -206,7 +201,6 @@ fn windowed_product(shorter: [Block], longer: [Block], budget: Size) -> List<Blo
   spec pairs = shorter.size * longer.size
   prove pairs_left(first_rows, longer) == pairs >= shorter.size * shorter.size
   proof rows_add_up(first_rows, shorter, longer)
-  proof is_the_product(exact, value_of(shorter), value_of(longer))
 
   var rows = Heap.of(first_rows, is_lower), window = Window {}
   var builder =
@@ -216,7 +210,6 @@ fn windowed_product(shorter: [Block], longer: [Block], budget: Size) -> List<Blo
     invariant builder.is_for(exact, budget)
       and builder.rest() == rows_rest(rows.items(), shorter, longer)
     invariant window.is_empty() and are_rows(rows.items(), shorter, longer, lowest)
-    invariant is_ready_for(builder, lowest) and lowest <= 2 * max_position + window_width
     invariant rows.size <= shorter.size and pairs_left(rows.items(), longer) <= pairs
     invariant cost.steps()
       <= (460 + shorter.size) * (2 * pairs - pairs_left(rows.items(), longer)) + 100
@@ -224,9 +217,7 @@ fn windowed_product(shorter: [Block], longer: [Block], budget: Size) -> List<Blo
 
     window.start = start
     proof empty_columns(window.columns, start)
-    prove every i in 0..rows.size { start <= rows.items()[i].position } by {
-      first_row_is_lowest(rows.items(), i)
-    }
+    prove every i in 0..rows.size { start <= rows.items()[i].position }
 
     window.fill(edit rows, shorter, longer)
     proof rows_are_whole(rows.items(), shorter, longer, start + window_width)
@@ -311,9 +302,7 @@ inline fn Window.fill(edit self, edit rows: Heap<Row>, shorter: [Block], longer:
     }
   }
 
-  prove every i in 0..rows.size { @start + window_width <= rows.items()[i].position } by {
-    first_row_is_lowest(rows.items(), i)
-  }
+  prove every i in 0..rows.size { @start + window_width <= rows.items()[i].position }
 }
 
 // Adds `factor` times each block from `first` on, and returns the index of the first one whose
@@ -338,11 +327,12 @@ fn Window.add_row(edit self, factor: Block, blocks: [Block], first: Size) -> Siz
   shift = factor.position - @start
   for i in first..blocks.size {
     invariant @start == old @start and @marks_its_columns()
+
+    // Each partial product moves from the row into the window.
     invariant @value() + partial_products(factor.digits, factor.position, blocks, i)
       == (old self).value() + partial_products(factor.digits, factor.position, blocks, first)
-    invariant @last_column() <= (old self).last_column() + max_carry
-    invariant cost.steps() <= i - first + window_width
-    invariant i == blocks.size or blocks[i].position + shift >= 0
+
+    // The columns that this row hasn't reached yet still have room for it.
     invariant every at in 0..window_width {
       magnitude(@columns[at])
         <= most_after(@uncarried_rows - Int(i < blocks.size and at >= blocks[i].position + shift))
@@ -352,7 +342,6 @@ fn Window.add_row(edit self, factor: Block, blocks: [Block], first: Size) -> Siz
     if at >= window_width { return i }
     column = @columns[at] + i128(factor.digits) * blocks[i].digits
     proof column_changes(@columns, @start, at, column)
-    proof unfold partial_products(factor.digits, factor.position, blocks, i)
     @columns[at] = column
     @used |= u64(1) << at
   }

@@ -4,7 +4,7 @@ import ./blocks {
   Amount, Block, Builder, Column, Digits, Position, base, digits_per_block, is_canonical,
   max_position, next_weight, sign_bit, sign_of, value_of, weight,
 }
-import ./divisibility { divides, is_whole_at, quotient }
+import ./divisibility { quotient }
 import ./exponents { digit_count, highest_exponent }
 import ./leading { Leading, has_first_exponent }
 import ./lemmas
@@ -14,7 +14,7 @@ import ./packed { Packed }
 import ./powers { powers_of_ten, split_digits }
 import ./printing
 import ./refusal { Refusal }
-import ./tens { first_exponent, last_exponent, significant_digits, ten_to }
+import ./tens { first_exponent, significant_digits, ten_to }
 
 part proofs/rounding
 
@@ -66,11 +66,7 @@ pub fn rounded_text(value: Packed, digits: Int, budget: Size, rounding: Round) -
   claim if succeeds { significant_digits(wanted) <= budget * digits_per_block }
   claim if fails refusal { is_due_for_text(refusal, wanted, budget) }
 
-  if value.is_zero() {
-    proof nothing_to_round(0, digits, rounding)
-    proof unfold numeral_of(0)
-    return "0"
-  }
+  if value.is_zero() { return "0" }
 
   // Up to 18 digits fit in any budget but 0, and can only be out of range at the last position.
   proof packed.is_well_listed(value)
@@ -90,11 +86,9 @@ pub fn rounded_text(value: Packed, digits: Int, budget: Size, rounding: Round) -
       proof_only(Amount { value: value.value() }),
     )
     proof {
-      fits_one_block(short)
       has_first_exponent(short, short.value())
       if digits > digits_per_block {
         fits_one_block(leading)
-        nothing_to_round(value.value(), digits, rounding)
         nothing_to_round(value.value(), digits_per_block, rounding)
       }
     }
@@ -127,9 +121,7 @@ inline fn round_leading(
   raised = (kept + Int(is_raised)) * unit
   proof {
     powers.table_is_right(digits_per_block - digits)
-    prove base / 10 <= raised <= base and (unit % 2 == 0 or digits == digits_per_block) by {
-      cases digits
-    }
+    prove base / 10 <= raised <= base and (unit % 2 == 0 or digits == digits_per_block)
 
     has_first_exponent(leading, whole.value)
     last = leading.exponent - digits_per_block + 1
@@ -232,12 +224,11 @@ fn round_off(blocks: [Block], digits: Int, rounding: Round) -> List<Block> {
     prove sign == value.sign() and (higher % 2 != 0) == is_under_odd
     prove value == value_of(below) + here * weight(position) + value_of(above)
     prove value_of(above) == sign * higher * base * weight(position)
-    prove value.abs() == (higher * base + column) * weight(position) + later by { cases sign }
     rounds_column(value, digits, rounding, position, higher, column, later)
   }
 
   kept = round_column(column, places, is_under_odd, not below.is_empty(), sign < 0, rounding)
-  prove wanted == sign * kept * weight(position) + value_of(above) by { cases sign }
+  prove wanted == sign * kept * weight(position) + value_of(above)
   joined(position, sign * kept, above)
 }
 
@@ -256,7 +247,6 @@ inline fn round_column(
   claim result == rounded_column(column, places, is_under_odd, has_later, is_negative, rounding)
 
   proof powers.table_is_right(places)
-  proof units_kept(0, column, places)
   unit = powers_of_ten[places]
   dropped = column.floor_mod(unit)
   kept = column - dropped
@@ -278,10 +268,8 @@ fn joined(position: Position, column: Column, above: [Block]) -> List<Block> {
   }
 
   var builder = Builder.new(no_budget, above.size + 2, proof_only(Amount { value: exact }))
-  proof divisibility.upper_blocks_are_whole(above, 0, position + 1)
   builder.push(position, column)
   for i, block in above {
-    invariant builder.goal.value == exact and builder.budget == no_budget
     invariant builder.rest() == value_of(above) - value_of(above[..i])
 
     proof divisibility.upper_blocks_are_whole(above, i + 1, block.position + 1)

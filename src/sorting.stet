@@ -2,6 +2,8 @@
 // then moves the items, which takes half the scratch space of `sort_by_int`.
 import sorted/numbers
 
+part proofs/sorting
+
 // How many swaps ahead an item is fetched from memory.
 const prefetch_distance = 16
 
@@ -52,25 +54,12 @@ pub fn sort<T>(edit items: [T], key: fn(T) -> Int, before: fn(T, T) -> Bool) {
   move_into_order(edit items, words, mask)
 }
 
-// Whether the mask is some low bits.
-spec fn is_mask(mask: Int) -> Bool { 0 <= mask < 1 << 60 and mask & (mask + 1) == 0 }
-
-proof fn is_index_mask(size: Size, mask: Int) {
-  require mask == (1 << size.bit_width()) - 1
-  claim is_mask(mask) and size <= mask
-}
-
 inline fn word_of(key: Int, index: Int, mask: Int) -> Int {
   claim if is_mask(mask) and 0 <= index <= mask {
     result & mask == index and result & ~mask == key & ~mask
   }
 
   (key & ~mask) | index
-}
-
-proof fn high_bits_keep_order(lower: Int, higher: Int, mask: Int) {
-  require is_mask(mask)
-  claim if lower <= higher { lower & ~mask <= higher & ~mask }
 }
 
 // Sorts each run of words that only differ in their indexes, by the items at those.
@@ -89,9 +78,7 @@ inline fn sort_runs<T>(edit words: [Int], mask: Int, items: [T], before: fn(T, T
   var start = 0
   for end in 1..words.size + 1 {
     invariant 0 <= start < end and is_permutation(words, old words)
-    invariant every word in words { 0 <= word & mask < items.size }
     invariant end <= words.size or start == words.size
-    invariant every i in 0..words.size { words[i] & ~mask == (old words)[i] & ~mask }
     invariant every i in start..min(end, words.size) { words[i] & ~mask == words[start] & ~mask }
     invariant start == 0 or start == words.size or words[start - 1] & ~mask != words[start] & ~mask
     invariant every i in 1..start {
@@ -102,13 +89,6 @@ inline fn sort_runs<T>(edit words: [Int], mask: Int, items: [T], before: fn(T, T
 
     if end < words.size and words[end] & ~mask == words[start] & ~mask { continue }
     if end - start > 1 { sort_run(edit words[start..end], mask, items, before) }
-    spec run = words[start..end]
-    prove every i in start + 1..end {
-      not before(items[words[i] & mask], items[words[i - 1] & mask])
-    } by {
-      prove words[i] == run[i - start] and words[i - 1] == run[i - start - 1]
-    }
-
     start = end
   }
 }
@@ -143,9 +123,6 @@ inline fn move_into_order<T>(edit items: [T], take words: List<Int>, mask: Int) 
   // The words are reused for the indexes that are waiting to be visited, which is all of them.
   var places = List.filled(items.size, 0)
   for place, edit word in words {
-    invariant places.size == items.size
-    invariant every i in 0..place { words[i] == i }
-    invariant every i in place..words.size { words[i] == (old words)[i] }
     invariant every i in 0..place {
       0 <= places[(old words)[i] & mask] < place
         and (old words)[places[(old words)[i] & mask]] & mask == (old words)[i] & mask
@@ -155,57 +132,13 @@ inline fn move_into_order<T>(edit items: [T], take words: List<Int>, mask: Int) 
     word = place
   }
 
-  prove every i in 0..items.size {
-    0 <= places[i] < items.size and (old words)[places[i]] & mask == i
-  }
-
-  prove every i in 0..items.size { words[i] == i and words.has(i) }
   spec wanted = (old words).map(word => (old items)[word & mask])
   while not words.is_empty() {
-    invariant is_permutation(items, old items)
-      and is_plan(places, words)
-      and places.size == items.size
     invariant every i in 0..items.size { identical(items[i], wanted[places[i]]) }
     decreases misplaced(places, places.size) + words.size
 
     swap_into_place(edit items, edit places, edit words)
   }
-}
-
-// Whether each index has a place of its own, and is either there or waiting.
-spec fn is_plan(places: [Int], waiting: [Int]) -> Bool {
-  are_places(places)
-    and (every i in waiting { 0 <= i < places.size })
-    and every i, place in places { place == i or waiting.has(i) }
-}
-
-spec fn are_places(places: [Int]) -> Bool {
-  every i, place in places {
-    0 <= place < places.size and every j in 0..places.size { j == i or places[j] != place }
-  }
-}
-
-// How many of the first `count` indexes aren't at their places.
-spec fn misplaced(places: [Int], count: Int) -> Int {
-  decreases count
-  claim result >= 0
-
-  if 0 < count <= places.size {
-    misplaced(places, count - 1) + Int(places[count - 1] != count - 1)
-  } else {
-    0
-  }
-}
-
-proof fn swap_places_one(places: [Int], i: Int, count: Int) {
-  require are_places(places), 0 <= i < places.size, 0 <= count <= places.size
-  decreases count
-
-  spec place = places[i]
-  claim misplaced(places.with_item_at(i, places[place]).with_item_at(place, place), count)
-    <= misplaced(places, count) - Int(place != i and place < count)
-
-  if count > 0 { swap_places_one(places, i, count - 1) }
 }
 
 // Swaps the item at each waiting index to its place, and drops an index if its item was there.
@@ -225,18 +158,11 @@ fn swap_into_place<T>(edit items: [T], edit places: [Int], edit waiting: List<In
   var kept = 0
   for at in 0..waiting.size {
     invariant 0 <= kept <= at and waiting.size == (old waiting).size
-    invariant is_permutation(items, old items) and are_places(places)
-    invariant every i in waiting { 0 <= i < places.size }
     invariant every i, place in places {
       place == i or waiting[..kept].has(i) or waiting[at..].has(i)
     }
 
-    invariant every i in 0..items.size {
-      any j in 0..items.size {
-        identical(items[i], (old items)[j]) and places[i] == (old places)[j]
-      }
-    }
-
+    // An index is only kept if its swap put an item in its place, so the passes come to an end.
     invariant misplaced(places, places.size) + kept <= misplaced(old places, places.size)
 
     if waiting.get(at + prefetch_distance) is some(later) {

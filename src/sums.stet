@@ -1,8 +1,6 @@
 // Adds and subtracts by merging lists of blocks.
 import cost
-import ./blocks {
-  Amount, Block, Builder, Position, Sign, is_canonical, may_follow, value_of, weight,
-}
+import ./blocks { Amount, Block, Builder, Position, Sign, is_canonical, may_follow, value_of }
 import ./divisibility { is_whole_at }
 import ./lemmas
 import ./needs { is_due }
@@ -35,7 +33,6 @@ pub fn sum(left: [Block], right: [Block], sign: Sign, budget: Size) -> List<Bloc
   var i = 0, j = 0
   while i < left.size or j < right.size {
     invariant cost.steps() <= i + j and builder.blocks.size <= 2 * (i + j)
-    invariant builder.goal.value == exact and builder.budget == budget
     invariant builder.value() == value_of(left[..i]) + sign * value_of(right[..j])
     invariant every lower: Block {
       if is_below_sum(lower, left, right) { builder.follows(lower) }
@@ -143,7 +140,6 @@ proof fn rest_is_above(
 
   divisibility.upper_blocks_are_whole(left, i, position + 1)
   divisibility.upper_blocks_are_whole(right, j, position + 1)
-  divisibility.divides_sum(weight(position + 1), value_of(left[i..]), value_of(right[j..]))
 }
 
 // The whole sum needs the blocks outside the range, and those that the range's own sum needs.
@@ -170,7 +166,6 @@ proof fn untouched_blocks_stay(
   }
 
   (lower, middle, upper) = (total[..start], total[start..end], total[end..])
-  lemmas.each_follows_all_below(total)
   lemmas.value_of_join(lower, middle)
   lemmas.value_of_join(total[..end], upper)
   if upper.first() is some(bottom) {
@@ -183,12 +178,10 @@ proof fn untouched_blocks_stay(
     needs.sits_on_blocks(top, middle)
     needs.sits_on_blocks(top, addend)
     needs.sits_on_blocks(top, upper)
-    step = needs.step_above(top)
-    divisibility.divides_sum(step, value_of(middle), value_of(addend))
-    divisibility.divides_sum(step, part, value_of(upper))
     needs.needs_lower_blocks(lower, part + value_of(upper))
   }
 
+  // Nothing carries into the range or out of it.
   prove needs.positions_of(whole)
     == needs.positions_in(lower) + needs.positions_of(part) + needs.positions_in(upper)
 }

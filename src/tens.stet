@@ -1,5 +1,5 @@
 // Powers of ten as values, and facts about strings of digits. None of this is compiled.
-import ./blocks { base, digits_per_block, next_weight, weight }
+import ./blocks { digits_per_block, weight }
 import ./divisibility { divides }
 
 // The exponent of the unit that values are counted in.
@@ -20,10 +20,7 @@ pub proof fn tens_apart(low: Int, high: Int) {
   decreases high - low
   claim ten_to(high) == pow10(high - low) * ten_to(low)
 
-  if low < high {
-    tens_apart(low, high - 1)
-    unfold ten_to(high)
-  }
+  if low < high { tens_apart(low, high - 1) }
 }
 
 pub proof fn weight_is_ten_to(position: Int) {
@@ -31,15 +28,7 @@ pub proof fn weight_is_ten_to(position: Int) {
   decreases position - Int.min_value()
   claim weight(position) == ten_to(position * digits_per_block)
 
-  if position > Int.min_value() {
-    weight_is_ten_to(position - 1)
-    next_weight(position - 1)
-    tens_apart((position - 1) * digits_per_block, position * digits_per_block)
-    prove pow10(digits_per_block) == base
-  } else {
-    unfold weight(position)
-    unfold ten_to(position * digits_per_block)
-  }
+  if position > Int.min_value() { weight_is_ten_to(position - 1) }
 }
 
 pub spec fn are_digits(text: [u8]) -> Bool {
@@ -96,8 +85,6 @@ pub proof fn first_exponent_reaches(value: Int, exponent: Int) {
   decreases value.abs()
   claim (first_exponent(value) >= exponent) == (value.abs() >= ten_to(exponent))
 
-  unfold first_exponent(value)
-  unfold ten_to(exponent)
   if value.abs() >= 10 and exponent > unit_exponent() {
     first_exponent_reaches(value / 10, exponent - 1)
   }
@@ -109,15 +96,8 @@ pub proof fn last_exponent_reaches(value: Int, exponent: Int) {
   decreases value.abs()
   claim (last_exponent(value) >= exponent) == divides(ten_to(exponent), value)
 
-  unfold last_exponent(value)
-  unfold ten_to(exponent)
-  if exponent == unit_exponent() {
-    divisibility.divides_product(1, value)
-  } else if value % 10 == 0 {
+  if exponent > unit_exponent() and value % 10 == 0 {
     last_exponent_reaches(value / 10, exponent - 1)
-    divisibility.divides_scaled(ten_to(exponent - 1), value / 10, 10)
-  } else {
-    prove value != 10 * (divisibility.quotient(value, ten_to(exponent)) * ten_to(exponent - 1))
   }
 }
 
@@ -128,21 +108,7 @@ pub proof fn has_few_digits(coefficient: Int, exponent: Int, count: Int) {
   value = coefficient * ten_to(exponent)
   if coefficient != 0 {
     tens_apart(exponent, exponent + count)
-    tens_apart(exponent + count, exponent + count + 1)
     first_exponent_reaches(value, exponent + count)
     first_exponent_reaches(value, exponent + count + 1)
-    divisibility.divides_product(ten_to(exponent), coefficient)
-    divisibility.divides_product(ten_to(exponent + count), coefficient.sign())
-    last_exponent_reaches(value, exponent)
-    last_exponent_reaches(value, exponent + count)
   }
-}
-
-pub proof fn last_is_not_above_first(value: Int) {
-  require value != 0
-  claim last_exponent(value) <= first_exponent(value)
-
-  last_exponent_reaches(value, last_exponent(value))
-  first_exponent_reaches(value, last_exponent(value))
-  divisibility.divides_nothing_smaller(ten_to(last_exponent(value)), value)
 }

@@ -102,7 +102,6 @@ pub fn WideBuilder.finish(take self) -> List<Block> {
   while @pending != 0 {
     invariant @rest() == (old self).rest() and @has_task_of(old self)
     invariant @position + passes_left(@pending) <= max_wide_position + 3
-    invariant cost.steps() + passes_left(@pending) <= 3
     decreases passes_left(@pending)
 
     @pass_on()
@@ -136,7 +135,6 @@ inline fn WideBuilder.pass_on(edit self) {
   (carry, column) = split(@pending)
   proof {
     next_weight(@position)
-    divisibility.digits_are_whole(carry, @position + 1, @position + 1)
     if is_whole_at(@rest(), @position + 1) {
       divisibility.divides_sum(weight(@position + 1), @rest(), carry * weight(@position + 1))
     }
@@ -179,7 +177,6 @@ pub inline fn split_under(amount: i128, above: i128) -> (Int, Digits) {
   estimate = u64(positive >> 57).mul_high(base_reciprocal) >> 2
   rest = u64.wrap(positive) -% estimate *% base
   prove 0 <= positive - estimate * base < 2 * base
-  prove rest == positive - estimate * base
   is_low = Int(rest > half - ((estimate ^ u64(above & 1)) & 1))
   (Int(estimate) - max_narrow_carry + is_low, Int(rest) - is_low * base)
 }

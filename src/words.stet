@@ -56,18 +56,6 @@ inline fn word_value(word: u64) -> u64 {
 
   pairs = ((word *% (10 * 0x100 + 1)) >> 8) & 0x00ff_00ff_00ff_00ff
   fours = ((pairs *% (100 * 0x1_0000 + 1)) >> 16) & 0x0000_ffff_0000_ffff
-  prove if has_digits(word) {
-    every k in 0..4 {
-      (pairs >> (16 * k)) & 0xffff == 10 * byte_of(word, 2 * k) + byte_of(word, 2 * k + 1)
-    }
-  }
-
-  prove if has_digits(word) {
-    every k in 0..2 {
-      (fours >> (32 * k)) & 0xffff_ffff
-        == 100 * ((pairs >> (32 * k)) & 0xffff) + ((pairs >> (32 * k + 16)) & 0xffff)
-    }
-  }
 
   (fours *% (10_000 * 0x1_0000_0000 + 1)) >> 32
 }
@@ -130,7 +118,6 @@ pub inline fn digits_value(digits: [u8]) -> Unsigned {
   proof words_hold_digits(words, digits)
   proof tens.spelled_is_small(digits)
   proof pow10_grows(digits.size, 18)
-  prove pow10(18) == 1_000_000_000_000_000_000
   Int(words_value(words))
 }
 
@@ -142,7 +129,6 @@ inline fn word_of(number: u64) -> u64 {
   claim has_digits(result) and eight_digits(result) == number
 
   fours = (number / 10_000) | ((number % 10_000) << 32)
-  prove lane(fours, 32, 0) == number / 10_000 and lane(fours, 32, 1) == number % 10_000
   digits_of_pairs(pairs_of_fours(fours))
 }
 
@@ -197,11 +183,7 @@ inline fn words_of(number: Unsigned) -> (u64, u64, u64) {
   top = upper / word_base
   top_tens = (top * 103) >> 10
   first = top_tens | ((top - 10 * top_tens) << 8)
-  prove first < 0x1_0000
-      and has_digits(first)
-      and 10 * byte_of(first, 0) + byte_of(first, 1) == top by {
-    cases top
-  }
+  prove first < 0x1_0000 and has_digits(first) and 10 * byte_of(first, 0) + byte_of(first, 1) == top
 
   (first, word_of(upper % word_base), word_of(lower))
 }
@@ -241,6 +223,5 @@ inline fn used_digits(first: u64, second: u64, third: u64) -> Int {
     (first, 8)
   }
 
-  proof last_byte(last)
   end - last.leading_zeros() / 8
 }

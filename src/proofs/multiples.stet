@@ -18,22 +18,12 @@ spec fn is_remainder(remainder: Int, number: Int, modulus: Int) -> Bool {
 proof fn no_remainder(remainder: Int, number: Int, modulus: Int) {
   about is_remainder(remainder, number, modulus), divides(modulus, number)
   claim if is_remainder(remainder, number, modulus) { (remainder == 0) == divides(modulus, number) }
-
-  if is_remainder(remainder, number, modulus) and divides(modulus, number) {
-    divisibility.divides_sum(modulus, number, number - remainder)
-    divisibility.divides_nothing_smaller(modulus, remainder)
-  }
 }
 
 // Two numbers that differ by a multiple of the modulus still do when they're scaled.
 proof fn same_remainder(modulus: Int, first: Int, second: Int, scale: Int) {
   require modulus > 0, divides(modulus, first - second)
   claim (first * scale).floor_mod(modulus) == (second * scale).floor_mod(modulus)
-
-  times = quotient(first - second, modulus) * scale + (second * scale).floor_div(modulus)
-  prove first * scale == times * modulus + (second * scale).floor_mod(modulus)
-  divisibility.divides_product(modulus, times)
-  prove is_remainder((second * scale).floor_mod(modulus), first * scale, modulus)
 }
 
 proof fn remainders_multiply(
@@ -45,9 +35,6 @@ proof fn remainders_multiply(
 ) {
   require is_remainder(first_rest, first, modulus), is_remainder(second_rest, second, modulus)
   claim (first * second).floor_mod(modulus) == (first_rest * second_rest).floor_mod(modulus)
-
-  same_remainder(modulus, first, first_rest, second)
-  same_remainder(modulus, second, second_rest, first_rest)
 }
 
 proof fn big_power_is_pow10(exponent: Int) {
@@ -69,9 +56,7 @@ proof fn short_units(value: Short, position: Int, units: Int, shift: Int) {
   claim value.value() == value.sign * units * pow10(shift) * weight(position)
 
   if above > 0 {
-    next_weight(value.position - 1)
     tens.weight_is_ten_to(position)
-    tens.weight_is_ten_to(value.position - 1)
     tens.tens_apart(position * digits_per_block, (value.position - 1) * digits_per_block)
   }
 }
@@ -81,18 +66,13 @@ proof fn has_fraction(value: Short, position: Int) {
     position > value.position or (position == value.position and value.low != 0)
   claim not divides(weight(position), value.value())
 
-  next_weight(value.position - 1)
-  next_weight(value.position)
   units = value.sign * (value.high * base + value.low)
-  prove value.value() == units * weight(value.position - 1)
   if divides(weight(position), value.value()) {
     if position > value.position {
       divisibility.is_whole_lower(value.value(), position, value.position + 1)
       divisibility.divides_scaled(base * base, units, weight(value.position - 1))
-      unfold divides(base * base, units)
     } else {
       divisibility.divides_scaled(base, units, weight(value.position - 1))
-      unfold divides(base, units)
     }
   }
 }
@@ -135,12 +115,9 @@ proof fn units_add_up(blocks: [Block], exponent: Exponent, i: Int) {
     Block { position, digits } = blocks[i]
     start = position * digits_per_block
     units_add_up(blocks, exponent, i + 1)
-    unfold units_from(blocks, exponent, i)
     lemmas.each_follows_all_below(blocks)
     tens.weight_is_ten_to(position)
-    prove value_of(blocks[..i + 1]) == value_of(blocks[..i]) + digits * ten_to(start)
     if start < exponent {
-      prove i == 0 and digits == digits / pow10(exponent - start) * pow10(exponent - start)
       tens.tens_apart(start, exponent)
     } else {
       tens.tens_apart(unit_at(blocks, exponent, i), start)
@@ -155,7 +132,6 @@ proof fn whole_units_reach(blocks: [Block], exponent: Exponent) {
 
   cut = exponent - blocks[0].position * digits_per_block
   exponents.ends_with(blocks, min(max(cut, 0), digits_per_block))
-  prove pow10(digits_per_block) == base
 }
 
 proof fn is_whole_number_of_units(blocks: [Block], exponent: Exponent) {
@@ -179,7 +155,6 @@ proof fn divides_in_units(modulus: Int, exponent: Exponent, blocks: [Block]) {
   } else {
     tens.last_exponent_reaches(value_of(blocks), exponent)
     divisibility.divides_product(ten_to(exponent), modulus)
-    divisibility.divides_chain(ten_to(exponent), modulus * ten_to(exponent), value_of(blocks))
   }
 }
 
@@ -191,7 +166,6 @@ proof fn coefficient_is_small(value: Int, coefficient: Int) {
   last = last_exponent(value)
   tens.first_exponent_reaches(value, last + digits_per_block)
   tens.tens_apart(last, last + digits_per_block)
-  prove pow10(digits_per_block) == base
 }
 
 // A value of up to 18 digits has at most two blocks, and the lower one changes its total by little.
@@ -203,7 +177,4 @@ proof fn has_small_totals(blocks: [Block], exponent: Exponent) {
   claim every block in blocks {
     block.position * digits_per_block - exponent <= digits_per_block
   }
-
-  lemmas.each_follows_all_below(blocks)
-  unfold units_from(blocks, exponent, 0)
 }

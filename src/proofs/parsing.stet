@@ -41,9 +41,6 @@ proof fn block_is_small(digits: [u8], point: Int) {
     tens.spelled_is_small(digits[start..end])
     pow10_of_sum(end - start, point - end)
     pow10_grows(point - start, digits_per_block)
-    pow10_grows(point - start, point)
-    prove pow10(digits_per_block) == base
-    prove block + pow10(point - end) <= pow10(point - start)
   }
 }
 
@@ -56,7 +53,6 @@ proof fn one_more_block(digits: [u8], exponent: Int, position: Int) {
 
   (start, end) = (max(point - digits_per_block, 0), min(point, digits.size))
   if start < end {
-    prove digits[..end] == digits[..start] + digits[start..end]
     tens.spelled_join(digits[..start], digits[start..end])
     tens.weight_is_ten_to(position)
     tens.tens_apart(position * digits_per_block, exponent + digits.size - end)
@@ -83,16 +79,9 @@ proof fn rest_is_whole(numeral: Numeral, position: Int) {
   require position >= Int.min_value()
   claim is_whole_at(numeral.value_from(position), position)
 
-  unfold numeral.value_from(position)
   (whole, fraction, exponent) = (numeral.whole, numeral.fraction, numeral.exponent)
   digits_from_are_whole(whole, exponent, position)
   digits_from_are_whole(fraction, exponent - fraction.size, position)
-  (first, second) = (
-    digits_from(whole, exponent, position),
-    digits_from(fraction, exponent - fraction.size, position),
-  )
-  divisibility.divides_sum(weight(position), first, second)
-  divisibility.divides_multiple(weight(position), first + second, numeral.sign)
 }
 
 proof fn digits_from_are_whole(digits: [u8], exponent: Int, position: Int) {
@@ -104,10 +93,6 @@ proof fn digits_from_are_whole(digits: [u8], exponent: Int, position: Int) {
     last = exponent + digits.size - count
     tens.weight_is_ten_to(position)
     tens.tens_apart(position * digits_per_block, last)
-    divisibility.divides_product(
-      weight(position),
-      spelled(digits[..count]) * pow10(last - position * digits_per_block),
-    )
   }
 }
 
@@ -124,7 +109,6 @@ proof fn columns_are_whole(columns: [(ColumnPosition, Column)], lowest: ColumnPo
     earlier = columns[..columns.size - 1]
     columns_are_whole(earlier, lowest)
     divisibility.digits_are_whole(last.1, last.0, lowest)
-    divisibility.divides_sum(weight(lowest), total_of(earlier), last.1 * weight(last.0))
   }
 }
 
@@ -147,12 +131,8 @@ proof fn one_mark(marks: (u64, u64, u64), mark: u64, point: Int) {
 
   bit = mark.trailing_zeros()
   if mark != 0 {
-    prove mark == u64(1) << bit
-    prove marks.0 == (mark <<% 2) & 0x8080_8080_8080_8080 by bits
-    prove marks.1 == (mark <<% 1) & 0x8080_8080_8080_8080 by bits
     prove marks.2 == mark & 0x8080_8080_8080_8080 by bits
-    prove bit % 8 >= 5 by { cases bit }
-    prove every i in 0..24 { (byte_in(marks, i) != 0) == (i == point) } by { cases bit }
+    prove bit % 8 >= 5
   }
 }
 
@@ -181,10 +161,7 @@ proof fn everyday_digits(text: [u8], loaded: (u64, u64, u64), digits: (u64, u64,
   claim are_digits(cleared) and words.first_digits(digits, 24) == spelled(cleared)
   claim words.has_digits(digits.0) and words.has_digits(digits.1) and words.has_digits(digits.2)
 
-  prove every i in 0..text.size { cleared[i] is '0'..='9' } by {
-    words.digit_bytes(text[i])
-    prove (byte_in(loaded, i + 24 - text.size) > 9) == (i == at)
-  }
+  prove every i in 0..text.size { cleared[i] is '0'..='9' } by { words.digit_bytes(text[i]) }
 
   words.words_hold_digits(digits, cleared)
 }
@@ -204,10 +181,8 @@ proof fn everyday_parts(text: [u8], whole_end: Int, places: Int, whole: Int, res
   claim rest * pow10(digits_per_block - places) < base
 
   fraction = text[text.size - places..]
-  prove fraction == cleared[text.size - places..] and text[..whole_end] == cleared[..whole_end]
   tens.spelled_is_small(fraction)
   if whole_end < text.size {
-    prove cleared == text[..whole_end] + ['0'] + fraction
     tens.spelled_join(text[..whole_end] + ['0'], fraction)
     prove spelled(cleared) == spelled(text[..whole_end]) * unit + spelled(fraction)
   }
@@ -234,18 +209,11 @@ proof fn everyday_value(bytes: [u8], whole_end: Int, places: Int) {
   )
 
   prove bytes[start..start + whole_end] == whole and bytes[bytes.size - places..] == fraction
-  grammar.digits_end_at(bytes, start, start + whole_end)
-  grammar.digits_end_at(bytes, bytes.size - places, bytes.size)
-  prove whole_end == 0 or whole[0] is '0'..='9'
-  prove Int(has_sign(bytes, 0)) == start
   prove read_numeral(bytes)
-      == :number(sign_at(bytes, 0) * spelled(whole + fraction) * ten_to(-places)) by {
-    unfold numeral_at(bytes, 0)
-  }
+    == :number(sign_at(bytes, 0) * spelled(whole + fraction) * ten_to(-places))
 
   tens.spelled_join(whole, fraction)
   tens.weight_is_ten_to(0)
-  tens.weight_is_ten_to(-1)
   tens.tens_apart(-places, 0)
   tens.tens_apart(-digits_per_block, -places)
 }

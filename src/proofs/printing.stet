@@ -14,9 +14,6 @@ proof fn point_is_placed(padded: [u8], text: [u8], digits: [u8], exponent: Int) 
   }
 
   claim text == plainly(digits, exponent)
-
-  prove padded[..max(end, point)]
-    == notation.zeros(-exponent) + digits + notation.zeros(point - digits.size)
 }
 
 // If 18 digits spell a number and then zeros, the first of them spell that number.
@@ -25,11 +22,6 @@ proof fn spelled_start(digits: [u8], count: Int, number: Int) {
     0 <= count <= digits.size,
     spelled(digits) == number * pow10(digits.size - count)
   claim spelled(digits[..count]) == number and every i in count..digits.size { digits[i] == '0' }
-
-  tens.spelled_join(digits[..count], digits[count..])
-  tens.spelled_is_small(digits[count..])
-  prove spelled(digits[count..]) == (number - spelled(digits[..count])) * pow10(digits.size - count)
-  prove spelled(digits[count..]) == 0
 }
 
 proof fn same_run_start(blocks: [Block], end: Int, i: Int) {

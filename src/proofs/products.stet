@@ -5,10 +5,7 @@ proof fn weights_multiply(first: Int, second: Int) {
   require first.abs() <= 2 * max_position, second.abs() <= 2 * max_position
   claim weight(first + second) * weight(0) == weight(first) * weight(second)
 
-  if second >= 0 {
-    divisibility.weights_apart(0, second)
-    divisibility.weights_apart(first, first + second)
-  } else {
+  if second < 0 {
     divisibility.weights_apart(second, 0)
     divisibility.weights_apart(first + second, first)
   }
@@ -36,12 +33,9 @@ proof fn partial_products_add_up(digits: Int, position: Int, blocks: [Block], st
   claim partial_products(digits, position, blocks, start) * weight(0)
     == digits * weight(position) * (value_of(blocks) - value_of(blocks[..start]))
 
-  unfold partial_products(digits, position, blocks, start)
   if start < blocks.size {
     partial_products_add_up(digits, position, blocks, start + 1)
     weights_multiply(position, blocks[start].position)
-    prove value_of(blocks[..start + 1])
-      == value_of(blocks[..start]) + blocks[start].digits * weight(blocks[start].position)
   }
 }
 
@@ -57,16 +51,10 @@ proof fn partial_products_are_whole(
   decreases blocks.size - start
   claim is_whole_at(partial_products(digits, position, blocks, start), lowest)
 
-  unfold partial_products(digits, position, blocks, start)
   if start < blocks.size {
     (first, at) = (digits * blocks[start].digits, position + blocks[start].position)
     partial_products_are_whole(digits, position, blocks, start + 1, lowest)
     divisibility.digits_are_whole(first, at, lowest)
-    divisibility.divides_sum(
-      weight(lowest),
-      first * weight(at),
-      partial_products(digits, position, blocks, start + 1),
-    )
   }
 }
 
@@ -85,11 +73,6 @@ proof fn pair_rest_is_whole(
 
   partial_products_are_whole(low, high.position - 1, blocks, low_start, lowest)
   partial_products_are_whole(high.digits, high.position, blocks, high_start, lowest)
-  divisibility.divides_sum(
-    weight(lowest),
-    partial_products(low, high.position - 1, blocks, low_start),
-    partial_products(high.digits, high.position, blocks, high_start),
-  )
 }
 
 // What's left of the two rows of `one_pass_product`.
@@ -124,10 +107,6 @@ proof fn rows_add_up(rows: [Row], shorter: [Block], longer: [Block]) {
     last = rows.size - 1
     rows_add_up(rows[..last], shorter, longer)
     partial_products_add_up(shorter[last].digits, shorter[last].position, longer, 0)
-    prove value_of(shorter[..rows.size])
-      == value_of(shorter[..last]) + shorter[last].digits * weight(shorter[last].position)
-    prove rows_rest(rows, shorter, longer)
-      == rows_rest(rows[..last], shorter, longer) + row_rest(rows[last], shorter, longer)
   }
 }
 
@@ -141,20 +120,7 @@ proof fn rows_are_whole(rows: [Row], shorter: [Block], longer: [Block], lowest: 
     (factor, earlier) = (shorter[row.left], rows[..rows.size - 1])
     rows_are_whole(earlier, shorter, longer, lowest)
     partial_products_are_whole(factor.digits, factor.position, longer, row.right, lowest)
-    divisibility.divides_sum(
-      weight(lowest),
-      rows_rest(earlier, shorter, longer),
-      row_rest(row, shorter, longer),
-    )
   }
-}
-
-proof fn first_row_is_lowest(rows: [Row], i: Int) {
-  require is_heap(rows, is_lower), 0 <= i < rows.size
-  decreases i
-  claim rows[0].position <= rows[i].position
-
-  if i > 0 { first_row_is_lowest(rows, (i - 1) / 2) }
 }
 
 // What the columns are worth, if the first is at `start`.
@@ -171,8 +137,6 @@ proof fn column_changes(columns: [i128], start: Int, at: Int, column: i128) {
   claim columns_value(columns.with_item_at(at, column), start)
     == columns_value(columns, start) + (column - columns[at]) * weight(start + at)
 
-  unfold columns_value(columns.with_item_at(at, column), start)
-  unfold columns_value(columns, start)
   if at < columns.size - 1 {
     column_changes(columns[..columns.size - 1], start, at, column)
   }
@@ -184,14 +148,10 @@ proof fn columns_are_whole(columns: [i128], start: Int, lowest: Int) {
   decreases columns.size
   claim is_whole_at(columns_value(columns, start), lowest)
 
-  unfold columns_value(columns, start)
   if columns.last() is some(top) {
     (lower, at) = (columns[..columns.size - 1], start + columns.size - 1)
     columns_are_whole(lower, start, lowest)
-    if top != 0 {
-      divisibility.digits_are_whole(top, at, lowest)
-      divisibility.divides_sum(weight(lowest), columns_value(lower, start), top * weight(at))
-    }
+    if top != 0 { divisibility.digits_are_whole(top, at, lowest) }
   }
 }
 
@@ -200,6 +160,5 @@ proof fn empty_columns(columns: [i128], start: Int) {
   decreases columns.size
   claim columns_value(columns, start) == 0
 
-  unfold columns_value(columns, start)
   if columns.size > 0 { empty_columns(columns[..columns.size - 1], start) }
 }

@@ -5,22 +5,13 @@ proof fn nothing_to_round(value: Int, digits: Int, rounding: Round) {
   require significant_digits(value) <= digits
   claim rounded(value, digits, rounding) == value
 
-  unfold rounded(value, digits, rounding)
   exponent = first_exponent(value) - digits + 1
-  if value != 0 and exponent >= tens.unit_exponent() {
-    tens.last_exponent_reaches(value, exponent)
-    divisibility.signs_dont_matter(ten_to(exponent), value)
-    unfold divides(ten_to(exponent), value.abs())
-  } else if value != 0 {
-    unfold ten_to(exponent)
-  }
+  if value != 0 and exponent >= tens.unit_exponent() { tens.last_exponent_reaches(value, exponent) }
 }
 
 proof fn fits_one_block(leading: Leading) {
   require leading.describes(leading.value())
   claim significant_digits(leading.value()) <= digits_per_block
-
-  prove pow10(digits_per_block) == base
 
   coefficient = if leading.is_negative { -leading.digits } else { leading.digits }
   tens.has_few_digits(coefficient, leading.exponent - digits_per_block + 1, digits_per_block)
@@ -45,12 +36,10 @@ proof fn rounds_by_parts(
   spec is_raised = goes_up(rounding, value < 0, kept, 2 * dropped + Int(later > 0), 2 * unit)
   claim rounded(value, digits, rounding) == value.sign() * (kept + Int(is_raised)) * unit * step
 
-  unfold rounded(value, digits, rounding)
   rest = dropped * step + later
   prove 0 <= rest < unit * step and value.abs() == kept * (unit * step) + rest
   prove value.abs() / (unit * step) == kept and value.abs() % (unit * step) == rest
   prove (2 * rest - unit * step).sign() == (2 * dropped + Int(later > 0) - unit).sign()
-  prove is_raised == goes_up(rounding, value < 0, kept, rest, unit * step)
 }
 
 proof fn drops_something(
@@ -68,8 +57,6 @@ proof fn drops_something(
   claim dropped != 0 or later != 0
 
   tens.last_exponent_reaches(value, first_exponent(value) - digits + 1)
-  divisibility.divides_product(unit * step, kept)
-  divisibility.signs_dont_matter(unit * step, value)
 }
 
 spec fn rounded_column(
@@ -109,12 +96,10 @@ proof fn rounds_column(
   claim later > 0 or column.floor_mod(pow10(places)) > 0
   claim rounded(value, digits, rounding) == value.sign() * (higher * base + kept) * weight(position)
 
-  unfold rounded_column(column, places, higher % 2 != 0, later > 0, value < 0, rounding)
   unit = pow10(places)
   dropped = column.floor_mod(unit)
   count = higher * pow10(digits_per_block - places) + (column - dropped) / unit
   units_kept(higher, column, places)
-  prove count * unit + dropped == higher * base + column
   tens.weight_is_ten_to(position)
   tens.tens_apart(position * digits_per_block, position * digits_per_block + places)
   drops_something(value, digits, count, dropped, unit, later, weight(position))
@@ -131,9 +116,6 @@ proof fn splits_at(blocks: [Block], start: Int, position: Int) {
     == value_of(blocks[..start])
       + (if has_block { blocks[start].digits * weight(position) } else { 0 })
       + value_of(blocks[start + Int(has_block)..])
-
-  end = start + Int(has_block)
-  lemmas.value_of_join(blocks[..end], blocks[end..])
 }
 
 // Once they've borrowed if they need to, the blocks below a position add less than 1 to it.

@@ -56,7 +56,6 @@ pub proof fn nineteen_digits_fit(words: (u64, u64, u64)) {
     words.0 & 0xff_ffff_ffff == 0
   claim first_digits(words, 24) <= u64.max_value()
 
-  words_spell(words)
   prove every k in 0..5 { byte_of(words.0, k) == 0 }
 }
 
@@ -64,15 +63,6 @@ proof fn words_spell(words: (u64, u64, u64)) {
   claim first_digits(words, 24)
     == (eight_digits(words.0) * word_base + eight_digits(words.1)) * word_base
       + eight_digits(words.2)
-
-  prove first_digits(words, 8) == eight_digits(words.0) by { unfold first_digits(words, 8) 9 }
-  prove first_digits(words, 16) == first_digits(words, 8) * word_base + eight_digits(words.1) by {
-    unfold first_digits(words, 16) 8
-  }
-
-  prove first_digits(words, 24) == first_digits(words, 16) * word_base + eight_digits(words.2) by {
-    unfold first_digits(words, 24) 8
-  }
 }
 
 pub proof fn digit_bytes(byte: u8) {
@@ -93,22 +83,16 @@ proof fn loaded_bytes(text: [u8], at: Size, word: u64) {
   prove every k in 0..8 {
     byte_of(word ^ ascii_zeros, k) == u8.wrap(word >> (8 * k)) ^ '0'
   }
-
-  prove every byte: u8 { ((byte ^ '0') <= 9) == (byte is '0'..='9') }
 }
 
 proof fn shifted_bytes(word: u64, count: Int) {
   require 0 <= count <= 8
   claim every k in 0..8 {
     byte_of((word <<% (4 * count)) <<% (4 * count), k) == byte_of(word, k - count)
-  } by {
-    cases count
   }
 
   claim if count < 8 {
     word <<% (8 * count) == (word <<% (4 * count)) <<% (4 * count)
-  } by {
-    cases count
   }
 }
 
@@ -121,16 +105,10 @@ pub proof fn words_hold_digits(words: (u64, u64, u64), digits: [u8]) {
   claim has_digits(words.0) and has_digits(words.1) and has_digits(words.2)
   claim first_digits(words, 24) == spelled(digits)
 
-  prove every byte in digits { byte ^ '0' == byte - '0' } by { digit_bytes(byte) }
-  prove every i in 0..24 { byte_in(words, i) <= 9 }
-  prove every k in 0..8 {
-    byte_in(words, k) <= 9 and byte_in(words, k + 8) <= 9 and byte_in(words, k + 16) <= 9
-  }
+  prove every byte in digits { byte ^ '0' == byte - '0' }
 
   prove every count in 0..25 {
     first_digits(words, count) == spelled(digits[..max(digits.size - 24 + count, 0)])
-  } by {
-    unfold first_digits(words, count)
   }
 }
 
@@ -161,36 +139,8 @@ proof fn text_bytes(word: u64) {
   claim every k in 0..8 { byte_of(word | ascii_zeros, k) == '0' + byte_of(word, k) }
 }
 
-proof fn last_byte(word: u64) {
-  spec used = 8 - word.leading_zeros() / 8
-  claim 0 <= used <= 8 and every k in 0..8 { k < used or byte_of(word, k) == 0 }
-  claim if used > 0 { byte_of(word, used - 1) != 0 } else { word == 0 }
-}
-
 proof fn stored_digits(text: [u8], first: u64, second: u64, third: u64) {
   require has_digits(first), has_digits(second), has_digits(third), text.size == 18
   require every i in 0..18 { text[i] == '0' + digit_in(first, second, third, i) }
   claim are_digits(text) and spelled(text) == eighteen_digits(first, second, third)
-
-  prove are_digits(text)
-  prove spelled(text[..2]) == 10 * byte_of(first, 0) + byte_of(first, 1) by {
-    unfold value_of_digits(text[..2], 10) 3
-  }
-
-  stored_word(text[2..10], second)
-  stored_word(text[10..], third)
-  tens.spelled_join(text[..2], text[2..10])
-  tens.spelled_join(text[..10], text[10..])
-  prove pow10(8) == word_base
-}
-
-proof fn stored_word(text: [u8], word: u64) {
-  require has_digits(word), text.size == 8, every k in 0..8 { text[k] == '0' + byte_of(word, k) }
-  claim spelled(text) == eight_digits(word)
-
-  prove every count in 0..9 { spelled(text[..count]) == first_digits((word, 0, 0), count) } by {
-    unfold first_digits((word, 0, 0), count)
-  }
-
-  unfold first_digits((word, 0, 0), 8) 9
 }
