@@ -62,8 +62,33 @@ fn check_column() {
   })
 }
 
+// No claim limits the steps of these calls, so they're tried on what's worst for them.
+fn check_worst_cases() {
+  check("sort 200,000 values that all have the same key", () => {
+    var column = List.filled_by(200_000, i => near_huge(i * 7919 % 200_000))
+    SparseDecimal.sort(edit column)
+    column.size.all_below(i => column[i] == near_huge(i))
+  })
+
+  check("add up a million terms that fall, and then cancel", () => {
+    terms = List.filled_by(500_000, i => "1e{(500_000 - i) * 1_000_000_000_000}")
+    SparseDecimal.parse_sum("{terms.join(" + ")} - {terms.join(" - ")}", 0).is_zero()
+  })
+
+  // Each of the 10,000 terms leaves a remainder of 1.
+  check("test 10,000 wide gaps against a divisor of 100 digits", () => {
+    value = series(10_000, 100_000_000_000_000)
+    divisor = SparseDecimal.parse("9".repeat(100), budget)
+    exact = value.minus(SparseDecimal.from_int(10_000, 1), budget)
+    exact.is_multiple_of(divisor) and not value.is_multiple_of(divisor)
+  })
+}
+
+fn near_huge(offset: Int) -> SparseDecimal { SparseDecimal.parse_sum("1e1000000000 + {offset}", 2) }
+
 fn main() {
   check_sparse_values()
   check_dense_values()
   check_column()
+  check_worst_cases()
 }
