@@ -17,6 +17,6 @@
 - A value keeps no scale and zero has no sign, so 1.50 prints as 1.5, and -0 as 0. Rounded text has no trailing zeros after its point either.
 - A numeral prints with an exponent only if it's below 1e-6 or at least 1e21 in size.
 - `parse` takes no spaces, digit separators, NaN or infinities.
-- Zero may be written with any exponent. Any other numeral whose exponent is beyond ±3.6e18 is out of range, even in a sum where it would cancel.
+- Zero may be written with any exponent. Any other numeral whose exponent is beyond ±3.6e18 is out of range, even in a sum where it would cancel, or if malformed text follows it.
 - Zero is a multiple of everything, and is the only multiple of zero. A divisor that's too long is refused whatever the value is.
 - Only a result counts against the budget, so an operand may be larger than it.

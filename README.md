@@ -72,12 +72,36 @@ These times are from bench/main.stet, on one x86-64 core.
 bench/column.stet works a database's column of a million numerals. On the same core, it takes 160 ms to parse, check, multiply, total and write them, 30 ms to sort them, and 12 ms to report on their 1,000 totals.
 
 ## What's proved and what's tested
-Proved, for every call that returns:
-- `plus`, `minus`, `add` and `negated` are exact. Adding a tiny value to a huge one and subtracting the huge one gives back the tiny one, if neither step is refused.
-- Two values are `==` exactly when they're the same number, and `compare` and `sign` are right.
-- No call gives a value with more blocks than its budget, and an `add` that's refused leaves the total as it was.
+The claims are at the top of each call in sparsedecimal.stet, and proved.stet has those about several calls. They cover the short paths and the general ones alike.
 
-Only tested, against a model that writes out every digit, against the version in tests/plain/ that has no shortcuts, and on cases with huge exponents:
-- That `parse`, `parse_sum`, `from_int`, `times`, `is_multiple_of`, `sort` and both kinds of text give the right answer.
-- That a call is refused only when it has to be, and that `rounded_text` keeps to its budget.
-- That calls finish, in little time and memory, and without a panic. Overflow and indexes that aren't proved safe are checked at run time. test/large.stet runs the calls on a million blocks, and sorts a million values.
+**The answers are proved,** for every input:
+- `zero`, `from_int`, `parse` and `parse_sum` give the number that was asked for. src/grammar.stet says which number a text stands for.
+- `plus`, `minus`, `add`, `negated` and `times` are exact. Adding a tiny value to a huge one and subtracting the huge one gives back the tiny one, if the sum is in range and both it and the tiny one fit in the budget.
+- Two values are `==` exactly when they're the same number, and `compare`, `sign` and `is_zero` are right. `sort` keeps every value, and leaves them in rising order.
+- `is_multiple_of` is true exactly when the value is a whole number times the divisor.
+- `rounded_text` gives what writing out every digit and rounding once would, in each mode. It keeps the sign, and is off by at most one part in 10^(digits - 1), or half of that in the `half_` modes.
+- What a value prints reads back through `parse_sum` as that value. It's at most 44 bytes for each block, or for zero.
+
+**So are the budgets and the refusals:**
+- No call gives a value with more blocks than its budget. Rounded text has at most 18 significant digits for each block of its budget, and at most 23 bytes more than that allows. An `add` that's refused leaves the total as it was.
+- A result that's in range and fits its budget is never refused, and a refusal's reason is true, down to a malformed text's offset. The one exception is a numeral that isn't 0 and is written with an exponent beyond ±3.6e18, which is refused even if it would cancel in a sum.
+- A divisor is refused exactly when it has more than `max_digits` significant digits.
+
+**And that input can't crash or hang a call:**
+- Every call ends, and none panics, unless memory runs out. `is_multiple_of` has two more exceptions, both in its code for divisors of over 18 digits. The recursion in Stet's big integers isn't proved to fit on the stack, and a divisor of over 2e13 digits panics.
+- These take a number of steps that's limited whatever the exponents and gaps are. A step is about one pass of a loop.
+
+| Call | The limit is in proportion to |
+|-|-|
+| `parse` | The text's size |
+| `compare`, `negated`, `plus`, `minus`, `add`, printing, and `is_multiple_of` when it accepts a divisor of up to 18 digits | The operands' blocks |
+| `rounded_text` | The value's blocks plus the budget |
+| `times` | The number of pairs of blocks, times the smaller block count. That last factor is really its logarithm, but that isn't proved. |
+
+The proofs assume the claims of Stet's own libraries, such as its sorts, heap and big integers, and its model of steps. `stet add` looks only briefly, so it still lists guards and loops that these claims cover. Those guards stay in the build.
+
+**Only tested:**
+- The time that `parse_sum`, `sort` and a divisor of over 18 digits take. test/large.stet runs them on their worst cases, and runs the calls on a million blocks.
+- Memory. No claim limits what a call uses while it runs. The tests have gaps of a billion billion digits, which no call could write out.
+- That a value works as a Map's key, and the wording of a refusal.
+- That the claims describe the right things. The tests compare each call with a model that writes out every digit, with the version in tests/plain/ that has no shortcuts, and with cases that have huge exponents.
