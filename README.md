@@ -87,21 +87,13 @@ The claims are at the top of each call in sparsedecimal.stet, and proved.stet ha
 - A result that's in range and fits its budget is never refused, and a refusal's reason is true, down to a malformed text's offset. The one exception is a numeral that isn't 0 and is written with an exponent beyond ±3.6e18, which is refused even if it would cancel in a sum.
 - A divisor is refused exactly when it has more than `max_digits` significant digits.
 
-**And that input can't crash or hang a call:**
-- Every call ends, and none panics, unless memory runs out. `is_multiple_of` has two more exceptions, both in its code for divisors of over 18 digits. The recursion in Stet's big integers isn't proved to fit on the stack, and a divisor of over 2e13 digits panics.
-- These take a number of steps that's limited whatever the exponents and gaps are. A step is about one pass of a loop.
+**And that input can't crash a call, or make it run forever:**
+- Every call ends, and none panics, unless memory runs out.
+- `is_multiple_of` has two more exceptions, both in its code for divisors of over 18 digits. The recursion in Stet's big integers isn't proved to fit on the stack, and a divisor of over 2e13 digits panics.
 
-| Call | The limit is in proportion to |
-|-|-|
-| `parse` | The text's size |
-| `compare`, `negated`, `plus`, `minus`, `add`, printing, and `is_multiple_of` when it accepts a divisor of up to 18 digits | The operands' blocks |
-| `rounded_text` | The value's blocks plus the budget |
-| `times` | The number of pairs of blocks, times the smaller block count. That last factor is really its logarithm, but that isn't proved. |
-
-The proofs assume the claims of Stet's own libraries, such as its sorts, heap and big integers, and its model of steps. `stet add` looks only briefly, so it still lists guards and loops that these claims cover. Those guards stay in the build.
+The proofs assume the claims of Stet's own libraries, such as its sorts, heap and big integers. `stet add` looks only briefly, so it still lists guards and loops that these claims cover. Those guards stay in the build.
 
 **Only tested:**
-- The time that `parse_sum`, `sort` and a divisor of over 18 digits take. test/large.stet runs them on their worst cases, and runs the calls on a million blocks.
-- Memory. No claim limits what a call uses while it runs. The tests have gaps of a billion billion digits, which no call could write out.
+- That calls take little time and memory. The tests give each call gaps that it could never step through or write out. test/large.stet runs the calls on a million blocks, and runs `sort`, `parse_sum` and a long divisor on their worst cases.
 - That a value works as a Map's key, and the wording of a refusal.
 - That the claims describe the right things. The tests compare each call with a model that writes out every digit, with the version in tests/plain/ that has no shortcuts, and with cases that have huge exponents.

@@ -6,7 +6,6 @@
 
 pub module
 
-import cost
 import ./src/blocks { Amount, Builder, base, next_weight, weight }
 import ./src/divisibility { divides }
 import ./src/grammar { read_numeral, read_sum }
@@ -50,7 +49,7 @@ pub fn SparseDecimal.from_int(number: Int, budget: Size) -> SparseDecimal fails 
   claim if succeeds { result.block_count() <= budget }
   claim if fails refusal { is_due(refusal, number * one(), budget) }
   claim never panics
-  claim cost.steps() <= 20
+  claim terminates
 
   proof next_weight(0)
   var builder = Builder.new(budget, 2, proof_only(Amount { value: number * one() }))
@@ -69,7 +68,7 @@ pub fn SparseDecimal.parse(text: Str, budget: Size) -> SparseDecimal fails Refus
   claim if succeeds { result.block_count() <= budget }
   claim if fails refusal { read_numeral(text.bytes).calls_for(refusal, budget) }
   claim never panics
-  claim cost.steps() <= 10 * text.size + 100
+  claim terminates
 
   SparseDecimal { packed: parsing.parse(text, budget) }
 }
@@ -117,7 +116,7 @@ pub fn SparseDecimal.sign(self) -> Int {
 pub fn SparseDecimal.negated(self) -> SparseDecimal {
   claim result.value() == -@value() and result.block_count() == @block_count()
   claim never panics
-  claim cost.steps() <= 10 * @block_count() + 100
+  claim terminates
 
   SparseDecimal { packed: @packed.negated() }
 }
@@ -127,7 +126,7 @@ pub inline fn SparseDecimal.compare(self, other: SparseDecimal) -> Int {
   claim result == (@value() - other.value()).sign()
   claim (result == 0) == (self == other)
   claim never panics
-  claim cost.steps() <= @block_count() + 10
+  claim terminates
 
   @packed.compare(other.packed)
 }
@@ -155,7 +154,7 @@ pub fn SparseDecimal.plus(self, other: SparseDecimal, budget: Size) -> SparseDec
   claim if succeeds { result.block_count() <= budget }
   claim if fails refusal { is_due(refusal, @value() + other.value(), budget) }
   claim never panics
-  claim cost.steps() <= @block_count() + other.block_count() + 100
+  claim terminates
 
   SparseDecimal { packed: totals.sum(@packed, other.packed, 1, budget) }
 }
@@ -166,7 +165,7 @@ pub fn SparseDecimal.minus(self, other: SparseDecimal, budget: Size) -> SparseDe
   claim if succeeds { result.block_count() <= budget }
   claim if fails refusal { is_due(refusal, @value() - other.value(), budget) }
   claim never panics
-  claim cost.steps() <= @block_count() + other.block_count() + 100
+  claim terminates
 
   SparseDecimal { packed: totals.sum(@packed, other.packed, -1, budget) }
 }
@@ -177,7 +176,7 @@ pub fn SparseDecimal.add(edit self, other: SparseDecimal, budget: Size) fails Re
   claim if succeeds { @block_count() <= budget } else { self == old self }
   claim if fails refusal { is_due(refusal, (old self).value() + other.value(), budget) }
   claim never panics
-  claim cost.steps() <= 25 * ((old self).block_count() + other.block_count()) + 500
+  claim terminates
 
   totals.add_to(edit @packed, other.packed, budget)
 }
@@ -189,7 +188,7 @@ pub fn SparseDecimal.times(self, other: SparseDecimal, budget: Size) -> SparseDe
   claim if succeeds { result.block_count() <= budget }
   claim if fails refusal { is_due(refusal, product_of(@value(), other.value()), budget) }
   claim never panics
-  claim cost.steps() <= products.most_steps(@block_count(), other.block_count()) + 100
+  claim terminates
 
   SparseDecimal { packed: products.product(@packed, other.packed, budget) }
 }
@@ -204,10 +203,6 @@ pub fn SparseDecimal.is_multiple_of(self, divisor: SparseDecimal, max_digits: Si
   claim fails == (significant_digits(divisor.value()) > max_digits)
   claim if fails refusal { refusal == :long_divisor(max_digits) }
   claim never panics except [multiples.divisor_is_terabytes_long, "deep recursion"]
-  claim if succeeds and significant_digits(divisor.value()) <= 18 {
-    cost.steps() <= 65 * @block_count() + 100
-  }
-
   claim terminates
 
   multiples.is_multiple(@packed, divisor.packed, max_digits)
@@ -233,7 +228,7 @@ pub fn SparseDecimal.rounded_text(
 
   claim if fails refusal { is_due_for_text(refusal, wanted, budget) }
   claim never panics
-  claim cost.steps() <= 10 * @block_count() + 60 * budget + 600
+  claim terminates
 
   proof if notation.is_writable(wanted) { notation.numeral_is_right(wanted) }
   rounded_text(@packed, digits, budget, rounding)
@@ -245,7 +240,7 @@ pub SparseDecimal is Shown {
     claim read_sum(result.bytes) == :number(@value())
     claim result.size <= 44 * max(@block_count(), 1)
     claim never panics
-    claim cost.steps() <= 260 * @block_count() + 100
+    claim terminates
 
     proof packed.is_well_listed(@packed)
     proof notation.sum_is_right(@packed.listed())

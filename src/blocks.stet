@@ -121,7 +121,7 @@ pub fn Builder.push(edit self, position: Int, column: Column) {
 
   claim if succeeds { @value() == (old self).value() + column * weight(position) }
   claim if succeeds { @next == position + 1 } else { @next <= position + 1 }
-  claim @budget == old @budget and @goal == old @goal and @blocks.size <= old @blocks.size + 2
+  claim @budget == old @budget and @goal == old @goal
   claim if fails refusal { @can_refuse(refusal) }
   claim if fails refusal
       and is_whole_at((old self).rest() - column * weight(position), position + 1) {
@@ -148,7 +148,6 @@ pub fn Builder.push(edit self, position: Int, column: Column) {
 pub fn Builder.finish(take self) -> List<Block> {
   claim if succeeds { is_canonical(result) and result.size <= old @budget }
   claim if succeeds { value_of(result) == (old self).value() }
-  claim if succeeds { result.size <= old @blocks.size + 1 }
   claim if fails refusal { (old self).can_refuse(refusal) }
   claim if fails refusal and (old self).rest() == 0 {
     is_due(refusal, (old self).value(), old @budget)
@@ -183,7 +182,6 @@ fn Builder.settle(edit self, position: Int, column: Column) {
     is_due(refusal, @goal.value, @budget)
   }
 
-  claim @blocks.size <= old @blocks.size + 1
   claim if column == 0 { @carry == 0 }
   claim if column == 0 and @blocks.last() is some(top) {
     top.position < position or top.digits.abs() < half

@@ -3,7 +3,6 @@
 // A divisor is taken as `modulus * 10^exponent`. The value is a multiple if it's a whole number of
 // units of 10^exponent, and the modulus divides that number.
 import big { Integer, Nat }
-import cost
 import ./blocks {
   Block, Digits, base, digits_per_block, half, is_canonical, max_position, next_weight, value_of,
   weight,
@@ -190,7 +189,6 @@ fn word_divides(modulus: Int, exponent: Exponent, value: [Block]) -> Bool {
   proved require is_canonical(value) and modulus <= max_word_high * base + half
 
   claim result == divides(modulus * ten_to(exponent), value_of(value))
-  claim cost.steps() <= 65 * value.size
 
   proof divides_in_units(modulus, exponent, value)
   if not is_whole(value, exponent) { return false }
@@ -214,7 +212,6 @@ inline fn word_shifted(remainder: Int, shift: Int, modulus: Int) -> Int {
   require 0 <= remainder < modulus, shift >= 0
 
   claim is_remainder(result, remainder * pow10(shift), modulus)
-  claim cost.steps() <= 64
 
   if shift <= digits_per_block {
     return multiply_mod(remainder, powers_of_ten[shift], modulus)

@@ -130,17 +130,6 @@ pub proof fn blocks_are_writable(blocks: [Block]) {
   }
 }
 
-pub proof fn digits_span_blocks(blocks: [Block]) {
-  require is_canonical(blocks), blocks.size > 0
-  claim (blocks[blocks.size - 1].position - blocks[0].position - 1) * digits_per_block
-    <= significant_digits(value_of(blocks))
-
-  prove exponents.digit_count(blocks) == significant_digits(value_of(blocks))
-
-  exponents.ends_with(blocks, digits_per_block)
-  prove pow10(digits_per_block) == 1_000_000_000_000_000_000
-}
-
 pub proof fn numeral_is_right(value: Int) {
   require is_writable(value)
   claim read_numeral(numeral_of(value)) == :number(value)
@@ -306,7 +295,7 @@ pub proof fn sum_is_right(blocks: [Block]) {
   terms_read_back(sum_of(blocks), 0, 1, 0, value_of(blocks[start..]), blocks[..start])
 }
 
-pub proof fn top_run(blocks: [Block]) {
+proof fn top_run(blocks: [Block]) {
   require is_canonical(blocks)
 
   spec start = run_start(blocks, blocks.size - 1)

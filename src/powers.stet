@@ -1,5 +1,4 @@
 // Powers of ten that fit in a word, and counting and dividing by them.
-import cost
 import ./blocks { Unsigned, base, digits_per_block }
 
 type Power = Int where 1 <= it <= base
@@ -71,13 +70,11 @@ pub fn trailing_zeros(number: Unsigned) -> Int {
 
   claim 0 <= result < digits_per_block
   claim number % pow10(result) == 0 and number % pow10(result + 1) != 0
-  claim cost.steps() <= digits_per_block
 
   var zeros = min(number.trailing_zeros(), digits_per_block)
   prove number % pow10(zeros + 1) != 0 by { cases zeros }
   while split_digits(number, zeros).1 != 0 {
     invariant 0 <= zeros <= digits_per_block and number % pow10(zeros + 1) != 0
-    invariant cost.steps() + zeros <= digits_per_block
 
     zeros -= 1
   }

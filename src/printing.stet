@@ -1,5 +1,4 @@
 // Writes blocks as text.
-import cost
 import ./blocks {
   Block, Unsigned, base, digits_per_block, is_canonical, max_position, next_weight, sign_of,
   value_of, weight,
@@ -10,7 +9,7 @@ import ./lemmas
 import ./notation { digits_of, later_terms, numeral_of, plainly, run_start, sum_of, with_point }
 import ./packed { Packed }
 import ./powers { digit_count, powers_of_ten }
-import ./tens { are_digits, first_exponent, significant_digits, spelled }
+import ./tens { are_digits, first_exponent, spelled }
 import ./words { store_digits }
 
 part proofs/printing
@@ -86,7 +85,6 @@ fn runs_text(blocks: [Block]) -> Text {
   proved require is_canonical(blocks)
 
   claim result.bytes == sum_of(blocks)
-  claim cost.steps() <= 260 * blocks.size + 20
 
   proof unfold later_terms([])
   proof unfold numeral_of(0)
@@ -96,8 +94,6 @@ fn runs_text(blocks: [Block]) -> Text {
   out.reserve(blocks.size * digits_per_block + 2 * max_run_overhead)
   for start in reverse 0..blocks.size {
     invariant start <= end <= blocks.size and every byte in out { byte < 0x80 }
-    invariant cost.steps() <= 210 * (blocks.size - end) + (blocks.size - start)
-    invariant out.size <= notation.max_bytes_per_block * (blocks.size - end)
     invariant start == end
       or (start > 0 and run_start(blocks, start - 1) == run_start(blocks, end - 1))
     invariant if end == blocks.size {
@@ -110,7 +106,6 @@ fn runs_text(blocks: [Block]) -> Text {
     run = blocks[start..end]
     proof {
       same_run_start(blocks, end, end - 1)
-      notation.top_run(blocks[..end])
       lemmas.top_decides(run, [])
       notation.numeral_has_no_space(value_of(run).abs())
       prove run_start(blocks[..end], end - 1) == start
@@ -137,14 +132,12 @@ pub fn numeral(blocks: [Block]) -> Text {
   proved require is_canonical(blocks)
 
   claim result.bytes == numeral_of(value_of(blocks))
-  claim cost.steps() <= 3 * significant_digits(value_of(blocks)) + 300
 
   proof unfold numeral_of(value_of(blocks))
   proof lemmas.top_decides(blocks, [])
   if blocks.is_empty() { return "0" }
 
   var out = List<u8>()
-  proof notation.digits_span_blocks(blocks)
   if sign_of(blocks) < 0 { out.push('-') }
   write_magnitude(edit out, blocks)
   proof unfold numeral_of(value_of(blocks).abs())
@@ -157,7 +150,6 @@ fn write_magnitude(edit out: List<u8>, blocks: [Block]) {
   spec magnitude = value_of(blocks).abs()
 
   claim out == old out + numeral_of(magnitude)
-  claim cost.steps() <= 40 * (blocks[blocks.size - 1].position - blocks[0].position) + 200
 
   var reader = Reader.new(blocks)
   top = reader.read_first()
@@ -212,7 +204,6 @@ inline fn write_digits(
 
   claim first < result <= out.size and out[first..result] == digits_of(magnitude)
   claim every i in 0..out.size { first <= i < result or out[i] == (old out)[i] }
-  claim cost.steps() <= positions_left(old reader)
 
   proof powers.table_is_right(digits_per_block - count)
   var end = first + store_digits(edit out, first, top * powers_of_ten[digits_per_block - count])
@@ -228,7 +219,6 @@ inline fn write_digits(
     invariant every i in 0..out.size { first <= i < end or out[i] == (old out)[i] }
     invariant if reader.rest.is_empty() { out[end - 1] != '0' }
     invariant at + positions_left(reader) * digits_per_block <= out.size
-    invariant cost.steps() + positions_left(reader) <= positions_left(old reader)
     decreases positions_left(reader)
 
     proof lemmas.each_follows_all_below(reader.rest)

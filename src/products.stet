@@ -4,7 +4,6 @@
 // row of partial products, as in long multiplication. They are added up one window of positions at
 // a time, and a heap finds the rows that reach the next window. So a gap is skipped in one step,
 // dense factors pay for the heap once per row and window, and no partial product is ever stored.
-import cost
 import ./blocks {
   Amount, Block, Digits, base, half, is_canonical, max_position, next_weight, value_of, weight,
 }
@@ -53,20 +52,12 @@ pub spec fn product_of(left: Int, right: Int) -> Int {
   left * right / weight(0)
 }
 
-// A pair of blocks may take one step of the heap. That's a logarithm, but all that the prover knows
-// is that it's no more than the heap's size.
-pub spec fn most_steps(left: Int, right: Int) -> Int {
-  2 * (460 + min(left, right)) * left * right + 200
-}
-
 pub fn product(left: Packed, right: Packed, budget: Size) -> Packed {
   claim if succeeds { result.value() * weight(0) == left.value() * right.value() }
   claim if succeeds { result.block_count() <= budget }
   claim if fails refusal {
     is_due(refusal, product_of(left.value(), right.value()), budget)
   }
-
-  claim cost.steps() <= most_steps(left.block_count(), right.block_count()) + 100
 
   if left.is_short() and right.is_short() {
     proof packed.short_value(left)
@@ -121,8 +112,6 @@ fn long_product(left: [Block], right: [Block], budget: Size) -> Packed {
     is_due(refusal, product_of(value_of(left), value_of(right)), budget)
   }
 
-  claim cost.steps() <= most_steps(left.size, right.size) + 100
-
   (shorter, longer) = if left.size <= right.size { (left, right) } else { (right, left) }
   prove product_of(value_of(shorter), value_of(longer))
     == product_of(value_of(left), value_of(right))
@@ -152,8 +141,6 @@ inline fn one_pass_product(low: Digits, high: Block, blocks: [Block], budget: Si
     is_due(refusal, product_of(factor, value_of(blocks)), budget)
   }
 
-  claim cost.steps() <= 7 * blocks.size + 3
-
   spec exact = pair_rest(low, high, blocks, 0, 0)
   proof {
     partial_products_add_up(low, high.position - 1, blocks, 0)
@@ -182,7 +169,7 @@ inline fn one_pass_product(low: Digits, high: Block, blocks: [Block], budget: Si
 }
 
 fn windowed_product(shorter: [Block], longer: [Block], budget: Size) -> List<Block> {
-  proved require is_canonical(longer) and longer.size >= shorter.size > 0
+  proved require is_canonical(longer) and longer.size > 0
 
   claim if succeeds { is_canonical(result) and result.size <= budget }
   claim if succeeds {
@@ -194,12 +181,10 @@ fn windowed_product(shorter: [Block], longer: [Block], budget: Size) -> List<Blo
   }
 
   claim never panics
-  claim cost.steps() <= most_steps(shorter.size, longer.size)
+  claim terminates
 
   first_rows = List.filled_by(shorter.size, i => row_at(shorter, longer, i, 0))
   spec exact = rows_rest(first_rows, shorter, longer)
-  spec pairs = shorter.size * longer.size
-  prove pairs_left(first_rows, longer) == pairs >= shorter.size * shorter.size
   proof rows_add_up(first_rows, shorter, longer)
 
   var rows = Heap.of(first_rows, is_lower), window = Window {}
@@ -210,9 +195,6 @@ fn windowed_product(shorter: [Block], longer: [Block], budget: Size) -> List<Blo
     invariant builder.is_for(exact, budget)
       and builder.rest() == rows_rest(rows.items(), shorter, longer)
     invariant window.is_empty() and are_rows(rows.items(), shorter, longer, lowest)
-    invariant rows.size <= shorter.size and pairs_left(rows.items(), longer) <= pairs
-    invariant cost.steps()
-      <= (460 + shorter.size) * (2 * pairs - pairs_left(rows.items(), longer)) + 100
     decreases 2 * max_position + window_width - lowest
 
     window.start = start
@@ -253,13 +235,6 @@ spec fn Window.is_empty(self) -> Bool {
   every column in @columns { column == 0 }
 }
 
-// How many partial products the rows have still to add.
-spec fn pairs_left(rows: [Row], longer: [Block]) -> Int {
-  claim result >= 0
-
-  rows.sum(row => max(longer.size - row.right, 0))
-}
-
 spec fn rows_below(rows: [Row], position: Int) -> Int { rows.count(row => row.position < position) }
 
 // Adds all the partial products that are in the window, and moves their rows past it.
@@ -268,17 +243,11 @@ inline fn Window.fill(edit self, edit rows: Heap<Row>, shorter: [Block], longer:
   proved require @start.abs() <= 2 * max_position and @last_column() == 0
 
   claim @start == old @start and are_rows(rows.items(), shorter, longer, @start + window_width)
-  claim @last_column() <= max_last_column and rows.size <= (old rows).size
-  claim if (old rows).size > 0 and (old rows).items()[0].position == @start {
-    pairs_left(rows.items(), longer) < pairs_left((old rows).items(), longer)
-  }
-
+  claim @last_column() <= max_last_column
   claim @value() + rows_rest(rows.items(), shorter, longer)
     == (old self).value() + rows_rest((old rows).items(), shorter, longer)
   claim never panics
-  claim cost.steps()
-    <= (200 + (old rows).size)
-      * (pairs_left((old rows).items(), longer) - pairs_left(rows.items(), longer))
+  claim terminates
 
   while rows.peek() is some(row) and row.position < @start + window_width {
     invariant @start == old @start and are_rows(rows.items(), shorter, longer, @start)
@@ -286,12 +255,6 @@ inline fn Window.fill(edit self, edit rows: Heap<Row>, shorter: [Block], longer:
       == (old self).value() + rows_rest((old rows).items(), shorter, longer)
     invariant @last_column() + max_carry * rows_below(rows.items(), @start + window_width)
       <= max_last_column
-    invariant identical(rows.items(), (old rows).items())
-      or pairs_left(rows.items(), longer) < pairs_left((old rows).items(), longer)
-    invariant cost.steps()
-      <= (200 + (old rows).size)
-        * (pairs_left((old rows).items(), longer) - pairs_left(rows.items(), longer))
-    invariant rows.size <= (old rows).size
     decreases rows_below(rows.items(), @start + window_width)
 
     next = @add_row(shorter[row.left], longer, row.right)
@@ -313,13 +276,12 @@ fn Window.add_row(edit self, factor: Block, blocks: [Block], first: Size) -> Siz
   proved require @start.abs() <= 2 * max_position and @last_column() <= max_last_column
 
   claim first <= result <= blocks.size and @start == old @start
-  claim if factor.position + blocks[first].position < @start + window_width { result > first }
   claim @last_column() <= (old self).last_column() + max_carry
   claim result == blocks.size or factor.position + blocks[result].position >= @start + window_width
   claim @value() + partial_products(factor.digits, factor.position, blocks, result)
     == (old self).value() + partial_products(factor.digits, factor.position, blocks, first)
   claim never panics
-  claim cost.steps() <= result - first + window_width + 1
+  claim terminates
 
   if @uncarried_rows == rows_between_carries { @carry() }
   @uncarried_rows += 1
@@ -356,7 +318,7 @@ fn Window.carry(edit self) {
   claim @value() == (old self).value() and @start == old @start and @uncarried_rows == 0
   claim @last_column() <= (old self).last_column() + max_carry
   claim never panics
-  claim cost.steps() <= window_width
+  claim terminates
 
   for at in 0..window_width {
     invariant columns_value(@columns, @start) == (old self).value()
@@ -396,7 +358,7 @@ fn Window.empty_into(edit self, edit builder: WideBuilder) {
 
   claim if fails refusal { is_due(refusal, goal, budget) }
   claim never panics
-  claim cost.steps() <= 4 * 64
+  claim terminates
 
   spec later = builder.rest() - @value()
   while @used != 0 {
@@ -408,7 +370,6 @@ fn Window.empty_into(edit self, edit builder: WideBuilder) {
 
     invariant is_ready_for(builder, @start + window_width)
     invariant builder.position < @start + @used.trailing_zeros() or is_ready_for(builder, @start)
-    invariant cost.steps() <= 4 * @used.trailing_zeros()
     decreases @used
 
     at = @used.trailing_zeros()

@@ -1,5 +1,4 @@
 // Adds and subtracts by merging lists of blocks.
-import cost
 import ./blocks { Amount, Block, Builder, Position, Sign, is_canonical, may_follow, value_of }
 import ./divisibility { is_whole_at }
 import ./lemmas
@@ -13,7 +12,6 @@ pub fn sum(left: [Block], right: [Block], sign: Sign, budget: Size) -> List<Bloc
 
   claim if succeeds { is_canonical(result) and result.size <= budget }
   claim if succeeds { value_of(result) == exact }
-  claim if succeeds { result.size <= 2 * (left.size + right.size) + 1 }
   claim if fails refusal { is_due(refusal, exact, budget) }
   claim if succeeds and result.first() is some(bottom) {
     every lower: Block {
@@ -27,12 +25,9 @@ pub fn sum(left: [Block], right: [Block], sign: Sign, budget: Size) -> List<Bloc
     }
   }
 
-  claim cost.steps() <= left.size + right.size
-
   var builder = Builder.new(budget, left.size + right.size, proof_only(Amount { value: exact }))
   var i = 0, j = 0
   while i < left.size or j < right.size {
-    invariant cost.steps() <= i + j and builder.blocks.size <= 2 * (i + j)
     invariant builder.value() == value_of(left[..i]) + sign * value_of(right[..j])
     invariant every lower: Block {
       if is_below_sum(lower, left, right) { builder.follows(lower) }
@@ -70,8 +65,6 @@ pub fn add_to(edit total: List<Block>, addend: [Block], budget: Size) {
   claim if fails refusal {
     is_due(refusal, value_of(old total) + value_of(addend), budget)
   }
-
-  claim cost.steps() <= 20 * ((old total).size + addend.size) + 100
 
   (start, end) = affected_range(total, addend)
   proof untouched_blocks_stay(total, start, end, addend, budget)

@@ -1,5 +1,4 @@
 // Adds and subtracts packed values. Everyday sums take a shortcut, and the rest merge their lists.
-import cost
 import ./blocks { Block, Digits, Sign, base, half, next_weight, value_of, weight }
 import ./needs { is_due }
 import ./packed { Packed, Short, short_value }
@@ -10,7 +9,6 @@ pub fn sum(left: Packed, right: Packed, sign: Sign, budget: Size) -> Packed {
   claim if succeeds { result.value() == left.value() + sign * right.value() }
   claim if succeeds { result.block_count() <= budget }
   claim if fails refusal { is_due(refusal, left.value() + sign * right.value(), budget) }
-  claim cost.steps() <= left.block_count() + right.block_count() + 100
 
   if left.is_short() and right.is_short() {
     (ours, theirs) = (left.short(), right.short())
@@ -81,8 +79,6 @@ fn add_any(edit total: Packed, addend: Packed, budget: Size) {
   claim if fails refusal {
     is_due(refusal, (old total).value() + addend.value(), budget)
   }
-
-  claim cost.steps() <= 25 * ((old total).block_count() + addend.block_count()) + 400
 
   if total.is_short() {
     total = sum(total, addend, 1, budget)

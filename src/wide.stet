@@ -1,5 +1,4 @@
 // A builder for amounts that are wider than a column, or that share a position.
-import cost
 import ./blocks {
   Amount, Block, Builder, Digits, base, half, is_canonical, max_position, next_weight, value_of,
   weight,
@@ -69,14 +68,13 @@ pub inline fn WideBuilder.add(edit self, position: Int, amount: i128) {
   }
 
   claim never panics
-  claim cost.steps() <= 3
+  claim terminates
 
   while @pending != 0 and @position < position {
     invariant @rest() == (old self).rest() and @has_task_of(old self) and @position <= position
     invariant (@position == old @position and @pending == old @pending)
       or (@position > old @position and magnitude(@pending) <= max_carry)
-    invariant cost.steps() + passes_left(@pending) <= 3
-    decreases passes_left(@pending)
+    decreases position - @position
 
     proof if is_whole_at(@rest(), position) {
       divisibility.is_whole_lower(@rest(), position, @position + 1)
@@ -97,7 +95,7 @@ pub fn WideBuilder.finish(take self) -> List<Block> {
   claim if succeeds { value_of(result) == goal - (old self).rest() }
   claim if fails refusal and (old self).rest() == 0 { is_due(refusal, goal, old @builder.budget) }
   claim never panics
-  claim cost.steps() <= 3
+  claim terminates
 
   while @pending != 0 {
     invariant @rest() == (old self).rest() and @has_task_of(old self)

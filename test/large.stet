@@ -62,7 +62,7 @@ fn check_column() {
   })
 }
 
-// No claim limits the steps of these calls, so they're tried on what's worst for them.
+// These inputs defeat the sort's key, the terms' usual order and the divisor's single word.
 fn check_worst_cases() {
   check("sort 200,000 values that all have the same key", () => {
     var column = List.filled_by(200_000, i => near_huge(i * 7919 % 200_000))
