@@ -80,7 +80,7 @@ The claims are at the top of each call in sparsedecimal.stet, and proved.stet ha
 - Two values are `==` exactly when they're the same number, and `compare`, `sign` and `is_zero` are right. `sort` keeps every value, and leaves them in rising order.
 - `is_multiple_of` is true exactly when the value is a whole number times the divisor.
 - `rounded_text` gives what writing out every digit and rounding once would, in each mode. It keeps the sign, and is off by at most one part in 10^(digits - 1), or half of that in the `half_` modes.
-- What a value prints reads back through `parse_sum` as that value. It's at most 44 bytes for each block, or for zero.
+- What a value prints reads back through `parse_sum` as that value. That text takes at most 44 bytes for each block, counting zero as one block.
 
 **So are the budgets and the refusals:**
 - No call gives a value with more blocks than its budget. Rounded text has at most 18 significant digits for each block of its budget, and at most 23 bytes more than that allows. An `add` that's refused leaves the total as it was.
