@@ -73,12 +73,8 @@ pub fn Leading.of_blocks(blocks: [Block]) -> Leading {
 }
 
 // `high` is at the position and `low` is just below it.
-inline fn Leading.of_pair(
-  is_negative: Bool,
-  position: Int,
-  high: Unsigned,
-  low: Unsigned,
-) -> Leading {
+inline fn Leading.of_pair(is_negative: Bool, position: Int, high: Int, low: Int) -> Leading {
+  proved require 0 <= high < base and 0 <= low < base
   proved require (high > 0 or low > 0) and position.abs() <= max_position + 1
   spec magnitude = high * weight(position) + low * weight(position - 1)
 

@@ -93,7 +93,7 @@ inline fn divides_short(modulus: Int, position: Int, value: Short) -> Bool {
 }
 
 inline fn wide_remainder(number: i128, modulus: Int) -> Int {
-  require number >= 0, modulus > 0
+  proved require number >= 0 and modulus > 0
 
   claim is_remainder(result, number, modulus)
 
@@ -185,8 +185,8 @@ fn word_coefficient(blocks: [Block], exponent: Exponent) -> Int {
 
 // Whether `modulus * 10^exponent` divides a value that isn't 0.
 fn word_divides(modulus: Int, exponent: Exponent, value: [Block]) -> Bool {
-  require modulus > 0, not value.is_empty()
-  proved require is_canonical(value) and modulus <= max_word_high * base + half
+  proved require is_canonical(value) and value.size > 0
+  proved require 0 < modulus <= max_word_high * base + half
 
   claim result == divides(modulus * ten_to(exponent), value_of(value))
 

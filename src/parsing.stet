@@ -293,7 +293,7 @@ inline fn Numeral.digits_at(self, position: ColumnPosition) -> Unsigned {
 }
 
 // Returns the 18 digits that are just before the point in `digits * 10^shift`.
-inline fn units_block(digits: [u8], shift: Int) -> Unsigned {
+inline fn units_block(digits: [u8], shift: Int) -> Int {
   proved require are_digits(digits) and shift.abs() <= 8 * base
 
   claim result == block_before(digits, digits.size + shift)

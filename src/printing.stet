@@ -192,7 +192,7 @@ inline fn write_digits(
   count: Int,
   take reader: Reader,
 ) -> Int {
-  require 1 <= count <= digits_per_block
+  proved require 1 <= count <= digits_per_block
   spec magnitude = top * weight(old reader.position + 1) + (old reader).unread()
   proved require reader.is_sound()
     and 0 < top < pow10(count)

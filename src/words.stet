@@ -1,6 +1,6 @@
 // Converts between numbers and their digits, eight at a time. A word has a digit's value in each
 // byte, with the first digit in the lowest byte, as it would be in memory.
-import ./blocks { Unsigned }
+import ./blocks { Unsigned, base }
 import ./tens { are_digits, spelled }
 
 part proofs/words
@@ -108,11 +108,11 @@ pub inline fn last_words(text: [u8]) -> (u64, u64, u64) {
 }
 
 // The number that up to 18 digits spell.
-pub inline fn digits_value(digits: [u8]) -> Unsigned {
+pub inline fn digits_value(digits: [u8]) -> Int {
   require 1 <= digits.size <= 18
   proved require are_digits(digits)
 
-  claim result == spelled(digits)
+  claim result == spelled(digits) and result < base
 
   words = last_words(digits)
   proof words_hold_digits(words, digits)
