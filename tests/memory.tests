@@ -1,19 +1,23 @@
 // The claims limit how many blocks a value has. These tests measure the memory that it holds.
+import random
 import runtime
 import tasks
 import ../sparsedecimal { Refusal, SparseDecimal }
-import ./model { ample, number }
+import ./model { ample, from_columns, number, random_column }
 
 // The runtime counts memory a few KB at a time, so each measure is of this many values.
 const copies = 200
 const counting_slack = 4096
 
+// A total may have spare room, so that `add` seldom has to move it.
+const total_room = 4 * 16
+
 fn memory_left() -> Int {
   runtime.read(:memory_left) else panic("the task has a memory limit")
 }
 
-// Expects what `make` returns to hold no more than README.md says.
-fn expect_compact(make: fn() -> SparseDecimal fails Refusal) {
+// Expects what `make` returns to hold no more than README.md says, with `room` for each block.
+fn expect_compact(make: fn() -> SparseDecimal fails Refusal, room: Int = 16) {
   (held, block_count) = tasks.isolated(limits: tasks.Limits { memory: 1 << 30 }, () => {
     var kept = List.filled(copies, SparseDecimal.zero())
     before = memory_left()
@@ -22,7 +26,7 @@ fn expect_compact(make: fn() -> SparseDecimal fails Refusal) {
   })
 
   // The allocator rounds a request up by less than half.
-  expect held <= copies * (32 + 16 * block_count) * 3 / 2 + counting_slack
+  expect held <= copies * (32 + room * block_count) * 3 / 2 + counting_slack
 }
 
 // Returns a value with this many blocks, which all have gaps between them.
@@ -45,3 +49,48 @@ test "nor does a total that the huge one has been taken from" {
 }
 
 test "a numeral's zeros take no memory" { expect_compact(() => number("1{"0".repeat(1800)}")) }
+
+// Returns a value with up to `most` blocks, some of which have gaps between them.
+fn random_long(edit rng: random.Rng, most: Int) -> SparseDecimal {
+  var position = rng.below(100) - 50
+  from_columns(List.filled_by(rng.below(most + 1), _ => {
+    position += 1 + rng.below(2)
+    (position, random_column(edit rng))
+  }))
+}
+
+test "each call's result holds memory for its own blocks, however many cancel" (seed: u64) {
+  var rng = random.new(seed)
+  (shared, rest) = (random_long(edit rng, 40), random_long(edit rng, 1 << rng.below(6)))
+  both = shared.plus(rest, ample)
+  (opposite, terms) = (shared.negated(), "{both} + {shared.negated()}")
+  padding = "0".repeat(rng.below(500))
+  (whole, numeral) = (Int.wrap(seed), "{padding}{seed}{padding}.{padding}e{rng.below(400)}")
+
+  expect_compact(() => SparseDecimal.from_int(whole, ample))
+  expect_compact(() => SparseDecimal.parse(numeral, ample))
+  expect_compact(() => SparseDecimal.parse_sum(terms, ample))
+  expect_compact(() => both.plus(opposite, ample))
+  expect_compact(() => both.minus(shared, ample))
+  expect_compact(() => both.negated())
+}
+
+test "a product holds memory for its own blocks, however many cancel" {
+  // (1 + x + … + x^(count - 1)) * (x - 1) is x^count - 1.
+  (series, factor) = (sparse(each(1, 3, 40)), SparseDecimal.parse_sum("1e1000000 - 1", 2))
+  expect_compact(() => series.times(factor, ample))
+
+  // A factor of one block takes another path.
+  expect_compact(() => series.times(number("3"), ample))
+}
+
+test "a running total holds memory for the blocks that it has now" (seed: u64) {
+  var rng = random.new(seed)
+  terms = List.filled_by(1 + rng.below(12), _ => random_long(edit rng, 8))
+  removed = terms[rng.below(terms.size)..].map(term => term.negated())
+  expect_compact(() => {
+    var total = SparseDecimal.zero()
+    for term in terms + removed { total.add(term, ample) }
+    total
+  }, room: total_room)
+}
