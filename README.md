@@ -54,7 +54,7 @@ A call that's refused changes nothing, and fails with a `Refusal`.
 ## Choosing a budget
 A block holds 18 digits, a sign and a position. Blocks are lined up on the decimal point, so `19.99` takes two. A run of zeros or nines costs at most one more, however long it is. A number with n significant digits needs at most n / 18 + 3, wherever its point is.
 
-A value takes 24 bytes. That's all, if it's between 1e-126 and 5e125 in size and its blocks are at two neighboring positions, as a price's are. Any other value also has 32 bytes on the heap, and 16 for each block. While `sort` runs, it needs about 16 bytes more for each value.
+A value takes 24 bytes. That's all, if it's between 1e-126 and 5e125 in size and its blocks are at two neighboring positions, as a price's are. Any other value also has 32 bytes on the heap, and 16 for each block, however many canceled on the way to it. A total that `add` has changed may have room for up to four times its blocks. While `sort` runs, it needs about 16 bytes more for each value.
 
 No call's memory depends on how wide a gap is, and only `is_multiple_of` takes longer for a wider one, by its logarithm. The slowest call is `times`, which may multiply every pair of blocks. So the budget bounds time too: with 1,000 blocks, a product takes under 0.1 s.
 
@@ -94,6 +94,6 @@ The claims are at the top of each call in sparsedecimal.stet, and proved.stet ha
 The proofs assume the claims of Stet's own libraries, such as its sorts, heap and big integers. `stet add` looks only briefly, so it still lists guards and loops that these claims cover. Those guards stay in the build.
 
 **Only tested:**
-- That calls take little time and memory. The tests give each call gaps that it could never step through or write out. test/large.stet runs the calls on a million blocks, and runs `sort`, `parse_sum` and a long divisor on their worst cases.
+- That calls take little time and memory. The tests give each call gaps that it could never step through or write out, and tests/memory.tests measures what each result holds. test/large.stet runs the calls on a million blocks, and runs `sort`, `parse_sum` and a long divisor on their worst cases.
 - That a value works as a Map's key, and the wording of a refusal.
 - That the claims describe the right things. The tests compare each call with a model that writes out every digit, with the version in tests/plain/ that has no shortcuts, and with cases that have huge exponents.

@@ -101,6 +101,9 @@ pub fn Packed.of(take blocks: List<Block>) -> Packed {
 
   (rank, next) = rank_and_next(blocks)
   if fits_short(blocks) { return Packed { rank, next } }
+
+  // The list may have room for many blocks that canceled, and the value may be kept for good.
+  blocks.shrink_to_fit()
   Packed { rank, next, long: Box.of(Long { origin: origin_of(blocks), blocks }) }
 }
 
@@ -320,7 +323,12 @@ fn Packed.compare_blocks(self, other: Packed) -> Int {
 // Lets `change` edit the value's blocks. If it fails, it has to leave them as they were.
 pub inline fn Packed.edit_blocks<E>(edit self, change: fn(edit List<Block>) fails E) fails E {
   if edit @long is some(long) {
+    size_before = long.blocks.size
     change(edit long.blocks)
+
+    // Spare room is freed when the size falls below a power of two, so that's seldom, and a list
+    // that grows by doubling never has room for over four times its blocks.
+    if long.blocks.size.bit_width() < size_before.bit_width() { long.blocks.shrink_to_fit() }
     (@rank, @next) = rank_and_next(long.blocks)
     if fits_short(long.blocks) { @long = none } else { long.origin = origin_of(long.blocks) }
   } else {

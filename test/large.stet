@@ -37,6 +37,16 @@ fn check_sparse_values() {
     series(1000, 1_000_000_000_000).times(series(1000, 1_000_000_000_000_000), budget) == value
   })
 
+  // This would take minutes if the total gave back its spare room after every block.
+  check("take them from a total one by one", () => {
+    var total = copy value
+    for i in reverse 0..1_000_000 {
+      total.add(SparseDecimal.parse("-1e{i * 1_000_000_000_000}", 1), budget)
+    }
+
+    total.is_zero()
+  })
+
   check("refuse their square", () => {
     _ = value.times(value, 1000) catch :over_budget(_) { return true }
     false
