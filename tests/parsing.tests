@@ -67,3 +67,12 @@ test "exponents are accepted to the ends of the range, and refused past them" {
 
   expect number(text) fails :out_of_range
 }
+
+test "n significant digits fit in n / 18 + 3 blocks, wherever the point is" {
+  for count in 1..=60 {
+    for exponent in -18..=0 {
+      // Sevens carry into a block above their highest.
+      expect SparseDecimal.parse("{"7".repeat(count)}e{exponent}", count / 18 + 3) succeeds
+    }
+  }
+}

@@ -21,6 +21,11 @@ test rounded {
   "1e1000000000 + 1", 5, :up           => "1.0001e1000000000"
 }
 
+test "rounding is half to even unless the caller says otherwise" {
+  texts = ["2.5", "3.5", "2.4", "2.6", "-2.5"].map(text => number(text).rounded_text(1, 1))
+  expect texts == ["2", "4", "2", "3", "-2"]
+}
+
 fn plain_rounding(exact: Integer, digits: Int, rounding: Round) -> Integer {
   unit = ten_to(max(exact.abs().decimal().size - digits, 0))
   (exact.div_rounded(unit, rounding) else panic("the unit isn't 0")).mul(unit)
