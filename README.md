@@ -38,7 +38,7 @@ demo/main.stet totals amounts from untrusted clients. Build it with `stet build 
 | `a == b`, `a.compare(b)`, `a.sign()`, `a.is_zero()` | Compare values. `compare` and `sign` return -1, 0 or 1. A value can be a Map's key. |
 | `SparseDecimal.sort(edit values)` | Puts a list in rising order. On a long one it's about three times as quick as `sort_with` and `compare`. |
 | `a.is_multiple_of(divisor, max_digits = 100)` | Says whether `a` is a whole number times the divisor, which may have any exponent. |
-| `a.rounded_text(digits, budget, rounding = :half_even)` | Writes one numeral of at most that many significant digits, in any of `Round`'s seven modes. |
+| `a.rounded_text(digits, budget, rounding = :half_even)` | Writes one numeral of at most that many significant digits, in any of `Round`'s seven modes. `digits` has to be at least 1. |
 | `"{a}"` | Writes the exact value, with `+` or `-` in place of each gap. |
 | `a.block_count()` | Returns the smallest budget that `a` fits in. |
 
@@ -56,7 +56,12 @@ A block holds 18 digits, a sign and a position. Blocks are lined up on the decim
 
 A value takes 24 bytes. That's all, if it's between 1e-126 and 5e125 in size and its blocks are at two neighboring positions, as a price's are. Any other value also has 32 bytes on the heap, and 16 for each block, however many canceled on the way to it. A total that `add` has changed may have room for up to four times its blocks. While `sort` runs, it needs about 16 bytes more for each value.
 
-No call's memory depends on how wide a gap is, and only `is_multiple_of` takes longer for a wider one, by its logarithm. The slowest call is `times`, which may multiply every pair of blocks. So the budget bounds time too: with 1,000 blocks, a product takes under 0.1 s.
+A wider gap costs no more time or memory, with these exceptions:
+- `is_multiple_of` takes longer for a wider gap in the value, by its logarithm.
+- It writes out the divisor's gaps, and only `max_digits` limits those. Its time grows with the square of the divisor's digits: each wide gap in the value takes about 5 µs with 100 digits, 15 ms with 10,000, and over a minute with a million. The short text `3e999999 + 1` has a million, so keep `max_digits` small if clients choose the divisor.
+- `rounded_text` writes out a gap that's among the digits it keeps, as far as the budget allows.
+
+`times` may multiply every pair of blocks. So the budget bounds time too: with 1,000 blocks, a product takes under 0.1 s. The budget doesn't limit a text's length, and while `parse_sum` runs, it may need about 16 bytes for each byte of its text.
 
 These times are from bench/main.stet, on one x86-64 core.
 
@@ -88,12 +93,13 @@ The claims are at the top of each call in sparsedecimal.stet, and proved.stet ha
 - A divisor is refused exactly when it has more than `max_digits` significant digits.
 
 **And that input can't crash a call, or make it run forever:**
-- Every call ends, and none panics, unless memory runs out.
-- `is_multiple_of` has two more exceptions, both in its code for divisors of over 18 digits. The recursion in Stet's big integers isn't proved to fit on the stack, and a divisor of over 2e13 digits panics.
+- Every call ends, and none panics, unless memory runs out. The arguments have to fit their types, so check any limit that a client gives you: passing a negative `budget` or `max_digits`, or `digits` below 1, panics in your code.
+- `is_multiple_of` has two more exceptions, both in its code for divisors of over 18 digits. The recursion in Stet's big integers isn't proved to fit on the stack, and a divisor of over 2e13 digits would panic if there were time and memory to write it out. It takes a `max_digits` that large to let one in.
 
 The proofs assume the claims of Stet's own libraries, such as its sorts, heap and big integers. `stet add` looks only briefly, so it still lists guards and loops that these claims cover. Those guards stay in the build.
 
 **Only tested:**
 - That calls take little time and memory. The tests give each call gaps that it could never step through or write out, and tests/memory.tests measures what each result holds. test/large.stet runs the calls on a million blocks, and runs `sort`, `parse_sum` and a long divisor on their worst cases.
-- That a value works as a Map's key, and the wording of a refusal.
+- Where the range ends, since the claims take that limit from the code.
+- The defaults of `rounding` and `max_digits`, the rule of n / 18 + 3 blocks, that a value works as a Map's key, and the wording of a refusal.
 - That the claims describe the right things. The tests compare each call with a model that writes out every digit, with the version in tests/plain/ that has no shortcuts, and with cases that have huge exponents.

@@ -196,7 +196,8 @@ pub fn SparseDecimal.times(self, other: SparseDecimal, budget: Size) -> SparseDe
 // Whether this value is a whole number times the divisor. Only zero is a multiple of zero.
 //
 // The divisor may have any exponent, but its own digits are written out. So it's refused if it has
-// more than `max_digits` significant digits, counting those in its gaps.
+// more than `max_digits` significant digits, counting those in its gaps. Time grows with the square
+// of those digits, so keep that limit small for a divisor that you don't trust.
 pub fn SparseDecimal.is_multiple_of(self, divisor: SparseDecimal, max_digits: Size = 100) -> Bool
     fails Refusal {
   claim if succeeds { result == divides(divisor.value(), @value()) }
