@@ -1,23 +1,24 @@
 # Notes
 
 ## Open questions about the spec
-- **How huge is an exponent?** The spec speaks of a billion. Positions are machine integers, so exponents reach 1.8e18 either way, and a result beyond that is refused.
-- **How short is a "short decimal"?** The caller says, in significant digits, and the default is 100. Its exponent may be anything. Should there be a ceiling on what the caller may say? There's none, so one who allows a million digits can be stalled for over a minute by the divisor `3e999999 + 1`.
-- **Should terms that are far out of range be allowed to cancel?** `1e4000000000000000000 - 1e4000000000000000000` is refused, though it's 0. Reading it would take exponents of any length.
-- **Is text rounded to significant digits or to decimal places?** Significant digits, since a number of places doesn't bound the text of 1e1000000000 - 1.
+None.
 
 ## Rules that must always hold
 1. Sums, differences and products are exact. If I add a tiny value to a huge one and subtract the huge one, I get the tiny one back.
 2. Equal values compare equal, however I wrote or computed them, and unequal ones are in the right order.
 3. An operation that would exceed my block budget is refused and changes nothing. One that fits isn't refused.
-4. A short input can't stall my service or exhaust its memory, however wide its gaps are, if my budget and `max_digits` are modest. A value that I keep holds memory in proportion to its own blocks.
+4. A short input can't stall my service or exhaust its memory, however wide its gaps are or large its precision is, if my budget and `max_digits` are modest. A value that I keep holds memory in proportion to its own blocks.
 5. I'm told that a value is a multiple of another exactly when it is.
-6. Rounded text is what I'd get by writing out every digit and rounding once, even if a digit a billion places away decides it.
+6. Rounded text, a rounded value and a quotient are each what I'd get by writing out every digit of the exact answer and rounding once, even if a digit a billion places away decides it.
+7. The quotient rounded toward zero to 0 places, times the divisor, plus the remainder, is the dividend. With a divisor that isn't zero, the remainder is zero exactly when the value is a multiple.
 
 ## Other rules
-- A value keeps no scale and zero has no sign, so 1.50 prints as 1.5, and -0 as 0. Rounded text has no trailing zeros after its point either.
+- A value keeps no scale and zero has no sign, so 1.50 prints as 1.5, and -0 as 0. That goes for a value that was rounded to 2 places too. Rounded text has no trailing zeros after its point either.
 - A numeral prints with an exponent only if it's below 1e-6 or at least 1e21 in size.
 - `parse` takes no spaces, digit separators, NaN or infinities.
 - Zero may be written with any exponent. Any other numeral whose exponent is beyond ±3.6e18 is out of range, even in a sum where it would cancel, or if malformed text follows it.
-- Zero is a multiple of everything, and is the only multiple of zero. A divisor that's too long is refused whatever the value is.
-- Only a result counts against the budget, so an operand may be larger than it.
+- Zero is a multiple of everything, and is the only multiple of zero. But a quotient or a remainder by zero is refused, even of zero.
+- A divisor that's too long, or a division by zero, is refused whatever the value and the budget are. The caller's limit on a divisor's digits has no ceiling.
+- Only a final result counts against the budget and the range. An operand, the precision and whatever is worked out on the way don't, so a remainder is given even if its quotient would be refused. A result that's both over budget and out of range may be refused for either reason.
+- A value or a quotient is rounded to any whole number of decimal places, or to at least 1 significant digit. Rounded text is only by significant digits.
+- A remainder is zero or has the dividend's sign, and is smaller in size than the divisor.
