@@ -14,16 +14,20 @@ import ./src/needs { is_due }
 import ./src/notation { numeral_of }
 import ./src/packed { Packed }
 import ./src/parsing
+import ./src/precision
 import ./src/printing
 import ./src/products { product_of }
 import ./src/refusal
-import ./src/rounding { is_due_for_text, rounded, rounded_text }
+import ./src/rounding { is_due_for_text, rounded, rounded_ratio, rounded_text, rounded_value }
 import ./src/sorting
 import ./src/tens { significant_digits }
 import ./src/totals
 
 pub type Refusal = refusal.Refusal
-pub type DigitCount = Int where it >= 1
+pub type DigitCount = precision.DigitCount
+
+// `:places(2)` is hundredths, `:places(-3)` is thousands, and `:digits(5)` is 5 significant digits.
+pub type Precision = precision.Precision
 
 // `==` compares values, however they were written, and a SparseDecimal can be the key of a Map.
 pub type SparseDecimal { internal readonly packed: Packed }
@@ -207,6 +211,24 @@ pub fn SparseDecimal.is_multiple_of(self, divisor: SparseDecimal, max_digits: Si
   claim terminates
 
   multiples.is_multiple(@packed, divisor.packed, max_digits)
+}
+
+// Rounds once. Gaps among the digits that are kept stay gaps, so any precision is safe.
+pub fn SparseDecimal.rounded(
+  self,
+  precision: Precision,
+  budget: Size,
+  rounding: Round = :half_even,
+) -> SparseDecimal fails Refusal {
+  spec wanted = rounded_ratio(@value(), 1, precision, rounding)
+
+  claim if succeeds { result.value() == wanted }
+  claim if succeeds { result.block_count() <= budget }
+  claim if fails refusal { is_due(refusal, wanted, budget) }
+  claim never panics
+  claim terminates
+
+  SparseDecimal { packed: rounded_value(@packed, precision, budget, rounding) }
 }
 
 // Rounds to at most `digits` significant digits, and writes one numeral with no trailing zeros.

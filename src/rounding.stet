@@ -1,7 +1,7 @@
-// Rounds a value to significant digits, in time that depends only on how many blocks it has.
+// Rounds a value, or its text, in time that depends only on how many blocks it has.
 import big
 import ./blocks {
-  Amount, Block, Builder, Column, Digits, Position, base, digits_per_block, is_canonical,
+  Amount, Block, Builder, Column, Digits, Position, Sign, base, digits_per_block, is_canonical,
   max_position, next_weight, sign_bit, sign_of, value_of, weight,
 }
 import ./divisibility { quotient }
@@ -12,6 +12,7 @@ import ./needs { is_due }
 import ./notation { is_writable, numeral_of }
 import ./packed { Packed }
 import ./powers { powers_of_ten, split_digits }
+import ./precision { Cut, Precision, last_kept, max_cut }
 import ./printing
 import ./refusal { Refusal }
 import ./tens { first_exponent, significant_digits, ten_to }
@@ -28,6 +29,27 @@ pub spec fn rounded(value: Int, digits: Int, rounding: Round) -> Int {
   unit = ten_to(first_exponent(value) - digits + 1)
   (kept, dropped) = (value.abs() / unit, value.abs() % unit)
   value.sign() * (kept + Int(goes_up(rounding, value < 0, kept, dropped, unit))) * unit
+}
+
+// The same for a fraction of units, and either kind of precision.
+pub spec fn rounded_ratio(
+  numerator: Int,
+  denominator: Int,
+  precision: Precision,
+  rounding: Round,
+) -> Int {
+  if denominator == 0 { return 0 }
+  rounded_at(numerator, denominator, last_kept(precision, numerator / denominator), rounding)
+}
+
+// A fraction of units, rounded once to a multiple of 10^exponent.
+pub spec fn rounded_at(numerator: Int, denominator: Int, exponent: Int, rounding: Round) -> Int {
+  opaque
+
+  if denominator == 0 { return 0 }
+  (sign, step) = (numerator.sign() * denominator.sign(), denominator.abs() * ten_to(exponent))
+  (kept, dropped) = (numerator.abs() / step, numerator.abs() % step)
+  sign * (kept + Int(goes_up(rounding, sign < 0, kept, dropped, step))) * ten_to(exponent)
 }
 
 // Whether a magnitude of `kept * unit + dropped` is rounded away from 0.
@@ -56,6 +78,21 @@ pub spec fn is_due_for_text(refusal: Refusal, value: Int, budget: Int) -> Bool {
   } else {
     is_due(refusal, value, budget)
   }
+}
+
+pub fn rounded_value(value: Packed, precision: Precision, budget: Size, rounding: Round) -> Packed {
+  spec wanted = rounded_ratio(value.value(), 1, precision, rounding)
+
+  claim if succeeds { result.value() == wanted and result.block_count() <= budget }
+  claim if fails refusal { is_due(refusal, wanted, budget) }
+
+  if value.is_zero() { return Packed.zero() }
+  cut = match precision {
+    :places(count) => Cut.after_places(count)
+    :digits(count) => Cut.after_digits(value.with_blocks(highest_exponent), count)
+  }
+
+  Packed.of(value.with_blocks(blocks => round_off(blocks, cut, budget, rounding)))
 }
 
 pub fn rounded_text(value: Packed, digits: Int, budget: Size, rounding: Round) -> Text {
@@ -183,91 +220,79 @@ fn round_to_digits(blocks: [Block], digits: Int, rounding: Round) -> List<Block>
     return blocks
   }
 
-  round_off(blocks, digits, rounding)
+  round_off(blocks, Cut.after_digits(highest_exponent(blocks), digits), no_budget, rounding)
 }
 
-// Rounds a value that has more significant digits than it may keep.
-fn round_off(blocks: [Block], digits: Int, rounding: Round) -> List<Block> {
-  require digits >= 1, not blocks.is_empty()
-  proved require is_canonical(blocks) and significant_digits(value_of(blocks)) > digits
-  spec value = value_of(blocks)
-  spec wanted = rounded(value, digits, rounding)
+fn round_off(blocks: [Block], cut: Cut, budget: Size, rounding: Round) -> List<Block> {
+  require not blocks.is_empty()
+  proved require is_canonical(blocks)
+  spec wanted = rounded_at(value_of(blocks), 1, cut.exponent(), rounding)
 
-  claim if succeeds { is_canonical(result) and value_of(result) == wanted }
-  claim if fails refusal {
-    refusal is :out_of_range and is_due(refusal, wanted, no_budget)
-  }
+  claim if succeeds { is_canonical(result) and result.size <= budget }
+  claim if succeeds { value_of(result) == wanted }
+  claim if fails refusal { is_due(refusal, wanted, budget) }
+  claim if fails refusal and budget == no_budget { refusal is :out_of_range }
 
-  // This is the first digit that's dropped.
-  proof exponents.ends_with(blocks, 0)
-  exponent = highest_exponent(blocks) - digits
-  position = exponent.floor_div(digits_per_block)
+  position = cut.position
   proof lemmas.each_follows_all_below(blocks)
   below = blocks[..blocks.partition_point(block => block.position < position)]
   here = digits_at(blocks[below.size..], position)
   above = blocks[below.size + Int(here != 0)..]
 
-  // From here on, the work is on the magnitude. The blocks below are worth less than 1 at this
-  // position, so all that matters is whether they add to it or take from it.
-  sign = sign_bit(blocks[blocks.size - 1].digits)
-  column = sign * here - Int(sign_of(below) == -sign)
-  places = exponent.floor_mod(digits_per_block) + 1
-  is_under_odd = digits_at(above, position + 1) % 2 != 0
-  proof {
-    lemmas.top_decides(blocks, [])
-    splits_at(blocks, below.size, position)
-    lower_part(below, position, here, sign)
-    parity_above(above, position + 1)
-    next_weight(position)
-    higher = sign * quotient(value_of(above), weight(position + 1))
-    later = sign * value_of(below) + Int(sign_of(below) == -sign) * weight(position)
-    prove sign == value.sign() and (higher % 2 != 0) == is_under_odd
-    prove value == value_of(below) + here * weight(position) + value_of(above)
-    prove value_of(above) == sign * higher * base * weight(position)
-    rounds_column(value, digits, rounding, position, higher, column, later)
+  // The blocks below are worth less than 1 at this position, so only their sign matters.
+  parts = Parts {
+    sign: sign_bit(blocks[blocks.size - 1].digits),
+    is_under_odd: digits_at(above, position + 1) % 2 != 0,
+    column: here,
+    later_sign: sign_of(below),
   }
 
-  kept = round_column(column, places, is_under_odd, not below.is_empty(), sign < 0, rounding)
-  prove wanted == sign * kept * weight(position) + value_of(above)
-  joined(position, sign * kept, above)
+  joined(position, round_column(parts, cut.places, rounding), above, budget)
 }
 
-// Rounds off a column's lowest digits. If they're all 0, there have to be later ones.
-inline fn round_column(
-  column: Int,
-  places: Int,
+// All that rounding has to know of a number, around the position where it's cut.
+pub data Parts {
+  sign: Sign,
+  // Whether the higher positions add up to an odd number of the next one's units.
   is_under_odd: Bool,
-  has_later: Bool,
-  is_negative: Bool,
-  rounding: Round,
-) -> Column {
-  require 1 <= places <= digits_per_block, -base < column < base
-  proved require has_later or column.floor_mod(pow10(places)) > 0
+  column: Int where -base + 1 < it < base - 1,
+  // The sign of what's at lower positions, which has to be less than 1 at this one.
+  later_sign: Int,
+}
 
-  claim result == rounded_column(column, places, is_under_odd, has_later, is_negative, rounding)
+// Returns what takes the column's place, once its lowest digits and all later ones are rounded off.
+pub inline fn round_column(parts: Parts, places: Int, rounding: Round) -> Column {
+  require 1 <= places <= digits_per_block
 
+  // The work is on the magnitude, which the later digits borrow from if they have the other sign.
+  Parts { sign, is_under_odd, later_sign, .. } = parts
+  column = sign * parts.column - Int(later_sign == -sign)
   proof powers.table_is_right(places)
   unit = powers_of_ten[places]
   dropped = column.floor_mod(unit)
   kept = column - dropped
-  versus_half = if dropped == unit / 2 { Int(has_later) } else { (dropped - unit / 2).sign() }
+  if dropped == 0 and later_sign == 0 { return parts.column }
+  versus_half = if dropped == unit / 2 { Int(later_sign != 0) } else { (dropped - unit / 2).sign() }
 
   // If a whole block is dropped, the last digit that's kept is in the position above.
   is_odd = (kept / unit + Int(unit == base and is_under_odd)) % 2 != 0
-  if big.rounds_away(rounding, is_negative, is_odd, versus_half) { kept + unit } else { kept }
+  sign * if big.rounds_away(rounding, sign < 0, is_odd, versus_half) { kept + unit } else { kept }
 }
 
-// Puts a column under some blocks. Only the text that they're for has a budget.
-fn joined(position: Position, column: Column, above: [Block]) -> List<Block> {
+// Puts a column under some blocks.
+fn joined(position: Int, column: Column, above: [Block], budget: Size) -> List<Block> {
+  proved require position.abs() <= max_cut
   proved require is_canonical(above) and (above.is_empty() or above[0].position > position)
   spec exact = column * weight(position) + value_of(above)
 
-  claim if succeeds { is_canonical(result) and value_of(result) == exact }
-  claim if fails refusal {
-    refusal is :out_of_range and is_due(refusal, exact, no_budget)
+  claim if succeeds {
+    is_canonical(result) and result.size <= budget and value_of(result) == exact
   }
 
-  var builder = Builder.new(no_budget, above.size + 2, proof_only(Amount { value: exact }))
+  claim if fails refusal { is_due(refusal, exact, budget) }
+  claim if fails refusal and budget == no_budget { refusal is :out_of_range }
+
+  var builder = Builder.new(budget, above.size + 2, proof_only(Amount { value: exact }))
   builder.push(position, column)
   for i, block in above {
     invariant builder.rest() == value_of(above) - value_of(above[..i])

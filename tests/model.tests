@@ -2,7 +2,7 @@
 // big integer that counts units of 10^-scale.
 import big { Integer }
 import random
-import ../sparsedecimal { Refusal, SparseDecimal }
+import ../sparsedecimal { Precision, Refusal, SparseDecimal }
 import ../src/blocks { Builder }
 
 pub const scale = 180
@@ -31,6 +31,8 @@ const awkward_columns = [
 
 pub fn number(text: Str) -> SparseDecimal { SparseDecimal.parse(text, ample) }
 
+pub fn sum_of(text: Str) -> SparseDecimal { SparseDecimal.parse_sum(text, ample) }
+
 pub fn ten_to(exponent: Int) -> Integer { Integer.from_int(10).pow(exponent) }
 
 pub fn units(digits: Int, position: Int) -> Integer {
@@ -53,6 +55,23 @@ pub fn expanded(value: SparseDecimal) -> Integer {
   }
 
   total
+}
+
+// Rounds a fraction of units once. The precision mustn't keep any digit below the unit.
+pub fn plain_rounded(
+  numerator: Integer,
+  denominator: Integer,
+  precision: Precision,
+  rounding: Round,
+) -> Integer {
+  if numerator.is_zero() { return numerator }
+  whole = numerator.div_rounded(denominator, :down) else panic("the denominator isn't 0")
+  unit = ten_to(match precision {
+    :places(count) => scale - count
+    :digits(count) => whole.abs().decimal().size - count
+  })
+
+  (numerator.div_rounded(denominator.mul(unit), rounding) else never).mul(unit)
 }
 
 pub fn random_column(edit rng: random.Rng) -> Int {

@@ -1,7 +1,9 @@
 import big { Integer }
 import random
-import ../sparsedecimal { SparseDecimal }
-import ./model { ample, expanded, number, random_value, ten_to }
+import ../sparsedecimal { Precision, SparseDecimal }
+import ./model {
+  ample, expanded, expect_exact_budget, number, plain_rounded, random_value, sum_of, ten_to,
+}
 
 fn rounded(text: Str, digits: Int, rounding: Round) -> Text {
   SparseDecimal.parse_sum(text, ample).rounded_text(digits, 2, rounding)
@@ -70,4 +72,65 @@ test "a value that spans the whole range is rounded, unless that takes it out of
   widest = "5e1800000000000000017 + 1e-1800000000000000000"
   expect rounded(widest, 3, :half_even) == "5e1800000000000000017"
   expect rounded(widest, 3, :up) fails :out_of_range
+}
+
+fn rounded_value(text: Str, precision: Precision, budget: Size, rounding: Round) -> Text {
+  "{sum_of(text).rounded(precision, budget, rounding)}"
+}
+
+test rounded_value {
+  "2.665", :places(2), 64, :half_even                 => "2.66"
+  "2.665", :places(2), 64, :half_up                   => "2.67"
+  "2.665 + 1e-1000000000", :places(2), 64, :half_even => "2.67"
+  "-0.004", :places(2), 64, :half_even                => "0"
+  "-0.004", :places(2), 64, :floor                    => "-0.01"
+  "1250", :places(-2), 64, :half_even                 => "1200"
+  "999.96", :digits(4), 64, :half_even                => "1000"
+  "0", :digits(1), 0, :up                             => "0"
+}
+
+test "a value is rounded half to even unless the caller says otherwise" {
+  texts = ["2.5", "3.5", "2.4", "2.6", "-2.5"].map(text => "{number(text).rounded(:places(0), 1)}")
+  expect texts == ["2", "4", "2", "3", "-2"]
+}
+
+test "a rounded value keeps its gaps, and only its own blocks count" {
+  nines = "1e1000000000 - 1e-1000000000"
+  expect rounded_value(nines, :places(2), 1, :half_even) == "1e1000000000"
+  expect rounded_value(nines, :places(2), 2, :down) == "1e1000000000 - 0.01"
+  expect rounded_value(nines, :places(2), 1, :down) fails :over_budget(1)
+}
+
+test "any precision will do, if the rounded value is in range" {
+  (most, least) = (Int.max_value(), Int.min_value())
+  expect rounded_value("1", :places(-1_000_000_000), 64, :up) == "1e1000000000"
+  expect rounded_value("1", :places(-2_000_000_000_000_000_000), 64, :up) fails :out_of_range
+  expect rounded_value("1", :places(least), 64, :up) fails :out_of_range
+  expect rounded_value("1", :places(least), 0, :half_up) == "0"
+  expect rounded_value("19.99", :places(most), 64, :half_even) == "19.99"
+
+  (lowest, highest) = ("1e-1800000000000000000", "5e1800000000000000017")
+  expect rounded_value(lowest, :digits(most), 1, :up) == lowest
+  expect rounded_value("{highest} + 1", :digits(3), 1, :down) == highest
+  expect rounded_value("{highest} + 1", :digits(3), 64, :up) fails :out_of_range
+}
+
+test "a value rounded to each place agrees with the model" (seed: u64, rounding: Round) {
+  var rng = random.new(seed)
+  value = random_value(edit rng, 4)
+  for places in -130..=60 {
+    wanted = plain_rounded(expanded(value), ten_to(0), :places(places), rounding)
+    expect expanded(value.rounded(:places(places), ample, rounding)) == wanted
+    expect_exact_budget(budget => value.rounded(:places(places), budget, rounding))
+  }
+}
+
+test "a value rounded to each digit is what its text shows" (seed: u64, rounding: Round) {
+  var rng = random.new(seed)
+  value = random_value(edit rng, 4)
+  for digits in 1..=significant_digits(expanded(value)) + 1 {
+    shown = number(value.rounded_text(digits, ample, rounding))
+    expect value.rounded(:digits(digits), ample, rounding) == shown
+    expect_exact_budget(budget => value.rounded(:digits(digits), budget, rounding))
+  }
 }
