@@ -8,6 +8,7 @@ pub module
 
 import ./src/blocks { Amount, Builder, base, next_weight, weight }
 import ./src/divisibility { divides }
+import ./src/divisors { refusal_of }
 import ./src/grammar { read_numeral, read_sum }
 import ./src/multiples
 import ./src/needs { is_due }
@@ -18,6 +19,7 @@ import ./src/precision
 import ./src/printing
 import ./src/products { product_of }
 import ./src/refusal
+import ./src/remainders
 import ./src/rounding { is_due_for_text, rounded, rounded_ratio, rounded_text, rounded_value }
 import ./src/sorting
 import ./src/tens { significant_digits }
@@ -195,6 +197,26 @@ pub fn SparseDecimal.times(self, other: SparseDecimal, budget: Size) -> SparseDe
   claim terminates
 
   SparseDecimal { packed: products.product(@packed, other.packed, budget) }
+}
+
+// What's left after taking out the divisor a whole number of times, as in SQL. It's zero or has
+// this value's sign. The divisor is limited as in `is_multiple_of`, and can't be zero.
+pub fn SparseDecimal.remainder(
+  self,
+  divisor: SparseDecimal,
+  budget: Size,
+  max_digits: Size = 100,
+) -> SparseDecimal fails Refusal {
+  spec fault = refusal_of(divisor.value(), max_digits)
+
+  claim if fault is some(due) { fails refusal and refusal == due }
+  claim if succeeds { result.value() == @value() % divisor.value() }
+  claim if succeeds { result.block_count() <= budget }
+  claim if fails refusal and fault is none { is_due(refusal, @value() % divisor.value(), budget) }
+  claim never panics except [multiples.divisor_is_terabytes_long, "deep recursion"]
+  claim terminates
+
+  SparseDecimal { packed: remainders.remainder(@packed, divisor.packed, budget, max_digits) }
 }
 
 // Whether this value is a whole number times the divisor. Only zero is a multiple of zero.

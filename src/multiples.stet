@@ -127,7 +127,8 @@ fn divides_any(divisor: [Block], value: [Block], max_digits: Size) -> Bool {
     word_divides(word_coefficient(divisor, exponent), exponent, value)
   } else {
     proof divides_in_units(units_from(divisor, exponent, 0).abs(), exponent, value)
-    is_whole(value, exponent) and big_divides(big_coefficient(divisor, exponent), exponent, value)
+    is_whole(value, exponent)
+      and big_remainder(big_coefficient(divisor, exponent), exponent, value).is_zero()
   }
 }
 
@@ -257,7 +258,7 @@ inline fn multiply_mod(remainder: Int, factor: Int, modulus: Int) -> Int {
   Int(a.mul_high(b).div_wide(a *% b, u64(modulus)).1)
 }
 
-fn big_coefficient(blocks: [Block], exponent: Exponent) -> Integer {
+pub fn big_coefficient(blocks: [Block], exponent: Exponent) -> Integer {
   proved require is_canonical(blocks) and has_whole_units(blocks, exponent)
   proved require blocks.size > 0
     and blocks[blocks.size - 1].position * digits_per_block - exponent <= 1 << 56
@@ -277,10 +278,11 @@ fn big_coefficient(blocks: [Block], exponent: Exponent) -> Integer {
   total.abs()
 }
 
-fn big_divides(modulus: Integer, exponent: Exponent, value: [Block]) -> Bool {
+// What's left of a whole number of units of 10^exponent, from 0 up to the modulus.
+pub fn big_remainder(modulus: Integer, exponent: Exponent, value: [Block]) -> Integer {
   proved require modulus.value() > 0 and is_canonical(value) and has_whole_units(value, exponent)
 
-  claim result == divides(modulus.value(), units_from(value, exponent, 0))
+  claim is_remainder(result.value(), units_from(value, exponent, 0), modulus.value())
 
   var remainder = Integer.from_int(0)
   for i in reverse 0..value.size {
@@ -296,7 +298,7 @@ fn big_divides(modulus: Integer, exponent: Exponent, value: [Block]) -> Bool {
     remainder = big_shifted(remainder.add_int(digits), shift, modulus)
   }
 
-  remainder.is_zero()
+  remainder
 }
 
 fn big_shifted(number: Integer, shift: Int, modulus: Integer) -> Integer {

@@ -12,7 +12,7 @@ pub spec fn is_due(refusal: Refusal, value: Int, budget: Int) -> Bool {
   match refusal {
     :over_budget(named) => named == budget and positions_of(value).size > budget
     :out_of_range => any position in positions_of(value) { position.abs() > max_position }
-    :malformed(_) | :long_divisor(_) => false
+    :malformed(_) | :long_divisor(_) | :division_by_zero => false
   }
 }
 

@@ -9,6 +9,8 @@ pub type Refusal =
   | malformed(Size)
   // The divisor has more significant digits than this `max_digits`.
   | long_divisor(Size)
+  // The divisor of a quotient or a remainder is 0.
+  | division_by_zero
 
 pub Refusal is Shown {
   fn text(self) -> Text {
@@ -17,6 +19,7 @@ pub Refusal is Shown {
       :out_of_range => "the number needs an exponent outside -1.8e18 to 1.8e18"
       :malformed(offset) => "the text stops being a number at byte {offset}"
       :long_divisor(limit) => "the divisor has more digits than max_digits, which is {limit}"
+      :division_by_zero => "the number can't be divided by zero"
     }
   }
 }

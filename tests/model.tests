@@ -105,6 +105,21 @@ pub fn random_value(edit rng: random.Rng, most: Int = 6) -> SparseDecimal {
   from_columns(random_columns(edit rng, most))
 }
 
+// Returns a value that isn't 0. Twos and fives make quotients that end, and so make ties.
+pub fn random_divisor(edit rng: random.Rng) -> SparseDecimal {
+  coefficient = match rng.below(4) {
+    0 => Integer.from_int([2, 5][rng.below(2)]).pow(rng.below(1 << rng.below(7)))
+    1 => Integer.from_int(1 + rng.below(9 * Int(10).pow(rng.below(19))))
+    2 => ten_to(1 + rng.below(40)).add_int([-1, 1][rng.below(2)])
+    else => {
+      value = random_value(edit rng, 4)
+      return if value.is_zero() { number("3") } else { value }
+    }
+  }
+
+  number("{["", "-"][rng.below(2)]}{coefficient}e{rng.below(60) - 40}")
+}
+
 // Expects an operation to succeed with just the blocks that its result has, and not with fewer.
 pub fn expect_exact_budget(operation: fn(Size) -> SparseDecimal fails Refusal) {
   value = operation(ample)
