@@ -18,6 +18,7 @@ import ./src/parsing
 import ./src/precision
 import ./src/printing
 import ./src/products { product_of }
+import ./src/quotients
 import ./src/refusal
 import ./src/remainders
 import ./src/rounding { is_due_for_text, rounded, rounded_ratio, rounded_text, rounded_value }
@@ -197,6 +198,31 @@ pub fn SparseDecimal.times(self, other: SparseDecimal, budget: Size) -> SparseDe
   claim terminates
 
   SparseDecimal { packed: products.product(@packed, other.packed, budget) }
+}
+
+// The exact quotient, rounded once. The divisor is limited as in `is_multiple_of`, and can't be
+// zero. Only the result counts against the budget, so any precision is safe.
+pub fn SparseDecimal.divided_by(
+  self,
+  divisor: SparseDecimal,
+  precision: Precision,
+  budget: Size,
+  rounding: Round = :half_even,
+  max_digits: Size = 100,
+) -> SparseDecimal fails Refusal {
+  spec fault = refusal_of(divisor.value(), max_digits)
+  spec wanted = rounded_ratio(@value() * one(), divisor.value(), precision, rounding)
+
+  claim if fault is some(due) { fails refusal and refusal == due }
+  claim if succeeds { result.value() == wanted }
+  claim if succeeds { result.block_count() <= budget }
+  claim if fails refusal and fault is none { is_due(refusal, wanted, budget) }
+  claim never panics except ["deep recursion"]
+  claim terminates
+
+  SparseDecimal {
+    packed: quotients.quotient(@packed, divisor.packed, precision, budget, rounding, max_digits),
+  }
 }
 
 // What's left after taking out the divisor a whole number of times, as in SQL. It's zero or has
