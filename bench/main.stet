@@ -19,6 +19,7 @@ fn time_operations(edit bench: timing.Bench, shape: Str, texts: [Text]) {
   singles = timing.inputs(values)
   pairs = timing.inputs(List.filled_by(values.size - 1, i => (values[i], values[i + 1])))
   step = SparseDecimal.parse("0.07", budget)
+  rate = SparseDecimal.parse("19.99", budget)
 
   bench.time("{shape}: parse", timing.inputs(texts), text => {
     if text.has(' ') {
@@ -33,6 +34,18 @@ fn time_operations(edit bench: timing.Bench, shape: Str, texts: [Text]) {
   bench.time("{shape}: compare", pairs, pair => pair.0.compare(pair.1))
   bench.time("{shape}: is_multiple_of", singles, value => value.is_multiple_of(step))
   bench.time("{shape}: rounded_text", singles, value => value.rounded_text(5, budget))
+  bench.time("{shape}: rounded", singles, value => value.rounded(:places(2), budget))
+  bench.time(
+    "{shape}: divided_by, to 5 digits",
+    singles,
+    value => value.divided_by(rate, :digits(5), budget),
+  )
+  bench.time("{shape}: remainder", singles, value => value.remainder(step, budget))
+
+  // A sparse value's quotient fills its gaps, so what's timed there is the refusal.
+  bench.time("{shape}: divided_by, to the cent", singles, value => {
+    value.divided_by(rate, :places(2), 128) catch :over_budget(_) { SparseDecimal.zero() }
+  })
 }
 
 fn main() {

@@ -19,6 +19,7 @@ pub inline fn check(divisor: Packed, max_digits: Size) {
   claim if fails refusal { refusal_of(divisor.value(), max_digits) == refusal }
 
   if divisor.is_zero() { fail Refusal.division_by_zero }
+  if divisor.is_short() and max_digits >= 2 * digits_per_block { return }
   if divisor.with_blocks(digit_count) > max_digits { fail Refusal.long_divisor(max_digits) }
 }
 

@@ -13,6 +13,7 @@ import ./exponents { highest_exponent }
 import ./needs { is_due }
 import ./packed { Packed }
 import ./precision { Cut, Precision, max_cut }
+import ./ratios { short_ratio }
 import ./refusal { Refusal }
 import ./rounding { Parts, round_column, rounded_at, rounded_ratio }
 import ./tens { first_exponent, significant_digits }
@@ -61,6 +62,12 @@ fn quotient_at(
   budget: Size,
   rounding: Round,
 ) -> Packed {
+  if dividend.is_short()
+      and divisor.is_short()
+      and short_ratio(dividend.short(), divisor.short(), cut, rounding) is some(short) {
+    return short.within(budget)
+  }
+
   Packed.of(dividend.with_blocks(ours => divisor.with_blocks(theirs => {
     long_quotient(ours, theirs, cut, budget, rounding)
   })))

@@ -10,10 +10,11 @@ import ./leading { Leading, has_first_exponent }
 import ./lemmas
 import ./needs { is_due }
 import ./notation { is_writable, numeral_of }
-import ./packed { Packed }
+import ./packed { Packed, Short }
 import ./powers { powers_of_ten, split_digits }
 import ./precision { Cut, Precision, last_kept, max_cut }
 import ./printing
+import ./ratios { short_ratio }
 import ./refusal { Refusal }
 import ./tens { first_exponent, significant_digits, ten_to }
 
@@ -90,6 +91,11 @@ pub fn rounded_value(value: Packed, precision: Precision, budget: Size, rounding
   cut = match precision {
     :places(count) => Cut.after_places(count)
     :digits(count) => Cut.after_digits(value.with_blocks(highest_exponent), count)
+  }
+
+  one = Short { sign: 1, position: 0, high: 1, low: 0 }
+  if value.is_short() and short_ratio(value.short(), one, cut, rounding) is some(short) {
+    return short.within(budget)
   }
 
   Packed.of(value.with_blocks(blocks => round_off(blocks, cut, budget, rounding)))
@@ -178,7 +184,7 @@ inline fn round_leading(
 }
 
 // The largest excess that's rounded toward 0, where `halfway` is the excess of a tie.
-inline fn most_dropped(rounding: Round, is_negative: Bool, parity: Int, halfway: Int) -> Int {
+pub inline fn most_dropped(rounding: Round, is_negative: Bool, parity: Int, halfway: i128) -> i128 {
   match rounding {
     :up => 0
     :down => 2 * halfway

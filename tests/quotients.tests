@@ -1,8 +1,8 @@
 import random
 import ../sparsedecimal { Precision, SparseDecimal }
 import ./model {
-  ample, expanded, expect_exact_budget, number, plain_rounded, random_divisor, random_value, scale,
-  sum_of, ten_to,
+  ample, expanded, expect_exact_budget, from_columns, number, plain_rounded, random_column,
+  random_divisor, random_value, scale, sum_of, ten_to,
 }
 
 fn quotient(
@@ -132,4 +132,32 @@ test "the whole quotient times the divisor, plus the remainder, is the dividend"
   whole = dividend.divided_by(divisor, :places(0), ample, :down, 1000)
   expect whole.times(divisor, ample).plus(dividend.remainder(divisor, ample, 1000), ample)
     == dividend
+}
+
+// Returns a value of up to two blocks near the point. Its digits may be on either side of each
+// limit on the shortcut's words.
+fn random_short(edit rng: random.Rng) -> SparseDecimal {
+  position = rng.below(3) - 1
+  high = 1 + rng.below(5 * Int(10).pow(rng.below(18)))
+  unit = Int(10).pow(rng.below(19))
+  value = from_columns([(position - 1, random_column(edit rng) / unit * unit), (position, high)])
+  if value.is_zero() { number("1") } else if rng.below(2) == 0 { value.negated() } else { value }
+}
+
+test "short values agree with the model at each place" (seed: u64, rounding: Round) {
+  var rng = random.new(seed)
+  (dividend, divisor) = (random_short(edit rng), random_short(edit rng))
+  for places in -60..=60 {
+    expect_as_in_model(dividend, divisor, :places(places), rounding)
+  }
+
+  for digits in 1..=20 {
+    expect_as_in_model(dividend, divisor, :digits(digits), rounding)
+  }
+}
+
+test "a price is divided to the cent as whole cents are" (cents: i32, parts: u16, rounding: Round) {
+  (price, divisor) = (number("{cents}e-2"), Int(parts) + 1)
+  wanted = Int(cents).mul_div(100, divisor, rounding) else never
+  expect price.divided_by(number("{divisor}e-2"), :places(2), 2, rounding) == number("{wanted}e-2")
 }
