@@ -28,9 +28,30 @@ fn check_sparse_values() {
 
   check("round them", () => value.rounded_text(3, 1, :up) == "1.01e999999000000000000")
 
+  check("round them to a value that keeps all but one", () => {
+    value.rounded(:places(-1), budget) == value.minus(SparseDecimal.from_int(1, 1), budget)
+  })
+
+  check("divide them by 8", () => {
+    eight = SparseDecimal.from_int(8, 1)
+    value.divided_by(eight, :places(3), budget).times(eight, budget) == value
+  })
+
+  check("refuse their quotient by 7, with a budget of two million", () => {
+    _ = value.divided_by(SparseDecimal.from_int(7, 1), :places(2), budget) catch :over_budget(_) {
+      return true
+    }
+
+    false
+  })
+
   // Each of the million terms leaves a remainder of 1.
   check("test them for a multiple of 99", () => {
     value.minus(SparseDecimal.from_int(1, 1), budget).is_multiple_of(SparseDecimal.from_int(99, 1))
+  })
+
+  check("take their remainder by 99", () => {
+    value.remainder(SparseDecimal.from_int(99, 1), 1) == SparseDecimal.from_int(1, 1)
   })
 
   check("make them as a product of 1,000 blocks by 1,000", () => {
@@ -56,6 +77,15 @@ fn check_sparse_values() {
 fn check_dense_values() {
   long = "1.{"8573910246".repeat(1_000_000)}"
   check("parse and print ten million digits", () => "{SparseDecimal.parse(long, budget)}" == long)
+  check("divide them by 100 digits, and take the remainder", () => {
+    (value, divisor) = (
+      SparseDecimal.parse(long, budget),
+      SparseDecimal.parse("{"7".repeat(100)}e-10000000", budget),
+    )
+    whole = value.divided_by(divisor, :places(0), budget, :down)
+    whole.times(divisor, budget).plus(value.remainder(divisor, budget), budget) == value
+  })
+
   check("square 100,000 digits", () => {
     threes = SparseDecimal.parse("3".repeat(100_000), budget)
     square = SparseDecimal.parse("{"1".repeat(99_999)}0{"8".repeat(99_999)}9", budget)
@@ -91,6 +121,21 @@ fn check_worst_cases() {
     divisor = SparseDecimal.parse("9".repeat(100), budget)
     exact = value.minus(SparseDecimal.from_int(10_000, 1), budget)
     exact.is_multiple_of(divisor) and not value.is_multiple_of(divisor)
+  })
+
+  check("take the remainder of 10,000 wide gaps by 100 digits", () => {
+    divisor = SparseDecimal.parse("9".repeat(100), budget)
+    series(10_000, 100_000_000_000_000).remainder(divisor, 1) == SparseDecimal.from_int(10_000, 1)
+  })
+
+  // This quotient's blocks are as far apart as they can be without a gap that's skipped.
+  check("refuse a quotient by 100 digits, with a budget of 10,000", () => {
+    (one, divisor) = (SparseDecimal.from_int(1, 1), SparseDecimal.parse("9".repeat(100), budget))
+    _ = one.divided_by(divisor, :places(Int.max_value()), 10_000) catch :over_budget(_) {
+      return true
+    }
+
+    false
   })
 }
 

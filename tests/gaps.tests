@@ -1,6 +1,7 @@
 // The claims say that each call ends, but not how soon. A call that stepped through these gaps, or
 // wrote them out, would never pass.
-import ../sparsedecimal { SparseDecimal }
+import big { Integer }
+import ../sparsedecimal { Precision, SparseDecimal }
 import ./model { ample, number }
 
 // A product of two values with digits this far out is still in range.
@@ -48,4 +49,32 @@ test "text skips the widest gaps, whether or not its digits fit in a word" {
   expect value.rounded_text(digits, 3, :down) == "9.{"9".repeat(digits - 1)}e{far - 1}"
   expect value.rounded_text(far - 1, 1, :up) == "1e{far}"
   expect value.rounded_text(far, ample, :down) fails :over_budget(_)
+}
+
+test "a rounded value skips the widest gaps" {
+  value = spread("-", 7)
+  expect "{value.rounded(:places(far - 1), 3, :down)}" == "1e{far} - 7 - 1e-{far - 1}"
+  expect "{value.rounded(:digits(far + 2), 2, :up)}" == "1e{far} - 7"
+}
+
+test "a quotient skips the widest gaps, once the divisor has gone in" {
+  value = spread(each("+", "-"), 7)
+  divisor = number(each("3", "9".repeat(100), "-1{"0".repeat(98)}1e-{far}"))
+  precision = each(Precision.places(far), :digits(Int.max_value()))
+  expect value.times(divisor, ample).divided_by(divisor, precision, 3) == value
+  expect value.divided_by(divisor, precision, 64) fails :over_budget(64)
+}
+
+test "a quotient that ends only after hundreds of digits is followed by a gap too" {
+  (twos, fives) = (Integer.from_int(2).pow(332), Integer.from_int(5).pow(332))
+  value = spread(each("+", "-"), 7)
+  wanted = value.times(number("{fives}e-332"), 64)
+  expect value.divided_by(number("{twos}"), :places(2 * far), wanted.block_count()) == wanted
+}
+
+test "a remainder skips the widest gaps" {
+  divisor = number("{"9".repeat(each(1, 16, 100))}e-{far}")
+
+  // In the divisor's units, each power of ten in this leaves a remainder of 1.
+  expect spread("+", 2).remainder(divisor, 1) == number("4e-{far}")
 }

@@ -2,7 +2,7 @@
 import random
 import runtime
 import tasks
-import ../sparsedecimal { Refusal, SparseDecimal }
+import ../sparsedecimal { Precision, Refusal, SparseDecimal }
 import ./model { ample, from_columns, number, random_column }
 
 // The runtime counts memory a few KB at a time, so each measure is of this many values.
@@ -93,4 +93,19 @@ test "a running total holds memory for the blocks that it has now" (seed: u64) {
     for term in terms + removed { total.add(term, ample) }
     total
   }, room: total_room)
+}
+
+test "a rounded value, a quotient and a remainder hold none of a long operand's memory" {
+  (value, divisor) = (sparse(100), number("7e200"))
+  expect_compact(() => value.rounded(:digits(40), ample))
+  expect_compact(() => value.divided_by(divisor, :digits(40), ample))
+  expect_compact(() => value.remainder(divisor, ample))
+}
+
+test "a quotient that would fill a gap is refused in little memory" {
+  (dividend, divisor) = (number("1e1000000000"), number(each("3", "9".repeat(100))))
+  precision = each(Precision.places(0), :places(Int.max_value()), :digits(Int.max_value()))
+  tasks.isolated(limits: tasks.Limits { memory: 1 << 20 }, () => {
+    expect dividend.divided_by(divisor, precision, 1000) fails :over_budget(1000)
+  })
 }
