@@ -19,13 +19,17 @@ fn main() {
   Console.print("{huge.is_multiple_of(tiny)}")        // false
   Console.print(sum.rounded_text(5, budget, :up))     // 1.0001e1000000000
 
+  // The average of three amounts that add up to 100, to the cent.
+  (total, count) = (SparseDecimal.parse("100", budget), SparseDecimal.from_int(3, budget))
+  Console.print("{total.divided_by(count, :places(2), budget)}")  // 33.33
+
   _ = sum.times(sum, 2) catch refusal {
     Console.print("{refusal}")  // the number needs more than its budget of 2 blocks
   }
 }
 ```
 
-demo/main.stet totals amounts from untrusted clients. Build it with `stet build demo/main.stet -o tmp/demo`, and run `tmp/demo`.
+demo/main.stet totals and averages amounts from untrusted clients. Build it with `stet build demo/main.stet -o tmp/demo`, and run `tmp/demo`.
 
 ## Calls
 | Call | What it does |
@@ -35,6 +39,9 @@ demo/main.stet totals amounts from untrusted clients. Build it with `stet build 
 | `SparseDecimal.from_int(n, budget)`, `SparseDecimal.zero()` | Make a whole number. |
 | `a.plus(b, budget)`, `a.minus(b, budget)`, `a.times(b, budget)`, `a.negated()` | Return the exact result. |
 | `total.add(b, budget)` | Adds in place, which is quicker for a running total with many blocks. |
+| `a.rounded(precision, budget, rounding = :half_even)` | Returns the value rounded once, in any of `Round`'s seven modes. |
+| `a.divided_by(divisor, precision, budget, rounding = :half_even, max_digits = 100)` | Returns the exact quotient, rounded once. The divisor may have any exponent. |
+| `a.remainder(divisor, budget, max_digits = 100)` | Returns what's left after taking out the divisor a whole number of times, as SQL does. It's zero or has the sign of `a`. |
 | `a == b`, `a.compare(b)`, `a.sign()`, `a.is_zero()` | Compare values. `compare` and `sign` return -1, 0 or 1. A value can be a Map's key. |
 | `SparseDecimal.sort(edit values)` | Puts a list in rising order. On a long one it's about three times as quick as `sort_with` and `compare`. |
 | `a.is_multiple_of(divisor, max_digits = 100)` | Says whether `a` is a whole number times the divisor, which may have any exponent. |
@@ -42,7 +49,9 @@ demo/main.stet totals amounts from untrusted clients. Build it with `stet build 
 | `"{a}"` | Writes the exact value, with `+` or `-` in place of each gap. |
 | `a.block_count()` | Returns the smallest budget that `a` fits in. |
 
-A call that's refused changes nothing, and fails with a `Refusal`.
+A `Precision` is `:places(n)` for any Int, so 2 is hundredths and -3 is thousands, or `:digits(n)` for at least 1 significant digit. A value keeps no scale, so 2.5 still prints as `2.5` once it's rounded to 2 places.
+
+A call that's refused changes nothing, and fails with a `Refusal`. Only the final result counts against the budget and the range, and not the precision or anything that's worked out on the way.
 
 | Refusal | When |
 |-|-|
@@ -50,15 +59,17 @@ A call that's refused changes nothing, and fails with a `Refusal`.
 | `:out_of_range` | The result has a digit below 1e-1800000000000000000, or is beyond about ±5e1800000000000000017. |
 | `:malformed(offset)` | The text stops being a number at that byte. |
 | `:long_divisor(max_digits)` | The divisor has more significant digits, counting those in its gaps. |
+| `:division_by_zero` | The divisor of `divided_by` or `remainder` is zero, even if `a` is too. |
 
 ## Choosing a budget
 A block holds 18 digits, a sign and a position. Blocks are lined up on the decimal point, so `19.99` takes two. A run of zeros or nines costs at most one more, however long it is. A number with n significant digits needs at most n / 18 + 3, wherever its point is.
 
 A value takes 24 bytes. That's all, if it's between 1e-126 and 5e125 in size and its blocks are at two neighboring positions, as a price's are. Any other value also has 32 bytes on the heap, and 16 for each block, however many canceled on the way to it. A total that `add` has changed may have room for up to four times its blocks. While `sort` runs, it needs about 16 bytes more for each value.
 
-A wider gap costs no more time or memory, with these exceptions:
-- `is_multiple_of` takes longer for a wider gap in the value, by its logarithm.
-- It writes out the divisor's gaps, and only `max_digits` limits those. Its time grows with the square of the divisor's digits: each wide gap in the value takes about 5 µs with 100 digits, 15 ms with 10,000, and over a minute with a million. The short text `3e999999 + 1` has a million, so keep `max_digits` small if clients choose the divisor.
+A wider gap or a larger precision costs no more time or memory, with these exceptions:
+- `is_multiple_of` and `remainder` take longer for a wider gap in the value, by its logarithm.
+- They and `divided_by` write out the divisor's gaps, and only `max_digits` limits those. Time grows with the square of the divisor's digits: in `is_multiple_of` and `remainder`, each wide gap in the value takes about 5 µs with 100 digits, 15 ms with 10,000, and over a minute with a million. The short text `3e999999 + 1` has a million, so keep `max_digits` small if clients choose the divisor.
+- `divided_by` works out a quotient that doesn't end, such as 1 / 3, as far as the precision and the budget allow. It works out about twice the budget's blocks before it refuses, and each takes up to 0.7 µs with a divisor of 100 digits.
 - `rounded_text` writes out a gap that's among the digits it keeps, as far as the budget allows.
 
 `times` may multiply every pair of blocks. So the budget bounds time too: with 1,000 blocks, a product takes under 0.1 s. The budget doesn't limit a text's length, and while `parse_sum` runs, it may need about 16 bytes for each byte of its text.
@@ -73,6 +84,10 @@ These times are from bench/main.stet, on one x86-64 core.
 | `compare` | 1 ns | 1 ns | 2 ns |
 | `is_multiple_of` 0.07 | 5 ns | 21 µs | 1.2 µs |
 | `rounded_text` to 5 digits | 31 ns | 44 ns | 38 ns |
+| `rounded` to the cent | 22 ns | 0.5 µs | 0.5 µs |
+| `divided_by` 19.99, to the cent | 29 ns | 26 µs, to refuse a budget of 128 | 11 µs |
+| `divided_by` 19.99, to 5 digits | 74 ns | 0.7 µs | 0.7 µs |
+| `remainder` by 0.07 | 150 ns | 25 µs | 5.4 µs |
 
 bench/column.stet works a database's column of a million numerals. On the same core, it takes 160 ms to parse, check, multiply, total and write them, 30 ms to sort them, and 12 ms to report on their 1,000 totals.
 

@@ -11,5 +11,7 @@ test "the total survives huge amounts and a refusal" {
     "3e900: refused, as the number needs more than its budget of 4 blocks",
     "-1e1000000000: the total is -7e500000000 + 19.99, or about -7e500000000",
     "70e499999999: the total is 19.99, or about 20",
+    "80.01: the total is 100, or about 100",
+    "the average of 6 amounts is 16.67",
   ]
 }
