@@ -1,9 +1,10 @@
 // Laws about several calls. This file is only here for its proofs, and users can't import it.
-import ./sparsedecimal { DigitCount, Refusal, SparseDecimal, one }
+import ./sparsedecimal { DigitCount, Precision, Refusal, SparseDecimal, one }
+import ./src/divisibility { divides }
 import ./src/needs { is_due }
 import ./src/notation
 import ./src/packed
-import ./src/rounding { rounded }
+import ./src/rounding { digits_cut_at, rounded, rounded_at, rounded_ratio }
 import ./src/tens { first_exponent, significant_digits, ten_to, unit_exponent }
 
 // Each number has just one form, so `==` holds exactly for equal values.
@@ -101,4 +102,118 @@ pub proof fn rounding_does_no_harm(value: Int, digits: DigitCount, mode: Round) 
   count = kept + Int(rounding.goes_up(mode, value < 0, kept, dropped, ten_to(last)))
   prove if mode is :half_up | :half_down | :half_even { 2 * error <= ten_to(last) }
   tens.has_few_digits(value.sign() * count, last, digits)
+}
+
+// Rounded text and a rounded value are the same number.
+pub fn text_shows_rounded_value(
+  value: SparseDecimal,
+  digits: DigitCount,
+  budget: Size,
+  mode: Round,
+) -> Bool {
+  claim if succeeds { result }
+
+  proof digits_cut_at(value.value(), digits, mode)
+  shown = SparseDecimal.parse(value.rounded_text(digits, budget, mode), budget)
+  are_equal(shown, value.rounded(:digits(digits), budget, mode))
+}
+
+pub fn division_adds_up(
+  dividend: SparseDecimal,
+  divisor: SparseDecimal,
+  budget: Size,
+  max_digits: Size,
+) -> Bool {
+  claim if succeeds { result }
+
+  whole = dividend.divided_by(divisor, :places(0), budget, :down, max_digits)
+  proof whole_quotient(dividend.value(), divisor.value())
+  taken = whole.times(divisor, budget)
+  prove taken.value() == dividend.value() / divisor.value() * divisor.value()
+  are_equal(taken.plus(dividend.remainder(divisor, budget, max_digits), budget), dividend)
+}
+
+proof fn whole_quotient(dividend: Int, divisor: Int) {
+  require divisor != 0
+  claim rounded_ratio(dividend * one(), divisor, :places(0), :down) == dividend / divisor * one()
+
+  tens.weight_is_ten_to(0)
+  if dividend == 0 {
+    rounding.zero_stays(divisor, 0, :down)
+  } else {
+    (kept, dropped) = (dividend.abs() / divisor.abs(), dividend.abs() % divisor.abs())
+    prove (dividend * one()).abs() == dividend.abs() * one()
+      and (dividend * one()).sign() == dividend.sign()
+    rounding.rounds_by_parts(
+      dividend * one(),
+      divisor,
+      0,
+      :down,
+      kept,
+      dropped,
+      divisor.abs(),
+      0,
+      one(),
+    )
+    prove dividend / divisor == dividend.sign() * divisor.sign() * kept
+  }
+}
+
+// What would hurt someone who relies on a remainder, in the words of SQL's rule.
+pub fn remainder_does_no_harm(
+  dividend: SparseDecimal,
+  divisor: SparseDecimal,
+  budget: Size,
+  max_digits: Size,
+) -> SparseDecimal {
+  claim if succeeds { result.value().abs() < divisor.value().abs() }
+  claim if succeeds {
+    result.value() == 0 or result.value().sign() == dividend.value().sign()
+  }
+
+  claim if succeeds {
+    (result.value() == 0) == divides(divisor.value(), dividend.value())
+  }
+
+  dividend.remainder(divisor, budget, max_digits)
+}
+
+// What would hurt someone who relies on a rounded value or a quotient, whatever the rule for ties
+// is. The errors are multiplied by the denominator, so that they're whole.
+pub proof fn rounded_ratio_does_no_harm(
+  numerator: Int,
+  denominator: Int,
+  precision: Precision,
+  mode: Round,
+) {
+  require denominator != 0
+
+  spec given = rounded_ratio(numerator, denominator, precision, mode)
+  spec unit = ten_to(match precision {
+    :places(count) => -count
+    :digits(count) => first_exponent(numerator / denominator) - count + 1
+  })
+
+  spec excess = (given * denominator - numerator) * denominator.sign()
+  spec sign = numerator.sign() * denominator.sign()
+
+  claim divides(unit, given) and (given == 0 or given.sign() == sign)
+  claim excess.abs() < unit * denominator.abs()
+  claim if mode is :half_up | :half_down | :half_even {
+    2 * excess.abs() <= unit * denominator.abs()
+  }
+
+  claim if mode is :floor { excess <= 0 } else if mode is :ceiling { excess >= 0 }
+  claim if mode is :down { sign * excess <= 0 } else if mode is :up { sign * excess >= 0 }
+
+  step = denominator.abs() * unit
+  (kept, dropped) = (numerator.abs() / step, numerator.abs() % step)
+  is_raised = rounding.goes_up(mode, sign < 0, kept, dropped, step)
+  prove given == sign * (kept + Int(is_raised)) * unit
+  prove excess == sign * ((if is_raised { step } else { 0 }) - dropped) by {
+    cases denominator > 0
+    cases numerator > 0
+  }
+
+  divisibility.divides_product(unit, sign * (kept + Int(is_raised)))
 }

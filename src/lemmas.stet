@@ -33,7 +33,7 @@ pub proof fn splice(blocks: [Block], start: Int, end: Int, middle: [Block]) {
   value_of_join(blocks[..end], blocks[end..])
 }
 
-proof fn weights_grow(low: Int, high: Int) {
+pub proof fn weights_grow(low: Int, high: Int) {
   require low <= high
   claim weight(low) <= weight(high)
 }

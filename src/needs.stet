@@ -1,6 +1,8 @@
 // Which blocks a number needs, and so when it has to be refused. This is worked out from the number
 // alone, with no limit on its size. None of it is compiled.
-import ./blocks { Block, base, half, is_canonical, max_position, may_follow, value_of, weight }
+import ./blocks {
+  Block, base, half, is_canonical, max_position, may_follow, next_weight, value_of, weight,
+}
 import ./divisibility { divides, is_whole_at, quotient }
 import ./lemmas { fits_on }
 import ./refusal { Refusal }
@@ -91,6 +93,86 @@ pub proof fn needs_next_block(
   higher = quotient(value - value_of(blocks) - column * weight(position), weight(position + 1))
   amount = column + higher * base
   lower_positions(blocks, amount, position)
+}
+
+// How many blocks a value needs at a position or above it.
+pub spec fn needed_from(value: Int, position: Int) -> Int {
+  opaque
+
+  positions_from(amount_from(value, position), position).size
+}
+
+// What those blocks add up to, in that position's units.
+spec fn amount_from(value: Int, position: Int) -> Int {
+  opaque
+
+  decreases position - Int.min_value()
+
+  if position <= Int.min_value() { value } else { nearest_bases(amount_from(value, position - 1)) }
+}
+
+proof fn amount_is_close(value: Int, position: Int) {
+  require position >= Int.min_value()
+  decreases position - Int.min_value()
+  claim (value - amount_from(value, position) * weight(position)).abs() < weight(position)
+
+  unfold amount_from(value, position)
+  if position > Int.min_value() {
+    amount_is_close(value, position - 1)
+    next_weight(position - 1)
+    digits = amount_from(value, position - 1) - amount_from(value, position) * base
+    prove digits.abs() <= half
+    prove (digits * weight(position - 1)).abs() <= half * weight(position - 1)
+  }
+}
+
+proof fn needed_at(value: Int, position: Int) {
+  require position >= Int.min_value()
+
+  spec is_empty = amount_from(value, position) == amount_from(value, position + 1) * base
+  claim needed_from(value, position) == needed_from(value, position + 1) + Int(not is_empty)
+
+  unfold needed_from(value, position)
+  unfold needed_from(value, position + 1)
+  unfold amount_from(value, position + 1)
+  unfold positions_from(amount_from(value, position), position)
+  unfold positions_from(0, position + 1)
+}
+
+pub proof fn needs_more_from_lower(value: Int, low: Int, high: Int) {
+  require Int.min_value() <= low <= high
+  decreases high - low
+  claim needed_from(value, low) >= needed_from(value, high) >= 0
+
+  if low < high {
+    needs_more_from_lower(value, low, high - 1)
+    needed_at(value, high - 1)
+  }
+}
+
+pub proof fn due_if_more_from(value: Int, position: Int, budget: Size) {
+  require position >= Int.min_value()
+  claim if needed_from(value, position) > budget { is_due(:over_budget(budget), value, budget) }
+
+  needs_more_from_lower(value, Int.min_value(), position)
+}
+
+// With no block at a position or the one below, a value would be very near a whole number of the
+// next position's units.
+pub proof fn needs_block_near(value: Int, whole: Int, position: Int) {
+  require position > Int.min_value(), is_whole_at(whole, position + 1)
+  require weight(position - 1)
+    <= (value - whole).abs()
+    <= weight(position + 1) - weight(position - 1)
+  claim needed_from(value, position - 1) > needed_from(value, position + 1)
+
+  needed_at(value, position - 1)
+  needed_at(value, position)
+  amount_is_close(value, position - 1)
+  next_weight(position - 1)
+  next_weight(position)
+  apart = amount_from(value, position + 1) - quotient(whole, weight(position + 1))
+  prove apart == 0 or (apart * weight(position + 1)).abs() >= weight(position + 1)
 }
 
 // What's above a block has to be a multiple of this, or else the block would change.

@@ -6,17 +6,25 @@
 // limited by the budget and the divisor, and not by the gaps or the precision.
 import big { Integer }
 import ./blocks {
-  Amount, Block, Builder, Position, Sign, base, is_canonical, sign_bit, sign_of, value_of, weight,
+  Amount, Block, Builder, Column, Position, Sign, base, digits_per_block, half, is_canonical,
+  max_position, next_weight, sign_bit, sign_of, value_of, weight,
 }
-import ./divisors { modulus_of, refusal_of }
+import ./divisibility { is_whole_at }
+import ./divisors { is_usable, modulus_of, refusal_of }
 import ./exponents { highest_exponent }
-import ./needs { is_due }
+import ./lemmas
+import ./needs { is_due, needed_from }
 import ./packed { Packed }
-import ./precision { Cut, Precision, max_cut }
+import ./precision { Cut, Precision, last_kept, max_cut }
 import ./ratios { short_ratio }
 import ./refusal { Refusal }
-import ./rounding { Parts, round_column, rounded_at, rounded_ratio }
-import ./tens { first_exponent, significant_digits }
+import ./rounding {
+  Parts, round_column, rounded_at, rounded_column, rounded_ratio, rounds_column, scale_cancels,
+  stays_close, zero_stays,
+}
+import ./tens { first_exponent, ten_to }
+
+part proofs/quotients
 
 // Some of a quotient's digits, before carrying. They may be out of range, and still be rounded off.
 data Term { position: Int, column: Int where -base + 1 < it < base - 1 }
@@ -37,6 +45,7 @@ pub fn quotient(
   claim if fails refusal and fault is none { is_due(refusal, wanted, budget) }
 
   divisors.check(divisor, max_digits)
+  proof zero_stays(divisor.value(), last_kept(precision, 0), rounding)
   if dividend.is_zero() { return Packed.zero() }
   cut = match precision {
     :places(count) => Cut.after_places(count)
@@ -48,10 +57,20 @@ pub fn quotient(
 
 // The power of ten of the exact quotient's first digit.
 fn first_exponent_of(dividend: Packed, divisor: Packed) -> Int {
+  proved require dividend.value() != 0 and is_usable(divisor.value())
+
+  claim result == first_exponent(dividend.value() * weight(0) / divisor.value())
+  claim result.abs() <= (2 * max_position + 3) * digits_per_block
+
+  proof packed.is_well_listed(dividend)
+  proof packed.is_well_listed(divisor)
   most = dividend.with_blocks(highest_exponent) - divisor.with_blocks(highest_exponent)
+  proof starts_at_most(dividend.value(), divisor.value(), most)
+  proof needs.due_if_over([], 0)
 
   // It's one lower if nothing is left without the later digits. Only zero fits in a budget of 0.
-  _ = quotient_at(dividend, divisor, Cut.at(most - 1), 0, :down) catch _ { return most }
+  _zero = quotient_at(dividend, divisor, Cut.at(most - 1), 0, :down) catch _ { return most }
+  proof packed.is_well_listed(_zero)
   most - 1
 }
 
@@ -62,6 +81,16 @@ fn quotient_at(
   budget: Size,
   rounding: Round,
 ) -> Packed {
+  proved require dividend.value() != 0 and is_usable(divisor.value())
+  spec wanted = rounded_at(dividend.value() * weight(0), divisor.value(), cut.exponent(), rounding)
+
+  claim if succeeds { result.value() == wanted and result.block_count() <= budget }
+  claim if fails refusal { is_due(refusal, wanted, budget) }
+
+  proof packed.is_well_listed(dividend)
+  proof packed.is_well_listed(divisor)
+  proof if dividend.is_short() { packed.short_value(dividend) }
+  proof if divisor.is_short() { packed.short_value(divisor) }
   if dividend.is_short()
       and divisor.is_short()
       and short_ratio(dividend.short(), divisor.short(), cut, rounding) is some(short) {
@@ -81,11 +110,47 @@ fn long_quotient(
   rounding: Round,
 ) -> List<Block> {
   require not dividend.is_empty(), not divisor.is_empty()
+  proved require is_canonical(dividend) and is_canonical(divisor) and is_usable(value_of(divisor))
+  spec wanted =
+    rounded_at(value_of(dividend) * weight(0), value_of(divisor), cut.exponent(), rounding)
+
+  claim if succeeds { is_canonical(result) and result.size <= budget }
+  claim if succeeds { value_of(result) == wanted }
+  claim if fails refusal { is_due(refusal, wanted, budget) }
+  claim never panics except ["deep recursion"]
+  claim terminates
 
   var divider = Divider.new(dividend, divisor), terms = List<Term>()
+  spec (total, modulus) = (divider.pending(), divider.modulus.value())
+  sign = sign_bit(dividend[dividend.size - 1].digits) * divider.sign
+  proof is_same_ratio(divider, value_of(divisor), cut, rounding)
+  prove sign == total.sign() and wanted == rounded_at(total, modulus, cut.exponent(), rounding)
+
   var term = divider.next(cut.position)
+  proof needs.needs_more_from_lower(wanted, term.position, term.position + 1)
   while term.position > cut.position {
+    invariant term.position == divider.position >= cut.position
+      and divider.modulus.value() == modulus
+    invariant are_above(terms, term.position) and term.position <= max_cut
+    invariant total
+      == (total_of(terms) + term.column * weight(term.position)) * modulus + divider.pending()
+    invariant term.position == cut.position
+      or terms.size <= needed_from(wanted, term.position + 1) + needed_from(wanted, term.position)
+    decreases term.position - cut.position
+
+    proof if term.position > cut.position + 1 {
+      pending_is_small(divider)
+      terms_are_whole(terms, term.position)
+      term_needs_block(total, modulus, cut, rounding, total_of(terms), term, divider.pending())
+      needs.needs_more_from_lower(wanted, term.position - 1, term.position)
+      needs.needs_more_from_lower(wanted, term.position - 1, term.position + 1)
+      needs.due_if_more_from(wanted, term.position - 1, budget)
+    }
+
+    spec (before, last) = (total_of(terms), term)
     if term.column != 0 { terms.push(term) }
+    prove are_above(terms, term.position - 1)
+    prove total_of(terms) == before + term.column * weight(term.position)
 
     // Carrying and rounding can't get rid of more than half of the terms that are this high.
     if term.position > cut.position + 1 and terms.size > 2 * budget {
@@ -93,20 +158,59 @@ fn long_quotient(
     }
 
     term = divider.next(cut.position)
+    proof needs.needs_more_from_lower(wanted, term.position, last.position - 1)
+    proof needs.needs_more_from_lower(wanted, term.position + 1, last.position)
   }
 
   parts = Parts {
-    sign: sign_bit(dividend[dividend.size - 1].digits) * divider.sign,
-    is_under_odd: terms.last() is some(above)
-      and above.position == cut.position + 1
-      and above.column % 2 != 0,
+    sign,
+    is_under_odd: is_odd_at(terms, cut.position + 1),
     column: term.column,
     later_sign: divider.later_sign(),
   }
 
-  var builder = Builder.new(budget, terms.size + 2)
-  builder.push(cut.position, round_column(parts, cut.places, rounding))
-  for higher in reverse terms { builder.push(higher.position, higher.column) }
+  proof {
+    pending_is_small(divider)
+    parity_of_terms(terms, cut.position)
+    next_weight(cut.position)
+    higher = divisibility.quotient(total_of(terms), weight(cut.position + 1))
+    prove total - (higher * base + parts.column) * (modulus * weight(cut.position))
+      == divider.pending()
+    rounds_column(total, modulus, cut, rounding, higher, parts)
+    prove wanted
+      == rounded_column(parts, cut.places, rounding) * weight(cut.position) + total_of(terms)
+  }
+
+  joined(cut.position, round_column(parts, cut.places, rounding), terms, budget)
+}
+
+// Whether the digits are odd at a position that no term is below.
+fn is_odd_at(terms: [Term], position: Int) -> Bool {
+  terms.last() is some(lowest) and lowest.position == position and lowest.column % 2 != 0
+}
+
+// Puts a column under some terms, which are in falling order.
+fn joined(position: Int, column: Column, terms: [Term], budget: Size) -> List<Block> {
+  proved require position.abs() <= max_cut and are_above(terms, position)
+  spec exact = column * weight(position) + total_of(terms)
+
+  claim if succeeds {
+    is_canonical(result) and result.size <= budget and value_of(result) == exact
+  }
+
+  claim if fails refusal { is_due(refusal, exact, budget) }
+
+  var builder = Builder.new(budget, terms.size + 2, proof_only(Amount { value: exact }))
+  proof terms_are_whole(terms, position)
+  builder.push(position, column)
+  for i, term in reverse terms {
+    invariant builder.rest() == total_of(terms[..i])
+    invariant i == 0 or builder.next <= terms[i - 1].position
+
+    proof terms_are_whole(terms[..i], term.position)
+    builder.push(term.position, term.column)
+  }
+
   builder.finish()
 }
 
@@ -122,10 +226,24 @@ type Divider {
   position: Int = max_cut + 1,
   carried: Integer = Integer.from_int(0),
 }
+  claim @modulus.value() > 0 and @half_modulus.value() == @modulus.value() / 2
+  claim 2 * @carried.value().abs() <= @modulus.value()
+  claim is_canonical(@rest) and -max_cut <= @position <= max_cut + 1
+  claim if @rest.last() is some(top) { top.position - @shift < @position }
+
+// What hasn't been divided by the modulus yet.
+spec fn Divider.pending(self) -> Int {
+  @carried.value() * weight(@position) + @sign * shifted(@rest, @shift)
+}
 
 fn Divider.new(dividend: [Block], divisor: [Block]) -> Divider {
   require not divisor.is_empty()
+  proved require is_canonical(dividend) and is_canonical(divisor) and is_usable(value_of(divisor))
 
+  claim result.rest == dividend and result.position > max_cut and result.carried.value() == 0
+  claim value_of(divisor) == result.sign * result.modulus.value() * weight(result.shift)
+
+  proof lemmas.top_decides(divisor, [])
   modulus = modulus_of(divisor)
   Divider {
     sign: sign_bit(divisor[divisor.size - 1].digits),
@@ -138,6 +256,15 @@ fn Divider.new(dividend: [Block], divisor: [Block]) -> Divider {
 
 // Returns the next term that might not be 0, or else the one at `lowest`.
 fn Divider.next(edit self, lowest: Int) -> Term {
+  proved require -max_cut <= lowest < @position
+
+  claim result.position == @position and lowest <= @position < old @position
+  claim @modulus.value() == (old self).modulus.value()
+  claim (old self).pending() == result.column * weight(@position) * @modulus.value() + @pending()
+  claim never panics except ["deep recursion"]
+  claim terminates
+
+  proof next_weight(@position - 1)
   @position = if not @carried.is_zero() {
     @position - 1
   } else if @rest.last() is some(top) {
@@ -152,13 +279,20 @@ fn Divider.next(edit self, lowest: Int) -> Term {
     @rest = @rest[..@rest.size - 1]
   }
 
+  spec carried = @carried.value()
+  prove (old self).pending()
+    == (carried * base + digits) * weight(@position) + @sign * shifted(@rest, @shift)
   nearest =
     @carried.mul_int(base).add_int(digits).add(@half_modulus).div_rem_floor(@modulus) else never
   @carried = nearest.remainder.sub(@half_modulus)
+  proof column_fits(carried, digits, @modulus.value(), nearest.quotient.value(), @carried.value())
   Term { position: @position, column: nearest.quotient.to_int() else never }
 }
 
 // The sign of all the terms that are still to come.
 fn Divider.later_sign(self) -> Int {
+  claim result == @pending().sign()
+
+  proof shifted_is_small(@rest, @shift, @position)
   if @carried.is_zero() { @sign * sign_of(@rest) } else { @carried.sign() }
 }

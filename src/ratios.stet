@@ -2,11 +2,14 @@
 //
 // A guard on a product of i128s costs about as much as the division. So those use `*%`, and the
 // claims show that they don't wrap.
-import ./blocks { base, digits_per_block, half, weight }
+import ./blocks { Sign, base, digits_per_block, half, next_weight, weight }
 import ./packed { Packed, Short }
 import ./powers { powers_of_ten, split_digits }
 import ./precision { Cut }
-import ./rounding { most_dropped, rounded_at }
+import ./rounding { goes_up, most_dropped, rounded_at, rounds_by_parts }
+import ./tens { ten_to }
+
+part proofs/ratios
 
 // Twice a number with this many digits fits in an i128.
 const max_wide_digits = 37
@@ -40,11 +43,29 @@ pub inline fn short_ratio(dividend: Short, divisor: Short, cut: Cut, rounding: R
   (kept, dropped) = try divide_wide(numerator, denominator)
   count = kept + Int(2 *% dropped > most_dropped(rounding, sign < 0, kept & 1, denominator))
   (high, low) = split_digits(count, digits_per_block - cut.places)
+  proof {
+    powers.table_is_right(cut.places)
+    counts_units(high, low, cut)
+    prove dividend.value() == dividend.sign * ours * weight(our_position)
+    prove divisor.value() == divisor.sign * theirs * weight(their_position)
+    rounds_scaled(
+      dividend.sign, ours, our_position, divisor.sign, theirs, their_position, cut, rounding, kept,
+      dropped,
+    )
+    prove count == kept + Int(goes_up(rounding, sign < 0, kept, 2 * dropped, 2 * denominator))
+  }
+
   Packed.of_magnitude(sign, cut.position + 1, high, low * powers_of_ten[cut.places])
 }
 
 // Returns a short value's magnitude, in units of its lowest block's position, and that position.
 inline fn magnitude(value: Short) -> (i128, Int) {
+  proved require 0 < value.high <= half
+
+  claim result.0 > 0 and result.1.abs() <= 9
+  claim value.value() == value.sign * result.0 * weight(result.1)
+
+  proof next_weight(value.position - 1)
   if value.low == 0 { return (value.high, value.position) }
   (i128(value.high) * base + value.low, value.position - 1)
 }
@@ -52,11 +73,10 @@ inline fn magnitude(value: Short) -> (i128, Int) {
 inline fn scaled(number: i128, zeros: Int) -> i128? {
   proved require number > 0 and zeros >= 0
 
-  claim if result is some(product) {
-    product == number * pow10(zeros) and product < pow10(max_wide_digits)
-  }
+  claim if result is some(product) { product == number * pow10(zeros) and 0 < product < 1 << 123 }
 
   if zeros > max_wide_digits or number >= wide_powers[max_wide_digits - zeros] { return none }
+  proof fits_scaled(number, zeros)
   number *% wide_powers[zeros]
 }
 
@@ -74,7 +94,9 @@ inline fn divide_wide(numerator: i128, denominator: i128) -> (Int, i128)? {
   // The denominator's first 62 bits, rounded up, give the quotient or the number below it.
   shift = u64(denominator >> 62).bit_width()
   (ours, theirs) = (numerator >> shift, u64((denominator - 1) >> shift) + 1)
+  proof estimate_is_close(numerator, denominator, shift, ours, theirs)
   estimate = Int(u64(ours >> 64).div_wide(u64.wrap(ours), theirs).0)
+  prove estimate == ours / theirs
   rest = numerator - i128(estimate) *% denominator
   if rest < denominator { (estimate, rest) } else { (estimate + 1, rest - denominator) }
 }

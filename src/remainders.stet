@@ -1,11 +1,16 @@
 // Takes a remainder with modular powers, so the quotient is never worked out.
 import big { Integer }
-import ./blocks { Amount, Block, Builder, base, digits_per_block, is_canonical, sign_of, value_of }
-import ./divisors { modulus_of, refusal_of }
-import ./multiples { big_remainder }
+import ./blocks {
+  Amount, Block, Builder, Position, base, digits_per_block, is_canonical, next_weight, sign_of,
+  value_of, weight,
+}
+import ./lemmas
+import ./divisors { is_usable, modulus_of, refusal_of }
+import ./multiples { big_remainder, is_remainder, units_from }
 import ./needs { is_due }
 import ./packed { Packed }
-import ./tens { significant_digits }
+import ./divisibility
+import ./tens
 
 pub fn remainder(dividend: Packed, divisor: Packed, budget: Size, max_digits: Size) -> Packed {
   spec fault = refusal_of(divisor.value(), max_digits)
@@ -24,6 +29,8 @@ pub fn remainder(dividend: Packed, divisor: Packed, budget: Size, max_digits: Si
   }
 
   divisors.check(divisor, max_digits)
+  proof packed.is_well_listed(dividend)
+  proof packed.is_well_listed(divisor)
   Packed.of(dividend.with_blocks(ours => divisor.with_blocks(theirs => {
     long_remainder(ours, theirs, budget)
   })))
@@ -32,7 +39,7 @@ pub fn remainder(dividend: Packed, divisor: Packed, budget: Size, max_digits: Si
 fn long_remainder(dividend: [Block], divisor: [Block], budget: Size) -> List<Block> {
   require not divisor.is_empty()
   proved require is_canonical(dividend) and is_canonical(divisor)
-  proved require value_of(divisor) != 0 and significant_digits(value_of(divisor)) <= 1 << 56
+  proved require is_usable(value_of(divisor))
   spec exact = value_of(dividend) % value_of(divisor)
 
   claim if succeeds {
@@ -42,23 +49,105 @@ fn long_remainder(dividend: [Block], divisor: [Block], budget: Size) -> List<Blo
   claim if fails refusal { is_due(refusal, exact, budget) }
 
   // Taking out the divisor doesn't touch the blocks below its lowest one.
+  proof lemmas.each_follows_all_below(dividend)
+  proof lemmas.each_follows_all_below(divisor)
   (bottom, top) = (divisor[0].position, divisor[divisor.size - 1].position)
   below = dividend[..dividend.partition_point(block => block.position < bottom)]
   modulus = modulus_of(divisor)
   var upper = big_remainder(modulus, bottom * digits_per_block, dividend[below.size..])
+  spec residue = upper.value()
 
   // Together they're within one divisor of 0, but may be on the wrong side of it.
   sign = if upper.is_zero() { sign_of(below) } else { 1 }
   if sign == -sign_of(dividend) { upper = upper.sub(modulus.mul_int(sign)) }
+  proof {
+    lemmas.top_decides(dividend, [])
+    lemmas.top_decides(below, [])
+    lemmas.lower_blocks_are_small(below, bottom, 0)
+    lemmas.lower_blocks_are_small(divisor, top + 1, 0)
+    divisibility.upper_blocks_are_whole(dividend, below.size, bottom)
+    multiples.units_add_up(dividend[below.size..], bottom * digits_per_block, 0)
+    tens.weight_is_ten_to(bottom)
+    units = units_from(dividend[below.size..], bottom * digits_per_block, 0)
+    prove value_of(dividend) == value_of(below) + units * weight(bottom)
+    leaves(value_of(below), units, weight(bottom), modulus.value(), residue, upper.value())
+    prove exact == value_of(dividend) % value_of(divisor).abs()
+  }
+
+  joined(below, upper, bottom, top, budget)
+}
+
+// Puts a whole number of the units at `bottom` above some blocks. It has no digits above `top`.
+fn joined(
+  below: [Block],
+  take upper: Integer,
+  bottom: Position,
+  top: Position,
+  budget: Size,
+) -> List<Block> {
+  proved require lemmas.fits_on(below, bottom, 0) and bottom <= top
+  proved require upper.value().abs() * weight(bottom) < weight(top + 1)
+  spec exact = value_of(below) + (old upper).value() * weight(bottom)
+
+  claim if succeeds {
+    is_canonical(result) and result.size <= budget and value_of(result) == exact
+  }
+
+  claim if fails refusal { is_due(refusal, exact, budget) }
 
   var builder =
     Builder.new(budget, below.size + top - bottom + 2, proof_only(Amount { value: exact }))
-  for block in below { builder.push(block.position, block.digits) }
+  proof lemmas.each_follows_all_below(below)
+  for i, block in below {
+    invariant builder.value() == value_of(below[..i])
+
+    proof {
+      divisibility.upper_blocks_are_whole(below, i + 1, block.position + 1)
+      divisibility.digits_are_whole(upper.value(), bottom, block.position + 1)
+      divisibility.divides_sum(
+        weight(block.position + 1),
+        value_of(below[i + 1..]),
+        upper.value() * weight(bottom),
+      )
+    }
+
+    builder.push(block.position, block.digits)
+  }
+
   for position in bottom..top + 1 {
+    invariant builder.rest() == upper.value() * weight(position) and builder.next <= position
+    invariant upper.value().abs() * weight(position) < weight(top + 1)
+
     division = upper.div_rem_truncated(Integer.from_int(base)) else never
+    proof {
+      next_weight(position)
+      prove division.quotient.value().abs() * base <= upper.value().abs()
+      divisibility.digits_are_whole(division.quotient.value(), position + 1, position + 1)
+    }
+
     builder.push(position, division.remainder.to_int() else never)
     upper = division.quotient
   }
 
   builder.finish()
+}
+
+// `lower` is less than a unit, and `upper` is the residue once it's on the dividend's side of 0.
+proof fn leaves(lower: Int, units: Int, unit: Int, modulus: Int, residue: Int, upper: Int) {
+  spec dividend = lower + units * unit
+  spec sign = if residue == 0 { lower.sign() } else { 1 }
+
+  require lower.abs() < unit, is_remainder(residue, units, modulus)
+  require upper == if sign == -dividend.sign() { residue - modulus * sign } else { residue }
+
+  claim dividend % (modulus * unit) == lower + upper * unit
+  claim upper.abs() * unit <= modulus * unit
+
+  times = divisibility.quotient(units - residue, modulus)
+    + if sign == -dividend.sign() { sign } else { 0 }
+  left = lower + upper * unit
+  prove dividend == times * (modulus * unit) + left
+  prove 0 <= residue * unit <= modulus * unit - unit and (residue == 0 or residue * unit >= unit)
+  prove dividend != 0 or (units == 0 and residue == 0)
+  prove left.abs() < modulus * unit and (left == 0 or left.sign() == dividend.sign())
 }

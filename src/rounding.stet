@@ -87,6 +87,8 @@ pub fn rounded_value(value: Packed, precision: Precision, budget: Size, rounding
   claim if succeeds { result.value() == wanted and result.block_count() <= budget }
   claim if fails refusal { is_due(refusal, wanted, budget) }
 
+  proof packed.is_well_listed(value)
+  proof zero_stays(1, last_kept(precision, 0), rounding)
   if value.is_zero() { return Packed.zero() }
   cut = match precision {
     :places(count) => Cut.after_places(count)
@@ -94,6 +96,13 @@ pub fn rounded_value(value: Packed, precision: Precision, budget: Size, rounding
   }
 
   one = Short { sign: 1, position: 0, high: 1, low: 0 }
+  prove cut.exponent() == last_kept(precision, value.value())
+  proof if value.is_short() {
+    packed.short_value(value)
+    prove one.value() == weight(0)
+    scale_cancels(value.value(), 1, weight(0), cut.exponent(), rounding)
+  }
+
   if value.is_short() and short_ratio(value.short(), one, cut, rounding) is some(short) {
     return short.within(budget)
   }
@@ -171,8 +180,21 @@ inline fn round_leading(
     tens.tens_apart(last, leading.exponent - digits + 1)
     tens.tens_apart(last, last + 1)
     later = whole.value.abs() - leading.digits * leading.unit()
-    rounds_by_parts(whole.value, digits, rounding, kept, dropped, unit, later, leading.unit())
+    digits_cut_at(whole.value, digits, rounding)
+    rounds_by_parts(
+      whole.value,
+      1,
+      leading.exponent - digits + 1,
+      rounding,
+      kept,
+      dropped,
+      unit,
+      later,
+      leading.unit(),
+    )
     prove is_raised == goes_up(rounding, leading.is_negative, kept, excess, 2 * unit)
+    prove ten_to(leading.exponent - digits + 1) * (kept + Int(is_raised)) == raised * leading.unit()
+    prove rounded(whole.value, digits, rounding) == whole.value.sign() * raised * leading.unit()
   }
 
   Leading {
@@ -226,6 +248,7 @@ fn round_to_digits(blocks: [Block], digits: Int, rounding: Round) -> List<Block>
     return blocks
   }
 
+  proof digits_cut_at(value_of(blocks), digits, rounding)
   round_off(blocks, Cut.after_digits(highest_exponent(blocks), digits), no_budget, rounding)
 }
 
@@ -253,6 +276,20 @@ fn round_off(blocks: [Block], cut: Cut, budget: Size, rounding: Round) -> List<B
     later_sign: sign_of(below),
   }
 
+  proof {
+    lemmas.top_decides(blocks, [])
+    lemmas.top_decides(below, [])
+    lemmas.lower_blocks_are_small(below, position, here)
+    splits_at(blocks, below.size, position)
+    parity_above(above, position + 1)
+    next_weight(position)
+    higher = quotient(value_of(above), weight(position + 1))
+    prove value_of(blocks) == value_of(below) + here * weight(position) + value_of(above)
+    prove value_of(above) == higher * base * weight(position)
+    rounds_column(value_of(blocks), 1, cut, rounding, higher, parts)
+    prove wanted == rounded_column(parts, cut.places, rounding) * weight(position) + value_of(above)
+  }
+
   joined(position, round_column(parts, cut.places, rounding), above, budget)
 }
 
@@ -269,6 +306,8 @@ pub data Parts {
 // Returns what takes the column's place, once its lowest digits and all later ones are rounded off.
 pub inline fn round_column(parts: Parts, places: Int, rounding: Round) -> Column {
   require 1 <= places <= digits_per_block
+
+  claim result == rounded_column(parts, places, rounding)
 
   // The work is on the magnitude, which the later digits borrow from if they have the other sign.
   Parts { sign, is_under_odd, later_sign, .. } = parts
@@ -299,6 +338,7 @@ fn joined(position: Int, column: Column, above: [Block], budget: Size) -> List<B
   claim if fails refusal and budget == no_budget { refusal is :out_of_range }
 
   var builder = Builder.new(budget, above.size + 2, proof_only(Amount { value: exact }))
+  proof divisibility.upper_blocks_are_whole(above, 0, position + 1)
   builder.push(position, column)
   for i, block in above {
     invariant builder.rest() == value_of(above) - value_of(above[..i])

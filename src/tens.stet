@@ -23,6 +23,15 @@ pub proof fn tens_apart(low: Int, high: Int) {
   if low < high { tens_apart(low, high - 1) }
 }
 
+// A product of two values counts one unit too many.
+pub proof fn tens_multiply(first: Int, second: Int) {
+  require min(first, second) >= unit_exponent(), first + second >= unit_exponent()
+  claim ten_to(first) * ten_to(second) == ten_to(first + second) * ten_to(0)
+
+  tens_apart(min(second, 0), max(second, 0))
+  tens_apart(min(first + second, first), max(first + second, first))
+}
+
 pub proof fn weight_is_ten_to(position: Int) {
   require position >= Int.min_value()
   decreases position - Int.min_value()

@@ -1,7 +1,7 @@
 // Modular arithmetic, for the proofs in multiples.stet. None of this is compiled.
 part of multiples
 
-spec fn is_remainder(remainder: Int, number: Int, modulus: Int) -> Bool {
+pub spec fn is_remainder(remainder: Int, number: Int, modulus: Int) -> Bool {
   opaque
 
   claim result == (0 <= remainder < modulus and divides(modulus, number - remainder)) by {
@@ -77,14 +77,14 @@ proof fn has_fraction(value: Short, position: Int) {
   }
 }
 
-spec fn has_whole_units(blocks: [Block], exponent: Int) -> Bool {
+pub spec fn has_whole_units(blocks: [Block], exponent: Int) -> Bool {
   bottom = blocks.first() else return true
   cut = exponent - bottom.position * digits_per_block
   cut <= 0 or (cut < digits_per_block and bottom.digits % pow10(cut) == 0)
 }
 
 // The total once `units_step` has been applied to each block from the highest down to `i`.
-spec fn units_from(blocks: [Block], exponent: Int, i: Int) -> Int {
+pub spec fn units_from(blocks: [Block], exponent: Int, i: Int) -> Int {
   opaque
 
   decreases blocks.size - i
@@ -105,7 +105,7 @@ spec fn unit_at(blocks: [Block], exponent: Int, i: Int) -> Int {
   }
 }
 
-proof fn units_add_up(blocks: [Block], exponent: Exponent, i: Int) {
+pub proof fn units_add_up(blocks: [Block], exponent: Exponent, i: Int) {
   require is_canonical(blocks), has_whole_units(blocks, exponent), 0 <= i <= blocks.size
   decreases blocks.size - i
   claim units_from(blocks, exponent, i) * ten_to(unit_at(blocks, exponent, i))
@@ -134,7 +134,7 @@ proof fn whole_units_reach(blocks: [Block], exponent: Exponent) {
   exponents.ends_with(blocks, min(max(cut, 0), digits_per_block))
 }
 
-proof fn is_whole_number_of_units(blocks: [Block], exponent: Exponent) {
+pub proof fn is_whole_number_of_units(blocks: [Block], exponent: Exponent) {
   require is_canonical(blocks), blocks.size > 0, exponent == last_exponent(value_of(blocks))
   claim has_whole_units(blocks, exponent) and units_from(blocks, exponent, 0) != 0
   claim units_from(blocks, exponent, 0).abs() * ten_to(exponent) == value_of(blocks).abs()

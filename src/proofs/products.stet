@@ -1,7 +1,7 @@
 // Long multiplication, for the proofs in products.stet. None of this is compiled.
 part of products
 
-proof fn weights_multiply(first: Int, second: Int) {
+pub proof fn weights_multiply(first: Int, second: Int) {
   require first.abs() <= 2 * max_position, second.abs() <= 2 * max_position
   claim weight(first + second) * weight(0) == weight(first) * weight(second)
 

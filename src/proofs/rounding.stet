@@ -17,11 +17,24 @@ proof fn fits_one_block(leading: Leading) {
   tens.has_few_digits(coefficient, leading.exponent - digits_per_block + 1, digits_per_block)
 }
 
-// The magnitude is `kept * unit + dropped` steps, and `later` is less than one more. Half a step
-// can stand in for that, since a tie is always at a whole step.
-proof fn rounds_by_parts(
-  value: Int,
-  digits: Int,
+pub proof fn digits_cut_at(value: Int, digits: Int, rounding: Round) {
+  claim rounded(value, digits, rounding)
+    == rounded_at(value, 1, first_exponent(value) - digits + 1, rounding)
+
+  unfold rounded(value, digits, rounding)
+  unfold rounded_at(value, 1, first_exponent(value) - digits + 1, rounding)
+}
+
+pub proof fn zero_stays(denominator: Int, exponent: Int, rounding: Round) {
+  claim rounded_at(0, denominator, exponent, rounding) == 0
+}
+
+// The numerator's magnitude is `kept * unit + dropped` steps, and `later` is less than one more.
+// Half a step can stand in for that, since a tie is always at a whole step.
+pub proof fn rounds_by_parts(
+  numerator: Int,
+  denominator: Int,
+  exponent: Int,
   rounding: Round,
   kept: Int,
   dropped: Int,
@@ -29,83 +42,127 @@ proof fn rounds_by_parts(
   later: Int,
   step: Int,
 ) {
-  require value != 0, 0 <= dropped < unit, 0 <= later < step, unit % 2 == 0 or later == 0
-  require value.abs() == (kept * unit + dropped) * step + later
-  require ten_to(first_exponent(value) - digits + 1) == unit * step
+  require numerator != 0, 0 <= dropped < unit, 0 <= later < step, unit % 2 == 0 or later == 0
+  require numerator.abs() == (kept * unit + dropped) * step + later
+  require denominator.abs() * ten_to(exponent) == unit * step
 
-  spec is_raised = goes_up(rounding, value < 0, kept, 2 * dropped + Int(later > 0), 2 * unit)
-  claim rounded(value, digits, rounding) == value.sign() * (kept + Int(is_raised)) * unit * step
+  spec sign = numerator.sign() * denominator.sign()
+  spec is_raised = goes_up(rounding, sign < 0, kept, 2 * dropped + Int(later > 0), 2 * unit)
+  claim rounded_at(numerator, denominator, exponent, rounding)
+    == sign * (kept + Int(is_raised)) * ten_to(exponent)
 
   rest = dropped * step + later
-  prove 0 <= rest < unit * step and value.abs() == kept * (unit * step) + rest
-  prove value.abs() / (unit * step) == kept and value.abs() % (unit * step) == rest
+  prove 0 <= rest < unit * step and numerator.abs() == kept * (unit * step) + rest
+  prove numerator.abs() / (unit * step) == kept and numerator.abs() % (unit * step) == rest
   prove (2 * rest - unit * step).sign() == (2 * dropped + Int(later > 0) - unit).sign()
+  prove is_raised == goes_up(rounding, sign < 0, kept, rest, unit * step)
+  unfold rounded_at(numerator, denominator, exponent, rounding)
 }
 
-proof fn drops_something(
-  value: Int,
-  digits: Int,
-  kept: Int,
-  dropped: Int,
-  unit: Int,
-  later: Int,
-  step: Int,
-) {
-  require significant_digits(value) > digits >= 1
-  require value.abs() == (kept * unit + dropped) * step + later
-  require ten_to(first_exponent(value) - digits + 1) == unit * step
-  claim dropped != 0 or later != 0
+// Rounding moves a fraction by less than one of the last kept digit's units.
+pub proof fn stays_close(numerator: Int, denominator: Int, exponent: Int, rounding: Round) {
+  require denominator > 0
+  claim (rounded_at(numerator, denominator, exponent, rounding) * denominator - numerator).abs()
+    < denominator * ten_to(exponent)
 
-  tens.last_exponent_reaches(value, first_exponent(value) - digits + 1)
+  unfold rounded_at(numerator, denominator, exponent, rounding)
 }
 
-spec fn rounded_column(
-  column: Int,
-  places: Int,
-  is_under_odd: Bool,
-  has_later: Bool,
-  is_negative: Bool,
+pub proof fn scale_cancels(
+  numerator: Int,
+  denominator: Int,
+  scale: Int,
+  exponent: Int,
   rounding: Round,
-) -> Int {
+) {
+  require denominator > 0, scale != 0
+  claim rounded_at(numerator * scale, denominator * scale, exponent, rounding)
+    == rounded_at(numerator, denominator, exponent, rounding)
+
+  if numerator == 0 { return }
+  unit = denominator * ten_to(exponent)
+  (kept, dropped) = (numerator.abs() / unit, numerator.abs() % unit)
+  rounds_by_parts(numerator, denominator, exponent, rounding, kept, dropped, unit, 0, 1)
+  prove (numerator * scale).abs() == numerator.abs() * scale.abs()
+  prove (denominator * scale).abs() == denominator * scale.abs()
+  prove (numerator * scale).sign() * (denominator * scale).sign() == numerator.sign()
+  rounds_by_parts(
+    numerator * scale,
+    denominator * scale,
+    exponent,
+    rounding,
+    kept,
+    dropped,
+    unit,
+    0,
+    scale.abs(),
+  )
+}
+
+pub spec fn rounded_column(parts: Parts, places: Int, rounding: Round) -> Int {
   opaque
 
+  column = parts.sign * parts.column - Int(parts.later_sign == -parts.sign)
   unit = pow10(places)
   dropped = column.floor_mod(unit)
-  count = (column - dropped) / unit + Int(unit == base and is_under_odd)
-  is_raised = goes_up(rounding, is_negative, count, 2 * dropped + Int(has_later), 2 * unit)
-  column - dropped + if is_raised { unit } else { 0 }
+  count = (column - dropped) / unit + Int(unit == base and parts.is_under_odd)
+  excess = 2 * dropped + Int(parts.later_sign != 0)
+  is_raised = goes_up(rounding, parts.sign < 0, count, excess, 2 * unit)
+  parts.sign * (column - dropped + if is_raised { unit } else { 0 })
 }
 
-// The first digit that's dropped is in `column`, which is at this position.
-proof fn rounds_column(
-  value: Int,
-  digits: Int,
+// The fraction has `higher` units of the position above the cut, and then these parts.
+pub proof fn rounds_column(
+  numerator: Int,
+  denominator: Int,
+  cut: Cut,
   rounding: Round,
-  position: Position,
   higher: Int,
-  column: Int,
-  later: Int,
+  parts: Parts,
 ) {
-  spec places = first_exponent(value) - digits + 1 - position * digits_per_block
+  spec step = denominator * weight(cut.position)
+  spec rest = numerator - (higher * base + parts.column) * step
 
-  require significant_digits(value) > digits >= 1, 1 <= places <= digits_per_block
-  require column.abs() < base, 0 <= later < weight(position)
-  require value.abs() == (higher * base + column) * weight(position) + later
+  require denominator > 0, rest.abs() < step, parts.later_sign == rest.sign()
+  require parts.sign == numerator.sign(), parts.is_under_odd == (higher % 2 != 0)
 
-  spec kept = rounded_column(column, places, higher % 2 != 0, later > 0, value < 0, rounding)
-  claim later > 0 or column.floor_mod(pow10(places)) > 0
-  claim rounded(value, digits, rounding) == value.sign() * (higher * base + kept) * weight(position)
+  claim rounded_at(numerator, denominator, cut.exponent(), rounding)
+    == (higher * base + rounded_column(parts, cut.places, rounding)) * weight(cut.position)
 
-  unit = pow10(places)
+  Cut { position, places } = cut
+  (sign, unit) = (parts.sign, pow10(places))
+  column = sign * parts.column - Int(parts.later_sign == -sign)
+  later = sign * rest + if parts.later_sign == -sign { step } else { 0 }
   dropped = column.floor_mod(unit)
-  count = higher * pow10(digits_per_block - places) + (column - dropped) / unit
-  units_kept(higher, column, places)
+  count = sign * higher * pow10(digits_per_block - places) + (column - dropped) / unit
+  units_kept(sign * higher, column, places)
   tens.weight_is_ten_to(position)
-  tens.tens_apart(position * digits_per_block, position * digits_per_block + places)
-  drops_something(value, digits, count, dropped, unit, later, weight(position))
-  rounds_by_parts(value, digits, rounding, count, dropped, unit, later, weight(position))
-  is_raised = goes_up(rounding, value < 0, count, 2 * dropped + Int(later > 0), 2 * unit)
-  prove (count + Int(is_raised)) * unit == higher * base + kept
+  tens.tens_apart(position * digits_per_block, cut.exponent())
+  prove count * unit + dropped == sign * higher * base + column
+  prove numerator.abs() == (sign * higher * base + column) * step + later by { cases sign > 0 }
+  rounds_by_parts(
+    numerator,
+    denominator,
+    cut.exponent(),
+    rounding,
+    count,
+    dropped,
+    unit,
+    later,
+    step,
+  )
+  is_raised = goes_up(rounding, sign < 0, count, 2 * dropped + Int(later > 0), 2 * unit)
+  prove (count % 2 != 0)
+    == (((column - dropped) / unit + Int(unit == base and parts.is_under_odd)) % 2 != 0)
+  prove rounded_column(parts, places, rounding)
+      == sign * (column - dropped + if is_raised { unit } else { 0 }) by {
+    unfold rounded_column(parts, places, rounding)
+  }
+
+  prove sign * (count + Int(is_raised)) * unit
+      == higher * base + rounded_column(parts, places, rounding) by {
+    cases sign > 0
+  }
 }
 
 proof fn splits_at(blocks: [Block], start: Int, position: Int) {
@@ -116,17 +173,6 @@ proof fn splits_at(blocks: [Block], start: Int, position: Int) {
     == value_of(blocks[..start])
       + (if has_block { blocks[start].digits * weight(position) } else { 0 })
       + value_of(blocks[start + Int(has_block)..])
-}
-
-// Once they've borrowed if they need to, the blocks below a position add less than 1 to it.
-proof fn lower_part(below: [Block], position: Int, here: Int, sign: Int) {
-  require lemmas.fits_on(below, position, here), sign.abs() == 1
-
-  spec later = sign * value_of(below) + Int(sign_of(below) == -sign) * weight(position)
-  claim 0 <= later < weight(position) and (later == 0) == below.is_empty()
-
-  lemmas.lower_blocks_are_small(below, position, here)
-  lemmas.top_decides(below, [])
 }
 
 // Blocks are an odd number of their lowest position's units just if the digits there are odd.
