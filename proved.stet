@@ -142,8 +142,6 @@ proof fn whole_quotient(dividend: Int, divisor: Int) {
     rounding.zero_stays(divisor, 0, :down)
   } else {
     (kept, dropped) = (dividend.abs() / divisor.abs(), dividend.abs() % divisor.abs())
-    prove (dividend * one()).abs() == dividend.abs() * one()
-      and (dividend * one()).sign() == dividend.sign()
     rounding.rounds_by_parts(
       dividend * one(),
       divisor,
@@ -210,10 +208,5 @@ pub proof fn rounded_ratio_does_no_harm(
   (kept, dropped) = (numerator.abs() / step, numerator.abs() % step)
   is_raised = rounding.goes_up(mode, sign < 0, kept, dropped, step)
   prove given == sign * (kept + Int(is_raised)) * unit
-  prove excess == sign * ((if is_raised { step } else { 0 }) - dropped) by {
-    cases denominator > 0
-    cases numerator > 0
-  }
-
-  divisibility.divides_product(unit, sign * (kept + Int(is_raised)))
+  prove excess == sign * ((if is_raised { step } else { 0 }) - dropped)
 }

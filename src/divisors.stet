@@ -24,7 +24,6 @@ pub inline fn check(divisor: Packed, max_digits: Size) {
   claim if fails refusal { refusal_of(divisor.value(), max_digits) == refusal }
 
   if divisor.is_zero() { fail Refusal.division_by_zero }
-  proof packed.is_well_listed(divisor)
   proof if divisor.is_short() { short_has_few_digits(divisor) }
   if divisor.is_short() and max_digits >= 2 * digits_per_block { return }
   if divisor.with_blocks(digit_count) > max_digits { fail Refusal.long_divisor(max_digits) }
@@ -60,12 +59,7 @@ proof fn short_has_few_digits(value: Packed) {
   short = value.short()
   coefficient = short.sign * (short.high * base + short.low)
   packed.short_value(value)
-  next_weight(short.position - 1)
   tens.weight_is_ten_to(short.position - 1)
-  prove value.value() == coefficient * weight(short.position - 1)
-  prove pow10(2 * digits_per_block) == base * base by {
-    pow10_of_sum(digits_per_block, digits_per_block)
-  }
 
   tens.has_few_digits(coefficient, (short.position - 1) * digits_per_block, 2 * digits_per_block)
 }

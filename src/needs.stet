@@ -116,14 +116,7 @@ proof fn amount_is_close(value: Int, position: Int) {
   decreases position - Int.min_value()
   claim (value - amount_from(value, position) * weight(position)).abs() < weight(position)
 
-  unfold amount_from(value, position)
-  if position > Int.min_value() {
-    amount_is_close(value, position - 1)
-    next_weight(position - 1)
-    digits = amount_from(value, position - 1) - amount_from(value, position) * base
-    prove digits.abs() <= half
-    prove (digits * weight(position - 1)).abs() <= half * weight(position - 1)
-  }
+  if position > Int.min_value() { amount_is_close(value, position - 1) }
 }
 
 proof fn needed_at(value: Int, position: Int) {
@@ -131,12 +124,6 @@ proof fn needed_at(value: Int, position: Int) {
 
   spec is_empty = amount_from(value, position) == amount_from(value, position + 1) * base
   claim needed_from(value, position) == needed_from(value, position + 1) + Int(not is_empty)
-
-  unfold needed_from(value, position)
-  unfold needed_from(value, position + 1)
-  unfold amount_from(value, position + 1)
-  unfold positions_from(amount_from(value, position), position)
-  unfold positions_from(0, position + 1)
 }
 
 pub proof fn needs_more_from_lower(value: Int, low: Int, high: Int) {
@@ -144,10 +131,7 @@ pub proof fn needs_more_from_lower(value: Int, low: Int, high: Int) {
   decreases high - low
   claim needed_from(value, low) >= needed_from(value, high) >= 0
 
-  if low < high {
-    needs_more_from_lower(value, low, high - 1)
-    needed_at(value, high - 1)
-  }
+  if low < high { needs_more_from_lower(value, low, high - 1) }
 }
 
 pub proof fn due_if_more_from(value: Int, position: Int, budget: Size) {
@@ -170,7 +154,6 @@ pub proof fn needs_block_near(value: Int, whole: Int, position: Int) {
   needed_at(value, position)
   amount_is_close(value, position - 1)
   next_weight(position - 1)
-  next_weight(position)
   apart = amount_from(value, position + 1) - quotient(whole, weight(position + 1))
   prove apart == 0 or (apart * weight(position + 1)).abs() >= weight(position + 1)
 }

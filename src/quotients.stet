@@ -127,7 +127,6 @@ fn long_quotient(
   prove sign == total.sign() and wanted == rounded_at(total, modulus, cut.exponent(), rounding)
 
   var term = divider.next(cut.position)
-  proof needs.needs_more_from_lower(wanted, term.position, term.position + 1)
   while term.position > cut.position {
     invariant term.position == divider.position >= cut.position
       and divider.modulus.value() == modulus
@@ -139,6 +138,7 @@ fn long_quotient(
     decreases term.position - cut.position
 
     proof if term.position > cut.position + 1 {
+      // The later terms are too small to cancel this one.
       pending_is_small(divider)
       terms_are_whole(terms, term.position)
       term_needs_block(total, modulus, cut, rounding, total_of(terms), term, divider.pending())
@@ -149,7 +149,6 @@ fn long_quotient(
 
     spec (before, last) = (total_of(terms), term)
     if term.column != 0 { terms.push(term) }
-    prove are_above(terms, term.position - 1)
     prove total_of(terms) == before + term.column * weight(term.position)
 
     // Carrying and rounding can't get rid of more than half of the terms that are this high.
@@ -177,8 +176,6 @@ fn long_quotient(
     prove total - (higher * base + parts.column) * (modulus * weight(cut.position))
       == divider.pending()
     rounds_column(total, modulus, cut, rounding, higher, parts)
-    prove wanted
-      == rounded_column(parts, cut.places, rounding) * weight(cut.position) + total_of(terms)
   }
 
   joined(cut.position, round_column(parts, cut.places, rounding), terms, budget)
@@ -201,11 +198,9 @@ fn joined(position: Int, column: Column, terms: [Term], budget: Size) -> List<Bl
   claim if fails refusal { is_due(refusal, exact, budget) }
 
   var builder = Builder.new(budget, terms.size + 2, proof_only(Amount { value: exact }))
-  proof terms_are_whole(terms, position)
   builder.push(position, column)
   for i, term in reverse terms {
     invariant builder.rest() == total_of(terms[..i])
-    invariant i == 0 or builder.next <= terms[i - 1].position
 
     proof terms_are_whole(terms[..i], term.position)
     builder.push(term.position, term.column)

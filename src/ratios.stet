@@ -46,8 +46,6 @@ pub inline fn short_ratio(dividend: Short, divisor: Short, cut: Cut, rounding: R
   proof {
     powers.table_is_right(cut.places)
     counts_units(high, low, cut)
-    prove dividend.value() == dividend.sign * ours * weight(our_position)
-    prove divisor.value() == divisor.sign * theirs * weight(their_position)
     rounds_scaled(
       dividend.sign, ours, our_position, divisor.sign, theirs, their_position, cut, rounding, kept,
       dropped,
@@ -65,7 +63,6 @@ inline fn magnitude(value: Short) -> (i128, Int) {
   claim result.0 > 0 and result.1.abs() <= 9
   claim value.value() == value.sign * result.0 * weight(result.1)
 
-  proof next_weight(value.position - 1)
   if value.low == 0 { return (value.high, value.position) }
   (i128(value.high) * base + value.low, value.position - 1)
 }

@@ -71,7 +71,6 @@ fn long_remainder(dividend: [Block], divisor: [Block], budget: Size) -> List<Blo
     units = units_from(dividend[below.size..], bottom * digits_per_block, 0)
     prove value_of(dividend) == value_of(below) + units * weight(bottom)
     leaves(value_of(below), units, weight(bottom), modulus.value(), residue, upper.value())
-    prove exact == value_of(dividend) % value_of(divisor).abs()
   }
 
   joined(below, upper, bottom, top, budget)
@@ -97,7 +96,6 @@ fn joined(
 
   var builder =
     Builder.new(budget, below.size + top - bottom + 2, proof_only(Amount { value: exact }))
-  proof lemmas.each_follows_all_below(below)
   for i, block in below {
     invariant builder.value() == value_of(below[..i])
 
@@ -142,12 +140,4 @@ proof fn leaves(lower: Int, units: Int, unit: Int, modulus: Int, residue: Int, u
 
   claim dividend % (modulus * unit) == lower + upper * unit
   claim upper.abs() * unit <= modulus * unit
-
-  times = divisibility.quotient(units - residue, modulus)
-    + if sign == -dividend.sign() { sign } else { 0 }
-  left = lower + upper * unit
-  prove dividend == times * (modulus * unit) + left
-  prove 0 <= residue * unit <= modulus * unit - unit and (residue == 0 or residue * unit >= unit)
-  prove dividend != 0 or (units == 0 and residue == 0)
-  prove left.abs() < modulus * unit and (left == 0 or left.sign() == dividend.sign())
 }

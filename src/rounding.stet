@@ -88,7 +88,6 @@ pub fn rounded_value(value: Packed, precision: Precision, budget: Size, rounding
   claim if fails refusal { is_due(refusal, wanted, budget) }
 
   proof packed.is_well_listed(value)
-  proof zero_stays(1, last_kept(precision, 0), rounding)
   if value.is_zero() { return Packed.zero() }
   cut = match precision {
     :places(count) => Cut.after_places(count)
@@ -173,7 +172,6 @@ inline fn round_leading(
   raised = (kept + Int(is_raised)) * unit
   proof {
     powers.table_is_right(digits_per_block - digits)
-    prove base / 10 <= raised <= base and (unit % 2 == 0 or digits == digits_per_block)
 
     has_first_exponent(leading, whole.value)
     last = leading.exponent - digits_per_block + 1
@@ -192,8 +190,6 @@ inline fn round_leading(
       later,
       leading.unit(),
     )
-    prove is_raised == goes_up(rounding, leading.is_negative, kept, excess, 2 * unit)
-    prove ten_to(leading.exponent - digits + 1) * (kept + Int(is_raised)) == raised * leading.unit()
     prove rounded(whole.value, digits, rounding) == whole.value.sign() * raised * leading.unit()
   }
 
@@ -248,7 +244,6 @@ fn round_to_digits(blocks: [Block], digits: Int, rounding: Round) -> List<Block>
     return blocks
   }
 
-  proof digits_cut_at(value_of(blocks), digits, rounding)
   round_off(blocks, Cut.after_digits(highest_exponent(blocks), digits), no_budget, rounding)
 }
 
@@ -263,7 +258,6 @@ fn round_off(blocks: [Block], cut: Cut, budget: Size, rounding: Round) -> List<B
   claim if fails refusal and budget == no_budget { refusal is :out_of_range }
 
   position = cut.position
-  proof lemmas.each_follows_all_below(blocks)
   below = blocks[..blocks.partition_point(block => block.position < position)]
   here = digits_at(blocks[below.size..], position)
   above = blocks[below.size + Int(here != 0)..]
@@ -284,10 +278,7 @@ fn round_off(blocks: [Block], cut: Cut, budget: Size, rounding: Round) -> List<B
     parity_above(above, position + 1)
     next_weight(position)
     higher = quotient(value_of(above), weight(position + 1))
-    prove value_of(blocks) == value_of(below) + here * weight(position) + value_of(above)
-    prove value_of(above) == higher * base * weight(position)
     rounds_column(value_of(blocks), 1, cut, rounding, higher, parts)
-    prove wanted == rounded_column(parts, cut.places, rounding) * weight(position) + value_of(above)
   }
 
   joined(position, round_column(parts, cut.places, rounding), above, budget)

@@ -30,7 +30,6 @@ proof fn shifted_is_small(blocks: [Block], shift: Position, position: Int) {
     shifted_is_small(blocks[..blocks.size - 1], shift, at)
     next_weight(at)
     lemmas.weights_grow(at + 1, position)
-    prove weight(at) <= (top.digits * weight(at)).abs() <= half * weight(at)
   }
 }
 
@@ -39,9 +38,6 @@ proof fn pending_is_small(divider: Divider) {
   claim 5 * divider.pending().abs() <= 4 * divider.modulus.value() * weight(divider.position)
 
   shifted_is_small(divider.rest, divider.shift, divider.position)
-  (carried, unit) = (divider.carried.value(), weight(divider.position))
-  prove 5 * carried.abs() + 3 <= 4 * divider.modulus.value()
-  prove 5 * (carried * unit).abs() + 3 * unit <= 4 * divider.modulus.value() * unit
 }
 
 proof fn column_fits(carried: Int, digits: Int, modulus: Int, column: Int, left: Int) {
@@ -61,9 +57,6 @@ proof fn is_same_ratio(divider: Divider, divisor: Int, cut: Cut, rounding: Round
   scale = divider.sign * weight(divider.shift)
   shifted_is_small(divider.rest, divider.shift, divider.position)
   shifted_value(divider.rest, divider.shift)
-  prove divider.pending() * scale == value_of(divider.rest) * weight(0) by {
-    cases divider.sign > 0
-  }
 
   scale_cancels(divider.pending(), divider.modulus.value(), scale, cut.exponent(), rounding)
 }
@@ -89,11 +82,6 @@ proof fn terms_are_whole(terms: [Term], position: Int) {
     higher = terms[..terms.size - 1]
     terms_are_whole(higher, position)
     divisibility.digits_are_whole(lowest.column, lowest.position, position + 1)
-    divisibility.divides_sum(
-      weight(position + 1),
-      total_of(higher),
-      lowest.column * weight(lowest.position),
-    )
   }
 }
 
@@ -107,10 +95,7 @@ proof fn parity_of_terms(terms: [Term], position: Int) {
 
   higher = terms[..terms.size - Int(has_term)]
   here = if has_term { terms[terms.size - 1].column } else { 0 }
-  terms_are_whole(terms, position)
   terms_are_whole(higher, position + 1)
-  next_weight(position + 1)
-  prove total_of(terms) == total_of(higher) + here * weight(position + 1)
   prove count == here + base * divisibility.quotient(total_of(higher), weight(position + 2))
 }
 
@@ -138,14 +123,8 @@ proof fn term_needs_block(
   unit = weight(term.position)
   stays_close(total, modulus, cut.exponent(), rounding)
   tens.weight_is_ten_to(term.position - 1)
-  tens.tens_apart(cut.exponent(), (term.position - 1) * digits_per_block)
-  next_weight(term.position - 1)
-  next_weight(term.position)
   prove 10 * ten_to(cut.exponent()) <= unit
   later = wanted - higher - term.column * unit
-  prove later * modulus == wanted * modulus - total + pending
-  prove 10 * (modulus * ten_to(cut.exponent())) <= modulus * unit
-  prove 10 * (later * modulus).abs() <= 9 * unit * modulus
   prove 10 * later.abs() <= 9 * unit
   prove unit <= (term.column * unit).abs() <= (base - 2) * unit
   needs.needs_block_near(wanted, higher, term.position)
@@ -175,9 +154,7 @@ proof fn starts_at_most(dividend: Int, divisor: Int, most: Int) {
   prove ten_to(most - 1) <= whole.abs() < ten_to(most + 1)
   prove (whole.abs() < ten_to(most)) == (numerator.abs() < divisor.abs() * ten_to(most))
   prove (rounded_at(numerator, divisor, most, :down) == 0)
-      == (numerator.abs() < divisor.abs() * ten_to(most)) by {
-    unfold rounded_at(numerator, divisor, most, :down)
-  }
+    == (numerator.abs() < divisor.abs() * ten_to(most))
 
   tens.first_exponent_reaches(whole, most - 1)
   tens.first_exponent_reaches(whole, most)

@@ -12,7 +12,7 @@ proof fn fits_scaled(number: Int, zeros: Int) {
   claim 0 < number * pow10(zeros) < 1 << 123
 
   wide_table_is_right(zeros)
-  prove number * wide_powers[zeros] < 1 << 123 by { cases zeros }
+  prove number * wide_powers[zeros] < 1 << 123
 }
 
 proof fn estimate_is_close(numerator: Int, denominator: Int, shift: Int, ours: Int, theirs: Int) {
@@ -26,13 +26,11 @@ proof fn estimate_is_close(numerator: Int, denominator: Int, shift: Int, ours: I
   claim 0 <= numerator - estimate * denominator < 2 * denominator
 
   scale = 1 << shift
-  prove denominator <= theirs * scale < denominator + scale
-  prove ours * scale <= numerator < (ours + 1) * scale
-  prove ours < theirs * (1 << 59)
-  prove 0 <= estimate < 1 << 59
+
+  // Rounding the denominator up keeps the estimate from being too high.
   prove estimate * denominator <= estimate * theirs * scale <= ours * scale
-  prove numerator < (estimate + 1) * theirs * scale
-  prove (estimate + 1) * theirs * scale <= (estimate + 1) * (denominator + scale - 1)
+
+  // And it has more bits than the quotient does, so that takes off less than 1.
   prove (estimate + 1) * (scale - 1) <= (1 << 59) * (scale - 1) <= denominator
 }
 
@@ -43,9 +41,8 @@ proof fn counts_units(high: Int, low: Int, cut: Cut) {
   claim (high * pow10(digits_per_block - cut.places) + low) * ten_to(cut.exponent())
     == high * weight(cut.position + 1) + low * pow10(cut.places) * weight(cut.position)
 
-  prove pow10(digits_per_block - cut.places) * pow10(cut.places) == base by { cases cut.places }
+  prove pow10(digits_per_block - cut.places) * pow10(cut.places) == base
 
-  next_weight(cut.position)
   tens.weight_is_ten_to(cut.position)
   tens.tens_apart(cut.position * digits_per_block, cut.exponent())
 }
@@ -79,14 +76,12 @@ proof fn rounds_scaled(
   (upper, lower) =
     (our_position * digits_per_block, their_position * digits_per_block + cut.exponent())
   step = ten_to(min(upper, lower)) * weight(0)
-  tens.weight_is_ten_to(0)
   tens.weight_is_ten_to(our_position)
   tens.weight_is_ten_to(their_position)
   tens.tens_multiply(their_position * digits_per_block, cut.exponent())
   tens.tens_apart(min(upper, lower), upper)
   tens.tens_apart(min(upper, lower), lower)
   prove weight(our_position) * weight(0) == pow10(max(shift, 0)) * step
-  prove weight(their_position) * ten_to(cut.exponent()) == pow10(max(-shift, 0)) * step
   prove (dividend * weight(0)).abs() == ours * (weight(our_position) * weight(0))
     and (dividend * weight(0)).sign() == our_sign
   prove divisor.abs() == theirs * weight(their_position) and divisor.sign() == their_sign

@@ -20,9 +20,6 @@ proof fn fits_one_block(leading: Leading) {
 pub proof fn digits_cut_at(value: Int, digits: Int, rounding: Round) {
   claim rounded(value, digits, rounding)
     == rounded_at(value, 1, first_exponent(value) - digits + 1, rounding)
-
-  unfold rounded(value, digits, rounding)
-  unfold rounded_at(value, 1, first_exponent(value) - digits + 1, rounding)
 }
 
 pub proof fn zero_stays(denominator: Int, exponent: Int, rounding: Round) {
@@ -52,11 +49,8 @@ pub proof fn rounds_by_parts(
     == sign * (kept + Int(is_raised)) * ten_to(exponent)
 
   rest = dropped * step + later
-  prove 0 <= rest < unit * step and numerator.abs() == kept * (unit * step) + rest
   prove numerator.abs() / (unit * step) == kept and numerator.abs() % (unit * step) == rest
-  prove (2 * rest - unit * step).sign() == (2 * dropped + Int(later > 0) - unit).sign()
   prove is_raised == goes_up(rounding, sign < 0, kept, rest, unit * step)
-  unfold rounded_at(numerator, denominator, exponent, rounding)
 }
 
 // Rounding moves a fraction by less than one of the last kept digit's units.
@@ -64,8 +58,6 @@ pub proof fn stays_close(numerator: Int, denominator: Int, exponent: Int, roundi
   require denominator > 0
   claim (rounded_at(numerator, denominator, exponent, rounding) * denominator - numerator).abs()
     < denominator * ten_to(exponent)
-
-  unfold rounded_at(numerator, denominator, exponent, rounding)
 }
 
 pub proof fn scale_cancels(
@@ -83,8 +75,6 @@ pub proof fn scale_cancels(
   unit = denominator * ten_to(exponent)
   (kept, dropped) = (numerator.abs() / unit, numerator.abs() % unit)
   rounds_by_parts(numerator, denominator, exponent, rounding, kept, dropped, unit, 0, 1)
-  prove (numerator * scale).abs() == numerator.abs() * scale.abs()
-  prove (denominator * scale).abs() == denominator * scale.abs()
   prove (numerator * scale).sign() * (denominator * scale).sign() == numerator.sign()
   rounds_by_parts(
     numerator * scale,
@@ -138,8 +128,6 @@ pub proof fn rounds_column(
   units_kept(sign * higher, column, places)
   tens.weight_is_ten_to(position)
   tens.tens_apart(position * digits_per_block, cut.exponent())
-  prove count * unit + dropped == sign * higher * base + column
-  prove numerator.abs() == (sign * higher * base + column) * step + later by { cases sign > 0 }
   rounds_by_parts(
     numerator,
     denominator,
@@ -160,9 +148,7 @@ pub proof fn rounds_column(
   }
 
   prove sign * (count + Int(is_raised)) * unit
-      == higher * base + rounded_column(parts, places, rounding) by {
-    cases sign > 0
-  }
+    == higher * base + rounded_column(parts, places, rounding)
 }
 
 proof fn splits_at(blocks: [Block], start: Int, position: Int) {
