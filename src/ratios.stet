@@ -41,7 +41,10 @@ pub inline fn short_ratio(dividend: Short, divisor: Short, cut: Cut, rounding: R
 
   sign = dividend.sign * divisor.sign
   (kept, dropped) = try divide_wide(numerator, denominator)
-  count = kept + Int(2 *% dropped > most_dropped(rounding, sign < 0, kept & 1, denominator))
+
+  // This is 0 if nothing is dropped, and 1, 2 or 3 as that's below, at or above a half.
+  excess = Int(dropped > 0) + Int(2 *% dropped >= denominator) + Int(2 *% dropped > denominator)
+  count = kept + Int(excess > most_dropped(rounding, sign < 0, kept & 1, 2))
   (high, low) = split_digits(count, digits_per_block - cut.places)
   proof {
     powers.table_is_right(cut.places)

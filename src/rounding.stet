@@ -202,7 +202,7 @@ inline fn round_leading(
 }
 
 // The largest excess that's rounded toward 0, where `halfway` is the excess of a tie.
-pub inline fn most_dropped(rounding: Round, is_negative: Bool, parity: Int, halfway: i128) -> i128 {
+pub inline fn most_dropped(rounding: Round, is_negative: Bool, parity: Int, halfway: Int) -> Int {
   match rounding {
     :up => 0
     :down => 2 * halfway
