@@ -84,9 +84,9 @@ These times are from bench/main.stet, on one x86-64 core.
 | `compare` | 1 ns | 1 ns | 2 ns |
 | `is_multiple_of` 0.07 | 5 ns | 21 µs | 1.2 µs |
 | `rounded_text` to 5 digits | 31 ns | 44 ns | 38 ns |
-| `rounded` to the cent | 22 ns | 0.5 µs | 0.5 µs |
-| `divided_by` 19.99, to the cent | 29 ns | 26 µs, to refuse a budget of 128 | 11 µs |
-| `divided_by` 19.99, to 5 digits | 74 ns | 0.7 µs | 0.7 µs |
+| `rounded` to the cent | 24 ns | 0.5 µs | 0.5 µs |
+| `divided_by` 19.99, to the cent | 31 ns | 26 µs, to refuse a budget of 128 | 11 µs |
+| `divided_by` 19.99, to 5 digits | 79 ns | 0.7 µs | 0.7 µs |
 | `remainder` by 0.07 | 150 ns | 25 µs | 5.4 µs |
 
 bench/column.stet works a database's column of a million numerals. On the same core, it takes 160 ms to parse, check, multiply, total and write them, 30 ms to sort them, and 12 ms to report on their 1,000 totals.
