@@ -21,13 +21,16 @@ import ./src/products { product_of }
 import ./src/quotients
 import ./src/refusal
 import ./src/remainders
-import ./src/rounding { is_due_for_text, rounded, rounded_ratio, rounded_text, rounded_value }
+import ./src/rounding {
+  fixed_text, is_due_for_text, rounded, rounded_ratio, rounded_text, rounded_value,
+}
 import ./src/sorting
 import ./src/tens { significant_digits }
 import ./src/totals
 
 pub type Refusal = refusal.Refusal
 pub type DigitCount = precision.DigitCount
+pub type PlaceCount = precision.PlaceCount
 
 // `:places(2)` is hundredths, `:places(-3)` is thousands, and `:digits(5)` is 5 significant digits.
 pub type Precision = precision.Precision
@@ -303,6 +306,18 @@ pub fn SparseDecimal.rounded_text(
 
   proof if notation.is_writable(wanted) { notation.numeral_is_right(wanted) }
   rounded_text(@packed, digits, budget, rounding)
+}
+
+// Rounds to `places` decimal places, and writes a plain numeral with just that many, such as 19.90.
+// Each 18 digits of that text count as a block, zeros included, so a huge value or `places` is
+// safe.
+pub fn SparseDecimal.fixed_text(
+  self,
+  places: PlaceCount,
+  budget: Size,
+  rounding: Round = :half_even,
+) -> Text fails Refusal {
+  fixed_text(@packed, places, budget, rounding)
 }
 
 // A value prints exactly, and as a sum if it has gaps, such as "1e1000000000 - 0.25".

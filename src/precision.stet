@@ -3,6 +3,7 @@ import ./blocks { digits_per_block, max_position }
 import ./tens { first_exponent }
 
 pub type DigitCount = Int where it >= 1
+pub type PlaceCount = Int where it >= 0
 
 pub type Precision =
   // Decimal places. 2 is hundredths, 0 is whole numbers, and -3 is thousands.

@@ -144,6 +144,29 @@ pub fn numeral(blocks: [Block]) -> Text {
   out.into_text() else panic("a numeral is ASCII")
 }
 
+// Writes a value with `whole` digits before its point and `places` after it, which have to hold all
+// of its own. The caller has to limit them.
+pub fn fixed_numeral(blocks: [Block], whole: Int, places: Int) -> Text {
+  var out = List<u8>()
+  start = Int(sign_of(blocks) < 0)
+  point = start + whole
+
+  // Digits are stored 18 at a time, so the last of them need spare room.
+  out.grow_by(point + places + digits_per_block, '0')
+  if start > 0 { out[0] = '-' }
+  if not blocks.is_empty() {
+    var reader = Reader.new(blocks)
+    top = reader.read_first()
+    count = digit_count(top)
+    exponent = (reader.position + 1) * digits_per_block + count - 1
+    _ = write_digits(edit out, start + max(-exponent, 0), top, count, reader)
+  }
+
+  out.truncate(point + places)
+  if places > 0 { out.insert(point, '.') }
+  out.into_text() else panic("a numeral is ASCII")
+}
+
 fn write_magnitude(edit out: List<u8>, blocks: [Block]) {
   require not blocks.is_empty()
   proved require is_canonical(blocks)

@@ -12,7 +12,7 @@ import ./needs { is_due }
 import ./notation { is_writable, numeral_of }
 import ./packed { Packed, Short }
 import ./powers { powers_of_ten, split_digits }
-import ./precision { Cut, Precision, last_kept, max_cut }
+import ./precision { Cut, PlaceCount, Precision, last_kept, max_cut }
 import ./printing
 import ./ratios { short_ratio }
 import ./refusal { Refusal }
@@ -150,6 +150,10 @@ pub fn rounded_text(value: Packed, digits: Int, budget: Size, rounding: Round) -
   value.with_blocks(blocks => text_of_any_length(blocks, digits, budget, rounding))
 }
 
+pub fn fixed_text(value: Packed, places: PlaceCount, budget: Size, rounding: Round) -> Text {
+  value.with_blocks(blocks => fixed_text_of_any_length(blocks, places, budget, rounding))
+}
+
 inline fn round_leading(
   leading: Leading,
   digits: Int,
@@ -227,6 +231,22 @@ fn text_of_any_length(blocks: [Block], digits: Int, budget: Size, rounding: Roun
   if digit_count(short) > budget * digits_per_block { fail Refusal.over_budget(budget) }
   proof notation.blocks_are_writable(short)
   printing.numeral(short)
+}
+
+fn fixed_text_of_any_length(
+  blocks: [Block],
+  places: PlaceCount,
+  budget: Size,
+  rounding: Round,
+) -> Text {
+  var kept = List<Block>()
+  if not blocks.is_empty() {
+    kept = round_off(blocks, Cut.after_places(places), no_budget, rounding)
+  }
+
+  whole = if kept.is_empty() { 1 } else { max(highest_exponent(kept), 0) + 1 }
+  if places > budget * digits_per_block - whole { fail Refusal.over_budget(budget) }
+  printing.fixed_numeral(kept, whole, places)
 }
 
 fn round_to_digits(blocks: [Block], digits: Int, rounding: Round) -> List<Block> {
