@@ -46,6 +46,11 @@ fn time_operations(edit bench: timing.Bench, shape: Str, texts: [Text]) {
   bench.time("{shape}: divided_by, to the cent", singles, value => {
     value.divided_by(rate, :places(2), 128) catch :over_budget(_) { SparseDecimal.zero() }
   })
+
+  // So does its text, if it has fixed places.
+  bench.time("{shape}: fixed_text", singles, value => {
+    value.fixed_text(2, 128) catch :over_budget(_) { "" }
+  })
 }
 
 fn main() {

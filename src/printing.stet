@@ -18,6 +18,10 @@ part proofs/printing
 const min_plain_exponent = -6
 const max_plain_exponent = 20
 
+// A layout has room for this many digits, and for a first one that's this far below the point.
+pub const max_short_digits = 30
+pub const min_short_exponent = -13
+
 // The most that a run adds to its digits: " - ", a point, and an exponent with its e and its sign.
 const max_run_overhead = 3 + 1 + 21
 
@@ -35,8 +39,7 @@ pub fn exact_text(value: Packed) -> Text {
   value.with_blocks(runs_text)
 }
 
-// Writes the leading digits as a numeral. It takes no branch on how many there are, or on where
-// their point goes, since a processor couldn't predict one.
+// Writes the leading digits as a numeral.
 pub inline fn short_numeral(leading: Leading) -> Text {
   proved require leading.describes(leading.value())
 
@@ -44,6 +47,37 @@ pub inline fn short_numeral(leading: Leading) -> Text {
 
   is_plain = min_plain_exponent <= leading.exponent <= max_plain_exponent
   shown = if is_plain { leading.exponent } else { 0 }
+  var layout = lay_out(leading, shown)
+  layout.bytes.truncate(if layout.end > layout.point { layout.end + 1 } else { layout.point })
+  var text = Text.of(take layout.bytes)
+  if not is_plain {
+    text.push('e')
+    text.add_int(leading.exponent)
+  }
+
+  proof unfold numeral_of(leading.value())
+  proof unfold with_point(digits_of(leading.value().abs()), leading.exponent)
+  text
+}
+
+// Writes the leading digits with this many places, which have to hold them all.
+pub inline fn short_fixed_numeral(leading: Leading, places: Int) -> Text {
+  var layout = lay_out(leading, leading.exponent)
+  layout.bytes.truncate(layout.point + Int(places > 0) + places)
+  Text.of(take layout.bytes)
+}
+
+// A sign, some digits and their point, filled out with zeros.
+data Layout {
+  bytes: List<Ascii>,
+  point: Int,
+  // Where the digits that aren't 0 would end, if there were no point.
+  end: Int,
+}
+
+// Lays out the leading digits so that the first stands for 10^shown. It takes no branch on how many
+// there are, or on where their point goes, since a processor couldn't predict one.
+inline fn lay_out(leading: Leading, shown: Int) -> Layout {
   start = Int(leading.is_negative)
   first = start + max(-shown, 0)
   point = start + max(shown, 0) + 1
@@ -59,25 +93,13 @@ pub inline fn short_numeral(leading: Leading) -> Text {
   prove buffer[first + 1..end + 1] == digits_of(magnitude)
 
   place = u8(point)
-  var bytes = List<Ascii>.filled_by(32, i => {
+  bytes = List<Ascii>.filled_by(32, i => {
     (here, behind) = (buffer[i + 1], buffer[i])
     later = if u8(i) == place { '.' } else { behind }
     Ascii((if u8(i) < place { here } else { later }))
   })
 
-  bytes.truncate(if end > point { end + 1 } else { point })
-  var text = Text.of(bytes)
-  proof point_is_placed(buffer[start + 1..], text.bytes[start..], digits_of(magnitude), shown)
-  prove text.bytes
-    == (if leading.is_negative { ['-'] } else { [] }) + plainly(digits_of(magnitude), shown)
-  if not is_plain {
-    text.push('e')
-    text.add_int(leading.exponent)
-  }
-
-  proof unfold numeral_of(leading.value())
-  proof unfold with_point(digits_of(magnitude), leading.exponent)
-  text
+  Layout { bytes, point, end }
 }
 
 // Writes a numeral for each run of adjacent blocks, with " + " or " - " in place of each gap.

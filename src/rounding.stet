@@ -121,13 +121,7 @@ pub fn rounded_text(value: Packed, digits: Int, budget: Size, rounding: Round) -
 
   // Up to 18 digits fit in any budget but 0, and can only be out of range at the last position.
   proof packed.is_well_listed(value)
-  leading = if value.is_short() {
-    proof packed.short_value(value)
-    Leading.of_short(value.short())
-  } else {
-    value.with_blocks(Leading.of_blocks)
-  }
-
+  leading = leading_of(value)
   is_enough = digits < digits_per_block or leading.is_exact
   if is_enough and budget > 0 and leading.exponent < max_position * digits_per_block - 1 {
     short = round_leading(
@@ -151,7 +145,36 @@ pub fn rounded_text(value: Packed, digits: Int, budget: Size, rounding: Round) -
 }
 
 pub fn fixed_text(value: Packed, places: PlaceCount, budget: Size, rounding: Round) -> Text {
+  room = min(budget * digits_per_block, printing.max_short_digits)
+  if not value.is_zero() and places < room {
+    leading = leading_of(value)
+    digits = leading.exponent + 1 + places
+    is_enough = digits >= 1 and (digits < digits_per_block or leading.is_exact)
+
+    // This leaves room for one more digit, which rounding may carry into.
+    if is_enough and digits < room and leading.exponent >= printing.min_short_exponent {
+      short = round_leading(
+        leading,
+        min(digits, digits_per_block),
+        rounding,
+        proof_only(Amount { value: value.value() }),
+      )
+      return printing.short_fixed_numeral(short, places)
+    }
+  }
+
   value.with_blocks(blocks => fixed_text_of_any_length(blocks, places, budget, rounding))
+}
+
+inline fn leading_of(value: Packed) -> Leading {
+  proved require value.value() != 0
+
+  claim result.describes(value.value())
+
+  proof packed.is_well_listed(value)
+  if not value.is_short() { return value.with_blocks(Leading.of_blocks) }
+  proof packed.short_value(value)
+  Leading.of_short(value.short())
 }
 
 inline fn round_leading(

@@ -92,3 +92,27 @@ test "text to each number of places agrees with the model" (seed: u64, rounding:
   value = random_value(edit rng, 4)
   for places in 0..=60 { expect_model_text(value, places, rounding) }
 }
+
+test "ties, carries and zeros agree with the model at each edge of the short path" {
+  coefficient = each(
+    "1",
+    "-5",
+    "15",
+    "-25",
+    "949",
+    "-995",
+    "9".repeat(17),
+    "-{"9".repeat(18)}",
+    "{"9".repeat(18)}5",
+  )
+  for exponent in -33..=31 {
+    value = number("{coefficient}e{exponent}")
+    for places in 0..=31 {
+      expect_model_text(value, places, Round.all[(exponent + places).floor_mod(7)])
+    }
+  }
+}
+
+test "prices agree with the model in each mode" (mills: i32, rounding: Round) {
+  for places in 0..=4 { expect_model_text(number("{mills}e-3"), places, rounding) }
+}
