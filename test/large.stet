@@ -32,6 +32,11 @@ fn check_sparse_values() {
     value.rounded(:places(-1), budget) == value.minus(SparseDecimal.from_int(1, 1), budget)
   })
 
+  check("refuse to write them with 2 places", () => {
+    _ = value.fixed_text(2, budget) catch :over_budget(_) { return true }
+    false
+  })
+
   check("divide them by 8", () => {
     eight = SparseDecimal.from_int(8, 1)
     value.divided_by(eight, :places(3), budget).times(eight, budget) == value
@@ -77,6 +82,11 @@ fn check_sparse_values() {
 fn check_dense_values() {
   long = "1.{"8573910246".repeat(1_000_000)}"
   check("parse and print ten million digits", () => "{SparseDecimal.parse(long, budget)}" == long)
+  check("write them with as many places as a budget of two million allows", () => {
+    SparseDecimal.parse(long, budget).fixed_text(18 * budget - 1, budget)
+      == long.pad_end(18 * budget + 1, '0')
+  })
+
   check("divide them by 100 digits, and take the remainder", () => {
     (value, divisor) = (
       SparseDecimal.parse(long, budget),
@@ -84,6 +94,11 @@ fn check_dense_values() {
     )
     whole = value.divided_by(divisor, :places(0), budget, :down)
     whole.times(divisor, budget).plus(value.remainder(divisor, budget), budget) == value
+  })
+
+  check("write a gap of 36 million nines", () => {
+    nines = SparseDecimal.parse_sum("1e{18 * budget - 2} - 0.001", 2)
+    nines.fixed_text(2, budget, :down) == "{"9".repeat(18 * budget - 2)}.99"
   })
 
   check("square 100,000 digits", () => {

@@ -51,6 +51,15 @@ test "text skips the widest gaps, whether or not its digits fit in a word" {
   expect value.rounded_text(far, ample, :down) fails :over_budget(_)
 }
 
+test "text with fixed places skips the widest gaps, or is refused before it writes them out" {
+  places = each(2, 40)
+  below_seven = SparseDecimal.parse_sum("7 - 1e-{far}", 2)
+  expect below_seven.fixed_text(places, 3, :down) == "6.{"9".repeat(places)}"
+  expect below_seven.fixed_text(places, 3, :up) == "7.{"0".repeat(places)}"
+  expect below_seven.fixed_text(far, ample) fails :over_budget(_)
+  expect spread(each("+", "-"), 7).fixed_text(places, ample) fails :over_budget(_)
+}
+
 test "a rounded value skips the widest gaps" {
   value = spread("-", 7)
   expect "{value.rounded(:places(far - 1), 3, :down)}" == "1e{far} - 7 - 1e-{far - 1}"

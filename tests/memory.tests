@@ -109,3 +109,10 @@ test "a quotient that would fill a gap is refused in little memory" {
     expect dividend.divided_by(divisor, precision, 1000) fails :over_budget(1000)
   })
 }
+
+test "text with fixed places that would be huge is refused in little memory" {
+  (text, places) = each(("1e1000000000", 2), ("1", 1_000_000_000), ("0", Int.max_value()))
+  tasks.isolated(limits: tasks.Limits { memory: 1 << 20 }, () => {
+    expect number(text).fixed_text(places, 1000) fails :over_budget(1000)
+  })
+}
