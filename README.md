@@ -23,6 +23,10 @@ fn main() {
   (total, count) = (SparseDecimal.parse("100", budget), SparseDecimal.from_int(3, budget))
   Console.print("{total.divided_by(count, :places(2), budget)}")  // 33.33
 
+  // A value keeps no trailing zeros, so ask for two places to show it as money.
+  price = SparseDecimal.parse("19.9", budget)
+  Console.print(price.fixed_text(2, budget))  // 19.90
+
   _ = sum.times(sum, 2) catch refusal {
     Console.print("{refusal}")  // the number needs more than its budget of 2 blocks
   }
@@ -46,16 +50,17 @@ demo/main.stet totals and averages amounts from untrusted clients. Build it with
 | `SparseDecimal.sort(edit values)` | Puts a list in rising order. On a long one it's about three times as quick as `sort_with` and `compare`. |
 | `a.is_multiple_of(divisor, max_digits = 100)` | Says whether `a` is a whole number times the divisor, which may have any exponent. |
 | `a.rounded_text(digits, budget, rounding = :half_even)` | Writes one numeral of at most that many significant digits, in any of `Round`'s seven modes. `digits` has to be at least 1. |
+| `a.fixed_text(places, budget, rounding = :half_even)` | Writes a plain numeral with exactly that many decimal places, such as `19.90`, in any of `Round`'s seven modes. It never has an exponent, and has no sign if it rounds to zero. `places` has to be at least 0. |
 | `"{a}"` | Writes the exact value, with `+` or `-` in place of each gap. |
 | `a.block_count()` | Returns the smallest budget that `a` fits in. |
 
-A `Precision` is `:places(n)` for any Int, so 2 is hundredths and -3 is thousands, or `:digits(n)` for at least 1 significant digit. A value keeps no scale, so 2.5 still prints as `2.5` once it's rounded to 2 places.
+A `Precision` is `:places(n)` for any Int, so 2 is hundredths and -3 is thousands, or `:digits(n)` for at least 1 significant digit. A value keeps no scale, so 2.5 still prints as `2.5` once it's rounded to 2 places, and it takes `fixed_text` to write `2.50`.
 
 A call that's refused changes nothing, and fails with a `Refusal`. Only the final result counts against the budget and the range, and not the precision or anything that's worked out on the way.
 
 | Refusal | When |
 |-|-|
-| `:over_budget(budget)` | The result needs more blocks. In `rounded_text`, each 18 significant digits of the text count as one. |
+| `:over_budget(budget)` | The result needs more blocks. In `rounded_text`, each 18 significant digits of the text count as one. In `fixed_text`, each 18 digits do, zeros included. |
 | `:out_of_range` | The result has a digit below 1e-1800000000000000000, or is beyond about ±5e1800000000000000017. |
 | `:malformed(offset)` | The text stops being a number at that byte. |
 | `:long_divisor(max_digits)` | The divisor has more significant digits, counting those in its gaps. |
@@ -71,10 +76,11 @@ A wider gap or a larger precision costs no more time or memory, with these excep
 - They and `divided_by` write out the divisor's gaps, and only `max_digits` limits those. Time grows with the square of the divisor's digits: in `is_multiple_of` and `remainder`, each wide gap in the value takes about 5 µs with 100 digits, 15 ms with 10,000, and over a minute with a million. The short text `3e999999 + 1` has a million, so keep `max_digits` small if clients choose the divisor.
 - `divided_by` works out a quotient that doesn't end, such as 1 / 3, as far as the precision and the budget allow. It works out about twice the budget's blocks before it refuses, and each takes up to 0.7 µs with a divisor of 100 digits.
 - `rounded_text` writes out a gap that's among the digits it keeps, as far as the budget allows.
+- `fixed_text` writes out every digit, and is refused before it starts if the budget doesn't allow them all. A budget of 64 allows 1,152 digits, so it refuses `1e1000000000`, and `1` to a billion places.
 
 `times` may multiply every pair of blocks. So the budget bounds time too: with 1,000 blocks, a product takes under 0.1 s. The budget doesn't limit a text's length, and while `parse_sum` runs, it may need about 16 bytes for each byte of its text.
 
-These times are from bench/main.stet, on one x86-64 core.
+These times are from bench/main.stet, on one x86-64 core. `fixed_text` was timed in a slower run, where `rounded_text` took 38 ns for a price.
 
 | | A price | 100 sparse blocks | 1,800 digits |
 |-|-:|-:|-:|
@@ -84,6 +90,7 @@ These times are from bench/main.stet, on one x86-64 core.
 | `compare` | 1 ns | 1 ns | 2 ns |
 | `is_multiple_of` 0.07 | 5 ns | 21 µs | 1.2 µs |
 | `rounded_text` to 5 digits | 31 ns | 44 ns | 38 ns |
+| `fixed_text` to 2 places | 34 ns | 0.5 µs, to refuse a budget of 128 | 1.5 µs |
 | `rounded` to the cent | 24 ns | 0.5 µs | 0.5 µs |
 | `divided_by` 19.99, to the cent | 31 ns | 26 µs, to refuse a budget of 128 | 11 µs |
 | `divided_by` 19.99, to 5 digits | 79 ns | 0.7 µs | 0.7 µs |

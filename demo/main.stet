@@ -31,6 +31,10 @@ fn main() {
     Console.print("{text}: {outcome}")
   }
 
-  average = column.average().text() catch refusal { "refused, as {refusal}" }
+  // Money is shown with two places, even if they're zeros.
+  total = column.total.fixed_text(2, budget) catch refusal { "refused, as {refusal}" }
+  Console.print("the final total is {total}")
+
+  average = column.average().fixed_text(2, budget) catch refusal { "refused, as {refusal}" }
   Console.print("the average of {column.count} amounts is {average}")
 }

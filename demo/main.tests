@@ -12,6 +12,7 @@ test "the total survives huge amounts and a refusal" {
     "-1e1000000000: the total is -7e500000000 + 19.99, or about -7e500000000",
     "70e499999999: the total is 19.99, or about 20",
     "80.01: the total is 100, or about 100",
+    "the final total is 100.00",
     "the average of 6 amounts is 16.67",
   ]
 }
