@@ -1,5 +1,5 @@
 // Laws about several calls. This file is only here for its proofs, and users can't import it.
-import ./sparsedecimal { DigitCount, Precision, Refusal, SparseDecimal, one }
+import ./sparsedecimal { DigitCount, PlaceCount, Precision, Refusal, SparseDecimal, one }
 import ./src/divisibility { divides }
 import ./src/needs { is_due }
 import ./src/notation
@@ -116,6 +116,44 @@ pub fn text_shows_rounded_value(
   proof digits_cut_at(value.value(), digits, mode)
   shown = SparseDecimal.parse(value.rounded_text(digits, budget, mode), budget)
   are_equal(shown, value.rounded(:digits(digits), budget, mode))
+}
+
+// Text with fixed places reads back as the value that rounding to those places gives, within the
+// budget that the value fits in.
+pub fn fixed_text_reads_back(
+  value: SparseDecimal,
+  places: PlaceCount,
+  budget: Size,
+  mode: Round,
+) -> Bool {
+  claim succeeds and result
+
+  text = value.fixed_text(places, budget, mode) catch _ { return true }
+  wanted = value.rounded(:places(places), 1 << 56, mode) catch _ { return true }
+  proof what_fits_is_not_refused(wanted, wanted.block_count())
+  are_equal(SparseDecimal.parse(text, wanted.block_count()), wanted)
+}
+
+// What would hurt a service that shows amounts: text that's longer than its budget allows, or
+// being told that an amount is over it when the amount is well within it.
+pub fn fixed_text_does_no_harm(
+  value: SparseDecimal,
+  places: PlaceCount,
+  budget: Size,
+  mode: Round,
+) -> Text {
+  claim if succeeds { result.size <= 18 * budget + 2 }
+  claim if fails refusal and refusal is :over_budget(_) {
+    places >= 18 * budget or value.value().abs() > ten_to(18 * budget - places) - ten_to(-places)
+  }
+
+  spec wanted = rounded_at(value.value(), 1, -places, mode)
+  proof if wanted != 0 and places < 18 * budget {
+    tens.first_exponent_reaches(wanted, 18 * budget - places)
+    rounding.stays_close(value.value(), 1, -places, mode)
+  }
+
+  value.fixed_text(places, budget, mode)
 }
 
 pub fn division_adds_up(

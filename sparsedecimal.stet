@@ -9,10 +9,10 @@ pub module
 import ./src/blocks { Amount, Builder, base, next_weight, weight }
 import ./src/divisibility { divides }
 import ./src/divisors { refusal_of }
-import ./src/grammar { read_numeral, read_sum }
+import ./src/grammar { is_plain_numeral, read_numeral, read_sum }
 import ./src/multiples
 import ./src/needs { is_due }
-import ./src/notation { numeral_of }
+import ./src/notation { numeral_of, whole_digits }
 import ./src/packed { Packed }
 import ./src/parsing
 import ./src/precision
@@ -22,7 +22,8 @@ import ./src/quotients
 import ./src/refusal
 import ./src/remainders
 import ./src/rounding {
-  fixed_text, is_due_for_text, rounded, rounded_ratio, rounded_text, rounded_value,
+  fixed_text, is_due_for_fixed_text, is_due_for_text, rounded, rounded_ratio, rounded_text,
+  rounded_to_places, rounded_value,
 }
 import ./src/sorting
 import ./src/tens { significant_digits }
@@ -317,6 +318,22 @@ pub fn SparseDecimal.fixed_text(
   budget: Size,
   rounding: Round = :half_even,
 ) -> Text fails Refusal {
+  spec wanted = rounded_ratio(@value(), 1, :places(places), rounding)
+  spec digits = whole_digits(wanted) + places
+
+  claim if succeeds { is_plain_numeral(result.bytes, places) }
+  claim if succeeds { read_numeral(result.bytes) == :number(wanted) }
+  claim if succeeds { (result.bytes.get(0) == '-') == (wanted < 0) }
+  claim if succeeds {
+    digits <= 18 * budget and result.size == Int(wanted < 0) + digits + Int(places > 0)
+  }
+
+  claim if fails refusal { is_due_for_fixed_text(refusal, wanted, places, budget) }
+  claim never panics
+  claim terminates
+
+  proof rounded_to_places(@value(), places, rounding)
+  proof notation.fixed_numeral_is_right(wanted, places)
   fixed_text(@packed, places, budget, rounding)
 }
 

@@ -27,6 +27,18 @@ pub spec fn read_numeral(text: [u8]) -> Reading {
   if reading is :number(_) and end < text.size { :malformed(end) } else { reading }
 }
 
+// Whether a text is an optional minus sign, a whole part with no leading zeros, and then a point
+// and just this many digits. With no places, it has no point.
+pub spec fn is_plain_numeral(text: [u8], places: Int) -> Bool {
+  start = Int(text.get(0) == '-')
+  point = text.size - places - Int(places > 0)
+  places >= 0
+    and start < point
+    and are_digits(text[start..point])
+    and (text[start] != '0' or point == start + 1)
+    and (places == 0 or (text[point] == '.' and are_digits(text[point + 1..])))
+}
+
 // Reads numerals that are joined by + or -, with any spaces around those.
 pub spec fn read_sum(text: [u8]) -> Reading { sum_from(text, 0, 1, 0) }
 

@@ -3,7 +3,7 @@
 import ./blocks { Block, digits_per_block, is_canonical, max_position, next_weight, value_of }
 import ./divisibility
 import ./exponents
-import ./grammar { exponent_at, numeral_at, read_numeral, read_sum, sum_from }
+import ./grammar { exponent_at, is_plain_numeral, numeral_at, read_numeral, read_sum, sum_from }
 import ./lemmas
 import ./tens {
   are_digits, first_exponent, last_exponent, significant_digits, spelled, ten_to, unit_exponent,
@@ -38,6 +38,34 @@ pub spec fn plainly(digits: [u8], exponent: Int) -> [u8] {
   point = max(exponent, 0) + 1
   padded = zeros(-exponent) + digits + zeros(point - digits.size)
   if padded.size > point { padded[..point] + ['.'] + padded[point..] } else { padded }
+}
+
+// A value as one numeral with this many places, and no exponent.
+pub spec fn fixed_numeral_of(value: Int, places: Int) -> [u8] {
+  opaque
+
+  (digits, point) = (fixed_digits(value, places), whole_digits(value))
+  (if value < 0 { ['-'] } else { [] })
+    + digits[..point]
+    + if places > 0 { ['.'] + digits[point..] } else { [] }
+}
+
+// All of that numeral's digits.
+pub spec fn fixed_digits(value: Int, places: Int) -> [u8] {
+  claim result.size >= whole_digits(value) + max(places, 0)
+
+  own = if value == 0 { [] } else { zeros(-first_exponent(value)) + digits_of(value.abs()) }
+  own + zeros(whole_digits(value) + max(places, 0) - own.size)
+}
+
+// How many of them are before the point. There's a 0 there if there's no whole part.
+pub spec fn whole_digits(value: Int) -> Int {
+  if value == 0 { 1 } else { max(first_exponent(value), 0) + 1 }
+}
+
+// Whether a value has no digits after this many places.
+pub spec fn fits_places(value: Int, places: Int) -> Bool {
+  0 <= places <= -unit_exponent() and (value == 0 or last_exponent(value) >= -places)
 }
 
 pub spec fn zeros(count: Int) -> [u8] {
@@ -140,6 +168,48 @@ pub proof fn numeral_is_right(value: Int) {
     sign_leaves_digits(value)
     digits_are_right(value.abs())
   }
+}
+
+pub proof fn fixed_numeral_is_right(value: Int, places: Int) {
+  require fits_places(value, places)
+
+  spec text = fixed_numeral_of(value, places)
+  claim is_plain_numeral(text, places) and (text.get(0) == '-') == (value < 0)
+  claim read_numeral(text) == :number(value)
+  claim text.size == Int(value < 0) + whole_digits(value) + Int(places > 0) + places
+
+  fixed_digits_are_right(value, places)
+  unfold fixed_numeral_of(value, places)
+  start = Int(value < 0)
+  point = start + whole_digits(value)
+  prove text[start..point] + text[point + Int(places > 0)..] == fixed_digits(value, places)
+  reads_parts(text, 0, start, point, text.size, 0, text.size)
+}
+
+pub proof fn fixed_digits_are_right(value: Int, places: Int) {
+  require fits_places(value, places)
+
+  spec digits = fixed_digits(value, places)
+  claim are_digits(digits) and digits.size == whole_digits(value) + places
+  claim digits[0] != '0' or whole_digits(value) == 1
+  claim spelled(digits) * ten_to(-places) == value.abs()
+
+  if value == 0 {
+    tens.spelled_is_small(digits)
+    return
+  }
+
+  sign_leaves_digits(value)
+  digits_are_right(value.abs())
+  (own, last) = (digits_of(value.abs()), last_exponent(value))
+  starts_at_first_digit(own, last)
+  (before, behind) = (zeros(-first_exponent(value)), zeros(last + places))
+  prove digits == before + own + behind
+  tens.spelled_is_small(before)
+  tens.spelled_is_small(behind)
+  tens.spelled_join(before, own)
+  tens.spelled_join(before + own, behind)
+  tens.tens_apart(-places, last)
 }
 
 // A numeral reads back in a longer text too, if a space follows it.

@@ -6,7 +6,10 @@ import ./blocks {
 import ./exponents
 import ./leading { Leading, Reader, has_first_exponent }
 import ./lemmas
-import ./notation { digits_of, later_terms, numeral_of, plainly, run_start, sum_of, with_point }
+import ./notation {
+  digits_of, fits_places, fixed_numeral_of, later_terms, numeral_of, plainly, run_start, sum_of,
+  whole_digits, with_point,
+}
 import ./packed { Packed }
 import ./powers { digit_count, powers_of_ten }
 import ./tens { are_digits, first_exponent, spelled }
@@ -48,23 +51,40 @@ pub inline fn short_numeral(leading: Leading) -> Text {
   is_plain = min_plain_exponent <= leading.exponent <= max_plain_exponent
   shown = if is_plain { leading.exponent } else { 0 }
   var layout = lay_out(leading, shown)
+  spec padded = layout.padded(leading.is_negative)
+  spec digits = digits_of(leading.value().abs())
+  proof has_first_exponent(leading, leading.value())
   layout.bytes.truncate(if layout.end > layout.point { layout.end + 1 } else { layout.point })
   var text = Text.of(take layout.bytes)
+  proof point_is_placed(padded, text.bytes[Int(leading.is_negative)..], digits, shown)
+  prove text.bytes == (if leading.is_negative { ['-'] } else { [] }) + plainly(digits, shown)
   if not is_plain {
     text.push('e')
     text.add_int(leading.exponent)
   }
 
   proof unfold numeral_of(leading.value())
-  proof unfold with_point(digits_of(leading.value().abs()), leading.exponent)
+  proof unfold with_point(digits, leading.exponent)
   text
 }
 
 // Writes the leading digits with this many places, which have to hold them all.
 pub inline fn short_fixed_numeral(leading: Leading, places: Int) -> Text {
+  proved require leading.describes(leading.value()) and fits_places(leading.value(), places)
+  proved require leading.exponent >= min_short_exponent
+  proved require max(leading.exponent, 0) + 1 + places <= max_short_digits
+
+  claim result.bytes == fixed_numeral_of(leading.value(), places)
+
   var layout = lay_out(leading, leading.exponent)
+  spec padded = layout.padded(leading.is_negative)
+  proof has_first_exponent(leading, leading.value())
+  proof notation.fixed_digits_are_right(leading.value(), places)
+  prove layout.end < 32
   layout.bytes.truncate(layout.point + Int(places > 0) + places)
-  Text.of(take layout.bytes)
+  text = Text.of(take layout.bytes)
+  proof fixed_point_is_placed(padded, text.bytes, leading.value(), places)
+  text
 }
 
 // A sign, some digits and their point, filled out with zeros.
@@ -75,9 +95,29 @@ data Layout {
   end: Int,
 }
 
+// The digits and zeros alone.
+spec fn Layout.padded(self, is_negative: Bool) -> [u8] {
+  require 1 <= @point < @bytes.size
+
+  @bytes[Int(is_negative)..@point] + @bytes[@point + 1..]
+}
+
 // Lays out the leading digits so that the first stands for 10^shown. It takes no branch on how many
 // there are, or on where their point goes, since a processor couldn't predict one.
 inline fn lay_out(leading: Leading, shown: Int) -> Layout {
+  proved require leading.describes(leading.value())
+  proved require min_short_exponent <= shown < max_short_digits
+
+  claim result.bytes.size == 32 and result.point == Int(leading.is_negative) + max(shown, 0) + 1
+  claim result.bytes[result.point] == '.' and if leading.is_negative { result.bytes[0] == '-' }
+  claim result.end
+    == Int(leading.is_negative) + max(-shown, 0) + digits_of(leading.value().abs()).size
+  claim if result.end < 32 {
+    holds_digits(result.padded(leading.is_negative), leading.value(), shown)
+  }
+
+  claim 0 < digits_of(leading.value().abs()).size <= digits_per_block
+
   start = Int(leading.is_negative)
   first = start + max(-shown, 0)
   point = start + max(shown, 0) + 1
@@ -99,6 +139,7 @@ inline fn lay_out(leading: Leading, shown: Int) -> Layout {
     Ascii((if u8(i) < place { here } else { later }))
   })
 
+  prove bytes[start..point] + bytes[point + 1..] == buffer[start + 1..32]
   Layout { bytes, point, end }
 }
 
@@ -169,23 +210,41 @@ pub fn numeral(blocks: [Block]) -> Text {
 // Writes a value with `whole` digits before its point and `places` after it, which have to hold all
 // of its own. The caller has to limit them.
 pub fn fixed_numeral(blocks: [Block], whole: Int, places: Int) -> Text {
+  spec value = value_of(blocks)
+  proved require is_canonical(blocks) and fits_places(value, places)
+  proved require whole == whole_digits(value) and whole + places <= digits_per_block << 56
+
+  claim result.bytes == fixed_numeral_of(value, places)
+
+  proof lemmas.top_decides(blocks, [])
   var out = List<u8>()
   start = Int(sign_of(blocks) < 0)
   point = start + whole
 
-  // Digits are stored 18 at a time, so the last of them need spare room.
-  out.grow_by(point + places + digits_per_block, '0')
+  // `write_digits` asks for room for all of the first block's digits, and all of the last's.
+  out.grow_by(point + places + 2 * digits_per_block, '0')
   if start > 0 { out[0] = '-' }
   if not blocks.is_empty() {
     var reader = Reader.new(blocks)
     top = reader.read_first()
     count = digit_count(top)
     exponent = (reader.position + 1) * digits_per_block + count - 1
+    proof {
+      exponents.starts_with(value.abs(), top, reader.position + 1, count)
+      notation.sign_leaves_digits(value)
+      exponents.ends_with(blocks, digits_per_block)
+      lemmas.each_follows_all_below(blocks)
+      lemmas.each_follows_all_below(reader.rest)
+    }
+
     _ = write_digits(edit out, start + max(-exponent, 0), top, count, reader)
+    prove holds_digits(out[start..], value, exponent)
   }
 
+  spec padded = out[start..]
   out.truncate(point + places)
   if places > 0 { out.insert(point, '.') }
+  proof fixed_point_is_placed(padded, out, value, places)
   out.into_text() else panic("a numeral is ASCII")
 }
 

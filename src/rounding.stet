@@ -9,7 +9,7 @@ import ./exponents { digit_count, highest_exponent }
 import ./leading { Leading, has_first_exponent }
 import ./lemmas
 import ./needs { is_due }
-import ./notation { is_writable, numeral_of }
+import ./notation { fits_places, fixed_numeral_of, is_writable, numeral_of, whole_digits }
 import ./packed { Packed, Short }
 import ./powers { powers_of_ten, split_digits }
 import ./precision { Cut, PlaceCount, Precision, last_kept, max_cut }
@@ -81,6 +81,15 @@ pub spec fn is_due_for_text(refusal: Refusal, value: Int, budget: Int) -> Bool {
   }
 }
 
+// The same for text with fixed places, where zeros count too.
+pub spec fn is_due_for_fixed_text(refusal: Refusal, value: Int, places: Int, budget: Int) -> Bool {
+  if refusal is :over_budget(named) {
+    named == budget and whole_digits(value) + places > budget * digits_per_block
+  } else {
+    is_due(refusal, value, budget)
+  }
+}
+
 pub fn rounded_value(value: Packed, precision: Precision, budget: Size, rounding: Round) -> Packed {
   spec wanted = rounded_ratio(value.value(), 1, precision, rounding)
 
@@ -145,6 +154,13 @@ pub fn rounded_text(value: Packed, digits: Int, budget: Size, rounding: Round) -
 }
 
 pub fn fixed_text(value: Packed, places: PlaceCount, budget: Size, rounding: Round) -> Text {
+  spec wanted = rounded_at(value.value(), 1, -places, rounding)
+
+  claim if succeeds { result.bytes == fixed_numeral_of(wanted, places) }
+  claim if succeeds { whole_digits(wanted) + places <= budget * digits_per_block }
+  claim if fails refusal { is_due_for_fixed_text(refusal, wanted, places, budget) }
+
+  proof packed.is_well_listed(value)
   room = min(budget * digits_per_block, printing.max_short_digits)
   if not value.is_zero() and places < room {
     leading = leading_of(value)
@@ -159,6 +175,19 @@ pub fn fixed_text(value: Packed, places: PlaceCount, budget: Size, rounding: Rou
         rounding,
         proof_only(Amount { value: value.value() }),
       )
+      proof {
+        has_first_exponent(leading, value.value())
+        has_first_exponent(short, short.value())
+        digits_cut_at(value.value(), digits, rounding)
+        if digits > digits_per_block {
+          fits_one_block(leading)
+          nothing_to_round(value.value(), digits_per_block, rounding)
+          nothing_to_round(value.value(), digits, rounding)
+        }
+
+        rounded_to_places(value.value(), places, rounding)
+      }
+
       return printing.short_fixed_numeral(short, places)
     }
   }
@@ -189,6 +218,7 @@ inline fn round_leading(
 
   claim result.describes(result.value())
     and result.value() == rounded(whole.value, digits, rounding)
+  claim 0 <= result.exponent - leading.exponent <= 1
 
   unit = powers_of_ten[digits_per_block - digits]
   (kept, dropped) = split_digits(leading.digits, digits_per_block - digits)
@@ -262,11 +292,21 @@ fn fixed_text_of_any_length(
   budget: Size,
   rounding: Round,
 ) -> Text {
+  proved require is_canonical(blocks)
+  spec wanted = rounded_at(value_of(blocks), 1, -places, rounding)
+
+  claim if succeeds { result.bytes == fixed_numeral_of(wanted, places) }
+  claim if succeeds { whole_digits(wanted) + places <= budget * digits_per_block }
+  claim if fails refusal { is_due_for_fixed_text(refusal, wanted, places, budget) }
+
+  proof zero_stays(1, -places, rounding)
+  proof rounded_to_places(value_of(blocks), places, rounding)
   var kept = List<Block>()
   if not blocks.is_empty() {
     kept = round_off(blocks, Cut.after_places(places), no_budget, rounding)
   }
 
+  proof lemmas.top_decides(kept, [])
   whole = if kept.is_empty() { 1 } else { max(highest_exponent(kept), 0) + 1 }
   if places > budget * digits_per_block - whole { fail Refusal.over_budget(budget) }
   printing.fixed_numeral(kept, whole, places)

@@ -26,6 +26,15 @@ pub proof fn zero_stays(denominator: Int, exponent: Int, rounding: Round) {
   claim rounded_at(0, denominator, exponent, rounding) == 0
 }
 
+pub proof fn rounded_to_places(value: Int, places: PlaceCount, rounding: Round) {
+  spec wanted = rounded_at(value, 1, -places, rounding)
+  claim fits_places(wanted, places)
+
+  unfold rounded_at(value, 1, -places, rounding)
+  prove divisibility.divides(ten_to(-places), wanted)
+  if wanted != 0 { tens.last_exponent_reaches(wanted, -places) }
+}
+
 // The numerator's magnitude is `kept * unit + dropped` steps, and `later` is less than one more.
 // Half a step can stand in for that, since a tie is always at a whole step.
 pub proof fn rounds_by_parts(
