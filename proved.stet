@@ -150,7 +150,6 @@ pub fn fixed_text_does_no_harm(
   spec wanted = rounded_at(value.value(), 1, -places, mode)
   proof if wanted != 0 and places < 18 * budget {
     tens.first_exponent_reaches(wanted, 18 * budget - places)
-    rounding.stays_close(value.value(), 1, -places, mode)
   }
 
   value.fixed_text(places, budget, mode)

@@ -179,7 +179,6 @@ pub proof fn fixed_numeral_is_right(value: Int, places: Int) {
   claim text.size == Int(value < 0) + whole_digits(value) + Int(places > 0) + places
 
   fixed_digits_are_right(value, places)
-  unfold fixed_numeral_of(value, places)
   start = Int(value < 0)
   point = start + whole_digits(value)
   prove text[start..point] + text[point + Int(places > 0)..] == fixed_digits(value, places)
@@ -204,10 +203,8 @@ pub proof fn fixed_digits_are_right(value: Int, places: Int) {
   (own, last) = (digits_of(value.abs()), last_exponent(value))
   starts_at_first_digit(own, last)
   (before, behind) = (zeros(-first_exponent(value)), zeros(last + places))
-  prove digits == before + own + behind
   tens.spelled_is_small(before)
   tens.spelled_is_small(behind)
-  tens.spelled_join(before, own)
   tens.spelled_join(before + own, behind)
   tens.tens_apart(-places, last)
 }

@@ -63,7 +63,6 @@ pub inline fn short_numeral(leading: Leading) -> Text {
     text.add_int(leading.exponent)
   }
 
-  proof unfold numeral_of(leading.value())
   proof unfold with_point(digits, leading.exponent)
   text
 }
@@ -80,7 +79,6 @@ pub inline fn short_fixed_numeral(leading: Leading, places: Int) -> Text {
   spec padded = layout.padded(leading.is_negative)
   proof has_first_exponent(leading, leading.value())
   proof notation.fixed_digits_are_right(leading.value(), places)
-  prove layout.end < 32
   layout.bytes.truncate(layout.point + Int(places > 0) + places)
   text = Text.of(take layout.bytes)
   proof fixed_point_is_placed(padded, text.bytes, leading.value(), places)
@@ -139,7 +137,6 @@ inline fn lay_out(leading: Leading, shown: Int) -> Layout {
     Ascii((if u8(i) < place { here } else { later }))
   })
 
-  prove bytes[start..point] + bytes[point + 1..] == buffer[start + 1..32]
   Layout { bytes, point, end }
 }
 
@@ -233,12 +230,9 @@ pub fn fixed_numeral(blocks: [Block], whole: Int, places: Int) -> Text {
       exponents.starts_with(value.abs(), top, reader.position + 1, count)
       notation.sign_leaves_digits(value)
       exponents.ends_with(blocks, digits_per_block)
-      lemmas.each_follows_all_below(blocks)
-      lemmas.each_follows_all_below(reader.rest)
     }
 
     _ = write_digits(edit out, start + max(-exponent, 0), top, count, reader)
-    prove holds_digits(out[start..], value, exponent)
   }
 
   spec padded = out[start..]

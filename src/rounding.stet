@@ -160,7 +160,6 @@ pub fn fixed_text(value: Packed, places: PlaceCount, budget: Size, rounding: Rou
   claim if succeeds { whole_digits(wanted) + places <= budget * digits_per_block }
   claim if fails refusal { is_due_for_fixed_text(refusal, wanted, places, budget) }
 
-  proof packed.is_well_listed(value)
   room = min(budget * digits_per_block, printing.max_short_digits)
   if not value.is_zero() and places < room {
     leading = leading_of(value)
@@ -177,7 +176,6 @@ pub fn fixed_text(value: Packed, places: PlaceCount, budget: Size, rounding: Rou
       )
       proof {
         has_first_exponent(leading, value.value())
-        has_first_exponent(short, short.value())
         digits_cut_at(value.value(), digits, rounding)
         if digits > digits_per_block {
           fits_one_block(leading)
@@ -200,7 +198,6 @@ inline fn leading_of(value: Packed) -> Leading {
 
   claim result.describes(value.value())
 
-  proof packed.is_well_listed(value)
   if not value.is_short() { return value.with_blocks(Leading.of_blocks) }
   proof packed.short_value(value)
   Leading.of_short(value.short())
@@ -299,14 +296,12 @@ fn fixed_text_of_any_length(
   claim if succeeds { whole_digits(wanted) + places <= budget * digits_per_block }
   claim if fails refusal { is_due_for_fixed_text(refusal, wanted, places, budget) }
 
-  proof zero_stays(1, -places, rounding)
   proof rounded_to_places(value_of(blocks), places, rounding)
   var kept = List<Block>()
   if not blocks.is_empty() {
     kept = round_off(blocks, Cut.after_places(places), no_budget, rounding)
   }
 
-  proof lemmas.top_decides(kept, [])
   whole = if kept.is_empty() { 1 } else { max(highest_exponent(kept), 0) + 1 }
   if places > budget * digits_per_block - whole { fail Refusal.over_budget(budget) }
   printing.fixed_numeral(kept, whole, places)

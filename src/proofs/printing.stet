@@ -35,8 +35,6 @@ proof fn fixed_point_is_placed(padded: [u8], text: [u8], value: Int, places: Int
   claim text == fixed_numeral_of(value, places)
 
   notation.fixed_digits_are_right(value, places)
-  prove padded[..point + places] == notation.fixed_digits(value, places)
-  unfold fixed_numeral_of(value, places)
 }
 
 // Whether some bytes are a value's digits between zeros, with the first where 10^exponent goes.

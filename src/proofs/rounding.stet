@@ -30,8 +30,6 @@ pub proof fn rounded_to_places(value: Int, places: PlaceCount, rounding: Round) 
   spec wanted = rounded_at(value, 1, -places, rounding)
   claim fits_places(wanted, places)
 
-  unfold rounded_at(value, 1, -places, rounding)
-  prove divisibility.divides(ten_to(-places), wanted)
   if wanted != 0 { tens.last_exponent_reaches(wanted, -places) }
 }
 
