@@ -108,22 +108,23 @@ The claims are at the top of each call in sparsedecimal.stet, and proved.stet ha
 - `is_multiple_of` is true exactly when the value is a whole number times the divisor.
 - `rounded_text` gives what writing out every digit and rounding once would, in each mode. It keeps the sign, and is off by at most one part in 10^(digits - 1), or half of that in the `half_` modes.
 - `rounded` and `divided_by` give what writing out every digit of the exact answer and rounding once would, in each mode and for either kind of precision. That's a whole number of the last kept digit's units, and is off by less than one of them, or by at most half of one in the `half_` modes. To significant digits, `rounded` gives the number that `rounded_text` shows.
+- `fixed_text` gives a plain numeral with exactly the places that were asked for, no leading zeros but a lone `0`, and a minus sign just if the rounded value is below zero. It reads back through `parse` as the value that `rounded` gives for those places, in the same mode.
 - `remainder` is exact. It's zero or has the dividend's sign, is smaller in size than the divisor, and is zero exactly when the dividend is a multiple. The quotient rounded toward zero to 0 places, times the divisor, plus the remainder, is the dividend, if each of those steps fits in the budget and the range.
 - What a value prints reads back through `parse_sum` as that value. That text takes at most 44 bytes for each block, counting zero as one block.
 
 **So are the budgets and the refusals:**
-- No call gives a value with more blocks than its budget. Rounded text has at most 18 significant digits for each block of its budget, and at most 23 bytes more than that allows. An `add` that's refused leaves the total as it was.
+- No call gives a value with more blocks than its budget. Rounded text has at most 18 significant digits for each block of its budget, and at most 23 bytes more than that allows. Text with fixed places has at most 18 digits for each block, zeros included, and at most 2 bytes more. An `add` that's refused leaves the total as it was.
 - A result that's in range and fits its budget is never refused, and a refusal's reason is true, down to a malformed text's offset. The one exception is a numeral that isn't 0 and is written with an exponent beyond ±3.6e18, which is refused even if it would cancel in a sum.
 - A divisor is refused as too long exactly when it has more than `max_digits` significant digits, and `divided_by` and `remainder` refuse a division by zero exactly when it's zero. Neither depends on the dividend or the budget.
 
 **And that input can't crash a call, or make it run forever:**
-- Every call ends, and none panics, unless memory runs out. The arguments have to fit their types, so check any limit that a client gives you: passing a negative `budget` or `max_digits`, or `digits` or `:digits` below 1, panics in your code. `DigitCount.of(n)` is none for those last two.
+- Every call ends, and none panics, unless memory runs out. The arguments have to fit their types, so check any limit that a client gives you: passing a negative `budget`, `max_digits` or `places`, or `digits` or `:digits` below 1, panics in your code. `DigitCount.of(n)` is none for those last two, and `PlaceCount.of(n)` for a negative `places`.
 - `is_multiple_of` has two more exceptions, both in its code for divisors of over 18 digits. The recursion in Stet's big integers isn't proved to fit on the stack, and a divisor of over 2e13 digits would panic if there were time and memory to write it out. It takes a `max_digits` that large to let one in. `remainder` has both exceptions too, and `divided_by` has the first. They use big integers for short divisors as well.
 
 The proofs assume the claims of Stet's own libraries, such as its sorts, heap and big integers. `stet add` looks only briefly, so it still lists guards and loops that these claims cover. Those guards stay in the build.
 
 **Only tested:**
-- That calls take little time and memory. The tests give each call gaps that it could never step through or write out, and tests/memory.tests measures what each result holds. test/large.stet runs the calls on a million blocks, and runs `sort`, `parse_sum` and a long divisor on their worst cases. That a quotient is refused rightly is proved, but that it's refused soon is only tested.
+- That calls take little time and memory. The tests give each call gaps that it could never step through or write out, and tests/memory.tests measures what each result holds. test/large.stet runs the calls on a million blocks, and runs `sort`, `parse_sum` and a long divisor on their worst cases. That a quotient or a text is refused rightly is proved, but that it's refused soon is only tested.
 - Where the range ends, since the claims take that limit from the code.
 - The defaults of `rounding` and `max_digits`, the rule of n / 18 + 3 blocks, that a value works as a Map's key, and the wording of a refusal.
-- That the claims describe the right things. The tests compare each call with a model that writes out every digit and with cases that have huge exponents. All but `rounded`, `divided_by` and `remainder` are also compared with the version in tests/plain/ that has no shortcuts.
+- That the claims describe the right things. The tests compare each call with a model that writes out every digit and with cases that have huge exponents. All but `rounded`, `fixed_text`, `divided_by` and `remainder` are also compared with the version in tests/plain/ that has no shortcuts.
