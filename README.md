@@ -118,7 +118,7 @@ The claims are at the top of each call in sparsedecimal.stet, and proved.stet ha
 - A divisor is refused as too long exactly when it has more than `max_digits` significant digits, and `divided_by` and `remainder` refuse a division by zero exactly when it's zero. Neither depends on the dividend or the budget.
 
 **And that input can't crash a call, or make it run forever:**
-- Every call ends, and none panics, unless memory runs out. The arguments have to fit their types, so check any limit that a client gives you: passing a negative `budget`, `max_digits` or `places`, or `digits` or `:digits` below 1, panics in your code. `DigitCount.of(n)` is none for those last two, and `PlaceCount.of(n)` for a negative `places`.
+- Every call ends, and none panics, unless memory runs out. The arguments have to fit their types, so check any limit that a client gives you: passing a negative `budget` or `max_digits`, a negative `places` to `fixed_text`, or `digits` or `:digits` below 1, panics in your code. `PlaceCount.of(n)` is none for such a `places`, and `DigitCount.of(n)` for those last two.
 - `is_multiple_of` has two more exceptions, both in its code for divisors of over 18 digits. The recursion in Stet's big integers isn't proved to fit on the stack, and a divisor of over 2e13 digits would panic if there were time and memory to write it out. It takes a `max_digits` that large to let one in. `remainder` has both exceptions too, and `divided_by` has the first. They use big integers for short divisors as well.
 
 The proofs assume the claims of Stet's own libraries, such as its sorts, heap and big integers. `stet add` looks only briefly, so it still lists guards and loops that these claims cover. Those guards stay in the build.
