@@ -47,7 +47,7 @@ demo/main.stet totals and averages amounts from untrusted clients. Build it with
 | `a.divided_by(divisor, precision, budget, rounding = :half_even, max_digits = 100)` | Returns the exact quotient, rounded once. The divisor may have any exponent. |
 | `a.remainder(divisor, budget, max_digits = 100)` | Returns what's left after taking out the divisor a whole number of times, as SQL does. It's zero or has the sign of `a`. |
 | `a == b`, `a.compare(b)`, `a.sign()`, `a.is_zero()` | Compare values. `compare` and `sign` return -1, 0 or 1. A value can be a Map's key. |
-| `SparseDecimal.sort(edit values)` | Puts a list in rising order. On a long one it's about three times as quick as `sort_with` and `compare`. |
+| `SparseDecimal.sort(edit values)` | Puts a list in rising order. On a long list of prices it's about three times as quick as `sort_with` and `compare`. It can be three times as slow on values that are outside 1e-126 to 5e125 in size, or that share many leading digits. |
 | `a.is_multiple_of(divisor, max_digits = 100)` | Says whether `a` is a whole number times the divisor, which may have any exponent. |
 | `a.rounded_text(digits, budget, rounding = :half_even)` | Writes one numeral of at most that many significant digits, in any of `Round`'s seven modes. `digits` has to be at least 1. |
 | `a.fixed_text(places, budget, rounding = :half_even)` | Writes a plain numeral with exactly that many decimal places, such as `19.90`, in any of `Round`'s seven modes. It never has an exponent, and has no sign if it rounds to zero. `places` has to be at least 0. |
@@ -99,7 +99,7 @@ These times are from bench/main.stet, on one x86-64 core. `fixed_text` was timed
 bench/column.stet works a database's column of a million numerals. On the same core, it takes 160 ms to parse, check, multiply, total and write them, 30 ms to sort them, and 12 ms to report on their 1,000 totals.
 
 ## What's proved and what's tested
-The claims are at the top of each call in sparsedecimal.stet, and proved.stet has those about several calls. They cover the short paths and the general ones alike.
+The claims are at the top of each call in sparsedecimal.stet, and proved.stet has those about several calls. They cover everyday values, which take shortcuts in the code, as well as all the others.
 
 **The answers are proved,** for every input:
 - `zero`, `from_int`, `parse` and `parse_sum` give the number that was asked for. src/grammar.stet says which number a text stands for.
@@ -108,20 +108,24 @@ The claims are at the top of each call in sparsedecimal.stet, and proved.stet ha
 - `is_multiple_of` is true exactly when the value is a whole number times the divisor.
 - `rounded_text` gives what writing out every digit and rounding once would, in each mode. It keeps the sign, and is off by at most one part in 10^(digits - 1), or half of that in the `half_` modes.
 - `rounded` and `divided_by` give what writing out every digit of the exact answer and rounding once would, in each mode and for either kind of precision. That's a whole number of the last kept digit's units, and is off by less than one of them, or by at most half of one in the `half_` modes. To significant digits, `rounded` gives the number that `rounded_text` shows.
-- `fixed_text` gives a plain numeral with exactly the places that were asked for, no leading zeros but a lone `0`, and a minus sign just if the rounded value is below zero. It reads back through `parse` as the value that `rounded` gives for those places, in the same mode.
+- `fixed_text` gives a plain numeral with exactly the places that were asked for. Its whole part is `0` or has no leading zeros, and it has a minus sign exactly when the rounded value is below zero. It reads back through `parse` as the value that `rounded` gives for those places, in the same mode.
 - `remainder` is exact. It's zero or has the dividend's sign, is smaller in size than the divisor, and is zero exactly when the dividend is a multiple. The quotient rounded toward zero to 0 places, times the divisor, plus the remainder, is the dividend, if each of those steps fits in the budget and the range.
 - What a value prints reads back through `parse_sum` as that value. That text takes at most 44 bytes for each block, counting zero as one block.
 
 **So are the budgets and the refusals:**
-- No call gives a value with more blocks than its budget. Rounded text has at most 18 significant digits for each block of its budget, and at most 23 bytes more than that allows. Text with fixed places has at most 18 digits for each block, zeros included, and at most 2 bytes more. An `add` that's refused leaves the total as it was.
-- A result that's in range and fits its budget is never refused, and a refusal's reason is true, down to a malformed text's offset. The one exception is a numeral that isn't 0 and is written with an exponent beyond ±3.6e18, which is refused even if it would cancel in a sum.
+- No call gives a value with more blocks than its budget. An `add` that's refused leaves the total as it was.
+- Rounded text has at most 18 × budget significant digits, and 18 × budget + 23 bytes. Text with fixed places has at most 18 × budget digits, zeros included, and 18 × budget + 2 bytes.
+- A refusal's reason is true, down to a malformed text's offset. So a result that's in range and fits its budget is never refused, unless its divisor is. The one exception is a numeral that isn't 0 and is written with an exponent beyond ±3.6e18. It's refused as out of range, even if it would cancel in a sum.
 - A divisor is refused as too long exactly when it has more than `max_digits` significant digits, and `divided_by` and `remainder` refuse a division by zero exactly when it's zero. Neither depends on the dividend or the budget.
 
 **And that input can't crash a call, or make it run forever:**
-- Every call ends, and none panics, unless memory runs out. The arguments have to fit their types, so check any limit that a client gives you: passing a negative `budget` or `max_digits`, a negative `places` to `fixed_text`, or `digits` or `:digits` below 1, panics in your code. `PlaceCount.of(n)` is none for such a `places`, and `DigitCount.of(n)` for those last two.
-- `is_multiple_of` has two more exceptions, both in its code for divisors of over 18 digits. The recursion in Stet's big integers isn't proved to fit on the stack, and a divisor of over 2e13 digits would panic if there were time and memory to write it out. It takes a `max_digits` that large to let one in. `remainder` has both exceptions too, and `divided_by` has the first. They use big integers for short divisors as well.
+- Every call ends, and none panics, unless memory runs out. A short input can use it all up if the budget or `max_digits` is huge.
+- An argument that doesn't fit its type panics in your code, so check any limit that a client gives you. `budget` and `max_digits` have to be from 0 to 2^56, so `Int.max_value()` is too large. `fixed_text`'s `places` has to be at least 0, and `digits` and `:digits` at least 1. `Size.of(n)`, `PlaceCount.of(n)` and `DigitCount.of(n)` check those three kinds, and return none for a number that doesn't fit.
+- The proofs leave out two panics, which both come from Stet's big integers. `divided_by` and `remainder` may use those for any divisor, and `is_multiple_of` for one of over 18 digits.
+  - It isn't proved that their recursion fits on the stack.
+  - `is_multiple_of` and `remainder` can panic on a divisor of over 2e13 digits, if `max_digits` lets it in and there's time and memory to write it out. That shorter divisors never cause this panic is only tested.
 
-The proofs assume the claims of Stet's own libraries, such as its sorts, heap and big integers. `stet add` looks only briefly, so it still lists guards and loops that these claims cover. Those guards stay in the build.
+The proofs assume the claims of Stet's own libraries, such as its sorts, heap and big integers. `stet add` doesn't run the proofs, so it reports unproved guards (checks that could panic) and loops even though these claims cover them. Those guards stay in the build.
 
 **Only tested:**
 - That calls take little time and memory. The tests give each call gaps that it could never step through or write out, and tests/memory.tests measures what each result holds. test/large.stet runs the calls on a million blocks, and runs `sort`, `parse_sum` and a long divisor on their worst cases. That a quotient or a text is refused rightly is proved, but that it's refused soon is only tested.
