@@ -17,3 +17,42 @@ None of these gives a wrong answer, but each could hurt a user.
 6. **The budget doesn't limit `parse_sum`'s memory,** as README.md says. With a budget of 4, `1.1+` repeated to 17 MB took 274 MB, so a service has to limit the text's length itself.
 
 The other gaps that README.md and NOTES.md name did no harm. `1e3600000000000000001` minus itself is refused as out of range, and fixed text is refused at once if its zeros put it over budget. A divisor of 2e13 digits was too large to try.
+
+## 2027-01-09, at cb2f100
+**One bug found.** No call gave a wrong answer. This review looked where the one above didn't: at shipping a caller, other kinds of build, long runs of calls, long divisors and real memory.
+
+### Bug: a program that calls `divided_by` can't be released
+**Input.** Run `stet new app tool`, and in that folder `stet add DIR local/sparsedecimal`. Delete the starter's src/rules.stet, src/main.tests and test/run.sh, put this in src/main.stet, and run `stet release`.
+
+```stet
+import local/sparsedecimal { SparseDecimal }
+
+fn main() {
+  (total, count) = (SparseDecimal.parse("100", 64), SparseDecimal.from_int(3, 64))
+  Console.print("{total.divided_by(count, :places(2), 64)}")
+}
+```
+
+**The right answer** is a release that prints `33.33`, as `stet build` of the same program does. SPEC.md asks for a package that other programs import, README.md says to add it this way, and a release is how a Stet program ships.
+
+**What it did.** With Stet 20270105-b000e3838, it exited with 1 and built nothing:
+
+```
+deps/local.sparsedecimal/src/proofs/quotients.stet:26: not proved: no proof was found. …
+  It couldn't prove `blocks.size <= 1 << 48` for `shifted(blocks, shift).sign()`.
+release: FAILED: the claim at deps/local.sparsedecimal/src/proofs/quotients.stet:26 isn't proved.
+```
+
+- README.md's own example fails the same way, and so does demo/main.stet when it's a separate program. It also fails with `:digits`, with `--fresh --thorough`, and in the caller's `stet prove`.
+- README.md's example is released once its division is taken out. So is a program that makes all the other calls.
+- The gate doesn't see it. In this folder, `stet prove --thorough`, `stet release` and a release of the demo all pass. So does `stet prove deps` in the caller, whose release still fails afterward.
+
+### What else was tried
+- 1.2 million calls, in runs of 20,000 that fed each result into later calls, agreed with Python's integers in plain, `--dev`, `--min`, `--no-avx512` and release builds. They had totals whose blocks were steered to zero or a half, a total added to itself, refusals partway through, and Map keys reached by different routes.
+- 400 products, quotients, remainders and multiples with divisors of up to 40,000 digits agreed with Python's decimals, as did 300 remainders across the widest gaps. Remainders by 100,000 digits were the same in eight tasks as in one.
+- The package's tests pass with `--js` and `--wasm`, which leave out those of memory. No other processor was tried.
+- Nine million refusals, and keeping 40,000 tiny values that were left of 400,000 digits, each took at most 13 MB. Two million values were sorted rightly in 27 shapes, such as an organ pipe and a sawtooth, in at most 1.2 s.
+- `<`, `sorted`, `max`, JSON and reading a value's fields don't compile in a caller, so none of them can give a wrong order or a broken value.
+
+### For the owner to decide
+1. **`add` can be no quicker than `plus` on a long total with no gaps,** though README.md says that it's quicker for a total with many blocks. Adding 1 to a million 3s 10,000 times took 0.2 ms. With `.5` after those digits it took 3.1 s, and `plus` took 2.5 s. It isn't counted as a bug, since that total needs a budget of over 55,000, and with 1,000 digits it took 5 ms.
