@@ -12,6 +12,7 @@
 6. Rounded text, a rounded value and a quotient are each what I'd get by writing out every digit of the exact answer and rounding once, even if a digit a billion places away decides it.
 7. The quotient rounded toward zero to 0 places, times the divisor, plus the remainder, is the dividend. With a divisor that isn't zero, the remainder is zero exactly when the value is a multiple.
 8. Any text that I get with fixed places is a plain numeral with exactly the places that I asked for. It reads back as the value that rounding to those places gives, in the same mode.
+9. A separate program that uses any of the calls can be released.
 
 ## Other rules
 - A value keeps no scale and zero has no sign, so 1.50 prints as 1.5, and -0 as 0. That goes for a value that was rounded to 2 places too. Rounded text has no trailing zeros after its point either, and only text with fixed places does.

@@ -129,6 +129,7 @@ The proofs assume the claims of Stet's own libraries, such as its sorts, heap an
 
 **Only tested:**
 - That calls take little time and memory. The tests give each call gaps that it could never step through or write out, and tests/memory.tests measures what each result holds. test/large.stet runs the calls on a million blocks, and runs `sort`, `parse_sum` and a long divisor on their worst cases. That a quotient or a text is refused rightly is proved, but that it's refused soon is only tested.
+- That a separate program can be released, whichever calls it makes. To see it, run `slow/releases.sh` in this folder, which takes a minute or two. It releases the example above, the demo and every call from a new project, and checks what they print.
 - Where the range ends, since the claims take that limit from the code.
 - The defaults of `rounding` and `max_digits`, the rule of n / 18 + 3 blocks, that a value works as a Map's key, and the wording of a refusal.
 - That the claims describe the right things. The tests compare each call with a model that writes out every digit and with cases that have huge exponents. All but `rounded`, `fixed_text`, `divided_by` and `remainder` are also compared with the version in tests/plain/ that has no shortcuts.

@@ -23,7 +23,7 @@ proof fn shifted_is_small(blocks: [Block], shift: Position, position: Int) {
   require is_canonical(blocks), if blocks.last() is some(top) { top.position - shift < position }
   decreases blocks.size
   claim 5 * shifted(blocks, shift).abs() <= 3 * weight(position)
-  claim shifted(blocks, shift).sign() == sign_of(blocks)
+  claim shifted(blocks, shift).sign() == (blocks.last()?.digits else 0).sign()
 
   if blocks.last() is some(top) {
     at = top.position - shift
