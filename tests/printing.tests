@@ -15,7 +15,11 @@ test reprinted {
   "999999999999999999"                   => "999999999999999999"
   "-12.5e1000000000"                     => "-1.25e1000000001"
   "1e1000000000 - 1"                     => "1e1000000000 - 1"
-  "1e-1000000000-1e1000000000+7"         => "-1e1000000000 + 7 + 1e-1000000000"
+  "1e-1000000000 - 1e1000000000 + 7"     => "-1e1000000000 + 7 + 1e-1000000000"
+  "1e-5 + 1e+5"                          => "100000.00001"
+  "1 - -2"                               => "3"
+  "10 - 20"                              => "-10"
+  "1  +  2"                              => "3"
   "0.1 + 0.2 - -0.7"                     => "1"
   "999999999999999999999999999999999999" => "1e36 - 1"
 }
@@ -42,6 +46,23 @@ test "terms that overlap are added up" (seed: u64) {
 }
 
 test "a sum with a missing term or operator is refused" {
-  (text, offset) = each(("", 0), ("1 +", 3), ("1 2", 2), ("1 * 2", 2), ("1 + 2 ", 6))
+  (text, offset) = each(("", 0), ("1 ", 2), ("1 +", 3), ("1 2", 2), ("1 * 2", 2), ("1 + 2 ", 6))
+  expect reprinted(text) fails Refusal.malformed(offset)
+}
+
+test "a date, a range or any other sum that lacks a space beside its sign is refused" {
+  (text, offset) = each(
+    ("2027-01-09", 4),
+    ("10-20", 2),
+    ("555-1234", 3),
+    ("1--1", 1),
+    ("1+ 2", 1),
+    ("1e5-1", 3),
+    ("1 -2", 3),
+    ("1 +2", 3),
+    ("1 + 2-3", 5),
+    ("1e-1000000000-1e1000000000+7", 13),
+  )
+
   expect reprinted(text) fails Refusal.malformed(offset)
 }
