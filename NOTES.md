@@ -13,6 +13,7 @@
 7. The quotient rounded toward zero to 0 places, times the divisor, plus the remainder, is the dividend. With a divisor that isn't zero, the remainder is zero exactly when the value is a multiple.
 8. Any text that I get with fixed places is a plain numeral with exactly the places that I asked for. It reads back as the value that rounding to those places gives, in the same mode.
 9. A separate program that uses any of the calls can be released.
+10. A text is read as a sum only if each plus or minus that joins two numerals has a space on both sides, and whatever a value prints reads back as that value.
 
 ## Other rules
 - A value keeps no scale and zero has no sign, so 1.50 prints as 1.5, and -0 as 0. That goes for a value that was rounded to 2 places too. Rounded text has no trailing zeros after its point either, and only text with fixed places does.

@@ -9,7 +9,7 @@ pub module
 import ./src/blocks { Amount, Builder, base, next_weight, weight }
 import ./src/divisibility { divides }
 import ./src/divisors { refusal_of }
-import ./src/grammar { is_plain_numeral, read_numeral, read_sum }
+import ./src/grammar { has_spaced_joins, is_plain_numeral, read_numeral, read_sum }
 import ./src/multiples
 import ./src/needs { is_due }
 import ./src/notation { numeral_of, whole_digits }
@@ -88,10 +88,15 @@ pub fn SparseDecimal.parse(text: Str, budget: Size) -> SparseDecimal fails Refus
 // applies to their total.
 pub fn SparseDecimal.parse_sum(text: Str, budget: Size) -> SparseDecimal fails Refusal {
   claim if succeeds { read_sum(text.bytes) == :number(result.value()) }
+  claim if succeeds { has_spaced_joins(text.bytes, 0) }
   claim if succeeds { result.block_count() <= budget }
   claim if fails refusal { read_sum(text.bytes).calls_for(refusal, budget) }
   claim never panics
   claim terminates
+
+  proof if read_sum(text.bytes) is :number(_) {
+    grammar.sums_have_spaced_joins(text.bytes, 0, 1, 0)
+  }
 
   SparseDecimal { packed: Packed.of(parsing.parse_sum(text, budget)) }
 }

@@ -39,7 +39,7 @@ pub spec fn is_plain_numeral(text: [u8], places: Int) -> Bool {
     and (places == 0 or (text[point] == '.' and are_digits(text[point + 1..])))
 }
 
-// Reads numerals that are joined by + or -, with any spaces around those.
+// Reads numerals that are joined by + or -, with at least one space on each side of those.
 pub spec fn read_sum(text: [u8]) -> Reading { sum_from(text, 0, 1, 0) }
 
 // The terms before `start` came to `total`, and the next one is added with this sign.
@@ -54,8 +54,28 @@ pub spec fn sum_from(text: [u8], start: Int, sign: Int, total: Int) -> Reading {
   if end == text.size { return :number(total + sign * term) }
 
   operator = spaces_end(text, end)
-  if not has_sign(text, operator) { return :malformed(operator) }
+  if operator == end or not has_sign(text, operator) { return :malformed(operator) }
+  if text.get(operator + 1) != ' ' { return :malformed(operator + 1) }
   sum_from(text, spaces_end(text, operator + 1), sign_at(text, operator), total + sign * term)
+}
+
+// Whether each sign that comes after a digit or a point has a space on both sides, from `start` on.
+// That's what tells a sum from a date or a range, and it doesn't depend on how numerals are read.
+pub spec fn has_spaced_joins(text: [u8], start: Int) -> Bool {
+  require 0 <= start
+
+  every at in start..text.size { is_spaced_after(text, at) }
+}
+
+spec fn is_spaced_after(text: [u8], at: Int) -> Bool {
+  require 0 <= at < text.size
+
+  next = spaces_end(text, at + 1)
+  if text[at] is '0'..='9' | '.' and has_sign(text, next) {
+    next > at + 1 and text.get(next + 1) == ' '
+  } else {
+    true
+  }
 }
 
 // Reads the numeral that begins at `start`, and says where it ends.
@@ -124,4 +144,28 @@ pub proof fn digits_end_at(text: [u8], start: Int, end: Int) {
   claim digits_end(text, start) == end
 
   if start < end { digits_end_at(text, start + 1, end) }
+}
+
+pub proof fn sums_have_spaced_joins(text: [u8], start: Int, sign: Int, total: Int) {
+  require 0 <= start <= text.size, sum_from(text, start, sign, total) is :number(_)
+  decreases text.size - start
+  claim has_spaced_joins(text, start)
+
+  unfold sum_from(text, start, sign, total)
+  (reading, end) = numeral_at(text, start)
+  numeral_has_no_join(text, start)
+  if reading is :number(term) and end < text.size {
+    operator = spaces_end(text, end)
+    next = spaces_end(text, operator + 1)
+    sums_have_spaced_joins(text, next, sign_at(text, operator), total + sign * term)
+  }
+}
+
+proof fn numeral_has_no_join(text: [u8], start: Int) {
+  require 0 <= start <= text.size, numeral_at(text, start).0 is :number(_)
+  claim every at in start..numeral_at(text, start).1 - 1 {
+    if text[at] is '0'..='9' | '.' { text[at + 1] != ' ' and not has_sign(text, at + 1) }
+  }
+
+  unfold numeral_at(text, start)
 }

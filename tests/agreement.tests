@@ -7,7 +7,7 @@ import ../src/order
 import ../src/packed { Packed }
 import ../src/sums
 import ./model { ample, from_columns, random_column, random_value }
-import ./numerals { damaged_numeral, random_numeral, random_sum, samples }
+import ./numerals { damaged_numeral, loosely_spaced_sum, random_numeral, random_sum, samples }
 import ./plain/exponents
 import ./plain/multiples
 import ./plain/parsing
@@ -107,6 +107,7 @@ test "generated text reads as in the plain version" (seed: u64) {
     expect_same_reading(random_numeral(edit rng), random_budget(edit rng))
     expect_same_reading(damaged_numeral(edit rng), random_budget(edit rng))
     expect_same_reading(random_sum(edit rng, 4), random_budget(edit rng))
+    expect_same_reading(loosely_spaced_sum(edit rng), random_budget(edit rng))
   }
 }
 

@@ -57,3 +57,14 @@ pub fn damaged_numeral(edit rng: random.Rng) -> Text {
 pub fn random_sum(edit rng: random.Rng, most: Int) -> Text {
   List.filled_by(1 + rng.below(most), _ => random_numeral(edit rng)).join(" + ")
 }
+
+// Returns numerals that are joined by signs, with from none to two spaces on each side of those.
+pub fn loosely_spaced_sum(edit rng: random.Rng) -> Text {
+  var text = random_numeral(edit rng)
+  for _ in 0..1 + rng.below(3) {
+    (before, after) = (" ".repeat(rng.below(3)), " ".repeat(rng.below(3)))
+    text.add("{before}{["+", "-"][rng.below(2)]}{after}{random_numeral(edit rng)}")
+  }
+
+  text
+}

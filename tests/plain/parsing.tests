@@ -42,12 +42,17 @@ pub fn parse_sum(text: Str, budget: Size) -> List<Block> {
   builder.finish()
 }
 
-// Reads the + or - between two terms, with any spaces around it, and returns it as a sign.
+// Reads the + or - between two terms, with the spaces around it, and returns it as a sign.
 fn Scanner.operator(edit self) -> Int {
-  @at = @bytes.skip(@at, " ")
+  @spaces()
   sign = if @accept('+') { 1 } else if @accept('-') { -1 } else { fail Refusal.malformed(@at) }
-  @at = @bytes.skip(@at, " ")
+  @spaces()
   sign
+}
+
+fn Scanner.spaces(edit self) {
+  if not @accept(' ') { fail Refusal.malformed(@at) }
+  while @accept(' ') {}
 }
 
 fn Scanner.numeral(edit self) -> Numeral {
