@@ -38,7 +38,7 @@ demo/main.stet totals and averages amounts from untrusted clients. Build it with
 ## Calls
 | Call | What it does |
 |-|-|
-| `SparseDecimal.parse(text, budget)` | Reads a numeral such as `-12.5` or `.5E+1000000000`. |
+| `SparseDecimal.parse(text, budget)` | Reads a numeral such as `-12.5` or `.5E+1000000000`. Use it for a client's single numeral. |
 | `SparseDecimal.parse_sum(text, budget)` | Reads what a value prints, such as `1e1000000000 - 1`. |
 | `SparseDecimal.from_int(n, budget)`, `SparseDecimal.zero()` | Make a whole number. |
 | `a.plus(b, budget)`, `a.minus(b, budget)`, `a.times(b, budget)`, `a.negated()` | Return the exact result. |
@@ -53,6 +53,8 @@ demo/main.stet totals and averages amounts from untrusted clients. Build it with
 | `a.fixed_text(places, budget, rounding = :half_even)` | Writes a plain numeral with exactly that many decimal places, such as `19.90`, in any of `Round`'s seven modes. It never has an exponent, and has no sign if it rounds to zero. `places` has to be at least 0. |
 | `"{a}"` | Writes the exact value, with `+` or `-` in place of each gap. |
 | `a.block_count()` | Returns the smallest budget that `a` fits in. |
+
+In `parse_sum`, a plus or minus that joins two numerals needs at least one space on each side, so `2027-01-09`, `10-20` and `1 -2` are malformed. A numeral's own sign and its exponent's need none, as in `1e-5 - -2`. But `10 - 20` is still a sum, and reads as -10 even if it was meant as a range. So read a client's field with `parse`, which refuses every sum.
 
 A `Precision` is `:places(n)` for any Int, so 2 is hundredths and -3 is thousands, or `:digits(n)` for at least 1 significant digit. A value keeps no scale, so 2.5 still prints as `2.5` once it's rounded to 2 places, and it takes `fixed_text` to write `2.50`.
 
@@ -103,6 +105,7 @@ The claims are at the top of each call in sparsedecimal.stet, and proved.stet ha
 
 **The answers are proved,** for every input:
 - `zero`, `from_int`, `parse` and `parse_sum` give the number that was asked for. src/grammar.stet says which number a text stands for.
+- `parse_sum` only reads a text if each sign that joins two numerals has a space on both sides.
 - `plus`, `minus`, `add`, `negated` and `times` are exact. Adding a tiny value to a huge one and subtracting the huge one gives back the tiny one, if the sum is in range and both it and the tiny one fit in the budget.
 - Two values are `==` exactly when they're the same number, and `compare`, `sign` and `is_zero` are right. `sort` keeps every value, and leaves them in rising order.
 - `is_multiple_of` is true exactly when the value is a whole number times the divisor.

@@ -84,8 +84,9 @@ pub fn SparseDecimal.parse(text: Str, budget: Size) -> SparseDecimal fails Refus
   SparseDecimal { packed: parsing.parse(text, budget) }
 }
 
-// Reads numerals that are joined by " + " or " - ", which is how a value prints. The budget only
-// applies to their total.
+// Reads numerals that are joined by " + " or " - ", which is how a value prints. Each of those
+// signs needs at least one space on each side, so 2027-01-09 is malformed. But "10 - 20" is -10, so
+// use `parse` for a client's single numeral. The budget only applies to the total.
 pub fn SparseDecimal.parse_sum(text: Str, budget: Size) -> SparseDecimal fails Refusal {
   claim if succeeds { read_sum(text.bytes) == :number(result.value()) }
   claim if succeeds { has_spaced_joins(text.bytes, 0) }

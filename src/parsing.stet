@@ -175,21 +175,32 @@ pub fn parse_sum(text: Str, budget: Size) -> List<Block> {
   builder.finish()
 }
 
-// Reads the + or - between two terms, with any spaces around it, and returns it as a sign.
+// Reads the + or - between two terms, with the spaces around it, and returns it as a sign.
 fn Scanner.operator(edit self) -> Sign {
   spec operator = spaces_end(old @bytes, old @at)
+  spec is_sign = operator > old @at and has_sign(old @bytes, operator)
 
-  claim @bytes == old @bytes and succeeds == has_sign(@bytes, operator)
+  claim @bytes == old @bytes and succeeds == (is_sign and @bytes.get(operator + 1) == ' ')
   claim if succeeds {
     result == sign_at(@bytes, operator) and @at == spaces_end(@bytes, operator + 1)
   }
 
-  claim if fails refusal { refusal is :malformed(at) and at == operator }
+  claim if fails refusal { refusal is :malformed(at) and at == operator + Int(is_sign) }
 
-  @at = @bytes.skip(@at, " ")
+  @spaces()
   sign = if @accept('+') { 1 } else if @accept('-') { -1 } else { fail Refusal.malformed(@at) }
-  @at = @bytes.skip(@at, " ")
+  @spaces()
   sign
+}
+
+// There has to be at least one, or a date such as 2027-01-09 would be read as a sum.
+fn Scanner.spaces(edit self) {
+  claim @bytes == old @bytes and fails == (@bytes.get(old @at) != ' ')
+  claim if succeeds { @at == spaces_end(@bytes, old @at) }
+  claim if fails refusal { refusal is :malformed(at) and at == old @at }
+
+  if @bytes.get(@at) != ' ' { fail Refusal.malformed(@at) }
+  @at = @bytes.skip(@at, " ")
 }
 
 inline fn Scanner.numeral(edit self) -> Numeral {
