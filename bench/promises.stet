@@ -1,5 +1,6 @@
 // Checks what README.md promises of speed, by timing each call against the plain way to do its job.
 // test/speed.sh builds and runs it. It prints each time, and exits with 1 if a promise is broken.
+import random
 import sparsedecimal { Refusal, SparseDecimal }
 import unix
 
@@ -59,7 +60,48 @@ fn adds_to_threes(fraction: Str, term: Str, ending: Str) -> Bool {
   is_quick
 }
 
+// Halves and their neighbors make the ties and carries that chance alone would rarely pick.
+const awkward_blocks = [
+  "000000000000000000", "000000000000000001", "250000000000000000", "333333333333333333",
+  "499999999999999999", "500000000000000000", "500000000000000001", "999999999999999999",
+]
+
+fn random_blocks(edit rng: random.Rng, count: Int) -> Text {
+  List.filled_by(count, _ => awkward_blocks[rng.below(awkward_blocks.size)]).join("")
+}
+
+// Draws totals of 20,000 blocks with no gaps, and adds a term to each and takes it away, many
+// times. The term is anywhere in the total, and both have awkward digits there.
+fn adds_to_drawn_totals(edit rng: random.Rng) -> List<Bool> {
+  var verdicts = List<Bool>()
+  while verdicts.size < 40 {
+    below = [0, rng.below(20_000)][rng.below(2)]
+    point = [below + rng.below(4), rng.below(20_000)][rng.below(2)]
+    middle = random_blocks(edit rng, 4)
+    total =
+      number("{"3".repeat(18 * (20_000 - below))}{middle}{"3".repeat(18 * below)}e{-18 * point}")
+    term =
+      number("{random_blocks(edit rng, 1 + rng.below(3))}e{18 * (below - point + rng.below(2))}")
+
+    // Gaining or losing a block may take time with the blocks above it.
+    if total.plus(term, budget).block_count() != total.block_count() { continue }
+    verdicts.push(race_to_add("add {term} at {middle}", total, [term, term.negated()], 200).1)
+  }
+
+  verdicts
+}
+
+// A carry could run through all of this total's blocks, but none does.
+fn adds_to_halves() -> Bool {
+  total = number("{"500000000000000000".repeat(20_000)}.5")
+  race_to_add("add to 20,000 halves of a block", total, [number("-1"), number("1")], 1000).1
+}
+
 fn main() -> u8 {
-  verdicts = [adds_to_threes(".5", "1", "43333.5"), adds_to_threes("", "0.25", "5833")]
+  var rng = random.new(1)
+  var verdicts = adds_to_drawn_totals(edit rng)
+  verdicts.push(adds_to_halves())
+  verdicts.push(adds_to_threes(".5", "1", "43333.5"))
+  verdicts.push(adds_to_threes("", "0.25", "5833"))
   if verdicts.has(false) { 1 } else { 0 }
 }
