@@ -42,7 +42,7 @@ demo/main.stet totals and averages amounts from untrusted clients. Build it with
 | `SparseDecimal.parse_sum(text, budget)` | Reads what a value prints, such as `1e1000000000 - 1`. |
 | `SparseDecimal.from_int(n, budget)`, `SparseDecimal.zero()` | Make a whole number. |
 | `a.plus(b, budget)`, `a.minus(b, budget)`, `a.times(b, budget)`, `a.negated()` | Return the exact result. |
-| `total.add(b, budget)` | Adds in place, which is quicker for a running total with many blocks. |
+| `total.add(b, budget)` | Adds in place, which is quicker for a running total with many blocks. Its limits are under "Choosing a budget". |
 | `a.rounded(precision, budget, rounding = :half_even)` | Returns the value rounded once, in any of `Round`'s seven modes. |
 | `a.divided_by(divisor, precision, budget, rounding = :half_even, max_digits = 100)` | Returns the exact quotient, rounded once. The divisor may have any exponent. |
 | `a.remainder(divisor, budget, max_digits = 100)` | Returns what's left after taking out the divisor a whole number of times, as SQL does. It's zero or has the sign of `a`. |
@@ -79,6 +79,8 @@ A wider gap or a larger precision costs no more time or memory, with these excep
 - `divided_by` works out a quotient that doesn't end, such as 1 / 3, as far as the precision and the budget allow. It works out about twice the budget's blocks before it refuses, and each takes up to 0.7 µs with a divisor of 100 digits.
 - `rounded_text` writes out a gap that's among the digits it keeps, as far as the budget allows.
 - `fixed_text` writes out every digit, and is refused before it starts if the budget doesn't allow them all. A budget of 64 allows 1,152 digits, so it refuses `1e1000000000`, and `1` to a billion places.
+
+`add` takes time with the term's blocks, the total's blocks between the term's lowest and highest, and any that its carry changes. So 10,000 additions of 1 to a million digits take about 1 ms, where `plus` takes 3 s. But an addition that gains or loses a block also moves the blocks above it, and moves them all if their number passes a power of two. So 100,000 widely spaced terms take about 2 s from the top down, and 0.01 s from the bottom up.
 
 `times` may multiply every pair of blocks. So the budget bounds time too: with 1,000 blocks, a product takes under 0.1 s. The budget doesn't limit a text's length, and while `parse_sum` runs, it may need about 16 bytes for each byte of its text.
 

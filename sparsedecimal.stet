@@ -187,7 +187,8 @@ pub fn SparseDecimal.minus(self, other: SparseDecimal, budget: Size) -> SparseDe
   SparseDecimal { packed: totals.sum(@packed, other.packed, -1, budget) }
 }
 
-// Like `plus`, but changes this value. It's quicker for a running total that has many blocks.
+// Like `plus`, but changes this value. It's quicker for a running total that has many blocks,
+// though an addition that gains or loses a block has to move those above it.
 pub fn SparseDecimal.add(edit self, other: SparseDecimal, budget: Size) fails Refusal {
   claim if succeeds { @value() == (old self).value() + other.value() }
   claim if succeeds { @block_count() <= budget } else { self == old self }

@@ -145,6 +145,13 @@ pub fn Builder.push(edit self, position: Int, column: Column) {
   @settle(position, column)
 }
 
+// Whether there's nothing to carry, and a higher block could follow the result as it is.
+pub inline fn Builder.ends_under(self, upper: Block) -> Bool {
+  if @carry != 0 { return false }
+  top = @blocks.last() else return true
+  top.position + 1 < upper.position or top.digits.abs() < half or upper.digits % 2 == 0
+}
+
 pub fn Builder.finish(take self) -> List<Block> {
   claim if succeeds { is_canonical(result) and result.size <= old @budget }
   claim if succeeds { value_of(result) == (old self).value() }
@@ -159,11 +166,7 @@ pub fn Builder.finish(take self) -> List<Block> {
     }
   }
 
-  claim if succeeds and result.last() is some(top) {
-    every upper: Block {
-      if old @next < upper.position { may_follow(top, upper) }
-    }
-  }
+  claim if old @carry == 0 { succeeds and result == old @blocks }
 
   if @carry != 0 { @settle(@next, 0) }
   @blocks

@@ -188,36 +188,3 @@ pub proof fn needs_lower_blocks(blocks: [Block], above: Int) {
   lower_positions(blocks, amount, top.position + 1)
   lower_positions([], amount, top.position + 1)
 }
-
-// A value that ends more than a position below some blocks carries nothing into them.
-pub proof fn needs_upper_blocks(below: Int, blocks: [Block]) {
-  require is_canonical(blocks), blocks.size > 0, below.abs() <= 2 * weight(blocks[0].position - 1)
-  claim positions_of(below + value_of(blocks)) == positions_of(below) + positions_in(blocks)
-
-  start = blocks[0].position
-  divisibility.upper_blocks_are_whole(blocks, 0, start)
-  amount = quotient(value_of(blocks), weight(start))
-  divisibility.weights_apart(Int.min_value(), start - 1)
-  positions_apart(below, Int.min_value(), amount, start)
-  lower_positions([], amount, start)
-  needs_its_blocks(blocks)
-}
-
-proof fn positions_apart(lower: Int, low: Int, upper: Int, high: Int) {
-  require low < high, lower.abs() <= 2 * base.power(high - 1 - low)
-  decreases high - low
-  claim positions_from(lower + upper * base.power(high - low), low)
-    == positions_from(lower, low) + positions_from(upper, high)
-
-  carried = upper * base.power(high - low - 1)
-  prove upper * base.power(high - low) == carried * base
-  if low + 1 < high {
-    prove carried == base * (upper * base.power(high - low - 2))
-    positions_apart(nearest_bases(lower), low + 1, upper, high)
-  }
-
-  prove nearest_bases(lower + carried * base) == nearest_bases(lower) + carried
-  unfold positions_from(lower + carried * base, low)
-  unfold positions_from(lower, low)
-  unfold positions_from(0, low + 1)
-}

@@ -13,28 +13,43 @@ pub fn sum(left: [Block], right: [Block], sign: Sign, budget: Size) -> List<Bloc
   claim if succeeds { is_canonical(result) and result.size <= budget }
   claim if succeeds { value_of(result) == exact }
   claim if fails refusal { is_due(refusal, exact, budget) }
-  claim if succeeds and result.first() is some(bottom) {
+
+  merge(left, right, sign, budget, left.size).blocks
+}
+
+// The lowest blocks of a sum. Its others are the left operand's, after the first `taken`.
+type Merged { blocks: List<Block>, taken: Size }
+
+// Merges all of `right` with at least `count` of `left`'s blocks, and with any more that change.
+inline fn merge(left: [Block], right: [Block], sign: Sign, budget: Size, count: Size) -> Merged {
+  proved require is_canonical(left) and is_canonical(right) and count <= left.size
+  spec exact = value_of(left) + sign * value_of(right)
+
+  claim if succeeds { is_canonical(result.blocks) and result.blocks.size <= budget }
+  claim if succeeds { count <= result.taken <= left.size }
+  claim if succeeds {
+    value_of(result.blocks) == value_of(left[..result.taken]) + sign * value_of(right)
+  }
+
+  claim if fails refusal { is_due(refusal, exact, budget) }
+  claim if succeeds and result.blocks.first() is some(bottom) {
     every lower: Block {
       if is_below_sum(lower, left, right) { may_follow(lower, bottom) }
     }
   }
 
-  claim if succeeds and result.last() is some(top) {
-    every upper: Block {
-      if is_above_sum(upper, left, right) { may_follow(top, upper) }
-    }
+  claim if succeeds and result.blocks.last() is some(top) and result.taken < left.size {
+    may_follow(top, left[result.taken])
   }
 
-  var builder = Builder.new(budget, left.size + right.size, proof_only(Amount { value: exact }))
+  var builder = Builder.new(budget, count + right.size, proof_only(Amount { value: exact }))
   var i = 0, j = 0
-  while i < left.size or j < right.size {
+  while i < count or j < right.size or (i < left.size and not builder.ends_under(left[i])) {
     invariant builder.value() == value_of(left[..i]) + sign * value_of(right[..j])
+    invariant i == left.size or builder.next <= left[i].position
+    invariant j == right.size or builder.next <= right[j].position
     invariant every lower: Block {
       if is_below_sum(lower, left, right) { builder.follows(lower) }
-    }
-
-    invariant every upper: Block {
-      if is_above_sum(upper, left, right) { builder.next < upper.position }
     }
 
     if j == right.size or (i < left.size and left[i].position < right[j].position) {
@@ -53,10 +68,10 @@ pub fn sum(left: [Block], right: [Block], sign: Sign, budget: Size) -> List<Bloc
     }
   }
 
-  builder.finish()
+  Merged { blocks: builder.finish(), taken: i }
 }
 
-// Adds to a total in place, and works out only the blocks that the addend can affect.
+// Adds to a total in place, and works out only the blocks that the addend and its carry reach.
 pub fn add_to(edit total: List<Block>, addend: [Block], budget: Size) {
   proved require is_canonical(total) and is_canonical(addend)
 
@@ -66,53 +81,41 @@ pub fn add_to(edit total: List<Block>, addend: [Block], budget: Size) {
     is_due(refusal, value_of(old total) + value_of(addend), budget)
   }
 
-  (start, end) = affected_range(total, addend)
-  proof untouched_blocks_stay(total, start, end, addend, budget)
-  untouched = total.size - (end - start)
-  room = Size.of(budget - untouched) else fail Refusal.over_budget(budget)
-  replacement = sum(total[start..end], addend, 1, room) catch :over_budget(_) {
+  (start, count) = nearby_blocks(total, addend)
+  proof lower_blocks_stay(total, start, addend, budget)
+  room = Size.of(budget - start) else fail Refusal.over_budget(budget)
+  Merged { blocks, taken } = merge(total[start..], addend, 1, room, count) catch :over_budget(_) {
     fail Refusal.over_budget(budget)
   }
 
-  proof lemmas.splice(total, start, end, replacement)
-  total.replace_range(start, end, replacement)
+  end = start + taken
+  proof lemmas.splice(total, start, end, blocks)
+  proof needs.due_if_over(total[..start] + blocks + total[end..], budget)
+  if total.size - taken + blocks.size > budget { fail Refusal.over_budget(budget) }
+  total.replace_range(start, end, blocks)
 }
 
-// The range starts one position below the addend, where a block of half the base may change sign.
-// It ends at the first gap above the addend, which stops any carry.
-fn affected_range(total: [Block], addend: [Block]) -> (Size, Size) {
+// Where the blocks that are near the addend start, and how many there are. They start one position
+// below it, where a block of half the base may change sign, and end one above it, for a carry.
+fn nearby_blocks(total: [Block], addend: [Block]) -> (Size, Size) {
   proved require is_canonical(total) and is_canonical(addend)
 
-  claim result.0 <= result.1 <= total.size
-  claim result.0 == 0 or is_below_sum(total[result.0 - 1], total[result.0..result.1], addend)
-  claim result.1 == total.size or is_above_sum(total[result.1], total[result.0..result.1], addend)
+  claim result.0 + result.1 <= total.size
+  claim result.0 == 0 or is_below_sum(total[result.0 - 1], total[result.0..], addend)
 
   proof lemmas.each_follows_all_below(total)
   proof lemmas.each_follows_all_below(addend)
 
-  if addend.is_empty() { return (0, 0) }
+  top = addend.last() else return (0, 0)
   start = total.partition_point(block => block.position < addend[0].position - 1)
-  var end = start, top = addend[addend.size - 1].position
-  while end < total.size and total[end].position <= top + 1 {
-    invariant start <= end <= total.size and top >= addend[addend.size - 1].position
-
-    top = max(top, total[end].position)
-    end += 1
-  }
-
-  (start, end)
+  higher = total[start..]
+  (start, higher.find_where(block => block.position > top.position + 1) else higher.size)
 }
 
 // Whether a block is too low for the sum of `left` and `right` to affect it.
 pub spec fn is_below_sum(lower: Block, left: [Block], right: [Block]) -> Bool {
   (every block in left { may_follow(lower, block) })
     and every block in right { lower.position + 1 < block.position }
-}
-
-// Whether a block is too high for the sum of `left` and `right` to affect it.
-pub spec fn is_above_sum(upper: Block, left: [Block], right: [Block]) -> Bool {
-  (every block in left { block.position + 1 < upper.position })
-    and every block in right { block.position + 1 < upper.position }
 }
 
 // What hasn't been merged yet has no digits at or below the position that's being pushed.
@@ -135,21 +138,14 @@ proof fn rest_is_above(
   divisibility.upper_blocks_are_whole(right, j, position + 1)
 }
 
-// The whole sum needs the blocks outside the range, and those that the range's own sum needs.
-proof fn untouched_blocks_stay(
-  total: [Block],
-  start: Int,
-  end: Int,
-  addend: [Block],
-  budget: Size,
-) {
-  require is_canonical(total), 0 <= start <= end <= total.size, is_canonical(addend)
-  require start == 0 or is_below_sum(total[start - 1], total[start..end], addend)
-  require end == total.size or is_above_sum(total[end], total[start..end], addend)
+// The whole sum needs the blocks before `start`, and those that the sum of the rest needs.
+proof fn lower_blocks_stay(total: [Block], start: Int, addend: [Block], budget: Size) {
+  require is_canonical(total), 0 <= start <= total.size, is_canonical(addend)
+  require start == 0 or is_below_sum(total[start - 1], total[start..], addend)
 
   spec whole = value_of(total) + value_of(addend)
-  spec part = value_of(total[start..end]) + value_of(addend)
-  spec room = budget - (total.size - (end - start))
+  spec part = value_of(total[start..]) + value_of(addend)
+  spec room = budget - start
 
   claim if room < 0 { is_due(:over_budget(budget), whole, budget) }
   claim every refusal: Refusal {
@@ -158,23 +154,13 @@ proof fn untouched_blocks_stay(
     }
   }
 
-  (lower, middle, upper) = (total[..start], total[start..end], total[end..])
-  lemmas.value_of_join(lower, middle)
-  lemmas.value_of_join(total[..end], upper)
-  if upper.first() is some(bottom) {
-    lemmas.lower_blocks_are_small(middle, bottom.position - 1, 0)
-    lemmas.lower_blocks_are_small(addend, bottom.position - 1, 0)
-    needs.needs_upper_blocks(part, upper)
-  }
-
+  (lower, upper) = (total[..start], total[start..])
+  lemmas.value_of_join(lower, upper)
   if lower.last() is some(top) {
-    needs.sits_on_blocks(top, middle)
-    needs.sits_on_blocks(top, addend)
     needs.sits_on_blocks(top, upper)
-    needs.needs_lower_blocks(lower, part + value_of(upper))
+    needs.sits_on_blocks(top, addend)
+    needs.needs_lower_blocks(lower, part)
   }
 
-  // Nothing carries into the range or out of it.
-  prove needs.positions_of(whole)
-    == needs.positions_in(lower) + needs.positions_of(part) + needs.positions_in(upper)
+  prove needs.positions_of(whole) == needs.positions_in(lower) + needs.positions_of(part)
 }

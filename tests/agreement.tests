@@ -143,7 +143,7 @@ test "a running total goes as in the plain version" (seed: u64) {
 
     (addend, budget) = (random_operand(edit rng), random_budget(edit rng))
     expect outcome(() => total.add(addend, budget))
-      == outcome(() => sums.add_to(edit plain, blocks_of(addend), budget))
+      == outcome(() => { plain = sums.sum(plain, blocks_of(addend), 1, budget) })
     expect blocks_of(total) == plain
   }
 }
@@ -159,7 +159,7 @@ test "a total with no gaps at its point goes as in the plain version" (seed: u64
     addend = random_value(edit rng, 3)
     budget = if rng.below(8) == 0 { max(plain.size - rng.below(2), 0) } else { ample }
     expect outcome(() => total.add(addend, budget))
-      == outcome(() => sums.add_to(edit plain, blocks_of(addend), budget))
+      == outcome(() => { plain = sums.sum(plain, blocks_of(addend), 1, budget) })
     expect blocks_of(total) == plain
   }
 }

@@ -1,6 +1,7 @@
 import random
 import ../sparsedecimal { Refusal }
-import ./model { ample, expanded, expect_exact_budget, number, random_value }
+import ../src/blocks { half }
+import ./model { ample, expanded, expect_exact_budget, from_columns, number, random_value }
 
 test "sums and differences agree with the model" (seed: u64) {
   var rng = random.new(seed)
@@ -44,6 +45,27 @@ test "a running total takes each sum that fits, and is unchanged by the rest" (s
     } else {
       expect total.add(addend, budget) fails Refusal.over_budget(budget)
       expect total == before
+    }
+  }
+}
+
+test "a carry goes as far up a total as it has to, through halves and their neighbors" {
+  columns = [-half, 1 - half, 1, half - 1, half]
+  (run, top) = (each(columns), each(columns))
+  for low in columns {
+    for length in 0..5 {
+      start = from_columns(List.filled_by(length + 2, i => {
+        (i - 1, if i == 0 { low } else if i <= length { run } else { top })
+      }))
+
+      for text in ["1e-18", "-1e-18", "0.5", "-0.5", "1", "-1"] {
+        expect_exact_budget(budget => {
+          var total = copy start
+          total.add(number(text), budget)
+          expect expanded(total) == expanded(start).add(expanded(number(text)))
+          total
+        })
+      }
     }
   }
 }
