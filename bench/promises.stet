@@ -97,11 +97,47 @@ fn adds_to_halves() -> Bool {
   race_to_add("add to 20,000 halves of a block", total, [number("-1"), number("1")], 1000).1
 }
 
+fn by_compare(edit values: [SparseDecimal]) { values.sort_with((a, b) => a.compare(b) < 0) }
+
+// Returns whether `sort` takes at most this percentage of the time that `sort_with` does. A
+// machine's speed drifts, so the two take turns at going first, and it's the middle round that
+// counts.
+fn race_to_sort(title: Str, values: [SparseDecimal], percent: Int) -> Bool {
+  var rounds = List.filled_by(7, round => {
+    var first = copy values, second = copy values
+    times = if round % 2 == 0 {
+      (
+        nanoseconds(() => SparseDecimal.sort(edit first)),
+        nanoseconds(() => by_compare(edit second)),
+      )
+    } else {
+      plain = nanoseconds(() => by_compare(edit first))
+      (nanoseconds(() => SparseDecimal.sort(edit second)), plain)
+    }
+
+    if first != second { panic("wrong order: {title}") }
+    times
+  })
+
+  rounds.sort_by_int(((ours, plain)) => 1000 * ours / plain)
+  (ours, plain) = rounds[rounds.size / 2]
+  is_within("sort {title}", ours, plain, percent)
+}
+
+fn sorts_a_million(edit rng: random.Rng, prefix: Str, suffix: Str, percent: Int) -> Bool {
+  values = List.filled_by(1_000_000, _ => number("{prefix}{rng.below(1_000_000)}{suffix}"))
+  race_to_sort("a million of {prefix}N{suffix}", values, percent)
+}
+
 fn main() -> u8 {
   var rng = random.new(1)
   var verdicts = adds_to_drawn_totals(edit rng)
   verdicts.push(adds_to_halves())
   verdicts.push(adds_to_threes(".5", "1", "43333.5"))
   verdicts.push(adds_to_threes("", "0.25", "5833"))
+  verdicts.push(sorts_a_million(edit rng, "", "e1000000000", 125))
+  verdicts.push(sorts_a_million(edit rng, "", "e-200", 125))
+  verdicts.push(sorts_a_million(edit rng, "123456789012345678901234567890", "", 125))
+  verdicts.push(sorts_a_million(edit rng, "", "e-2", 67))
   if verdicts.has(false) { 1 } else { 0 }
 }
