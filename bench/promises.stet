@@ -129,6 +129,40 @@ fn sorts_a_million(edit rng: random.Rng, prefix: Str, suffix: Str, percent: Int)
   race_to_sort("a million of {prefix}N{suffix}", values, percent)
 }
 
+// Draws columns whose values fall in a few groups or many. A group's values share an exponent or
+// their leading digits, and some of the column may be prices.
+fn sorts_drawn_columns(edit rng: random.Rng) -> List<Bool> {
+  List.filled_by(20, _ => {
+    (groups, prices) = (1 << rng.below(1 << rng.below(5)), [0, rng.below(100)][rng.below(2)])
+    (exponent, shared) = ([0, -200, 1_000_000_000][rng.below(3)], [0, 15, 30][rng.below(3)])
+    is_by_exponent = rng.below(2) == 0
+    values = List.filled_by(100_000, _ => {
+      (group, ending) = (1 + rng.below(groups), rng.below(1_000_000))
+      digits = "{"7".repeat(shared)}{ending.zero_pad(6)}"
+      number(
+        if rng.below(100) < prices {
+          "{ending}e-2"
+        } else if is_by_exponent {
+          "{digits}e{exponent * group}"
+        } else {
+          "{group}{digits}e{exponent}"
+        }
+      )
+    })
+
+    race_to_sort("{groups} groups and {prices}% prices, as in {values[0]}", values, 125)
+  })
+}
+
+// Comparing takes one pass over these. That's so short that caches sway it, so the limit is looser.
+fn sorts_ordered_columns() -> List<Bool> {
+  rising = List.filled_by(1_000_000, i => number("{i}e-2"))
+  [
+    race_to_sort("rising prices", rising, 175),
+    race_to_sort("falling prices", rising.reversed(), 175),
+  ]
+}
+
 fn main() -> u8 {
   var rng = random.new(1)
   var verdicts = adds_to_drawn_totals(edit rng)
@@ -139,5 +173,7 @@ fn main() -> u8 {
   verdicts.push(sorts_a_million(edit rng, "", "e-200", 125))
   verdicts.push(sorts_a_million(edit rng, "123456789012345678901234567890", "", 125))
   verdicts.push(sorts_a_million(edit rng, "", "e-2", 67))
+  verdicts.append(sorts_drawn_columns(edit rng))
+  verdicts.append(sorts_ordered_columns())
   if verdicts.has(false) { 1 } else { 0 }
 }
