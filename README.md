@@ -47,7 +47,7 @@ demo/main.stet totals and averages amounts from untrusted clients. Build it with
 | `a.divided_by(divisor, precision, budget, rounding = :half_even, max_digits = 100)` | Returns the exact quotient, rounded once. The divisor may have any exponent. |
 | `a.remainder(divisor, budget, max_digits = 100)` | Returns what's left after taking out the divisor a whole number of times, as SQL does. It's zero or has the sign of `a`. |
 | `a == b`, `a.compare(b)`, `a.sign()`, `a.is_zero()` | Compare values. `compare` and `sign` return -1, 0 or 1. A value can be a Map's key. |
-| `SparseDecimal.sort(edit values)` | Puts a list in rising order. On a long list of prices it's about three times as quick as `sort_with` and `compare`. It can be three times as slow on values that are outside 1e-126 to 5e125 in size, or that share many leading digits. |
+| `SparseDecimal.sort(edit values)` | Puts a list in rising order. It's about three times as quick as `sort_with` and `compare` on a long list of shuffled prices, and about as quick on one of huge, tiny or very close values. |
 | `a.is_multiple_of(divisor, max_digits = 100)` | Says whether `a` is a whole number times the divisor, which may have any exponent. |
 | `a.rounded_text(digits, budget, rounding = :half_even)` | Writes one numeral of at most that many significant digits, in any of `Round`'s seven modes. `digits` has to be at least 1. |
 | `a.fixed_text(places, budget, rounding = :half_even)` | Writes a plain numeral with exactly that many decimal places, such as `19.90`, in any of `Round`'s seven modes. It never has an exponent, and has no sign if it rounds to zero. `places` has to be at least 0. |
@@ -71,7 +71,7 @@ A call that's refused changes nothing, and fails with a `Refusal`. Only the fina
 ## Choosing a budget
 A block holds 18 digits, a sign and a position. Blocks are lined up on the decimal point, so `19.99` takes two. A run of zeros or nines costs at most one more, however long it is. A number with n significant digits needs at most n / 18 + 3, wherever its point is.
 
-A value takes 24 bytes. That's all, if it's between 1e-126 and 5e125 in size and its blocks are at two neighboring positions, as a price's are. Any other value also has 32 bytes on the heap, and 16 for each block, however many canceled on the way to it. A total that `add` has changed may have room for up to four times its blocks. While `sort` runs, it needs about 16 bytes more for each value.
+A value takes 24 bytes. That's all, if it's between 1e-126 and 5e125 in size and its blocks are at two neighboring positions, as a price's are. Any other value also has 32 bytes on the heap, and 16 for each block, however many canceled on the way to it. A total that `add` has changed may have room for up to four times its blocks. While `sort` runs, it needs about 18 bytes more for each value of a long list.
 
 A wider gap or a larger precision costs no more time or memory, with these exceptions:
 - `is_multiple_of` and `remainder` take longer for a wider gap in the value, by its logarithm.
@@ -81,6 +81,8 @@ A wider gap or a larger precision costs no more time or memory, with these excep
 - `fixed_text` writes out every digit, and is refused before it starts if the budget doesn't allow them all. A budget of 64 allows 1,152 digits, so it refuses `1e1000000000`, and `1` to a billion places.
 
 `add` takes time with the term's blocks, the total's blocks between the term's lowest and highest, and any that its carry changes. So 10,000 additions of 1 to a million digits take about 1 ms, where `plus` takes 3 s. But an addition that gains or loses a block also moves the blocks above it, and moves them all if their number passes a power of two. So 100,000 widely spaced terms take about 2 s from the top down, and 0.01 s from the bottom up.
+
+`sort` looks at a sample of any list of 5,000 values or more, and leaves it to `sort_with` if the values are too alike for its shortcut, or are nearly in order or in reverse. So on a long list it takes at most about a quarter longer than `sort_with`. The exception is a list with long ordered stretches that the sample misses: one that rises and then falls can take a few times as long. A shorter list can take up to twice as long if its values are too alike, and several times as long if it's in order already.
 
 `times` may multiply every pair of blocks. So the budget bounds time too: with 1,000 blocks, a product takes under 0.1 s. The budget doesn't limit a text's length, and while `parse_sum` runs, it may need about 16 bytes for each byte of its text.
 
@@ -133,7 +135,7 @@ The claims are at the top of each call in sparsedecimal.stet, and proved.stet ha
 The proofs assume the claims of Stet's own libraries, such as its sorts, heap and big integers. `stet add` doesn't run the proofs, so it reports unproved guards (checks that could panic) and loops even though these claims cover them. Those guards stay in the build.
 
 **Only tested:**
-- That calls take little time and memory. The tests give each call gaps that it could never step through or write out, and tests/memory.tests measures what each result holds. test/large.stet runs the calls on a million blocks, and runs `sort`, `parse_sum` and a long divisor on their worst cases. That a quotient or a text is refused rightly is proved, but that it's refused soon is only tested.
+- That calls take little time and memory. The tests give each call gaps that it could never step through or write out, and tests/memory.tests measures what each result holds. test/large.stet runs the calls on a million blocks, and runs `sort`, `parse_sum` and a long divisor on their worst cases. test/speed.sh times `add` against `plus`, and `sort` against `sort_with`. That a quotient or a text is refused rightly is proved, but that it's refused soon is only tested.
 - That a separate program can be released, whichever calls it makes. To see it, run `slow/releases.sh` in this folder, which takes a minute or two. It releases the example above, the demo and every call from a new project, and checks what they print.
 - Where the range ends, since the claims take that limit from the code.
 - The defaults of `rounding` and `max_digits`, the rule of n / 18 + 3 blocks, that a value works as a Map's key, and the wording of a refusal.

@@ -148,7 +148,8 @@ pub inline fn SparseDecimal.compare(self, other: SparseDecimal) -> Int {
   @packed.compare(other.packed)
 }
 
-// Puts values in rising order. On a long list it's about three times as quick as `sort_with`.
+// Puts values in rising order. It's about three times as quick as `sort_with` on a long list of
+// shuffled prices, and about as quick on one of huge, tiny or very close values.
 pub fn SparseDecimal.sort(edit values: [SparseDecimal]) {
   claim is_permutation(values, old values)
   claim every i in 1..values.size { values[i - 1].value() <= values[i].value() }

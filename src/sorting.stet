@@ -1,11 +1,19 @@
-// Sorts by a key that puts most items in order. It works out the order on a list of words, and only
-// then moves the items, which takes half the scratch space of `sort_by_int`.
+// Sorts by a key where that puts most items in order, and otherwise by comparing them. It works out
+// the keys' order on a list of words, and only then moves the items, which takes half the scratch
+// space of `sort_by_int`.
 import sorted/numbers
 
 part proofs/sorting
 
 // How many swaps ahead an item is fetched from memory.
 const prefetch_distance = 16
+
+// Keys aren't worth making for a list that's shorter than this.
+const min_keyed_size = 12
+
+// Nor is a sample worth taking, from one that's shorter than this.
+const min_sampled_size = 5000
+const sample_count = 64
 
 pub fn sort<T>(edit items: [T], key: fn(T) -> Int, before: fn(T, T) -> Bool) {
   proved require is_strict_weak_order(items, before)
@@ -18,9 +26,62 @@ pub fn sort<T>(edit items: [T], key: fn(T) -> Int, before: fn(T, T) -> Bool) {
   claim is_permutation(items, old items)
   claim every i in 1..items.size { not before(items[i], items[i - 1]) }
 
-  // Each word has an item's index in its low bits, and as much of its key as fits above them.
+  // There's only room for part of each key, beside the bits that an index takes.
   mask = (1 << items.size.bit_width()) - 1
   proof is_index_mask(items.size, mask)
+  if not do_keys_help(items, item => key(item) & ~mask, before) {
+    items.sort_with(before)
+    return
+  }
+
+  // Only items that are tied can still be out of order.
+  is_tied = sort_by_high_bits(edit items, key, mask)
+  sort_runs(edit items, is_tied, item => key(item) & ~mask, before)
+  prove every i in 1..items.size { not before(items[i], items[i - 1]) } by {
+    prove any a in old items { identical(a, items[i]) }
+    prove any b in old items { identical(b, items[i - 1]) }
+    prove if before(items[i], items[i - 1]) { key(items[i]) <= key(items[i - 1]) }
+    prove is_tied[i] or key(items[i - 1]) & ~mask < key(items[i]) & ~mask
+    high_bits_keep_order(key(items[i]), key(items[i - 1]), mask)
+  }
+}
+
+// Guesses whether sorting by the keys would save time. It only affects speed, and not the order.
+inline fn do_keys_help<T>(items: [T], key: fn(T) -> Int, before: fn(T, T) -> Bool) -> Bool {
+  if items.size < min_sampled_size { return items.size >= min_keyed_size }
+
+  // Each item in the sample is paired with its neighbor, and with the sample's next item.
+  step = (items.size - 1) / sample_count
+  var clashes = 0, rises = 0, falls = 0
+  for i in 0..sample_count {
+    at = i * step
+    for later in [at + 1, at + step] {
+      (is_rise, is_fall) = (before(items[at], items[later]), before(items[later], items[at]))
+      clashes += Int((is_rise or is_fall) and key(items[at]) == key(items[later]))
+      rises += Int(is_rise)
+      falls += Int(is_fall)
+    }
+  }
+
+  // Comparing is as quick if the keys can't tell a third of the pairs apart, and is quicker if the
+  // list is nearly in order already, or in reverse.
+  pairs = 2 * sample_count
+  clashes <= pairs / 3 and min(rises, falls) >= pairs / 32
+}
+
+// Sorts by the bits of each key that aren't in the mask, and returns whether each item has the same
+// ones as the item before it.
+inline fn sort_by_high_bits<T>(edit items: [T], key: fn(T) -> Int, mask: Int) -> List<Bool> {
+  proved require is_mask(mask) and items.size <= mask
+
+  claim is_permutation(items, old items)
+  claim result.size == items.size
+  claim every i in 1..items.size { key(items[i - 1]) & ~mask <= key(items[i]) & ~mask }
+  claim every i in 1..items.size {
+    result[i] == (key(items[i - 1]) & ~mask == key(items[i]) & ~mask)
+  }
+
+  // Each word has an item's index in its low bits, and as much of its key as fits above them.
   var words = List.filled_by(items.size, i => word_of(key(items[i]), i, mask))
   spec unsorted = words
   prove every i in 0..items.size {
@@ -36,14 +97,6 @@ pub fn sort<T>(edit items: [T], key: fn(T) -> Int, before: fn(T, T) -> Bool) {
     high_bits_keep_order(words[i - 1], words[i], mask)
   }
 
-  // Only items whose words have the same key can still be out of order.
-  sort_runs(edit words, mask, items, before)
-  prove every i in 1..words.size {
-    not before(items[words[i] & mask], items[words[i - 1] & mask])
-  } by {
-    high_bits_keep_order(key(items[words[i] & mask]), key(items[words[i - 1] & mask]), mask)
-  }
-
   spec order = words
   prove every i in 0..items.size {
     any word in order { word & mask == i }
@@ -51,7 +104,9 @@ pub fn sort<T>(edit items: [T], key: fn(T) -> Int, before: fn(T, T) -> Bool) {
     prove order.has(unsorted[i])
   }
 
+  is_tied = List.filled_by(words.size, i => i > 0 and words[i - 1] & ~mask == words[i] & ~mask)
   move_into_order(edit items, words, mask)
+  is_tied
 }
 
 inline fn word_of(key: Int, index: Int, mask: Int) -> Int {
@@ -62,51 +117,37 @@ inline fn word_of(key: Int, index: Int, mask: Int) -> Int {
   (key & ~mask) | index
 }
 
-// Sorts each run of words that only differ in their indexes, by the items at those.
-inline fn sort_runs<T>(edit words: [Int], mask: Int, items: [T], before: fn(T, T) -> Bool) {
-  proved require is_strict_weak_order(items, before)
-  proved require every word in words { 0 <= word & mask < items.size }
+// Sorts each run of items that are tied. Only the claims use `_key`.
+inline fn sort_runs<T>(
+  edit items: [T],
+  is_tied: [Bool],
+  _key: fn(T) -> Int,
+  before: fn(T, T) -> Bool,
+) {
+  proved require is_strict_weak_order(items, before) and is_tied.size == items.size
+  proved require every i in 1..items.size { is_tied[i] == (_key(items[i - 1]) == _key(items[i])) }
 
-  claim is_permutation(words, old words)
-  claim every i in 0..words.size { words[i] & ~mask == (old words)[i] & ~mask }
-  claim every i in 1..words.size {
-    if words[i - 1] & ~mask == words[i] & ~mask {
-      not before(items[words[i] & mask], items[words[i - 1] & mask])
-    }
+  claim is_permutation(items, old items)
+  claim every i in 0..items.size { _key(items[i]) == _key((old items)[i]) }
+  claim every i in 1..items.size {
+    if is_tied[i] { not before(items[i], items[i - 1]) }
   }
 
   var start = 0
-  for end in 1..words.size + 1 {
-    invariant 0 <= start < end and is_permutation(words, old words)
-    invariant end <= words.size or start == words.size
-    invariant every i in start..min(end, words.size) { words[i] & ~mask == words[start] & ~mask }
-    invariant start == 0 or start == words.size or words[start - 1] & ~mask != words[start] & ~mask
+  for end in 1..items.size + 1 {
+    invariant 0 <= start < end and is_permutation(items, old items)
+    invariant end <= items.size or start == items.size
+    invariant every i in 0..items.size { _key(items[i]) == _key((old items)[i]) }
+    invariant every i in start..min(end, items.size) { _key(items[i]) == _key(items[start]) }
+    invariant start == 0 or start == items.size or not is_tied[start]
     invariant every i in 1..start {
-      if words[i - 1] & ~mask == words[i] & ~mask {
-        not before(items[words[i] & mask], items[words[i - 1] & mask])
-      }
+      if is_tied[i] { not before(items[i], items[i - 1]) }
     }
 
-    if end < words.size and words[end] & ~mask == words[start] & ~mask { continue }
-    if end - start > 1 { sort_run(edit words[start..end], mask, items, before) }
+    if end < items.size and is_tied[end] { continue }
+    if end - start > 1 { items[start..end].sort_with(before) }
     start = end
   }
-}
-
-inline fn sort_run<T>(edit run: [Int], mask: Int, items: [T], before: fn(T, T) -> Bool) {
-  proved require is_strict_weak_order(items, before)
-  proved require every word in run { 0 <= word & mask < items.size }
-
-  claim is_permutation(run, old run)
-  claim every i in 1..run.size { not before(items[run[i] & mask], items[run[i - 1] & mask]) }
-
-  // Both items are always there. Indexing them would make the proof that this can't panic read all
-  // of `sort_with`, which takes minutes.
-  run.sort_with((a, b) => {
-    items.get(a & mask) is some(first)
-      and items.get(b & mask) is some(second)
-      and before(first, second)
-  })
 }
 
 // Moves each item to where the word with its index is.
