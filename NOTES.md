@@ -1,7 +1,7 @@
 # Notes
 
 ## Open questions about the spec
-- How does text with fixed places count against the budget? The ticket doesn't say. It has no exponent, so `1e1000000000`, or `1` to a billion places, would be a gigabyte from a single block. To keep rule 4, each 18 digits of the text count as a block, zeros included. So a budget of 64 allows 1,152 digits, and some values that `rounded` gives are refused as text.
+None.
 
 ## Rules that must always hold
 1. Sums, differences and products are exact. If I add a tiny value to a huge one and subtract the huge one, I get the tiny one back.
@@ -21,9 +21,10 @@
 - `parse` takes no spaces, digit separators, NaN or infinities.
 - Zero may be written with any exponent. Any other numeral whose exponent is beyond ±3.6e18 is out of range, even in a sum where it would cancel, or if malformed text follows it.
 - Zero is a multiple of everything, and is the only multiple of zero. But a quotient or a remainder by zero is refused, even of zero.
-- A divisor that's too long, or a division by zero, is refused whatever the value and the budget are. The caller's limit on a divisor's digits has no ceiling.
+- A divisor that's too long, or a division by zero, is refused whatever the value and the budget are.
+- A budget, or a limit on a divisor's digits, is at most 2^56.
 - Only a final result counts against the budget and the range. An operand, the precision and whatever is worked out on the way don't, so a remainder is given even if its quotient would be refused. A result that's both over budget and out of range may be refused for either reason.
 - A value or a quotient is rounded to any whole number of decimal places, or to at least 1 significant digit. Rounded text is only by significant digits, and text with fixed places is only to 0 or more places.
 - Text with fixed places has a minus sign only if the rounded value is below zero. Its whole part has no leading zeros, or is one `0`, and with 0 places it has no point.
-- Every digit of that text counts against the budget, even the `0` of `0.50`, so a budget of 0 allows none. The blocks of the rounded value don't count, so `19.99` is written with a budget of 1.
+- Each 18 digits of that text count as a block, zeros included, so some values that `rounded` gives are refused as text. Every digit counts, even the `0` of `0.50`, so a budget of 0 allows none. The blocks of the rounded value don't count, so `19.99` is written with a budget of 1.
 - A remainder is zero or has the dividend's sign, and is smaller in size than the divisor.
