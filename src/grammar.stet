@@ -151,21 +151,10 @@ pub proof fn sums_have_spaced_joins(text: [u8], start: Int, sign: Int, total: In
   decreases text.size - start
   claim has_spaced_joins(text, start)
 
-  unfold sum_from(text, start, sign, total)
   (reading, end) = numeral_at(text, start)
-  numeral_has_no_join(text, start)
   if reading is :number(term) and end < text.size {
     operator = spaces_end(text, end)
     next = spaces_end(text, operator + 1)
     sums_have_spaced_joins(text, next, sign_at(text, operator), total + sign * term)
   }
-}
-
-proof fn numeral_has_no_join(text: [u8], start: Int) {
-  require 0 <= start <= text.size, numeral_at(text, start).0 is :number(_)
-  claim every at in start..numeral_at(text, start).1 - 1 {
-    if text[at] is '0'..='9' | '.' { text[at + 1] != ' ' and not has_sign(text, at + 1) }
-  }
-
-  unfold numeral_at(text, start)
 }

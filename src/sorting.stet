@@ -40,8 +40,6 @@ pub fn sort<T>(edit items: [T], key: fn(T) -> Int, before: fn(T, T) -> Bool) {
   prove every i in 1..items.size { not before(items[i], items[i - 1]) } by {
     prove any a in old items { identical(a, items[i]) }
     prove any b in old items { identical(b, items[i - 1]) }
-    prove if before(items[i], items[i - 1]) { key(items[i]) <= key(items[i - 1]) }
-    prove is_tied[i] or key(items[i - 1]) & ~mask < key(items[i]) & ~mask
     high_bits_keep_order(key(items[i]), key(items[i - 1]), mask)
   }
 }

@@ -161,6 +161,4 @@ proof fn lower_blocks_stay(total: [Block], start: Int, addend: [Block], budget: 
     needs.sits_on_blocks(top, addend)
     needs.needs_lower_blocks(lower, part)
   }
-
-  prove needs.positions_of(whole) == needs.positions_in(lower) + needs.positions_of(part)
 }
