@@ -1,6 +1,6 @@
 import random
 import ../sparsedecimal { Refusal, SparseDecimal }
-import ./model { expanded, expect_exact_budget, number, random_value, scale }
+import ./model { expanded, expect_exact_budget, number, random_value, scale, sum_of }
 
 test "a value reads the same wherever its point is, and however it's padded" (seed: u64) {
   var rng = random.new(seed)
@@ -75,4 +75,17 @@ test "n significant digits fit in n / 18 + 3 blocks, wherever the point is" {
       expect SparseDecimal.parse("{"7".repeat(count)}e{exponent}", count / 18 + 3) succeeds
     }
   }
+}
+
+test "a written exponent beyond 3.6e18 is out of range, whatever comes after it" {
+  (most, beyond) = ("1e3600000000000000000", "1e3600000000000000001")
+  expect sum_of("{most} - {most}").is_zero()
+  expect sum_of("{beyond} - {beyond}") fails :out_of_range
+  expect number("{most}x") fails :malformed(21)
+  expect number("{beyond}x") fails :out_of_range
+}
+
+test "a sum with a tab, or with a space before it, is refused" {
+  (text, offset) = each(("1\t+ 2", 1), ("1 +\t2", 3), (" 1 + 2", 0))
+  expect sum_of(text) fails Refusal.malformed(offset)
 }
