@@ -108,7 +108,7 @@ bench/column.stet works a database's column of a million numerals. On the same c
 The claims are at the top of each call in sparsedecimal.stet, and proved.stet has those about several calls. They cover everyday values, which take shortcuts in the code, as well as all the others.
 
 **The answers are proved,** for every input:
-- `zero`, `from_int`, `parse` and `parse_sum` give the number that was asked for. src/grammar.stet says which number a text stands for.
+- `zero`, `from_int`, `parse` and `parse_sum` give the number that was asked for. src/specs/grammar.stet says which number a text stands for.
 - `parse_sum` only reads a text if each sign that joins two numerals has a space on both sides.
 - `plus`, `minus`, `add`, `negated` and `times` are exact. Adding a tiny value to a huge one and subtracting the huge one gives back the tiny one, if the sum is in range and both it and the tiny one fit in the budget.
 - Two values are `==` exactly when they're the same number, and `compare`, `sign` and `is_zero` are right. `sort` keeps every value, and leaves them in rising order.

@@ -7,17 +7,13 @@
 pub module
 
 import ./src/blocks { Amount, Builder, base, next_weight, weight }
-import ./src/divisibility { divides }
 import ./src/divisors { refusal_of }
-import ./src/grammar { has_spaced_joins, is_plain_numeral, read_numeral, read_sum }
 import ./src/multiples
-import ./src/needs { is_due }
-import ./src/notation { numeral_of, whole_digits }
 import ./src/packed { Packed }
 import ./src/parsing
 import ./src/precision
 import ./src/printing
-import ./src/products { product_of }
+import ./src/products
 import ./src/quotients
 import ./src/refusal
 import ./src/remainders
@@ -26,7 +22,11 @@ import ./src/rounding {
   rounded_to_places, rounded_value,
 }
 import ./src/sorting
-import ./src/tens { significant_digits }
+import ./src/specs/divisibility { divides }
+import ./src/specs/grammar { has_spaced_joins, is_plain_numeral, read_numeral, read_sum }
+import ./src/specs/needs { is_due }
+import ./src/specs/notation { numeral_of, whole_digits }
+import ./src/specs/tens { product_of, significant_digits }
 import ./src/totals
 
 pub type Refusal = refusal.Refusal

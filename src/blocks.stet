@@ -3,9 +3,9 @@
 // A value is the sum of its blocks, and a block is worth `digits * base^position`. Digits are
 // signed and at most half the base, so a subtraction never borrows across a gap: 1e1000000000 - 1
 // is two blocks, and not a billion nines.
-import ./divisibility { is_whole_at }
-import ./needs { is_due }
 import ./refusal { Refusal }
+import ./specs/divisibility { is_whole_at }
+import ./specs/needs { is_due }
 
 pub const digits_per_block = 18
 pub const base = 1_000_000_000_000_000_000

@@ -6,7 +6,7 @@ import ./multiples { big_coefficient }
 import ./packed { Packed }
 import ./powers { powers_of_ten }
 import ./refusal { Refusal }
-import ./tens { significant_digits }
+import ./specs/tens { significant_digits }
 
 // The refusal that a divisor calls for, whatever the dividend and the budget are.
 pub spec fn refusal_of(divisor: Int, max_digits: Size) -> Refusal? {

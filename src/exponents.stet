@@ -1,9 +1,9 @@
 // Finds where a value's digits would start and end if it were written out.
 import ./blocks { Block, base, digits_per_block, is_canonical, sign_of, value_of, weight }
-import ./divisibility { quotient }
 import ./lemmas
 import ./powers { trailing_zeros }
-import ./tens { first_exponent, last_exponent, significant_digits }
+import ./specs/divisibility { quotient }
+import ./specs/tens { first_exponent, last_exponent, significant_digits }
 
 // The power of ten of the first digit that isn't 0.
 pub fn highest_exponent(blocks: [Block]) -> Int {

@@ -6,7 +6,7 @@ import ./blocks {
 import ./lemmas
 import ./packed { Short }
 import ./powers { digit_count, powers_of_ten, split_digits }
-import ./tens { first_exponent, ten_to }
+import ./specs/tens { first_exponent, ten_to }
 
 pub data Leading {
   is_negative: Bool,

@@ -1,6 +1,6 @@
 // Facts about lists of blocks that the proofs use. None of this is compiled.
 import ./blocks {
-  Block, base, half, is_canonical, may_follow, fits_above, next_weight, value_of, weight,
+  Block, base, fits_above, half, is_canonical, may_follow, next_weight, value_of, weight,
 }
 
 pub proof fn each_follows_all_below(blocks: [Block]) {

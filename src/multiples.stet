@@ -7,13 +7,13 @@ import ./blocks {
   Block, Digits, base, digits_per_block, half, is_canonical, max_position, next_weight, value_of,
   weight,
 }
-import ./divisibility { divides, quotient }
 import ./exponents { digit_count, lowest_exponent }
 import ./lemmas
 import ./packed { Packed, Short }
 import ./powers { divide, powers_of_ten }
 import ./refusal { Refusal }
-import ./tens { last_exponent, significant_digits, ten_to }
+import ./specs/divisibility { divides, quotient }
+import ./specs/tens { last_exponent, significant_digits, ten_to }
 
 part proofs/multiples
 

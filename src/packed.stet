@@ -8,9 +8,9 @@ import ./blocks {
   next_weight, sign_bit, value_of, weight,
 }
 import ./lemmas
-import ./needs { is_due }
 import ./order
 import ./refusal { Refusal }
+import ./specs/needs { is_due }
 
 // A short value's highest block is in this range, which is from 1e-126 to 5e125.
 const min_short_position = -7

@@ -3,14 +3,14 @@ import ./blocks {
   Amount, Block, Builder, Column, Sign, Unsigned, base, digits_per_block, is_canonical,
   max_position, value_of, weight,
 }
-import ./divisibility { is_whole_at }
-import ./grammar {
-  digits_end, has_sign, numeral_at, read_numeral, read_sum, sign_at, spaces_end, sum_from,
-}
 import ./packed { Packed }
 import ./powers { divide, powers_of_ten }
 import ./refusal { Refusal }
-import ./tens { are_digits, spelled, ten_to }
+import ./specs/divisibility { is_whole_at }
+import ./specs/grammar {
+  digits_end, has_sign, numeral_at, read_numeral, read_sum, sign_at, spaces_end, sum_from,
+}
+import ./specs/tens { are_digits, spelled, ten_to }
 import ./wide { WideBuilder, magnitude, max_carry }
 import ./words {
   byte_in, byte_of, digit_or_zero, digits_value, end_of_digits, last_words, non_digits, words_value,

@@ -1,6 +1,6 @@
 // How many digits a result keeps, and where among its blocks that cuts it off.
 import ./blocks { digits_per_block, max_position }
-import ./tens { first_exponent }
+import ./specs/tens { first_exponent }
 
 pub type DigitCount = Int where it >= 1
 pub type PlaceCount = Int where it >= 0

@@ -6,13 +6,13 @@ import ./blocks {
 import ./exponents
 import ./leading { Leading, Reader, has_first_exponent }
 import ./lemmas
-import ./notation {
+import ./packed { Packed }
+import ./powers { digit_count, powers_of_ten }
+import ./specs/notation {
   digits_of, fits_places, fixed_numeral_of, later_terms, numeral_of, plainly, run_start, sum_of,
   whole_digits, with_point,
 }
-import ./packed { Packed }
-import ./powers { digit_count, powers_of_ten }
-import ./tens { are_digits, first_exponent, spelled }
+import ./specs/tens { are_digits, first_exponent, spelled }
 import ./words { store_digits }
 
 part proofs/printing

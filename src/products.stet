@@ -7,9 +7,10 @@
 import ./blocks {
   Amount, Block, Digits, base, half, is_canonical, max_position, next_weight, value_of, weight,
 }
-import ./divisibility { is_whole_at }
-import ./needs { is_due }
 import ./packed { Packed, Short }
+import ./specs/divisibility { is_whole_at }
+import ./specs/needs { is_due }
+import ./specs/tens { product_of }
 import ./wide { WideBuilder, magnitude, max_carry, split, split_under }
 
 part proofs/products
@@ -43,13 +44,6 @@ spec fn Window.last_column(self) -> Int { magnitude(@columns[window_width]) }
 
 spec fn Window.marks_its_columns(self) -> Bool {
   every at in 0..64 { @columns[at] == 0 or (@used >> at) & 1 == 1 }
-}
-
-// A value counts units, so the product of two counts has one unit too many.
-pub spec fn product_of(left: Int, right: Int) -> Int {
-  opaque
-
-  left * right / weight(0)
 }
 
 pub fn product(left: Packed, right: Packed, budget: Size) -> Packed {

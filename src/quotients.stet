@@ -9,11 +9,9 @@ import ./blocks {
   Amount, Block, Builder, Column, Position, Sign, base, digits_per_block, half, is_canonical,
   max_position, next_weight, sign_bit, sign_of, value_of, weight,
 }
-import ./divisibility { is_whole_at }
 import ./divisors { is_usable, modulus_of, refusal_of }
 import ./exponents { highest_exponent }
 import ./lemmas
-import ./needs { is_due, needed_from }
 import ./packed { Packed }
 import ./precision { Cut, Precision, last_kept, max_cut }
 import ./ratios { short_ratio }
@@ -22,7 +20,9 @@ import ./rounding {
   Parts, round_column, rounded_at, rounded_column, rounded_ratio, rounds_column, scale_cancels,
   stays_close, zero_stays,
 }
-import ./tens { first_exponent, ten_to }
+import ./specs/divisibility { is_whole_at }
+import ./specs/needs { is_due, needed_from }
+import ./specs/tens { first_exponent, ten_to }
 
 part proofs/quotients
 

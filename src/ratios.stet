@@ -7,7 +7,7 @@ import ./packed { Packed, Short }
 import ./powers { powers_of_ten, split_digits }
 import ./precision { Cut }
 import ./rounding { goes_up, most_dropped, rounded_at, rounds_by_parts }
-import ./tens { ten_to }
+import ./specs/tens { ten_to }
 
 part proofs/ratios
 

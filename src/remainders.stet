@@ -4,13 +4,13 @@ import ./blocks {
   Amount, Block, Builder, Position, base, digits_per_block, is_canonical, next_weight, sign_of,
   value_of, weight,
 }
-import ./lemmas
 import ./divisors { is_usable, modulus_of, refusal_of }
+import ./lemmas
 import ./multiples { big_remainder, is_remainder, units_from }
-import ./needs { is_due }
 import ./packed { Packed }
-import ./divisibility
-import ./tens
+import ./specs/divisibility
+import ./specs/needs { is_due }
+import ./specs/tens
 
 pub fn remainder(dividend: Packed, divisor: Packed, budget: Size, max_digits: Size) -> Packed {
   spec fault = refusal_of(divisor.value(), max_digits)

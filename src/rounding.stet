@@ -4,19 +4,19 @@ import ./blocks {
   Amount, Block, Builder, Column, Digits, Position, Sign, base, digits_per_block, is_canonical,
   max_position, next_weight, sign_bit, sign_of, value_of, weight,
 }
-import ./divisibility { quotient }
 import ./exponents { digit_count, highest_exponent }
 import ./leading { Leading, has_first_exponent }
 import ./lemmas
-import ./needs { is_due }
-import ./notation { fits_places, fixed_numeral_of, is_writable, numeral_of, whole_digits }
 import ./packed { Packed, Short }
 import ./powers { powers_of_ten, split_digits }
 import ./precision { Cut, PlaceCount, Precision, last_kept, max_cut }
 import ./printing
 import ./ratios { short_ratio }
 import ./refusal { Refusal }
-import ./tens { first_exponent, significant_digits, ten_to }
+import ./specs/divisibility { quotient }
+import ./specs/needs { is_due }
+import ./specs/notation { fits_places, fixed_numeral_of, is_writable, numeral_of, whole_digits }
+import ./specs/tens { first_exponent, significant_digits, ten_to }
 
 part proofs/rounding
 

@@ -1,9 +1,9 @@
 // Adds and subtracts by merging lists of blocks.
 import ./blocks { Amount, Block, Builder, Position, Sign, is_canonical, may_follow, value_of }
-import ./divisibility { is_whole_at }
 import ./lemmas
-import ./needs { is_due }
 import ./refusal { Refusal }
+import ./specs/divisibility { is_whole_at }
+import ./specs/needs { is_due }
 
 // Returns `left + sign * right`.
 pub fn sum(left: [Block], right: [Block], sign: Sign, budget: Size) -> List<Block> {

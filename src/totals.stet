@@ -1,7 +1,7 @@
 // Adds and subtracts packed values. Everyday sums take a shortcut, and the rest merge their lists.
 import ./blocks { Block, Digits, Sign, base, half, next_weight, value_of, weight }
-import ./needs { is_due }
 import ./packed { Packed, Short, short_value }
+import ./specs/needs { is_due }
 import ./sums
 
 // Returns `left + sign * right`.

@@ -3,8 +3,8 @@ import ./blocks {
   Amount, Block, Builder, Digits, base, half, is_canonical, max_position, next_weight, value_of,
   weight,
 }
-import ./divisibility { is_whole_at }
-import ./needs { is_due }
+import ./specs/divisibility { is_whole_at }
+import ./specs/needs { is_due }
 
 // No i128 has more bases than this.
 pub const max_carry = i128(base) * 200

@@ -1,7 +1,7 @@
 // Converts between numbers and their digits, eight at a time. A word has a digit's value in each
 // byte, with the first digit in the lowest byte, as it would be in memory.
 import ./blocks { Unsigned, base }
-import ./tens { are_digits, spelled }
+import ./specs/tens { are_digits, spelled }
 
 part proofs/words
 

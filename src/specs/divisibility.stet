@@ -1,5 +1,5 @@
 // What it means for one number to divide another, and facts about that. None of this is compiled.
-import ./blocks { Block, base, is_canonical, value_of, weight }
+import ../blocks { Block, base, is_canonical, value_of, weight }
 
 // Whether the number is a whole number times the divisor.
 pub spec fn divides(divisor: Int, number: Int) -> Bool {

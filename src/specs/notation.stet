@@ -1,10 +1,10 @@
 // How a value should be written, for claims, and why that reads back as the same value. It shares
 // no code with printing.stet. None of this is compiled.
-import ./blocks { Block, digits_per_block, is_canonical, max_position, next_weight, value_of }
+import ../blocks { Block, digits_per_block, is_canonical, max_position, next_weight, value_of }
+import ../exponents
+import ../lemmas
 import ./divisibility
-import ./exponents
 import ./grammar { exponent_at, is_plain_numeral, numeral_at, read_numeral, read_sum, sum_from }
-import ./lemmas
 import ./tens {
   are_digits, first_exponent, last_exponent, significant_digits, spelled, ten_to, unit_exponent,
 }

@@ -1,5 +1,5 @@
 // Powers of ten as values, and facts about strings of digits. None of this is compiled.
-import ./blocks { digits_per_block, weight }
+import ../blocks { digits_per_block, weight }
 import ./divisibility { divides }
 
 // The exponent of the unit that values are counted in.
@@ -120,4 +120,11 @@ pub proof fn has_few_digits(coefficient: Int, exponent: Int, count: Int) {
     first_exponent_reaches(value, exponent + count)
     first_exponent_reaches(value, exponent + count + 1)
   }
+}
+
+// A value counts units, so the product of two counts has one unit too many.
+pub spec fn product_of(left: Int, right: Int) -> Int {
+  opaque
+
+  left * right / weight(0)
 }

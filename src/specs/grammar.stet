@@ -1,8 +1,8 @@
 // What a text means as a number, for claims. It reads a byte at a time, and shares no code with
 // parsing.stet. None of this is compiled.
-import ./blocks { digits_per_block, max_position }
+import ../blocks { digits_per_block, max_position }
+import ../refusal { Refusal }
 import ./needs { is_due }
-import ./refusal { Refusal }
 import ./tens { are_digits, spelled, ten_to }
 
 pub spec type Reading =

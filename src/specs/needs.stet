@@ -1,11 +1,11 @@
 // Which blocks a number needs, and so when it has to be refused. This is worked out from the number
 // alone, with no limit on its size. None of it is compiled.
-import ./blocks {
+import ../blocks {
   Block, base, half, is_canonical, max_position, may_follow, next_weight, value_of, weight,
 }
+import ../lemmas { fits_on }
+import ../refusal { Refusal }
 import ./divisibility { divides, is_whole_at, quotient }
-import ./lemmas { fits_on }
-import ./refusal { Refusal }
 
 // Whether a refusal tells the truth about the value that a call would have given.
 pub spec fn is_due(refusal: Refusal, value: Int, budget: Int) -> Bool {
