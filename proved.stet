@@ -1,10 +1,10 @@
 // Laws about several calls. This file is only here for its proofs, and users can't import it.
 import ./sparsedecimal { DigitCount, PlaceCount, Precision, Refusal, SparseDecimal, one }
 import ./src/packed
-import ./src/rounding { digits_cut_at, rounded, rounded_at, rounded_ratio }
 import ./src/specs/divisibility { divides }
 import ./src/specs/needs { is_due }
 import ./src/specs/notation
+import ./src/specs/rounding { digits_cut_at, rounded, rounded_at, rounded_ratio }
 import ./src/specs/tens { first_exponent, significant_digits, ten_to, unit_exponent }
 
 // Each number has just one form, so `==` holds exactly for equal values.

@@ -7,7 +7,6 @@
 pub module
 
 import ./src/blocks { Amount, Builder, base, next_weight, weight }
-import ./src/divisors { refusal_of }
 import ./src/multiples
 import ./src/packed { Packed }
 import ./src/parsing
@@ -17,15 +16,14 @@ import ./src/products
 import ./src/quotients
 import ./src/refusal
 import ./src/remainders
-import ./src/rounding {
-  fixed_text, is_due_for_fixed_text, is_due_for_text, rounded, rounded_ratio, rounded_text,
-  rounded_to_places, rounded_value,
-}
+import ./src/rounded_values { fixed_text, rounded_text, rounded_value }
 import ./src/sorting
 import ./src/specs/divisibility { divides }
 import ./src/specs/grammar { has_spaced_joins, is_plain_numeral, read_numeral, read_sum }
 import ./src/specs/needs { is_due }
 import ./src/specs/notation { numeral_of, whole_digits }
+import ./src/specs/refusals { is_due_for_fixed_text, is_due_for_text, refusal_of }
+import ./src/specs/rounding { rounded, rounded_ratio, rounded_to_places }
 import ./src/specs/tens { product_of, significant_digits }
 import ./src/totals
 

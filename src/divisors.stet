@@ -1,23 +1,13 @@
 // Checks the divisor of a quotient or a remainder, and writes out its digits.
 import big { Integer }
-import ./blocks { Block, base, digits_per_block, is_canonical, next_weight, value_of, weight }
+import ./blocks { Block, base, digits_per_block, is_canonical, value_of, weight }
 import ./exponents { digit_count, lowest_exponent }
 import ./multiples { big_coefficient }
 import ./packed { Packed }
 import ./powers { powers_of_ten }
 import ./refusal { Refusal }
+import ./specs/refusals { is_usable, refusal_of }
 import ./specs/tens { significant_digits }
-
-// The refusal that a divisor calls for, whatever the dividend and the budget are.
-pub spec fn refusal_of(divisor: Int, max_digits: Size) -> Refusal? {
-  if divisor == 0 { return :division_by_zero }
-  if significant_digits(divisor) > max_digits { :long_divisor(max_digits) } else { none }
-}
-
-// Whether some `max_digits` would let a divisor in.
-pub spec fn is_usable(divisor: Int) -> Bool {
-  divisor != 0 and significant_digits(divisor) <= 1 << 56
-}
 
 pub inline fn check(divisor: Packed, max_digits: Size) {
   claim succeeds == (refusal_of(divisor.value(), max_digits) is none)

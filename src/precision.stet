@@ -1,6 +1,5 @@
 // How many digits a result keeps, and where among its blocks that cuts it off.
 import ./blocks { digits_per_block, max_position }
-import ./specs/tens { first_exponent }
 
 pub type DigitCount = Int where it >= 1
 pub type PlaceCount = Int where it >= 0
@@ -10,14 +9,6 @@ pub type Precision =
   | places(Int)
   // Significant digits.
   | digits(DigitCount)
-
-// The power of ten of the last digit that a value keeps.
-pub spec fn last_kept(precision: Precision, value: Int) -> Int {
-  match precision {
-    :places(count) => -count
-    :digits(count) => first_exponent(value) - count + 1
-  }
-}
 
 // Any precision cuts within this many positions of the point, though that may be far out of range.
 pub const max_cut = 8 * max_position

@@ -9,19 +9,20 @@ import ./blocks {
   Amount, Block, Builder, Column, Position, Sign, base, digits_per_block, half, is_canonical,
   max_position, next_weight, sign_bit, sign_of, value_of, weight,
 }
-import ./divisors { is_usable, modulus_of, refusal_of }
+import ./divisors { modulus_of }
 import ./exponents { highest_exponent }
 import ./lemmas
 import ./packed { Packed }
-import ./precision { Cut, Precision, last_kept, max_cut }
+import ./precision { Cut, Precision, max_cut }
 import ./ratios { short_ratio }
 import ./refusal { Refusal }
-import ./rounding {
-  Parts, round_column, rounded_at, rounded_column, rounded_ratio, rounds_column, scale_cancels,
-  stays_close, zero_stays,
-}
+import ./rounded_values { Parts, round_column, rounds_column }
 import ./specs/divisibility { is_whole_at }
 import ./specs/needs { is_due, needed_from }
+import ./specs/refusals { is_usable, refusal_of }
+import ./specs/rounding {
+  last_kept, rounded_at, rounded_ratio, scale_cancels, stays_close, zero_stays,
+}
 import ./specs/tens { first_exponent, ten_to }
 
 part proofs/quotients

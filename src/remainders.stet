@@ -4,12 +4,13 @@ import ./blocks {
   Amount, Block, Builder, Position, base, digits_per_block, is_canonical, next_weight, sign_of,
   value_of, weight,
 }
-import ./divisors { is_usable, modulus_of, refusal_of }
+import ./divisors { modulus_of }
 import ./lemmas
 import ./multiples { big_remainder, is_remainder, units_from }
 import ./packed { Packed }
 import ./specs/divisibility
 import ./specs/needs { is_due }
+import ./specs/refusals { is_usable, refusal_of }
 import ./specs/tens
 
 pub fn remainder(dividend: Packed, divisor: Packed, budget: Size, max_digits: Size) -> Packed {

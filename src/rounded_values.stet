@@ -1,94 +1,32 @@
 // Rounds a value, or its text, in time that depends only on how many blocks it has.
 import big
 import ./blocks {
-  Amount, Block, Builder, Column, Digits, Position, Sign, base, digits_per_block, is_canonical,
-  max_position, next_weight, sign_bit, sign_of, value_of, weight,
+  Amount, Block, Builder, Column, Digits, Sign, base, digits_per_block, is_canonical, max_position,
+  next_weight, sign_bit, sign_of, value_of, weight,
 }
 import ./exponents { digit_count, highest_exponent }
 import ./leading { Leading, has_first_exponent }
 import ./lemmas
 import ./packed { Packed, Short }
 import ./powers { powers_of_ten, split_digits }
-import ./precision { Cut, PlaceCount, Precision, last_kept, max_cut }
+import ./precision { Cut, PlaceCount, Precision, max_cut }
 import ./printing
 import ./ratios { short_ratio }
 import ./refusal { Refusal }
 import ./specs/divisibility { quotient }
 import ./specs/needs { is_due }
-import ./specs/notation { fits_places, fixed_numeral_of, is_writable, numeral_of, whole_digits }
-import ./specs/tens { first_exponent, significant_digits, ten_to }
+import ./specs/notation { fixed_numeral_of, is_writable, numeral_of, whole_digits }
+import ./specs/refusals { is_due_for_fixed_text, is_due_for_text }
+import ./specs/rounding {
+  digits_cut_at, goes_up, last_kept, nothing_to_round, rounded, rounded_at, rounded_ratio,
+  rounded_to_places, rounds_by_parts, scale_cancels,
+}
+import ./specs/tens { significant_digits }
 
-part proofs/rounding
+part proofs/rounded_values
 
 // No list has this many blocks.
 const no_budget = 1 << 56
-
-// A value with all its digits written out, and rounded once.
-pub spec fn rounded(value: Int, digits: Int, rounding: Round) -> Int {
-  opaque
-
-  unit = ten_to(first_exponent(value) - digits + 1)
-  (kept, dropped) = (value.abs() / unit, value.abs() % unit)
-  value.sign() * (kept + Int(goes_up(rounding, value < 0, kept, dropped, unit))) * unit
-}
-
-// The same for a fraction of units, and either kind of precision.
-pub spec fn rounded_ratio(
-  numerator: Int,
-  denominator: Int,
-  precision: Precision,
-  rounding: Round,
-) -> Int {
-  if denominator == 0 { return 0 }
-  rounded_at(numerator, denominator, last_kept(precision, numerator / denominator), rounding)
-}
-
-// A fraction of units, rounded once to a multiple of 10^exponent.
-pub spec fn rounded_at(numerator: Int, denominator: Int, exponent: Int, rounding: Round) -> Int {
-  opaque
-
-  if denominator == 0 { return 0 }
-  (sign, step) = (numerator.sign() * denominator.sign(), denominator.abs() * ten_to(exponent))
-  (kept, dropped) = (numerator.abs() / step, numerator.abs() % step)
-  sign * (kept + Int(goes_up(rounding, sign < 0, kept, dropped, step))) * ten_to(exponent)
-}
-
-// Whether a magnitude of `kept * unit + dropped` is rounded away from 0.
-pub spec fn goes_up(
-  rounding: Round,
-  is_negative: Bool,
-  kept: Int,
-  dropped: Int,
-  unit: Int,
-) -> Bool {
-  dropped > 0 and match rounding {
-    :up => true
-    :down => false
-    :ceiling => not is_negative
-    :floor => is_negative
-    :half_up => 2 * dropped >= unit
-    :half_down => 2 * dropped > unit
-    :half_even => 2 * dropped > unit or (2 * dropped == unit and kept % 2 != 0)
-  }
-}
-
-// Whether a refusal tells the truth about the value that would have been written.
-pub spec fn is_due_for_text(refusal: Refusal, value: Int, budget: Int) -> Bool {
-  if refusal is :over_budget(named) {
-    named == budget and significant_digits(value) > budget * digits_per_block
-  } else {
-    is_due(refusal, value, budget)
-  }
-}
-
-// The same for text with fixed places, where zeros count too.
-pub spec fn is_due_for_fixed_text(refusal: Refusal, value: Int, places: Int, budget: Int) -> Bool {
-  if refusal is :over_budget(named) {
-    named == budget and whole_digits(value) + places > budget * digits_per_block
-  } else {
-    is_due(refusal, value, budget)
-  }
-}
 
 pub fn rounded_value(value: Packed, precision: Precision, budget: Size, rounding: Round) -> Packed {
   spec wanted = rounded_ratio(value.value(), 1, precision, rounding)
