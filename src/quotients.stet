@@ -9,14 +9,14 @@ import ./blocks {
   Amount, Block, Builder, Column, Position, Sign, base, digits_per_block, half, is_canonical,
   max_position, next_weight, sign_bit, sign_of, value_of, weight,
 }
+import ./cuts { Cut, Parts, max_cut, round_column, rounds_column }
 import ./divisors { modulus_of }
 import ./exponents { highest_exponent }
 import ./lemmas
 import ./packed { Packed }
-import ./precision { Cut, Precision, max_cut }
+import ./precision { Precision }
 import ./ratios { short_ratio }
 import ./refusal { Refusal }
-import ./rounded_values { Parts, round_column, rounds_column }
 import ./specs/divisibility { is_whole_at }
 import ./specs/needs { is_due, needed_from }
 import ./specs/refusals { is_usable, refusal_of }

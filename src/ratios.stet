@@ -3,10 +3,9 @@
 // A guard on a product of i128s costs about as much as the division. So those use `*%`, and the
 // claims show that they don't wrap.
 import ./blocks { Sign, base, digits_per_block, half, weight }
+import ./cuts { Cut, most_dropped }
 import ./packed { Packed, Short }
 import ./powers { powers_of_ten, split_digits }
-import ./precision { Cut }
-import ./rounded_values { most_dropped }
 import ./specs/rounding { goes_up, rounded_at, rounds_by_parts }
 import ./specs/tens { ten_to }
 

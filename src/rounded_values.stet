@@ -1,15 +1,15 @@
 // Rounds a value, or its text, in time that depends only on how many blocks it has.
-import big
 import ./blocks {
-  Amount, Block, Builder, Column, Digits, Sign, base, digits_per_block, is_canonical, max_position,
+  Amount, Block, Builder, Column, Digits, base, digits_per_block, is_canonical, max_position,
   next_weight, sign_bit, sign_of, value_of, weight,
 }
+import ./cuts { Cut, Parts, max_cut, most_dropped, round_column, rounds_column }
 import ./exponents { digit_count, highest_exponent }
 import ./leading { Leading, has_first_exponent }
 import ./lemmas
 import ./packed { Packed, Short }
 import ./powers { powers_of_ten, split_digits }
-import ./precision { Cut, PlaceCount, Precision, max_cut }
+import ./precision { PlaceCount, Precision }
 import ./printing
 import ./ratios { short_ratio }
 import ./refusal { Refusal }
@@ -18,8 +18,8 @@ import ./specs/needs { is_due }
 import ./specs/notation { fixed_numeral_of, is_writable, numeral_of, whole_digits }
 import ./specs/refusals { is_due_for_fixed_text, is_due_for_text }
 import ./specs/rounding {
-  digits_cut_at, goes_up, last_kept, nothing_to_round, rounded, rounded_at, rounded_ratio,
-  rounded_to_places, rounds_by_parts, scale_cancels,
+  digits_cut_at, last_kept, nothing_to_round, rounded, rounded_at, rounded_ratio, rounded_to_places,
+  rounds_by_parts, scale_cancels,
 }
 import ./specs/tens { significant_digits }
 
@@ -193,19 +193,6 @@ inline fn round_leading(
   }
 }
 
-// The largest excess that's rounded toward 0, where `halfway` is the excess of a tie.
-pub inline fn most_dropped(rounding: Round, is_negative: Bool, parity: Int, halfway: Int) -> Int {
-  match rounding {
-    :up => 0
-    :down => 2 * halfway
-    :ceiling => 2 * halfway * Int(is_negative)
-    :floor => 2 * halfway * Int(not is_negative)
-    :half_up => halfway - 1
-    :half_down => halfway
-    :half_even => halfway - parity
-  }
-}
-
 fn text_of_any_length(blocks: [Block], digits: Int, budget: Size, rounding: Round) -> Text {
   require digits >= 1
   proved require is_canonical(blocks)
@@ -298,37 +285,6 @@ fn round_off(blocks: [Block], cut: Cut, budget: Size, rounding: Round) -> List<B
   }
 
   joined(position, round_column(parts, cut.places, rounding), above, budget)
-}
-
-// All that rounding has to know of a number, around the position where it's cut.
-pub data Parts {
-  sign: Sign,
-  // Whether the higher positions add up to an odd number of the next one's units.
-  is_under_odd: Bool,
-  column: Int where -base + 1 < it < base - 1,
-  // The sign of what's at lower positions, which has to be less than 1 at this one.
-  later_sign: Int,
-}
-
-// Returns what takes the column's place, once its lowest digits and all later ones are rounded off.
-pub inline fn round_column(parts: Parts, places: Int, rounding: Round) -> Column {
-  require 1 <= places <= digits_per_block
-
-  claim result == rounded_column(parts, places, rounding)
-
-  // The work is on the magnitude, which the later digits borrow from if they have the other sign.
-  Parts { sign, is_under_odd, later_sign, .. } = parts
-  column = sign * parts.column - Int(later_sign == -sign)
-  proof powers.table_is_right(places)
-  unit = powers_of_ten[places]
-  dropped = column.floor_mod(unit)
-  kept = column - dropped
-  if dropped == 0 and later_sign == 0 { return parts.column }
-  versus_half = if dropped == unit / 2 { Int(later_sign != 0) } else { (dropped - unit / 2).sign() }
-
-  // If a whole block is dropped, the last digit that's kept is in the position above.
-  is_odd = (kept / unit + Int(unit == base and is_under_odd)) % 2 != 0
-  sign * if big.rounds_away(rounding, sign < 0, is_odd, versus_half) { kept + unit } else { kept }
 }
 
 // Puts a column under some blocks.
