@@ -16,7 +16,8 @@ import ./src/products
 import ./src/quotients
 import ./src/refusal
 import ./src/remainders
-import ./src/rounded_values { fixed_text, rounded_text, rounded_value }
+import ./src/rounded_texts { fixed_text, rounded_text }
+import ./src/rounded_values { rounded_value }
 import ./src/sorting
 import ./src/specs/divisibility { divides }
 import ./src/specs/grammar { has_spaced_joins, is_plain_numeral, read_numeral, read_sum }

@@ -1,14 +1,6 @@
 // Lemmas for rounded_values.stet. None of this is compiled.
 part of rounded_values
 
-proof fn fits_one_block(leading: Leading) {
-  require leading.describes(leading.value())
-  claim significant_digits(leading.value()) <= digits_per_block
-
-  coefficient = if leading.is_negative { -leading.digits } else { leading.digits }
-  tens.has_few_digits(coefficient, leading.exponent - digits_per_block + 1, digits_per_block)
-}
-
 proof fn splits_at(blocks: [Block], start: Int, position: Int) {
   require 0 <= start <= blocks.size
 

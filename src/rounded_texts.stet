@@ -1,0 +1,221 @@
+// Writes a value rounded to significant digits, or to fixed places. Most texts only need the
+// value's leading 18 digits. For the rest, its blocks are rounded and then written out.
+import ./blocks { Amount, Block, base, digits_per_block, is_canonical, max_position, value_of }
+import ./cuts { Cut, most_dropped }
+import ./exponents { digit_count, highest_exponent }
+import ./leading { Leading, has_first_exponent }
+import ./packed { Packed }
+import ./powers { powers_of_ten, split_digits }
+import ./precision { PlaceCount }
+import ./printing
+import ./refusal { Refusal }
+import ./rounded_values { no_budget, round_off }
+import ./specs/needs { is_due }
+import ./specs/notation { fixed_numeral_of, is_writable, numeral_of, whole_digits }
+import ./specs/refusals { is_due_for_fixed_text, is_due_for_text }
+import ./specs/rounding {
+  digits_cut_at, nothing_to_round, rounded, rounded_at, rounded_to_places, rounds_by_parts,
+}
+import ./specs/tens { significant_digits }
+
+pub fn rounded_text(value: Packed, digits: Int, budget: Size, rounding: Round) -> Text {
+  require digits >= 1
+  spec wanted = rounded(value.value(), digits, rounding)
+
+  claim if succeeds { result.bytes == numeral_of(wanted) and is_writable(wanted) }
+  claim if succeeds { significant_digits(wanted) <= budget * digits_per_block }
+  claim if fails refusal { is_due_for_text(refusal, wanted, budget) }
+
+  if value.is_zero() { return "0" }
+
+  // Up to 18 digits fit in any budget but 0, and can only be out of range at the last position.
+  proof packed.is_well_listed(value)
+  leading = leading_of(value)
+  is_enough = digits < digits_per_block or leading.is_exact
+  if is_enough and budget > 0 and leading.exponent < max_position * digits_per_block - 1 {
+    short = round_leading(
+      leading,
+      min(digits, digits_per_block),
+      rounding,
+      proof_only(Amount { value: value.value() }),
+    )
+    proof {
+      has_first_exponent(short, short.value())
+      if digits > digits_per_block {
+        fits_one_block(leading)
+        nothing_to_round(value.value(), digits_per_block, rounding)
+      }
+    }
+
+    return printing.short_numeral(short)
+  }
+
+  value.with_blocks(blocks => text_of_any_length(blocks, digits, budget, rounding))
+}
+
+pub fn fixed_text(value: Packed, places: PlaceCount, budget: Size, rounding: Round) -> Text {
+  spec wanted = rounded_at(value.value(), 1, -places, rounding)
+
+  claim if succeeds { result.bytes == fixed_numeral_of(wanted, places) }
+  claim if succeeds { whole_digits(wanted) + places <= budget * digits_per_block }
+  claim if fails refusal { is_due_for_fixed_text(refusal, wanted, places, budget) }
+
+  room = min(budget * digits_per_block, printing.max_short_digits)
+  if not value.is_zero() and places < room {
+    leading = leading_of(value)
+    digits = leading.exponent + 1 + places
+    is_enough = digits >= 1 and (digits < digits_per_block or leading.is_exact)
+
+    // This leaves room for one more digit, which rounding may carry into.
+    if is_enough and digits < room and leading.exponent >= printing.min_short_exponent {
+      short = round_leading(
+        leading,
+        min(digits, digits_per_block),
+        rounding,
+        proof_only(Amount { value: value.value() }),
+      )
+      proof {
+        has_first_exponent(leading, value.value())
+        digits_cut_at(value.value(), digits, rounding)
+        if digits > digits_per_block {
+          fits_one_block(leading)
+          nothing_to_round(value.value(), digits_per_block, rounding)
+          nothing_to_round(value.value(), digits, rounding)
+        }
+
+        rounded_to_places(value.value(), places, rounding)
+      }
+
+      return printing.short_fixed_numeral(short, places)
+    }
+  }
+
+  value.with_blocks(blocks => fixed_text_of_any_length(blocks, places, budget, rounding))
+}
+
+inline fn leading_of(value: Packed) -> Leading {
+  proved require value.value() != 0
+
+  claim result.describes(value.value())
+
+  if not value.is_short() { return value.with_blocks(Leading.of_blocks) }
+  proof packed.short_value(value)
+  Leading.of_short(value.short())
+}
+
+inline fn round_leading(
+  leading: Leading,
+  digits: Int,
+  rounding: Round,
+  whole: ProofOnly<Amount>,
+) -> Leading {
+  require 1 <= digits <= digits_per_block
+  proved require leading.describes(whole.value) and (digits < digits_per_block or leading.is_exact)
+  proved require leading.exponent < max_position * digits_per_block
+
+  claim result.describes(result.value())
+    and result.value() == rounded(whole.value, digits, rounding)
+  claim 0 <= result.exponent - leading.exponent <= 1
+
+  unit = powers_of_ten[digits_per_block - digits]
+  (kept, dropped) = split_digits(leading.digits, digits_per_block - digits)
+
+  // Twice what's dropped, with a 1 to stand for any later digits, passes the unit at a half.
+  excess = 2 * dropped + Int(not leading.is_exact)
+  is_raised = excess > most_dropped(rounding, leading.is_negative, kept & 1, unit)
+  raised = (kept + Int(is_raised)) * unit
+  proof {
+    powers.table_is_right(digits_per_block - digits)
+
+    has_first_exponent(leading, whole.value)
+    last = leading.exponent - digits_per_block + 1
+    tens.tens_apart(last, leading.exponent - digits + 1)
+    tens.tens_apart(last, last + 1)
+    later = whole.value.abs() - leading.digits * leading.unit()
+    digits_cut_at(whole.value, digits, rounding)
+    rounds_by_parts(
+      whole.value,
+      1,
+      leading.exponent - digits + 1,
+      rounding,
+      kept,
+      dropped,
+      unit,
+      later,
+      leading.unit(),
+    )
+    prove rounded(whole.value, digits, rounding) == whole.value.sign() * raised * leading.unit()
+  }
+
+  Leading {
+    is_negative: leading.is_negative,
+    digits: if raised == base { base / 10 } else { raised },
+    exponent: leading.exponent + Int(raised == base),
+    is_exact: true,
+  }
+}
+
+fn text_of_any_length(blocks: [Block], digits: Int, budget: Size, rounding: Round) -> Text {
+  require digits >= 1
+  proved require is_canonical(blocks)
+  spec wanted = rounded(value_of(blocks), digits, rounding)
+
+  claim if succeeds { result.bytes == numeral_of(wanted) and is_writable(wanted) }
+  claim if succeeds { significant_digits(wanted) <= budget * digits_per_block }
+  claim if fails refusal { is_due_for_text(refusal, wanted, budget) }
+
+  short = round_to_digits(blocks, digits, rounding)
+  if digit_count(short) > budget * digits_per_block { fail Refusal.over_budget(budget) }
+  proof notation.blocks_are_writable(short)
+  printing.numeral(short)
+}
+
+fn fixed_text_of_any_length(
+  blocks: [Block],
+  places: PlaceCount,
+  budget: Size,
+  rounding: Round,
+) -> Text {
+  proved require is_canonical(blocks)
+  spec wanted = rounded_at(value_of(blocks), 1, -places, rounding)
+
+  claim if succeeds { result.bytes == fixed_numeral_of(wanted, places) }
+  claim if succeeds { whole_digits(wanted) + places <= budget * digits_per_block }
+  claim if fails refusal { is_due_for_fixed_text(refusal, wanted, places, budget) }
+
+  proof rounded_to_places(value_of(blocks), places, rounding)
+  var kept = List<Block>()
+  if not blocks.is_empty() {
+    kept = round_off(blocks, Cut.after_places(places), no_budget, rounding)
+  }
+
+  whole = if kept.is_empty() { 1 } else { max(highest_exponent(kept), 0) + 1 }
+  if places > budget * digits_per_block - whole { fail Refusal.over_budget(budget) }
+  printing.fixed_numeral(kept, whole, places)
+}
+
+fn round_to_digits(blocks: [Block], digits: Int, rounding: Round) -> List<Block> {
+  require digits >= 1
+  proved require is_canonical(blocks)
+  spec wanted = rounded(value_of(blocks), digits, rounding)
+
+  claim if succeeds { is_canonical(result) and value_of(result) == wanted }
+  claim if fails refusal {
+    refusal is :out_of_range and is_due(refusal, wanted, no_budget)
+  }
+
+  if digit_count(blocks) <= digits {
+    proof nothing_to_round(value_of(blocks), digits, rounding)
+    return blocks
+  }
+
+  round_off(blocks, Cut.after_digits(highest_exponent(blocks), digits), no_budget, rounding)
+}
+
+proof fn fits_one_block(leading: Leading) {
+  require leading.describes(leading.value())
+  claim significant_digits(leading.value()) <= digits_per_block
+
+  coefficient = if leading.is_negative { -leading.digits } else { leading.digits }
+  tens.has_few_digits(coefficient, leading.exponent - digits_per_block + 1, digits_per_block)
+}
