@@ -4,7 +4,7 @@ import ./src/packed
 import ./src/specs/divisibility { divides }
 import ./src/specs/needs { is_due }
 import ./src/specs/notation
-import ./src/specs/rounding { digits_cut_at, rounded, rounded_at, rounded_ratio }
+import ./src/specs/rounding { rounded_at, rounded_ratio }
 import ./src/specs/tens { first_exponent, significant_digits, ten_to, unit_exponent }
 
 // Each number has just one form, so `==` holds exactly for equal values.
@@ -74,7 +74,7 @@ pub fn whole_multiples_are_found(step: SparseDecimal, count: Int, budget: Size) 
 
 // What would hurt someone who relies on rounded text, whatever the rule for ties is.
 pub proof fn rounding_does_no_harm(value: Int, digits: DigitCount, mode: Round) {
-  spec shown = rounded(value, digits, mode)
+  spec shown = rounded_ratio(value, 1, :digits(digits), mode)
   spec error = (shown - value).abs()
 
   claim shown.sign() == value.sign() and significant_digits(shown) <= digits
@@ -113,7 +113,6 @@ pub fn text_shows_rounded_value(
 ) -> Bool {
   claim if succeeds { result }
 
-  proof digits_cut_at(value.value(), digits, mode)
   shown = SparseDecimal.parse(value.rounded_text(digits, budget, mode), budget)
   are_equal(shown, value.rounded(:digits(digits), budget, mode))
 }

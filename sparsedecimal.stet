@@ -24,7 +24,7 @@ import ./src/specs/grammar { has_spaced_joins, is_plain_numeral, read_numeral, r
 import ./src/specs/needs { is_due }
 import ./src/specs/notation { numeral_of, whole_digits }
 import ./src/specs/refusals { is_due_for_fixed_text, is_due_for_text, refusal_of }
-import ./src/specs/rounding { rounded, rounded_ratio, rounded_to_places }
+import ./src/specs/rounding { rounded_ratio, rounded_to_places }
 import ./src/specs/tens { product_of, significant_digits }
 import ./src/totals
 
@@ -298,7 +298,7 @@ pub fn SparseDecimal.rounded_text(
   budget: Size,
   rounding: Round = :half_even,
 ) -> Text fails Refusal {
-  spec wanted = rounded(@value(), digits, rounding)
+  spec wanted = rounded_ratio(@value(), 1, :digits(digits), rounding)
 
   claim if succeeds {
     read_numeral(result.bytes) == :number(wanted) and result.bytes == numeral_of(wanted)

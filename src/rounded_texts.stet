@@ -6,7 +6,7 @@ import ./exponents { digit_count, highest_exponent }
 import ./leading { Leading, has_first_exponent }
 import ./packed { Packed }
 import ./powers { powers_of_ten, split_digits }
-import ./precision { PlaceCount }
+import ./precision { DigitCount, PlaceCount }
 import ./printing
 import ./refusal { Refusal }
 import ./rounded_values { no_budget, round_off }
@@ -14,13 +14,12 @@ import ./specs/needs { is_due }
 import ./specs/notation { fixed_numeral_of, is_writable, numeral_of, whole_digits }
 import ./specs/refusals { is_due_for_fixed_text, is_due_for_text }
 import ./specs/rounding {
-  digits_cut_at, nothing_to_round, rounded, rounded_at, rounded_to_places, rounds_by_parts,
+  nothing_to_round, rounded_at, rounded_ratio, rounded_to_places, rounds_by_parts,
 }
 import ./specs/tens { significant_digits }
 
-pub fn rounded_text(value: Packed, digits: Int, budget: Size, rounding: Round) -> Text {
-  require digits >= 1
-  spec wanted = rounded(value.value(), digits, rounding)
+pub fn rounded_text(value: Packed, digits: DigitCount, budget: Size, rounding: Round) -> Text {
+  spec wanted = rounded_ratio(value.value(), 1, :digits(digits), rounding)
 
   claim if succeeds { result.bytes == numeral_of(wanted) and is_writable(wanted) }
   claim if succeeds { significant_digits(wanted) <= budget * digits_per_block }
@@ -76,7 +75,6 @@ pub fn fixed_text(value: Packed, places: PlaceCount, budget: Size, rounding: Rou
       )
       proof {
         has_first_exponent(leading, value.value())
-        digits_cut_at(value.value(), digits, rounding)
         if digits > digits_per_block {
           fits_one_block(leading)
           nothing_to_round(value.value(), digits_per_block, rounding)
@@ -114,7 +112,7 @@ inline fn round_leading(
   proved require leading.exponent < max_position * digits_per_block
 
   claim result.describes(result.value())
-    and result.value() == rounded(whole.value, digits, rounding)
+    and result.value() == rounded_ratio(whole.value, 1, :digits(digits), rounding)
   claim 0 <= result.exponent - leading.exponent <= 1
 
   unit = powers_of_ten[digits_per_block - digits]
@@ -132,7 +130,6 @@ inline fn round_leading(
     tens.tens_apart(last, leading.exponent - digits + 1)
     tens.tens_apart(last, last + 1)
     later = whole.value.abs() - leading.digits * leading.unit()
-    digits_cut_at(whole.value, digits, rounding)
     rounds_by_parts(
       whole.value,
       1,
@@ -144,7 +141,8 @@ inline fn round_leading(
       later,
       leading.unit(),
     )
-    prove rounded(whole.value, digits, rounding) == whole.value.sign() * raised * leading.unit()
+    prove rounded_ratio(whole.value, 1, :digits(digits), rounding)
+      == whole.value.sign() * raised * leading.unit()
   }
 
   Leading {
@@ -155,10 +153,9 @@ inline fn round_leading(
   }
 }
 
-fn text_of_any_length(blocks: [Block], digits: Int, budget: Size, rounding: Round) -> Text {
-  require digits >= 1
+fn text_of_any_length(blocks: [Block], digits: DigitCount, budget: Size, rounding: Round) -> Text {
   proved require is_canonical(blocks)
-  spec wanted = rounded(value_of(blocks), digits, rounding)
+  spec wanted = rounded_ratio(value_of(blocks), 1, :digits(digits), rounding)
 
   claim if succeeds { result.bytes == numeral_of(wanted) and is_writable(wanted) }
   claim if succeeds { significant_digits(wanted) <= budget * digits_per_block }
@@ -194,10 +191,9 @@ fn fixed_text_of_any_length(
   printing.fixed_numeral(kept, whole, places)
 }
 
-fn round_to_digits(blocks: [Block], digits: Int, rounding: Round) -> List<Block> {
-  require digits >= 1
+fn round_to_digits(blocks: [Block], digits: DigitCount, rounding: Round) -> List<Block> {
   proved require is_canonical(blocks)
-  spec wanted = rounded(value_of(blocks), digits, rounding)
+  spec wanted = rounded_ratio(value_of(blocks), 1, :digits(digits), rounding)
 
   claim if succeeds { is_canonical(result) and value_of(result) == wanted }
   claim if fails refusal {

@@ -1,18 +1,10 @@
 // What it means to round, for claims, and facts about that. None of this is compiled.
-import ../precision { PlaceCount, Precision }
+import ../precision { DigitCount, PlaceCount, Precision }
 import ./notation { fits_places }
 import ./tens { first_exponent, significant_digits, ten_to }
 
-// A value with all its digits written out, and rounded once.
-pub spec fn rounded(value: Int, digits: Int, rounding: Round) -> Int {
-  opaque
-
-  unit = ten_to(first_exponent(value) - digits + 1)
-  (kept, dropped) = (value.abs() / unit, value.abs() % unit)
-  value.sign() * (kept + Int(goes_up(rounding, value < 0, kept, dropped, unit))) * unit
-}
-
-// The same for a fraction of units, and either kind of precision.
+// A fraction of units, with all its digits written out and rounded once. A value is a fraction
+// whose denominator is 1.
 pub spec fn rounded_ratio(
   numerator: Int,
   denominator: Int,
@@ -60,17 +52,12 @@ pub spec fn goes_up(
   }
 }
 
-pub proof fn nothing_to_round(value: Int, digits: Int, rounding: Round) {
+pub proof fn nothing_to_round(value: Int, digits: DigitCount, rounding: Round) {
   require significant_digits(value) <= digits
-  claim rounded(value, digits, rounding) == value
+  claim rounded_ratio(value, 1, :digits(digits), rounding) == value
 
   exponent = first_exponent(value) - digits + 1
   if value != 0 and exponent >= tens.unit_exponent() { tens.last_exponent_reaches(value, exponent) }
-}
-
-pub proof fn digits_cut_at(value: Int, digits: Int, rounding: Round) {
-  claim rounded(value, digits, rounding)
-    == rounded_at(value, 1, first_exponent(value) - digits + 1, rounding)
 }
 
 pub proof fn zero_stays(denominator: Int, exponent: Int, rounding: Round) {
