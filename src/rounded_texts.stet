@@ -27,25 +27,13 @@ pub fn rounded_text(value: Packed, digits: DigitCount, budget: Size, rounding: R
 
   if value.is_zero() { return "0" }
 
-  // Up to 18 digits fit in any budget but 0, and can only be out of range at the last position.
+  // The shortcut keeps up to 18 digits, which fit in any budget but 0.
   proof packed.is_well_listed(value)
-  leading = leading_of(value)
-  is_enough = digits < digits_per_block or leading.is_exact
-  if is_enough and budget > 0 and leading.exponent < max_position * digits_per_block - 1 {
-    short = round_leading(
-      leading,
-      min(digits, digits_per_block),
-      rounding,
-      proof_only(Amount { value: value.value() }),
-    )
-    proof {
-      has_first_exponent(short, short.value())
-      if digits > digits_per_block {
-        fits_one_block(leading)
-        nothing_to_round(value.value(), digits_per_block, rounding)
-      }
-    }
-
+  spec whole = Amount { value: value.value() }
+  if budget > 0
+      and short_rounding(leading_of(value), digits, rounding, proof_only(whole)) is some(short) {
+    proof has_first_exponent(short, short.value())
+    proof fits_one_block(short)
     return printing.short_numeral(short)
   }
 
@@ -63,27 +51,14 @@ pub fn fixed_text(value: Packed, places: PlaceCount, budget: Size, rounding: Rou
   if not value.is_zero() and places < room {
     leading = leading_of(value)
     digits = leading.exponent + 1 + places
-    is_enough = digits >= 1 and (digits < digits_per_block or leading.is_exact)
+    spec whole = Amount { value: value.value() }
 
     // This leaves room for one more digit, which rounding may carry into.
-    if is_enough and digits < room and leading.exponent >= printing.min_short_exponent {
-      short = round_leading(
-        leading,
-        min(digits, digits_per_block),
-        rounding,
-        proof_only(Amount { value: value.value() }),
-      )
-      proof {
-        has_first_exponent(leading, value.value())
-        if digits > digits_per_block {
-          fits_one_block(leading)
-          nothing_to_round(value.value(), digits_per_block, rounding)
-          nothing_to_round(value.value(), digits, rounding)
-        }
-
-        rounded_to_places(value.value(), places, rounding)
-      }
-
+    if 1 <= digits < room
+        and leading.exponent >= printing.min_short_exponent
+        and short_rounding(leading, digits, rounding, proof_only(whole)) is some(short) {
+      proof has_first_exponent(leading, value.value())
+      proof rounded_to_places(value.value(), places, rounding)
       return printing.short_fixed_numeral(short, places)
     }
   }
@@ -101,14 +76,38 @@ inline fn leading_of(value: Packed) -> Leading {
   Leading.of_short(value.short())
 }
 
+// The shortcut for both kinds of text. Returns none if it would take more than the leading digits,
+// or if they're at the last position, where rounding could take them out of range.
+inline fn short_rounding(
+  leading: Leading,
+  digits: DigitCount,
+  rounding: Round,
+  whole: ProofOnly<Amount>,
+) -> Leading? {
+  proved require leading.describes(whole.value)
+
+  claim if result is some(short) {
+    short.describes(short.value())
+      and short.value() == rounded_ratio(whole.value, 1, :digits(digits), rounding)
+      and 0 <= short.exponent - leading.exponent <= 1
+  }
+
+  if leading.exponent >= max_position * digits_per_block - 1 { return none }
+  if digits < digits_per_block { return round_leading(leading, digits, rounding, whole) }
+  if not leading.is_exact { return none }
+  proof fits_one_block(leading)
+  proof nothing_to_round(whole.value, digits, rounding)
+  leading
+}
+
 inline fn round_leading(
   leading: Leading,
   digits: Int,
   rounding: Round,
   whole: ProofOnly<Amount>,
 ) -> Leading {
-  require 1 <= digits <= digits_per_block
-  proved require leading.describes(whole.value) and (digits < digits_per_block or leading.is_exact)
+  require 1 <= digits < digits_per_block
+  proved require leading.describes(whole.value)
   proved require leading.exponent < max_position * digits_per_block
 
   claim result.describes(result.value())
