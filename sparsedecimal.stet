@@ -26,6 +26,7 @@ import ./src/specs/notation { numeral_of, whole_digits }
 import ./src/specs/refusals { is_due_for_fixed_text, is_due_for_text, refusal_of }
 import ./src/specs/rounding { rounded_ratio, rounded_to_places }
 import ./src/specs/tens { product_of, significant_digits }
+import ./src/sums
 import ./src/totals
 
 pub type Refusal = refusal.Refusal
@@ -173,7 +174,7 @@ pub fn SparseDecimal.plus(self, other: SparseDecimal, budget: Size) -> SparseDec
   claim never panics
   claim terminates
 
-  SparseDecimal { packed: totals.sum(@packed, other.packed, 1, budget) }
+  SparseDecimal { packed: sums.sum(@packed, other.packed, 1, budget) }
 }
 
 pub fn SparseDecimal.minus(self, other: SparseDecimal, budget: Size) -> SparseDecimal
@@ -184,7 +185,7 @@ pub fn SparseDecimal.minus(self, other: SparseDecimal, budget: Size) -> SparseDe
   claim never panics
   claim terminates
 
-  SparseDecimal { packed: totals.sum(@packed, other.packed, -1, budget) }
+  SparseDecimal { packed: sums.sum(@packed, other.packed, -1, budget) }
 }
 
 // Like `plus`, but changes this value. It's quicker for a running total that has many blocks,

@@ -1,12 +1,66 @@
-// Adds and subtracts by merging lists of blocks.
-import ./blocks { Amount, Block, Builder, Position, Sign, is_canonical, may_follow, value_of }
-import ./lemmas
-import ./refusal { Refusal }
+// Makes a new sum or difference, for `plus` and `minus`. Two short values that are close in size
+// are added in words, and any others by merging their blocks. totals.stet adds in place.
+import ./blocks {
+  Amount, Block, Builder, Digits, Position, Sign, base, half, is_canonical, may_follow, next_weight,
+  value_of,
+}
+import ./packed { Packed, Short, short_value }
 import ./specs/divisibility { is_whole_at }
 import ./specs/needs { is_due }
 
 // Returns `left + sign * right`.
-pub fn sum(left: [Block], right: [Block], sign: Sign, budget: Size) -> List<Block> {
+pub fn sum(left: Packed, right: Packed, sign: Sign, budget: Size) -> Packed {
+  claim if succeeds { result.value() == left.value() + sign * right.value() }
+  claim if succeeds { result.block_count() <= budget }
+  claim if fails refusal { is_due(refusal, left.value() + sign * right.value(), budget) }
+
+  if left.is_short() and right.is_short() {
+    (ours, theirs) = (left.short(), right.short())
+    proof short_value(left)
+    proof short_value(right)
+    if (ours.position - theirs.position).abs() <= 1 {
+      return short_sum(ours, theirs, sign).within(budget)
+    }
+  }
+
+  Packed.of(
+    left.with_blocks(ours => right.with_blocks(theirs => merged_sum(ours, theirs, sign, budget)))
+  )
+}
+
+inline fn short_sum(left: Short, right: Short, sign: Sign) -> Packed {
+  proved require (left.position - right.position).abs() <= 1
+  proved require left.high <= half and right.high <= half
+
+  claim result.value() == left.value() + sign * right.value() and result.block_count() <= 4
+
+  top = max(left.position, right.position)
+  proof next_weight(top - 2)
+  proof next_weight(top - 1)
+  proof next_weight(top)
+  (ours, theirs) = (digits_up_to(top, left, 1), digits_up_to(top, right, sign))
+  (middle, upper) = (ours[1] + theirs[1], ours[2] + theirs[2])
+  (first_carry, first) = carry_under(ours[0] + theirs[0], middle)
+  (second_carry, second) = carry_under(middle + first_carry, upper)
+  (fourth, third) = carry_under(upper + second_carry, 0)
+  Packed.of_four(top - 2, [first, second, third, fourth])
+}
+
+// The digits of `sign * value` at three positions. Its own highest is `top` or the one below.
+inline fn digits_up_to(top: Int, value: Short, sign: Sign) -> [Int; 3] {
+  (high, low) = (sign * value.sign * value.high, sign * value.sign * value.low)
+  if value.position == top { [0, low, high] } else { [low, high, 0] }
+}
+
+// Returns a column's carry and its digits. Half the base is carried if that makes `above` even.
+pub inline fn carry_under(column: Int, above: Int) -> (Int, Digits) {
+  limit = half - above.floor_mod(2)
+  carry = Int(column > limit) - Int(column < -limit)
+  (carry, column - carry * base)
+}
+
+// Returns the blocks of `left + sign * right`.
+pub fn merged_sum(left: [Block], right: [Block], sign: Sign, budget: Size) -> List<Block> {
   proved require is_canonical(left) and is_canonical(right)
   spec exact = value_of(left) + sign * value_of(right)
 
@@ -18,10 +72,16 @@ pub fn sum(left: [Block], right: [Block], sign: Sign, budget: Size) -> List<Bloc
 }
 
 // The lowest blocks of a sum. Its others are the left operand's, after the first `taken`.
-type Merged { blocks: List<Block>, taken: Size }
+pub data Merged { blocks: List<Block>, taken: Size }
 
 // Merges all of `right` with at least `count` of `left`'s blocks, and with any more that change.
-inline fn merge(left: [Block], right: [Block], sign: Sign, budget: Size, count: Size) -> Merged {
+pub inline fn merge(
+  left: [Block],
+  right: [Block],
+  sign: Sign,
+  budget: Size,
+  count: Size,
+) -> Merged {
   proved require is_canonical(left) and is_canonical(right) and count <= left.size
   spec exact = value_of(left) + sign * value_of(right)
 
@@ -71,47 +131,6 @@ inline fn merge(left: [Block], right: [Block], sign: Sign, budget: Size, count: 
   Merged { blocks: builder.finish(), taken: i }
 }
 
-// Adds to a total in place, and works out only the blocks that the addend and its carry reach.
-pub fn add_to(edit total: List<Block>, addend: [Block], budget: Size) {
-  proved require is_canonical(total) and is_canonical(addend)
-
-  claim if succeeds { is_canonical(total) and total.size <= budget } else { total == old total }
-  claim if succeeds { value_of(total) == value_of(old total) + value_of(addend) }
-  claim if fails refusal {
-    is_due(refusal, value_of(old total) + value_of(addend), budget)
-  }
-
-  (start, count) = nearby_blocks(total, addend)
-  proof lower_blocks_stay(total, start, addend, budget)
-  room = Size.of(budget - start) else fail Refusal.over_budget(budget)
-  Merged { blocks, taken } = merge(total[start..], addend, 1, room, count) catch :over_budget(_) {
-    fail Refusal.over_budget(budget)
-  }
-
-  end = start + taken
-  proof lemmas.splice(total, start, end, blocks)
-  proof needs.due_if_over(total[..start] + blocks + total[end..], budget)
-  if total.size - taken + blocks.size > budget { fail Refusal.over_budget(budget) }
-  total.replace_range(start, end, blocks)
-}
-
-// Where the blocks that are near the addend start, and how many there are. They start one position
-// below it, where a block of half the base may change sign, and end one above it, for a carry.
-fn nearby_blocks(total: [Block], addend: [Block]) -> (Size, Size) {
-  proved require is_canonical(total) and is_canonical(addend)
-
-  claim result.0 + result.1 <= total.size
-  claim result.0 == 0 or is_below_sum(total[result.0 - 1], total[result.0..], addend)
-
-  proof lemmas.each_follows_all_below(total)
-  proof lemmas.each_follows_all_below(addend)
-
-  top = addend.last() else return (0, 0)
-  start = total.partition_point(block => block.position < addend[0].position - 1)
-  higher = total[start..]
-  (start, higher.find_where(block => block.position > top.position + 1) else higher.size)
-}
-
 // Whether a block is too low for the sum of `left` and `right` to affect it.
 pub spec fn is_below_sum(lower: Block, left: [Block], right: [Block]) -> Bool {
   (every block in left { may_follow(lower, block) })
@@ -136,29 +155,4 @@ proof fn rest_is_above(
 
   divisibility.upper_blocks_are_whole(left, i, position + 1)
   divisibility.upper_blocks_are_whole(right, j, position + 1)
-}
-
-// The whole sum needs the blocks before `start`, and those that the sum of the rest needs.
-proof fn lower_blocks_stay(total: [Block], start: Int, addend: [Block], budget: Size) {
-  require is_canonical(total), 0 <= start <= total.size, is_canonical(addend)
-  require start == 0 or is_below_sum(total[start - 1], total[start..], addend)
-
-  spec whole = value_of(total) + value_of(addend)
-  spec part = value_of(total[start..]) + value_of(addend)
-  spec room = budget - start
-
-  claim if room < 0 { is_due(:over_budget(budget), whole, budget) }
-  claim every refusal: Refusal {
-    if is_due(refusal, part, room) {
-      is_due(if refusal is :over_budget(_) { :over_budget(budget) } else { refusal }, whole, budget)
-    }
-  }
-
-  (lower, upper) = (total[..start], total[start..])
-  lemmas.value_of_join(lower, upper)
-  if lower.last() is some(top) {
-    needs.sits_on_blocks(top, upper)
-    needs.sits_on_blocks(top, addend)
-    needs.needs_lower_blocks(lower, part)
-  }
 }

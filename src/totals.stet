@@ -1,59 +1,12 @@
-// Adds and subtracts packed values. Everyday sums take a shortcut, and the rest merge their lists.
-import ./blocks { Block, Digits, Sign, base, half, next_weight, value_of, weight }
+// Adds to a running total in place, for `add`.
+import ./blocks { Block, base, half, is_canonical, next_weight, value_of, weight }
+import ./lemmas
 import ./packed { Packed, Short, short_value }
+import ./refusal { Refusal }
 import ./specs/needs { is_due }
-import ./sums
+import ./sums { Merged, carry_under, is_below_sum, merge, sum }
 
-// Returns `left + sign * right`.
-pub fn sum(left: Packed, right: Packed, sign: Sign, budget: Size) -> Packed {
-  claim if succeeds { result.value() == left.value() + sign * right.value() }
-  claim if succeeds { result.block_count() <= budget }
-  claim if fails refusal { is_due(refusal, left.value() + sign * right.value(), budget) }
-
-  if left.is_short() and right.is_short() {
-    (ours, theirs) = (left.short(), right.short())
-    proof short_value(left)
-    proof short_value(right)
-    if (ours.position - theirs.position).abs() <= 1 {
-      return short_sum(ours, theirs, sign).within(budget)
-    }
-  }
-
-  Packed.of(
-    left.with_blocks(ours => right.with_blocks(theirs => sums.sum(ours, theirs, sign, budget)))
-  )
-}
-
-inline fn short_sum(left: Short, right: Short, sign: Sign) -> Packed {
-  proved require (left.position - right.position).abs() <= 1
-  proved require left.high <= half and right.high <= half
-
-  claim result.value() == left.value() + sign * right.value() and result.block_count() <= 4
-
-  top = max(left.position, right.position)
-  proof next_weight(top - 2)
-  proof next_weight(top - 1)
-  proof next_weight(top)
-  (ours, theirs) = (digits_up_to(top, left, 1), digits_up_to(top, right, sign))
-  (middle, upper) = (ours[1] + theirs[1], ours[2] + theirs[2])
-  (first_carry, first) = carry_under(ours[0] + theirs[0], middle)
-  (second_carry, second) = carry_under(middle + first_carry, upper)
-  (fourth, third) = carry_under(upper + second_carry, 0)
-  Packed.of_four(top - 2, [first, second, third, fourth])
-}
-
-// The digits of `sign * value` at three positions. Its own highest is `top` or the one below.
-inline fn digits_up_to(top: Int, value: Short, sign: Sign) -> [Int; 3] {
-  (high, low) = (sign * value.sign * value.high, sign * value.sign * value.low)
-  if value.position == top { [0, low, high] } else { [low, high, 0] }
-}
-
-// Returns a column's carry and its digits. Half the base is carried if that makes `above` even.
-inline fn carry_under(column: Int, above: Int) -> (Int, Digits) {
-  limit = half - above.floor_mod(2)
-  carry = Int(column > limit) - Int(column < -limit)
-  (carry, column - carry * base)
-}
+part proofs/totals
 
 pub inline fn add_to(edit total: Packed, addend: Packed, budget: Size) {
   claim if succeeds { total.value() == (old total).value() + addend.value() }
@@ -92,18 +45,12 @@ fn add_any(edit total: Packed, addend: Packed, budget: Size) {
       return
     }
 
-    total.edit_blocks((edit list) => sums.add_to(edit list, blocks, budget))
+    total.edit_blocks((edit list) => merge_into(edit list, blocks, budget))
   })
 }
 
 // Whether digits are a block's, and are canonical whatever is above them.
 inline fn is_ordinary(digits: Int) -> Bool { digits != 0 and -half < digits < half }
-
-spec fn has_new_digits(before: [Block], after: [Block]) -> Bool {
-  after.size == before.size and every i in 0..after.size {
-    after[i].position == before[i].position and is_ordinary(after[i].digits)
-  }
-}
 
 // Adds to two neighboring blocks. Returns false, and leaves them, unless only their digits change.
 inline fn add_pair(edit run: [Block], low: Int, high: Int) -> Bool {
@@ -158,21 +105,43 @@ fn add_run(edit run: [Block], addend: [Block]) -> Bool {
   true
 }
 
-spec fn carry_into(run: [Block], addend: [Block], i: Int) -> Int {
-  require 0 <= i <= run.size, run.size == addend.size
-  decreases i
-  claim -1 <= result <= 1
+// Adds to a total in place, and works out only the blocks that the addend and its carry reach.
+fn merge_into(edit total: List<Block>, addend: [Block], budget: Size) {
+  proved require is_canonical(total) and is_canonical(addend)
 
-  if i == 0 { return 0 }
-  column = run[i - 1].digits + addend[i - 1].digits + carry_into(run, addend, i - 1)
-  Int(column > half) - Int(column < -half)
+  claim if succeeds { is_canonical(total) and total.size <= budget } else { total == old total }
+  claim if succeeds { value_of(total) == value_of(old total) + value_of(addend) }
+  claim if fails refusal {
+    is_due(refusal, value_of(old total) + value_of(addend), budget)
+  }
+
+  (start, count) = nearby_blocks(total, addend)
+  proof lower_blocks_stay(total, start, addend, budget)
+  room = Size.of(budget - start) else fail Refusal.over_budget(budget)
+  Merged { blocks, taken } = merge(total[start..], addend, 1, room, count) catch :over_budget(_) {
+    fail Refusal.over_budget(budget)
+  }
+
+  end = start + taken
+  proof lemmas.splice(total, start, end, blocks)
+  proof needs.due_if_over(total[..start] + blocks + total[end..], budget)
+  if total.size - taken + blocks.size > budget { fail Refusal.over_budget(budget) }
+  total.replace_range(start, end, blocks)
 }
 
-spec fn digits_after(run: [Block], addend: [Block], i: Int) -> Int {
-  require 0 <= i < run.size, run.size == addend.size
+// Where the blocks that are near the addend start, and how many there are. They start one position
+// below it, where a block of half the base may change sign, and end one above it, for a carry.
+fn nearby_blocks(total: [Block], addend: [Block]) -> (Size, Size) {
+  proved require is_canonical(total) and is_canonical(addend)
 
-  run[i].digits
-    + addend[i].digits
-    + carry_into(run, addend, i)
-    - base * carry_into(run, addend, i + 1)
+  claim result.0 + result.1 <= total.size
+  claim result.0 == 0 or is_below_sum(total[result.0 - 1], total[result.0..], addend)
+
+  proof lemmas.each_follows_all_below(total)
+  proof lemmas.each_follows_all_below(addend)
+
+  top = addend.last() else return (0, 0)
+  start = total.partition_point(block => block.position < addend[0].position - 1)
+  higher = total[start..]
+  (start, higher.find_where(block => block.position > top.position + 1) else higher.size)
 }

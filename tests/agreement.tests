@@ -56,9 +56,9 @@ fn expect_same_arithmetic(left: SparseDecimal, right: SparseDecimal, budget: Siz
   expect left.compare(right) == order.compare(ours, theirs)
   expect (left == right) == (ours == theirs)
   expect outcome(() => blocks_of(left.plus(right, budget)))
-    == outcome(() => sums.sum(ours, theirs, 1, budget))
+    == outcome(() => sums.merged_sum(ours, theirs, 1, budget))
   expect outcome(() => blocks_of(left.minus(right, budget)))
-    == outcome(() => sums.sum(ours, theirs, -1, budget))
+    == outcome(() => sums.merged_sum(ours, theirs, -1, budget))
   expect outcome(() => blocks_of(left.times(right, budget)))
     == outcome(() => products.product(ours, theirs, budget))
 }
@@ -143,7 +143,7 @@ test "a running total goes as in the plain version" (seed: u64) {
 
     (addend, budget) = (random_operand(edit rng), random_budget(edit rng))
     expect outcome(() => total.add(addend, budget))
-      == outcome(() => { plain = sums.sum(plain, blocks_of(addend), 1, budget) })
+      == outcome(() => { plain = sums.merged_sum(plain, blocks_of(addend), 1, budget) })
     expect blocks_of(total) == plain
   }
 }
@@ -159,7 +159,7 @@ test "a total with no gaps at its point goes as in the plain version" (seed: u64
     addend = random_value(edit rng, 3)
     budget = if rng.below(8) == 0 { max(plain.size - rng.below(2), 0) } else { ample }
     expect outcome(() => total.add(addend, budget))
-      == outcome(() => { plain = sums.sum(plain, blocks_of(addend), 1, budget) })
+      == outcome(() => { plain = sums.merged_sum(plain, blocks_of(addend), 1, budget) })
     expect blocks_of(total) == plain
   }
 }
