@@ -1,4 +1,19 @@
-// Adds to a running total in place, for `add`.
+// Adds to a running total in place, for `add`. It takes the first of four routes that applies:
+//
+// 1. `add_to_pair`, if the addend is short and only changes the digits of two of a long total's
+//    blocks. That's the usual case for a price. Route 3 could take most of these, but it has to
+//    list the addend's blocks and go over them twice, which is about a third more work.
+// 2. `sum`, if the total is short. It has no list to edit, so it's replaced by a new sum.
+// 3. `add_to_run`, if the addend has no gaps and only changes the digits of the total's blocks at
+//    its own positions.
+// 4. `merge_into` otherwise, as when the total gains or loses a block, or a carry goes further.
+//
+// Routes 1 and 3 never refuse. They're only tried if the total is within its budget, and they leave
+// it as it was if they don't apply. They only reach the run of neighboring blocks that's nearest
+// the point, since finding that takes no search.
+//
+// `Packed.edit_run` and `Packed.edit_blocks` aren't routes. They lend a route the total's blocks,
+// and afterward bring the rest of its packing up to date.
 import ./blocks { Block, base, half, is_canonical, next_weight, value_of, weight }
 import ./lemmas
 import ./packed { Packed, Short, short_value }
@@ -18,15 +33,16 @@ pub inline fn add_to(edit total: Packed, addend: Packed, budget: Size) {
   if addend.is_short() and total.block_count() <= budget {
     Short { sign, position, high, low } = addend.short()
     proof short_value(addend)
-    if total.edit_run(position - 1, 2, (edit run) => add_pair(edit run, sign * low, sign * high)) {
-      return
-    }
+    is_added =
+      total.edit_run(position - 1, 2, (edit run) => add_to_pair(edit run, sign * low, sign * high))
+    if is_added { return }
   }
 
-  add_any(edit total, addend, budget)
+  add_by_later_routes(edit total, addend, budget)
 }
 
-fn add_any(edit total: Packed, addend: Packed, budget: Size) {
+// Routes 2 to 4 are kept out of line, so that only the first is copied into each caller.
+fn add_by_later_routes(edit total: Packed, addend: Packed, budget: Size) {
   claim if succeeds { total.value() == (old total).value() + addend.value() }
   claim if succeeds { total.block_count() <= budget } else { total == old total }
   claim if fails refusal {
@@ -39,10 +55,10 @@ fn add_any(edit total: Packed, addend: Packed, budget: Size) {
   }
 
   addend.with_blocks(blocks => {
-    if blocks.first() is some(bottom)
-        and total.block_count() <= budget
-        and total.edit_run(bottom.position, blocks.size, (edit run) => add_run(edit run, blocks)) {
-      return
+    if blocks.first() is some(bottom) and total.block_count() <= budget {
+      is_added =
+        total.edit_run(bottom.position, blocks.size, (edit run) => add_to_run(edit run, blocks))
+      if is_added { return }
     }
 
     total.edit_blocks((edit list) => merge_into(edit list, blocks, budget))
@@ -53,7 +69,7 @@ fn add_any(edit total: Packed, addend: Packed, budget: Size) {
 inline fn is_ordinary(digits: Int) -> Bool { digits != 0 and -half < digits < half }
 
 // Adds to two neighboring blocks. Returns false, and leaves them, unless only their digits change.
-inline fn add_pair(edit run: [Block], low: Int, high: Int) -> Bool {
+inline fn add_to_pair(edit run: [Block], low: Int, high: Int) -> Bool {
   require run.size == 2
   proved require run[1].position == run[0].position + 1
 
@@ -71,8 +87,8 @@ inline fn add_pair(edit run: [Block], low: Int, high: Int) -> Bool {
   true
 }
 
-// Like `add_pair`, for any number of blocks. The first pass only checks, and the second writes.
-fn add_run(edit run: [Block], addend: [Block]) -> Bool {
+// Like `add_to_pair`, for any number of blocks. The first pass only checks, and the second writes.
+fn add_to_run(edit run: [Block], addend: [Block]) -> Bool {
   require run.size == addend.size, run.size > 0
   proved require every i in 0..run.size { run[i].position == run[0].position + i }
 
