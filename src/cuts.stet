@@ -12,15 +12,15 @@ part proofs/cuts
 // Any precision cuts within this many positions of the point, though that may be far out of range.
 pub const max_cut = 8 * max_position
 
-// Drops the lowest `places` digits at a position, and all the positions below it. Its power of ten
+// Drops the lowest digits at a position, and all the positions below it. Its power of ten
 // might not fit in an Int.
 pub data Cut {
   position: Int where -max_cut <= it <= max_cut,
-  places: Int where 1 <= it <= digits_per_block,
+  dropped_digits: Int where 1 <= it <= digits_per_block,
 }
 
 // The power of ten of the last digit that's kept.
-pub spec fn Cut.exponent(self) -> Int { @position * digits_per_block + @places }
+pub spec fn Cut.exponent(self) -> Int { @position * digits_per_block + @dropped_digits }
 
 // Drops the digit for 10^exponent, and all those below it.
 pub inline fn Cut.at(exponent: Int) -> Cut {
@@ -28,7 +28,7 @@ pub inline fn Cut.at(exponent: Int) -> Cut {
 
   Cut {
     position: exponent.floor_div(digits_per_block),
-    places: exponent.floor_mod(digits_per_block) + 1,
+    dropped_digits: exponent.floor_mod(digits_per_block) + 1,
   }
 }
 
@@ -59,16 +59,16 @@ pub data Parts {
 }
 
 // Returns what takes the column's place, once its lowest digits and all later ones are rounded off.
-pub inline fn round_column(parts: Parts, places: Int, rounding: Round) -> Column {
-  require 1 <= places <= digits_per_block
+pub inline fn round_column(parts: Parts, dropped_digits: Int, rounding: Round) -> Column {
+  require 1 <= dropped_digits <= digits_per_block
 
-  claim result == rounded_column(parts, places, rounding)
+  claim result == rounded_column(parts, dropped_digits, rounding)
 
   // The work is on the magnitude, which the later digits borrow from if they have the other sign.
   Parts { sign, is_under_odd, later_sign, .. } = parts
   column = sign * parts.column - Int(later_sign == -sign)
-  proof powers.table_is_right(places)
-  unit = powers_of_ten[places]
+  proof powers.table_is_right(dropped_digits)
+  unit = powers_of_ten[dropped_digits]
   dropped = column.floor_mod(unit)
   kept = column - dropped
   if dropped == 0 and later_sign == 0 { return parts.column }

@@ -1,7 +1,7 @@
 // Checks the divisor of a quotient or a remainder, and writes out its digits.
 import big { Integer }
 import ./blocks { Block, base, digits_per_block, is_canonical, value_of, weight }
-import ./exponents { digit_count, lowest_exponent }
+import ./exponents { lowest_exponent, significant_digit_count }
 import ./multiples { big_coefficient }
 import ./packed { Packed }
 import ./powers { powers_of_ten }
@@ -16,7 +16,9 @@ pub inline fn check(divisor: Packed, max_digits: Size) {
   if divisor.is_zero() { fail Refusal.division_by_zero }
   proof if divisor.is_short() { short_has_few_digits(divisor) }
   if divisor.is_short() and max_digits >= 2 * digits_per_block { return }
-  if divisor.with_blocks(digit_count) > max_digits { fail Refusal.long_divisor(max_digits) }
+  if divisor.with_blocks(significant_digit_count) > max_digits {
+    fail Refusal.long_divisor(max_digits)
+  }
 }
 
 // A divisor's magnitude, as a whole number of units of its lowest block's position.
@@ -32,7 +34,7 @@ pub fn modulus_of(divisor: [Block]) -> Integer {
   exponent = lowest_exponent(divisor)
   zeros = exponent - divisor[0].position * digits_per_block
   proof {
-    _ = digit_count(divisor)
+    _ = significant_digit_count(divisor)
     multiples.is_whole_number_of_units(divisor, exponent)
     powers.table_is_right(zeros)
     tens.weight_is_ten_to(divisor[0].position)

@@ -2,7 +2,7 @@
 import ./blocks { Block, base, digits_per_block, is_canonical, sign_of, value_of, weight }
 import ./lemmas
 import ./powers { trailing_zeros }
-import ./specs/divisibility { quotient }
+import ./specs/divisibility { exact_quotient }
 import ./specs/tens { first_exponent, last_exponent, significant_digits }
 
 // The power of ten of the first digit that isn't 0.
@@ -41,7 +41,7 @@ pub fn lowest_exponent(blocks: [Block]) -> Int {
 }
 
 // How many digits there are from the first that isn't 0 to the last, with the gaps filled in.
-pub fn digit_count(blocks: [Block]) -> Int {
+pub fn significant_digit_count(blocks: [Block]) -> Int {
   proved require is_canonical(blocks)
 
   claim result == significant_digits(value_of(blocks))
@@ -77,7 +77,7 @@ pub proof fn ends_with(blocks: [Block], zeros: Int) {
   Block { position, digits } = blocks[0]
   lemmas.top_decides(blocks, [])
   divisibility.upper_blocks_are_whole(blocks, 1, position + 1)
-  column = digits + base * quotient(value_of(blocks[1..]), weight(position + 1))
+  column = digits + base * exact_quotient(value_of(blocks[1..]), weight(position + 1))
   tens.weight_is_ten_to(position)
   tens.tens_apart(position * digits_per_block, exponent)
   tens.last_exponent_reaches(value_of(blocks), exponent)

@@ -7,12 +7,12 @@ import ./blocks {
   Block, Digits, base, digits_per_block, half, is_canonical, max_position, next_weight, value_of,
   weight,
 }
-import ./exponents { digit_count, lowest_exponent }
+import ./exponents { lowest_exponent, significant_digit_count }
 import ./lemmas
 import ./packed { Packed, Short }
 import ./powers { divide, powers_of_ten }
 import ./refusal { Refusal }
-import ./specs/divisibility { divides, quotient }
+import ./specs/divisibility { divides, exact_quotient }
 import ./specs/tens { last_exponent, significant_digits, ten_to }
 
 part proofs/multiples
@@ -114,7 +114,7 @@ fn divides_any(divisor: [Block], value: [Block], max_digits: Size) -> Bool {
 
   proof lemmas.top_decides(value, [])
   proof divisibility.divides_nothing_smaller(0, value_of(value))
-  divisor_digits = digit_count(divisor)
+  divisor_digits = significant_digit_count(divisor)
   if divisor_digits > max_digits { fail Refusal.long_divisor(max_digits) }
   if value.is_empty() { return true }
   if divisor.is_empty() { return false }

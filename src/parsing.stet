@@ -142,15 +142,16 @@ pub fn parse_sum(text: Str, budget: Size) -> List<Block> {
   var sign: Sign = 1
   loop {
     invariant scanner.bytes == text.bytes
-    invariant read_sum(text.bytes) == sum_from(text.bytes, scanner.at, sign, total_of(columns))
+    invariant read_sum(text.bytes)
+      == sum_from(text.bytes, scanner.at, sign, total_of_columns(columns))
     decreases text.size - scanner.at
 
-    spec earlier = total_of(columns)
+    spec earlier = total_of_columns(columns)
     proof unfold sum_from(text.bytes, scanner.at, sign, earlier)
     numeral = scanner.numeral()
     (low, high) = numeral.positions()
     for position in low..high + 1 {
-      invariant total_of(columns) + sign * numeral.value_from(position)
+      invariant total_of_columns(columns) + sign * numeral.value_from(position)
         == earlier + sign * numeral.value()
 
       columns.push((position, sign * numeral.sign * numeral.digits_at(position)))
@@ -160,11 +161,11 @@ pub fn parse_sum(text: Str, budget: Size) -> List<Block> {
     sign = scanner.operator()
   }
 
-  spec exact = total_of(columns)
+  spec exact = total_of_columns(columns)
   columns.sort_by_int(((position, _)) => position)
   var builder = WideBuilder.new(budget, columns.size, proof_only(Amount { value: exact }))
   for i, (position, column) in columns {
-    invariant builder.is_for(exact, budget) and builder.rest() == total_of(columns[i..])
+    invariant builder.is_for(exact, budget) and builder.rest() == total_of_columns(columns[i..])
     invariant builder.position <= if i < columns.size { columns[i].0 } else { max_column_position }
     invariant magnitude(builder.pending) <= max_carry + i * base
 

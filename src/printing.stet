@@ -9,8 +9,8 @@ import ./lemmas
 import ./packed { Packed }
 import ./powers { digit_count, powers_of_ten }
 import ./specs/notation {
-  digits_of, fits_places, fixed_numeral_of, later_terms, numeral_of, plainly, run_start, sum_of,
-  whole_digits, with_point,
+  digits_of, exact_text_of, fits_places, fixed_numeral_of, later_terms, numeral_of, plainly,
+  run_start, whole_digits, with_point,
 }
 import ./specs/tens { are_digits, first_exponent, spelled }
 import ./words { store_digits }
@@ -29,13 +29,13 @@ pub const min_short_exponent = -13
 const max_run_overhead = 3 + 1 + 21
 
 pub fn exact_text(value: Packed) -> Text {
-  claim result.bytes == sum_of(value.listed())
+  claim result.bytes == exact_text_of(value.listed())
 
   proof packed.is_well_listed(value)
   if value.is_short() and not value.is_zero() {
     proof packed.short_value(value)
     leading = Leading.of_short(value.short())
-    prove sum_of(value.listed()) == numeral_of(value.value()) by { unfold later_terms([]) }
+    prove exact_text_of(value.listed()) == numeral_of(value.value()) by { unfold later_terms([]) }
     if leading.is_exact { return short_numeral(leading) }
   }
 
@@ -144,7 +144,7 @@ inline fn lay_out(leading: Leading, shown: Int) -> Layout {
 fn runs_text(blocks: [Block]) -> Text {
   proved require is_canonical(blocks)
 
-  claim result.bytes == sum_of(blocks)
+  claim result.bytes == exact_text_of(blocks)
 
   proof unfold later_terms([])
   proof unfold numeral_of(0)
@@ -159,7 +159,7 @@ fn runs_text(blocks: [Block]) -> Text {
     invariant if end == blocks.size {
       out.is_empty()
     } else {
-      out + later_terms(blocks[..end]) == sum_of(blocks)
+      out + later_terms(blocks[..end]) == exact_text_of(blocks)
     }
 
     if start > 0 and blocks[start - 1].position + 1 == blocks[start].position { continue }

@@ -368,7 +368,7 @@ fn Window.empty_into(edit self, edit builder: WideBuilder) {
 
     at = @used.trailing_zeros()
     proof {
-      columns_are_whole(@columns, @start, @start + at)
+      window_is_whole(@columns, @start, @start + at)
       divisibility.is_whole_lower(later, @start + window_width, @start + at)
       divisibility.divides_sum(weight(@start + at), later, @value())
       column_changes(@columns, @start, at, 0)

@@ -173,13 +173,13 @@ fn long_quotient(
     pending_is_small(divider)
     parity_of_terms(terms, cut.position)
     next_weight(cut.position)
-    higher = divisibility.quotient(total_of(terms), weight(cut.position + 1))
+    higher = divisibility.exact_quotient(total_of(terms), weight(cut.position + 1))
     prove total - (higher * base + parts.column) * (modulus * weight(cut.position))
       == divider.pending()
     rounds_column(total, modulus, cut, rounding, higher, parts)
   }
 
-  joined(cut.position, round_column(parts, cut.places, rounding), terms, budget)
+  column_under_terms(cut.position, round_column(parts, cut.dropped_digits, rounding), terms, budget)
 }
 
 // Whether the digits are odd at a position that no term is below.
@@ -188,7 +188,7 @@ fn is_odd_at(terms: [Term], position: Int) -> Bool {
 }
 
 // Puts a column under some terms, which are in falling order.
-fn joined(position: Int, column: Column, terms: [Term], budget: Size) -> List<Block> {
+fn column_under_terms(position: Int, column: Column, terms: [Term], budget: Size) -> List<Block> {
   proved require position.abs() <= max_cut and are_above(terms, position)
   spec exact = column * weight(position) + total_of(terms)
 

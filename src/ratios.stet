@@ -33,10 +33,11 @@ pub inline fn short_ratio(dividend: Short, divisor: Short, cut: Cut, rounding: R
         == rounded_at(dividend.value() * weight(0), divisor.value(), cut.exponent(), rounding)
   }
 
-  ((ours, our_position), (theirs, their_position)) = (magnitude(dividend), magnitude(divisor))
+  ((ours, our_position), (theirs, their_position)) =
+    (in_lowest_units(dividend), in_lowest_units(divisor))
   apart = our_position - their_position - cut.position
   if apart.abs() > 3 { return none }
-  shift = apart * digits_per_block - cut.places
+  shift = apart * digits_per_block - cut.dropped_digits
   (numerator, denominator) = (try scaled(ours, max(shift, 0)), try scaled(theirs, max(-shift, 0)))
 
   sign = dividend.sign * divisor.sign
@@ -45,9 +46,9 @@ pub inline fn short_ratio(dividend: Short, divisor: Short, cut: Cut, rounding: R
   // This is 0 if nothing is dropped, and 1, 2 or 3 as that's below, at or above a half.
   excess = Int(dropped > 0) + Int(2 *% dropped >= denominator) + Int(2 *% dropped > denominator)
   count = kept + Int(excess > most_dropped(rounding, sign < 0, kept & 1, 2))
-  (high, low) = split_digits(count, digits_per_block - cut.places)
+  (high, low) = split_digits(count, digits_per_block - cut.dropped_digits)
   proof {
-    powers.table_is_right(cut.places)
+    powers.table_is_right(cut.dropped_digits)
     counts_units(high, low, cut)
     rounds_scaled(
       dividend.sign, ours, our_position, divisor.sign, theirs, their_position, cut, rounding, kept,
@@ -56,11 +57,11 @@ pub inline fn short_ratio(dividend: Short, divisor: Short, cut: Cut, rounding: R
     prove count == kept + Int(goes_up(rounding, sign < 0, kept, 2 * dropped, 2 * denominator))
   }
 
-  Packed.of_magnitude(sign, cut.position + 1, high, low * powers_of_ten[cut.places])
+  Packed.of_magnitude(sign, cut.position + 1, high, low * powers_of_ten[cut.dropped_digits])
 }
 
 // Returns a short value's magnitude, in units of its lowest block's position, and that position.
-inline fn magnitude(value: Short) -> (i128, Int) {
+inline fn in_lowest_units(value: Short) -> (i128, Int) {
   proved require 0 < value.high <= half
 
   claim result.0 > 0 and result.1.abs() <= 9

@@ -74,11 +74,11 @@ fn long_remainder(dividend: [Block], divisor: [Block], budget: Size) -> List<Blo
     leaves(value_of(below), units, weight(bottom), modulus.value(), residue, upper.value())
   }
 
-  joined(below, upper, bottom, top, budget)
+  integer_above_blocks(below, upper, bottom, top, budget)
 }
 
 // Puts a whole number of the units at `bottom` above some blocks. It has no digits above `top`.
-fn joined(
+fn integer_above_blocks(
   below: [Block],
   take upper: Integer,
   bottom: Position,

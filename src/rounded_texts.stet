@@ -2,7 +2,7 @@
 // value's leading 18 digits. For the rest, its blocks are rounded and then written out.
 import ./blocks { Amount, Block, base, digits_per_block, is_canonical, max_position, value_of }
 import ./cuts { Cut, most_dropped }
-import ./exponents { digit_count, highest_exponent }
+import ./exponents { highest_exponent, significant_digit_count }
 import ./leading { Leading, has_first_exponent }
 import ./packed { Packed }
 import ./powers { powers_of_ten, split_digits }
@@ -161,7 +161,7 @@ fn text_of_any_length(blocks: [Block], digits: DigitCount, budget: Size, roundin
   claim if fails refusal { is_due_for_text(refusal, wanted, budget) }
 
   short = round_to_digits(blocks, digits, rounding)
-  if digit_count(short) > budget * digits_per_block { fail Refusal.over_budget(budget) }
+  if significant_digit_count(short) > budget * digits_per_block { fail Refusal.over_budget(budget) }
   proof notation.blocks_are_writable(short)
   printing.numeral(short)
 }
@@ -199,7 +199,7 @@ fn round_to_digits(blocks: [Block], digits: DigitCount, rounding: Round) -> List
     refusal is :out_of_range and is_due(refusal, wanted, no_budget)
   }
 
-  if digit_count(blocks) <= digits {
+  if significant_digit_count(blocks) <= digits {
     proof nothing_to_round(value_of(blocks), digits, rounding)
     return blocks
   }

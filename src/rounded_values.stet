@@ -9,7 +9,7 @@ import ./lemmas
 import ./packed { Packed, Short }
 import ./precision { Precision }
 import ./ratios { short_ratio }
-import ./specs/divisibility { quotient }
+import ./specs/divisibility { exact_quotient }
 import ./specs/needs { is_due }
 import ./specs/rounding { last_kept, rounded_at, rounded_ratio, scale_cancels }
 
@@ -76,15 +76,15 @@ pub fn round_off(blocks: [Block], cut: Cut, budget: Size, rounding: Round) -> Li
     splits_at(blocks, below.size, position)
     parity_above(above, position + 1)
     next_weight(position)
-    higher = quotient(value_of(above), weight(position + 1))
+    higher = exact_quotient(value_of(above), weight(position + 1))
     rounds_column(value_of(blocks), 1, cut, rounding, higher, parts)
   }
 
-  joined(position, round_column(parts, cut.places, rounding), above, budget)
+  column_under_blocks(position, round_column(parts, cut.dropped_digits, rounding), above, budget)
 }
 
 // Puts a column under some blocks.
-fn joined(position: Int, column: Column, above: [Block], budget: Size) -> List<Block> {
+fn column_under_blocks(position: Int, column: Column, above: [Block], budget: Size) -> List<Block> {
   proved require position.abs() <= max_cut
   proved require is_canonical(above) and (above.is_empty() or above[0].position > position)
   spec exact = column * weight(position) + value_of(above)

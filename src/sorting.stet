@@ -80,7 +80,7 @@ inline fn sort_by_high_bits<T>(edit items: [T], key: fn(T) -> Int, mask: Int) ->
   }
 
   // Each word has an item's index in its low bits, and as much of its key as fits above them.
-  var words = List.filled_by(items.size, i => word_of(key(items[i]), i, mask))
+  var words = List.filled_by(items.size, i => key_with_index(key(items[i]), i, mask))
   spec unsorted = words
   prove every i in 0..items.size {
     unsorted[i] & mask == i and unsorted[i] & ~mask == key(items[i]) & ~mask
@@ -107,7 +107,7 @@ inline fn sort_by_high_bits<T>(edit items: [T], key: fn(T) -> Int, mask: Int) ->
   is_tied
 }
 
-inline fn word_of(key: Int, index: Int, mask: Int) -> Int {
+inline fn key_with_index(key: Int, index: Int, mask: Int) -> Int {
   claim if is_mask(mask) and 0 <= index <= mask {
     result & mask == index and result & ~mask == key & ~mask
   }

@@ -38,7 +38,7 @@ fn expect_same_reading(text: Str, budget: Size) {
 
 fn plain_rounded_text(blocks: [Block], digits: Int, budget: Size, mode: Round) -> Text {
   rounded = rounding.round_to_digits(blocks, digits, mode)
-  if exponents.digit_count(rounded) > budget * 18 { fail Refusal.over_budget(budget) }
+  if exponents.significant_digit_count(rounded) > budget * 18 { fail Refusal.over_budget(budget) }
   printing.numeral(rounded)
 }
 

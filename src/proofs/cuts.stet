@@ -1,11 +1,11 @@
 // Lemmas for cuts.stet. None of this is compiled.
 part of cuts
 
-pub spec fn rounded_column(parts: Parts, places: Int, rounding: Round) -> Int {
+pub spec fn rounded_column(parts: Parts, dropped_digits: Int, rounding: Round) -> Int {
   opaque
 
   column = parts.sign * parts.column - Int(parts.later_sign == -parts.sign)
-  unit = pow10(places)
+  unit = pow10(dropped_digits)
   dropped = column.floor_mod(unit)
   count = (column - dropped) / unit + Int(unit == base and parts.is_under_odd)
   excess = 2 * dropped + Int(parts.later_sign != 0)
@@ -29,15 +29,15 @@ pub proof fn rounds_column(
   require parts.sign == numerator.sign(), parts.is_under_odd == (higher % 2 != 0)
 
   claim rounded_at(numerator, denominator, cut.exponent(), rounding)
-    == (higher * base + rounded_column(parts, cut.places, rounding)) * weight(cut.position)
+    == (higher * base + rounded_column(parts, cut.dropped_digits, rounding)) * weight(cut.position)
 
-  Cut { position, places } = cut
-  (sign, unit) = (parts.sign, pow10(places))
+  Cut { position, dropped_digits } = cut
+  (sign, unit) = (parts.sign, pow10(dropped_digits))
   column = sign * parts.column - Int(parts.later_sign == -sign)
   later = sign * rest + if parts.later_sign == -sign { step } else { 0 }
   dropped = column.floor_mod(unit)
-  count = sign * higher * pow10(digits_per_block - places) + (column - dropped) / unit
-  units_kept(sign * higher, column, places)
+  count = sign * higher * pow10(digits_per_block - dropped_digits) + (column - dropped) / unit
+  units_kept(sign * higher, column, dropped_digits)
   tens.weight_is_ten_to(position)
   tens.tens_apart(position * digits_per_block, cut.exponent())
   rounds_by_parts(
@@ -54,23 +54,23 @@ pub proof fn rounds_column(
   is_raised = goes_up(rounding, sign < 0, count, 2 * dropped + Int(later > 0), 2 * unit)
   prove (count % 2 != 0)
     == (((column - dropped) / unit + Int(unit == base and parts.is_under_odd)) % 2 != 0)
-  prove rounded_column(parts, places, rounding)
+  prove rounded_column(parts, dropped_digits, rounding)
       == sign * (column - dropped + if is_raised { unit } else { 0 }) by {
-    unfold rounded_column(parts, places, rounding)
+    unfold rounded_column(parts, dropped_digits, rounding)
   }
 
   prove sign * (count + Int(is_raised)) * unit
-    == higher * base + rounded_column(parts, places, rounding)
+    == higher * base + rounded_column(parts, dropped_digits, rounding)
 }
 
-proof fn units_kept(higher: Int, column: Int, places: Int) {
-  require 1 <= places <= digits_per_block, column.abs() < base
+proof fn units_kept(higher: Int, column: Int, dropped_digits: Int) {
+  require 1 <= dropped_digits <= digits_per_block, column.abs() < base
 
-  spec (unit, per_block) = (pow10(places), pow10(digits_per_block - places))
+  spec (unit, per_block) = (pow10(dropped_digits), pow10(digits_per_block - dropped_digits))
   spec kept = column - column.floor_mod(unit)
   claim (higher * per_block + kept / unit) * unit == higher * base + kept
   claim unit % 2 == 0 and if unit == base { per_block == 1 } else { (higher * per_block) % 2 == 0 }
   claim -base <= kept <= base - unit
 
-  cases places
+  cases dropped_digits
 }

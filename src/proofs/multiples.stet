@@ -8,7 +8,7 @@ pub spec fn is_remainder(remainder: Int, number: Int, modulus: Int) -> Bool {
     if modulus > 0 {
       divisibility.divides_product(modulus, number.floor_div(modulus))
       prove divides(modulus, number - remainder)
-        == (quotient(number - remainder, modulus) * modulus == number - remainder)
+        == (exact_quotient(number - remainder, modulus) * modulus == number - remainder)
     }
   }
 

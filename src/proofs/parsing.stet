@@ -96,14 +96,14 @@ proof fn digits_from_are_whole(digits: [u8], exponent: Int, position: Int) {
   }
 }
 
-spec fn total_of(columns: [(ColumnPosition, Column)]) -> Int {
+spec fn total_of_columns(columns: [(ColumnPosition, Column)]) -> Int {
   columns.sum(column => column.1 * weight(column.0))
 }
 
 proof fn columns_are_whole(columns: [(ColumnPosition, Column)], lowest: ColumnPosition) {
   require every column in columns { column.0 >= lowest }
   decreases columns.size
-  claim is_whole_at(total_of(columns), lowest)
+  claim is_whole_at(total_of_columns(columns), lowest)
 
   if columns.last() is some(last) {
     earlier = columns[..columns.size - 1]

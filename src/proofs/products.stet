@@ -142,7 +142,7 @@ proof fn column_changes(columns: [i128], start: Int, at: Int, column: i128) {
   }
 }
 
-proof fn columns_are_whole(columns: [i128], start: Int, lowest: Int) {
+proof fn window_is_whole(columns: [i128], start: Int, lowest: Int) {
   require every at, column in columns { column == 0 or start + at >= lowest },
     lowest >= Int.min_value()
   decreases columns.size
@@ -150,7 +150,7 @@ proof fn columns_are_whole(columns: [i128], start: Int, lowest: Int) {
 
   if columns.last() is some(top) {
     (lower, at) = (columns[..columns.size - 1], start + columns.size - 1)
-    columns_are_whole(lower, start, lowest)
+    window_is_whole(lower, start, lowest)
     if top != 0 { divisibility.digits_are_whole(top, at, lowest) }
   }
 }

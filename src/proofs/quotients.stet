@@ -88,7 +88,7 @@ proof fn terms_are_whole(terms: [Term], position: Int) {
 proof fn parity_of_terms(terms: [Term], position: Int) {
   require are_above(terms, position), position.abs() <= max_cut
 
-  spec count = divisibility.quotient(total_of(terms), weight(position + 1))
+  spec count = divisibility.exact_quotient(total_of(terms), weight(position + 1))
   spec has_term = terms.size > 0 and terms[terms.size - 1].position == position + 1
   claim count * weight(position + 1) == total_of(terms)
   claim (count % 2 != 0) == (has_term and terms[terms.size - 1].column % 2 != 0)
@@ -96,7 +96,7 @@ proof fn parity_of_terms(terms: [Term], position: Int) {
   higher = terms[..terms.size - Int(has_term)]
   here = if has_term { terms[terms.size - 1].column } else { 0 }
   terms_are_whole(higher, position + 1)
-  prove count == here + base * divisibility.quotient(total_of(higher), weight(position + 2))
+  prove count == here + base * divisibility.exact_quotient(total_of(higher), weight(position + 2))
 }
 
 // Neither the later terms nor rounding can cancel a term that's well above the cut. So the result

@@ -36,12 +36,12 @@ proof fn estimate_is_close(numerator: Int, denominator: Int, shift: Int, ours: I
 
 // A count of the last kept digit's units, as two blocks.
 proof fn counts_units(high: Int, low: Int, cut: Cut) {
-  require 0 <= low < pow10(digits_per_block - cut.places)
-  claim 0 <= low * pow10(cut.places) < base
-  claim (high * pow10(digits_per_block - cut.places) + low) * ten_to(cut.exponent())
-    == high * weight(cut.position + 1) + low * pow10(cut.places) * weight(cut.position)
+  require 0 <= low < pow10(digits_per_block - cut.dropped_digits)
+  claim 0 <= low * pow10(cut.dropped_digits) < base
+  claim (high * pow10(digits_per_block - cut.dropped_digits) + low) * ten_to(cut.exponent())
+    == high * weight(cut.position + 1) + low * pow10(cut.dropped_digits) * weight(cut.position)
 
-  prove pow10(digits_per_block - cut.places) * pow10(cut.places) == base
+  prove pow10(digits_per_block - cut.dropped_digits) * pow10(cut.dropped_digits) == base
 
   tens.weight_is_ten_to(cut.position)
   tens.tens_apart(cut.position * digits_per_block, cut.exponent())
@@ -60,7 +60,8 @@ proof fn rounds_scaled(
   kept: Int,
   dropped: Int,
 ) {
-  spec shift = (our_position - their_position - cut.position) * digits_per_block - cut.places
+  spec shift =
+    (our_position - their_position - cut.position) * digits_per_block - cut.dropped_digits
   spec unit = theirs * pow10(max(-shift, 0))
 
   require ours > 0, theirs > 0, our_position.abs() <= 9, their_position.abs() <= 9

@@ -17,7 +17,7 @@ proof fn parity_above(blocks: [Block], position: Int) {
     position >= Int.min_value(),
     blocks.size == 0 or blocks[0].position >= position
 
-  spec count = quotient(value_of(blocks), weight(position))
+  spec count = exact_quotient(value_of(blocks), weight(position))
   spec has_block = blocks.size > 0 and blocks[0].position == position
   claim count * weight(position) == value_of(blocks)
   claim (count % 2 != 0) == (has_block and blocks[0].digits % 2 != 0)
@@ -28,5 +28,5 @@ proof fn parity_above(blocks: [Block], position: Int) {
   next_weight(position)
   here = if has_block { blocks[0].digits } else { 0 }
   prove value_of(blocks[..start]) == here * weight(position)
-  prove count == here + base * quotient(value_of(blocks[start..]), weight(position + 1))
+  prove count == here + base * exact_quotient(value_of(blocks[start..]), weight(position + 1))
 }

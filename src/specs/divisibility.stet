@@ -18,7 +18,7 @@ pub proof fn divides_zero(divisor: Int) {
   claim divides(divisor, 0)
 }
 
-pub spec fn quotient(number: Int, divisor: Int) -> Int {
+pub spec fn exact_quotient(number: Int, divisor: Int) -> Int {
   opaque
 
   claim divides(divisor, number) == (result * divisor == number)
@@ -53,7 +53,7 @@ pub proof fn is_whole_lower(value: Int, position: Int, lower: Int) {
   require is_whole_at(value, position), Int.min_value() <= lower <= position
   claim is_whole_at(value, lower)
 
-  digits_are_whole(quotient(value, weight(position)), position, lower)
+  digits_are_whole(exact_quotient(value, weight(position)), position, lower)
 }
 
 pub proof fn blocks_are_whole(blocks: [Block], position: Int) {

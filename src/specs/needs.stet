@@ -5,7 +5,7 @@ import ../blocks {
 }
 import ../lemmas { fits_on }
 import ../refusal { Refusal }
-import ./divisibility { divides, is_whole_at, quotient }
+import ./divisibility { divides, exact_quotient, is_whole_at }
 
 // Whether a refusal tells the truth about the value that a call would have given.
 pub spec fn is_due(refusal: Refusal, value: Int, budget: Int) -> Bool {
@@ -90,7 +90,8 @@ pub proof fn needs_next_block(
   claim if blocks.size >= budget { is_due(:over_budget(budget), value, budget) }
   claim if position.abs() > max_position { is_due(:out_of_range, value, budget) }
 
-  higher = quotient(value - value_of(blocks) - column * weight(position), weight(position + 1))
+  higher =
+    exact_quotient(value - value_of(blocks) - column * weight(position), weight(position + 1))
   amount = column + higher * base
   lower_positions(blocks, amount, position)
 }
@@ -154,7 +155,7 @@ pub proof fn needs_block_near(value: Int, whole: Int, position: Int) {
   needed_at(value, position)
   amount_is_close(value, position - 1)
   next_weight(position - 1)
-  apart = amount_from(value, position + 1) - quotient(whole, weight(position + 1))
+  apart = amount_from(value, position + 1) - exact_quotient(whole, weight(position + 1))
   prove apart == 0 or (apart * weight(position + 1)).abs() >= weight(position + 1)
 }
 
@@ -184,7 +185,7 @@ pub proof fn needs_lower_blocks(blocks: [Block], above: Int) {
   claim positions_of(value_of(blocks) + above) == positions_in(blocks) + positions_of(above)
 
   top = blocks[blocks.size - 1]
-  amount = quotient(above, step_above(top)) * if top.digits.abs() == half { 2 } else { 1 }
+  amount = exact_quotient(above, step_above(top)) * if top.digits.abs() == half { 2 } else { 1 }
   lower_positions(blocks, amount, top.position + 1)
   lower_positions([], amount, top.position + 1)
 }

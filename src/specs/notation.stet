@@ -320,7 +320,7 @@ proof fn reads_parts(
 }
 
 // A numeral for each run of neighboring blocks, with " + " or " - " in place of each gap.
-pub spec fn sum_of(blocks: [Block]) -> [u8] {
+pub spec fn exact_text_of(blocks: [Block]) -> [u8] {
   start = run_start(blocks, blocks.size - 1)
   numeral_of(value_of(blocks[start..])) + later_terms(blocks[..start])
 }
@@ -354,12 +354,12 @@ pub const max_bytes_per_block = digits_per_block + 3 + 23
 
 pub proof fn sum_is_right(blocks: [Block]) {
   require is_canonical(blocks)
-  claim read_sum(sum_of(blocks)) == :number(value_of(blocks))
-  claim sum_of(blocks).size <= max(blocks.size, 1) * max_bytes_per_block
+  claim read_sum(exact_text_of(blocks)) == :number(value_of(blocks))
+  claim exact_text_of(blocks).size <= max(blocks.size, 1) * max_bytes_per_block
 
   start = run_start(blocks, blocks.size - 1)
   top_run(blocks)
-  terms_read_back(sum_of(blocks), 0, 1, 0, value_of(blocks[start..]), blocks[..start])
+  terms_read_back(exact_text_of(blocks), 0, 1, 0, value_of(blocks[start..]), blocks[..start])
 }
 
 proof fn top_run(blocks: [Block]) {

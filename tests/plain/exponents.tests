@@ -21,7 +21,7 @@ pub fn lowest_exponent(blocks: [Block]) -> Int {
 }
 
 // How many digits there are from the first that isn't 0 to the last, with the gaps filled in.
-pub fn digit_count(blocks: [Block]) -> Int {
+pub fn significant_digit_count(blocks: [Block]) -> Int {
   if blocks.is_empty() { 0 } else { highest_exponent(blocks) - lowest_exponent(blocks) + 1 }
 }
 

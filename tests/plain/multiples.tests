@@ -4,11 +4,11 @@
 // number that doesn't end in 0.
 import big { Integer, Nat }
 import /src/blocks { Block, digits_per_block }
-import ./exponents { digit_count, lowest_exponent }
+import ./exponents { lowest_exponent, significant_digit_count }
 import /src/refusal { Refusal }
 
 pub fn is_multiple(value: [Block], divisor: [Block], max_digits: Size) -> Bool {
-  divisor_digits = digit_count(divisor)
+  divisor_digits = significant_digit_count(divisor)
   if divisor_digits > max_digits { fail Refusal.long_divisor(max_digits) }
   if value.is_empty() { return true }
   if divisor.is_empty() { return false }

@@ -1,12 +1,12 @@
 // Rounds a value to significant digits, in time that depends only on how many blocks it has.
 import big
 import /src/blocks { Block, Builder, base, digits_per_block, sign_of }
-import ./exponents { digit_count, highest_exponent }
+import ./exponents { highest_exponent, significant_digit_count }
 
 pub fn round_to_digits(blocks: [Block], digits: Int, rounding: Round) -> List<Block> {
   require digits >= 1
 
-  if digit_count(blocks) <= digits { return blocks }
+  if significant_digit_count(blocks) <= digits { return blocks }
   round_off(blocks, highest_exponent(blocks) - digits, rounding)
 }
 
