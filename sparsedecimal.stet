@@ -7,6 +7,7 @@
 pub module
 
 import ./src/blocks { Amount, Builder, base, next_weight, weight }
+import ./src/divisors
 import ./src/multiples
 import ./src/packed { Packed }
 import ./src/parsing
@@ -251,7 +252,7 @@ pub fn SparseDecimal.remainder(
   claim if succeeds { result.value() == @value() % divisor.value() }
   claim if succeeds { result.block_count() <= budget }
   claim if fails refusal and fault is none { is_due(refusal, @value() % divisor.value(), budget) }
-  claim never panics except [multiples.divisor_is_terabytes_long, "deep recursion"]
+  claim never panics except [divisors.divisor_is_terabytes_long, "deep recursion"]
   claim terminates
 
   SparseDecimal { packed: remainders.remainder(@packed, divisor.packed, budget, max_digits) }
@@ -267,7 +268,7 @@ pub fn SparseDecimal.is_multiple_of(self, divisor: SparseDecimal, max_digits: Si
   claim if succeeds { result == divides(divisor.value(), @value()) }
   claim fails == (significant_digits(divisor.value()) > max_digits)
   claim if fails refusal { refusal == :long_divisor(max_digits) }
-  claim never panics except [multiples.divisor_is_terabytes_long, "deep recursion"]
+  claim never panics except [divisors.divisor_is_terabytes_long, "deep recursion"]
   claim terminates
 
   multiples.is_multiple(@packed, divisor.packed, max_digits)

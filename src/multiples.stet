@@ -2,27 +2,24 @@
 //
 // A divisor is taken as `modulus * 10^exponent`. The value is a multiple if it's a whole number of
 // units of 10^exponent, and the modulus divides that number.
-import big { Integer, Nat }
 import ./blocks {
-  Block, Digits, base, digits_per_block, half, is_canonical, max_position, next_weight, value_of,
-  weight,
+  Block, base, digits_per_block, half, is_canonical, max_position, next_weight, value_of, weight,
 }
-import ./exponents { lowest_exponent, significant_digit_count }
+import ./divisors {
+  Exponent, big_coefficient, big_remainder, checked_length, has_whole_units, is_remainder,
+  is_whole_number_of_units, same_remainder, units_add_up, units_from, units_step, whole_units_reach,
+}
+import ./exponents { lowest_exponent }
 import ./lemmas
 import ./packed { Packed, Short }
 import ./powers { divide, powers_of_ten }
-import ./refusal { Refusal }
-import ./specs/divisibility { divides, exact_quotient }
+import ./specs/divisibility { divides }
 import ./specs/tens { last_exponent, significant_digits, ten_to }
 
 part proofs/multiples
 
 // With a larger `high`, two blocks might not fit in an Int.
 const max_word_high = 8
-
-const max_exponent = (max_position + 1) * digits_per_block
-
-type Exponent = Int where -max_exponent <= it <= max_exponent
 
 pub fn is_multiple(value: Packed, divisor: Packed, max_digits: Size) -> Bool {
   claim if succeeds { result == divides(divisor.value(), value.value()) }
@@ -114,8 +111,7 @@ fn divides_any(divisor: [Block], value: [Block], max_digits: Size) -> Bool {
 
   proof lemmas.top_decides(value, [])
   proof divisibility.divides_nothing_smaller(0, value_of(value))
-  divisor_digits = significant_digit_count(divisor)
-  if divisor_digits > max_digits { fail Refusal.long_divisor(max_digits) }
+  divisor_digits = checked_length(divisor, max_digits)
   if value.is_empty() { return true }
   if divisor.is_empty() { return false }
 
@@ -140,26 +136,6 @@ inline fn is_whole(blocks: [Block], exponent: Exponent) -> Bool {
 
   cut = exponent - blocks[0].position * digits_per_block
   cut <= 0 or (cut < digits_per_block and blocks[0].digits % powers_of_ten[cut] == 0)
-}
-
-// Returns `(digits, shift)` for a block of a whole number of units of 10^exponent. Starting from 0
-// at the highest block, setting `total` to `(total + digits) * 10^shift` at each gives that number.
-inline fn units_step(blocks: [Block], exponent: Exponent, i: Int) -> (Digits, Int) {
-  require 0 <= i < blocks.size
-  proved require is_canonical(blocks) and has_whole_units(blocks, exponent)
-
-  claim 0 <= result.1 <= blocks[i].position * digits_per_block - exponent or result.1 == 0
-  claim units_from(blocks, exponent, i)
-    == (units_from(blocks, exponent, i + 1) + result.0) * pow10(result.1)
-
-  start = blocks[i].position * digits_per_block
-  if i > 0 {
-    return (blocks[i].digits, start - max(blocks[i - 1].position * digits_per_block, exponent))
-  }
-
-  if start >= exponent { return (blocks[0].digits, start - exponent) }
-  proof powers.table_is_right(exponent - start)
-  (blocks[0].digits / powers_of_ten[exponent - start], 0)
 }
 
 // The magnitude of a value in units of 10^exponent, which has to have at most 18 digits.
@@ -257,79 +233,3 @@ inline fn multiply_mod(remainder: Int, factor: Int, modulus: Int) -> Int {
   (a, b) = (u64(remainder), u64(factor))
   Int(a.mul_high(b).div_wide(a *% b, u64(modulus)).1)
 }
-
-pub fn big_coefficient(blocks: [Block], exponent: Exponent) -> Integer {
-  proved require is_canonical(blocks) and has_whole_units(blocks, exponent)
-  proved require blocks.size > 0
-    and blocks[blocks.size - 1].position * digits_per_block - exponent <= 1 << 56
-
-  claim result.value() == units_from(blocks, exponent, 0).abs()
-
-  proof lemmas.each_follows_all_below(blocks)
-  var total = Integer.from_int(0)
-  for i in reverse 0..blocks.size {
-    invariant total.value() == units_from(blocks, exponent, i)
-
-    (digits, shift) = units_step(blocks, exponent, i)
-    proof big_power_is_pow10(shift)
-    total = total.add_int(digits).mul(Integer.from_int(10).pow(shift))
-  }
-
-  total.abs()
-}
-
-// What's left of a whole number of units of 10^exponent, from 0 up to the modulus.
-pub fn big_remainder(modulus: Integer, exponent: Exponent, value: [Block]) -> Integer {
-  proved require modulus.value() > 0 and is_canonical(value) and has_whole_units(value, exponent)
-
-  claim is_remainder(result.value(), units_from(value, exponent, 0), modulus.value())
-
-  var remainder = Integer.from_int(0)
-  for i in reverse 0..value.size {
-    invariant is_remainder(remainder.value(), units_from(value, exponent, i), modulus.value())
-
-    (digits, shift) = units_step(value, exponent, i)
-    proof same_remainder(
-      modulus.value(),
-      units_from(value, exponent, i + 1) + digits,
-      remainder.value() + digits,
-      pow10(shift),
-    )
-    remainder = big_shifted(remainder.add_int(digits), shift, modulus)
-  }
-
-  remainder
-}
-
-fn big_shifted(number: Integer, shift: Int, modulus: Integer) -> Integer {
-  require shift >= 0
-  proved require modulus.value() > 0
-
-  claim is_remainder(result.value(), number.value() * pow10(shift), modulus.value())
-
-  product = if shift <= digits_per_block {
-    proof powers.table_is_right(shift)
-    number.mul_int(powers_of_ten[shift])
-  } else {
-    power = big.pow_mod(Nat.from_u64(10), Nat.from_u64(u64(shift)), modulus.magnitude)
-      else divisor_is_terabytes_long()
-    proof {
-      big_power_is_pow10(shift)
-      divisibility.divides_product(modulus.value(), pow10(shift) / modulus.value())
-      divisibility.divides_multiple(modulus.value(), pow10(shift) - power.value(), number.value())
-    }
-
-    number.mul(power.to_integer())
-  }
-
-  division = product.div_rem_floor(modulus) else never
-  proof {
-    divisibility.divides_product(modulus.value(), division.quotient.value())
-    same_remainder(modulus.value(), number.value() * pow10(shift), product.value(), 1)
-  }
-
-  division.remainder
-}
-
-// Only a `max_digits` of over 2e13 lets such a divisor in, and it would first take 8 TB of memory.
-pub fn divisor_is_terabytes_long() -> never { panic("a divisor has more than 2^46 bits") }

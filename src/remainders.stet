@@ -4,9 +4,8 @@ import ./blocks {
   Amount, Block, Builder, Position, base, digits_per_block, is_canonical, next_weight, sign_of,
   value_of, weight,
 }
-import ./divisors { modulus_of }
+import ./divisors { big_remainder, is_remainder, modulus_of, units_from }
 import ./lemmas
-import ./multiples { big_remainder, is_remainder, units_from }
 import ./packed { Packed }
 import ./specs/divisibility
 import ./specs/needs { is_due }
@@ -15,19 +14,11 @@ import ./specs/tens
 
 pub fn remainder(dividend: Packed, divisor: Packed, budget: Size, max_digits: Size) -> Packed {
   spec fault = refusal_of(divisor.value(), max_digits)
+  spec wanted = dividend.value() % divisor.value()
 
-  claim if succeeds {
-    fault is none and result.value() == dividend.value() % divisor.value()
-  }
-
-  claim if succeeds { result.block_count() <= budget }
-  claim if fails refusal {
-    if fault is none {
-      is_due(refusal, dividend.value() % divisor.value(), budget)
-    } else {
-      fault == refusal
-    }
-  }
+  claim if fault is some(due) { fails refusal and refusal == due }
+  claim if succeeds { result.value() == wanted and result.block_count() <= budget }
+  claim if fails refusal and fault is none { is_due(refusal, wanted, budget) }
 
   divisors.check(divisor, max_digits)
   proof packed.is_well_listed(dividend)
@@ -67,7 +58,7 @@ fn long_remainder(dividend: [Block], divisor: [Block], budget: Size) -> List<Blo
     lemmas.lower_blocks_are_small(below, bottom, 0)
     lemmas.lower_blocks_are_small(divisor, top + 1, 0)
     divisibility.upper_blocks_are_whole(dividend, below.size, bottom)
-    multiples.units_add_up(dividend[below.size..], bottom * digits_per_block, 0)
+    divisors.units_add_up(dividend[below.size..], bottom * digits_per_block, 0)
     tens.weight_is_ten_to(bottom)
     units = units_from(dividend[below.size..], bottom * digits_per_block, 0)
     prove value_of(dividend) == value_of(below) + units * weight(bottom)
