@@ -1,12 +1,12 @@
-// Compares each call's answer or refusal with that of the version in plain/, which has no shortcuts
-// and works only on lists of blocks. Unlike the model, it can take huge exponents.
+// Compares each call's answer or refusal with that of the plain version, in plain/. It has no
+// shortcuts and works only on lists of blocks. Unlike the model, it can take huge exponents.
 import random
 import ../sparsedecimal { Refusal, SparseDecimal }
 import ../src/blocks { Block, negation, sign_of }
 import ../src/order
 import ../src/packed { Packed }
 import ../src/sums
-import ./model { ample, from_columns, random_column, random_value }
+import ./model { ample, from_columns, number, random_column, random_value, sum_of }
 import ./numerals { damaged_numeral, loosely_spaced_sum, random_numeral, random_sum, samples }
 import ./plain/exponents
 import ./plain/multiples
@@ -75,7 +75,7 @@ fn random_budget(edit rng: random.Rng) -> Size {
 fn random_operand(edit rng: random.Rng) -> SparseDecimal {
   if rng.below(6) == 0 { return random_value(edit rng, 3) }
   text = random_sum(edit rng, if rng.below(6) == 0 { 8 } else { 1 })
-  SparseDecimal.parse_sum(text, ample) catch :out_of_range { SparseDecimal.zero() }
+  sum_of(text) catch :out_of_range { SparseDecimal.zero() }
 }
 
 test "each sample reads and prints as in the plain version" {
@@ -83,16 +83,14 @@ test "each sample reads and prints as in the plain version" {
     for budget in 0..4 {
       expect_same_reading(text, budget)
       for digits in [1, 2, 15, 17, 18, 19, 36] {
-        for mode in Round.all {
-          expect_same_text(SparseDecimal.parse(text, ample), digits, budget, mode)
-        }
+        for mode in Round.all { expect_same_text(number(text), digits, budget, mode) }
       }
     }
   }
 }
 
 test "each pair of samples gives the plain version's answers" {
-  values = samples.map(text => SparseDecimal.parse(text, ample))
+  values = samples.map(text => number(text))
   for left in values {
     for right in values {
       for budget in 0..5 { expect_same_arithmetic(left, right, budget) }
@@ -165,7 +163,7 @@ test "a total with no gaps at its point goes as in the plain version" (seed: u64
 }
 
 test "sorting gives the plain comparison's order" (seed: u64) {
-  var rng = random.new(seed), values = samples.map(text => SparseDecimal.parse(text, ample))
+  var rng = random.new(seed), values = samples.map(text => number(text))
   for _ in 0..rng.below(60) {
     // A sum often differs from its larger term only in digits that the sort's key leaves out.
     other = if rng.below(2) == 0 { SparseDecimal.zero() } else { values[rng.below(values.size)] }

@@ -1,7 +1,7 @@
 import big { Integer }
 import random
 import ../sparsedecimal { SparseDecimal }
-import ./model { ample, expanded, number, plain_rounded, random_value, scale, sum_of, ten_to }
+import ./model { ample, expanded, model_rounded, number, random_value, scale, sum_of, ten_to }
 
 fn fixed(text: Str, places: Int, rounding: Round) -> Text {
   sum_of(text).fixed_text(places, 64, rounding)
@@ -68,9 +68,9 @@ test "a huge value, or a huge number of places, is refused" {
   expect fixed("5e1800000000000000017 + 0.5", 0, :down) fails :over_budget(64)
 }
 
-// Writes out every digit, as the ticket describes the text.
-fn plain_fixed(exact: Integer, places: Int, rounding: Round) -> Text {
-  wanted = plain_rounded(exact, ten_to(0), :places(places), rounding)
+// Writes out every digit, and then keeps the whole part and the places that were asked for.
+fn model_fixed_text(exact: Integer, places: Int, rounding: Round) -> Text {
+  wanted = model_rounded(exact, ten_to(0), :places(places), rounding)
   digits = wanted.abs().decimal().pad_start(scale + 1, '0')
   (whole, fraction) = (digits[..digits.size - scale], digits[digits.size - scale..])
   sign = if wanted.sign() < 0 { "-" } else { "" }
@@ -79,7 +79,7 @@ fn plain_fixed(exact: Integer, places: Int, rounding: Round) -> Text {
 
 // Expects the model's text from just the budget that its digits need, and a refusal from less.
 fn expect_model_text(value: SparseDecimal, places: Int, rounding: Round) {
-  wanted = plain_fixed(expanded(value), places, rounding)
+  wanted = model_fixed_text(expanded(value), places, rounding)
   needed = wanted.bytes.count(byte => byte.is_digit()).ceil_div(18)
   expect value.fixed_text(places, ample, rounding) == wanted
   expect value.fixed_text(places, needed, rounding) == wanted

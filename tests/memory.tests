@@ -3,7 +3,7 @@ import random
 import runtime
 import tasks
 import ../sparsedecimal { Precision, Refusal, SparseDecimal }
-import ./model { ample, from_columns, number, random_column }
+import ./model { ample, from_columns, number, random_column, sum_of }
 
 // The runtime counts memory a few KB at a time, so each measure is of this many values.
 const copies = 200
@@ -31,7 +31,7 @@ fn expect_compact(make: fn() -> SparseDecimal fails Refusal, room: Int = 16) {
 
 // Returns a value with this many blocks, which all have gaps between them.
 fn sparse(count: Int) -> SparseDecimal {
-  SparseDecimal.parse_sum(List.filled_by(count, i => "1e{i * 1_000_000}").join(" + "), ample)
+  sum_of(List.filled_by(count, i => "1e{i * 1_000_000}").join(" + "))
 }
 
 test "the tiny value that's left of a sum holds none of the huge one's memory" {
@@ -69,7 +69,7 @@ test "each call's result holds memory for its own blocks, however many cancel" (
 
   expect_compact(() => SparseDecimal.from_int(whole, ample))
   expect_compact(() => SparseDecimal.parse(numeral, ample))
-  expect_compact(() => SparseDecimal.parse_sum(terms, ample))
+  expect_compact(() => sum_of(terms))
   expect_compact(() => both.plus(opposite, ample))
   expect_compact(() => both.minus(shared, ample))
   expect_compact(() => both.negated())

@@ -1,4 +1,4 @@
-// The plain version that the package is compared with. It writes out every digit of a value, as a
+// The model that the package is compared with. It writes out every digit of a value, as a
 // big integer that counts units of 10^-scale.
 import big { Integer }
 import random
@@ -58,7 +58,7 @@ pub fn expanded(value: SparseDecimal) -> Integer {
 }
 
 // Rounds a fraction of units once. The precision mustn't keep any digit below the unit.
-pub fn plain_rounded(
+pub fn model_rounded(
   numerator: Integer,
   denominator: Integer,
   precision: Precision,

@@ -1,10 +1,8 @@
 import random
 import ../sparsedecimal { SparseDecimal }
-import ./model { ample, expanded, number, random_value }
+import ./model { ample, expanded, number, random_value, sum_of }
 
-fn is_multiple(value: Str, divisor: Str) -> Bool {
-  SparseDecimal.parse_sum(value, ample).is_multiple_of(SparseDecimal.parse_sum(divisor, ample))
-}
+fn is_multiple(value: Str, divisor: Str) -> Bool { sum_of(value).is_multiple_of(sum_of(divisor)) }
 
 test is_multiple {
   "19.99", "0.01"                        => true
@@ -26,24 +24,24 @@ test "10^a - 1 is a multiple of 10^b - 1 just when b divides a" {
   expect is_multiple("1e{a} - 1", "1e{b} - 1") == (a % b == 0)
 }
 
-fn plain_is_multiple(value: SparseDecimal, divisor: SparseDecimal) -> Bool {
+fn model_is_multiple(value: SparseDecimal, divisor: SparseDecimal) -> Bool {
   division = expanded(value).div_rem_truncated(expanded(divisor)) else return value.is_zero()
   division.remainder.is_zero()
 }
 
 // Returns a number of 1 to 19 digits, to reach both sides of the limit on a machine word.
-fn random_short(edit rng: random.Rng) -> SparseDecimal {
+fn random_step(edit rng: random.Rng) -> SparseDecimal {
   number("{rng.below(9 * Int(10).pow(rng.below(19))) + 1}e{rng.below(60) - 30}")
 }
 
 test "multiples and near misses agree with the model" (seed: u64) {
   var rng = random.new(seed)
   for _ in 0..10 {
-    divisor = if rng.below(3) == 0 { random_value(edit rng) } else { random_short(edit rng) }
+    divisor = if rng.below(3) == 0 { random_value(edit rng) } else { random_step(edit rng) }
     factor = random_value(edit rng).times(number("1e{rng.below(80)}"), ample)
     product = divisor.times(factor, ample)
-    for value in [factor, product, product.plus(random_short(edit rng), ample)] {
-      expect value.is_multiple_of(divisor, 1000) == plain_is_multiple(value, divisor)
+    for value in [factor, product, product.plus(random_step(edit rng), ample)] {
+      expect value.is_multiple_of(divisor, 1000) == model_is_multiple(value, divisor)
     }
   }
 }

@@ -1,8 +1,8 @@
 import random
 import ../sparsedecimal { Refusal, SparseDecimal }
-import ./model { ample, expect_exact_budget, random_value }
+import ./model { ample, expect_exact_budget, random_value, sum_of }
 
-fn reprinted(text: Str) -> Text { "{SparseDecimal.parse_sum(text, ample)}" }
+fn reprinted(text: Str) -> Text { "{sum_of(text)}" }
 
 test reprinted {
   "-0.00"                                => "0"
@@ -28,7 +28,7 @@ test "a value's text reads back as that value" (seed: u64) {
   var rng = random.new(seed)
   for _ in 0..20 {
     value = random_value(edit rng)
-    expect SparseDecimal.parse_sum("{value}", ample) == value
+    expect sum_of("{value}") == value
     expect_exact_budget(budget => SparseDecimal.parse_sum("{value}", budget))
     expect "{value}".size <= 1 + 48 * value.block_count()
   }

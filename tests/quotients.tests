@@ -1,7 +1,7 @@
 import random
 import ../sparsedecimal { Precision, SparseDecimal }
 import ./model {
-  ample, expanded, expect_exact_budget, from_columns, number, plain_rounded, random_column,
+  ample, expanded, expect_exact_budget, from_columns, model_rounded, number, random_column,
   random_divisor, random_value, scale, sum_of, ten_to,
 }
 
@@ -86,7 +86,7 @@ fn expect_as_in_model(
   rounding: Round,
 ) {
   numerator = expanded(dividend).mul(ten_to(scale))
-  wanted = plain_rounded(numerator, expanded(divisor), precision, rounding)
+  wanted = model_rounded(numerator, expanded(divisor), precision, rounding)
   expect expanded(dividend.divided_by(divisor, precision, ample, rounding, 1000)) == wanted
   expect_exact_budget(budget => dividend.divided_by(divisor, precision, budget, rounding, 1000))
 }
@@ -136,7 +136,7 @@ test "the whole quotient times the divisor, plus the remainder, is the dividend"
 
 // Returns a value of up to two blocks near the point. Its digits may be on either side of each
 // limit on the shortcut's words.
-fn random_short(edit rng: random.Rng) -> SparseDecimal {
+fn random_short_value(edit rng: random.Rng) -> SparseDecimal {
   position = rng.below(3) - 1
   high = 1 + rng.below(5 * Int(10).pow(rng.below(18)))
   unit = Int(10).pow(rng.below(19))
@@ -146,7 +146,7 @@ fn random_short(edit rng: random.Rng) -> SparseDecimal {
 
 test "short values agree with the model at each place" (seed: u64, rounding: Round) {
   var rng = random.new(seed)
-  (dividend, divisor) = (random_short(edit rng), random_short(edit rng))
+  (dividend, divisor) = (random_short_value(edit rng), random_short_value(edit rng))
   for places in -60..=60 {
     expect_as_in_model(dividend, divisor, :places(places), rounding)
   }

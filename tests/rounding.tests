@@ -1,12 +1,12 @@
 import big { Integer }
 import random
-import ../sparsedecimal { Precision, SparseDecimal }
+import ../sparsedecimal { Precision }
 import ./model {
-  ample, expanded, expect_exact_budget, number, plain_rounded, random_value, sum_of, ten_to,
+  ample, expanded, expect_exact_budget, model_rounded, number, random_value, sum_of, ten_to,
 }
 
 fn rounded(text: Str, digits: Int, rounding: Round) -> Text {
-  SparseDecimal.parse_sum(text, ample).rounded_text(digits, 2, rounding)
+  sum_of(text).rounded_text(digits, 2, rounding)
 }
 
 test rounded {
@@ -28,11 +28,6 @@ test "rounding is half to even unless the caller says otherwise" {
   expect texts == ["2", "4", "2", "3", "-2"]
 }
 
-fn plain_rounding(exact: Integer, digits: Int, rounding: Round) -> Integer {
-  unit = ten_to(max(exact.abs().decimal().size - digits, 0))
-  (exact.div_rounded(unit, rounding) else panic("the unit isn't 0")).mul(unit)
-}
-
 fn significant_digits(exact: Integer) -> Int { exact.abs().decimal().trim_chars("0").size }
 
 test "rounding at each digit agrees with the model" (seed: u64, rounding: Round) {
@@ -40,7 +35,7 @@ test "rounding at each digit agrees with the model" (seed: u64, rounding: Round)
   value = random_value(edit rng, 4)
   exact = expanded(value)
   for digits in 1..=significant_digits(exact) + 1 {
-    wanted = plain_rounding(exact, digits, rounding)
+    wanted = model_rounded(exact, ten_to(0), :digits(digits), rounding)
     needed = significant_digits(wanted).ceil_div(18)
     expect expanded(number(value.rounded_text(digits, needed, rounding))) == wanted
     if needed > 0 {
@@ -54,7 +49,7 @@ test "ties and near ties are rounded right at each place in a block" {
     for exponent in -19..=1 {
       value = number("{coefficient}e{exponent}")
       for rounding in Round.all {
-        wanted = plain_rounding(expanded(value), 1, rounding)
+        wanted = model_rounded(expanded(value), ten_to(0), :digits(1), rounding)
         expect expanded(number(value.rounded_text(1, 1, rounding))) == wanted
       }
     }
@@ -119,7 +114,7 @@ test "a value rounded to each place agrees with the model" (seed: u64, rounding:
   var rng = random.new(seed)
   value = random_value(edit rng, 4)
   for places in -130..=60 {
-    wanted = plain_rounded(expanded(value), ten_to(0), :places(places), rounding)
+    wanted = model_rounded(expanded(value), ten_to(0), :places(places), rounding)
     expect expanded(value.rounded(:places(places), ample, rounding)) == wanted
     expect_exact_budget(budget => value.rounded(:places(places), budget, rounding))
   }
