@@ -1,6 +1,6 @@
 import random
 import ../sparsedecimal { Refusal, SparseDecimal }
-import ./model { expanded, expect_exact_budget, number, random_value, scale, sum_of }
+import ./model { ample, expanded, expect_exact_budget, number, random_value, scale, sum_of }
 
 test "a value reads the same wherever its point is, and however it's padded" (seed: u64) {
   var rng = random.new(seed)
@@ -83,6 +83,51 @@ test "a written exponent beyond 3.6e18 is out of range, whatever comes after it"
   expect sum_of("{beyond} - {beyond}") fails :out_of_range
   expect number("{most}x") fails :malformed(21)
   expect number("{beyond}x") fails :out_of_range
+}
+
+test "a joining sign may have several spaces, and a numeral's own signs need none" {
+  (text, wanted) = each(
+    ("1e-5 + 1e+5", "100000.00001"),
+    ("1 - -2", "3"),
+    ("10 - 20", "-10"),
+    ("1  +  2", "3"),
+    ("0.1 + 0.2 - -0.7", "1"),
+  )
+
+  expect "{sum_of(text)}" == wanted
+}
+
+test "terms that overlap are added up" (seed: u64) {
+  var rng = random.new(seed), total = SparseDecimal.zero(), text = "0"
+  for _ in 0..40 {
+    value = random_value(edit rng)
+    total.add(value, ample)
+    text.add(" + {value}")
+  }
+
+  expect SparseDecimal.parse_sum(text, total.block_count()) == total
+}
+
+test "a sum with a missing term or operator is refused" {
+  (text, offset) = each(("", 0), ("1 ", 2), ("1 +", 3), ("1 2", 2), ("1 * 2", 2), ("1 + 2 ", 6))
+  expect sum_of(text) fails Refusal.malformed(offset)
+}
+
+test "a date, a range or any other sum that lacks a space beside its sign is refused" {
+  (text, offset) = each(
+    ("2027-01-09", 4),
+    ("10-20", 2),
+    ("555-1234", 3),
+    ("1--1", 1),
+    ("1+ 2", 1),
+    ("1e5-1", 3),
+    ("1 -2", 3),
+    ("1 +2", 3),
+    ("1 + 2-3", 5),
+    ("1e-1000000000-1e1000000000+7", 13),
+  )
+
+  expect sum_of(text) fails Refusal.malformed(offset)
 }
 
 test "a sum with a tab, or with a space before it, is refused" {
