@@ -1,6 +1,7 @@
 // Laws about several calls. This file is only here for its proofs, and users can't import it.
 import ./sparsedecimal { DigitCount, PlaceCount, Precision, Refusal, SparseDecimal, one }
 import ./src/packed
+import ./src/refusal { max_limit }
 import ./src/specs/divisibility { divides }
 import ./src/specs/needs { is_due }
 import ./src/specs/notation
@@ -128,7 +129,7 @@ pub fn fixed_text_reads_back(
   claim succeeds and result
 
   text = value.fixed_text(places, budget, mode) catch _ { return true }
-  wanted = value.rounded(:places(places), 1 << 56, mode) catch _ { return true }
+  wanted = value.rounded(:places(places), max_limit, mode) catch _ { return true }
   proof what_fits_is_not_refused(wanted, wanted.block_count())
   are_equal(SparseDecimal.parse(text, wanted.block_count()), wanted)
 }

@@ -9,7 +9,7 @@ import ./exponents { lowest_exponent, significant_digit_count }
 import ./lemmas
 import ./packed { Packed }
 import ./powers { powers_of_ten }
-import ./refusal { Refusal }
+import ./refusal { Refusal, max_limit }
 import ./specs/divisibility { divides, exact_quotient }
 import ./specs/refusals { is_usable, refusal_of }
 import ./specs/tens { last_exponent, significant_digits, ten_to }
@@ -86,7 +86,7 @@ pub inline fn units_step(blocks: [Block], exponent: Exponent, i: Int) -> (Digits
 pub fn big_coefficient(blocks: [Block], exponent: Exponent) -> Integer {
   proved require is_canonical(blocks) and has_whole_units(blocks, exponent)
   proved require blocks.size > 0
-    and blocks[blocks.size - 1].position * digits_per_block - exponent <= 1 << 56
+    and blocks[blocks.size - 1].position * digits_per_block - exponent <= max_limit
 
   claim result.value() == units_from(blocks, exponent, 0).abs()
 

@@ -23,6 +23,9 @@ const tier_bits = 59
 const tier_size = 1 << tier_bits
 const top_tier = 15
 
+// A sort key gives the bit width of a number in a tier, which is at most 59, in this many bits.
+const width_bits = 6
+
 type InTier = Int where 0 <= it < tier_size
 
 // The blocks of a short value's magnitude. `high` is at `position`, and `low` is just below it.
@@ -297,11 +300,12 @@ pub inline fn Packed.sort_key(self) -> Int {
   sign * ((position - min_short_position + 1) * tier_size + key_in_tier(high, low))
 }
 
+// The width is like a float's exponent, and the leading bits fill the rest of the tier below it.
 inline fn key_in_tier(high: InTier, low: Digits) -> Int {
   claim 0 <= result < tier_size
 
   width = high.bit_width()
-  (width << (tier_bits - 6)) + (leading_bits(high, low, width) >> 6)
+  (width << (tier_bits - width_bits)) + (leading_bits(high, low, width) >> width_bits)
 }
 
 inline fn leading_bits(high: InTier, low: Digits, width: Int) -> Int {

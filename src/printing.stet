@@ -8,6 +8,7 @@ import ./leading { Leading, Reader, has_first_exponent }
 import ./lemmas
 import ./packed { Packed }
 import ./powers { digit_count, powers_of_ten }
+import ./refusal { max_limit }
 import ./specs/notation {
   digits_of, exact_text_of, fits_places, fixed_numeral_of, later_terms, numeral_of, plainly,
   run_start, whole_digits, with_point,
@@ -21,9 +22,19 @@ part proofs/printing
 const min_plain_exponent = -6
 const max_plain_exponent = 20
 
-// A layout has room for this many digits, and for a first one that's this far below the point.
-pub const max_short_digits = 30
-pub const min_short_exponent = -13
+// The most room that a numeral with no exponent needs beyond 18 bytes for each position. A small
+// one starts with as much as "0.00000", and a large one may be one block, its zeros and a point.
+const max_plain_padding = max(1 - min_plain_exponent, max_plain_exponent + 2 - digits_per_block)
+
+// A short numeral is laid out in this many bytes, which is a size that vector code fills at once.
+const layout_size = 32
+
+// That leaves room for this many digits, beside a sign and a point.
+pub const max_short_digits = layout_size - 2
+
+// All 18 leading digits are stored before the point is put in. They fit after a sign and the zeros
+// that come before them, if the first is no further below the point than this.
+pub const min_short_exponent = 1 + digits_per_block - layout_size
 
 // The most that a run adds to its digits: " - ", a point, and an exponent with its e and its sign.
 const max_run_overhead = 3 + 1 + 21
@@ -106,11 +117,12 @@ inline fn lay_out(leading: Leading, shown: Int) -> Layout {
   proved require leading.describes(leading.value())
   proved require min_short_exponent <= shown < max_short_digits
 
-  claim result.bytes.size == 32 and result.point == Int(leading.is_negative) + max(shown, 0) + 1
+  claim result.bytes.size == layout_size
+  claim result.point == Int(leading.is_negative) + max(shown, 0) + 1
   claim result.bytes[result.point] == '.' and if leading.is_negative { result.bytes[0] == '-' }
   claim result.end
     == Int(leading.is_negative) + max(-shown, 0) + digits_of(leading.value().abs()).size
-  claim if result.end < 32 {
+  claim if result.end < layout_size {
     holds_digits(result.padded(leading.is_negative), leading.value(), shown)
   }
 
@@ -122,7 +134,7 @@ inline fn lay_out(leading: Leading, shown: Int) -> Layout {
 
   // The buffer has a spare byte at its start, so that what's after the point can be read one
   // behind.
-  var buffer = [u8('0'); 33]
+  var buffer = [u8('0'); layout_size + 1]
   buffer[1] = if leading.is_negative { '-' } else { '0' }
   end = first + store_digits(edit buffer, first + 1, leading.digits)
   spec magnitude = leading.value().abs()
@@ -131,7 +143,7 @@ inline fn lay_out(leading: Leading, shown: Int) -> Layout {
   prove buffer[first + 1..end + 1] == digits_of(magnitude)
 
   place = u8(point)
-  bytes = List<Ascii>.filled_by(32, i => {
+  bytes = List<Ascii>.filled_by(layout_size, i => {
     (here, behind) = (buffer[i + 1], buffer[i])
     later = if u8(i) == place { '.' } else { behind }
     Ascii((if u8(i) < place { here } else { later }))
@@ -209,7 +221,7 @@ pub fn numeral(blocks: [Block]) -> Text {
 pub fn fixed_numeral(blocks: [Block], whole: Int, places: Int) -> Text {
   spec value = value_of(blocks)
   proved require is_canonical(blocks) and fits_places(value, places)
-  proved require whole == whole_digits(value) and whole + places <= digits_per_block << 56
+  proved require whole == whole_digits(value) and whole + places <= max_limit * digits_per_block
 
   claim result.bytes == fixed_numeral_of(value, places)
 
@@ -262,7 +274,8 @@ fn write_magnitude(edit out: List<u8>, blocks: [Block]) {
   point = start + max(shown, 0) + 1
   first = start + 1 + max(-shown, 0)
   proof lemmas.each_follows_all_below(blocks)
-  out.grow_by((reader.position + 2 - blocks[0].position) * digits_per_block + 8, '0')
+  positions = reader.position + 2 - blocks[0].position
+  out.grow_by(positions * digits_per_block + max_plain_padding, '0')
   proof lemmas.each_follows_all_below(reader.rest)
   end = write_digits(edit out, first, top, count, reader)
   spec late = out[start + 1..]

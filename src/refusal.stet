@@ -1,4 +1,8 @@
-// Why an operation was refused.
+// Why an operation was refused, and how high its limits can be.
+
+// The largest budget or `max_digits` that a caller can give, which is 2^56. No list has that many
+// blocks, so as a budget it never runs out.
+pub const max_limit = Size.largest()
 
 pub type Refusal =
   // The result needs more blocks than this budget.

@@ -8,8 +8,8 @@ import ./packed { Packed }
 import ./powers { powers_of_ten, split_digits }
 import ./precision { DigitCount, PlaceCount }
 import ./printing
-import ./refusal { Refusal }
-import ./rounded_values { no_budget, round_off }
+import ./refusal { Refusal, max_limit }
+import ./rounded_values { round_off }
 import ./specs/needs { is_due }
 import ./specs/notation { fixed_numeral_of, is_writable, numeral_of, whole_digits }
 import ./specs/refusals { is_due_for_fixed_text, is_due_for_text }
@@ -182,7 +182,7 @@ fn fixed_text_of_any_length(
   proof rounded_to_places(value_of(blocks), places, rounding)
   var kept = List<Block>()
   if not blocks.is_empty() {
-    kept = round_off(blocks, Cut.after_places(places), no_budget, rounding)
+    kept = round_off(blocks, Cut.after_places(places), max_limit, rounding)
   }
 
   whole = if kept.is_empty() { 1 } else { max(highest_exponent(kept), 0) + 1 }
@@ -196,7 +196,7 @@ fn round_to_digits(blocks: [Block], digits: DigitCount, rounding: Round) -> List
 
   claim if succeeds { is_canonical(result) and value_of(result) == wanted }
   claim if fails refusal {
-    refusal is :out_of_range and is_due(refusal, wanted, no_budget)
+    refusal is :out_of_range and is_due(refusal, wanted, max_limit)
   }
 
   if significant_digit_count(blocks) <= digits {
@@ -204,7 +204,7 @@ fn round_to_digits(blocks: [Block], digits: DigitCount, rounding: Round) -> List
     return blocks
   }
 
-  round_off(blocks, Cut.after_digits(highest_exponent(blocks), digits), no_budget, rounding)
+  round_off(blocks, Cut.after_digits(highest_exponent(blocks), digits), max_limit, rounding)
 }
 
 proof fn fits_one_block(leading: Leading) {

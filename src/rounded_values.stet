@@ -9,14 +9,12 @@ import ./lemmas
 import ./packed { Packed, Short }
 import ./precision { Precision }
 import ./ratios { short_ratio }
+import ./refusal { max_limit }
 import ./specs/divisibility { exact_quotient }
 import ./specs/needs { is_due }
 import ./specs/rounding { last_kept, rounded_at, rounded_ratio, scale_cancels }
 
 part proofs/rounded_values
-
-// No list has this many blocks.
-pub const no_budget = 1 << 56
 
 pub fn rounded_value(value: Packed, precision: Precision, budget: Size, rounding: Round) -> Packed {
   spec wanted = rounded_ratio(value.value(), 1, precision, rounding)
@@ -54,7 +52,7 @@ pub fn round_off(blocks: [Block], cut: Cut, budget: Size, rounding: Round) -> Li
   claim if succeeds { is_canonical(result) and result.size <= budget }
   claim if succeeds { value_of(result) == wanted }
   claim if fails refusal { is_due(refusal, wanted, budget) }
-  claim if fails refusal and budget == no_budget { refusal is :out_of_range }
+  claim if fails refusal and budget == max_limit { refusal is :out_of_range }
 
   position = cut.position
   below = blocks[..blocks.partition_point(block => block.position < position)]
@@ -94,7 +92,7 @@ fn column_under_blocks(position: Int, column: Column, above: [Block], budget: Si
   }
 
   claim if fails refusal { is_due(refusal, exact, budget) }
-  claim if fails refusal and budget == no_budget { refusal is :out_of_range }
+  claim if fails refusal and budget == max_limit { refusal is :out_of_range }
 
   var builder = Builder.new(budget, above.size + 2, proof_only(Amount { value: exact }))
   proof divisibility.upper_blocks_are_whole(above, 0, position + 1)

@@ -1,6 +1,7 @@
 import big { Integer }
 import random
 import ../sparsedecimal { SparseDecimal }
+import ../src/refusal { max_limit }
 import ./model { ample, expanded, model_rounded, number, random_value, scale, sum_of, ten_to }
 
 fn fixed(text: Str, places: Int, rounding: Round) -> Text {
@@ -64,7 +65,9 @@ test "a huge value, or a huge number of places, is refused" {
     each(1_000_000_000, Int.max_value()),
     :up,
   ) fails :over_budget(64)
-  expect number("5e1800000000000000017").fixed_text(Int.max_value(), 1 << 56) fails :over_budget(_)
+  expect number("5e1800000000000000017").fixed_text(Int.max_value(), max_limit) fails :over_budget(
+    _
+  )
   expect fixed("5e1800000000000000017 + 0.5", 0, :down) fails :over_budget(64)
 }
 

@@ -1,7 +1,7 @@
 // When a text or a divisor has to be refused, for claims. needs.stet says when a value has to be.
 // None of this is compiled.
 import ../blocks { digits_per_block }
-import ../refusal { Refusal }
+import ../refusal { Refusal, max_limit }
 import ./needs { is_due }
 import ./notation { whole_digits }
 import ./tens { significant_digits }
@@ -32,5 +32,5 @@ pub spec fn refusal_of(divisor: Int, max_digits: Size) -> Refusal? {
 
 // Whether some `max_digits` would let a divisor in.
 pub spec fn is_usable(divisor: Int) -> Bool {
-  divisor != 0 and significant_digits(divisor) <= 1 << 56
+  divisor != 0 and significant_digits(divisor) <= max_limit
 }
