@@ -1,4 +1,4 @@
-// Checks what README.md promises of speed, by timing each call against the plain way to do its job.
+// Checks what bench/README.md promises, by timing each call against the plain way to do its job.
 // test/speed.sh builds and runs it. It prints each time, and exits with 1 if a promise is broken.
 import random
 import sparsedecimal { Refusal, SparseDecimal }

@@ -1,5 +1,5 @@
 #!/bin/sh
-# Checks what README.md promises of speed. That takes an optimized build, which a script doesn't get.
+# Checks what bench/README.md promises. That takes an optimized build, which a script doesn't get.
 set -eu
 
 stet build bench/promises.stet -o tmp/promises
