@@ -54,7 +54,7 @@ For a longer example, run `stet run demo/main.stet` in this package's folder. It
 | `a.plus(b, budget)`, `a.minus(b, budget)`, `a.times(b, budget)`, `a.negated()` | Return the exact result. |
 | `total.add(b, budget)` | Adds in place, which is quicker for a total with many blocks. |
 | `a.divided_by(divisor, precision, budget, rounding, max_digits)` | Returns the exact quotient, rounded once. |
-| `a.remainder(divisor, budget, max_digits)` | Returns the remainder, which is zero or has the sign of `a`, as in SQL. |
+| `a.remainder(divisor, budget, max_digits)` | Returns the remainder, as in SQL. It's smaller in size than the divisor, and is zero or has the sign of `a`. |
 | `a.is_multiple_of(divisor, max_digits)` | Says whether `a` is a whole number times the divisor. |
 | `a.rounded(precision, budget, rounding)` | Returns the value rounded once. |
 | `a.rounded_text(digits, budget, rounding)` | Writes one numeral of at most that many significant digits, with no trailing zeros after its point. |
@@ -98,10 +98,10 @@ These hold for every input. The claims are at the top of each call in sparsedeci
 - **Arithmetic is exact.** That covers making a whole number, adding, subtracting, negating, multiplying, remainders and the test for multiples. A tiny value survives having a huge one added and subtracted, unless a step is refused.
 - **Comparisons are right.** Two values are `==` exactly when they're the same number, and `sort` keeps every value and leaves them in order.
 - **Rounding is done once.** A rounded value, a quotient and both kinds of rounded text are what you'd get by writing out every digit of the exact answer and then rounding, in each mode.
-- **Text is read correctly.** A text gives the number that it stands for, and is only read as a sum if its joining signs have spaces.
+- **Text is read correctly.** A text gives the number that src/specs/grammar.stet says it stands for. It's only read as a sum if its joining signs have spaces.
 - **Text is written correctly.** What a value prints reads back as that value. Text with fixed places has exactly those places, no needless leading zeros, and a minus sign just if the rounded value is below zero.
 - **Budgets are kept.** No result has more blocks than its budget, and a refused `add` leaves the total as it was. Either kind of rounded text has at most 18 × budget + 23 bytes. A value prints in at most 44 bytes for each block, counting zero as one block.
-- **A refusal's reason is true,** so a call is only refused as the table above says. A divisor that's zero or too long for its call is refused whatever the value and the budget are.
+- **A refusal's reason is true,** so a call is only refused as the table above says. Whether a divisor is refused doesn't depend on the value or the budget.
 - **Every call ends, and none panics,** unless memory runs out or one of the two cases below applies.
 
 The proofs assume the claims of Stet's own libraries. They leave out two panics that could come from its big integers, in the calls that take a divisor. One is recursion that overflows the stack. The other takes a divisor of over 2e13 digits, and it's only tested that shorter ones never cause it.
